@@ -1,0 +1,35 @@
+// Jobs, and the pair of slots that each one is given.
+
+import ./calendar { Processor }
+import ./gaps { Length, Span, Tick }
+
+// Work that takes `length` ticks without a break, can't start before `ready`, and has to end at or
+// before `deadline`.
+pub data Job { ready: Tick = 0, length: Length, deadline: Tick }
+
+// A processor's time from `start` up to, but not including, `end`.
+pub data Slot { processor: Processor, start: Tick, end: Tick }
+
+Slot is Shown {
+  fn text(self) -> Text { "{@start}..{@end} on processor {@processor}" }
+}
+
+internal fn Slot.of(processor: Processor, span: Span) -> Slot {
+  Slot { processor, start: span.start, end: span.end }
+}
+
+internal fn Slot.span(self) -> Span { Span { start: @start, end: @end } }
+
+// A job that was accepted. Ids count up from 0, in the order of admission.
+pub type Booking {
+  pub readonly id: Int,
+  pub readonly job: Job,
+  pub readonly primary: Slot,
+  pub readonly backup: Slot,
+}
+
+pub Booking is Equal
+
+internal fn Booking.new(id: Int, job: Job, primary: Slot, backup: Slot) -> Booking {
+  Booking { id, job, primary, backup }
+}

@@ -1,0 +1,60 @@
+// Chooses where a job goes. Nothing here changes a calendar.
+
+import ./booking { Job, Slot }
+import ./calendar { Calendar }
+import ./gaps { Length, Span, Tick }
+
+// `shared` counts the ticks of the backup that other backups already hold.
+pub data Placement { primary: Slot, backup: Slot, shared: Int }
+
+// Finds the earliest primary that can be given a backup, or returns none if there's no such pair.
+// An early primary releases its backup soon, and leaves the most time for it.
+pub fn place(calendars: [Calendar], job: Job, now: Tick) -> Placement? {
+  window = Span { start: max(job.ready, now), end: try Tick.of(job.deadline - job.length) }
+
+  // A later primary on the same processor would only leave less time for the backup, so there's
+  // one to try on each.
+  var tried: Slot? = none
+  while next_primary(calendars, window, job.length, tried) is some(primary) {
+    if with_backup(calendars, job, primary) is some(placement) { return placement }
+    tried = primary
+  }
+
+  none
+}
+
+// Of each processor's earliest free slot, returns the first that comes after `tried`.
+fn next_primary(calendars: [Calendar], window: Span, length: Length, tried: Slot?) -> Slot? {
+  var best: Slot? = none
+  for processor, calendar in calendars {
+    slot = Slot.of(processor, calendar.earliest_free(window, length) else continue)
+    if tried is some(other) and not comes_before(other, slot) { continue }
+    if best is some(other) and comes_before(other, slot) { continue }
+    best = slot
+  }
+
+  best
+}
+
+fn comes_before(a: Slot, b: Slot) -> Bool {
+  a.start < b.start or (a.start == b.start and a.processor < b.processor)
+}
+
+// Each other processor offers its latest slot, which is the least likely to be in the way of a
+// primary before it's released. The one that shares the most wins, and then the latest.
+fn with_backup(calendars: [Calendar], job: Job, primary: Slot) -> Placement? {
+  window = Span { start: primary.end, end: job.deadline }
+  var best: Placement? = none
+  for processor, calendar in calendars {
+    if processor == primary.processor { continue }
+    span = calendar.latest_for_backup(primary.processor, window, job.length) else continue
+    shared = calendar.ticks_held(span)
+    if best is some(other) and (other.shared, other.backup.start) >= (shared, span.start) {
+      continue
+    }
+
+    best = Placement { primary, backup: Slot.of(processor, span), shared }
+  }
+
+  best
+}
