@@ -60,6 +60,27 @@ pub fn Scheduler.admit(edit self, job: Job) -> Booking fails Refusal {
   booked
 }
 
+// Runs the processors until `time`, which can't be in the past. Returns the jobs that finished, in
+// the order that they did. A job that succeeds releases its backup.
+pub fn Scheduler.advance_to(edit self, time: Tick) -> ignorable List<Booking> {
+  require time >= @now
+
+  @now = time
+  var finished = List<Booking>()
+  while @pop_finished() is some(done) {
+    @calendars[done.backup.processor].release_backup(done.primary.processor, done.backup.span())
+    @calendars[done.primary.processor].forget_until(done.primary.end)
+    finished.push(done)
+  }
+
+  finished
+}
+
+fn Scheduler.pop_finished(edit self) -> Booking? {
+  first = try @pending.peek()
+  if first.primary.end <= @now { @pending.pop(ends_first) } else { none }
+}
+
 // Returns the jobs that are waiting or running, in the order of admission.
 pub fn Scheduler.bookings(self) -> List<Booking> { @pending.unordered().sorted_by(it => it.id) }
 

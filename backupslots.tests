@@ -54,3 +54,35 @@ test "times as large as an Int don't overflow" {
   for _ in 0..2 { expect scheduler.admit(huge).backup.end == last }
   expect scheduler.admit(huge) fails :no_room
 }
+
+test "a success releases its backup on the tick that it ends" {
+  var scheduler = Scheduler.new(2)
+  booked = List.filled_by(2, _ => scheduler.admit(tight))
+  late = Job { ready: 5, length: 2, deadline: 10 }
+  expect scheduler.advance_to(4).is_empty()
+  expect scheduler.admit(late) fails :no_room
+  expect scheduler.advance_to(5) == booked
+  expect scheduler.admit(late).primary == slot(0, 5, 7)
+}
+
+test "jobs finish in the order that they end, and none starts in the past" {
+  var scheduler = Scheduler.new(2)
+  scheduler.advance_to(100)
+  long = scheduler.admit(Job { length: 9, deadline: 200 })
+  short = scheduler.admit(Job { length: 2, deadline: 200 })
+  expect long.primary.start == 100 and short.primary.start == 100
+  expect scheduler.advance_to(150) == [short, long] and scheduler.bookings().is_empty()
+  expect scheduler.admit(Job { length: 1, deadline: 151 }) fails :too_tight
+}
+
+test "a long run leaves nothing behind in the calendars" {
+  var busy = Scheduler.new(3), quiet = Scheduler.new(3)
+  for time in 0..=3000 by 10 {
+    _ = busy.admit(Job { ready: time + 1, length: 3, deadline: time + 30 })
+    busy.advance_to(time + 10)
+  }
+
+  _ = quiet.admit(Job { ready: 3001, length: 3, deadline: 3030 })
+  quiet.advance_to(3010)
+  expect busy.calendars == quiet.calendars
+}

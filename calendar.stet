@@ -1,6 +1,6 @@
 // One processor's reservations, kept as the gaps between them.
 
-import ./gaps { Gaps, Length, Span }
+import ./gaps { Gaps, Length, Span, Tick }
 
 // Processors are numbered from 0.
 pub type Processor = Size
@@ -58,6 +58,10 @@ pub fn Calendar.release_backup(edit self, primary: Processor, span: Span) {
     @room[@owner].release(free)
     rest.start = free.end
   }
+}
+
+pub fn Calendar.forget_until(edit self, time: Tick) {
+  for edit gaps in @room { gaps.forget_until(time) }
 }
 
 // Returns the first stretch of the window that's in every other processor's list.

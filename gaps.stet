@@ -75,6 +75,22 @@ pub fn Gaps.release(edit self, span: Span) {
   @fit_root()
 }
 
+// Drops the gaps that are over, so that a long run needs no more memory than a short one.
+pub fn Gaps.forget_until(edit self, time: Tick) {
+  @drop_ended(time)
+  @fit_root()
+}
+
+fn Gaps.drop_ended(edit self, time: Tick) {
+  count = @count_ended_by(time)
+  @entries.remove_range(0, count)
+  if @is_leaf() { return }
+  @children.remove_range(0, count)
+  if @entries.is_empty() { return }
+  @children[0].drop_ended(time)
+  @refresh(0)
+}
+
 fn Gaps.cut(edit self, span: Span) {
   at = @count_ended_by(span.start)
   if not @is_leaf() {

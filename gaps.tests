@@ -100,3 +100,12 @@ test "a tree shrinks to one leaf as it's all released or all reserved, in any or
   expect gaps == Gaps.new()
   expect full == Gaps { entries: [gap(1400, Int.max_value())] }
 }
+
+test "forgetting drops just the gaps that are over" {
+  time = each(0, 1, 2, 100, 1023, 1398, 5000)
+  var gaps = Gaps.new()
+  for tick in 0..1400 by 2 { gaps.reserve(span(tick, tick + 1)) }
+  kept = gaps.checked_list().filter(it => it.end > time)
+  gaps.forget_until(time)
+  expect gaps.checked_list() == kept
+}
