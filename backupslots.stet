@@ -15,26 +15,36 @@ pub type Length = gaps.Length
 pub type Processor = calendar.Processor
 pub type Job = booking.Job
 pub type Slot = booking.Slot
+pub type Status = booking.Status
 pub type Booking = booking.Booking
 
 // A backup needs a second processor.
 pub type ProcessorCount = Size where it >= 2
 
 // Why a job wasn't accepted.
-pub type Refusal = too_tight | no_room
+pub type Refusal = too_tight | too_few_processors | no_room
 
 Refusal is Shown {
   fn text(self) -> Text {
     match self {
       :too_tight => "there isn't time to run the job twice before its deadline"
+      :too_few_processors => "fewer than two processors are working"
       :no_room => "no primary and backup fit around the other reservations"
     }
   }
 }
 
+// What a failure did to the jobs that were waiting or running. Each list is in order of admission.
+pub data Impact {
+  activated: List<Booking> = [],    // These lost their primaries, and will run their backups.
+  unprotected: List<Booking> = [],  // These lost their backups, and will run their primaries.
+  lost: List<Booking> = [],         // These had lost their other slot to an earlier failure.
+}
+
 pub type Scheduler {
   pub readonly now: Tick = 0,
   calendars: List<Calendar>,
+  dead: Set<Processor> = Set(),
   pending: Heap<Booking>,
   next_id: Int = 0,
 }
@@ -50,6 +60,7 @@ pub fn Scheduler.new(processors: ProcessorCount) -> Scheduler {
 // Books a primary and a backup for a job that arrives now, or fails and changes nothing.
 pub fn Scheduler.admit(edit self, job: Job) -> Booking fails Refusal {
   if (job.deadline - max(job.ready, @now)) / 2 < job.length { fail :too_tight }
+  if @processor_count() - @dead.size < 2 { fail :too_few_processors }
   found = place(@calendars, job, @now) else fail :no_room
 
   booked = Booking.new(@next_id, job, found.primary, found.backup)
@@ -68,8 +79,12 @@ pub fn Scheduler.advance_to(edit self, time: Tick) -> ignorable List<Booking> {
   @now = time
   var finished = List<Booking>()
   while @pop_finished() is some(done) {
-    @calendars[done.backup.processor].release_backup(done.primary.processor, done.backup.span())
-    @calendars[done.primary.processor].forget_until(done.primary.end)
+    if done.status == :protected {
+      @calendars[done.backup.processor].release_backup(done.primary.processor, done.backup.span())
+    }
+
+    ran = done.running_slot()
+    @calendars[ran.processor].forget_until(ran.end)
     finished.push(done)
   }
 
@@ -78,10 +93,91 @@ pub fn Scheduler.advance_to(edit self, time: Tick) -> ignorable List<Booking> {
 
 fn Scheduler.pop_finished(edit self) -> Booking? {
   first = try @pending.peek()
-  if first.primary.end <= @now { @pending.pop(ends_first) } else { none }
+  if first.running_slot().end <= @now { @pending.pop(ends_first) } else { none }
+}
+
+// Kills a processor now, along with whatever it was running. It stays dead until it's repaired, and
+// killing it again does nothing.
+pub fn Scheduler.fail_processor(edit self, processor: Processor) -> ignorable Impact {
+  require processor < @processor_count()
+
+  @dead.add(processor)
+  var impact = Impact {}, survivors = List<Booking>()
+  for before in @bookings() {
+    after = before.after_failure(processor) else {
+      impact.lost.push(before)
+      continue
+    }
+
+    if after.status != before.status {
+      if after.status == :backup_only {
+        impact.activated.push(after)
+      } else {
+        impact.unprotected.push(after)
+      }
+    }
+
+    survivors.push(after)
+  }
+
+  impact.unprotected.append(@rebook(survivors))
+  impact.unprotected.sort_by_int(it => it.id)
+  impact
+}
+
+// Writes the calendars afresh, with every slot where it was. A backup that's going to run now takes
+// its time outright, so the ones that shared it are given up. Returns their jobs.
+fn Scheduler.rebook(edit self, survivors: [Booking]) -> List<Booking> {
+  count = @processor_count()
+  @calendars = List.filled_by(count, owner => {
+    if @dead.has(owner) { Calendar.closed(owner, count) } else { Calendar.new(owner, count) }
+  })
+
+  for survivor in survivors {
+    slot = survivor.running_slot()
+    @calendars[slot.processor].reserve_outright(slot.span())
+  }
+
+  var displaced = List<Booking>()
+  @pending.clear()
+  for survivor in survivors {
+    var kept = survivor
+    if kept.status == :protected {
+      edit spare = @calendars[kept.backup.processor]
+      if spare.has_room_for_backup(kept.primary.processor, kept.backup.span()) {
+        spare.reserve_backup(kept.primary.processor, kept.backup.span())
+      } else {
+        kept = kept.without_backup()
+        displaced.push(kept)
+      }
+    }
+
+    @pending.push(kept, ends_first)
+  }
+
+  displaced
+}
+
+// Brings a dead processor back, with nothing booked on it. It does nothing to one that's working.
+pub fn Scheduler.repair(edit self, processor: Processor) {
+  require processor < @processor_count()
+
+  if @is_working(processor) { return }
+  _ = @dead.swap_remove(processor)
+  @calendars[processor] = Calendar.new(processor, @processor_count())
+}
+
+pub fn Scheduler.processor_count(self) -> Size { @calendars.size }
+
+pub fn Scheduler.is_working(self, processor: Processor) -> Bool {
+  require processor < @processor_count()
+
+  not @dead.has(processor)
 }
 
 // Returns the jobs that are waiting or running, in the order of admission.
 pub fn Scheduler.bookings(self) -> List<Booking> { @pending.unordered().sorted_by(it => it.id) }
 
-fn ends_first(a: Booking, b: Booking) -> Bool { (a.primary.end, a.id) < (b.primary.end, b.id) }
+fn ends_first(a: Booking, b: Booking) -> Bool {
+  (a.running_slot().end, a.id) < (b.running_slot().end, b.id)
+}

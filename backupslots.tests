@@ -86,3 +86,68 @@ test "a long run leaves nothing behind in the calendars" {
   quiet.advance_to(3010)
   expect busy.calendars == quiet.calendars
 }
+
+fn ids(bookings: [Booking]) -> List<Int> { bookings.map(it => it.id) }
+
+// Job n's primary is on processor n. Job 0's backup is on 1, and jobs 1 and 2 share theirs on 0.
+fn three_tight_jobs() -> Scheduler {
+  var scheduler = Scheduler.new(3)
+  for _ in 0..3 { _ = scheduler.admit(tight) }
+  scheduler
+}
+
+test "every job finishes in time, whichever processor dies and whenever it does" {
+  var scheduler = three_tight_jobs()
+  (time, processor) = (each(0..=6), each(0..3))
+  var finished = scheduler.advance_to(time)
+  expect scheduler.fail_processor(processor).lost.is_empty()
+  finished.append(scheduler.advance_to(10))
+  expect ids(finished).sorted() == [0, 1, 2]
+
+  // A primary that ends on the tick of the failure has already succeeded.
+  on_backup = finished.filter(it => it.status == :backup_only)
+  expect on_backup.size == Int(time < 5) and on_backup.all(it => it.id == processor)
+}
+
+test "a failure reports the backups that it calls on and the ones that it takes away" {
+  var scheduler = three_tight_jobs()
+  impact = scheduler.fail_processor(1)
+
+  // Job 0's backup was on the dead processor, and job 2's time now belongs to job 1.
+  expect ids(impact.activated) == [1] and ids(impact.unprotected) == [0, 2]
+  expect scheduler.fail_processor(1) == Impact {}
+  expect scheduler.bookings().map(it => it.status) == [:primary_only, :backup_only, :primary_only]
+}
+
+test "a backup that's going to run can't be shared" {
+  var scheduler = Scheduler.new(3)
+  _ = scheduler.admit(tight)
+  scheduler.fail_processor(0)
+  expect scheduler.admit(tight).backup == slot(2, 5, 10)
+  expect scheduler.admit(tight) fails :no_room
+}
+
+test "a second failure reports the jobs that it loses" {
+  var scheduler = three_tight_jobs()
+  scheduler.fail_processor(1)
+  expect ids(scheduler.fail_processor(0).lost) == [0, 1]
+  expect ids(scheduler.advance_to(10)) == [2]
+}
+
+test "one processor takes no new jobs until another is repaired" {
+  var scheduler = Scheduler.new(2)
+  _ = scheduler.admit(tight)
+  scheduler.fail_processor(0)
+  later = Job { ready: 10, length: 5, deadline: 20 }
+  expect scheduler.admit(later) fails :too_few_processors
+
+  scheduler.repair(0)
+  expect scheduler.is_working(0) and scheduler.admit(later).primary == slot(0, 10, 15)
+  expect ids(scheduler.advance_to(20)) == [0, 1]
+}
+
+test "repairing a working processor leaves its reservations alone" {
+  var scheduler = three_tight_jobs()
+  scheduler.repair(each(0..3))
+  expect scheduler.calendars == three_tight_jobs().calendars
+}

@@ -20,12 +20,16 @@ internal fn Slot.of(processor: Processor, span: Span) -> Slot {
 
 internal fn Slot.span(self) -> Span { Span { start: @start, end: @end } }
 
+// Which of its two slots a job still holds.
+pub type Status = protected | primary_only | backup_only
+
 // A job that was accepted. Ids count up from 0, in the order of admission.
 pub type Booking {
   pub readonly id: Int,
   pub readonly job: Job,
   pub readonly primary: Slot,
   pub readonly backup: Slot,
+  pub readonly status: Status = :protected,
 }
 
 pub Booking is Equal
@@ -33,3 +37,20 @@ pub Booking is Equal
 internal fn Booking.new(id: Int, job: Job, primary: Slot, backup: Slot) -> Booking {
   Booking { id, job, primary, backup }
 }
+
+// Returns the slot that the job runs in, unless another failure comes first.
+pub fn Booking.running_slot(self) -> Slot {
+  if @status == :backup_only { @backup } else { @primary }
+}
+
+// Returns what's left of the booking when a processor dies, or none if nothing is.
+internal fn Booking.after_failure(self, dead: Processor) -> Booking? {
+  match @status {
+    :protected if @primary.processor == dead => Booking { ..self, status: :backup_only }
+    :protected if @backup.processor == dead => @without_backup()
+    _ if @running_slot().processor == dead => none
+    else => self
+  }
+}
+
+internal fn Booking.without_backup(self) -> Booking { Booking { ..self, status: :primary_only } }

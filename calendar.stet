@@ -19,6 +19,13 @@ pub fn Calendar.new(owner: Processor, processor_count: Size) -> Calendar {
   Calendar { owner, room: List.filled(processor_count, Gaps.new()) }
 }
 
+// Returns the calendar of a dead processor, which has no room for anything.
+pub fn Calendar.closed(owner: Processor, processor_count: Size) -> Calendar {
+  var calendar = Calendar.new(owner, processor_count)
+  calendar.reserve_outright(Span { start: 0, end: Int.max_value() })
+  calendar
+}
+
 pub fn Calendar.earliest_free(self, window: Span, length: Length) -> Span? {
   @room[@owner].earliest(window, length)
 }
@@ -26,6 +33,10 @@ pub fn Calendar.earliest_free(self, window: Span, length: Length) -> Span? {
 // Returns the last span that could hold a backup of a job whose primary is on `primary`.
 pub fn Calendar.latest_for_backup(self, primary: Processor, window: Span, length: Length) -> Span? {
   @room[primary].latest(window, length)
+}
+
+pub fn Calendar.has_room_for_backup(self, primary: Processor, span: Span) -> Bool {
+  @room[primary].first_within(span) == span
 }
 
 // Counts the ticks of a span that something already holds.
