@@ -17,6 +17,7 @@ pub type Job = booking.Job
 pub type Slot = booking.Slot
 pub type Status = booking.Status
 pub type Booking = booking.Booking
+pub type Backups = placement.Backups
 
 // A backup needs a second processor.
 pub type ProcessorCount = Size where it >= 2
@@ -41,17 +42,30 @@ pub data Impact {
   lost: List<Booking> = [],         // These had lost their other slot to an earlier failure.
 }
 
+// Counts since the scheduler was made. Ticks are summed over all processors, so they can pass an
+// Int's limit.
+pub data Totals {
+  accepted: Int = 0,
+  finished_on_primary: Int = 0,
+  finished_on_backup: Int = 0,
+  lost: Int = 0,
+  backup_ticks: i128 = 0,  // The length of all the backups that were booked.
+  saved_ticks: i128 = 0,  // The part of that which other backups already held, and so cost nothing.
+}
+
 pub type Scheduler {
   pub readonly now: Tick = 0,
+  pub readonly totals: Totals = Totals {},
+  backups: Backups,
   calendars: List<Calendar>,
   dead: Set<Processor> = Set(),
   pending: Heap<Booking>,
-  next_id: Int = 0,
 }
 
 // Returns a scheduler at tick 0, whose processors are all idle.
-pub fn Scheduler.new(processors: ProcessorCount) -> Scheduler {
+pub fn Scheduler.new(processors: ProcessorCount, backups: Backups = :shared) -> Scheduler {
   Scheduler {
+    backups,
     calendars: List.filled_by(processors, owner => Calendar.new(owner, processors)),
     pending: Heap(),
   }
@@ -61,13 +75,16 @@ pub fn Scheduler.new(processors: ProcessorCount) -> Scheduler {
 pub fn Scheduler.admit(edit self, job: Job) -> Booking fails Refusal {
   if (job.deadline - max(job.ready, @now)) / 2 < job.length { fail :too_tight }
   if @processor_count() - @dead.size < 2 { fail :too_few_processors }
-  found = place(@calendars, job, @now) else fail :no_room
+  found = place(@calendars, @backups, job, @now) else fail :no_room
 
-  booked = Booking.new(@next_id, job, found.primary, found.backup)
-  @next_id += 1
+  booked = Booking.new(@totals.accepted, job, found.primary, found.backup)
   @calendars[found.primary.processor].reserve_outright(found.primary.span())
   @calendars[found.backup.processor].reserve_backup(found.primary.processor, found.backup.span())
   @pending.push(booked, ends_first)
+
+  @totals.accepted += 1
+  @totals.backup_ticks += job.length
+  @totals.saved_ticks += found.shared
   booked
 }
 
@@ -85,6 +102,12 @@ pub fn Scheduler.advance_to(edit self, time: Tick) -> ignorable List<Booking> {
 
     ran = done.running_slot()
     @calendars[ran.processor].forget_until(ran.end)
+    if done.status == :backup_only {
+      @totals.finished_on_backup += 1
+    } else {
+      @totals.finished_on_primary += 1
+    }
+
     finished.push(done)
   }
 
@@ -122,6 +145,7 @@ pub fn Scheduler.fail_processor(edit self, processor: Processor) -> ignorable Im
 
   impact.unprotected.append(@rebook(survivors))
   impact.unprotected.sort_by_int(it => it.id)
+  @totals.lost += impact.lost.size
   impact
 }
 

@@ -151,3 +151,33 @@ test "repairing a working processor leaves its reservations alone" {
   scheduler.repair(each(0..3))
   expect scheduler.calendars == three_tight_jobs().calendars
 }
+
+test "the totals say how jobs ended and what sharing saved" {
+  var scheduler = three_tight_jobs()
+  scheduler.fail_processor(1)
+  scheduler.fail_processor(2)
+  scheduler.advance_to(10)
+  expect scheduler.totals == Totals {
+    accepted: 3,
+    finished_on_primary: 1,
+    finished_on_backup: 1,
+    lost: 1,
+    backup_ticks: 15,
+    saved_ticks: 5,
+  }
+}
+
+test "separate backups save nothing, and fewer jobs fit" {
+  job = Job { length: 5, deadline: 15 }
+  var sharing = Scheduler.new(4), separate = Scheduler.new(4, :separate)
+  for _ in 0..12 {
+    _ = sharing.admit(job) catch _ {}
+    _ = separate.admit(job) catch _ {}
+  }
+
+  // Eight backups share three slots.
+  expect sharing.totals.accepted == 8 and sharing.totals.saved_ticks == (8 - 3) * 5
+
+  // Four backups fill the last slot of every processor, which leaves none for a fifth job.
+  expect separate.totals.accepted == 4 and separate.totals.saved_ticks == 0
+}

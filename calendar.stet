@@ -30,6 +30,10 @@ pub fn Calendar.earliest_free(self, window: Span, length: Length) -> Span? {
   @room[@owner].earliest(window, length)
 }
 
+pub fn Calendar.latest_free(self, window: Span, length: Length) -> Span? {
+  @room[@owner].latest(window, length)
+}
+
 // Returns the last span that could hold a backup of a job whose primary is on `primary`.
 pub fn Calendar.latest_for_backup(self, primary: Processor, window: Span, length: Length) -> Span? {
   @room[primary].latest(window, length)

@@ -4,19 +4,22 @@ import ./booking { Job, Slot }
 import ./calendar { Calendar }
 import ./gaps { Length, Span, Tick }
 
+// Whether backups may overlap. Keeping them separate is only good for seeing what sharing gains.
+pub type Backups = shared | separate
+
 // `shared` counts the ticks of the backup that other backups already hold.
 pub data Placement { primary: Slot, backup: Slot, shared: Int }
 
 // Finds the earliest primary that can be given a backup, or returns none if there's no such pair.
 // An early primary releases its backup soon, and leaves the most time for it.
-pub fn place(calendars: [Calendar], job: Job, now: Tick) -> Placement? {
+pub fn place(calendars: [Calendar], backups: Backups, job: Job, now: Tick) -> Placement? {
   window = Span { start: max(job.ready, now), end: try Tick.of(job.deadline - job.length) }
 
   // A later primary on the same processor would only leave less time for the backup, so there's
   // one to try on each.
   var tried: Slot? = none
   while next_primary(calendars, window, job.length, tried) is some(primary) {
-    if with_backup(calendars, job, primary) is some(placement) { return placement }
+    if with_backup(calendars, backups, job, primary) is some(placement) { return placement }
     tried = primary
   }
 
@@ -42,12 +45,17 @@ fn comes_before(a: Slot, b: Slot) -> Bool {
 
 // Each other processor offers its latest slot, which is the least likely to be in the way of a
 // primary before it's released. The one that shares the most wins, and then the latest.
-fn with_backup(calendars: [Calendar], job: Job, primary: Slot) -> Placement? {
+fn with_backup(calendars: [Calendar], backups: Backups, job: Job, primary: Slot) -> Placement? {
   window = Span { start: primary.end, end: job.deadline }
   var best: Placement? = none
   for processor, calendar in calendars {
     if processor == primary.processor { continue }
-    span = calendar.latest_for_backup(primary.processor, window, job.length) else continue
+    latest = match backups {
+      :shared => calendar.latest_for_backup(primary.processor, window, job.length)
+      :separate => calendar.latest_free(window, job.length)
+    }
+
+    span = latest else continue
     shared = calendar.ticks_held(span)
     if best is some(other) and (other.shared, other.backup.start) >= (shared, span.start) {
       continue
