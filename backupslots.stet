@@ -151,12 +151,14 @@ pub fn Scheduler.fail_processor(edit self, processor: Processor) -> ignorable Im
 
 // Writes the calendars afresh, with every slot where it was. A backup that's going to run now takes
 // its time outright, so the ones that shared it are given up. Returns their jobs.
-fn Scheduler.rebook(edit self, survivors: [Booking]) -> List<Booking> {
+fn Scheduler.rebook(edit self, take survivors: List<Booking>) -> List<Booking> {
   count = @processor_count()
   @calendars = List.filled_by(count, owner => {
     if @dead.has(owner) { Calendar.closed(owner, count) } else { Calendar.new(owner, count) }
   })
 
+  // The order doesn't change the result, but going forward in time keeps the work in the cache.
+  survivors.sort_by_int(it => it.running_slot().start)
   for survivor in survivors {
     slot = survivor.running_slot()
     @calendars[slot.processor].reserve_outright(slot.span())
@@ -164,6 +166,7 @@ fn Scheduler.rebook(edit self, survivors: [Booking]) -> List<Booking> {
 
   var displaced = List<Booking>()
   @pending.clear()
+  survivors.sort_by_int(it => it.backup.start)
   for survivor in survivors {
     var kept = survivor
     if kept.status == :protected {

@@ -12,7 +12,8 @@ pub type Length = Int where it >= 1
 // The ticks from `start` up to, but not including, `end`.
 pub data Span { start: Tick, end: Tick }
 
-// A node that grows past this is split in two.
+// A node that grows past this is split in two. At this size, a scan from the front is faster than a
+// binary search, since its cache misses overlap.
 const max_entries = 32
 
 // In a leaf, an entry is a gap. In a branch, it covers all the gaps of one child.
@@ -42,7 +43,7 @@ pub fn Gaps.earliest(self, window: Span, length: Length) -> Span? {
 
 // Returns the last free span of this length inside the window.
 pub fn Gaps.latest(self, window: Span, length: Length) -> Span? {
-  for at in reverse 0..@entries.partition_point(entry => entry.start < window.end) {
+  for at in reverse 0..@count_started_before(window.end) {
     entry = @entries[at]
     end = min(entry.end, window.end)
     if end - window.start < length { return none }
@@ -113,7 +114,7 @@ fn Gaps.cut(edit self, span: Span) {
 
 fn Gaps.join(edit self, span: Span) {
   // This is the gap that ends where the span starts, or else the first gap after the span.
-  next = @entries.partition_point(entry => entry.end < span.start)
+  next = @count_ended_by(span.start - 1)
   if @is_leaf() { return @join_in_leaf(next, span) }
 
   at = min(next, @entries.size - 1)
@@ -201,8 +202,12 @@ fn Gaps.first_gap(self) -> Span {
   Span { start: @entries[0].start, end: @entries[0].end }
 }
 
-fn Gaps.count_ended_by(self, time: Tick) -> Size {
-  @entries.partition_point(entry => entry.end <= time)
+fn Gaps.count_ended_by(self, time: Int) -> Size {
+  @entries.find_where(entry => entry.end > time) else @entries.size
+}
+
+fn Gaps.count_started_before(self, time: Tick) -> Size {
+  @entries.find_where(entry => entry.start >= time) else @entries.size
 }
 
 fn Gaps.is_leaf(self) -> Bool { @children.is_empty() }

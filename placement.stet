@@ -33,6 +33,7 @@ fn next_primary(calendars: [Calendar], window: Span, length: Length, tried: Slot
     slot = Slot.of(processor, calendar.earliest_free(window, length) else continue)
     if tried is some(other) and not comes_before(other, slot) { continue }
     if best is some(other) and comes_before(other, slot) { continue }
+    if slot.start == window.start { return slot }  // Nothing can beat this.
     best = slot
   }
 
@@ -62,6 +63,7 @@ fn with_backup(calendars: [Calendar], backups: Backups, job: Job, primary: Slot)
     }
 
     best = Placement { primary, backup: Slot.of(processor, span), shared }
+    if shared == job.length and span.end == job.deadline { break }  // Nothing can beat this.
   }
 
   best
