@@ -73,6 +73,12 @@ pub fn Scheduler.new(processors: ProcessorCount, backups: Backups = :shared) -> 
 
 // Books a primary and a backup for a job that arrives now, or fails and changes nothing.
 pub fn Scheduler.admit(edit self, job: Job) -> Booking fails Refusal {
+  claim (fails :too_tight) == (max(job.ready, @now) + 2 * job.length > job.deadline)
+  claim if fails { identical(self, old self) }
+  claim if succeeds {
+    result.job == job and result.status == :protected and result.primary.start >= @now
+  }
+
   if (job.deadline - max(job.ready, @now)) / 2 < job.length { fail :too_tight }
   if @processor_count() - @dead.size < 2 { fail :too_few_processors }
   found = place(@calendars, @backups, job, @now) else fail :no_room

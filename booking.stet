@@ -31,15 +31,34 @@ pub type Booking {
   pub readonly backup: Slot,
   pub readonly status: Status = :protected,
 }
+  claim is_safe_pair(@job, @primary, @backup)
+
+// Either slot is enough to do the job in time, no one failure can take both, and the backup isn't
+// due until it's known whether the primary succeeded.
+pub spec fn is_safe_pair(job: Job, primary: Slot, backup: Slot) -> Bool {
+  primary.processor != backup.processor
+    and primary.end == primary.start + job.length
+    and backup.end == backup.start + job.length
+    and job.ready <= primary.start
+    and primary.end <= backup.start
+    and backup.end <= job.deadline
+}
 
 pub Booking is Equal
 
 internal fn Booking.new(id: Int, job: Job, primary: Slot, backup: Slot) -> Booking {
+  proved require is_safe_pair(job, primary, backup)
+
   Booking { id, job, primary, backup }
 }
 
 // Returns the slot that the job runs in, unless another failure comes first.
 pub fn Booking.running_slot(self) -> Slot {
+  claim result == match @status {
+    :protected | :primary_only => @primary
+    :backup_only => @backup
+  }
+
   if @status == :backup_only { @backup } else { @primary }
 }
 

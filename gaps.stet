@@ -12,6 +12,10 @@ pub type Length = Int where it >= 1
 // The ticks from `start` up to, but not including, `end`.
 pub data Span { start: Tick, end: Tick }
 
+pub spec fn Span.fits(self, window: Span, length: Int) -> Bool {
+  window.start <= @start and @end == @start + length and @end <= window.end
+}
+
 // A node that grows past this is split in two. At this size, a scan from the front is faster than a
 // binary search, since its cache misses overlap.
 const max_entries = 32
@@ -29,6 +33,8 @@ pub fn Gaps.new() -> Gaps { Gaps { entries: [gap(0, Int.max_value())] } }
 
 // Returns the first free span of this length inside the window.
 pub fn Gaps.earliest(self, window: Span, length: Length) -> Span? {
+  claim if result is some(span) { span.fits(window, length) }
+
   for at in @count_ended_by(window.start)..@entries.size {
     entry = @entries[at]
     start = max(entry.start, window.start)
@@ -43,6 +49,8 @@ pub fn Gaps.earliest(self, window: Span, length: Length) -> Span? {
 
 // Returns the last free span of this length inside the window.
 pub fn Gaps.latest(self, window: Span, length: Length) -> Span? {
+  claim if result is some(span) { span.fits(window, length) }
+
   for at in reverse 0..@count_started_before(window.end) {
     entry = @entries[at]
     end = min(entry.end, window.end)
@@ -128,6 +136,7 @@ fn Gaps.join(edit self, span: Span) {
     @refresh(at + 1)
   }
 
+  // allow(may-not-terminate): each call goes down one level of the tree.
   @children[at].join(whole)
   @refresh(at)
 }

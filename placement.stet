@@ -1,6 +1,6 @@
 // Chooses where a job goes. Nothing here changes a calendar.
 
-import ./booking { Job, Slot }
+import ./booking { Job, Slot, is_safe_pair }
 import ./calendar { Calendar }
 import ./gaps { Length, Span, Tick }
 
@@ -13,6 +13,10 @@ pub data Placement { primary: Slot, backup: Slot, shared: Int }
 // Finds the earliest primary that can be given a backup, or returns none if there's no such pair.
 // An early primary releases its backup soon, and leaves the most time for it.
 pub fn place(calendars: [Calendar], backups: Backups, job: Job, now: Tick) -> Placement? {
+  claim if result is some(found) {
+    is_safe_pair(job, found.primary, found.backup) and found.primary.start >= now
+  }
+
   window = Span { start: max(job.ready, now), end: try Tick.of(job.deadline - job.length) }
 
   // A later primary on the same processor would only leave less time for the backup, so there's
@@ -28,6 +32,8 @@ pub fn place(calendars: [Calendar], backups: Backups, job: Job, now: Tick) -> Pl
 
 // Of each processor's earliest free slot, returns the first that comes after `tried`.
 fn next_primary(calendars: [Calendar], window: Span, length: Length, tried: Slot?) -> Slot? {
+  claim if result is some(slot) { slot.span().fits(window, length) }
+
   var best: Slot? = none
   for processor, calendar in calendars {
     slot = Slot.of(processor, calendar.earliest_free(window, length) else continue)
@@ -47,6 +53,12 @@ fn comes_before(a: Slot, b: Slot) -> Bool {
 // Each other processor offers its latest slot, which is the least likely to be in the way of a
 // primary before it's released. The one that shares the most wins, and then the latest.
 fn with_backup(calendars: [Calendar], backups: Backups, job: Job, primary: Slot) -> Placement? {
+  claim if result is some(found) {
+    found.primary == primary
+      and found.backup.processor != primary.processor
+      and found.backup.span().fits(Span { start: primary.end, end: job.deadline }, job.length)
+  }
+
   window = Span { start: primary.end, end: job.deadline }
   var best: Placement? = none
   for processor, calendar in calendars {
