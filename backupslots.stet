@@ -73,10 +73,10 @@ pub fn Scheduler.new(processors: ProcessorCount, backups: Backups = :shared) -> 
 
 // Books a primary and a backup for a job that arrives now, or fails and changes nothing.
 pub fn Scheduler.admit(edit self, job: Job) -> Booking fails Refusal {
-  claim (fails :too_tight) == (max(job.ready, @now) + 2 * job.length > job.deadline)
+  claim (fails :too_tight) == (max(job.ready, old @now) + 2 * job.length > job.deadline)
   claim if fails { identical(self, old self) }
   claim if succeeds {
-    result.job == job and result.status == :protected and result.primary.start >= @now
+    result.job == job and result.status == :protected and result.primary.start >= old @now
   }
 
   if (job.deadline - max(job.ready, @now)) / 2 < job.length { fail :too_tight }
