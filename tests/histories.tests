@@ -3,6 +3,7 @@
 import backupslots { Booking, Job, Refusal, Scheduler }
 import random
 import ./plain { Plain, PlainJob, overlap }
+import ./sweep
 
 type Step = arrive(Job) | wait(Int) | kill(Size) | repair(Size)
 
@@ -33,6 +34,17 @@ fn refusal_of(edit scheduler: Scheduler, job: Job) -> Refusal? {
   none
 }
 
+fn kill_in_both(edit scheduler: Scheduler, edit plain: Plain, processor: Size) {
+  before = copy plain.jobs
+  plain.kill(processor)
+  impact = scheduler.fail_processor(processor)
+  changed = plain.jobs.filter(job => not before.has(job))
+  expect impact.activated.map(as_plain) == changed.filter(job => job.primary is none)
+  expect impact.unprotected.map(as_plain) == changed.filter(job => job.backup is none)
+  expect impact.lost.map(as_plain)
+    == before.filter(job => { not plain.jobs.any(kept => kept.id == job.id) })
+}
+
 test "it does just what the plain scheduler does" (seed: u32, may_share: Bool) {
   set_time_limit(120s)
   var rng = random.new(seed)
@@ -48,16 +60,7 @@ test "it does just what the plain scheduler does" (seed: u32, may_share: Bool) {
         for _ in 0..ticks { finished.append(plain.tick()) }
         expect scheduler.advance_to(plain.now).map(as_plain) == finished
       }
-      :kill(processor) => {
-        before = copy plain.jobs
-        plain.kill(processor)
-        impact = scheduler.fail_processor(processor)
-        changed = plain.jobs.filter(job => not before.has(job))
-        expect impact.activated.map(as_plain) == changed.filter(job => job.primary is none)
-        expect impact.unprotected.map(as_plain) == changed.filter(job => job.backup is none)
-        expect impact.lost.map(as_plain)
-          == before.filter(job => { not plain.jobs.any(kept => kept.id == job.id) })
-      }
+      :kill(processor) => kill_in_both(edit scheduler, edit plain, processor)
       :repair(processor) => {
         plain.is_working[processor] = true
         scheduler.repair(processor)
@@ -66,6 +69,82 @@ test "it does just what the plain scheduler does" (seed: u32, may_share: Bool) {
 
     expect scheduler.bookings().map(as_plain) == plain.jobs and scheduler.totals == plain.totals
   }
+}
+
+// A kind of history. Jobs are up to `longest` ticks long, and are ready within `notice` ticks.
+// They're due up to `laxity` lengths after that.
+data Mix { processors: Size, start: Int = 0, longest: Int, notice: Int, laxity: Int = 8 }
+
+const mixes = [
+  Mix { processors: 4, longest: 100, notice: 5000 },
+  Mix { processors: 16, longest: 100, notice: 600 },
+  Mix { processors: 7, longest: 3, notice: 40, start: (1 << 24) - 30 },
+  Mix { processors: 35, longest: 50, notice: 30, laxity: 4 },
+  Mix { processors: 3, longest: 20, notice: 1, laxity: 3000 },
+  Mix { processors: 2, longest: 4000, notice: 100_000, laxity: 100 },
+  Mix { processors: 9, longest: 8300, notice: 100_000 },
+  Mix { processors: 3, longest: 100, notice: 1 << 61 },
+  Mix { processors: 5, longest: 1 << 36, notice: 1 << 41, start: 1 << 60 },
+  Mix { processors: 4, longest: 1 << 58, notice: 1 << 62, laxity: 16 },
+  Mix { processors: 4, longest: 100, notice: 5000, start: Int.max_value() - 6000 },
+]
+
+// Adds two times, but stops at the end of time.
+fn later(time: Int, ticks: Int) -> Int { time + min(ticks, Int.max_value() - time) }
+
+// One job in five is far shorter than the rest, and one in twenty has been ready since tick 0.
+fn Mix.random_job(self, edit rng: random.Rng, now: Int) -> Job {
+  length = 1 + rng.below(if rng.below(5) == 0 { @longest.isqrt() } else { @longest })
+  ready = later(now, rng.below(@notice))
+  deadline = later(ready, length + rng.below(@laxity * length))
+  Job { ready: if rng.below(20) == 0 { 0 } else { ready }, length, deadline }
+}
+
+fn compare_with_sweep(mix: Mix, seed: u32, steps: Int) {
+  var rng = random.new(seed)
+  may_share = rng.below(4) > 0
+  var scheduler = Scheduler.new(mix.processors, if may_share { :shared } else { :separate })
+  var plain = Plain { is_working: List.filled(mix.processors, true), may_share, now: mix.start }
+  scheduler.advance_to(mix.start)
+
+  for _ in 0..steps {
+    processor = rng.below(mix.processors)
+    match rng.below(100) {
+      0 => kill_in_both(edit scheduler, edit plain, processor)
+      1..=10 => {
+        plain.is_working[processor] = true
+        scheduler.repair(processor)
+      }
+      11..=20 => {
+        time = later(plain.now, rng.below(max(mix.longest, mix.notice / 20)))
+        expect scheduler.advance_to(time).map(as_plain) == sweep.advance_to(edit plain, time)
+      }
+      else => {
+        job = mix.random_job(edit rng, plain.now)
+        expected = sweep.admit(edit plain, job)
+        booked = scheduler.admit(job) catch refusal {
+          expect refusal == expected
+          continue
+        }
+
+        expect expected is none and as_plain(booked) == plain.jobs.last()
+      }
+    }
+  }
+
+  expect scheduler.bookings().map(as_plain) == plain.jobs and scheduler.totals == plain.totals
+  end = Int.max_value()
+  expect scheduler.advance_to(end).map(as_plain) == sweep.advance_to(edit plain, end)
+}
+
+test "it agrees with a sweep on a long history of each kind" {
+  set_time_limit(120s)
+  compare_with_sweep(each(mixes), 1, 1500)
+}
+
+test "it agrees with a sweep on histories of any kind" (seed: u32) {
+  set_time_limit(120s)
+  compare_with_sweep(mixes[seed % mixes.size], seed, 200)
 }
 
 // This looks only at what ran, and knows nothing of how slots are chosen or shared.

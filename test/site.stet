@@ -1,0 +1,38 @@
+// Runs the busy site of bench/site.stet. The expected summaries come from the first version of the
+// scheduler, which kept a plain B-tree of gaps for each pair of processors.
+
+import ../bench/site
+
+fn check(processors: Size, arrivals: Int, scale: Int, expected: Str) {
+  summary = site.run(processors, arrivals, scale)
+  if summary != expected {
+    panic("{processors} processors: {summary}, and not {expected}")
+  }
+}
+
+fn main() {
+  check(
+    4,
+    300_000,
+    1,
+    "356502 accepted, 96185 waiting, 20733 lost, 4627234 ticks saved, checksum 8365747883907267345",
+  )
+  check(
+    16,
+    300_000,
+    1,
+    "394819 accepted, 112549 waiting, 10301 lost, 15075967 ticks saved, checksum 1702653113425336613",
+  )
+  check(
+    40,
+    100_000,
+    1,
+    "199994 accepted, 119013 waiting, 0 lost, 9342187 ticks saved, checksum -3504484380848843573",
+  )
+  check(
+    4,
+    200_000,
+    1000,
+    "275063 accepted, 123300 waiting, 0 lost, 3866033753 ticks saved, checksum 4807302795513678571",
+  )
+}
