@@ -5,6 +5,7 @@
 
 pub module
 
+import ./agenda { Agenda }
 import ./booking
 import ./calendar { Calendar }
 import ./gaps
@@ -59,7 +60,7 @@ pub type Scheduler {
   backups: Backups,
   calendars: List<Calendar>,
   dead: Set<Processor> = Set(),
-  pending: Heap<Booking>,
+  pending: Agenda,
 }
 
 // Returns a scheduler at tick 0, whose processors are all idle.
@@ -67,7 +68,7 @@ pub fn Scheduler.new(processors: ProcessorCount, backups: Backups = :shared) -> 
   Scheduler {
     backups,
     calendars: List.filled_by(processors, owner => Calendar.new(owner, processors)),
-    pending: Heap(),
+    pending: Agenda.new(),
   }
 }
 
@@ -86,7 +87,7 @@ pub fn Scheduler.admit(edit self, job: Job) -> Booking fails Refusal {
   booked = Booking.new(@totals.accepted, job, found.primary, found.backup)
   @calendars[found.primary.processor].reserve_outright(found.primary.span())
   @calendars[found.backup.processor].reserve_backup(found.primary.processor, found.backup.span())
-  @pending.push(booked, ends_first)
+  @pending.add(booked)
 
   @totals.accepted += 1
   @totals.backup_ticks += job.length
@@ -100,8 +101,8 @@ pub fn Scheduler.advance_to(edit self, time: Tick) -> ignorable List<Booking> {
   require time >= @now
 
   @now = time
-  var finished = List<Booking>()
-  while @pop_finished() is some(done) {
+  finished = @pending.finish_until(time)
+  for done in finished {
     if done.status == :protected {
       @calendars[done.backup.processor].release_backup(done.primary.processor, done.backup.span())
     }
@@ -113,16 +114,9 @@ pub fn Scheduler.advance_to(edit self, time: Tick) -> ignorable List<Booking> {
     } else {
       @totals.finished_on_primary += 1
     }
-
-    finished.push(done)
   }
 
   finished
-}
-
-fn Scheduler.pop_finished(edit self) -> Booking? {
-  first = try @pending.peek()
-  if first.running_slot().end <= @now { @pending.pop(ends_first) } else { none }
 }
 
 // Kills a processor now, along with whatever it was running. It stays dead until it's repaired, and
@@ -171,7 +165,7 @@ fn Scheduler.rebook(edit self, take survivors: List<Booking>) -> List<Booking> {
   }
 
   var displaced = List<Booking>()
-  @pending.clear()
+  @pending.revise(_ => none)
   survivors.sort_by_int(it => it.backup.start)
   for survivor in survivors {
     var kept = survivor
@@ -185,7 +179,7 @@ fn Scheduler.rebook(edit self, take survivors: List<Booking>) -> List<Booking> {
       }
     }
 
-    @pending.push(kept, ends_first)
+    @pending.add(kept)
   }
 
   displaced
@@ -209,8 +203,4 @@ pub fn Scheduler.is_working(self, processor: Processor) -> Bool {
 }
 
 // Returns the jobs that are waiting or running, in the order of admission.
-pub fn Scheduler.bookings(self) -> List<Booking> { @pending.unordered().sorted_by(it => it.id) }
-
-fn ends_first(a: Booking, b: Booking) -> Bool {
-  (a.running_slot().end, a.id) < (b.running_slot().end, b.id)
-}
+pub fn Scheduler.bookings(self) -> List<Booking> { @pending.bookings() }

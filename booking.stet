@@ -46,10 +46,16 @@ pub spec fn is_safe_pair(job: Job, primary: Slot, backup: Slot) -> Bool {
 
 pub Booking is Equal
 
-internal fn Booking.new(id: Int, job: Job, primary: Slot, backup: Slot) -> Booking {
+internal fn Booking.new(
+  id: Int,
+  job: Job,
+  primary: Slot,
+  backup: Slot,
+  status: Status = :protected,
+) -> Booking {
   proved require is_safe_pair(job, primary, backup)
 
-  Booking { id, job, primary, backup }
+  Booking { id, job, primary, backup, status }
 }
 
 // Returns the slot that the job runs in, unless another failure comes first.

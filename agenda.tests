@@ -1,0 +1,47 @@
+import random
+import ./booking { Job, Slot }
+
+// Its primary is on processor 0, and its backup ends `delay` ticks later on processor 1.
+fn ending_at(id: Int, end: Tick, delay: Int) -> Booking {
+  primary = Slot { processor: 0, start: end - 1, end }
+  backup = Slot { processor: 1, start: end + delay - 1, end: end + delay }
+  Booking.new(id, Job { ready: end - 1, length: 1, deadline: backup.end }, primary, backup)
+}
+
+test "jobs come out as they would from a sorted list" (seed: u32) {
+  var rng = random.new(seed), agenda = Agenda.new(), plain = List<Booking>(), now = 0
+  bits = 1 + rng.below(55)
+  for id in 0..300 {
+    distance = rng.below(1 << rng.below(bits))
+    match rng.below(50) {
+      0 => {
+        dead = rng.below(2)
+        agenda.revise(it => it.after_failure(dead))
+        plain = plain.filter_map(it => it.after_failure(dead))
+      }
+      1..=4 => {
+        now += distance
+        due = plain.filter(it => it.running_slot().end <= now)
+        expect agenda.finish_until(now) == due.sorted_by(it => it.running_slot().end)
+        plain.retain(it => it.running_slot().end > now)
+      }
+      else => {
+        booking = ending_at(id, now + 1 + distance, 1 + rng.below(1 << rng.below(bits)))
+        agenda.add(booking)
+        plain.push(booking)
+      }
+    }
+  }
+
+  expect agenda.bookings() == plain
+}
+
+test "a long run reuses its chunks" {
+  var agenda = Agenda.new()
+  for now in 0..5000 {
+    agenda.add(ending_at(now, now + 10, 1))
+    expect agenda.finish_until(now).size == Int(now >= 10)
+  }
+
+  expect agenda.chunks.size <= 12
+}

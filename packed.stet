@@ -1,0 +1,105 @@
+// Keeps a waiting booking in 24 bytes, where a Booking takes 88.
+
+import ./booking { Booking, Job, Slot, Status }
+import ./gaps { Tick }
+
+// `end` is when the running slot ends. `shape` holds the status, both processors and the distances
+// between the job's other times, or is 0 if they're too large for it.
+pub type Packed { pub readonly id: Int, pub readonly end: Tick, shape: u64 }
+
+// Returns a value to fill unused memory with.
+pub fn Packed.blank() -> Packed { Packed { id: 0, end: 0, shape: 0 } }
+
+// Each is a bit field of a shape. The length is never 0, so neither is a shape.
+table Field | at: u8 | bits: u8 {
+  length    | 0      | 12
+  wait      | 12     | 12  // From when the job is ready to its primary.
+  between   | 24     | 12  // From its primary to its backup.
+  slack     | 36     | 12  // From its backup to its deadline.
+  primary   | 48     | 7
+  backup    | 55     | 7  // This skips over the primary's number.
+  status    | 62     | 2
+}
+
+inline fn Field.excess(self, value: Int) -> Int { value >> @bits }
+
+inline fn Field.holding(self, value: Int) -> u64 { u64(value) << @at }
+
+inline fn Field.of(self, shape: u64) -> Int { Int((shape >> @at) & ((u64(1) << @bits) - 1)) }
+
+// Packs bookings, and keeps the ones that don't fit by their ids.
+pub type Packer { outsized: Map<Int, Booking> = Map() }
+
+pub fn Packer.new() -> Packer { Packer {} }
+
+pub inline fn Packer.pack(edit self, booking: Booking) -> Packed {
+  shape = shape_of(booking)
+  if shape == 0 { @outsized[booking.id] = booking }
+  Packed { id: booking.id, end: booking.running_slot().end, shape }
+}
+
+pub inline fn Packer.unpack(self, packed: Packed) -> Booking {
+  if packed.shape != 0 { return from_shape(packed) }
+  @outsized.get(packed.id) else panic("this packer packed the booking")
+}
+
+// Unpacks a booking for the last time.
+pub inline fn Packer.remove(edit self, packed: Packed) -> Booking {
+  if packed.shape != 0 { return from_shape(packed) }
+  @outsized.swap_remove(packed.id) else panic("this packer packed the booking")
+}
+
+inline fn shape_of(booking: Booking) -> u64 {
+  Booking { job, primary, backup, status, .. } = booking
+  wait = primary.start - job.ready
+  between = backup.start - primary.end
+  slack = job.deadline - backup.end
+  other = backup.processor - Int(backup.processor > primary.processor)
+  excess = Field.length.excess(job.length)
+    | Field.wait.excess(wait)
+    | Field.between.excess(between)
+    | Field.slack.excess(slack)
+    | Field.primary.excess(primary.processor)
+    | Field.backup.excess(other)
+
+  if excess != 0 { return 0 }
+  Field.length.holding(job.length)
+    | Field.wait.holding(wait)
+    | Field.between.holding(between)
+    | Field.slack.holding(slack)
+    | Field.primary.holding(primary.processor)
+    | Field.backup.holding(other)
+    | Field.status.holding(Int(status))
+}
+
+inline fn from_shape(packed: Packed) -> Booking {
+  Packed { id, end, shape } = packed
+  (length, between) = (Field.length.of(shape), Field.between.of(shape))
+  status = Status.all[Field.status.of(shape)]
+  start = end - length - Int(status == :backup_only) * (between + length)
+  primary = Slot { processor: Field.primary.of(shape), start, end: start + length }
+  other = Field.backup.of(shape)
+  backup = Slot {
+    processor: other + Int(other >= primary.processor),
+    start: primary.end + between,
+    end: primary.end + between + length,
+  }
+
+  ready = start - Field.wait.of(shape)
+  job = Job { ready, length, deadline: backup.end + Field.slack.of(shape) }
+  Booking.new(id, job, primary, backup, status)
+}
+
+// Collects bookings in any order, and gives them back in the order of admission.
+pub type Batch { packer: Packer = Packer {}, items: List<Packed> = [] }
+
+pub fn Batch.new() -> Batch { Batch {} }
+
+pub fn Batch.push(edit self, booking: Booking) { @items.push(@packer.pack(booking)) }
+
+pub fn Batch.into_list(take self) -> List<Booking> {
+  Batch { packer, items } = take self
+  var sorted = items
+  sorted.sort_by_int(it => it.id)
+  sorted.map(it => packer.unpack(it))
+}
