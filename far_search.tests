@@ -1,0 +1,94 @@
+import random
+import ./offsets { Long, Short }
+import ./timeline { Held, fill, overlap, random_span }
+
+// Tries each place where a slot could touch the window's edge or a reservation.
+pub fn plain_find(
+  all: [Held],
+  lane: Size,
+  purpose: Purpose,
+  window: Span,
+  length: Length,
+) -> Span? {
+  obstacles = all.filter(it => {
+    it.lane == lane
+      and overlap(it.span, window)
+      and (purpose is not :backup(own) or it.holder == outright or it.holder == own)
+  })
+
+  starts = [window.start, window.end - length]
+    + obstacles.flat_map(it => [it.span.end, it.span.start - length])
+
+  var slots = starts
+    .filter(it => window.start <= it <= window.end - length)
+    .sorted()
+    .map(start => Span { start, end: start + length })
+
+  if purpose != :primary { slots.reverse() }
+  slots.first_where(slot => not obstacles.any(it => overlap(it.span, slot)))
+}
+
+pub fn plain_ticks_held(all: [Held], lane: Size, span: Span) -> Int {
+  inside = all.filter(it => it.lane == lane and overlap(it.span, span))
+  edges =
+    inside.flat_map(it => [max(it.span.start, span.start), min(it.span.end, span.end)]).sorted()
+  var held = 0
+  for at in 1..edges.size {
+    piece = Span { start: edges[at - 1], end: edges[at] }
+    if inside.any(it => overlap(it.span, piece)) { held += piece.end - piece.start }
+  }
+
+  held
+}
+
+// Searches between releases and reservations, so that what's remembered goes out of date.
+fn check_searches<T: Offset>(edit timeline: Timeline<T, 4>, seed: u32) {
+  var rng = random.new(seed), shortcuts = List.filled(4, Shortcuts.new())
+  span = random_span(edit rng)
+  size = span.end - span.start
+  var all = fill(edit timeline, edit rng, span, 800), released = List<Held>()
+  for _ in 0..200 {
+    if rng.below(8) == 0 and released.pop() is some(held) {
+      timeline.reserve(held.lane, held.span, held.holder)
+      shortcuts[held.lane].forget(held.span, held.holder)
+      all.push(held)
+    } else if rng.below(2) == 0 {
+      held = all.swap_remove(rng.below(all.size))
+      timeline.release(held.lane, held.span, held.holder, 0)
+      shortcuts[held.lane].forget(held.span, held.holder)
+      released.push(held)
+    }
+
+    lane = rng.below(2)
+    purpose = if rng.below(2) == 0 { Purpose.primary } else { :backup(1 + rng.below(2)) }
+    window = Span { start: span.start + rng.below(size / 4), end: span.end - rng.below(size / 4) }
+    length = 1 + rng.below(size / 16)
+    expect find(timeline, edit shortcuts[lane], lane, purpose, window, length)
+      == plain_find(all, lane, purpose, window, length)
+
+    slot = Span { start: window.start, end: window.start + length }
+    expect ticks_held(timeline, lane, slot) == plain_ticks_held(all, lane, slot)
+  }
+}
+
+test "a search finds what trying every place does" (seed: u32, is_short: Bool) {
+  set_time_limit(120s)
+  var short = Timeline<Short, 4>.new(), long = Timeline<Long, 4>.new()
+  if is_short { check_searches(edit short, seed) } else { check_searches(edit long, seed) }
+}
+
+test "a search skips the pages that an earlier one passed in vain" {
+  var timeline = Timeline<Short, 4>.new(), shortcuts = Shortcuts.new()
+  for start in 0..100_000 by 5 {
+    timeline.reserve(0, Span { start, end: start + 4 }, outright)
+  }
+
+  window = Span { start: 0, end: 100_001 }
+  expect find(timeline, edit shortcuts, 0, :primary, window, 2)
+    == Span { start: 99_999, end: 100_001 }
+
+  whole = Purpose.primary.view(window)
+  var search = Search { lane: 0, purpose: :primary, length: 2, window: whole, start: 0, checked: 0 }
+  search.visit(timeline, timeline.root(), edit shortcuts.trees[0].root)
+  expect search.start == 99_999 and search.pages_read <= few_pages
+}
