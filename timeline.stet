@@ -3,6 +3,7 @@
 // A page covers an aligned power of two of ticks, and is halved when it fills up. A trie on the
 // digits of a time finds its page.
 
+import hint
 import ./gaps { Span, Tick }
 import ./offsets { Offset }
 import ./page { Holder, Page }
@@ -71,6 +72,18 @@ pub inline fn Timeline.leaf(self, branch: Branch) -> Leaf {
 pub inline fn Timeline.leaf_at(self, time: Tick) -> Leaf {
   if time >> @root_bits == 0 { return @leaf(@branch_at(time)) }
   Leaf { page: empty, span: Span { start: @root().span().end, end: Int.max_value() } }
+}
+
+// This is like `leaf_at`, but empty time is cut to the size of a page, so that offsets can reach
+// it.
+pub inline fn Timeline.page_at(self, time: Tick) -> Leaf {
+  leaf = @leaf_at(time)
+  if leaf.page != empty { return leaf }
+
+  hint.cold_path()
+  widest = Branch { slot: 0, start: time & ~low_bits(T.page_bits), bits: T.page_bits }.span()
+  span = Span { start: max(leaf.span.start, widest.start), end: min(leaf.span.end, widest.end) }
+  Leaf { page: empty, span }
 }
 
 // Returns the smallest branch that covers a time, which the root has to cover.
