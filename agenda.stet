@@ -5,7 +5,7 @@
 // clock reaches a bucket, its jobs move to lower levels. A bucket of level 0 is a single tick.
 
 import ./booking { Booking }
-import ./gaps { Tick }
+import ./ticks { Tick }
 import ./packed { Batch, Packed, Packer }
 
 const digit_bits = 6

@@ -7,13 +7,16 @@ pub module
 
 import ./agenda { Agenda }
 import ./booking
-import ./calendar { Calendar }
-import ./gaps
-import ./placement { place }
+import ./ticks
+import ./far_search { Shortcuts }
+import ./packed { Batch }
+import ./page { outright }
+import ./placement
+import ./timetable { Timetable }
 
-pub type Tick = gaps.Tick
-pub type Length = gaps.Length
-pub type Processor = calendar.Processor
+pub type Tick = ticks.Tick
+pub type Length = ticks.Length
+pub type Processor = booking.Processor
 pub type Job = booking.Job
 pub type Slot = booking.Slot
 pub type Status = booking.Status
@@ -58,41 +61,66 @@ pub type Scheduler {
   pub readonly now: Tick = 0,
   pub readonly totals: Totals = Totals {},
   backups: Backups,
-  calendars: List<Calendar>,
+  timetable: Timetable,
+  shortcuts: List<Shortcuts>,  // For each processor, what earlier searches have learned.
   dead: Set<Processor> = Set(),
   pending: Agenda,
+  ended_since_sweep: Int = 0,
 }
+
+// The past is dropped from the timetable each time that this many jobs have ended.
+const sweep_interval = 256
 
 // Returns a scheduler at tick 0, whose processors are all idle.
 pub fn Scheduler.new(processors: ProcessorCount, backups: Backups = :shared) -> Scheduler {
   Scheduler {
     backups,
-    calendars: List.filled_by(processors, owner => Calendar.new(owner, processors)),
+    timetable: Timetable.new(processors),
+    shortcuts: List.filled(processors, Shortcuts.new()),
     pending: Agenda.new(),
   }
 }
 
-// Books a primary and a backup for a job that arrives now, or fails and changes nothing.
+// Books a primary and a backup for a job that arrives now, or fails and changes nothing but
+// the shortcuts.
 pub fn Scheduler.admit(edit self, job: Job) -> Booking fails Refusal {
-  claim (fails :too_tight) == (max(job.ready, old @now) + 2 * job.length > job.deadline)
-  claim if fails { identical(self, old self) }
-  claim if succeeds {
+  tested claim (fails :too_tight) == (max(job.ready, old @now) + 2 * job.length > job.deadline)
+  tested claim if fails {
+    identical(Scheduler { ..self, shortcuts: old @shortcuts }, old self)
+  }
+
+  tested claim if succeeds {
     result.job == job and result.status == :protected and result.primary.start >= old @now
   }
 
   if (job.deadline - max(job.ready, @now)) / 2 < job.length { fail :too_tight }
   if @processor_count() - @dead.size < 2 { fail :too_few_processors }
-  found = place(@calendars, @backups, job, @now) else fail :no_room
+  found = @timetable.place(edit @shortcuts, @backups, job, @now) else fail :no_room
+  if not @timetable.can_hold(job.length) { @widen_for(job.length) }
 
   booked = Booking.new(@totals.accepted, job, found.primary, found.backup)
-  @calendars[found.primary.processor].reserve_outright(found.primary.span())
-  @calendars[found.backup.processor].reserve_backup(found.primary.processor, found.backup.span())
+  @reserve(booked)
   @pending.add(booked)
 
   @totals.accepted += 1
   @totals.backup_ticks += job.length
   @totals.saved_ticks += found.shared
   booked
+}
+
+inline fn Scheduler.reserve(edit self, booked: Booking) {
+  @timetable.reserve(edit @shortcuts, booked.running_slot(), outright)
+  if booked.status == :protected {
+    @timetable.reserve(edit @shortcuts, booked.backup, @backups.holder(booked.primary.processor))
+  }
+}
+
+// Writes the timetable afresh in a form that can hold longer jobs. This happens at most once.
+fn Scheduler.widen_for(edit self, length: Length) {
+  @timetable = Timetable.new(@processor_count(), length)
+  @shortcuts.fill(Shortcuts.new())
+  for processor in @dead { @timetable.kill(edit @shortcuts, processor) }
+  for booked in @bookings() { @reserve(booked) }
 }
 
 // Runs the processors until `time`, which can't be in the past. Returns the jobs that finished, in
@@ -103,17 +131,19 @@ pub fn Scheduler.advance_to(edit self, time: Tick) -> ignorable List<Booking> {
   @now = time
   finished = @pending.finish_until(time)
   for done in finished {
-    if done.status == :protected {
-      @calendars[done.backup.processor].release_backup(done.primary.processor, done.backup.span())
+    if done.status == :protected and done.backup.end > time {
+      holder = @backups.holder(done.primary.processor)
+      @timetable.release(edit @shortcuts, done.backup, holder, time)
     }
 
-    ran = done.running_slot()
-    @calendars[ran.processor].forget_until(ran.end)
-    if done.status == :backup_only {
-      @totals.finished_on_backup += 1
-    } else {
-      @totals.finished_on_primary += 1
-    }
+    @totals.finished_on_backup += Int(done.status == :backup_only)
+    @totals.finished_on_primary += Int(done.status != :backup_only)
+  }
+
+  @ended_since_sweep += finished.size
+  if @ended_since_sweep >= sweep_interval {
+    @timetable.forget_until(edit @shortcuts, time)
+    @ended_since_sweep = 0
   }
 
   finished
@@ -124,65 +154,46 @@ pub fn Scheduler.advance_to(edit self, time: Tick) -> ignorable List<Booking> {
 pub fn Scheduler.fail_processor(edit self, processor: Processor) -> ignorable Impact {
   require processor < @processor_count()
 
+  if not @is_working(processor) { return Impact {} }
   @dead.add(processor)
-  var impact = Impact {}, survivors = List<Booking>()
-  for before in @bookings() {
-    after = before.after_failure(processor) else {
-      impact.lost.push(before)
-      continue
+  @timetable.kill(edit @shortcuts, processor)
+
+  var activated = Batch.new(), unprotected = Batch.new(), lost = Batch.new()
+  @pending.revise(before => {
+    var after = before.after_failure(processor) else {
+      lost.push(before)
+      return none
+    }
+
+    // A backup that's going to run now has its time outright, so those that shared it are given up.
+    if after.status == :protected
+        and @backups == :shared
+        and @timetable.overlaps_outright(after.backup) {
+      @timetable.release(
+        edit @shortcuts,
+        after.backup,
+        @backups.holder(after.primary.processor),
+        @now,
+      )
+      after = after.without_backup()
     }
 
     if after.status != before.status {
-      if after.status == :backup_only {
-        impact.activated.push(after)
-      } else {
-        impact.unprotected.push(after)
-      }
+      if after.status == :backup_only { activated.push(after) } else { unprotected.push(after) }
     }
 
-    survivors.push(after)
-  }
-
-  impact.unprotected.append(@rebook(survivors))
-  impact.unprotected.sort_by_int(it => it.id)
-  @totals.lost += impact.lost.size
-  impact
-}
-
-// Writes the calendars afresh, with every slot where it was. A backup that's going to run now takes
-// its time outright, so the ones that shared it are given up. Returns their jobs.
-fn Scheduler.rebook(edit self, take survivors: List<Booking>) -> List<Booking> {
-  count = @processor_count()
-  @calendars = List.filled_by(count, owner => {
-    if @dead.has(owner) { Calendar.closed(owner, count) } else { Calendar.new(owner, count) }
+    after
   })
 
-  // The order doesn't change the result, but going forward in time keeps the work in the cache.
-  survivors.sort_by_int(it => it.running_slot().start)
-  for survivor in survivors {
-    slot = survivor.running_slot()
-    @calendars[slot.processor].reserve_outright(slot.span())
+  impact = Impact {
+    activated: activated.into_list(),
+    unprotected: unprotected.into_list(),
+    lost: lost.into_list(),
   }
 
-  var displaced = List<Booking>()
-  @pending.revise(_ => none)
-  survivors.sort_by_int(it => it.backup.start)
-  for survivor in survivors {
-    var kept = survivor
-    if kept.status == :protected {
-      edit spare = @calendars[kept.backup.processor]
-      if spare.has_room_for_backup(kept.primary.processor, kept.backup.span()) {
-        spare.reserve_backup(kept.primary.processor, kept.backup.span())
-      } else {
-        kept = kept.without_backup()
-        displaced.push(kept)
-      }
-    }
-
-    @pending.add(kept)
-  }
-
-  displaced
+  @totals.lost += impact.lost.size
+  @ended_since_sweep += impact.lost.size
+  impact
 }
 
 // Brings a dead processor back, with nothing booked on it. It does nothing to one that's working.
@@ -191,10 +202,10 @@ pub fn Scheduler.repair(edit self, processor: Processor) {
 
   if @is_working(processor) { return }
   _ = @dead.swap_remove(processor)
-  @calendars[processor] = Calendar.new(processor, @processor_count())
+  @timetable.repair(processor)
 }
 
-pub fn Scheduler.processor_count(self) -> Size { @calendars.size }
+pub fn Scheduler.processor_count(self) -> Size { @shortcuts.size }
 
 pub fn Scheduler.is_working(self, processor: Processor) -> Bool {
   require processor < @processor_count()

@@ -42,7 +42,7 @@ test "a refused job changes nothing" {
   expect scheduler.admit(tight) fails :no_room
   expect scheduler.admit(Job { ready: 20, length: 5, deadline: 29 }) fails :too_tight
   expect scheduler.admit(Job { ready: 40, length: 1, deadline: 30 }) fails :too_tight
-  expect scheduler.calendars == before.calendars and scheduler.bookings() == before.bookings()
+  expect scheduler.timetable == before.timetable and scheduler.bookings() == before.bookings()
 }
 
 test "times as large as an Int don't overflow" {
@@ -75,16 +75,15 @@ test "jobs finish in the order that they end, and none starts in the past" {
   expect scheduler.admit(Job { length: 1, deadline: 151 }) fails :too_tight
 }
 
-test "a long run leaves nothing behind in the calendars" {
-  var busy = Scheduler.new(3), quiet = Scheduler.new(3)
-  for time in 0..=3000 by 10 {
-    _ = busy.admit(Job { ready: time + 1, length: 3, deadline: time + 30 })
-    busy.advance_to(time + 10)
+test "a long run leaves nothing behind in the timetable" {
+  var scheduler = Scheduler.new(3)
+  for time in 0..=100_000 by 10 {
+    _ = scheduler.admit(Job { ready: time + 1, length: 3, deadline: time + 30 })
+    scheduler.advance_to(time + 10)
   }
 
-  _ = quiet.admit(Job { ready: 3001, length: 3, deadline: 3030 })
-  quiet.advance_to(3010)
-  expect busy.calendars == quiet.calendars
+  :few([bank]) = scheduler.timetable else panic("three processors need one small bank")
+  expect bank.timeline.pages.sum(page => page.rows.size) < 2 * sweep_interval
 }
 
 fn ids(bookings: [Booking]) -> List<Int> { bookings.map(it => it.id) }
@@ -149,7 +148,7 @@ test "one processor takes no new jobs until another is repaired" {
 test "repairing a working processor leaves its reservations alone" {
   var scheduler = three_tight_jobs()
   scheduler.repair(each(0..3))
-  expect scheduler.calendars == three_tight_jobs().calendars
+  expect scheduler.timetable == three_tight_jobs().timetable
 }
 
 test "the totals say how jobs ended and what sharing saved" {

@@ -1,7 +1,9 @@
 // Jobs, and the pair of slots that each one is given.
 
-import ./calendar { Processor }
-import ./gaps { Length, Span, Tick }
+import ./ticks { Length, Span, Tick }
+
+// Processors are numbered from 0.
+pub type Processor = Size
 
 // Work that takes `length` ticks without a break, can't start before `ready`, and has to end at or
 // before `deadline`.

@@ -3,7 +3,7 @@
 // A search that passes many pages in vain remembers the longest gap in them, so later ones skip
 // them. Only searches that go far pay for that, and an edit just forgets what it may have changed.
 
-import ./gaps { Length, Span, Tick }
+import ./ticks { Length, Span, Tick }
 import ./offsets { Offset }
 import ./page { Holder, outright }
 import ./timeline { Bits, Branch, Leaf, Timeline, digit_bits, digit_of, radix }

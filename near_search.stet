@@ -1,7 +1,7 @@
 // Searches all the gap lists of a timeline at once, with a vector lane for each. This only covers
 // what's a few pages away, which for most jobs is enough.
 
-import ./gaps { Length, Span, Tick }
+import ./ticks { Length, Span, Tick }
 import ./offsets { Offset }
 import ./page { Holder, Row, outright }
 import ./timeline { Timeline }

@@ -1,6 +1,6 @@
 // The two widths in which a page stores times. Neither is ever negative, so differences always fit.
 
-import ./gaps { Tick }
+import ./ticks { Tick }
 
 // A time, counted from a page's origin.
 pub trait Offset: Ordered + Plain {

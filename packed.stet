@@ -1,7 +1,7 @@
 // Keeps a waiting booking in 24 bytes, where a Booking takes 88.
 
 import ./booking { Booking, Job, Slot, Status }
-import ./gaps { Tick }
+import ./ticks { Tick }
 
 // `end` is when the running slot ends. `shape` holds the status, both processors and the distances
 // between the job's other times, or is 0 if they're too large for it.

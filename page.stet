@@ -6,7 +6,7 @@
 // opens. Backups that overlap leave an empty gap between them. A search for a backup joins up the
 // gaps on either side of any backup that it may share.
 
-import ./gaps { Span, Tick }
+import ./ticks { Span, Tick }
 import ./offsets { Offset }
 
 // Who holds reserved time. Two reservations overlap only if they're backups with different holders.
@@ -69,6 +69,17 @@ pub inline fn Page.reservation(self, lane: Size, row: Size) -> (Span, Holder)? {
   (closes, reopens, holder) = @rows[row].get(lane)
   if closes == T.last() { return none }
   (Span { start: @origin() + closes.int(), end: @origin() + reopens.int() }, holder.int())
+}
+
+// Returns whether anything holds part of a reservation's span outright.
+pub inline fn Page.overlaps_outright(self, lane: Size, span: Span) -> Bool {
+  require lane < n
+
+  (from, to) = (T.of_int(span.start - @origin()), T.of_int(span.end - @origin()))
+  @rows.any(row => {
+    (closes, reopens, holder) = row.get(lane)
+    (closes < to) & (from < reopens) & (holder == T.of_int(outright))
+  })
 }
 
 // Moves the time from `middle` on to a new page.

@@ -1,81 +1,179 @@
-// Chooses where a job goes. Nothing here changes a calendar.
+// Chooses where a job goes. Nothing here changes a reservation.
 
-import ./booking { Job, Slot, is_safe_pair }
-import ./calendar { Calendar }
-import ./gaps { Length, Span, Tick }
+import ./bank { Bank }
+import ./booking { Job, Processor, Slot, is_safe_pair }
+import ./far_search { Shortcuts }
+import ./near_search { Offer }
+import ./offsets { Offset }
+import ./page { Holder, backups_of, outright }
+import ./ticks { Length, Span, Tick }
 
 // Whether backups may overlap. Keeping them separate is only good for seeing what sharing gains.
 pub type Backups = shared | separate
+
+// Returns who holds the backup of a job whose primary is on this processor.
+internal fn Backups.holder(self, primary: Processor) -> Holder {
+  if self == :shared { backups_of(primary) } else { outright }
+}
 
 // `shared` counts the ticks of the backup that other backups already hold.
 pub data Placement { primary: Slot, backup: Slot, shared: Int }
 
 // Finds the earliest primary that can be given a backup, or returns none if there's no such pair.
 // An early primary releases its backup soon, and leaves the most time for it.
-pub fn place(calendars: [Calendar], backups: Backups, job: Job, now: Tick) -> Placement? {
-  claim if result is some(found) {
+pub inline fn place<T: Offset, n>(
+  banks: [Bank<T, n>],
+  edit shortcuts: [Shortcuts],
+  backups: Backups,
+  job: Job,
+  now: Tick,
+) -> Placement? {
+  tested claim if result is some(found) {
     is_safe_pair(job, found.primary, found.backup) and found.primary.start >= now
   }
 
   window = Span { start: max(job.ready, now), end: try Tick.of(job.deadline - job.length) }
-
-  // A later primary on the same processor would only leave less time for the backup, so there's
-  // one to try on each.
-  var tried: Slot? = none
-  while next_primary(calendars, window, job.length, tried) is some(primary) {
-    if with_backup(calendars, backups, job, primary) is some(placement) { return placement }
-    tried = primary
-  }
-
-  none
+  first = try earliest_primary(banks, edit shortcuts, window, job.length)
+  with_backup(banks, edit shortcuts, backups, job, first)
+    else with_later_primary(banks, edit shortcuts, backups, job, first)
 }
 
-// Of each processor's earliest free slot, returns the first that comes after `tried`.
-fn next_primary(calendars: [Calendar], window: Span, length: Length, tried: Slot?) -> Slot? {
-  claim if result is some(slot) { slot.span().fits(window, length) }
+// Returns the earliest free slot, on the first processor that has it.
+inline fn earliest_primary<T: Offset, n>(
+  banks: [Bank<T, n>],
+  edit shortcuts: [Shortcuts],
+  window: Span,
+  length: Length,
+) -> Slot? {
+  var best: Slot? = none, rest = window
+  for index, bank in banks {
+    offer = match near_search.earliest(bank.timeline, bank.lanes, rest, length) {
+      :found(offer) => offer
+      :nothing => continue
+      :too_far => far_primary(bank, edit shortcuts[index * n..], rest, length) else continue
+    }
 
-  var best: Slot? = none
-  for processor, calendar in calendars {
-    slot = Slot.of(processor, calendar.earliest_free(window, length) else continue)
-    if tried is some(other) and not comes_before(other, slot) { continue }
-    if best is some(other) and comes_before(other, slot) { continue }
-    if slot.start == window.start { return slot }  // Nothing can beat this.
-    best = slot
+    best = Slot { processor: index * n + offer.lane, start: offer.start, end: offer.start + length }
+    if offer.start == window.start { break }  // Nothing can beat this.
+    rest.end = offer.start + length - 1
   }
 
   best
 }
 
-fn comes_before(a: Slot, b: Slot) -> Bool {
-  a.start < b.start or (a.start == b.start and a.processor < b.processor)
+fn far_primary<T: Offset, n>(
+  bank: Bank<T, n>,
+  edit shortcuts: [Shortcuts],
+  window: Span,
+  length: Length,
+) -> Offer? {
+  var best: Offer? = none, rest = window
+  for lane in 0..n {
+    if not bank.lanes.is_open(lane) { continue }
+    span = far_search.find(bank.timeline, edit shortcuts[lane], lane, :primary, rest, length)
+      else continue
+
+    best = Offer { lane, start: span.start }
+    rest.end = span.end - 1
+  }
+
+  best
+}
+
+// Tries the other processors' earliest slots in order, once `first` has been found to have no
+// backup. A later slot on the same processor would only leave less time for one.
+simd fn with_later_primary<T: Offset, n>(
+  banks: [Bank<T, n>],
+  edit shortcuts: [Shortcuts],
+  backups: Backups,
+  job: Job,
+  first: Slot,
+) -> Placement? {
+  // A free slot that starts after the first has ended would have served as its backup.
+  end = first.end + min(job.length, job.deadline - job.length - first.end)
+  window = Span { start: first.start, end }
+  var primaries = List<Slot>()
+  for processor, edit known in shortcuts {
+    (bank, lane) = (banks[processor / n], processor % n)
+    if processor == first.processor or not bank.lanes.is_open(lane) { continue }
+    span =
+      far_search.find(bank.timeline, edit known, lane, :primary, window, job.length) else continue
+    primaries.push(Slot.of(processor, span))
+  }
+
+  primaries.sort_by(it => it.start)
+  for primary in primaries {
+    if with_backup(banks, edit shortcuts, backups, job, primary) is some(found) { return found }
+  }
+
+  none
 }
 
 // Each other processor offers its latest slot, which is the least likely to be in the way of a
 // primary before it's released. The one that shares the most wins, and then the latest.
-fn with_backup(calendars: [Calendar], backups: Backups, job: Job, primary: Slot) -> Placement? {
-  claim if result is some(found) {
-    found.primary == primary
-      and found.backup.processor != primary.processor
-      and found.backup.span().fits(Span { start: primary.end, end: job.deadline }, job.length)
-  }
-
+inline fn with_backup<T: Offset, n>(
+  banks: [Bank<T, n>],
+  edit shortcuts: [Shortcuts],
+  backups: Backups,
+  job: Job,
+  primary: Slot,
+) -> Placement? {
   window = Span { start: primary.end, end: job.deadline }
+  holder = backups.holder(primary.processor)
   var best: Placement? = none
-  for processor, calendar in calendars {
-    if processor == primary.processor { continue }
-    latest = match backups {
-      :shared => calendar.latest_for_backup(primary.processor, window, job.length)
-      :separate => calendar.latest_free(window, job.length)
+  for index, bank in banks {
+    lanes = bank.lanes.without(primary.processor - index * n)
+    offer = match near_search.best_backup(bank.timeline, lanes, holder, window, job.length) {
+      :found(offer) => offer
+      :nothing => continue
+      :too_far => {
+        far_backup(bank, lanes, edit shortcuts[index * n..], holder, window, job.length)
+          else continue
+      }
     }
 
-    span = latest else continue
-    shared = calendar.ticks_held(span)
-    if best is some(other) and (other.shared, other.backup.start) >= (shared, span.start) {
+    if best is some(other) and (other.shared, other.backup.start) >= (offer.shared, offer.start) {
       continue
     }
 
-    best = Placement { primary, backup: Slot.of(processor, span), shared }
-    if shared == job.length and span.end == job.deadline { break }  // Nothing can beat this.
+    backup = Slot {
+      processor: index * n + offer.lane,
+      start: offer.start,
+      end: offer.start + job.length,
+    }
+
+    best = Placement { primary, backup, shared: offer.shared }
+
+    // Nothing can beat this.
+    if offer.shared == job.length and backup.end == job.deadline { break }
+  }
+
+  best
+}
+
+fn far_backup<T: Offset, n>(
+  bank: Bank<T, n>,
+  lanes: near_search.Lanes<T, n>,
+  edit shortcuts: [Shortcuts],
+  holder: Holder,
+  window: Span,
+  length: Length,
+) -> Offer? {
+  var best: Offer? = none
+  for lane in 0..n {
+    if not lanes.is_open(lane) { continue }
+    span = far_search.find(
+      bank.timeline,
+      edit shortcuts[lane],
+      lane,
+      :backup(holder),
+      window,
+      length,
+    ) else continue
+
+    shared = far_search.ticks_held(bank.timeline, lane, span)
+    if best is some(other) and (other.shared, other.start) >= (shared, span.start) { continue }
+    best = Offer { lane, start: span.start, shared }
   }
 
   best

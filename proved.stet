@@ -1,7 +1,6 @@
 // Why sharing is safe. This file is only here for its proofs, so users can't import it.
 
-import ./booking { Booking, Slot }
-import ./calendar { Processor }
+import ./booking { Booking, Processor, Slot }
 
 fn overlap(a: Slot, b: Slot) -> Bool {
   a.processor == b.processor and a.start < b.end and b.start < a.end

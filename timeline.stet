@@ -4,7 +4,7 @@
 // digits of a time finds its page.
 
 import hint
-import ./gaps { Span, Tick }
+import ./ticks { Span, Tick }
 import ./offsets { Offset }
 import ./page { Holder, Page }
 
@@ -116,6 +116,17 @@ pub fn Timeline.release(edit self, lane: Size, span: Span, holder: Holder, from:
     @pages[leaf.page].release(lane, span, holder)
     time = leaf.span.end
   }
+}
+
+pub fn Timeline.overlaps_outright(self, lane: Size, span: Span) -> Bool {
+  var time = span.start
+  while time < span.end {
+    leaf = @leaf_at(time)
+    if @pages[leaf.page].overlaps_outright(lane, span) { return true }
+    time = leaf.span.end
+  }
+
+  false
 }
 
 pub fn Timeline.clear(edit self, lane: Size) {

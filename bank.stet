@@ -1,0 +1,49 @@
+// The reservations of up to n processors whose numbers follow on, which share one timeline.
+
+import ./booking { Processor, Slot }
+import ./near_search { Lanes }
+import ./offsets { Offset }
+import ./page { Holder, backups_of, outright }
+import ./ticks { Tick }
+import ./timeline { Timeline }
+
+// Processor p has lane p % n of bank p / n. The lanes of working processors are open.
+pub data Bank<T: Offset, n> { lanes: Lanes<T, n>, timeline: Timeline<T, n> }
+
+pub fn new_banks<T: Offset, n>(processors: Size) -> List<Bank<T, n>> {
+  List.filled_by(processors.ceil_div(n), index => {
+    Bank { lanes: Lanes.first(min(processors - index * n, n)), timeline: Timeline.new() }
+  })
+}
+
+pub inline fn reserve<T: Offset, n>(edit banks: [Bank<T, n>], slot: Slot, holder: Holder) {
+  banks[slot.processor / n].timeline.reserve(slot.processor % n, slot.span(), holder)
+}
+
+pub inline fn release<T: Offset, n>(
+  edit banks: [Bank<T, n>],
+  slot: Slot,
+  holder: Holder,
+  now: Tick,
+) {
+  banks[slot.processor / n].timeline.release(slot.processor % n, slot.span(), holder, now)
+}
+
+pub inline fn overlaps_outright<T: Offset, n>(banks: [Bank<T, n>], slot: Slot) -> Bool {
+  banks[slot.processor / n].timeline.overlaps_outright(slot.processor % n, slot.span())
+}
+
+// Empties and closes a processor, and gives the backups of its jobs their time outright.
+pub fn kill<T: Offset, n>(edit banks: [Bank<T, n>], processor: Processor) {
+  banks[processor / n].lanes.set_open(processor % n, false)
+  banks[processor / n].timeline.clear(processor % n)
+  for edit bank in banks { bank.timeline.call_on(backups_of(processor)) }
+}
+
+pub fn repair<T: Offset, n>(edit banks: [Bank<T, n>], processor: Processor) {
+  banks[processor / n].lanes.set_open(processor % n, true)
+}
+
+pub fn forget_until<T: Offset, n>(edit banks: [Bank<T, n>], time: Tick) {
+  for edit bank in banks { bank.timeline.forget_until(time) }
+}

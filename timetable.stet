@@ -1,0 +1,115 @@
+// Every processor's reservations, in the most compact banks that can hold them.
+
+import ./bank { Bank, new_banks }
+import ./booking { Job, Processor, Slot, is_safe_pair }
+import ./far_search { Shortcuts }
+import ./offsets { Long, Offset, Short }
+import ./page { Holder }
+import ./placement { Backups, Placement }
+import ./ticks { Length, Tick }
+
+pub type Timetable =
+  | few(List<Bank<Short, 8>>)
+  | many(List<Bank<Short, 16>>)
+  | long(List<Bank<Long, 4>>)
+
+// Returns an empty timetable that can hold jobs of this length.
+pub fn Timetable.new(processors: Size, length: Length = 1) -> Timetable {
+  // A holder is stored like an offset, and there's one for each processor.
+  if length > Short.longest or processors > Short.last().int() {
+    return :long(new_banks(processors))
+  }
+
+  if processors <= 8 { :few(new_banks(processors)) } else { :many(new_banks(processors)) }
+}
+
+pub fn Timetable.can_hold(self, length: Length) -> Bool {
+  length <= Short.longest or self is :long(_)
+}
+
+pub simd fn Timetable.place(
+  self,
+  edit shortcuts: [Shortcuts],
+  backups: Backups,
+  job: Job,
+  now: Tick,
+) -> Placement? {
+  tested claim if result is some(found) {
+    is_safe_pair(job, found.primary, found.backup) and found.primary.start >= now
+  }
+
+  match self {
+    :few(banks) => placement.place(banks, edit shortcuts, backups, job, now)
+    :many(banks) => placement.place(banks, edit shortcuts, backups, job, now)
+    :long(banks) => placement.place(banks, edit shortcuts, backups, job, now)
+  }
+}
+
+pub inline fn Timetable.reserve(
+  edit self,
+  edit shortcuts: [Shortcuts],
+  slot: Slot,
+  holder: Holder,
+) {
+  shortcuts[slot.processor].forget(slot.span(), holder)
+  match edit self {
+    :few(banks) => bank.reserve(edit banks, slot, holder)
+    :many(banks) => bank.reserve(edit banks, slot, holder)
+    :long(banks) => bank.reserve(edit banks, slot, holder)
+  }
+}
+
+// Gives back a slot that this holder reserved. What's before `now` no longer matters, and may stay.
+pub inline fn Timetable.release(
+  edit self,
+  edit shortcuts: [Shortcuts],
+  slot: Slot,
+  holder: Holder,
+  now: Tick,
+) {
+  shortcuts[slot.processor].forget(slot.span(), holder)
+  match edit self {
+    :few(banks) => bank.release(edit banks, slot, holder, now)
+    :many(banks) => bank.release(edit banks, slot, holder, now)
+    :long(banks) => bank.release(edit banks, slot, holder, now)
+  }
+}
+
+pub inline fn Timetable.overlaps_outright(self, slot: Slot) -> Bool {
+  match self {
+    :few(banks) => bank.overlaps_outright(banks, slot)
+    :many(banks) => bank.overlaps_outright(banks, slot)
+    :long(banks) => bank.overlaps_outright(banks, slot)
+  }
+}
+
+// Empties and closes a processor, and gives the backups of its jobs their time outright. The
+// caller has to release the other backups that those overlap.
+pub fn Timetable.kill(edit self, edit shortcuts: [Shortcuts], processor: Processor) {
+  shortcuts.fill(Shortcuts.new())
+  match edit self {
+    :few(banks) => bank.kill(edit banks, processor)
+    :many(banks) => bank.kill(edit banks, processor)
+    :long(banks) => bank.kill(edit banks, processor)
+  }
+}
+
+pub fn Timetable.repair(edit self, processor: Processor) {
+  match edit self {
+    :few(banks) => bank.repair(edit banks, processor)
+    :many(banks) => bank.repair(edit banks, processor)
+    :long(banks) => bank.repair(edit banks, processor)
+  }
+}
+
+pub fn Timetable.forget_until(edit self, edit shortcuts: [Shortcuts], time: Tick) {
+  for edit known in shortcuts {
+    known.forget(ticks.Span { start: 0, end: time }, page.outright)
+  }
+
+  match edit self {
+    :few(banks) => bank.forget_until(edit banks, time)
+    :many(banks) => bank.forget_until(edit banks, time)
+    :long(banks) => bank.forget_until(edit banks, time)
+  }
+}
