@@ -12,6 +12,7 @@ import ./far_search { Shortcuts }
 import ./packed { Batch }
 import ./page { outright }
 import ./placement
+import ./timeline { Displaced }
 import ./timetable { Timetable }
 
 pub type Tick = ticks.Tick
@@ -119,7 +120,7 @@ inline fn Scheduler.reserve(edit self, booked: Booking) {
 fn Scheduler.widen_for(edit self, length: Length) {
   @timetable = Timetable.new(@processor_count(), length)
   @shortcuts.fill(Shortcuts.new())
-  for processor in @dead { @timetable.kill(edit @shortcuts, processor) }
+  for processor in @dead { _ = @timetable.kill(edit @shortcuts, processor) }
   for booked in @bookings() { @reserve(booked) }
 }
 
@@ -156,7 +157,7 @@ pub fn Scheduler.fail_processor(edit self, processor: Processor) -> ignorable Im
 
   if not @is_working(processor) { return Impact {} }
   @dead.add(processor)
-  @timetable.kill(edit @shortcuts, processor)
+  displaced = @timetable.kill(edit @shortcuts, processor)
 
   var activated = Batch.new(), unprotected = Batch.new(), lost = Batch.new()
   @pending.revise(before => {
@@ -166,15 +167,10 @@ pub fn Scheduler.fail_processor(edit self, processor: Processor) -> ignorable Im
     }
 
     // A backup that's going to run now has its time outright, so those that shared it are given up.
-    if after.status == :protected
-        and @backups == :shared
-        and @timetable.overlaps_outright(after.backup) {
-      @timetable.release(
-        edit @shortcuts,
-        after.backup,
-        @backups.holder(after.primary.processor),
-        @now,
-      )
+    holder = @backups.holder(after.primary.processor)
+    Slot { processor: host, start, .. } = after.backup
+    if after.status == :protected and displaced.has(Displaced { processor: host, start, holder }) {
+      @timetable.release(edit @shortcuts, after.backup, holder, @now)
       after = after.without_backup()
     }
 

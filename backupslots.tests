@@ -1,3 +1,5 @@
+import ./timeline { rows_allocated }
+
 fn slot(processor: Processor, start: Tick, end: Tick) -> Slot { Slot { processor, start, end } }
 
 // It takes up the whole of its window: ticks 0 to 5 for its primary, and 5 to 10 for its backup.
@@ -83,7 +85,7 @@ test "a long run leaves nothing behind in the timetable" {
   }
 
   :few([bank]) = scheduler.timetable else panic("three processors need one small bank")
-  expect bank.timeline.pages.sum(page => page.rows.size) < 2 * sweep_interval
+  expect rows_allocated(bank.timeline) < 4 * sweep_interval
 }
 
 fn ids(bookings: [Booking]) -> List<Int> { bookings.map(it => it.id) }

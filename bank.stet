@@ -5,7 +5,7 @@ import ./near_search { Lanes }
 import ./offsets { Offset }
 import ./page { Holder, backups_of, outright }
 import ./ticks { Tick }
-import ./timeline { Timeline }
+import ./timeline { Displaced, Timeline }
 
 // Processor p has lane p % n of bank p / n. The lanes of working processors are open.
 pub data Bank<T: Offset, n> { lanes: Lanes<T, n>, timeline: Timeline<T, n> }
@@ -29,15 +29,17 @@ pub inline fn release<T: Offset, n>(
   banks[slot.processor / n].timeline.release(slot.processor % n, slot.span(), holder, now)
 }
 
-pub inline fn overlaps_outright<T: Offset, n>(banks: [Bank<T, n>], slot: Slot) -> Bool {
-  banks[slot.processor / n].timeline.overlaps_outright(slot.processor % n, slot.span())
-}
-
-// Empties and closes a processor, and gives the backups of its jobs their time outright.
-pub fn kill<T: Offset, n>(edit banks: [Bank<T, n>], processor: Processor) {
+// Empties and closes a processor, and gives the backups of its jobs their time outright. Returns
+// the other backups that those overlap.
+pub fn kill<T: Offset, n>(edit banks: [Bank<T, n>], processor: Processor) -> Set<Displaced> {
   banks[processor / n].lanes.set_open(processor % n, false)
   banks[processor / n].timeline.clear(processor % n)
-  for edit bank in banks { bank.timeline.call_on(backups_of(processor)) }
+  var displaced = Set<Displaced>()
+  for index, edit bank in banks {
+    bank.timeline.call_on(backups_of(processor), index * n, edit displaced)
+  }
+
+  displaced
 }
 
 pub fn repair<T: Offset, n>(edit banks: [Bank<T, n>], processor: Processor) {

@@ -6,7 +6,7 @@
 import ./ticks { Length, Span, Tick }
 import ./offsets { Offset }
 import ./page { Holder, outright }
-import ./timeline { Bits, Branch, Leaf, Timeline, digit_bits, digit_of, radix }
+import ./timeline { Bits, Branch, Page, Timeline, aligned_span, digit_bits, digit_of, radix }
 
 // A primary takes the first gap that nothing holds. A backup takes the last that's held neither
 // outright nor by its own holder.
@@ -47,7 +47,7 @@ pub inline fn Shortcuts.forget(edit self, span: Span, holder: Holder) {
 }
 
 fn Memo.forget(edit self, start: Tick, bits: Bits, span: Span) {
-  own = Branch { slot: 0, start, bits }.span()
+  own = aligned_span(start, bits)
   if span.start >= own.end { return }
   @summary = none
   if span.start <= own.start and own.end <= span.end { @children = [] }
@@ -148,7 +148,7 @@ fn Search.visit<T: Offset, n>(
       memo.with_child(digit, (edit known) => @visit(timeline, child, edit known))
     }
   } else {
-    @read(timeline, timeline.leaf(branch))
+    @read(timeline.page_in(branch))
   }
 
   if @window.start <= stretch.start and @pages_read > few_pages and not @is_over() {
@@ -164,18 +164,18 @@ inline fn Search.skip(edit self, stretch: Stretch, summary: Summary) {
   @checked = stretch.end
 }
 
-inline fn Search.read<T: Offset, n>(edit self, timeline: Timeline<T, n>, leaf: Leaf) {
+inline fn Search.read<T: Offset, n>(edit self, page: Page<T, n>) {
   var start = @start
   length = @length
-  @pages_read += Int(not timeline.pages[leaf.page].rows.is_empty())
-  each_obstacle(timeline, leaf, @lane, @purpose, obstacle => {
+  @pages_read += Int(not page.rows.is_empty())
+  each_obstacle(page, @lane, @purpose, obstacle => {
     if obstacle.start - start >= length { return false }
     start = max(start, obstacle.end)
     true
   })
 
   @start = start
-  @checked = max(start, @purpose.view(leaf.span).end)
+  @checked = max(start, @purpose.view(page.span).end)
 }
 
 fn Search.summarize<T: Offset, n>(
@@ -200,9 +200,9 @@ fn Search.summarize<T: Offset, n>(
       })
     }
   } else {
-    leaf = timeline.leaf(branch)
-    @pages_read += Int(not timeline.pages[leaf.page].rows.is_empty())
-    each_obstacle(timeline, leaf, @lane, @purpose, obstacle => {
+    page = timeline.page_in(branch)
+    @pages_read += Int(not page.rows.is_empty())
+    each_obstacle(page, @lane, @purpose, obstacle => {
       tally.add_obstacle(obstacle)
       true
     })
@@ -237,22 +237,23 @@ fn Tally.summary(self) -> Summary {
 
 // Visits what's in the way in one page, in the order of the search, until `visit` returns false.
 inline fn each_obstacle<T: Offset, n>(
-  timeline: Timeline<T, n>,
-  leaf: Leaf,
+  page: Page<T, n>,
   lane: Size,
   purpose: Purpose,
   visit: fn(Stretch) -> Bool,
 ) {
-  page = timeline.pages[leaf.page]
   if purpose == :primary {
-    for row in 0..page.rows.size {
-      (span, _) = page.reservation(lane, row) else break
-      if not visit(Purpose.primary.view(span)) { break }
+    for row in page.rows {
+      boundary = row.get(lane)
+      if boundary.is_padding() or not visit(Purpose.primary.view(boundary.span(page.origin()))) {
+        break
+      }
     }
   } else {
-    for row in reverse 0..page.rows.size {
-      (span, holder) = page.reservation(lane, row) else continue
-      if purpose.is_blocked_by(holder) and not visit(purpose.view(span)) { break }
+    for row in reverse page.rows {
+      boundary = row.get(lane)
+      if boundary.is_padding() or not purpose.is_blocked_by(boundary.holder.int()) { continue }
+      if not visit(purpose.view(boundary.span(page.origin()))) { break }
     }
   }
 }
@@ -261,8 +262,8 @@ inline fn each_obstacle<T: Offset, n>(
 pub fn ticks_held<T: Offset, n>(timeline: Timeline<T, n>, lane: Size, span: Span) -> Int {
   var held = 0, counted = span.start
   while counted < span.end {
-    leaf = timeline.leaf_at(counted)
-    each_obstacle(timeline, leaf, lane, :primary, obstacle => {
+    page = timeline.widest_page_at(counted)
+    each_obstacle(page, lane, :primary, obstacle => {
       if obstacle.start >= span.end { return false }
       end = max(counted, min(obstacle.end, span.end))
       held += max(end - max(counted, obstacle.start), 0)
@@ -270,7 +271,7 @@ pub fn ticks_held<T: Offset, n>(timeline: Timeline<T, n>, lane: Size, span: Span
       true
     })
 
-    counted = max(counted, leaf.span.end)
+    counted = max(counted, page.span.end)
   }
 
   held

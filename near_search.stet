@@ -71,21 +71,21 @@ pub inline fn earliest<T: Offset, n>(
 ) -> Answer {
   if length > T.longest { return :too_far }
 
-  var leaf = timeline.page_at(window.start)
-  var origin = T.origin_for(leaf.span.start)
+  var page = timeline.page_at(window.start)
+  var origin = page.origin()
   var starts = [T.of_int(window.start - origin); n]
   for _ in 0..page_limit(window, length) {
-    starts = first_fits(timeline.pages[leaf.page].rows, starts, T.of_int(length))
+    starts = first_fits(page.rows, starts, T.of_int(length))
     least = lanes.least(starts)
     if least == T.last() { return :nothing }
     start = origin + least.int()
     if window.end - start < length { return :nothing }
-    if leaf.span.end - start >= length {
+    if page.span.end - start >= length {
       return :found(Offer { lane: lanes.find(starts, least), start })
     }
 
-    leaf = timeline.page_at(max(start, leaf.span.end))
-    step = T.of_int(T.origin_for(leaf.span.start) - origin)
+    page = timeline.page_at(max(start, page.span.end))
+    step = T.of_int(page.origin() - origin)
     origin += step.int()
     for k in 0..n { starts[k] = starts[k].past(step) }
   }
@@ -120,16 +120,16 @@ pub inline fn best_backup<T: Offset, n>(
   if length > T.longest { return :too_far }
   if window.end - window.start < length { return :nothing }
 
-  var leaf = timeline.page_at(window.end - 1), pages_left = page_limit(window, length)
-  var origin = T.origin_for(leaf.span.start)
+  var page = timeline.page_at(window.end - 1), pages_left = page_limit(window, length)
+  var origin = page.origin()
   var ends = [T.of_int(window.end - origin); n]
   loop {
-    ends = last_fits(timeline.pages[leaf.page].rows, ends, T.of_int(length), T.of_int(holder))
-    if leaf.span.start <= window.start { break }
-    if lanes.least(ends).int() - length >= leaf.span.start - origin { break }
+    ends = last_fits(page.rows, ends, T.of_int(length), T.of_int(holder))
+    if page.span.start <= window.start { break }
+    if lanes.least(ends).int() - length >= page.span.start - origin { break }
 
-    leaf = timeline.page_at(leaf.span.start - 1)
-    next_origin = T.origin_for(leaf.span.start)
+    page = timeline.page_at(page.span.start - 1)
+    next_origin = page.origin()
     pages_left -= 1
     if pages_left == 0 or window.end - next_origin > T.last().int() { return :too_far }
     step = T.of_int(origin - next_origin)
@@ -140,18 +140,18 @@ pub inline fn best_backup<T: Offset, n>(
   // Going back over the same pages, count the ticks of each offer that nothing holds.
   var unshared = [T.of_int(length); n]
   loop {
-    page_origin = T.origin_for(leaf.span.start)
-    (step, from) = (T.of_int(page_origin - origin), T.of_int(leaf.span.start - page_origin))
-    to = T.of_int(leaf.span.end - page_origin)
+    page_origin = page.origin()
+    (step, from) = (T.of_int(page_origin - origin), T.of_int(page.span.start - page_origin))
+    to = T.of_int(page.span.end - page_origin)
     var lows = [from; n], highs = [to; n]
     for k in 0..n {
       lows[k] = max(ends[k].past(step).past(T.of_int(length)), from)
       highs[k] = min(ends[k].past(step), to)
     }
 
-    unshared = less_held(timeline.pages[leaf.page].rows, unshared, lows, highs)
-    if leaf.span.end >= window.end { break }
-    leaf = timeline.page_at(leaf.span.end)
+    unshared = less_held(page.rows, unshared, lows, highs)
+    if page.span.end >= window.end { break }
+    page = timeline.page_at(page.span.end)
   }
 
   least_end = T.of_int(max(window.start + length - origin, 0))

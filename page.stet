@@ -6,8 +6,8 @@
 // opens. Backups that overlap leave an empty gap between them. A search for a backup joins up the
 // gaps on either side of any backup that it may share.
 
-import ./ticks { Span, Tick }
 import ./offsets { Offset }
+import ./ticks { Span, Tick }
 
 // Who holds reserved time. Two reservations overlap only if they're backups with different holders.
 pub type Holder = Size
@@ -18,125 +18,154 @@ pub const outright = 0
 // Returns the holder of the backups of this processor's jobs.
 pub fn backups_of(primary: Size) -> Holder { primary + 1 }
 
-// One boundary in each lane. A lane that has no more is padded with times of `T.last()`.
+// Where a gap closes and where the next one opens, as offsets from the page's origin.
+pub data Boundary<T: Offset> { closes: T, reopens: T, holder: T }
+
+pub inline fn Boundary.of(span: Span, holder: Holder, origin: Int) -> Boundary<T> {
+  Boundary {
+    closes: T.of_int(span.start - origin),
+    reopens: T.of_int(span.end - origin),
+    holder: T.of_int(holder),
+  }
+}
+
+// Returns what fills a lane after its last boundary.
+inline fn Boundary.padding() -> Boundary<T> {
+  Boundary { closes: T.last(), reopens: T.last(), holder: T.of_int(outright) }
+}
+
+pub inline fn Boundary.is_padding(self) -> Bool { @closes == T.last() }
+
+pub inline fn Boundary.span(self, origin: Int) -> Span {
+  Span { start: origin + @closes.int(), end: origin + @reopens.int() }
+}
+
+// One boundary in each lane. A page is a run of rows, with each lane in order of `closes`. A
+// reservation is stored whole in every page that it touches.
 pub data Row<T: Offset, n> { closes: [T; n], reopens: [T; n], holders: [T; n] }
 
-// Each lane is in order of `closes`. A reservation is stored whole in every page that it touches.
-pub type Page<T: Offset, n> { pub readonly span: Span, pub readonly rows: List<Row<T, n>> = [] }
+pub inline fn Row.padding() -> Row<T, n> {
+  Row { closes: [T.last(); n], reopens: [T.last(); n], holders: [T.of_int(outright); n] }
+}
 
-// A page with more rows than this is split, if that would help.
-const max_rows = 16
+pub inline fn Row.get(self, lane: Size) -> Boundary<T> {
+  Boundary { closes: @closes[lane], reopens: @reopens[lane], holder: @holders[lane] }
+}
 
-pub fn Page.new(span: Span) -> Page<T, n> { Page { span } }
+inline fn Row.set(edit self, lane: Size, boundary: Boundary<T>) {
+  @closes[lane] = boundary.closes
+  @reopens[lane] = boundary.reopens
+  @holders[lane] = boundary.holder
+}
 
-pub fn Page.origin(self) -> Int { T.origin_for(@span.start) }
+pub inline fn has_room<T: Offset, n>(rows: [Row<T, n>], lane: Size) -> Bool {
+  rows.last() is some(row) and row.get(lane).is_padding()
+}
 
-// Takes a span out of a lane's gaps. Returns whether the page should now be split.
-pub inline fn Page.reserve(edit self, lane: Size, span: Span, holder: Holder) -> Bool {
-  require lane < n
+// Takes a reservation out of a lane's gaps. The lane has to have room.
+pub inline fn insert<T: Offset, n>(edit rows: [Row<T, n>], lane: Size, boundary: Boundary<T>) {
+  require lane < n, rows.size > 0
 
-  grows = @rows.last() is not some(last) or last.closes[lane] != T.last()
-  if grows { @rows.push(padding()) }
-
-  closes = T.of_int(span.start - @origin())
-  reopens = T.of_int(span.end - @origin())
-  edit rows = @rows[..]
   var at = rows.size - 1
-  while at > 0 and rows[at - 1].closes[lane] > closes {
+  while at > 0 and rows[at - 1].closes[lane] > boundary.closes {
     rows[at].set(lane, rows[at - 1].get(lane))
     at -= 1
   }
 
-  rows[at].set(lane, (closes, reopens, T.of_int(holder)))
-  grows and @rows.size > max_rows and @is_spread_out(lane)
+  rows[at].set(lane, boundary)
 }
 
-// Gives back a span that was reserved with these arguments.
-pub inline fn Page.release(edit self, lane: Size, span: Span, holder: Holder) {
+// Joins the gaps on either side of a reservation.
+pub inline fn remove<T: Offset, n>(edit rows: [Row<T, n>], lane: Size, boundary: Boundary<T>) {
   require lane < n
 
-  (closes, tag) = (T.of_int(span.start - @origin()), T.of_int(holder))
-  edit rows = @rows[..]
-  found = rows.find_where(row => (row.closes[lane] == closes) & (row.holders[lane] == tag))
-    else panic("only reserved time can be released")
+  found = rows.find_where(row => {
+    (row.closes[lane] == boundary.closes) & (row.holders[lane] == boundary.holder)
+  }) else panic("only reserved time can be released")
 
   for at in found + 1..rows.size { rows[at - 1].set(lane, rows[at].get(lane)) }
-  rows[rows.size - 1].set(lane, (T.last(), T.last(), T.of_int(outright)))
+  rows[rows.size - 1].set(lane, Boundary.padding())
 }
 
-// Returns the reservation that ends a lane's gap, and its holder, or none if that's the last gap.
-pub inline fn Page.reservation(self, lane: Size, row: Size) -> (Span, Holder)? {
-  (closes, reopens, holder) = @rows[row].get(lane)
-  if closes == T.last() { return none }
-  (Span { start: @origin() + closes.int(), end: @origin() + reopens.int() }, holder.int())
+// Returns whether splitting the page would shorten a full lane. It can't separate backups that
+// begin before the page or all at once, so most have to begin later than that.
+pub fn is_spread_out<T: Offset, n>(rows: [Row<T, n>], lane: Size, page_start: Tick) -> Bool {
+  first = max(T.of_int(page_start - T.origin_for(page_start)), rows[0].closes[lane])
+  rows[(rows.size - 1) / 2].closes[lane] > first
 }
 
-// Returns whether anything holds part of a reservation's span outright.
-pub inline fn Page.overlaps_outright(self, lane: Size, span: Span) -> Bool {
-  require lane < n
-
-  (from, to) = (T.of_int(span.start - @origin()), T.of_int(span.end - @origin()))
-  @rows.any(row => {
-    (closes, reopens, holder) = row.get(lane)
-    (closes < to) & (from < reopens) & (holder == T.of_int(outright))
-  })
-}
-
-// Moves the time from `middle` on to a new page.
-pub fn Page.split(edit self, middle: Tick) -> Page<T, n> {
-  upper = @part(Span { start: middle, end: @span.end })
-  self = @part(Span { start: @span.start, end: middle })
-  upper
-}
-
-fn Page.part(self, span: Span) -> Page<T, n> {
-  (from, to) = (T.of_int(span.start - @origin()), T.of_int(span.end - @origin()))
-  shift = T.of_int(T.origin_for(span.start) - @origin())
-  var rows = List<Row<T, n>>()
+// Writes the rows of a page that covers part of this one's time. `out` has to be as long as `rows`,
+// and all padding. Returns how many rows it used.
+pub fn write_part<T: Offset, n>(
+  rows: [Row<T, n>],
+  origin: Int,
+  part: Span,
+  edit out: [Row<T, n>],
+) -> Size {
+  (from, to) = (T.of_int(part.start - origin), T.of_int(part.end - origin))
+  shift = T.of_int(T.origin_for(part.start) - origin)
+  var used = 0
   for lane in 0..n {
     var count = 0
-    for row in @rows {
-      (closes, reopens, holder) = row.get(lane)
+    for row in rows {
+      Boundary { closes, reopens, holder } = row.get(lane)
       if closes >= to { break }
       if reopens <= from { continue }
-      if count == rows.size { rows.push(padding()) }
-      rows[count].set(lane, (closes.past(shift), reopens.past(shift), holder))
+      out[count].set(lane, Boundary {
+        closes: closes.past(shift),
+        reopens: reopens.past(shift),
+        holder,
+      })
+
       count += 1
     }
+
+    used = max(used, count)
   }
 
-  Page { span, rows }
-}
-
-// Splitting can't separate backups that begin before the page or all at once, so most have to begin
-// later than that. The lane has to have no padding.
-fn Page.is_spread_out(self, lane: Size) -> Bool {
-  first = max(T.of_int(@span.start - @origin()), @rows[0].closes[lane])
-  @rows[(@rows.size - 1) / 2].closes[lane] > first
+  used
 }
 
 // Frees all of a lane's time.
-pub fn Page.clear(edit self, lane: Size) {
-  for edit row in @rows { row.set(lane, (T.last(), T.last(), T.of_int(outright))) }
-  while @rows.last() is some(row) and row.closes == [T.last(); n] { @rows.pop() }
+pub inline fn clear<T: Offset, n>(edit rows: [Row<T, n>], lane: Size) {
+  require lane < n
+
+  for edit row in rows { row.set(lane, Boundary.padding()) }
 }
 
-// Makes this holder's backups unshareable, since they're going to run.
-pub inline fn Page.call_on(edit self, holder: Holder) {
-  (tag, taken) = (T.of_int(holder), T.of_int(outright))
-  for edit row in @rows {
+// Gives this holder's backups their time outright, since they're going to run. Reports the lane and
+// the boundary of each other backup that overlaps one, perhaps twice.
+pub inline fn call_on<T: Offset, n>(
+  edit rows: [Row<T, n>],
+  holder: Holder,
+  report: fn(Size, Boundary<T>),
+) {
+  (called, taken) = (T.of_int(holder), T.of_int(outright))
+  var lanes: u32 = 0
+  for row in rows {
     for k in 0..n {
-      row.holders[k] = if row.holders[k] == tag { taken } else { row.holders[k] }
+      lanes |= if row.holders[k] == called { u32(1) << k } else { 0 }
     }
   }
-}
 
-inline fn padding<T: Offset, n>() -> Row<T, n> {
-  Row { closes: [T.last(); n], reopens: [T.last(); n], holders: [T.of_int(outright); n] }
-}
+  while lanes != 0 {
+    lane = lanes.trailing_zeros()
+    lanes &= lanes - 1
 
-inline fn Row.get(self, lane: Size) -> (T, T, T) { (@closes[lane], @reopens[lane], @holders[lane]) }
+    // Only backups can overlap, so a reservation that does is one of those to report.
+    var next_start = T.last(), last_end = T.of_int(0)
+    for row in reverse rows {
+      boundary = row.get(lane)
+      if boundary.reopens > next_start { report(lane, boundary) }
+      next_start = if boundary.holder == called { boundary.closes } else { next_start }
+    }
 
-inline fn Row.set(edit self, lane: Size, boundary: (T, T, T)) {
-  (@closes[lane], @reopens[lane], @holders[lane]) = boundary
+    for edit row in rows {
+      boundary = row.get(lane)
+      if boundary.closes < last_end { report(lane, boundary) }
+      is_called = boundary.holder == called
+      last_end = if is_called { boundary.reopens } else { last_end }
+      row.holders[lane] = if is_called { taken } else { boundary.holder }
+    }
+  }
 }

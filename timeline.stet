@@ -3,217 +3,267 @@
 // A page covers an aligned power of two of ticks, and is halved when it fills up. A trie on the
 // digits of a time finds its page.
 
-import hint
-import ./ticks { Span, Tick }
 import ./offsets { Offset }
-import ./page { Holder, Page }
+import ./page { Boundary, Holder, Row }
+import ./pool { Pool }
+import ./ticks { Span, Tick }
 
 pub const digit_bits = 5
 pub const radix = 1 << digit_bits
 
 // A branch of the trie covers two to the power of 3, 8, 13 and so on up to 63 ticks.
-pub type Bits = Int where 0 <= it <= 63
+pub type Bits = u8 where it <= 63
 
 const least_bits = 3
 const first_root_bits = 13
 
-// What's in a slot of the trie: a page's index if it's positive, and a node's if it's negative.
-type Link = i32
+// Pages grow by this many rows, which the vector loops take in one pass.
+const block_rows = 4
 
-// This links to a page that always has no rows.
-const empty = 0
+// A page of this many rows is split when a lane is full, if that would help.
+const max_rows = 24
+
+// What's in a slot of the trie. For a page, it's all that's needed to read it: where its rows are
+// in the pool, and how much time it covers. A node has no bits, and `first` is its first slot.
+type Link { first: u32 = 0, blocks: u16 = 0, bits: Bits = 0 }
+
+fn Link.is_node(self) -> Bool { @bits == 0 }
+
+fn Link.row_count(self) -> Size { Int(@blocks) * block_rows }
 
 // A slot of the trie, and the time that it covers.
 pub data Branch { slot: Size, start: Tick, bits: Bits }
 
-// No reservation includes the last tick that an Int can hold, so the last branch leaves it out.
-pub fn Branch.span(self) -> Span {
-  last = @start | low_bits(@bits)
-  Span { start: @start, end: last + Int(last < Int.max_value()) }
-}
+pub fn Branch.span(self) -> Span { aligned_span(@start, @bits) }
 
-fn low_bits(bits: Bits) -> Tick { Int.max_value() >> (63 - bits) }
+// Returns the stretch of this many bits that has this time in it. No reservation includes the last
+// tick that an Int can hold, so it's left out.
+pub inline fn aligned_span(time: Tick, bits: Bits) -> Span {
+  low = Int.max_value() >> (63 - bits)
+  Span { start: time & ~low, end: min(time | low, Int.max_value() - 1) + 1 }
+}
 
 // Returns which of a node's slots covers a time, if the node covers this many bits.
 pub fn digit_of(time: Tick, bits: Bits) -> Size { (time >> (bits - digit_bits)) & (radix - 1) }
 
-// A page's index and its time, or else a stretch with no reservations.
-pub data Leaf { page: Size, span: Span }
+// A page's rows, and the time that it covers.
+pub data Page<T: Offset, n> { rows: [Row<T, n>], span: Span }
 
-// Node i is the `radix` slots from i * radix on, and slot 0 is the root. A page that covers several
-// slots of a node is linked from each. The time after the root's is free.
+pub fn Page.origin(self) -> Int { T.origin_for(@span.start) }
+
+// A node is `radix` slots in a row, and slot 0 is the root. A page that covers several slots of a
+// node is linked from each. A slot that's wider than a page can be is empty, or else a node. The
+// time after the root's is free.
 pub type Timeline<T: Offset, n> {
-  pub readonly pages: List<Page<T, n>>,
-  slots: List<Link> = [empty],
+  rows: Pool<Row<T, n>>,
+  slots: Pool<Link>,
   root_bits: Bits = first_root_bits,
-  spare_pages: List<Link> = [],
-  spare_nodes: List<Link> = [],
 }
 
 pub fn Timeline.new() -> Timeline<T, n> {
-  Timeline { pages: [Page.new(Span { start: 0, end: 0 })] }
+  var slots = Pool<Link>.new()
+  _ = slots.allocate(1, Link { bits: first_root_bits })
+  Timeline { rows: Pool.new(), slots }
 }
 
 pub fn Timeline.root(self) -> Branch { Branch { slot: 0, start: 0, bits: @root_bits } }
 
-pub fn Timeline.is_node(self, branch: Branch) -> Bool { @slots[branch.slot] < 0 }
+pub fn Timeline.is_node(self, branch: Branch) -> Bool { @slots.items[branch.slot].is_node() }
 
 pub inline fn Timeline.child(self, node: Branch, digit: Size) -> Branch {
   bits = node.bits - digit_bits
-  Branch { slot: digit - Int(@slots[node.slot]) * radix, start: node.start + (digit << bits), bits }
+  Branch { slot: @slots.items[node.slot].first + digit, start: node.start + (digit << bits), bits }
 }
 
-// Returns what's in a branch that isn't a node.
-pub inline fn Timeline.leaf(self, branch: Branch) -> Leaf {
-  page = @slots[branch.slot]
-  Leaf { page, span: if page == empty { branch.span() } else { @pages[page].span } }
+// Returns the page in a branch that isn't a node. If it's empty, it covers the whole branch.
+pub inline fn Timeline.page_in(self, branch: Branch) -> Page<T, n> {
+  link = @slots.items[branch.slot]
+  Page { rows: @rows_of(link), span: aligned_span(branch.start, max(link.bits, branch.bits)) }
 }
 
-pub inline fn Timeline.leaf_at(self, time: Tick) -> Leaf {
-  if time >> @root_bits == 0 { return @leaf(@branch_at(time)) }
-  Leaf { page: empty, span: Span { start: @root().span().end, end: Int.max_value() } }
+// Returns the page that has this time. If it's empty, it's no wider than offsets can reach.
+pub inline fn Timeline.page_at(self, time: Tick) -> Page<T, n> {
+  link = if time >> @root_bits == 0 { @locate(time).1 } else { @empty_link(@root_bits) }
+  Page { rows: @rows_of(link), span: aligned_span(time, link.bits) }
 }
 
-// This is like `leaf_at`, but empty time is cut to the size of a page, so that offsets can reach
-// it.
-pub inline fn Timeline.page_at(self, time: Tick) -> Leaf {
-  leaf = @leaf_at(time)
-  if leaf.page != empty { return leaf }
-
-  hint.cold_path()
-  widest = Branch { slot: 0, start: time & ~low_bits(T.page_bits), bits: T.page_bits }.span()
-  span = Span { start: max(leaf.span.start, widest.start), end: min(leaf.span.end, widest.end) }
-  Leaf { page: empty, span }
+// This is like `page_at`, but an empty page may be of any width.
+pub inline fn Timeline.widest_page_at(self, time: Tick) -> Page<T, n> {
+  if time >> @root_bits == 0 { return @page_in(@locate(time).0) }
+  Page { rows: @rows_of(Link {}), span: Span { start: @root().span().end, end: Int.max_value() } }
 }
 
-// Returns the smallest branch that covers a time, which the root has to cover.
-inline fn Timeline.branch_at(self, time: Tick) -> Branch {
-  var slot: Size = 0, bits = @root_bits
-  while @slots[slot] < 0 {
-    slot = digit_of(time, bits) - Int(@slots[slot]) * radix
+// Returns the smallest branch that covers a time, and its link. The root has to cover the time.
+inline fn Timeline.locate(self, time: Tick) -> (Branch, Link) {
+  var slot: Size = 0, bits = @root_bits, link = @slots.items[0]
+  while link.is_node() {
     bits -= digit_bits
+    slot = link.first + ((time >> bits) & (radix - 1))
+    link = @slots.items[slot]
   }
 
-  Branch { slot, start: time & ~low_bits(bits), bits }
+  (Branch { slot, start: time >> bits << bits, bits }, link)
 }
 
+inline fn Timeline.rows_of(self, link: Link) -> edit [Row<T, n>] {
+  @rows.items[link.first..link.first + link.row_count()]
+}
+
+fn Timeline.empty_link(self, bits: Bits) -> Link { Link { bits: min(bits, Bits(T.page_bits)) } }
+
 // Takes a span out of a lane's gaps. It can't be longer than `T.longest`.
-pub fn Timeline.reserve(edit self, lane: Size, span: Span, holder: Holder) {
+pub inline fn Timeline.reserve(edit self, lane: Size, span: Span, holder: Holder) {
+  while (span.end - 1) >> @root_bits != 0 { @grow_root() }
+
   var time = span.start
   while time < span.end {
-    found = @leaf_at(time).page
-    index = if found == empty { @add_page_at(time) } else { found }
-    time = @pages[index].span.end
-    if @pages[index].reserve(lane, span, holder) { @split(index) }
+    link = @locate(time).1
+    if not page.has_room(@rows_of(link), lane) {
+      @make_room(time, lane)
+      continue
+    }
+
+    own = aligned_span(time, link.bits)
+    page.insert(edit @rows_of(link), lane, Boundary.of(span, holder, T.origin_for(own.start)))
+    time = own.end
   }
 }
 
 // Gives back a span that was reserved with these arguments, apart from any that's before `from`.
-pub fn Timeline.release(edit self, lane: Size, span: Span, holder: Holder, from: Tick) {
+pub inline fn Timeline.release(edit self, lane: Size, span: Span, holder: Holder, from: Tick) {
   var time = max(span.start, from)
   while time < span.end {
-    leaf = @leaf_at(time)
-    @pages[leaf.page].release(lane, span, holder)
-    time = leaf.span.end
+    link = @locate(time).1
+    own = aligned_span(time, link.bits)
+    page.remove(edit @rows_of(link), lane, Boundary.of(span, holder, T.origin_for(own.start)))
+    time = own.end
   }
 }
 
-pub fn Timeline.overlaps_outright(self, lane: Size, span: Span) -> Bool {
-  var time = span.start
-  while time < span.end {
-    leaf = @leaf_at(time)
-    if @pages[leaf.page].overlaps_outright(lane, span) { return true }
-    time = leaf.span.end
+pub fn Timeline.clear(edit self, lane: Size) { page.clear(edit @rows.items, lane) }
+
+// A backup that overlaps one that's going to run.
+pub data Displaced { processor: Size, start: Tick, holder: Holder }
+
+// Gives this holder's backups their time outright, and adds the backups that overlap them to
+// `found`, for the caller to release. `first` is the processor in lane 0.
+pub fn Timeline.call_on(edit self, holder: Holder, first: Size, edit found: Set<Displaced>) {
+  @call_on_in(@root(), holder, first, edit found)
+}
+
+simd fn Timeline.call_on_in(
+  edit self,
+  branch: Branch,
+  holder: Holder,
+  first: Size,
+  edit found: Set<Displaced>,
+) {
+  link = @slots.items[branch.slot]
+  if not link.is_node() {
+    origin = T.origin_for(branch.start)
+    return page.call_on(edit @rows_of(link), holder, (lane, it) => {
+      found.add(Displaced {
+        processor: first + lane,
+        start: it.span(origin).start,
+        holder: it.holder.int(),
+      })
+    })
   }
 
-  false
+  var digit = 0
+  while digit < radix {
+    child = @child(branch, digit)
+    digit += slots_covered(@slots.items[child.slot], child.bits)
+
+    // allow(may-not-terminate): each call goes down one level of the trie.
+    @call_on_in(child, holder, first, edit found)
+  }
 }
 
-pub fn Timeline.clear(edit self, lane: Size) {
-  for edit page in @pages { page.clear(lane) }
-}
-
-pub simd fn Timeline.call_on(edit self, holder: Holder) {
-  for edit page in @pages { page.call_on(holder) }
-}
+// Returns how many slots of this many bits have the same link.
+fn slots_covered(link: Link, bits: Bits) -> Size { 1 << (max(link.bits, bits) - bits) }
 
 // Drops the pages that are over, so that a long run needs no more memory than a short one.
 pub fn Timeline.forget_until(edit self, time: Tick) { @forget(@root(), time) }
 
 fn Timeline.forget(edit self, branch: Branch, time: Tick) {
-  link = @slots[branch.slot]
-  if link < 0 {
-    for digit in 0..radix {
+  link = @slots.items[branch.slot]
+  if link.is_node() {
+    var digit = 0
+    while digit < radix {
       child = @child(branch, digit)
       if child.start >= time { break }
+      digit += slots_covered(@slots.items[child.slot], child.bits)
 
       // allow(may-not-terminate): each call goes down one level of the trie.
-      if @slots[child.slot] != empty { @forget(child, time) }
+      @forget(child, time)
     }
 
     if branch.span().end > time { return }
-    @spare_nodes.push(link)
-  } else if link == empty or @pages[link].span.end > time {
+    @slots.free(link.first, radix)
+    @slots.items[branch.slot] = @empty_link(branch.bits)
+  } else if link.blocks > 0 and aligned_span(branch.start, link.bits).end <= time {
+    @rows.free(link.first, link.row_count())
+    @relink(branch, Link { bits: link.bits })
+  }
+}
+
+// Puts the root below a new one, which covers more time.
+fn Timeline.grow_root(edit self) {
+  below = @slots.items[0]
+  first = @branch_out(0, @empty_link(@root_bits))
+  @slots.items[first] = below
+  @root_bits += digit_bits
+}
+
+// Takes a step toward a page at this time that has room in this lane.
+fn Timeline.make_room(edit self, time: Tick, lane: Size) {
+  (branch, link) = @locate(time)
+  if link.bits < branch.bits {
+    _ = @branch_out(branch.slot, @empty_link(branch.bits - digit_bits))
     return
-  } else if @pages[link].span.end == branch.span().end {
-    @pages[link] = Page.new(branch.span())
-    @spare_pages.push(link)
   }
 
-  @slots[branch.slot] = empty
+  own = aligned_span(time, link.bits)
+  is_large = link.row_count() >= max_rows and link.bits > least_bits
+  if is_large and page.is_spread_out(@rows_of(link), lane, own.start) {
+    @split(branch, link, own)
+  } else {
+    first = @rows.allocate(link.row_count() + block_rows, Row.padding())
+    @rows.items.copy_items(link.first, first, link.row_count())
+    @relink(branch, Link { first, blocks: link.blocks + 1, bits: link.bits })
+  }
+
+  @rows.free(link.first, link.row_count())
 }
 
-// Makes the widest page that T allows in the empty branch at this time, and returns its index.
-fn Timeline.add_page_at(edit self, time: Tick) -> Size {
-  while time >> @root_bits != 0 {
-    below = @slots[0]
-    if below != empty { @slots[@branch_out(0, empty)] = below }
-    @root_bits += digit_bits
-  }
+fn Timeline.split(edit self, branch: Branch, link: Link, own: Span) {
+  if link.bits == branch.bits { _ = @branch_out(branch.slot, link) }
 
-  var branch = @branch_at(time)
-  while branch.bits > T.page_bits {
-    _ = @branch_out(branch.slot, empty)
-    branch = @child(branch, digit_of(time, branch.bits))
+  bits = link.bits - 1
+  var scratch = List<Row<T, n>>()
+  for start in [own.start, own.start + (1 << bits)] {
+    scratch.clear()
+    scratch.grow_to(link.row_count(), Row.padding())
+    half = aligned_span(start, bits)
+    used = page.write_part(@rows_of(link), T.origin_for(own.start), half, edit scratch)
+    blocks = u16(used.ceil_div(block_rows))
+    new = Link { first: @rows.allocate(Int(blocks) * block_rows, Row.padding()), blocks, bits }
+    @rows_of(new)[..used].copy_from(scratch[..used])
+    @relink(@locate(start).0, new)
   }
-
-  link = @store(Page.new(branch.span()))
-  @slots[branch.slot] = link
-  link
 }
 
-fn Timeline.split(edit self, index: Size) {
-  span = @pages[index].span
-  half_bits = (span.end - span.start - 1).bit_width() - 1
-  if half_bits < least_bits { return }
-
-  middle = span.start + (1 << half_bits)
-  var branch = @branch_at(middle)
-  if branch.bits > half_bits {
-    _ = @branch_out(branch.slot, Link(index))
-    branch = @child(branch, radix / 2)
-  }
-
-  upper = @store(@pages[index].split(middle))
-  @slots[branch.slot..branch.slot + (1 << (half_bits - branch.bits))].fill(upper)
+// Puts a page's link in all of its slots, of which this branch is one.
+fn Timeline.relink(edit self, branch: Branch, link: Link) {
+  count = slots_covered(link, branch.bits)
+  first = branch.slot - ((branch.start >> branch.bits) & (count - 1))
+  @slots.items[first..first + count].fill(link)
 }
 
 // Puts a new node in a slot, with this link in each of its own slots. Returns the first of those.
 fn Timeline.branch_out(edit self, slot: Size, link: Link) -> Size {
-  node = @spare_nodes.pop() else Link(-@slots.size.ceil_div(radix))
-  first = -Int(node) * radix
-  @slots.grow_to(first + radix, empty)
-  @slots[first..first + radix].fill(link)
-  @slots[slot] = node
+  first = @slots.allocate(radix, link)
+  @slots.items[slot] = Link { first }
   first
-}
-
-fn Timeline.store(edit self, take page: Page<T, n>) -> Link {
-  if @spare_pages.pop() is some(spare) {
-    @pages[spare] = page
-    return spare
-  }
-
-  @pages.push(page)
-  Link(@pages.size - 1)
 }

@@ -44,26 +44,31 @@ pub fn random_span(edit rng: random.Rng) -> Span {
 
 // Checks that each page from this time on holds just the reservations that touch it, in order.
 fn Timeline.check(self, all: [Held], from: Tick) {
-  for held in all {
-    if held.span.end > from { expect @leaf_at(max(held.span.start, from)).page != empty }
-  }
+  var time = from
+  while time < Int.max_value() {
+    found = @widest_page_at(time)
+    touching = all.filter(it => overlap(it.span, found.span))
+    time = found.span.end
+    if found.rows.is_empty() {
+      expect touching.is_empty()
+      continue
+    }
 
-  for index, page in @pages {
-    if page.span.end <= from { continue }
-    expect @leaf_at(page.span.start).page == index and @leaf_at(page.span.end - 1).page == index
-    touching = all.filter(it => overlap(it.span, page.span))
+    expect @page_at(time - 1).rows == found.rows and @page_at(time - 1).span == found.span
     for lane in 0..4 {
-      stored =
-        List.filled_by(page.rows.size, row => page.reservation(lane, row)).filter_map(it => it)
-      expect stored.is_sorted_by(it => it.0.start)
-      expect stored.sorted_by(it => (it.0.start, it.1))
-        == touching
-          .filter(it => it.lane == lane)
-          .map(it => (it.span, it.holder))
-          .sorted_by(it => (it.0.start, it.1))
+      expect found.rows.is_sorted_by(row => row.closes[lane])
+      stored = found.rows
+        .map(row => row.get(lane))
+        .filter(it => not it.is_padding())
+        .map(it => Held { lane, span: it.span(found.origin()), holder: it.holder.int() })
+
+      expect Set.of(stored) == Set.of(touching.filter(it => it.lane == lane))
+      expect Set.of(stored).size == stored.size
     }
   }
 }
+
+pub fn rows_allocated<T: Offset, n>(timeline: Timeline<T, n>) -> Size { timeline.rows.items.size }
 
 fn check_edits<T: Offset>(edit timeline: Timeline<T, 4>, seed: u32) {
   var rng = random.new(seed)
@@ -74,8 +79,19 @@ fn check_edits<T: Offset>(edit timeline: Timeline<T, 4>, seed: u32) {
   rng.shuffle(edit all)
   for held in all.split_off(all.size / 2) { timeline.release(held.lane, held.span, held.holder, 0) }
   timeline.clear(2)
-  timeline.call_on(3)
   all.retain(it => it.lane != 2)
+
+  var displaced = Set<Displaced>()
+  timeline.call_on(3, 0, edit displaced)
+  called = all.filter(it => it.holder == 3)
+  overlapping = all.filter(it => {
+    it.holder != 3 and called.any(other => other.lane == it.lane and overlap(other.span, it.span))
+  })
+
+  expect displaced == Set.of(overlapping.map(it => {
+    Displaced { processor: it.lane, start: it.span.start, holder: it.holder }
+  }))
+
   for edit held in all {
     if held.holder == 3 { held.holder = outright }
   }
@@ -83,7 +99,10 @@ fn check_edits<T: Offset>(edit timeline: Timeline<T, 4>, seed: u32) {
   now = span.start + rng.below(span.end - span.start)
   timeline.forget_until(now)
   timeline.check(all, now)
-  expect timeline.pages.all(page => page.span.end > now or page.rows.is_empty())
+  for held in all {
+    found = timeline.page_at(held.span.start)
+    expect found.span.end > now or found.rows.is_empty()
+  }
 }
 
 test "each page holds the reservations that touch it" (seed: u32) {
@@ -101,11 +120,11 @@ test "a long run reuses its pages and nodes" {
   }
 
   // The 1,000 ticks between sweeps take four nodes, and the paths down to them take six.
-  expect timeline.pages.size < 30 and timeline.slots.size <= 10 * radix
+  expect rows_allocated(timeline) < 20 * max_rows and timeline.slots.items.size <= 10 * radix
 }
 
 test "backups that all overlap don't split their page" {
   var timeline = Timeline<Short, 4>.new()
   for holder in 1..100 { timeline.reserve(0, Span { start: 5, end: 10 }, holder) }
-  expect timeline.pages.size == 2
+  expect timeline.page_at(5).span == timeline.root().span()
 }

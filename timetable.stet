@@ -7,6 +7,7 @@ import ./offsets { Long, Offset, Short }
 import ./page { Holder }
 import ./placement { Backups, Placement }
 import ./ticks { Length, Tick }
+import ./timeline { Displaced }
 
 pub type Timetable =
   | few(List<Bank<Short, 8>>)
@@ -75,17 +76,13 @@ pub inline fn Timetable.release(
   }
 }
 
-pub inline fn Timetable.overlaps_outright(self, slot: Slot) -> Bool {
-  match self {
-    :few(banks) => bank.overlaps_outright(banks, slot)
-    :many(banks) => bank.overlaps_outright(banks, slot)
-    :long(banks) => bank.overlaps_outright(banks, slot)
-  }
-}
-
-// Empties and closes a processor, and gives the backups of its jobs their time outright. The
-// caller has to release the other backups that those overlap.
-pub fn Timetable.kill(edit self, edit shortcuts: [Shortcuts], processor: Processor) {
+// Empties and closes a processor, and gives the backups of its jobs their time outright. Returns
+// the other backups that those overlap, which the caller has to release.
+pub fn Timetable.kill(
+  edit self,
+  edit shortcuts: [Shortcuts],
+  processor: Processor,
+) -> Set<Displaced> {
   shortcuts.fill(Shortcuts.new())
   match edit self {
     :few(banks) => bank.kill(edit banks, processor)
