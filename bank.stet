@@ -8,20 +8,20 @@ import ./ticks { Tick }
 import ./timeline { Displaced, Timeline }
 
 // Processor p has lane p % n of bank p / n. The lanes of working processors are open.
-pub data Bank<T: Offset, n> { lanes: Lanes<T, n>, timeline: Timeline<T, n> }
+pub data Bank<T: Offset, n, w> { lanes: Lanes<T, w>, timeline: Timeline<T, n> }
 
-pub fn new_banks<T: Offset, n>(processors: Size) -> List<Bank<T, n>> {
+pub fn new_banks<T: Offset, n, w>(processors: Size) -> List<Bank<T, n, w>> {
   List.filled_by(processors.ceil_div(n), index => {
     Bank { lanes: Lanes.first(min(processors - index * n, n)), timeline: Timeline.new() }
   })
 }
 
-pub inline fn reserve<T: Offset, n>(edit banks: [Bank<T, n>], slot: Slot, holder: Holder) {
+pub inline fn reserve<T: Offset, n, w>(edit banks: [Bank<T, n, w>], slot: Slot, holder: Holder) {
   banks[slot.processor / n].timeline.reserve(slot.processor % n, slot.span(), holder)
 }
 
-pub inline fn release<T: Offset, n>(
-  edit banks: [Bank<T, n>],
+pub inline fn release<T: Offset, n, w>(
+  edit banks: [Bank<T, n, w>],
   slot: Slot,
   holder: Holder,
   now: Tick,
@@ -31,7 +31,7 @@ pub inline fn release<T: Offset, n>(
 
 // Empties and closes a processor, and gives the backups of its jobs their time outright. Returns
 // the other backups that those overlap.
-pub fn kill<T: Offset, n>(edit banks: [Bank<T, n>], processor: Processor) -> Set<Displaced> {
+pub fn kill<T: Offset, n, w>(edit banks: [Bank<T, n, w>], processor: Processor) -> Set<Displaced> {
   banks[processor / n].lanes.set_open(processor % n, false)
   banks[processor / n].timeline.clear(processor % n)
   var displaced = Set<Displaced>()
@@ -42,10 +42,10 @@ pub fn kill<T: Offset, n>(edit banks: [Bank<T, n>], processor: Processor) -> Set
   displaced
 }
 
-pub fn repair<T: Offset, n>(edit banks: [Bank<T, n>], processor: Processor) {
+pub fn repair<T: Offset, n, w>(edit banks: [Bank<T, n, w>], processor: Processor) {
   banks[processor / n].lanes.set_open(processor % n, true)
 }
 
-pub fn forget_until<T: Offset, n>(edit banks: [Bank<T, n>], time: Tick) {
+pub fn forget_until<T: Offset, n, w>(edit banks: [Bank<T, n, w>], time: Tick) {
   for edit bank in banks { bank.timeline.forget_until(time) }
 }

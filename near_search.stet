@@ -14,11 +14,14 @@ pub data Offer { lane: Size, start: Int, shared: Int = 0 }
 
 // Which lanes a search may use. An open lane has 0, and a closed one has the last offset, so taking
 // the maximum with this puts the closed lanes out of the running.
-pub type Lanes<T: Offset, n> { barriers: [T; n] }
+//
+// A vector has w lanes, which is more than a row's n if that's too few to fill a register. The row
+// is then read twice over, and the extra lanes are closed.
+pub type Lanes<T: Offset, w> { barriers: [T; w] }
 
 // Returns lanes of which just the first `count` are open.
-pub fn Lanes.first(count: Size) -> Lanes<T, n> {
-  var lanes = Lanes { barriers: [T.last(); n] }
+pub fn Lanes.first(count: Size) -> Lanes<T, w> {
+  var lanes = Lanes { barriers: [T.last(); w] }
   for lane in 0..count { lanes.set_open(lane, true) }
   lanes
 }
@@ -30,27 +33,38 @@ pub fn Lanes.set_open(edit self, lane: Size, is_open: Bool) {
 }
 
 // Returns the lanes with this one closed, if it's one of them.
-pub inline fn Lanes.without(self, lane: Int) -> Lanes<T, n> {
-  var numbers = [T.last(); n], barriers = @barriers
-  for k in 0..n { numbers[k] = T.of_int(k) }
-  closed = T.of_int(if 0 <= lane < n { lane } else { n })
-  for k in 0..n {
+pub inline fn Lanes.without(self, lane: Int) -> Lanes<T, w> {
+  var numbers = [T.last(); w], barriers = @barriers
+  for k in 0..w { numbers[k] = T.of_int(k) }
+  closed = T.of_int(if 0 <= lane < w { lane } else { w })
+  for k in 0..w {
     barriers[k] = if numbers[k] == closed { T.last() } else { barriers[k] }
   }
 
   Lanes { barriers }
 }
 
-inline fn Lanes.least(self, values: [T; n]) -> T {
+// Returns the lanes with those closed whose values are below `floor`.
+inline fn Lanes.at_least(self, values: [T; w], floor: T) -> Lanes<T, w> {
+  var barriers = @barriers
+  for k in 0..w {
+    barriers[k] = if values[k] < floor { T.last() } else { barriers[k] }
+  }
+
+  Lanes { barriers }
+}
+
+// Returns the least value of any open lane, or the last offset if none is open.
+inline fn Lanes.least(self, values: [T; w]) -> T {
   var least = T.last()
-  for k in 0..n { least = min(least, max(values[k], @barriers[k])) }
+  for k in 0..w { least = min(least, max(values[k], @barriers[k])) }
   least
 }
 
 // Returns the first open lane that has this value.
-inline fn Lanes.find(self, values: [T; n], value: T) -> Size {
+inline fn Lanes.find(self, values: [T; w], value: T) -> Size {
   var matches: u32 = 0
-  for k in 0..n {
+  for k in 0..w {
     matches |= if max(values[k], @barriers[k]) == value { u32(1) << k } else { 0 }
   }
 
@@ -63,9 +77,9 @@ inline fn page_limit(window: Span, length: Length) -> Int {
 }
 
 // Finds the earliest free slot in any open lane, and the first lane that has it.
-pub inline fn earliest<T: Offset, n>(
+pub inline fn earliest<T: Offset, n, w>(
   timeline: Timeline<T, n>,
-  lanes: Lanes<T, n>,
+  lanes: Lanes<T, w>,
   window: Span,
   length: Length,
 ) -> Answer {
@@ -73,7 +87,7 @@ pub inline fn earliest<T: Offset, n>(
 
   var page = timeline.page_at(window.start)
   var origin = page.origin()
-  var starts = [T.of_int(window.start - origin); n]
+  var starts = [T.of_int(window.start - origin); w]
   for _ in 0..page_limit(window, length) {
     starts = first_fits(page.rows, starts, T.of_int(length))
     least = lanes.least(starts)
@@ -86,33 +100,33 @@ pub inline fn earliest<T: Offset, n>(
 
     page = timeline.page_at(max(start, page.span.end))
     step = T.of_int(page.origin() - origin)
-    origin += step.int()
-    for k in 0..n { starts[k] = starts[k].past(step) }
+    origin = page.origin()
+    for k in 0..w { starts[k] = starts[k].past(step) }
   }
 
   :too_far
 }
 
 // Moves each lane's start on to the first that nothing in this page is in the way of.
-inline fn first_fits<T: Offset, n>(rows: [Row<T, n>], starts: [T; n], length: T) -> [T; n] {
-  var opens = starts, best = [T.last(); n]
+inline fn first_fits<T: Offset, n, w>(rows: [Row<T, n>], starts: [T; w], length: T) -> [T; w] {
+  var opens = starts, best = [T.last(); w]
   for row in rows {
-    for k in 0..n {
-      best[k] =
-        min(best[k], if row.closes[k].past(opens[k]) < length { T.last() } else { opens[k] })
-      opens[k] = max(opens[k], row.reopens[k])
+    for k in 0..w {
+      barrier = if length.overruns(opens[k], row.closes[k % n]) { T.last() } else { T.of_int(0) }
+      best[k] = min(best[k], max(opens[k], barrier))
+      opens[k] = max(opens[k], row.reopens[k % n])
     }
   }
 
-  for k in 0..n { best[k] = min(best[k], opens[k]) }
+  for k in 0..w { best[k] = min(best[k], opens[k]) }
   best
 }
 
 // Each open lane offers its latest slot for a backup of this holder. Finds the one that shares the
 // most, then the latest, and then the first lane.
-pub inline fn best_backup<T: Offset, n>(
+pub inline fn best_backup<T: Offset, n, w>(
   timeline: Timeline<T, n>,
-  lanes: Lanes<T, n>,
+  lanes: Lanes<T, w>,
   holder: Holder,
   window: Span,
   length: Length,
@@ -122,91 +136,87 @@ pub inline fn best_backup<T: Offset, n>(
 
   var page = timeline.page_at(window.end - 1), pages_left = page_limit(window, length)
   var origin = page.origin()
-  var ends = [T.of_int(window.end - origin); n]
+  var ends = [T.of_int(window.end - origin); w]
   loop {
     ends = last_fits(page.rows, ends, T.of_int(length), T.of_int(holder))
-    if page.span.start <= window.start { break }
-    if lanes.least(ends).int() - length >= page.span.start - origin { break }
+    settled = lanes.least(ends).int() - length >= page.span.start - origin
+    if settled | (page.span.start <= window.start) { break }
 
     page = timeline.page_at(page.span.start - 1)
-    next_origin = page.origin()
     pages_left -= 1
-    if pages_left == 0 or window.end - next_origin > T.last().int() { return :too_far }
-    step = T.of_int(origin - next_origin)
-    origin = next_origin
-    for k in 0..n { ends[k] = ends[k].plus(step) }
+    if pages_left == 0 or window.end - page.origin() > T.last().int() { return :too_far }
+    step = T.of_int(origin - page.origin())
+    origin = page.origin()
+    for k in 0..w { ends[k] = ends[k].plus(step) }
   }
 
-  // Going back over the same pages, count the ticks of each offer that nothing holds.
-  var unshared = [T.of_int(length); n]
-  loop {
-    page_origin = page.origin()
-    (step, from) = (T.of_int(page_origin - origin), T.of_int(page.span.start - page_origin))
-    to = T.of_int(page.span.end - page_origin)
-    var lows = [from; n], highs = [to; n]
-    for k in 0..n {
+  offering = lanes.at_least(ends, T.of_int(max(window.start + length - origin, 0)))
+  first_end = offering.least(ends)
+  if first_end == T.last() and offering.barriers == [T.last(); w] { return :nothing }
+
+  // Going forward from the earliest offer, count the ticks of each that nothing holds.
+  var unshared = [T.of_int(length); w], time = origin + first_end.int() - length
+  while time < window.end {
+    page = timeline.page_at(time)
+    step = T.of_int(page.origin() - origin)
+    (from, to) = (T.of_int(time - page.origin()), T.of_int(page.span.end - page.origin()))
+    var lows = [from; w], highs = [to; w]
+    for k in 0..w {
       lows[k] = max(ends[k].past(step).past(T.of_int(length)), from)
       highs[k] = min(ends[k].past(step), to)
     }
 
     unshared = less_held(page.rows, unshared, lows, highs)
-    if page.span.end >= window.end { break }
-    page = timeline.page_at(page.span.end)
+    time = page.span.end
   }
 
-  least_end = T.of_int(max(window.start + length - origin, 0))
-  for k in 0..n {
-    unshared[k] = if ends[k] < least_end { T.last() } else { unshared[k] }
-  }
-
-  fewest = lanes.least(unshared)
-  if fewest == T.last() { return :nothing }
-
-  var margins = [T.last(); n]
+  fewest = offering.least(unshared)
   window_end = T.of_int(window.end - origin)
-  for k in 0..n {
+  var margins = [T.last(); w]
+  for k in 0..w {
     margins[k] = if unshared[k] == fewest { window_end.past(ends[k]) } else { T.last() }
   }
 
-  margin = lanes.least(margins)
+  margin = offering.least(margins)
   :found(Offer {
-    lane: lanes.find(margins, margin),
+    lane: offering.find(margins, margin),
     start: window.end - margin.int() - length,
     shared: length - fewest.int(),
   })
 }
 
 // Moves each lane's end back to the last at which nothing in this page is in a backup's way.
-inline fn last_fits<T: Offset, n>(rows: [Row<T, n>], ends: [T; n], length: T, own: T) -> [T; n] {
+inline fn last_fits<T: Offset, n, w>(rows: [Row<T, n>], ends: [T; w], length: T, own: T) -> [T; w] {
   (zero, taken) = (T.of_int(0), T.of_int(outright))
-  var closes = ends, best = [zero; n]
+  var closes = ends, best = [zero; w]
   for row in reverse rows {
-    for k in 0..n {
+    for k in 0..w {
       // A backup that can be shared is read as padding.
-      ignored = if (row.holders[k] == taken) | (row.holders[k] == own) { zero } else { T.last() }
-      gap = closes[k].past(max(row.reopens[k], ignored))
-      best[k] = max(best[k], if gap < length { zero } else { closes[k] })
-      closes[k] = min(closes[k], max(row.closes[k], ignored))
+      holder = row.holders[k % n]
+      ignored = if (holder == taken) | (holder == own) { zero } else { T.last() }
+      is_short = length.overruns(max(row.reopens[k % n], ignored), closes[k])
+      best[k] = max(best[k], if is_short { zero } else { closes[k] })
+      closes[k] = min(closes[k], max(row.closes[k % n], ignored))
     }
   }
 
-  for k in 0..n { best[k] = max(best[k], closes[k]) }
+  for k in 0..w { best[k] = max(best[k], closes[k]) }
   best
 }
 
 // Takes the ticks that are held between each lane's low and high off its count.
-inline fn less_held<T: Offset, n>(
+inline fn less_held<T: Offset, n, w>(
   rows: [Row<T, n>],
-  counts: [T; n],
-  lows: [T; n],
-  highs: [T; n],
-) -> [T; n] {
+  counts: [T; w],
+  lows: [T; w],
+  highs: [T; w],
+) -> [T; w] {
   var left = counts, counted = lows
   for row in rows {
-    for k in 0..n {
-      held = min(row.reopens[k], highs[k]).past(max(row.closes[k], counted[k]))
+    for k in 0..w {
+      held = min(row.reopens[k % n], highs[k]).past(max(row.closes[k % n], counted[k]))
       left[k] = left[k].past(held)
-      counted[k] = max(counted[k], row.reopens[k])
+      counted[k] = max(counted[k], row.reopens[k % n])
     }
   }
 

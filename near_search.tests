@@ -9,7 +9,7 @@ fn check_searches<T: Offset>(edit timeline: Timeline<T, 4>, seed: u32) {
   size = span.end - span.start
   all = fill(edit timeline, edit rng, span, 800)
   for _ in 0..100 {
-    lanes = Lanes<T, 4>.first(rng.below(5)).without(rng.below(6) - 1)
+    lanes = Lanes<T, 8>.first(rng.below(5)).without(rng.below(6) - 1)
     open = [0, 1, 2, 3].filter(lane => lanes.is_open(lane))
     length = 1 + rng.below(min(size / 50, T.longest))
     start = span.start + rng.below(size)

@@ -15,6 +15,9 @@ pub trait Offset: Ordered + Plain {
 
   // Returns how far this is past `other`, which is 0 if it isn't.
   past(self, other: Self) -> Self
+
+  // Returns whether this length is too long to fit between two times.
+  overruns(self, start: Self, end: Self) -> Bool
 }
 
 // Sixteen of these fit in a vector. Their range covers a page, a reservation that hangs over at
@@ -33,6 +36,7 @@ pub Short is Offset {
   fn int(self) -> Tick { Int(self) }
   fn plus(self, other: Short) -> Short { self + other }
   fn past(self, other: Short) -> Short { max(self, other) - other }
+  fn overruns(self, start: Short, end: Short) -> Bool { i16(self) > i16(end) - i16(start) }
 }
 
 // This holds any time as it is.
@@ -48,4 +52,5 @@ pub Long is Offset {
   fn int(self) -> Tick { Int(self) }
   fn plus(self, other: Long) -> Long { self + other }
   fn past(self, other: Long) -> Long { max(self, other) - other }
+  fn overruns(self, start: Long, end: Long) -> Bool { Int(self) > Int(end) - Int(start) }
 }

@@ -3,7 +3,7 @@
 import ./bank { Bank }
 import ./booking { Job, Processor, Slot, is_safe_pair }
 import ./far_search { Shortcuts }
-import ./near_search { Offer }
+import ./near_search { Lanes, Offer }
 import ./offsets { Offset }
 import ./page { Holder, backups_of, outright }
 import ./ticks { Length, Span, Tick }
@@ -21,8 +21,8 @@ pub data Placement { primary: Slot, backup: Slot, shared: Int }
 
 // Finds the earliest primary that can be given a backup, or returns none if there's no such pair.
 // An early primary releases its backup soon, and leaves the most time for it.
-pub inline fn place<T: Offset, n>(
-  banks: [Bank<T, n>],
+pub inline fn place<T: Offset, n, w>(
+  banks: [Bank<T, n, w>],
   edit shortcuts: [Shortcuts],
   backups: Backups,
   job: Job,
@@ -33,24 +33,27 @@ pub inline fn place<T: Offset, n>(
   }
 
   window = Span { start: max(job.ready, now), end: try Tick.of(job.deadline - job.length) }
-  first = try earliest_primary(banks, edit shortcuts, window, job.length)
+  first =
+    try earliest_primary(banks, edit shortcuts, window, job.length, index => banks[index].lanes)
   with_backup(banks, edit shortcuts, backups, job, first)
     else with_later_primary(banks, edit shortcuts, backups, job, first)
 }
 
 // Returns the earliest free slot, on the first processor that has it.
-inline fn earliest_primary<T: Offset, n>(
-  banks: [Bank<T, n>],
+inline fn earliest_primary<T: Offset, n, w>(
+  banks: [Bank<T, n, w>],
   edit shortcuts: [Shortcuts],
   window: Span,
   length: Length,
+  lanes_of: fn(Size) -> Lanes<T, w>,
 ) -> Slot? {
   var best: Slot? = none, rest = window
   for index, bank in banks {
-    offer = match near_search.earliest(bank.timeline, bank.lanes, rest, length) {
+    lanes = lanes_of(index)
+    offer = match near_search.earliest(bank.timeline, lanes, rest, length) {
       :found(offer) => offer
       :nothing => continue
-      :too_far => far_primary(bank, edit shortcuts[index * n..], rest, length) else continue
+      :too_far => far_primary(bank, lanes, edit shortcuts[index * n..], rest, length) else continue
     }
 
     best = Slot { processor: index * n + offer.lane, start: offer.start, end: offer.start + length }
@@ -61,15 +64,16 @@ inline fn earliest_primary<T: Offset, n>(
   best
 }
 
-fn far_primary<T: Offset, n>(
-  bank: Bank<T, n>,
+fn far_primary<T: Offset, n, w>(
+  bank: Bank<T, n, w>,
+  lanes: Lanes<T, w>,
   edit shortcuts: [Shortcuts],
   window: Span,
   length: Length,
 ) -> Offer? {
   var best: Offer? = none, rest = window
   for lane in 0..n {
-    if not bank.lanes.is_open(lane) { continue }
+    if not lanes.is_open(lane) { continue }
     span = far_search.find(bank.timeline, edit shortcuts[lane], lane, :primary, rest, length)
       else continue
 
@@ -82,8 +86,8 @@ fn far_primary<T: Offset, n>(
 
 // Tries the other processors' earliest slots in order, once `first` has been found to have no
 // backup. A later slot on the same processor would only leave less time for one.
-simd fn with_later_primary<T: Offset, n>(
-  banks: [Bank<T, n>],
+simd fn with_later_primary<T: Offset, n, w>(
+  banks: [Bank<T, n, w>],
   edit shortcuts: [Shortcuts],
   backups: Backups,
   job: Job,
@@ -92,17 +96,11 @@ simd fn with_later_primary<T: Offset, n>(
   // A free slot that starts after the first has ended would have served as its backup.
   end = first.end + min(job.length, job.deadline - job.length - first.end)
   window = Span { start: first.start, end }
-  var primaries = List<Slot>()
-  for processor, edit known in shortcuts {
-    (bank, lane) = (banks[processor / n], processor % n)
-    if processor == first.processor or not bank.lanes.is_open(lane) { continue }
-    span =
-      far_search.find(bank.timeline, edit known, lane, :primary, window, job.length) else continue
-    primaries.push(Slot.of(processor, span))
-  }
-
-  primaries.sort_by(it => it.start)
-  for primary in primaries {
+  var untried = banks.map(bank => bank.lanes), primary = first
+  for _ in 1..shortcuts.size {
+    untried[primary.processor / n] = untried[primary.processor / n].without(primary.processor % n)
+    primary =
+      try earliest_primary(banks, edit shortcuts, window, job.length, index => untried[index])
     if with_backup(banks, edit shortcuts, backups, job, primary) is some(found) { return found }
   }
 
@@ -111,8 +109,8 @@ simd fn with_later_primary<T: Offset, n>(
 
 // Each other processor offers its latest slot, which is the least likely to be in the way of a
 // primary before it's released. The one that shares the most wins, and then the latest.
-inline fn with_backup<T: Offset, n>(
-  banks: [Bank<T, n>],
+inline fn with_backup<T: Offset, n, w>(
+  banks: [Bank<T, n, w>],
   edit shortcuts: [Shortcuts],
   backups: Backups,
   job: Job,
@@ -151,9 +149,9 @@ inline fn with_backup<T: Offset, n>(
   best
 }
 
-fn far_backup<T: Offset, n>(
-  bank: Bank<T, n>,
-  lanes: near_search.Lanes<T, n>,
+fn far_backup<T: Offset, n, w>(
+  bank: Bank<T, n, w>,
+  lanes: Lanes<T, w>,
   edit shortcuts: [Shortcuts],
   holder: Holder,
   window: Span,

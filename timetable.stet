@@ -10,9 +10,9 @@ import ./ticks { Length, Tick }
 import ./timeline { Displaced }
 
 pub type Timetable =
-  | few(List<Bank<Short, 8>>)
-  | many(List<Bank<Short, 16>>)
-  | long(List<Bank<Long, 4>>)
+  | few(List<Bank<Short, 4, 8>>)
+  | many(List<Bank<Short, 16, 16>>)
+  | long(List<Bank<Long, 4, 4>>)
 
 // Returns an empty timetable that can hold jobs of this length.
 pub fn Timetable.new(processors: Size, length: Length = 1) -> Timetable {
@@ -21,7 +21,7 @@ pub fn Timetable.new(processors: Size, length: Length = 1) -> Timetable {
     return :long(new_banks(processors))
   }
 
-  if processors <= 8 { :few(new_banks(processors)) } else { :many(new_banks(processors)) }
+  if processors <= 4 { :few(new_banks(processors)) } else { :many(new_banks(processors)) }
 }
 
 pub fn Timetable.can_hold(self, length: Length) -> Bool {
