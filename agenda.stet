@@ -51,6 +51,7 @@ pub fn Agenda.finish_until(edit self, time: Tick) -> List<Booking> {
       continue
     }
 
+    if finished.is_empty() { finished.reserve(8) }
     @drain(bucket, (edit agenda, item) => finished.push(agenda.packer.remove(item)))
     if bucket.size > 1 { finished[finished.size - bucket.size..].sort_by(it => it.id) }
   }
@@ -59,7 +60,7 @@ pub fn Agenda.finish_until(edit self, time: Tick) -> List<Booking> {
   finished
 }
 
-// Replaces each job by what `revised` returns, or drops it. They're visited in no particular order.
+// Lets `revised` change each job's status, or drop the job. They're visited in no particular order.
 pub fn Agenda.revise(edit self, revised: fn(Booking) -> Booking?) {
   var buckets = List<Bucket>()
   for level in 0..@levels.size {
@@ -70,7 +71,11 @@ pub fn Agenda.revise(edit self, revised: fn(Booking) -> Booking?) {
 
   for bucket in buckets {
     @drain(bucket, (edit agenda, item) => {
-      if revised(agenda.packer.remove(item)) is some(kept) { agenda.add(kept) }
+      before = agenda.packer.unpack(item)
+      after = revised(before)
+      if after?.status == before.status { return agenda.file(item) }
+      agenda.packer.discard(item)
+      if after is some(kept) { agenda.add(kept) }
     })
   }
 }

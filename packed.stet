@@ -49,6 +49,10 @@ pub inline fn Packer.remove(edit self, packed: Packed) -> Booking {
   @outsized.swap_remove(packed.id) else panic("this packer packed the booking")
 }
 
+pub inline fn Packer.discard(edit self, packed: Packed) {
+  if packed.shape == 0 { _ = @remove(packed) }
+}
+
 inline fn shape_of(booking: Booking) -> u64 {
   Booking { job, primary, backup, status, .. } = booking
   wait = primary.start - job.ready

@@ -66,13 +66,13 @@ pub inline fn has_room<T: Offset, n>(rows: [Row<T, n>], lane: Size) -> Bool {
 pub inline fn insert<T: Offset, n>(edit rows: [Row<T, n>], lane: Size, boundary: Boundary<T>) {
   require lane < n, rows.size > 0
 
-  var at = rows.size - 1
-  while at > 0 and rows[at - 1].closes[lane] > boundary.closes {
-    rows[at].set(lane, rows[at - 1].get(lane))
-    at -= 1
+  for at in reverse 1..rows.size {
+    before = rows[at - 1].get(lane)
+    if before.closes <= boundary.closes { return rows[at].set(lane, boundary) }
+    rows[at].set(lane, before)
   }
 
-  rows[at].set(lane, boundary)
+  rows[0].set(lane, boundary)
 }
 
 // Joins the gaps on either side of a reservation.

@@ -3,6 +3,7 @@
 // A page covers an aligned power of two of ticks, and is halved when it fills up. A trie on the
 // digits of a time finds its page.
 
+import hint
 import ./offsets { Offset }
 import ./page { Boundary, Holder, Row }
 import ./pool { Pool }
@@ -20,8 +21,11 @@ const first_root_bits = 13
 // Pages grow by this many rows, which the vector loops take in one pass.
 const block_rows = 4
 
-// A page of this many rows is split when a lane is full, if that would help.
-const max_rows = 24
+// A page of this many rows is split when a lane is full, if that would help. With more lanes, more
+// backups pile up, and each that's cut by a split is stored twice.
+fn max_rows(lanes: Size) -> Size {
+  if lanes <= 4 { 16 } else { 24 }
+}
 
 // What's in a slot of the trie. For a page, it's all that's needed to read it: where its rows are
 // in the pool, and how much time it covers. A node has no bits, and `first` is its first slot.
@@ -58,7 +62,15 @@ pub type Timeline<T: Offset, n> {
   rows: Pool<Row<T, n>>,
   slots: Pool<Link>,
   root_bits: Bits = first_root_bits,
+  landmarks: List<Landmark> = [Landmark {}],
 }
+
+// Where to find the node that covers a district, which is an aligned stretch of `district_bits`.
+// District d may be in `landmarks` at d % size, which saves walking down to it from the root. Its
+// node is only dropped when it's in the past, where nothing looks.
+type Landmark { district: Int = -1, first: u32 = 0 }
+
+const district_bits = 13
 
 pub fn Timeline.new() -> Timeline<T, n> {
   var slots = Pool<Link>.new()
@@ -83,7 +95,7 @@ pub inline fn Timeline.page_in(self, branch: Branch) -> Page<T, n> {
 
 // Returns the page that has this time. If it's empty, it's no wider than offsets can reach.
 pub inline fn Timeline.page_at(self, time: Tick) -> Page<T, n> {
-  link = if time >> @root_bits == 0 { @locate(time).1 } else { @empty_link(@root_bits) }
+  link = @link_at(time)
   Page { rows: @rows_of(link), span: aligned_span(time, link.bits) }
 }
 
@@ -91,6 +103,27 @@ pub inline fn Timeline.page_at(self, time: Tick) -> Page<T, n> {
 pub inline fn Timeline.widest_page_at(self, time: Tick) -> Page<T, n> {
   if time >> @root_bits == 0 { return @page_in(@locate(time).0) }
   Page { rows: @rows_of(Link {}), span: Span { start: @root().span().end, end: Int.max_value() } }
+}
+
+inline fn Timeline.link_at(self, time: Tick) -> Link {
+  district = time >> district_bits
+  landmark = @landmarks[district & (@landmarks.size - 1)]
+  if landmark.district != district { return @link_from_root(time) }
+
+  link = @slots.items[landmark.first + digit_of(time, district_bits)]
+  if not link.is_node() { return link }
+  @slots.items[link.first + digit_of(time, district_bits - digit_bits)]
+}
+
+fn Timeline.link_from_root(self, time: Tick) -> Link {
+  hint.no_inline()
+  if time >> @root_bits == 0 { @locate(time).1 } else { @empty_link(@root_bits) }
+}
+
+// The table has room for about as many landmarks as the trie has had nodes at once.
+fn Timeline.add_landmark(edit self, landmark: Landmark) {
+  if @landmarks.size * radix < @slots.items.size { @landmarks.append(copy @landmarks) }
+  @landmarks[landmark.district & (@landmarks.size - 1)] = landmark
 }
 
 // Returns the smallest branch that covers a time, and its link. The root has to cover the time.
@@ -113,11 +146,9 @@ fn Timeline.empty_link(self, bits: Bits) -> Link { Link { bits: min(bits, Bits(T
 
 // Takes a span out of a lane's gaps. It can't be longer than `T.longest`.
 pub inline fn Timeline.reserve(edit self, lane: Size, span: Span, holder: Holder) {
-  while (span.end - 1) >> @root_bits != 0 { @grow_root() }
-
   var time = span.start
   while time < span.end {
-    link = @locate(time).1
+    link = @link_at(time)
     if not page.has_room(@rows_of(link), lane) {
       @make_room(time, lane)
       continue
@@ -133,7 +164,7 @@ pub inline fn Timeline.reserve(edit self, lane: Size, span: Span, holder: Holder
 pub inline fn Timeline.release(edit self, lane: Size, span: Span, holder: Holder, from: Tick) {
   var time = max(span.start, from)
   while time < span.end {
-    link = @locate(time).1
+    link = @link_at(time)
     own = aligned_span(time, link.bits)
     page.remove(edit @rows_of(link), lane, Boundary.of(span, holder, T.origin_for(own.start)))
     time = own.end
@@ -218,6 +249,8 @@ fn Timeline.grow_root(edit self) {
 
 // Takes a step toward a page at this time that has room in this lane.
 fn Timeline.make_room(edit self, time: Tick, lane: Size) {
+  while time >> @root_bits != 0 { @grow_root() }
+
   (branch, link) = @locate(time)
   if link.bits < branch.bits {
     _ = @branch_out(branch.slot, @empty_link(branch.bits - digit_bits))
@@ -225,7 +258,7 @@ fn Timeline.make_room(edit self, time: Tick, lane: Size) {
   }
 
   own = aligned_span(time, link.bits)
-  is_large = link.row_count() >= max_rows and link.bits > least_bits
+  is_large = link.row_count() >= max_rows(n) and link.bits > least_bits
   if is_large and page.is_spread_out(@rows_of(link), lane, own.start) {
     @split(branch, link, own)
   } else {
@@ -238,7 +271,12 @@ fn Timeline.make_room(edit self, time: Tick, lane: Size) {
 }
 
 fn Timeline.split(edit self, branch: Branch, link: Link, own: Span) {
-  if link.bits == branch.bits { _ = @branch_out(branch.slot, link) }
+  if link.bits == branch.bits {
+    first = @branch_out(branch.slot, link)
+    if branch.bits == district_bits {
+      @add_landmark(Landmark { district: branch.start >> district_bits, first: u32(first) })
+    }
+  }
 
   bits = link.bits - 1
   var scratch = List<Row<T, n>>()

@@ -120,7 +120,7 @@ test "a long run reuses its pages and nodes" {
   }
 
   // The 1,000 ticks between sweeps take four nodes, and the paths down to them take six.
-  expect rows_allocated(timeline) < 20 * max_rows and timeline.slots.items.size <= 10 * radix
+  expect rows_allocated(timeline) < 20 * max_rows(4) and timeline.slots.items.size <= 10 * radix
 }
 
 test "backups that all overlap don't split their page" {
