@@ -97,7 +97,7 @@ pub fn Scheduler.admit(edit self, job: Job) -> Booking fails Refusal {
   if (job.deadline - max(job.ready, @now)) / 2 < job.length { fail :too_tight }
   if @processor_count() - @dead.size < 2 { fail :too_few_processors }
   found = @timetable.place(edit @shortcuts, @backups, job, @now) else fail :no_room
-  if not @timetable.can_hold(job.length) { @widen_for(job.length) }
+  if not @timetable.suits(job.length) { @widen() }
 
   booked = Booking.new(@totals.accepted, job, found.primary, found.backup)
   @reserve(booked)
@@ -116,9 +116,9 @@ inline fn Scheduler.reserve(edit self, booked: Booking) {
   }
 }
 
-// Writes the timetable afresh in a form that can hold longer jobs. This happens at most once.
-fn Scheduler.widen_for(edit self, length: Length) {
-  @timetable = Timetable.new(@processor_count(), length)
+// Writes the timetable afresh in the form that suits any jobs. This happens at most once.
+fn Scheduler.widen(edit self) {
+  @timetable = Timetable.new_long(@processor_count())
   @shortcuts.fill(Shortcuts.new())
   for processor in @dead { _ = @timetable.kill(edit @shortcuts, processor) }
   for booked in @bookings() { @reserve(booked) }

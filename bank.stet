@@ -1,10 +1,11 @@
 // The reservations of up to n processors whose numbers follow on, which share one timeline.
 
 import ./booking { Processor, Slot }
+import ./far_search { Shortcuts }
 import ./near_search { Lanes }
 import ./offsets { Offset }
 import ./page { Holder, backups_of, outright }
-import ./ticks { Tick }
+import ./ticks { Span, Tick }
 import ./timeline { Displaced, Timeline }
 
 // Processor p has lane p % n of bank p / n. The lanes of working processors are open.
@@ -16,17 +17,29 @@ pub fn new_banks<T: Offset, n, w>(processors: Size) -> List<Bank<T, n, w>> {
   })
 }
 
-pub inline fn reserve<T: Offset, n, w>(edit banks: [Bank<T, n, w>], slot: Slot, holder: Holder) {
+pub inline fn reserve<T: Offset, n, w>(
+  edit banks: [Bank<T, n, w>],
+  edit shortcuts: Shortcuts,
+  slot: Slot,
+  holder: Holder,
+) {
   banks[slot.processor / n].timeline.reserve(slot.processor % n, slot.span(), holder)
+  if not shortcuts.is_empty() { shortcuts.note_reserved(slot.span(), holder) }
 }
 
 pub inline fn release<T: Offset, n, w>(
   edit banks: [Bank<T, n, w>],
+  edit shortcuts: Shortcuts,
   slot: Slot,
   holder: Holder,
   now: Tick,
 ) {
-  banks[slot.processor / n].timeline.release(slot.processor % n, slot.span(), holder, now)
+  edit timeline = banks[slot.processor / n].timeline
+  timeline.release(slot.processor % n, slot.span(), holder, now)
+  if not shortcuts.is_empty() {
+    ahead = Span { start: max(slot.start, now), end: slot.end }
+    shortcuts.note_released(timeline, slot.processor % n, ahead, holder)
+  }
 }
 
 // Empties and closes a processor, and gives the backups of its jobs their time outright. Returns

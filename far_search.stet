@@ -1,12 +1,14 @@
 // Searches one processor's gap list, however far it has to go and however long the job is.
 //
-// A search that passes many pages in vain remembers the longest gap in them, so later ones skip
-// them. Only searches that go far pay for that, and an edit just forgets what it may have changed.
+// A search reads page after page. Once long searches of a list have cost about as much as reading
+// all of it, it's copied into a tree that skips short gaps, and edits keep that up to date. So only
+// the lists that need a tree pay for one.
 
-import ./ticks { Length, Span, Tick }
+import ./gaps { Gaps }
 import ./offsets { Offset }
 import ./page { Holder, outright }
-import ./timeline { Bits, Branch, Page, Timeline, aligned_span, digit_bits, digit_of, radix }
+import ./ticks { Length, Span, Tick }
+import ./timeline { Page, Timeline }
 
 // A primary takes the first gap that nothing holds. A backup takes the last that's held neither
 // outright nor by its own holder.
@@ -16,79 +18,49 @@ inline fn Purpose.is_blocked_by(self, holder: Holder) -> Bool {
   self is not :backup(own) or holder == outright or holder == own
 }
 
-// A search for a backup sees every time negated, so that all searches run forward.
-data Stretch { start: Int, end: Int }
-
-inline fn Purpose.view(self, span: Span) -> Stretch {
-  match self {
-    :primary => Stretch { start: span.start, end: span.end }
-    :backup(_) => Stretch { start: -span.end, end: -span.start }
-  }
+inline fn Purpose.number(self) -> Size {
+  if self is :backup(holder) { holder + 1 } else { 0 }
 }
 
-// The free ticks at the start of a branch, at its end, and in its longest gap.
-data Summary { head: Tick, tail: Tick, longest: Tick }
+// `cost` counts the rows that long searches of the list have read.
+type Shortcut { purpose: Purpose, cost: Int = 0, tree: Gaps? = none }
 
-// What's known about a branch of the timeline. It has a child for each of a node's slots, or none.
-type Memo { summary: Summary? = none, children: List<Memo> = [] }
-
-type MemoTree { purpose: Purpose, bits: Bits, root: Memo = Memo {} }
-
-// All that's been remembered about one processor. It changes no answer.
-pub type Shortcuts { trees: List<MemoTree> = [] }
+// What searches have learned about one processor's lists, by the numbers of their purposes. It
+// changes no answer.
+pub type Shortcuts { lists: List<Shortcut> = [] }
 
 pub fn Shortcuts.new() -> Shortcuts { Shortcuts {} }
 
-// Has to be called when this holder reserves or releases a span.
-pub inline fn Shortcuts.forget(edit self, span: Span, holder: Holder) {
-  for edit tree in @trees {
-    if tree.purpose.is_blocked_by(holder) { tree.root.forget(0, tree.bits, span) }
-  }
+// While this is true, edits don't have to be noted.
+pub fn Shortcuts.is_empty(self) -> Bool { @lists.is_empty() }
+
+inline fn Shortcuts.tree(self, purpose: Purpose) -> read Gaps? {
+  list = try @lists.get(purpose.number())
+  if list.tree is some(tree) { tree } else { none }
 }
 
-fn Memo.forget(edit self, start: Tick, bits: Bits, span: Span) {
-  own = aligned_span(start, bits)
-  if span.start >= own.end { return }
-  @summary = none
-  if span.start <= own.start and own.end <= span.end { @children = [] }
-  if @children.is_empty() { return }
+// Returns whether searches for this purpose have been long enough to get a tree.
+pub fn Shortcuts.has_tree(self, purpose: Purpose) -> Bool { @tree(purpose) is not none }
 
-  first = digit_of(max(span.start, own.start), bits)
-  for digit in first..=digit_of(min(span.end, own.end) - 1, bits) {
-    // allow(may-not-terminate): each call goes down one level of the trie.
-    @children[digit].forget(start + (digit << (bits - digit_bits)), bits - digit_bits, span)
-  }
-}
-
-// Lends out a child's memo. The children are only allocated once there's something to keep.
-inline fn Memo.with_child(edit self, digit: Size, use: fn(edit Memo)) {
-  if not @children.is_empty() { return use(edit @children[digit]) }
-
-  var child = Memo {}
-  use(edit child)
-  if child.summary is not none or not child.children.is_empty() {
-    @children = List.filled(radix, Memo {})
-    @children[digit] = child
-  }
-}
-
-// Work that reads no more pages than this isn't worth remembering.
-const few_pages = 3
-
-// No slot fits before `start`, and the time from there to `checked` is free.
-type Search {
+fn Shortcuts.charge<T: Offset, n>(
+  edit self,
+  timeline: Timeline<T, n>,
   lane: Size,
   purpose: Purpose,
-  length: Length,
-  window: Stretch,
-  start: Int,
-  checked: Int,
-  pages_read: Int = 0,
+  cost: Int,
+) {
+  for number in @lists.size..=purpose.number() {
+    @lists.push(Shortcut { purpose: if number == 0 { :primary } else { :backup(number - 1) } })
+  }
+
+  edit list = @lists[purpose.number()]
+  list.cost += cost
+  if list.cost >= timeline.cost_to_read() { list.tree = tree_of(timeline, lane, purpose) }
 }
 
-fn Search.is_hopeless(self) -> Bool { @window.end - @start < @length }
-
-fn Search.is_over(self) -> Bool { @is_hopeless() | (@checked - @start >= @length) }
+// A search that reads no more rows than this doesn't count as long. Finding a page counts as some.
+const few_rows = 150
+const rows_per_lookup = 4
 
 // Returns the span inside the window that suits the purpose.
 pub fn find<T: Offset, n>(
@@ -101,178 +73,174 @@ pub fn find<T: Offset, n>(
 ) -> Span? {
   claim if result is some(span) { span.fits(window, length) }
 
-  root = timeline.root()
-  (viewed, covered) = (purpose.view(window), purpose.view(root.span()))
-  (start, checked) = (viewed.start, max(viewed.start, covered.start))
-  var search = Search { lane, purpose, length, window: viewed, start, checked }
-  if not search.is_over() and search.checked < covered.end {
-    shortcuts.with_memo(purpose, root.bits, (edit memo) => search.visit(timeline, root, edit memo))
-  }
-
-  // The search has only moved away from the window's near end.
-  skipped = Tick(search.start - start)
-  if window.end - window.start - length < skipped { return none }
-  at = if purpose == :primary { window.start + skipped } else { window.end - skipped - length }
-  Span { start: at, end: at + length }
-}
-
-inline fn Shortcuts.with_memo(edit self, purpose: Purpose, bits: Bits, use: fn(edit Memo)) {
-  if edit @trees.first_where(it => it.purpose == purpose) is some(tree) {
-    if tree.bits != bits { tree = MemoTree { purpose, bits } }
-    return use(edit tree.root)
-  }
-
-  var root = Memo {}
-  use(edit root)
-  if root.summary is not none or not root.children.is_empty() {
-    @trees.push(MemoTree { purpose, bits, root })
-  }
-}
-
-// Carries the search through a branch, from `checked`, which is inside it.
-fn Search.visit<T: Offset, n>(
-  edit self,
-  timeline: Timeline<T, n>,
-  branch: Branch,
-  edit memo: Memo,
-) {
-  stretch = @purpose.view(branch.span())
-  if memo.summary is some(summary) and summary.longest < @length { return @skip(stretch, summary) }
-
-  if timeline.is_node(branch) {
-    while not @is_over() and @checked < stretch.end {
-      digit = digit_of(if @purpose == :primary { @checked } else { -1 - @checked }, branch.bits)
-      child = timeline.child(branch, digit)
-
-      // allow(may-not-terminate): each call goes down one level of the trie.
-      memo.with_child(digit, (edit known) => @visit(timeline, child, edit known))
+  if shortcuts.tree(purpose) is some(tree) {
+    return if purpose == :primary {
+      tree.earliest(window, length)
+    } else {
+      tree.latest(window, length)
     }
-  } else {
-    @read(timeline.page_in(branch))
   }
 
-  if @window.start <= stretch.start and @pages_read > few_pages and not @is_over() {
-    memo.summary = @summarize(timeline, branch, edit memo)
+  var cost = 0
+  found = match purpose {
+    :primary => read_forward(timeline, lane, window, length, edit cost)
+    :backup(_) => read_backward(timeline, lane, purpose, window, length, edit cost)
   }
+
+  if cost > few_rows { shortcuts.charge(timeline, lane, purpose, cost) }
+  found
 }
 
-// Passes a branch that has no gap long enough, unless the free time at its start completes one.
-inline fn Search.skip(edit self, stretch: Stretch, summary: Summary) {
-  @checked = stretch.start + summary.head
-  if @checked - @start >= @length or @checked == stretch.end { return }
-  @start = max(@start, stretch.end - summary.tail)
-  @checked = stretch.end
-}
-
-inline fn Search.read<T: Offset, n>(edit self, page: Page<T, n>) {
-  var start = @start
-  length = @length
-  @pages_read += Int(not page.rows.is_empty())
-  each_obstacle(page, @lane, @purpose, obstacle => {
-    if obstacle.start - start >= length { return false }
-    start = max(start, obstacle.end)
-    true
-  })
-
-  @start = start
-  @checked = max(start, @purpose.view(page.span).end)
-}
-
-fn Search.summarize<T: Offset, n>(
-  edit self,
+fn read_forward<T: Offset, n>(
   timeline: Timeline<T, n>,
-  branch: Branch,
-  edit memo: Memo,
-) -> Summary {
-  if memo.summary is some(summary) { return summary }
-
-  stretch = @purpose.view(branch.span())
-  var tally = Tally { stretch, free_from: stretch.start }
-  read_before = @pages_read
-  if timeline.is_node(branch) {
-    count = digit_of(branch.span().end - 1, branch.bits) + 1
-    for step in 0..count {
-      digit = if @purpose == :primary { step } else { count - 1 - step }
-      child = timeline.child(branch, digit)
-      memo.with_child(digit, (edit known) => {
-        // allow(may-not-terminate): each call goes down one level of the trie.
-        tally.add_branch(@purpose.view(child.span()), @summarize(timeline, child, edit known))
-      })
-    }
-  } else {
-    page = timeline.page_in(branch)
-    @pages_read += Int(not page.rows.is_empty())
-    each_obstacle(page, @lane, @purpose, obstacle => {
-      tally.add_obstacle(obstacle)
-      true
-    })
-  }
-
-  summary = tally.summary()
-  if @pages_read - read_before > few_pages { memo.summary = summary }
-  summary
-}
-
-// Builds a stretch's summary from what's in it, in order.
-type Tally { stretch: Stretch, free_from: Int, head: Tick? = none, longest: Tick = 0 }
-
-fn Tally.add_obstacle(edit self, obstacle: Stretch) {
-  if obstacle.end <= @stretch.start or obstacle.start >= @stretch.end { return }
-  gap = max(obstacle.start - @free_from, 0)
-  @head = @head else gap
-  @longest = max(@longest, gap)
-  @free_from = max(@free_from, min(obstacle.end, @stretch.end))
-}
-
-fn Tally.add_branch(edit self, branch: Stretch, summary: Summary) {
-  if summary.head == branch.end - branch.start { return }
-  @add_obstacle(Stretch { start: branch.start + summary.head, end: branch.end - summary.tail })
-  @longest = max(@longest, summary.longest)
-}
-
-fn Tally.summary(self) -> Summary {
-  tail = @stretch.end - @free_from
-  Summary { head: @head else tail, tail, longest: max(@longest, tail) }
-}
-
-// Visits what's in the way in one page, in the order of the search, until `visit` returns false.
-inline fn each_obstacle<T: Offset, n>(
-  page: Page<T, n>,
   lane: Size,
-  purpose: Purpose,
-  visit: fn(Stretch) -> Bool,
-) {
-  if purpose == :primary {
+  window: Span,
+  length: Length,
+  edit cost: Int,
+) -> Span? {
+  require lane < n
+  claim if result is some(span) { span.fits(window, length) }
+
+  // The time from `start` to `checked` is free.
+  var start = window.start, checked = window.start
+  while window.end - start >= length {
+    invariant start >= window.start
+
+    if checked - start >= length { return Span { start, end: start + length } }
+    page = timeline.widest_page_at(checked)
     for row in page.rows {
       boundary = row.get(lane)
-      if boundary.is_padding() or not visit(Purpose.primary.view(boundary.span(page.origin()))) {
-        break
-      }
+      if boundary.is_padding() { break }
+      taken = boundary.span(page.origin())
+      if taken.start - start >= length { break }
+      start = max(start, taken.end)
     }
-  } else {
+
+    checked = max(start, page.span.end)
+    cost += rows_per_lookup + page.rows.size
+  }
+
+  none
+}
+
+fn read_backward<T: Offset, n>(
+  timeline: Timeline<T, n>,
+  lane: Size,
+  purpose: Purpose,
+  window: Span,
+  length: Length,
+  edit cost: Int,
+) -> Span? {
+  require lane < n
+  claim if result is some(span) { span.fits(window, length) }
+
+  // The time from `checked` to `end` can be used.
+  var end = window.end, checked = window.end
+  while end - window.start >= length {
+    invariant end <= window.end
+
+    if end - checked >= length { return Span { start: end - length, end } }
+    page = timeline.widest_page_at(checked - 1)
     for row in reverse page.rows {
       boundary = row.get(lane)
       if boundary.is_padding() or not purpose.is_blocked_by(boundary.holder.int()) { continue }
-      if not visit(purpose.view(boundary.span(page.origin()))) { break }
+      taken = boundary.span(page.origin())
+      if end - taken.end >= length { break }
+      end = min(end, taken.start)
+    }
+
+    checked = min(end, page.span.start)
+    cost += rows_per_lookup + page.rows.size
+  }
+
+  none
+}
+
+// Visits the gaps of a list that are inside the window, in order.
+inline fn each_gap<T: Offset, n>(
+  timeline: Timeline<T, n>,
+  lane: Size,
+  purpose: Purpose,
+  window: Span,
+  visit: fn(Span),
+) {
+  var start = window.start, checked = window.start
+  while checked < window.end {
+    page = timeline.widest_page_at(checked)
+    checked = min(page.span.end, window.end)
+    for row in page.rows {
+      boundary = row.get(lane)
+      if boundary.is_padding() { break }
+      taken = boundary.span(page.origin())
+      if taken.start >= checked { break }
+      if not purpose.is_blocked_by(boundary.holder.int()) { continue }
+      if start < taken.start { visit(Span { start, end: taken.start }) }
+
+      // A page in the past may still have a backup that the later pages have released.
+      start = max(start, min(taken.end, checked))
     }
   }
+
+  if start < window.end { visit(Span { start, end: window.end }) }
+}
+
+fn tree_of<T: Offset, n>(timeline: Timeline<T, n>, lane: Size, purpose: Purpose) -> Gaps {
+  all_time = Span { start: 0, end: Int.max_value() }
+  var tree = Gaps.new()
+  tree.reserve(all_time)
+  each_gap(timeline, lane, purpose, all_time, gap => tree.release(gap))
+  tree
 }
 
 // Counts the ticks of a span that something already holds.
-pub fn ticks_held<T: Offset, n>(timeline: Timeline<T, n>, lane: Size, span: Span) -> Int {
-  var held = 0, counted = span.start
-  while counted < span.end {
-    page = timeline.widest_page_at(counted)
-    each_obstacle(page, lane, :primary, obstacle => {
-      if obstacle.start >= span.end { return false }
-      end = max(counted, min(obstacle.end, span.end))
-      held += max(end - max(counted, obstacle.start), 0)
-      counted = end
-      true
-    })
-
-    counted = max(counted, page.span.end)
+pub fn ticks_held<T: Offset, n>(
+  timeline: Timeline<T, n>,
+  shortcuts: Shortcuts,
+  lane: Size,
+  span: Span,
+) -> Int {
+  var held = span.end - span.start, rest = span
+  if shortcuts.tree(:primary) is some(tree) {
+    while tree.first_within(rest) is some(gap) {
+      held -= gap.end - gap.start
+      rest.start = gap.end
+    }
+  } else {
+    each_gap(timeline, lane, :primary, span, gap => { held -= gap.end - gap.start })
   }
 
   held
+}
+
+// Follows a reservation in the timeline.
+pub fn Shortcuts.note_reserved(edit self, span: Span, holder: Holder) {
+  @each_tree(holder, (purpose, edit tree) => {
+    if holder == outright or purpose != :primary { return tree.reserve(span) }
+    while tree.first_within(span) is some(gap) { tree.reserve(gap) }
+  })
+}
+
+// Follows a release in the timeline. The parts that other backups share stay closed to primaries.
+pub fn Shortcuts.note_released<T: Offset, n>(
+  edit self,
+  timeline: Timeline<T, n>,
+  lane: Size,
+  span: Span,
+  holder: Holder,
+) {
+  @each_tree(holder, (purpose, edit tree) => {
+    each_gap(timeline, lane, purpose, span, gap => tree.release(gap))
+  })
+}
+
+pub fn Shortcuts.forget_until(edit self, time: Tick) {
+  @each_tree(outright, (_, edit tree) => tree.forget_until(time))
+}
+
+// Visits the trees of the lists that this holder's reservations are taken out of.
+inline fn Shortcuts.each_tree(edit self, holder: Holder, visit: fn(Purpose, edit Gaps)) {
+  for edit list in @lists {
+    purpose = list.purpose
+    if purpose.is_blocked_by(holder) and edit list.tree is some(tree) { visit(purpose, edit tree) }
+  }
 }

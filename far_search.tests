@@ -41,7 +41,7 @@ pub fn plain_ticks_held(all: [Held], lane: Size, span: Span) -> Int {
   held
 }
 
-// Searches between releases and reservations, so that what's remembered goes out of date.
+// Searches between releases and reservations, which the trees have to follow.
 fn check_searches<T: Offset>(edit timeline: Timeline<T, 4>, seed: u32) {
   var rng = random.new(seed), shortcuts = List.filled(4, Shortcuts.new())
   span = random_span(edit rng)
@@ -50,24 +50,28 @@ fn check_searches<T: Offset>(edit timeline: Timeline<T, 4>, seed: u32) {
   for _ in 0..200 {
     if rng.below(8) == 0 and released.pop() is some(held) {
       timeline.reserve(held.lane, held.span, held.holder)
-      shortcuts[held.lane].forget(held.span, held.holder)
+      shortcuts[held.lane].note_reserved(held.span, held.holder)
       all.push(held)
     } else if rng.below(2) == 0 {
       held = all.swap_remove(rng.below(all.size))
       timeline.release(held.lane, held.span, held.holder, 0)
-      shortcuts[held.lane].forget(held.span, held.holder)
+      shortcuts[held.lane].note_released(timeline, held.lane, held.span, held.holder)
       released.push(held)
     }
 
     lane = rng.below(2)
     purpose = if rng.below(2) == 0 { Purpose.primary } else { :backup(1 + rng.below(2)) }
+    if rng.below(40) == 0 {
+      shortcuts[lane].charge(timeline, lane, purpose, timeline.cost_to_read())
+    }
+
     window = Span { start: span.start + rng.below(size / 4), end: span.end - rng.below(size / 4) }
     length = 1 + rng.below(size / 16)
     expect find(timeline, edit shortcuts[lane], lane, purpose, window, length)
       == plain_find(all, lane, purpose, window, length)
 
     slot = Span { start: window.start, end: window.start + length }
-    expect ticks_held(timeline, lane, slot) == plain_ticks_held(all, lane, slot)
+    expect ticks_held(timeline, shortcuts[lane], lane, slot) == plain_ticks_held(all, lane, slot)
   }
 }
 
@@ -77,18 +81,31 @@ test "a search finds what trying every place does" (seed: u32, is_short: Bool) {
   if is_short { check_searches(edit short, seed) } else { check_searches(edit long, seed) }
 }
 
-test "a search skips the pages that an earlier one passed in vain" {
+test "a list gets a tree after a few long searches, and not after short ones" {
   var timeline = Timeline<Short, 4>.new(), shortcuts = Shortcuts.new()
   for start in 0..100_000 by 5 {
     timeline.reserve(0, Span { start, end: start + 4 }, outright)
   }
 
   window = Span { start: 0, end: 100_001 }
-  expect find(timeline, edit shortcuts, 0, :primary, window, 2)
-    == Span { start: 99_999, end: 100_001 }
+  for _ in 0..5000 {
+    expect find(timeline, edit shortcuts, 0, :primary, window, 1) == Span { start: 4, end: 5 }
+  }
 
-  whole = Purpose.primary.view(window)
-  var search = Search { lane: 0, purpose: :primary, length: 2, window: whole, start: 0, checked: 0 }
-  search.visit(timeline, timeline.root(), edit shortcuts.trees[0].root)
-  expect search.start == 99_999 and search.pages_read <= few_pages
+  expect shortcuts.is_empty()
+  for _ in 0..5 {
+    expect find(timeline, edit shortcuts, 0, :primary, window, 2)
+      == Span { start: 99_999, end: 100_001 }
+  }
+
+  expect shortcuts.has_tree(:primary) and not shortcuts.has_tree(:backup(1))
+}
+
+test "a tree ignores what's left in the past of a backup that was released" {
+  var timeline = Timeline<Short, 4>.new()
+  backup = Span { start: 8000, end: 9000 }
+  timeline.reserve(0, backup, 1)
+  timeline.release(0, backup, 1, 8500)
+  window = Span { start: 8500, end: 9000 }
+  expect tree_of(timeline, 0, :primary).earliest(window, 500) == window
 }

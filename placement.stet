@@ -169,9 +169,10 @@ fn far_backup<T: Offset, n, w>(
       length,
     ) else continue
 
-    shared = far_search.ticks_held(bank.timeline, lane, span)
+    shared = far_search.ticks_held(bank.timeline, shortcuts[lane], lane, span)
     if best is some(other) and (other.shared, other.start) >= (shared, span.start) { continue }
     best = Offer { lane, start: span.start, shared }
+    if shared == length and span.end == window.end { break }  // Nothing can beat this.
   }
 
   best

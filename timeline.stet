@@ -9,11 +9,11 @@ import ./page { Boundary, Holder, Row }
 import ./pool { Pool }
 import ./ticks { Span, Tick }
 
-pub const digit_bits = 5
-pub const radix = 1 << digit_bits
+const digit_bits = 5
+const radix = 1 << digit_bits
 
 // A branch of the trie covers two to the power of 3, 8, 13 and so on up to 63 ticks.
-pub type Bits = u8 where it <= 63
+type Bits = u8 where it <= 63
 
 const least_bits = 3
 const first_root_bits = 13
@@ -36,19 +36,19 @@ fn Link.is_node(self) -> Bool { @bits == 0 }
 fn Link.row_count(self) -> Size { Int(@blocks) * block_rows }
 
 // A slot of the trie, and the time that it covers.
-pub data Branch { slot: Size, start: Tick, bits: Bits }
+data Branch { slot: Size, start: Tick, bits: Bits }
 
-pub fn Branch.span(self) -> Span { aligned_span(@start, @bits) }
+fn Branch.span(self) -> Span { aligned_span(@start, @bits) }
 
 // Returns the stretch of this many bits that has this time in it. No reservation includes the last
 // tick that an Int can hold, so it's left out.
-pub inline fn aligned_span(time: Tick, bits: Bits) -> Span {
+inline fn aligned_span(time: Tick, bits: Bits) -> Span {
   low = Int.max_value() >> (63 - bits)
   Span { start: time & ~low, end: min(time | low, Int.max_value() - 1) + 1 }
 }
 
 // Returns which of a node's slots covers a time, if the node covers this many bits.
-pub fn digit_of(time: Tick, bits: Bits) -> Size { (time >> (bits - digit_bits)) & (radix - 1) }
+fn digit_of(time: Tick, bits: Bits) -> Size { (time >> (bits - digit_bits)) & (radix - 1) }
 
 // A page's rows, and the time that it covers.
 pub data Page<T: Offset, n> { rows: [Row<T, n>], span: Span }
@@ -78,17 +78,22 @@ pub fn Timeline.new() -> Timeline<T, n> {
   Timeline { rows: Pool.new(), slots }
 }
 
-pub fn Timeline.root(self) -> Branch { Branch { slot: 0, start: 0, bits: @root_bits } }
+fn Timeline.root(self) -> Branch { Branch { slot: 0, start: 0, bits: @root_bits } }
 
-pub fn Timeline.is_node(self, branch: Branch) -> Bool { @slots.items[branch.slot].is_node() }
-
-pub inline fn Timeline.child(self, node: Branch, digit: Size) -> Branch {
+inline fn Timeline.child(self, node: Branch, digit: Size) -> Branch {
   bits = node.bits - digit_bits
   Branch { slot: @slots.items[node.slot].first + digit, start: node.start + (digit << bits), bits }
 }
 
+// Returns about how many rows' worth of work it is to read every page.
+pub fn Timeline.cost_to_read(self) -> Int { @rows.items.size + @slots.items.size }
+
+// Returns whether the trie takes far more memory than the rows, as it does if narrow pages are
+// scattered over a vast time.
+pub fn Timeline.is_sparse(self) -> Bool { @slots.items.size > max(16 * @rows.items.size, 1 << 15) }
+
 // Returns the page in a branch that isn't a node. If it's empty, it covers the whole branch.
-pub inline fn Timeline.page_in(self, branch: Branch) -> Page<T, n> {
+inline fn Timeline.page_in(self, branch: Branch) -> Page<T, n> {
   link = @slots.items[branch.slot]
   Page { rows: @rows_of(link), span: aligned_span(branch.start, max(link.bits, branch.bits)) }
 }
@@ -101,6 +106,8 @@ pub inline fn Timeline.page_at(self, time: Tick) -> Page<T, n> {
 
 // This is like `page_at`, but an empty page may be of any width.
 pub inline fn Timeline.widest_page_at(self, time: Tick) -> Page<T, n> {
+  found = @page_at(time)
+  if not found.rows.is_empty() { return found }
   if time >> @root_bits == 0 { return @page_in(@locate(time).0) }
   Page { rows: @rows_of(Link {}), span: Span { start: @root().span().end, end: Int.max_value() } }
 }
@@ -117,7 +124,7 @@ inline fn Timeline.link_at(self, time: Tick) -> Link {
 
 fn Timeline.link_from_root(self, time: Tick) -> Link {
   hint.no_inline()
-  if time >> @root_bits == 0 { @locate(time).1 } else { @empty_link(@root_bits) }
+  if time >> @root_bits == 0 { @locate(time).1 } else { @empty_link(Bits(time.bit_width() - 1)) }
 }
 
 // The table has room for about as many landmarks as the trie has had nodes at once.

@@ -14,18 +14,22 @@ pub type Timetable =
   | many(List<Bank<Short, 16, 16>>)
   | long(List<Bank<Long, 4, 4>>)
 
-// Returns an empty timetable that can hold jobs of this length.
-pub fn Timetable.new(processors: Size, length: Length = 1) -> Timetable {
+pub fn Timetable.new(processors: Size) -> Timetable {
   // A holder is stored like an offset, and there's one for each processor.
-  if length > Short.longest or processors > Short.last().int() {
-    return :long(new_banks(processors))
-  }
-
+  if processors > Short.last().int() { return Timetable.new_long(processors) }
   if processors <= 4 { :few(new_banks(processors)) } else { :many(new_banks(processors)) }
 }
 
-pub fn Timetable.can_hold(self, length: Length) -> Bool {
-  length <= Short.longest or self is :long(_)
+// Returns an empty timetable that suits any jobs.
+pub fn Timetable.new_long(processors: Size) -> Timetable { :long(new_banks(processors)) }
+
+// Returns whether a job of this length should be added to this timetable, and not to a long one.
+pub inline fn Timetable.suits(self, length: Length) -> Bool {
+  match self {
+    :few(banks) => length <= Short.longest and not banks[0].timeline.is_sparse()
+    :many(banks) => length <= Short.longest and not banks[0].timeline.is_sparse()
+    :long(_) => true
+  }
 }
 
 pub simd fn Timetable.place(
@@ -52,11 +56,11 @@ pub inline fn Timetable.reserve(
   slot: Slot,
   holder: Holder,
 ) {
-  shortcuts[slot.processor].forget(slot.span(), holder)
+  edit known = shortcuts[slot.processor]
   match edit self {
-    :few(banks) => bank.reserve(edit banks, slot, holder)
-    :many(banks) => bank.reserve(edit banks, slot, holder)
-    :long(banks) => bank.reserve(edit banks, slot, holder)
+    :few(banks) => bank.reserve(edit banks, edit known, slot, holder)
+    :many(banks) => bank.reserve(edit banks, edit known, slot, holder)
+    :long(banks) => bank.reserve(edit banks, edit known, slot, holder)
   }
 }
 
@@ -68,11 +72,11 @@ pub inline fn Timetable.release(
   holder: Holder,
   now: Tick,
 ) {
-  shortcuts[slot.processor].forget(slot.span(), holder)
+  edit known = shortcuts[slot.processor]
   match edit self {
-    :few(banks) => bank.release(edit banks, slot, holder, now)
-    :many(banks) => bank.release(edit banks, slot, holder, now)
-    :long(banks) => bank.release(edit banks, slot, holder, now)
+    :few(banks) => bank.release(edit banks, edit known, slot, holder, now)
+    :many(banks) => bank.release(edit banks, edit known, slot, holder, now)
+    :long(banks) => bank.release(edit banks, edit known, slot, holder, now)
   }
 }
 
@@ -100,10 +104,7 @@ pub fn Timetable.repair(edit self, processor: Processor) {
 }
 
 pub fn Timetable.forget_until(edit self, edit shortcuts: [Shortcuts], time: Tick) {
-  for edit known in shortcuts {
-    known.forget(ticks.Span { start: 0, end: time }, page.outright)
-  }
-
+  for edit known in shortcuts { known.forget_until(time) }
   match edit self {
     :few(banks) => bank.forget_until(edit banks, time)
     :many(banks) => bank.forget_until(edit banks, time)
