@@ -85,12 +85,12 @@ pub fn Scheduler.new(processors: ProcessorCount, backups: Backups = :shared) -> 
 // Books a primary and a backup for a job that arrives now, or fails and changes nothing but
 // the shortcuts.
 pub fn Scheduler.admit(edit self, job: Job) -> Booking fails Refusal {
-  tested claim (fails :too_tight) == (max(job.ready, old @now) + 2 * job.length > job.deadline)
-  tested claim if fails {
+  claim (fails :too_tight) == (max(job.ready, old @now) + 2 * job.length > job.deadline)
+  claim if fails {
     identical(Scheduler { ..self, shortcuts: old @shortcuts }, old self)
   }
 
-  tested claim if succeeds {
+  claim if succeeds {
     result.job == job and result.status == :protected and result.primary.start >= old @now
   }
 

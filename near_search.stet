@@ -12,12 +12,17 @@ pub type Answer = found(Offer) | nothing | too_far
 // A slot, and how many of its ticks other backups already hold.
 pub data Offer { lane: Size, start: Int, shared: Int = 0 }
 
+pub spec fn Offer.fits(self, window: Span, length: Int) -> Bool {
+  window.start <= @start and @start + length <= window.end
+}
+
 // Which lanes a search may use. An open lane has 0, and a closed one has the last offset, so taking
 // the maximum with this puts the closed lanes out of the running.
 //
 // A vector has w lanes, which is more than a row's n if that's too few to fill a register. The row
 // is then read twice over, and the extra lanes are closed.
 pub type Lanes<T: Offset, w> { barriers: [T; w] }
+  claim every k in 0..w { @barriers[k] == T.of_int(0) or @barriers[k] == T.last() }
 
 // Returns lanes of which just the first `count` are open.
 pub fn Lanes.first(count: Size) -> Lanes<T, w> {
@@ -34,6 +39,8 @@ pub fn Lanes.set_open(edit self, lane: Size, is_open: Bool) {
 
 // Returns the lanes with this one closed, if it's one of them.
 pub inline fn Lanes.without(self, lane: Int) -> Lanes<T, w> {
+  claim if 0 <= lane < w { not result.is_open(lane) }
+
   var numbers = [T.last(); w], barriers = @barriers
   for k in 0..w { numbers[k] = T.of_int(k) }
   closed = T.of_int(if 0 <= lane < w { lane } else { w })
@@ -46,6 +53,8 @@ pub inline fn Lanes.without(self, lane: Int) -> Lanes<T, w> {
 
 // Returns the lanes with those closed whose values are below `floor`.
 inline fn Lanes.at_least(self, values: [T; w], floor: T) -> Lanes<T, w> {
+  claim every k in 0..w { result.is_open(k) == (@is_open(k) and values[k] >= floor) }
+
   var barriers = @barriers
   for k in 0..w {
     barriers[k] = if values[k] < floor { T.last() } else { barriers[k] }
@@ -56,6 +65,12 @@ inline fn Lanes.at_least(self, values: [T; w], floor: T) -> Lanes<T, w> {
 
 // Returns the least value of any open lane, or the last offset if none is open.
 inline fn Lanes.least(self, values: [T; w]) -> T {
+  claim every k in 0..w {
+    if @is_open(k) { result <= values[k] }
+  }
+
+  claim result == T.last() or any k in 0..w { @is_open(k) and values[k] == result }
+
   var least = T.last()
   for k in 0..w { least = min(least, max(values[k], @barriers[k])) }
   least
@@ -63,6 +78,10 @@ inline fn Lanes.least(self, values: [T; w]) -> T {
 
 // Returns the first open lane that has this value.
 inline fn Lanes.find(self, values: [T; w], value: T) -> Size {
+  claim if value != T.last() and any k in 0..w { @is_open(k) and values[k] == value } {
+    result < w and @is_open(result) and values[result] == value
+  }
+
   var matches: u32 = 0
   for k in 0..w {
     matches |= if max(values[k], @barriers[k]) == value { u32(1) << k } else { 0 }
@@ -83,12 +102,16 @@ pub inline fn earliest<T: Offset, n, w>(
   window: Span,
   length: Length,
 ) -> Answer {
+  claim if result is :found(offer) { offer.fits(window, length) }
+
   if length > T.longest { return :too_far }
 
   var page = timeline.page_at(window.start)
   var origin = page.origin()
   var starts = [T.of_int(window.start - origin); w]
   for _ in 0..page_limit(window, length) {
+    invariant every k in 0..w { origin + starts[k].int() >= window.start }
+
     starts = first_fits(page.rows, starts, T.of_int(length))
     least = lanes.least(starts)
     if least == T.last() { return :nothing }
@@ -109,8 +132,12 @@ pub inline fn earliest<T: Offset, n, w>(
 
 // Moves each lane's start on to the first that nothing in this page is in the way of.
 inline fn first_fits<T: Offset, n, w>(rows: [Row<T, n>], starts: [T; w], length: T) -> [T; w] {
+  claim every k in 0..w { result[k] >= starts[k] }
+
   var opens = starts, best = [T.last(); w]
   for row in rows {
+    invariant every k in 0..w { opens[k] >= starts[k] and best[k] >= starts[k] }
+
     for k in 0..w {
       barrier = if length.overruns(opens[k], row.closes[k % n]) { T.last() } else { T.of_int(0) }
       best[k] = min(best[k], max(opens[k], barrier))
@@ -131,6 +158,10 @@ pub inline fn best_backup<T: Offset, n, w>(
   window: Span,
   length: Length,
 ) -> Answer {
+  claim if result is :found(offer) {
+    offer.fits(window, length) and offer.lane < w and lanes.is_open(offer.lane)
+  }
+
   if length > T.longest { return :too_far }
   if window.end - window.start < length { return :nothing }
 
@@ -151,11 +182,11 @@ pub inline fn best_backup<T: Offset, n, w>(
   }
 
   offering = lanes.at_least(ends, T.of_int(max(window.start + length - origin, 0)))
-  first_end = offering.least(ends)
-  if first_end == T.last() and offering.barriers == [T.last(); w] { return :nothing }
 
-  // Going forward from the earliest offer, count the ticks of each that nothing holds.
-  var unshared = [T.of_int(length); w], time = origin + first_end.int() - length
+  // Going forward from the earliest offer, if there's one, count the ticks of each that nothing
+  // holds.
+  var unshared = [T.of_int(length); w], time = window.end
+  if offering.barriers != [T.last(); w] { time = origin + offering.least(ends).int() - length }
   while time < window.end {
     page = timeline.page_at(time)
     step = T.of_int(page.origin() - origin)
@@ -178,6 +209,7 @@ pub inline fn best_backup<T: Offset, n, w>(
   }
 
   margin = offering.least(margins)
+  if margin == T.last() { return :nothing }
   :found(Offer {
     lane: offering.find(margins, margin),
     start: window.end - margin.int() - length,

@@ -28,7 +28,7 @@ pub inline fn place<T: Offset, n, w>(
   job: Job,
   now: Tick,
 ) -> Placement? {
-  tested claim if result is some(found) {
+  claim if result is some(found) {
     is_safe_pair(job, found.primary, found.backup) and found.primary.start >= now
   }
 
@@ -47,8 +47,13 @@ inline fn earliest_primary<T: Offset, n, w>(
   length: Length,
   lanes_of: fn(Size) -> Lanes<T, w>,
 ) -> Slot? {
+  claim if result is some(slot) { slot.span().fits(window, length) }
+
   var best: Slot? = none, rest = window
   for index, bank in banks {
+    invariant rest.start == window.start and rest.end <= window.end
+    invariant if best is some(slot) { slot.span().fits(window, length) }
+
     lanes = lanes_of(index)
     offer = match near_search.earliest(bank.timeline, lanes, rest, length) {
       :found(offer) => offer
@@ -71,6 +76,8 @@ fn far_primary<T: Offset, n, w>(
   window: Span,
   length: Length,
 ) -> Offer? {
+  claim if result is some(offer) { offer.fits(window, length) }
+
   var best: Offer? = none, rest = window
   for lane in 0..n {
     if not lanes.is_open(lane) { continue }
@@ -93,6 +100,10 @@ simd fn with_later_primary<T: Offset, n, w>(
   job: Job,
   first: Slot,
 ) -> Placement? {
+  claim if result is some(found) {
+    is_safe_pair(Job { ..job, ready: first.start }, found.primary, found.backup)
+  }
+
   // A free slot that starts after the first has ended would have served as its backup.
   end = first.end + min(job.length, job.deadline - job.length - first.end)
   window = Span { start: first.start, end }
@@ -116,6 +127,12 @@ inline fn with_backup<T: Offset, n, w>(
   job: Job,
   primary: Slot,
 ) -> Placement? {
+  claim if result is some(found) {
+    found.primary == primary
+      and found.backup.processor != primary.processor
+      and found.backup.span().fits(Span { start: primary.end, end: job.deadline }, job.length)
+  }
+
   window = Span { start: primary.end, end: job.deadline }
   holder = backups.holder(primary.processor)
   var best: Placement? = none
@@ -157,6 +174,10 @@ fn far_backup<T: Offset, n, w>(
   window: Span,
   length: Length,
 ) -> Offer? {
+  claim if result is some(offer) {
+    offer.fits(window, length) and offer.lane < w and lanes.is_open(offer.lane)
+  }
+
   var best: Offer? = none
   for lane in 0..n {
     if not lanes.is_open(lane) { continue }

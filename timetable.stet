@@ -39,7 +39,7 @@ pub simd fn Timetable.place(
   job: Job,
   now: Tick,
 ) -> Placement? {
-  tested claim if result is some(found) {
+  claim if result is some(found) {
     is_safe_pair(job, found.primary, found.backup) and found.primary.start >= now
   }
 
