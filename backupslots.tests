@@ -57,6 +57,23 @@ test "times as large as an Int don't overflow" {
   expect scheduler.admit(huge) fails :no_room
 }
 
+test "there can be more processors than a short offset can number" {
+  var scheduler = Scheduler.new(40_000)
+  for processor in 0..3 {
+    expect scheduler.admit(tight).primary == slot(processor, 0, 5)
+  }
+
+  expect ids(scheduler.fail_processor(1).activated) == [1]
+}
+
+test "a long job moves the reservations to wide pages, and dead processors stay dead" {
+  var scheduler = three_tight_jobs()
+  scheduler.fail_processor(0)
+  booked = scheduler.admit(Job { length: 1_000_000, deadline: 3_000_000 })
+  expect scheduler.timetable is :long(_)
+  expect booked.primary == slot(2, 5, 1_000_005) and booked.backup.processor == 1
+}
+
 test "a success releases its backup on the tick that it ends" {
   var scheduler = Scheduler.new(2)
   booked = List.filled_by(2, _ => scheduler.admit(tight))

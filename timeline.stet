@@ -66,8 +66,7 @@ pub type Timeline<T: Offset, n> {
 }
 
 // Where to find the node that covers a district, which is an aligned stretch of `district_bits`.
-// District d may be in `landmarks` at d % size, which saves walking down to it from the root. Its
-// node is only dropped when it's in the past, where nothing looks.
+// District d may be in `landmarks` at d % size, which saves walking down to it from the root.
 type Landmark { district: Int = -1, first: u32 = 0 }
 
 const district_bits = 13
@@ -238,6 +237,8 @@ fn Timeline.forget(edit self, branch: Branch, time: Tick) {
     }
 
     if branch.span().end > time { return }
+    edit landmark = @landmarks[(branch.start >> district_bits) & (@landmarks.size - 1)]
+    if landmark.first == link.first { landmark = Landmark {} }
     @slots.free(link.first, radix)
     @slots.items[branch.slot] = @empty_link(branch.bits)
   } else if link.blocks > 0 and aligned_span(branch.start, link.bits).end <= time {

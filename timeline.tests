@@ -123,6 +123,15 @@ test "a long run reuses its pages and nodes" {
   expect rows_allocated(timeline) < 20 * max_rows(4) and timeline.slots.items.size <= 10 * radix
 }
 
+test "the past stays empty when its nodes are reused" {
+  var timeline = Timeline<Short, 4>.new()
+  for now in 0..100_000 by 10 {
+    timeline.reserve(0, Span { start: now, end: now + 5 }, outright)
+    timeline.forget_until(now)
+    for past in now % 8192..now by 8192 { expect timeline.page_at(past).rows.is_empty() }
+  }
+}
+
 test "backups that all overlap don't split their page" {
   var timeline = Timeline<Short, 4>.new()
   for holder in 1..100 { timeline.reserve(0, Span { start: 5, end: 10 }, holder) }

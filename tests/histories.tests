@@ -72,8 +72,15 @@ test "it does just what the plain scheduler does" (seed: u32, may_share: Bool) {
 }
 
 // A kind of history. Jobs are up to `longest` ticks long, and are ready within `notice` ticks.
-// They're due up to `laxity` lengths after that.
-data Mix { processors: Size, start: Int = 0, longest: Int, notice: Int, laxity: Int = 8 }
+// They're due up to `laxity` lengths after that, or else most are due at the tick `due`.
+data Mix {
+  processors: Size,
+  start: Int = 0,
+  longest: Int,
+  notice: Int,
+  laxity: Int = 8,
+  due: Int? = none,
+}
 
 const mixes = [
   Mix { processors: 4, longest: 100, notice: 5000 },
@@ -81,6 +88,8 @@ const mixes = [
   Mix { processors: 7, longest: 3, notice: 40, start: (1 << 24) - 30 },
   Mix { processors: 35, longest: 50, notice: 30, laxity: 4 },
   Mix { processors: 3, longest: 20, notice: 1, laxity: 3000 },
+  Mix { processors: 3, longest: 3, notice: 1, due: 100_000 },
+  Mix { processors: 6, longest: 300, notice: 1, due: 300_000 },
   Mix { processors: 2, longest: 4000, notice: 100_000, laxity: 100 },
   Mix { processors: 9, longest: 8300, notice: 100_000 },
   Mix { processors: 3, longest: 100, notice: 1 << 61 },
@@ -96,7 +105,8 @@ fn later(time: Int, ticks: Int) -> Int { time + min(ticks, Int.max_value() - tim
 fn Mix.random_job(self, edit rng: random.Rng, now: Int) -> Job {
   length = 1 + rng.below(if rng.below(5) == 0 { @longest.isqrt() } else { @longest })
   ready = later(now, rng.below(@notice))
-  deadline = later(ready, length + rng.below(@laxity * length))
+  own = later(ready, length + rng.below(@laxity * length))
+  deadline = if rng.below(8) > 0 { @due else own } else { own }
   Job { ready: if rng.below(20) == 0 { 0 } else { ready }, length, deadline }
 }
 
