@@ -16,10 +16,6 @@ Slot is Shown {
   fn text(self) -> Text { "{@start}..{@end} on processor {@processor}" }
 }
 
-internal fn Slot.of(processor: Processor, span: Span) -> Slot {
-  Slot { processor, start: span.start, end: span.end }
-}
-
 internal fn Slot.span(self) -> Span { Span { start: @start, end: @end } }
 
 // Which of its two slots a job still holds.

@@ -39,9 +39,6 @@ inline fn Shortcuts.tree(self, purpose: Purpose) -> read Gaps? {
   if list.tree is some(tree) { tree } else { none }
 }
 
-// Returns whether searches for this purpose have been long enough to get a tree.
-pub fn Shortcuts.has_tree(self, purpose: Purpose) -> Bool { @tree(purpose) is not none }
-
 fn Shortcuts.charge<T: Offset, n>(
   edit self,
   timeline: Timeline<T, n>,

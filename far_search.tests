@@ -98,7 +98,7 @@ test "a list gets a tree after a few long searches, and not after short ones" {
       == Span { start: 99_999, end: 100_001 }
   }
 
-  expect shortcuts.has_tree(:primary) and not shortcuts.has_tree(:backup(1))
+  expect shortcuts.tree(:primary) is not none and shortcuts.tree(:backup(1)) is none
 }
 
 test "a tree ignores what's left in the past of a backup that was released" {

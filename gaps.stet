@@ -1,4 +1,5 @@
 // An ordered list of the gaps in a timeline, which finds the first or last one that's long enough.
+// Only a list that's searched over long distances gets one (far_search.stet).
 //
 // A short list is one sorted array. A longer one grows into a B-tree whose entries know the longest
 // gap below them, so a search skips any run of gaps that are too short.

@@ -3,7 +3,6 @@
 // A page covers an aligned power of two of ticks, and is halved when it fills up. A trie on the
 // digits of a time finds its page.
 
-import hint
 import ./offsets { Offset }
 import ./page { Boundary, Holder, Row }
 import ./pool { Pool }
@@ -111,6 +110,7 @@ pub inline fn Timeline.widest_page_at(self, time: Tick) -> Page<T, n> {
   Page { rows: @rows_of(Link {}), span: Span { start: @root().span().end, end: Int.max_value() } }
 }
 
+// Below a district, the trie has just two more levels.
 inline fn Timeline.link_at(self, time: Tick) -> Link {
   district = time >> district_bits
   landmark = @landmarks[district & (@landmarks.size - 1)]
@@ -121,8 +121,8 @@ inline fn Timeline.link_at(self, time: Tick) -> Link {
   @slots.items[link.first + digit_of(time, district_bits - digit_bits)]
 }
 
+// Past the root, this makes up an empty page that doesn't overlap it.
 fn Timeline.link_from_root(self, time: Tick) -> Link {
-  hint.no_inline()
   if time >> @root_bits == 0 { @locate(time).1 } else { @empty_link(Bits(time.bit_width() - 1)) }
 }
 
