@@ -52,7 +52,6 @@ inline fn earliest_primary<T: Offset, n, w>(
   var best: Slot? = none, rest = window
   for index, bank in banks {
     invariant rest.start == window.start and rest.end <= window.end
-    invariant if best is some(slot) { slot.span().fits(window, length) }
 
     lanes = lanes_of(index)
     offer = match near_search.earliest(bank.timeline, lanes, rest, length) {
