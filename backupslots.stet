@@ -109,7 +109,7 @@ pub fn Scheduler.admit(edit self, job: Job) -> Booking fails Refusal {
   booked
 }
 
-inline fn Scheduler.reserve(edit self, booked: Booking) {
+simd fn Scheduler.reserve(edit self, booked: Booking) {
   @timetable.reserve(edit @shortcuts, booked.running_slot(), outright)
   if booked.status == :protected {
     @timetable.reserve(edit @shortcuts, booked.backup, @backups.holder(booked.primary.processor))

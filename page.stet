@@ -62,10 +62,32 @@ pub inline fn has_room<T: Offset, n>(rows: [Row<T, n>], lane: Size) -> Bool {
   rows.last() is some(row) and row.get(lane).is_padding()
 }
 
-// Takes a reservation out of a lane's gaps. The lane has to have room.
+// Returns whether nothing in the lane overlaps this reservation, but backups that it may share.
+inline fn is_free<T: Offset, n>(rows: [Row<T, n>], lane: Size, wanted: Boundary<T>) -> Bool {
+  require lane < n
+
+  // Vectors check every lane in less time than a plain loop checks one.
+  (zero, taken) = (T.of_int(0), T.of_int(outright))
+  sharing = if wanted.holder == taken { zero } else { T.last() }
+  var clashes = [zero; n]
+  for row in rows {
+    for k in 0..n {
+      holder = row.holders[k]
+      ignored = if (holder == taken) | (holder == wanted.holder) { zero } else { sharing }
+      from = max(max(row.closes[k], wanted.closes), ignored)
+      clashes[k] = max(clashes[k], min(row.reopens[k], wanted.reopens).past(from))
+    }
+  }
+
+  clashes[lane] == zero
+}
+
+// Takes a reservation out of a lane's gaps. The lane has to have room. This doesn't trust the
+// search that found the time, and panics if it isn't free.
 pub inline fn insert<T: Offset, n>(edit rows: [Row<T, n>], lane: Size, boundary: Boundary<T>) {
   require lane < n, rows.size > 0
 
+  if not is_free(rows, lane, boundary) { panic("only free time can be reserved") }
   for at in reverse 1..rows.size {
     before = rows[at - 1].get(lane)
     if before.closes <= boundary.closes { return rows[at].set(lane, boundary) }
