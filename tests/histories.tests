@@ -110,6 +110,16 @@ fn Mix.random_job(self, edit rng: random.Rng, now: Int) -> Job {
   Job { ready: if rng.below(20) == 0 { 0 } else { ready }, length, deadline }
 }
 
+fn Mix.random_step(self, edit rng: random.Rng, now: Int) -> Step {
+  processor = rng.below(@processors)
+  match rng.below(100) {
+    0 => :kill(processor)
+    1..=10 => :repair(processor)
+    11..=20 => :wait(rng.below(max(@longest, @notice / 20)))
+    else => :arrive(@random_job(edit rng, now))
+  }
+}
+
 fn compare_with_sweep(mix: Mix, seed: u32, steps: Int) {
   var rng = random.new(seed)
   may_share = rng.below(4) > 0
@@ -118,19 +128,17 @@ fn compare_with_sweep(mix: Mix, seed: u32, steps: Int) {
   scheduler.advance_to(mix.start)
 
   for _ in 0..steps {
-    processor = rng.below(mix.processors)
-    match rng.below(100) {
-      0 => kill_in_both(edit scheduler, edit plain, processor)
-      1..=10 => {
+    match mix.random_step(edit rng, plain.now) {
+      :kill(processor) => kill_in_both(edit scheduler, edit plain, processor)
+      :repair(processor) => {
         plain.is_working[processor] = true
         scheduler.repair(processor)
       }
-      11..=20 => {
-        time = later(plain.now, rng.below(max(mix.longest, mix.notice / 20)))
+      :wait(ticks) => {
+        time = later(plain.now, ticks)
         expect scheduler.advance_to(time).map(as_plain) == sweep.advance_to(edit plain, time)
       }
-      else => {
-        job = mix.random_job(edit rng, plain.now)
+      :arrive(job) => {
         expected = sweep.admit(edit plain, job)
         booked = scheduler.admit(job) catch refusal {
           expect refusal == expected
@@ -157,24 +165,23 @@ test "it agrees with a sweep on histories of any kind" (seed: u32) {
   compare_with_sweep(mixes[seed % mixes.size], seed, 200)
 }
 
-// This looks only at what ran, and knows nothing of how slots are chosen or shared.
-test "a job that lives through at most one failure runs alone, in full and on time" (seed: u32) {
-  set_time_limit(120s)
-  var rng = random.new(seed)
-  processors = 2 + rng.below(5)
+// Checks that a job that lives through at most one failure runs alone, in full and on time. This
+// looks only at what ran, and knows nothing of how slots are chosen or shared. `step_at` is given
+// the time. Returns the jobs that finished.
+fn check_what_ran(processors: Size, steps: Int, step_at: fn(Int) -> Step) -> List<Booking> {
   var scheduler = Scheduler.new(processors), jobs = List<Job>(), finished = List<Booking>()
   var failures_seen = List<Int>(), lost = List<Int>()
 
   // Each is a processor, when it died, and when it was repaired if it has been.
   var outages = List<(Size, Int, Int?)>()
 
-  for _ in 0..200 {
-    match random_step(edit rng, scheduler.now, processors) {
+  for _ in 0..steps {
+    match step_at(scheduler.now) {
       :arrive(job) => if refusal_of(edit scheduler, job) is none {
         jobs.push(Job { ..job, ready: max(job.ready, scheduler.now) })
         failures_seen.push(0)
       }
-      :wait(ticks) => finished.append(scheduler.advance_to(scheduler.now + ticks))
+      :wait(ticks) => finished.append(scheduler.advance_to(later(scheduler.now, ticks)))
       :kill(processor) => if scheduler.is_working(processor) {
         for booking in scheduler.bookings() { failures_seen[booking.id] += 1 }
         outages.push((processor, scheduler.now, none))
@@ -201,4 +208,40 @@ test "a job that lives through at most one failure runs alone, in full and on ti
       processor != ran.processor or ran.end <= died or (repaired is some(at) and at <= ran.start)
     })
   }
+
+  finished
+}
+
+test "a job that lives through at most one failure runs alone, in full and on time" (seed: u32) {
+  set_time_limit(120s)
+  var rng = random.new(seed)
+  processors = 2 + rng.below(5)
+  _ = check_what_ran(processors, 200, now => random_step(edit rng, now, processors))
+}
+
+test "jobs run alone and on time in histories of any kind" (seed: u32) {
+  set_time_limit(120s)
+  var rng = random.new(seed)
+  mix = mixes[seed % mixes.size]
+  _ = check_what_ran(mix.processors, 400, now => mix.random_step(edit rng, now))
+}
+
+test "jobs run alone and on time across banks, on narrow pages and wide ones" {
+  // A bank has at most 16 processors, and a job of over 8,000 ticks needs wide pages.
+  (longest, is_wide) = each((8000, false), (8100, true), (1 << 40, true))
+  mix = Mix { processors: 20, longest, notice: 4 * longest }
+  var rng = random.new(1)
+
+  // It takes extra arrivals to fill the first bank, and extra failures to call on enough backups.
+  finished = check_what_ran(mix.processors, 3000, now => match rng.below(100) {
+    0..=1 => :kill(rng.below(mix.processors))
+    2..=60 => :arrive(mix.random_job(edit rng, now))
+    else => mix.random_step(edit rng, now)
+  })
+
+  expect finished.any(it => it.job.length > 8000) == is_wide
+
+  on_backup = finished.filter(it => it.status == :backup_only)
+  expect on_backup.any(it => it.primary.processor < 16 and it.backup.processor >= 16)
+  expect on_backup.any(it => it.primary.processor >= 16 and it.backup.processor < 16)
 }
