@@ -103,19 +103,19 @@ inline fn Agenda.file(edit self, item: Packed) {
   if level >= @levels.size { @levels.grow_to(level + 1, Level {}) }
 
   Bucket { first, size } = @levels[level].buckets[digit]
-  chunk = if size % chunk_size == 0 { @new_chunk(first) } else { first }
+  chunk = if size % chunk_size == 0 { @new_chunk(first, item) } else { first }
   @chunks[chunk].items[size % chunk_size] = item
   @levels[level].buckets[digit] = Bucket { first: chunk, size: size + 1 }
   @levels[level].occupied |= u64(1) << digit
 }
 
-inline fn Agenda.new_chunk(edit self, next: u32) -> u32 {
+inline fn Agenda.new_chunk(edit self, next: u32, filler: Packed) -> u32 {
   if @spare_chunks.pop() is some(spare) {
     @chunks[spare].next = next
     return spare
   }
 
-  @chunks.push(Chunk { items: [Packed.blank(); chunk_size], next })
+  @chunks.push(Chunk { items: [filler; chunk_size], next })
   u32(@chunks.size - 1)
 }
 

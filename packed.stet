@@ -5,10 +5,14 @@ import ./ticks { Tick }
 
 // `end` is when the running slot ends. `shape` holds the status, both processors and the distances
 // between the job's other times, or is 0 if they're too large for it.
-pub type Packed { pub readonly id: Int, pub readonly end: Tick, shape: u64 }
-
-// Returns a value to fill unused memory with.
-pub fn Packed.blank() -> Packed { Packed { id: 0, end: 0, shape: 0 } }
+pub type Packed {
+  pub readonly id: Int,
+  pub readonly end: Tick,
+  shape: u64,
+  pub readonly booking: ProofOnly<Booking>,  // The booking that was packed.
+}
+  claim @id == @booking.id and @end == @booking.running_slot().end
+  claim @shape == 0 or is_shape_of(@shape, @booking)
 
 // Each is a bit field of a shape. The length is never 0, so neither is a shape.
 table Field | at: u8 | bits: u8 {
@@ -27,33 +31,67 @@ inline fn Field.holding(self, value: Int) -> u64 { u64(value) << @at }
 
 inline fn Field.of(self, shape: u64) -> Int { Int((shape >> @at) & ((u64(1) << @bits) - 1)) }
 
+spec fn is_shape_of(shape: u64, booking: Booking) -> Bool {
+  Booking { job, primary, backup, status, .. } = booking
+  Field.length.of(shape) == job.length
+    and Field.wait.of(shape) == primary.start - job.ready
+    and Field.between.of(shape) == backup.start - primary.end
+    and Field.slack.of(shape) == job.deadline - backup.end
+    and Field.primary.of(shape) == primary.processor
+    and Field.backup.of(shape) == backup.processor - Int(backup.processor > primary.processor)
+    and Field.status.of(shape) == Int(status)
+}
+
 // Packs bookings, and keeps the ones that don't fit by their ids.
 pub type Packer { outsized: Map<Int, Booking> = Map() }
 
 pub fn Packer.new() -> Packer { Packer {} }
 
+pub spec fn Packer.can_unpack(self, packed: Packed) -> Bool {
+  packed.shape != 0 or @outsized.get(packed.id) == packed.booking
+}
+
+// Nothing that an earlier packer could unpack has been lost, unless it has this id.
+pub spec fn Packer.keeps_others(self, earlier: Packer, id: Int) -> Bool {
+  every other: Int {
+    other == id or @outsized.get(other) == earlier.outsized.get(other)
+  }
+}
+
 pub inline fn Packer.pack(edit self, booking: Booking) -> Packed {
+  claim result.booking == booking and @can_unpack(result)
+  claim @keeps_others(old self, booking.id)
+
   shape = shape_of(booking)
   if shape == 0 { @outsized[booking.id] = booking }
-  Packed { id: booking.id, end: booking.running_slot().end, shape }
+  Packed { id: booking.id, end: booking.running_slot().end, shape, booking: proof_only(booking) }
 }
 
 pub inline fn Packer.unpack(self, packed: Packed) -> Booking {
+  claim if @can_unpack(packed) { result == packed.booking }
+
   if packed.shape != 0 { return from_shape(packed) }
   @outsized.get(packed.id) else panic("this packer packed the booking")
 }
 
 // Unpacks a booking for the last time.
 pub inline fn Packer.remove(edit self, packed: Packed) -> Booking {
+  claim if (old self).can_unpack(packed) { result == packed.booking }
+  claim @keeps_others(old self, packed.id)
+
   if packed.shape != 0 { return from_shape(packed) }
   @outsized.swap_remove(packed.id) else panic("this packer packed the booking")
 }
 
 pub inline fn Packer.discard(edit self, packed: Packed) {
+  claim @keeps_others(old self, packed.id)
+
   if packed.shape == 0 { _ = @remove(packed) }
 }
 
 inline fn shape_of(booking: Booking) -> u64 {
+  claim result == 0 or is_shape_of(result, booking)
+
   Booking { job, primary, backup, status, .. } = booking
   wait = primary.start - job.ready
   between = backup.start - primary.end
@@ -68,16 +106,19 @@ inline fn shape_of(booking: Booking) -> u64 {
 
   if excess != 0 { return 0 }
   Field.length.holding(job.length)
-    | Field.wait.holding(wait)
-    | Field.between.holding(between)
-    | Field.slack.holding(slack)
-    | Field.primary.holding(primary.processor)
-    | Field.backup.holding(other)
-    | Field.status.holding(Int(status))
+    + Field.wait.holding(wait)
+    + Field.between.holding(between)
+    + Field.slack.holding(slack)
+    + Field.primary.holding(primary.processor)
+    + Field.backup.holding(other)
+    + Field.status.holding(Int(status))
 }
 
 inline fn from_shape(packed: Packed) -> Booking {
-  Packed { id, end, shape } = packed
+  proved require packed.shape != 0
+  claim result == packed.booking
+
+  Packed { id, end, shape, .. } = packed
   (length, between) = (Field.length.of(shape), Field.between.of(shape))
   status = Status.all[Field.status.of(shape)]
   start = end - length - Int(status == :backup_only) * (between + length)
