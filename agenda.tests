@@ -16,8 +16,8 @@ test "jobs come out as they would from a sorted list" (seed: u32) {
     match rng.below(50) {
       0 => {
         dead = rng.below(2)
-        agenda.revise(it => it.after_failure(dead))
-        plain = plain.filter_map(it => it.after_failure(dead))
+        agenda.revise(it => it.after_failure(dead, false))
+        plain = plain.filter_map(it => it.after_failure(dead, false))
       }
       1..=4 => {
         now += distance

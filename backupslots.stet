@@ -161,17 +161,18 @@ pub fn Scheduler.fail_processor(edit self, processor: Processor) -> ignorable Im
 
   var activated = Batch.new(), unprotected = Batch.new(), lost = Batch.new()
   @pending.revise(before => {
-    var after = before.after_failure(processor) else {
-      lost.push(before)
-      return none
+    // A backup that's going to run now has its time outright, so those that shared it are given up.
+    holder = @backups.holder(before.primary.processor)
+    Slot { processor: host, start, .. } = before.backup
+    is_displaced =
+      before.status == :protected and displaced.has(Displaced { processor: host, start, holder })
+    if is_displaced {
+      @timetable.release(edit @shortcuts, before.backup, holder, @now)
     }
 
-    // A backup that's going to run now has its time outright, so those that shared it are given up.
-    holder = @backups.holder(after.primary.processor)
-    Slot { processor: host, start, .. } = after.backup
-    if after.status == :protected and displaced.has(Displaced { processor: host, start, holder }) {
-      @timetable.release(edit @shortcuts, after.backup, holder, @now)
-      after = after.without_backup()
+    after = before.after_failure(processor, is_displaced) else {
+      lost.push(before)
+      return none
     }
 
     if after.status != before.status {

@@ -66,14 +66,36 @@ pub fn Booking.running_slot(self) -> Slot {
   if @status == :backup_only { @backup } else { @primary }
 }
 
-// Returns what's left of the booking when a processor dies, or none if nothing is.
-internal fn Booking.after_failure(self, dead: Processor) -> Booking? {
+pub spec fn overlap(a: Slot, b: Slot) -> Bool {
+  a.processor == b.processor and a.start < b.end and b.start < a.end
+}
+
+// The overlap rule. Of the slots that two jobs still hold, only backups that aren't yet needed can
+// share time, and only if their primaries are on different processors.
+pub spec fn can_coexist(a: Booking, b: Booking) -> Bool {
+  (has_spare_a, has_spare_b) = (a.status == :protected, b.status == :protected)
+  could_need_both = has_spare_a and has_spare_b and a.primary.processor == b.primary.processor
+  not overlap(a.running_slot(), b.running_slot())
+    and not (has_spare_a and overlap(a.backup, b.running_slot()))
+    and not (has_spare_b and overlap(a.running_slot(), b.backup))
+    and not (could_need_both and overlap(a.backup, b.backup))
+}
+
+// When this processor dies, the job needs time that the other's backup shares.
+pub spec fn Booking.displaces(self, other: Booking, dead: Processor) -> Bool {
+  @status == :protected and @primary.processor == dead and overlap(@backup, other.backup)
+}
+
+// The failure rule. Returns what's left of the booking when a processor dies, or none if nothing
+// is. `is_displaced` says whether another job now needs some of its backup's time.
+internal fn Booking.after_failure(self, dead: Processor, is_displaced: Bool) -> Booking? {
   match @status {
     :protected if @primary.processor == dead => Booking { ..self, status: :backup_only }
-    :protected if @backup.processor == dead => @without_backup()
+    :protected if @backup.processor == dead or is_displaced => Booking {
+      ..self,
+      status: :primary_only,
+    }
     _ if @running_slot().processor == dead => none
     else => self
   }
 }
-
-internal fn Booking.without_backup(self) -> Booking { Booking { ..self, status: :primary_only } }

@@ -13,7 +13,7 @@ test "a booking comes back as it went in, on either side of each field's limit" 
     for ready in [0, Int.max_value() - 5 * 4096] {
       whole = spaced(Int.max_value(), ready, distances, processors)
       for dead in [processors.0, processors.1, 1000] {
-        booking = whole.after_failure(dead) else panic("one failure leaves a slot")
+        booking = whole.after_failure(dead, false) else panic("one failure leaves a slot")
         var packer = Packer.new()
         packed = packer.pack(booking)
         expect packed.end == booking.running_slot().end

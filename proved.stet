@@ -1,23 +1,11 @@
 // Why sharing is safe. This file is only here for its proofs, so users can't import it.
 
-import ./booking { Booking, Processor, Slot }
-
-fn overlap(a: Slot, b: Slot) -> Bool {
-  a.processor == b.processor and a.start < b.end and b.start < a.end
-}
-
-// The rule that admission has to keep between any two protected jobs. That it does is only tested.
-pub fn can_coexist(a: Booking, b: Booking) -> Bool {
-  not overlap(a.primary, b.primary)
-    and not overlap(a.primary, b.backup)
-    and not overlap(a.backup, b.primary)
-    and (a.primary.processor != b.primary.processor or not overlap(a.backup, b.backup))
-}
+import ./booking { Booking, Processor, can_coexist, overlap }
 
 // Whichever processor dies, a protected job is left with a whole slot elsewhere, in time.
-pub proof fn survives_any_failure(booked: Booking, dead: Processor) {
+pub proof fn survives_any_failure(booked: Booking, dead: Processor, is_displaced: Bool) {
   require booked.status == :protected
-  claim booked.after_failure(dead) is some(after)
+  claim booked.after_failure(dead, is_displaced) is some(after)
     and after.id == booked.id
     and after.running_slot().processor != dead
     and after.running_slot().start >= booked.primary.start
@@ -25,10 +13,26 @@ pub proof fn survives_any_failure(booked: Booking, dead: Processor) {
     and after.running_slot().end <= booked.job.deadline
 }
 
-// Whichever processor dies, two jobs that keep the rule don't end up needing the same time.
-pub proof fn one_failure_never_needs_both(a: Booking, b: Booking, dead: Processor) {
-  require a.status == :protected, b.status == :protected, can_coexist(a, b)
-  claim a.after_failure(dead) is some(first)
-    and b.after_failure(dead) is some(second)
-    and not overlap(first.running_slot(), second.running_slot())
+// A job with one slot left keeps it, unless that slot's own processor dies.
+pub proof fn last_slot_is_kept(booked: Booking, dead: Processor, is_displaced: Bool) {
+  require booked.status != :protected, booked.running_slot().processor != dead
+  claim booked.after_failure(dead, is_displaced) == booked
+}
+
+// Whichever processor dies, two jobs that keep the overlap rule still do, and so don't end up
+// needing the same time. That goes for jobs with one slot or two, and so for any number of
+// failures.
+pub proof fn one_failure_never_needs_both(
+  a: Booking,
+  b: Booking,
+  dead: Processor,
+  is_a_displaced: Bool,
+  is_b_displaced: Bool,
+) {
+  require can_coexist(a, b)
+  require is_a_displaced or not b.displaces(a, dead), is_b_displaced or not a.displaces(b, dead)
+  claim if a.after_failure(dead, is_a_displaced) is some(first)
+      and b.after_failure(dead, is_b_displaced) is some(second) {
+    can_coexist(first, second) and not overlap(first.running_slot(), second.running_slot())
+  }
 }

@@ -12,9 +12,9 @@ test "admission keeps the rule that the proofs rely on" (seed: u32) {
       else => {
         ready = scheduler.now + rng.below(10)
         job = Job { ready, length: 1 + rng.below(5), deadline: ready + rng.below(24) }
-        others = scheduler.bookings().filter(it => it.status == :protected)
+        others = scheduler.bookings()
         booked = scheduler.admit(job) catch _ { continue }
-        expect others.all(other => can_coexist(booked, other))
+        claim every other in others { can_coexist(booked, other) }
       }
     }
   }
