@@ -1,12 +1,5 @@
 import random
-import ./booking { Job, Slot }
-
-// Its primary is on processor 0, and its backup ends `delay` ticks later on processor 1.
-fn ending_at(id: Int, end: Tick, delay: Int) -> Booking {
-  primary = Slot { processor: 0, start: end - 1, end }
-  backup = Slot { processor: 1, start: end + delay - 1, end: end + delay }
-  Booking.new(id, Job { ready: end - 1, length: 1, deadline: backup.end }, primary, backup)
-}
+import ./stacks { chunk_count, ending_at }
 
 test "jobs come out as they would from a sorted list" (seed: u32) {
   var rng = random.new(seed), agenda = Agenda.new(), plain = List<Booking>(), now = 0
@@ -43,5 +36,5 @@ test "a long run reuses its chunks" {
     expect agenda.finish_until(now).size == Int(now >= 10)
   }
 
-  expect agenda.chunks.size <= 12
+  expect chunk_count(agenda.buckets) <= 12
 }
