@@ -1,92 +1,296 @@
-// The jobs that are waiting or running, by the time when they end.
-//
-// This is a hierarchical timing wheel. Times are read as digits in base 64. A job's level is the
-// highest digit in which its end differs from the clock, and that digit picks its bucket. When the
-// clock reaches a bucket, its jobs move to lower levels. A bucket of level 0 is a single tick.
+// The jobs that are waiting or running, in a timing wheel by the time when they end. When the clock
+// reaches a bucket, its jobs move to lower levels.
 
-import ./booking { Booking }
-import ./ticks { Tick }
+import ./booking { Booking, is_in_admission_order }
+import ./buckets { Buckets }
+import ./failure { Failure, Impact, Report, entry_for }
 import ./packed { Batch, Packed, Packer }
-import ./stacks { Stacks }
-
-const digit_bits = 6
-const radix = 1 << digit_bits
+import ./ticks { Tick }
+import ./wheel { is_in_bucket }
 
 pub type Agenda {
-  clock: Tick = 0,
-  buckets: Stacks = Stacks.new(),  // There are `radix` of these for each level.
-  occupied: List<u64> = [],        // For each level, a bit for each bucket that isn't empty.
+  pub readonly clock: Tick = 0,
+  buckets: Buckets = Buckets.new(),
   packer: Packer = Packer.new(),
 }
+  claim is_filed(@buckets, @packer, @clock)
 
-pub fn Agenda.new() -> Agenda { Agenda {} }
+spec fn is_filed(buckets: Buckets, packer: Packer, clock: Tick) -> Bool {
+  every id: Int {
+    if buckets.get(id) is some(filed) {
+      packer.can_unpack(filed.item)
+        and clock <= filed.item.end
+        and is_in_bucket(filed.item.end, clock, filed.bucket)
+    }
+  }
+}
 
-// Adds a job, which has to end after the last time that `finish_until` was given.
-pub inline fn Agenda.add(edit self, booking: Booking) { @file(@packer.pack(booking)) }
+// The job that has this id.
+pub spec fn Agenda.get(self, id: Int) -> Booking? { booking_in(@buckets, id) }
+
+spec fn booking_in(buckets: Buckets, id: Int) -> Booking? { (try buckets.get(id)).item.booking }
+
+pub fn Agenda.new() -> Agenda {
+  claim result.clock == 0 and every id: Int { result.get(id) is none }
+
+  Agenda {}
+}
+
+pub inline fn Agenda.add(edit self, booking: Booking) {
+  proved require @get(booking.id) is none and booking.running_slot().end >= @clock
+  claim every id: Int {
+    @get(id) == if id == booking.id { booking } else { (old self).get(id) }
+  }
+
+  item = @packer.pack(booking)
+  file(edit @buckets, item, @clock)
+}
+
+inline fn file(edit buckets: Buckets, item: Packed, clock: Tick) {
+  proved require buckets.get(item.id) is none
+
+  buckets.push(wheel.bucket_of(item.end, clock), item)
+}
 
 // Removes the jobs that have ended by `time`. They're in the order of ending, and then of
 // admission.
 pub fn Agenda.finish_until(edit self, time: Tick) -> List<Booking> {
-  var finished = List<Booking>()
-  while @occupied.find_where(it => it != 0) is some(level) {
-    digit = @occupied[level].trailing_zeros()
-    shift = level * digit_bits
-    start = (((@clock >> shift) & ~(radix - 1)) | digit) << shift
-    if start > time { break }
+  proved require time >= @clock
+  claim @clock == time and @is_left_of(old self, result)
+  claim every done in result { done.running_slot().end <= time }
+  claim every id: Int {
+    if @get(id) is some(kept) { kept.running_slot().end > time }
+  }
 
-    @clock = start
-    @occupied[level] &= ~(u64(1) << digit)
-    (bucket, earlier) = (level * radix + digit, finished.size)
-    while not @buckets.is_empty(bucket) {
-      item = @buckets.pop(bucket)
-      if level > 0 { @file(item) } else { finished.push(@packer.remove(item)) }
+  var finished = List<Booking>()
+  while @buckets.first() is some(bucket) {
+    invariant @clock <= time and @is_left_of(old self, finished)
+    invariant every done in finished { done.running_slot().end <= time }
+
+    start = wheel.start_of(bucket, @clock)
+    prove @clock <= start and is_in_bucket(start, @clock, bucket)
+    if start > time {
+      prove every id: Int {
+        if @buckets.get(id) is some(filed) {
+          time < filed.item.end and is_in_bucket(filed.item.end, time, filed.bucket)
+        }
+      } by {
+        if @buckets.get(id) is some(filed) {
+          wheel.clock_can_move(@clock, bucket, time, filed.item.end, filed.bucket)
+        }
+      }
+
+      break
     }
 
-    finished[earlier..].sort_by(it => it.id)
+    if wheel.is_one_tick(bucket) { @finish(bucket, edit finished) } else { @spread(bucket) }
   }
 
   @clock = time
   finished
 }
 
-// Lets `revised` change each job's status, or drop the job. They're visited in no particular order.
-pub fn Agenda.revise(edit self, revised: fn(Booking) -> Booking?) {
-  items = @items()
-  (@buckets, @occupied) = (Stacks.new(), [])
-  for item in items {
-    before = @packer.unpack(item)
-    after = revised(before)
-    if after?.status == before.status {
-      @file(item)
-      continue
-    }
-
-    @packer.discard(item)
-    if after is some(kept) { @add(kept) }
+// Each job of an earlier agenda is either in this one or among those removed, and there are no
+// others.
+pub spec fn Agenda.is_left_of(self, earlier: Agenda, removed: [Booking]) -> Bool {
+  (every id: Int { @get(id) is none or @get(id) == earlier.get(id) }) and every done: Booking {
+    removed.has(done) == (earlier.get(done.id) == done and @get(done.id) is none)
   }
 }
 
-fn Agenda.items(self) -> List<Packed> {
-  var items = List<Packed>()
-  for bucket in 0..@occupied.size * radix { items.append(@buckets.list(bucket)) }
-  items
+// Moves a bucket's jobs to the end of `finished`.
+inline fn Agenda.finish(edit self, bucket: Size, edit finished: List<Booking>) {
+  claim @clock == old @clock
+  claim every earlier: Agenda {
+    if (old self).is_left_of(earlier, old finished) { @is_left_of(earlier, finished) }
+  }
+
+  claim every done in finished {
+    (old finished).has(done) or (old @buckets).get(done.id)?.bucket == bucket
+  }
+
+  first = finished.size
+  if first == 0 { finished.reserve(8) }
+  while @buckets.pop(bucket) is some(item) {
+    invariant is_filed(@buckets, @packer, @clock)
+    invariant every id: Int {
+      @buckets.get(id) is none or @buckets.get(id) == (old @buckets).get(id)
+    }
+
+    invariant every earlier: Agenda {
+      if (old self).is_left_of(earlier, old finished) { @is_left_of(earlier, finished) }
+    }
+
+    invariant every done in finished {
+      (old finished).has(done) or (old @buckets).get(done.id)?.bucket == bucket
+    }
+
+    finished.push(@packer.remove(item))
+  }
+
+  if finished.size > first + 1 { sort_from(edit finished, first) }
+}
+
+fn sort_from(edit bookings: [Booking], first: Size) {
+  claim every booking: Booking { bookings.has(booking) == (old bookings).has(booking) }
+
+  bookings[first..].sort_by(it => it.id)
+  prove is_permutation(bookings, old bookings)
+}
+
+// Moves the clock to the first bucket, and that bucket's jobs to lower levels.
+inline fn Agenda.spread(edit self, bucket: Size) {
+  proved require @buckets.first() == bucket and not wheel.is_one_tick(bucket)
+  claim @clock == wheel.start_of(bucket, old @clock)
+  claim every id: Int { @get(id) == (old self).get(id) }
+
+  start = wheel.start_of(bucket, @clock)
+  prove every id: Int {
+    if @buckets.get(id) is some(filed) {
+      start <= filed.item.end
+        and (filed.bucket == bucket or is_in_bucket(filed.item.end, start, filed.bucket))
+    }
+  } by {
+    if @buckets.get(id) is some(filed) {
+      wheel.clock_can_move(@clock, bucket, start, filed.item.end, filed.bucket)
+    }
+  }
+
+  while @buckets.pop(bucket) is some(item) {
+    invariant every id: Int { booking_in(@buckets, id) == (old self).get(id) }
+    invariant every id: Int {
+      if @buckets.get(id) is some(filed) {
+        @packer.can_unpack(filed.item)
+          and start <= filed.item.end
+          and (filed.bucket == bucket or is_in_bucket(filed.item.end, start, filed.bucket))
+      }
+    }
+
+    file(edit @buckets, item, start)
+  }
+
+  @clock = start
+}
+
+// Applies the failure rule to every job.
+pub fn Agenda.apply(edit self, failure: Failure) -> Impact {
+  claim @clock == old @clock
+  claim every id: Int { @get(id) == failure.leaves((old self).get(id)) }
+  claim every id: Int { result.describes(id, (old self).get(id), @get(id)) }
+  claim result.is_in_order()
+
+  var report = Report.new()
+  for bucket in 0..@buckets.count() {
+    invariant @clock == old @clock
+    invariant every id: Int { report.describes(id, (old self).get(id), @get(id)) }
+
+    // A job that has moved to a later bucket is met again, but the rule has no more effect on it.
+    invariant every id: Int {
+      @get(id) == failure.leaves((old self).get(id))
+        or (@get(id) == (old self).get(id)
+          and @buckets.get(id) == (old @buckets).get(id)
+          and not @is_before(id, bucket))
+    }
+
+    @apply_to_bucket(bucket, failure, edit report)
+  }
+
+  report.into_impact()
+}
+
+fn Agenda.apply_to_bucket(edit self, bucket: Size, failure: Failure, edit report: Report) {
+  proved require every id: Int {
+    failure.leaves(@get(id)) == @get(id) or report.get(id) is none
+  }
+
+  claim @clock == old @clock
+  claim every id: Int {
+    if (old @buckets).get(id)?.bucket == bucket {
+      @get(id) == failure.leaves((old self).get(id))
+    } else {
+      @buckets.get(id) == (old @buckets).get(id)
+    }
+  }
+
+  claim every id: Int {
+    report.get(id) == (entry_for((old self).get(id), @get(id)) else (old report).get(id))
+  }
+
+  items = @buckets.drain(bucket)
+  for at, item in items {
+    invariant @clock == old @clock
+    invariant every i in at..items.size {
+      @buckets.get(items[i].id) is none
+        and @packer.can_unpack(items[i])
+        and report.get(items[i].id) == (old report).get(items[i].id)
+    }
+
+    invariant every i in 0..at {
+      @get(items[i].id) == failure.leaves(items[i].booking)
+        and report.get(items[i].id)
+          == (entry_for(items[i].booking, @get(items[i].id)) else (old report).get(items[i].id))
+    }
+
+    invariant every id: Int {
+      (old @buckets).get(id)?.bucket == bucket
+        or (@buckets.get(id) == (old @buckets).get(id) and report.get(id) == (old report).get(id))
+    }
+
+    @refile(item, failure, edit report)
+  }
+}
+
+// Puts back what a failure leaves of a job that was taken out of its bucket.
+inline fn Agenda.refile(edit self, item: Packed, failure: Failure, edit report: Report) {
+  proved require @get(item.id) is none and @packer.can_unpack(item) and @clock <= item.end
+  proved require failure.leaves(item.booking) == item.booking or report.get(item.id) is none
+  claim @get(item.id) == failure.leaves(item.booking)
+  claim report.get(item.id)
+    == (entry_for(item.booking, @get(item.id)) else (old report).get(item.id))
+  claim @clock == old @clock and @packer.keeps_others(old @packer, item.id)
+  claim every id: Int {
+    id == item.id
+      or (@buckets.get(id) == (old @buckets).get(id) and report.get(id) == (old report).get(id))
+  }
+
+  before = @packer.unpack(item)
+  after = failure.leaves(before)
+  if after?.status == before.status { return file(edit @buckets, item, @clock) }
+
+  report.note(before, after)
+  @packer.discard(item)
+  if after is some(kept) { @add(kept) }
 }
 
 // Returns the jobs in the order of admission.
 pub fn Agenda.bookings(self) -> List<Booking> {
+  claim is_in_admission_order(result)
+  claim every booking: Booking { result.has(booking) == (@get(booking.id) == booking) }
+
   var batch = Batch.new()
-  for item in @items() { batch.push(@packer.unpack(item)) }
+  for bucket in 0..@buckets.count() {
+    invariant every id: Int {
+      batch.get(id) == if @is_before(id, bucket) { @get(id) } else { none }
+    }
+
+    items = @buckets.list(bucket)
+    for at, item in items {
+      invariant every id: Int {
+        batch.get(id)
+          == if @is_before(id, bucket) or any i in 0..at { items[i].id == id } {
+            @get(id)
+          } else {
+            none
+          }
+      }
+
+      batch.push(@packer.unpack(item))
+    }
+  }
+
   batch.into_list()
 }
 
-inline fn Agenda.file(edit self, item: Packed) {
-  level = ((item.end ^ @clock) | 1).bit_width().ceil_div(digit_bits) - 1
-  digit = (item.end >> (level * digit_bits)) & (radix - 1)
-  if level >= @occupied.size {
-    @occupied.grow_to(level + 1, 0)
-    @buckets.grow_to(@occupied.size * radix)
-  }
-
-  @buckets.push(level * radix + digit, item)
-  @occupied[level] |= u64(1) << digit
+spec fn Agenda.is_before(self, id: Int, bucket: Int) -> Bool {
+  @buckets.get(id) is some(filed) and filed.bucket < bucket
 }

@@ -1,5 +1,6 @@
 import random
-import ./stacks { chunk_count, ending_at }
+import ./buckets { chunk_count }
+import ./stacks { ending_at }
 
 test "jobs come out as they would from a sorted list" (seed: u32) {
   var rng = random.new(seed), agenda = Agenda.new(), plain = List<Booking>(), now = 0
@@ -9,7 +10,7 @@ test "jobs come out as they would from a sorted list" (seed: u32) {
     match rng.below(50) {
       0 => {
         dead = rng.below(2)
-        agenda.revise(it => it.after_failure(dead, false))
+        _ = agenda.apply(Failure { processor: dead, backups: :shared, displaced: Set() })
         plain = plain.filter_map(it => it.after_failure(dead, false))
       }
       1..=4 => {

@@ -7,12 +7,11 @@ pub module
 
 import ./agenda { Agenda }
 import ./booking
+import ./failure { Failure }
 import ./ticks
 import ./far_search { Shortcuts }
-import ./packed { Batch }
 import ./page { outright }
 import ./placement
-import ./timeline { Displaced }
 import ./timetable { Timetable }
 
 pub type Tick = ticks.Tick
@@ -23,6 +22,7 @@ pub type Slot = booking.Slot
 pub type Status = booking.Status
 pub type Booking = booking.Booking
 pub type Backups = placement.Backups
+pub type Impact = failure.Impact
 
 // A backup needs a second processor.
 pub type ProcessorCount = Size where it >= 2
@@ -38,13 +38,6 @@ Refusal is Shown {
       :no_room => "no primary and backup fit around the other reservations"
     }
   }
-}
-
-// What a failure did to the jobs that were waiting or running. Each list is in order of admission.
-pub data Impact {
-  activated: List<Booking> = [],    // These lost their primaries, and will run their backups.
-  unprotected: List<Booking> = [],  // These lost their backups, and will run their primaries.
-  lost: List<Booking> = [],         // These had lost their other slot to an earlier failure.
 }
 
 // Counts since the scheduler was made. Ticks are summed over all processors, so they can pass an
@@ -68,6 +61,16 @@ pub type Scheduler {
   pending: Agenda,
   ended_since_sweep: Int = 0,
 }
+  claim @pending.clock == @now
+  // No job is still waiting once its slot is over, so none is at its deadline.
+  claim every id: Int {
+    if @pending.get(id) is some(booked) {
+      id < @totals.accepted and @now < booked.running_slot().end
+    }
+  }
+
+// The job with this id, if it's waiting or running.
+pub spec fn Scheduler.booking(self, id: Int) -> Booking? { @pending.get(id) }
 
 // The past is dropped from the timetable each time that this many jobs have ended.
 const sweep_interval = 256
@@ -92,6 +95,13 @@ pub fn Scheduler.admit(edit self, job: Job) -> Booking fails Refusal {
 
   claim if succeeds {
     result.job == job and result.status == :protected and result.primary.start >= old @now
+  }
+
+  // An accepted job gets a new id, and no other job changes.
+  claim if succeeds {
+    (old self).booking(result.id) is none and every id: Int {
+      @booking(id) == if id == result.id { result } else { (old self).booking(id) }
+    }
   }
 
   if (job.deadline - max(job.ready, @now)) / 2 < job.length { fail :too_tight }
@@ -128,6 +138,17 @@ fn Scheduler.widen(edit self) {
 // the order that they did. A job that succeeds releases its backup.
 pub fn Scheduler.advance_to(edit self, time: Tick) -> ignorable List<Booking> {
   require time >= @now
+  claim @now == time
+
+  // Just the jobs whose slots are over are reported, and the others stay as they were.
+  claim every done: Booking {
+    result.has(done) == ((old self).booking(done.id) == done and done.running_slot().end <= time)
+  }
+
+  claim every kept: Booking {
+    (@booking(kept.id) == kept)
+      == ((old self).booking(kept.id) == kept and kept.running_slot().end > time)
+  }
 
   @now = time
   finished = @pending.finish_until(time)
@@ -155,37 +176,28 @@ pub fn Scheduler.advance_to(edit self, time: Tick) -> ignorable List<Booking> {
 pub fn Scheduler.fail_processor(edit self, processor: Processor) -> ignorable Impact {
   require processor < @processor_count()
 
+  // The failure rule is applied to every job, and each that it changes is reported.
+  claim every id: Int {
+    if (old self).is_working(processor) and (old self).booking(id) is some(booked) {
+      any is_displaced: Bool {
+        @booking(id) == booked.after_failure(processor, is_displaced)
+      }
+    } else {
+      @booking(id) == (old self).booking(id)
+    }
+  }
+
+  claim every id: Int { result.describes(id, (old self).booking(id), @booking(id)) }
+  claim result.is_in_order()
+
   if not @is_working(processor) { return Impact {} }
   @dead.add(processor)
   displaced = @timetable.kill(edit @shortcuts, processor)
-
-  var activated = Batch.new(), unprotected = Batch.new(), lost = Batch.new()
-  @pending.revise(before => {
-    // A backup that's going to run now has its time outright, so those that shared it are given up.
-    holder = @backups.holder(before.primary.processor)
-    Slot { processor: host, start, .. } = before.backup
-    is_displaced =
-      before.status == :protected and displaced.has(Displaced { processor: host, start, holder })
-    if is_displaced {
-      @timetable.release(edit @shortcuts, before.backup, holder, @now)
-    }
-
-    after = before.after_failure(processor, is_displaced) else {
-      lost.push(before)
-      return none
-    }
-
-    if after.status != before.status {
-      if after.status == :backup_only { activated.push(after) } else { unprotected.push(after) }
-    }
-
-    after
-  })
-
-  impact = Impact {
-    activated: activated.into_list(),
-    unprotected: unprotected.into_list(),
-    lost: lost.into_list(),
+  impact = @pending.apply(Failure { processor, backups: @backups, displaced })
+  for booked in impact.unprotected {
+    if booked.backup.processor == processor { continue }
+    holder = @backups.holder(booked.primary.processor)
+    @timetable.release(edit @shortcuts, booked.backup, holder, @now)
   }
 
   @totals.lost += impact.lost.size
@@ -211,4 +223,9 @@ pub fn Scheduler.is_working(self, processor: Processor) -> Bool {
 }
 
 // Returns the jobs that are waiting or running, in the order of admission.
-pub fn Scheduler.bookings(self) -> List<Booking> { @pending.bookings() }
+pub fn Scheduler.bookings(self) -> List<Booking> {
+  claim every booked: Booking { result.has(booked) == (@booking(booked.id) == booked) }
+  claim booking.is_in_admission_order(result)
+
+  @pending.bookings()
+}

@@ -66,6 +66,13 @@ pub fn Booking.running_slot(self) -> Slot {
   if @status == :backup_only { @backup } else { @primary }
 }
 
+// No id comes twice, either.
+pub spec fn is_in_admission_order(bookings: [Booking]) -> Bool {
+  every j in 0..bookings.size {
+    every i in 0..j { bookings[i].id < bookings[j].id }
+  }
+}
+
 pub spec fn overlap(a: Slot, b: Slot) -> Bool {
   a.processor == b.processor and a.start < b.end and b.start < a.end
 }

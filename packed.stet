@@ -1,6 +1,6 @@
 // Keeps a waiting booking in 24 bytes, where a Booking takes 88.
 
-import ./booking { Booking, Job, Slot, Status }
+import ./booking { Booking, Job, Slot, Status, is_in_admission_order }
 import ./ticks { Tick }
 
 // `end` is when the running slot ends. `shape` holds the status, both processors and the distances
@@ -32,6 +32,7 @@ inline fn Field.holding(self, value: Int) -> u64 { u64(value) << @at }
 inline fn Field.of(self, shape: u64) -> Int { Int((shape >> @at) & ((u64(1) << @bits) - 1)) }
 
 spec fn is_shape_of(shape: u64, booking: Booking) -> Bool {
+  opaque
   Booking { job, primary, backup, status, .. } = booking
   Field.length.of(shape) == job.length
     and Field.wait.of(shape) == primary.start - job.ready
@@ -137,14 +138,53 @@ inline fn from_shape(packed: Packed) -> Booking {
 
 // Collects bookings in any order, and gives them back in the order of admission.
 pub type Batch { packer: Packer = Packer {}, items: List<Packed> = [] }
+  claim every item in @items { @packer.can_unpack(item) }
+  claim every j in 0..@items.size {
+    every i in 0..j { @items[i].id != @items[j].id }
+  }
 
-pub fn Batch.new() -> Batch { Batch {} }
+pub spec fn Batch.get(self, id: Int) -> Booking? {
+  opaque
+  (try @items.first_where(it => it.id == id)).booking
+}
 
-pub fn Batch.push(edit self, booking: Booking) { @items.push(@packer.pack(booking)) }
+pub fn Batch.new() -> Batch {
+  claim every id: Int { result.get(id) is none }
+
+  Batch {}
+}
+
+pub fn Batch.push(edit self, booking: Booking) {
+  proved require @get(booking.id) is none
+  claim every id: Int {
+    @get(id) == if id == booking.id { booking } else { (old self).get(id) }
+  }
+
+  @items.push(@packer.pack(booking))
+}
 
 pub fn Batch.into_list(take self) -> List<Booking> {
+  claim is_in_admission_order(result)
+  claim every booking: Booking { result.has(booking) == (@get(booking.id) == booking) }
+
   Batch { packer, items } = take self
   var sorted = items
   sorted.sort_by_int(it => it.id)
-  sorted.map(it => packer.unpack(it))
+  prove every j in 0..sorted.size {
+    every i in 0..j { sorted[i].id <= sorted[j].id }
+  }
+
+  prove every j in 0..sorted.size {
+    every i in 0..j { sorted[i].id != sorted[j].id }
+  }
+
+  var bookings = List<Booking>()
+  bookings.reserve(sorted.size)
+  for at, item in sorted {
+    invariant bookings.size == at and every i in 0..at { bookings[i] == sorted[i].booking }
+
+    bookings.push(packer.unpack(item))
+  }
+
+  bookings
 }

@@ -10,7 +10,7 @@ import ./offsets { Offset }
 import ./ticks { Span, Tick }
 
 // Who holds reserved time. Two reservations overlap only if they're backups with different holders.
-pub type Holder = Size
+pub type Holder = Int where it >= 0
 
 // Holds time that nothing may share.
 pub const outright = 0
