@@ -44,7 +44,8 @@ test "a refused job changes nothing" {
   expect scheduler.admit(tight) fails :no_room
   expect scheduler.admit(Job { ready: 20, length: 5, deadline: 29 }) fails :too_tight
   expect scheduler.admit(Job { ready: 40, length: 1, deadline: 30 }) fails :too_tight
-  expect scheduler.timetable == before.timetable and scheduler.bookings() == before.bookings()
+  claim identical(scheduler, before)
+  expect scheduler.bookings() == before.bookings()
 }
 
 test "times as large as an Int don't overflow" {
@@ -167,7 +168,8 @@ test "one processor takes no new jobs until another is repaired" {
 test "repairing a working processor leaves its reservations alone" {
   var scheduler = three_tight_jobs()
   scheduler.repair(each(0..3))
-  expect scheduler.timetable == three_tight_jobs().timetable
+  untouched = three_tight_jobs()
+  claim identical(scheduler, untouched)
 }
 
 test "the totals say how jobs ended and what sharing saved" {

@@ -122,7 +122,7 @@ test "a long run reuses its pages and nodes" {
   }
 
   // The 1,000 ticks between sweeps take four nodes, and the paths down to them take six.
-  expect rows_allocated(timeline) < 20 * max_rows(4) and timeline.slots.items.size <= 10 * radix
+  expect rows_allocated(timeline) < 20 * max_rows(4) and timeline.trie.slot_count() <= 10 * 32
 }
 
 test "the past stays empty when its nodes are reused" {
@@ -137,7 +137,7 @@ test "the past stays empty when its nodes are reused" {
 test "backups that all overlap don't split their page" {
   var timeline = Timeline<Short, 4>.new()
   for holder in 1..100 { timeline.reserve(0, Span { start: 5, end: 10 }, holder) }
-  expect timeline.page_at(5).span == timeline.root().span()
+  expect timeline.page_at(5).span == aligned_span(0, Bits(Short.page_bits))
 }
 
 fn can_reserve<T: Offset>(timeline: Timeline<T, 4>, wanted: Held) -> Bool {
