@@ -5,14 +5,22 @@
 
 pub module
 
+part proofs/backupslots
+
 import ./agenda { Agenda }
-import ./booking
+import ./booking { can_coexist, overlap }
 import ./failure { Failure }
 import ./ticks
 import ./far_search { Shortcuts }
-import ./page { outright }
-import ./placement
+import ./page { backups_of, outright }
+import ./placement { running }
 import ./timetable { Timetable }
+
+pub type Holder = page.Holder
+
+pub type Span = ticks.Span
+
+pub type Held = page.Held
 
 pub type Tick = ticks.Tick
 pub type Length = ticks.Length
@@ -68,6 +76,46 @@ pub type Scheduler {
       id < @totals.accepted and @now < booked.running_slot().end
     }
   }
+  // Every two jobs keep the overlap rule, so no processor is asked to run two at once.
+  claim every id: Int {
+    every other: Int {
+      if id != other and @pending.get(id) is some(a) and @pending.get(other) is some(b) {
+        can_coexist(a, b) and (@backups == :shared or not share_backups(a, b))
+      }
+    }
+  }
+  // No job has a slot on a dead processor.
+  claim every id: Int {
+    if @pending.get(id) is some(booked) {
+      @timetable.is_open(booked.running_slot().processor)
+        and (booked.status != :protected or @timetable.is_open(booked.backup.processor))
+    }
+  }
+  claim every it: Processor {
+    @timetable.is_open(it) == (it < @shortcuts.size and not @dead.has(it))
+  }
+  // The time that's reserved is just what those jobs hold, so a success frees its backup at once.
+  claim is_timetable_of(@timetable, @pending, @backups)
+
+spec fn share_backups(a: Booking, b: Booking) -> Bool {
+  a.status == :protected and b.status == :protected and overlap(a.backup, b.backup)
+}
+
+// From now on, the timetable has the reservations of these jobs and no others.
+spec fn is_timetable_of(timetable: Timetable, jobs: Agenda, backups: Backups) -> Bool {
+  every time: Tick {
+    every it: Held {
+      time < jobs.clock
+        or timetable.holds(time, it) == (it.span.has(time) and is_booked(jobs, backups, it))
+    }
+  }
+}
+
+spec fn is_booked(jobs: Agenda, backups: Backups, held: Held) -> Bool {
+  any id: Int {
+    jobs.get(id) is some(booked) and backups.reserves(booked, held)
+  }
+}
 
 // The job with this id, if it's waiting or running.
 pub spec fn Scheduler.booking(self, id: Int) -> Booking? { @pending.get(id) }
@@ -110,7 +158,9 @@ pub fn Scheduler.admit(edit self, job: Job) -> Booking fails Refusal {
   if not @timetable.suits(job.length) { @widen() }
 
   booked = Booking.new(@totals.accepted, job, found.primary, found.backup)
-  @reserve(booked)
+  spec before = self
+  @timetable.book(edit @shortcuts, @backups, booked)
+  proof free_time_keeps_the_rule(before, booked)
   @pending.add(booked)
 
   @totals.accepted += 1
@@ -119,19 +169,42 @@ pub fn Scheduler.admit(edit self, job: Job) -> Booking fails Refusal {
   booked
 }
 
-simd fn Scheduler.reserve(edit self, booked: Booking) {
-  @timetable.reserve(edit @shortcuts, booked.running_slot(), outright)
-  if booked.status == :protected {
-    @timetable.reserve(edit @shortcuts, booked.backup, @backups.holder(booked.primary.processor))
-  }
-}
-
 // Writes the timetable afresh in the form that suits any jobs. This happens at most once.
 fn Scheduler.widen(edit self) {
-  @timetable = Timetable.new_long(@processor_count())
-  @shortcuts.fill(Shortcuts.new())
-  for processor in @dead { _ = @timetable.kill(edit @shortcuts, processor) }
-  for booked in @bookings() { @reserve(booked) }
+  claim @timetable is :long(_) and @processor_count() == (old self).processor_count()
+  claim identical(@pending, old @pending) and identical(@dead, old @dead)
+
+  var timetable = Timetable.new_long(@processor_count())
+  var shortcuts = List.filled(@processor_count(), Shortcuts.new())
+  for processor in 0..@processor_count() {
+    invariant timetable is :long(_) and timetable.is_empty()
+    invariant every it: Processor {
+      timetable.is_open(it)
+        == if it < processor { @timetable.is_open(it) } else { it < @processor_count() }
+    }
+
+    timetable.set_open(processor, @is_working(processor))
+  }
+
+  bookings = @bookings()
+  for done, booked in bookings {
+    invariant timetable is :long(_)
+      and every it: Processor { timetable.is_open(it) == @timetable.is_open(it) }
+    invariant every time: Tick {
+      every it: Held {
+        timetable.holds(time, it)
+          == (it.span.has(time) and any at in 0..done { @backups.reserves(bookings[at], it) })
+      }
+    }
+
+    timetable.book(edit shortcuts, @backups, booked)
+  }
+
+  prove every it: Held {
+    is_booked(@pending, @backups, it) == any booked in bookings { @backups.reserves(booked, it) }
+  }
+
+  (@timetable, @shortcuts) = (timetable, shortcuts)
 }
 
 // Runs the processors until `time`, which can't be in the past. Returns the jobs that finished, in
@@ -150,18 +223,28 @@ pub fn Scheduler.advance_to(edit self, time: Tick) -> ignorable List<Booking> {
       == ((old self).booking(kept.id) == kept and kept.running_slot().end > time)
   }
 
-  @now = time
   finished = @pending.finish_until(time)
-  for done in finished {
+  @now = time
+  for at, done in finished {
+    invariant @timetable.is_like(old @timetable) and @totals.accepted == old @totals.accepted
+    invariant every later: Tick {
+      every it: Held {
+        later < time
+          or @timetable.holds(later, it)
+            == ((old @timetable).holds(later, it)
+              and not any i in 0..at { @backups.reserves(finished[i], it) })
+      }
+    }
+
     if done.status == :protected and done.backup.end > time {
-      holder = @backups.holder(done.primary.processor)
-      @timetable.release(edit @shortcuts, done.backup, holder, time)
+      @timetable.release(edit @shortcuts, @backups.spare(done), time)
     }
 
     @totals.finished_on_backup += Int(done.status == :backup_only)
     @totals.finished_on_primary += Int(done.status != :backup_only)
   }
 
+  proof finishing_frees_reservations(old self, @pending, finished)
   @ended_since_sweep += finished.size
   if @ended_since_sweep >= sweep_interval {
     @timetable.forget_until(edit @shortcuts, time)
@@ -179,9 +262,7 @@ pub fn Scheduler.fail_processor(edit self, processor: Processor) -> ignorable Im
   // The failure rule is applied to every job, and each that it changes is reported.
   claim every id: Int {
     if (old self).is_working(processor) and (old self).booking(id) is some(booked) {
-      any is_displaced: Bool {
-        @booking(id) == booked.after_failure(processor, is_displaced)
-      }
+      @booking(id) == booked.after_failure(processor, (old self).is_displaced(booked, processor))
     } else {
       @booking(id) == (old self).booking(id)
     }
@@ -192,17 +273,40 @@ pub fn Scheduler.fail_processor(edit self, processor: Processor) -> ignorable Im
 
   if not @is_working(processor) { return Impact {} }
   @dead.add(processor)
-  displaced = @timetable.kill(edit @shortcuts, processor)
-  impact = @pending.apply(Failure { processor, backups: @backups, displaced })
-  for booked in impact.unprotected {
-    if booked.backup.processor == processor { continue }
-    holder = @backups.holder(booked.primary.processor)
-    @timetable.release(edit @shortcuts, booked.backup, holder, @now)
+  @shortcuts.fill(Shortcuts.new())
+  death = Failure { processor, backups: @backups, displaced: @timetable.kill(processor) }
+  spec killed = @timetable
+  impact = @pending.apply(death)
+  for at, booked in impact.unprotected {
+    invariant @timetable.is_like(killed)
+    invariant every time: Tick {
+      every it: Held {
+        time < @now
+          or @timetable.holds(time, it)
+            == (killed.holds(time, it)
+              and not any i in 0..at { @backups.spare(impact.unprotected[i]) == it })
+      }
+    }
+
+    if booked.backup.processor != processor {
+      @timetable.release(edit @shortcuts, @backups.spare(booked), @now)
+    }
   }
 
+  proof failure_follows_the_rule(old self, death, @pending)
+  proof failure_keeps_jobs_apart(old self, processor, @pending)
+  proof failure_changes_reservations(old self, processor, @pending, impact)
   @totals.lost += impact.lost.size
   @ended_since_sweep += impact.lost.size
   impact
+}
+
+// When this processor dies, another job needs some of the time of this job's backup.
+pub spec fn Scheduler.is_displaced(self, booked: Booking, dead: Processor) -> Bool {
+  opaque
+  any id: Int {
+    @booking(id) is some(other) and other.displaces(booked, dead)
+  }
 }
 
 // Brings a dead processor back, with nothing booked on it. It does nothing to one that's working.
@@ -211,7 +315,7 @@ pub fn Scheduler.repair(edit self, processor: Processor) {
 
   if @is_working(processor) { return }
   _ = @dead.swap_remove(processor)
-  @timetable.repair(processor)
+  @timetable.set_open(processor, true)
 }
 
 pub fn Scheduler.processor_count(self) -> Size { @shortcuts.size }

@@ -1,17 +1,35 @@
 // The reservations of up to n processors whose numbers follow on, which share one timeline.
 
-import ./booking { Processor, Slot }
+import ./booking { Processor }
 import ./far_search { Shortcuts }
 import ./near_search { Lanes }
 import ./offsets { Offset }
-import ./page { Holder, backups_of, outright }
+import ./page { Held, Holder, outright }
 import ./ticks { Span, Tick }
-import ./timeline { Displaced, Timeline }
+import ./timeline { Timeline }
 
 // Processor p has lane p % n of bank p / n. The lanes of working processors are open.
-pub data Bank<T: Offset, n, w> { lanes: Lanes<T, w>, timeline: Timeline<T, n> }
+pub type Bank<T: Offset, n, w> {
+  pub readonly lanes: Lanes<T, w>,
+  pub readonly timeline: Timeline<T, n>,
+}
+  claim every lane in n..w { not @lanes.is_open(lane) }
+
+pub spec fn holds<T: Offset, n, w>(banks: [Bank<T, n, w>], time: Tick, held: Held) -> Bool {
+  banks.get(held.lane / n) is some(bank)
+    and bank.timeline.holds(time, Held { ..held, lane: held.lane % n })
+}
+
+pub spec fn is_open<T: Offset, n, w>(banks: [Bank<T, n, w>], processor: Processor) -> Bool {
+  banks.get(processor / n) is some(bank) and bank.lanes.is_open(processor % n)
+}
 
 pub fn new_banks<T: Offset, n, w>(processors: Size) -> List<Bank<T, n, w>> {
+  claim every processor: Processor { is_open(result, processor) == (processor < processors) }
+  claim every time: Tick {
+    every it: Held { not holds(result, time, it) }
+  }
+
   List.filled_by(processors.ceil_div(n), index => {
     Bank { lanes: Lanes.first(min(processors - index * n, n)), timeline: Timeline.new() }
   })
@@ -20,45 +38,120 @@ pub fn new_banks<T: Offset, n, w>(processors: Size) -> List<Bank<T, n, w>> {
 pub inline fn reserve<T: Offset, n, w>(
   edit banks: [Bank<T, n, w>],
   edit shortcuts: Shortcuts,
-  slot: Slot,
-  holder: Holder,
+  held: Held,
 ) {
-  banks[slot.processor / n].timeline.reserve(slot.processor % n, slot.span(), holder)
-  if not shortcuts.is_empty() { shortcuts.note_reserved(slot.span(), holder) }
+  proved require held.span.end - held.span.start <= T.longest
+  claim have_same_lanes(banks, old banks)
+
+  banks[held.lane / n].timeline.reserve(Held { ..held, lane: held.lane % n })
+  if not shortcuts.is_empty() { shortcuts.note_reserved(held.span, held.holder) }
+}
+
+spec fn have_same_lanes<T: Offset, n, w>(a: [Bank<T, n, w>], b: [Bank<T, n, w>]) -> Bool {
+  every processor: Processor { is_open(a, processor) == is_open(b, processor) }
 }
 
 pub inline fn release<T: Offset, n, w>(
   edit banks: [Bank<T, n, w>],
   edit shortcuts: Shortcuts,
-  slot: Slot,
-  holder: Holder,
+  held: Held,
   now: Tick,
 ) {
-  edit timeline = banks[slot.processor / n].timeline
-  timeline.release(slot.processor % n, slot.span(), holder, now)
+  claim have_same_lanes(banks, old banks)
+
+  edit timeline = banks[held.lane / n].timeline
+  timeline.release(Held { ..held, lane: held.lane % n }, now)
   if not shortcuts.is_empty() {
-    ahead = Span { start: max(slot.start, now), end: slot.end }
-    shortcuts.note_released(timeline, slot.processor % n, ahead, holder)
+    ahead = Span { start: max(held.span.start, now), end: held.span.end }
+    shortcuts.note_released(timeline, held.lane % n, ahead, held.holder)
   }
 }
 
-// Empties and closes a processor, and gives the backups of its jobs their time outright. Returns
-// the other backups that those overlap.
-pub fn kill<T: Offset, n, w>(edit banks: [Bank<T, n, w>], processor: Processor) -> Set<Displaced> {
-  banks[processor / n].lanes.set_open(processor % n, false)
+// Frees all of a processor's time.
+pub fn clear<T: Offset, n, w>(edit banks: [Bank<T, n, w>], processor: Processor) {
+  claim have_same_lanes(banks, old banks)
+
   banks[processor / n].timeline.clear(processor % n)
-  var displaced = Set<Displaced>()
-  for index, edit bank in banks {
-    bank.timeline.call_on(backups_of(processor), index * n, edit displaced)
+}
+
+// Gives this holder's backups their time outright. Returns the other backups that those overlap.
+pub fn call_on<T: Offset, n, w>(edit banks: [Bank<T, n, w>], holder: Holder) -> Set<Held> {
+  proved require holder != outright
+  claim have_same_lanes(banks, old banks)
+  claim every index, bank in banks {
+    bank.timeline.has_called_on((old banks)[index].timeline, holder)
+  }
+
+  claim every it: Held {
+    it.holder == holder or result.has(it) == is_in_the_way(old banks, it, holder)
+  }
+
+  var displaced = Set<Held>()
+  for index in 0..banks.size {
+    invariant have_same_lanes(banks, old banks)
+    invariant every done in 0..index {
+      banks[done].timeline.has_called_on((old banks)[done].timeline, holder)
+    }
+
+    invariant every later in index..banks.size { identical(banks[later], (old banks)[later]) }
+    invariant every it: Held {
+      it.holder == holder
+        or displaced.has(it) == (it.lane / n < index and is_in_the_way(old banks, it, holder))
+    }
+
+    add_all(edit displaced, banks[index].timeline.call_on(holder), index * n)
   }
 
   displaced
 }
 
-pub fn repair<T: Offset, n, w>(edit banks: [Bank<T, n, w>], processor: Processor) {
-  banks[processor / n].lanes.set_open(processor % n, true)
+spec fn is_in_the_way<T: Offset, n, w>(banks: [Bank<T, n, w>], held: Held, holder: Holder) -> Bool {
+  banks.get(held.lane / n) is some(bank) and any time: Tick {
+    bank.timeline.shares(time, Held { ..held, lane: held.lane % n }, holder)
+  }
+}
+
+// Adds reservations from the bank whose lane 0 is the processor `first`.
+fn add_all(edit all: Set<Held>, found: [Held], first: Processor) {
+  claim every it: Held {
+    all.has(it)
+      == ((old all).has(it)
+        or (it.lane >= first and found.has(Held { ..it, lane: it.lane - first })))
+  }
+
+  for done, held in found {
+    invariant every it: Held {
+      all.has(it)
+        == ((old all).has(it)
+          or (it.lane >= first and found[..done].has(Held { ..it, lane: it.lane - first })))
+    }
+
+    all.add(Held { ..held, lane: first + held.lane })
+  }
+}
+
+pub fn set_open<T: Offset, n, w>(
+  edit banks: [Bank<T, n, w>],
+  processor: Processor,
+  is_working: Bool,
+) {
+  claim every it: Processor {
+    is_open(banks, it) == if it == processor { is_working } else { is_open(old banks, it) }
+  }
+
+  banks[processor / n].lanes.set_open(processor % n, is_working)
 }
 
 pub fn forget_until<T: Offset, n, w>(edit banks: [Bank<T, n, w>], time: Tick) {
-  for edit bank in banks { bank.timeline.forget_until(time) }
+  claim have_same_lanes(banks, old banks)
+  claim every index, bank in banks { bank.timeline.agrees_with((old banks)[index].timeline, time) }
+
+  for edit bank in banks {
+    invariant have_same_lanes(banks, old banks)
+    invariant every index in 0..banks.size {
+      banks[index].timeline.agrees_with((old banks)[index].timeline, time)
+    }
+
+    bank.timeline.forget_until(time)
+  }
 }

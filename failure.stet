@@ -1,20 +1,15 @@
 // A processor's death, and the report of what it did to the jobs.
 
-import ./booking { Booking, Processor, Slot, is_in_admission_order }
+import ./booking { Booking, Processor, is_in_admission_order }
 import ./packed { Batch }
+import ./page { Held }
 import ./placement { Backups }
-import ./timeline { Displaced }
 
 // A backup that's going to run now has its time outright, so those that shared it are `displaced`.
-pub data Failure { processor: Processor, backups: Backups, displaced: Set<Displaced> }
+pub data Failure { processor: Processor, backups: Backups, displaced: Set<Held> }
 
 pub inline fn Failure.displaces(self, booked: Booking) -> Bool {
-  Slot { processor, start, .. } = booked.backup
-  booked.status == :protected and @displaced.has(Displaced {
-    processor,
-    start,
-    holder: @backups.holder(booked.primary.processor),
-  })
+  booked.status == :protected and @displaced.has(@backups.spare(booked))
 }
 
 // Returns what's left of a job, if there is one.

@@ -1,6 +1,7 @@
 import random
 import ./offsets { Long, Short }
-import ./timeline { Held, fill, overlap, random_span }
+import ./page { Held }
+import ./timeline { fill, overlap, random_span }
 
 // Tries each place where a slot could touch the window's edge or a reservation.
 pub fn plain_find(
@@ -49,12 +50,12 @@ fn check_searches<T: Offset>(edit timeline: Timeline<T, 4>, seed: u32) {
   var all = fill(edit timeline, edit rng, span, 800), released = List<Held>()
   for _ in 0..200 {
     if rng.below(8) == 0 and released.pop() is some(held) {
-      timeline.reserve(held.lane, held.span, held.holder)
+      timeline.reserve(held)
       shortcuts[held.lane].note_reserved(held.span, held.holder)
       all.push(held)
     } else if rng.below(2) == 0 {
       held = all.swap_remove(rng.below(all.size))
-      timeline.release(held.lane, held.span, held.holder, 0)
+      timeline.release(held, 0)
       shortcuts[held.lane].note_released(timeline, held.lane, held.span, held.holder)
       released.push(held)
     }
@@ -84,7 +85,7 @@ test "a search finds what trying every place does" (seed: u32, is_short: Bool) {
 test "a list gets a tree after a few long searches, and not after short ones" {
   var timeline = Timeline<Short, 4>.new(), shortcuts = Shortcuts.new()
   for start in 0..100_000 by 5 {
-    timeline.reserve(0, Span { start, end: start + 4 }, outright)
+    timeline.reserve(Held { lane: 0, span: Span { start, end: start + 4 }, holder: outright })
   }
 
   window = Span { start: 0, end: 100_001 }
@@ -104,8 +105,8 @@ test "a list gets a tree after a few long searches, and not after short ones" {
 test "a tree ignores what's left in the past of a backup that was released" {
   var timeline = Timeline<Short, 4>.new()
   backup = Span { start: 8000, end: 9000 }
-  timeline.reserve(0, backup, 1)
-  timeline.release(0, backup, 1, 8500)
+  timeline.reserve(Held { lane: 0, span: backup, holder: 1 })
+  timeline.release(Held { lane: 0, span: backup, holder: 1 }, 8500)
   window = Span { start: 8500, end: 9000 }
   expect tree_of(timeline, 0, :primary).earliest(window, 500) == window
 }

@@ -26,6 +26,8 @@ pub type Lanes<T: Offset, w> { barriers: [T; w] }
 
 // Returns lanes of which just the first `count` are open.
 pub fn Lanes.first(count: Size) -> Lanes<T, w> {
+  claim every lane in 0..w { result.is_open(lane) == (lane < count) }
+
   var lanes = Lanes { barriers: [T.last(); w] }
   for lane in 0..count { lanes.set_open(lane, true) }
   lanes
@@ -39,7 +41,7 @@ pub fn Lanes.set_open(edit self, lane: Size, is_open: Bool) {
 
 // Returns the lanes with this one closed, if it's one of them.
 pub inline fn Lanes.without(self, lane: Int) -> Lanes<T, w> {
-  claim if 0 <= lane < w { not result.is_open(lane) }
+  claim every k in 0..w { result.is_open(k) == (k != lane and @is_open(k)) }
 
   var numbers = [T.last(); w], barriers = @barriers
   for k in 0..w { numbers[k] = T.of_int(k) }
@@ -102,7 +104,9 @@ pub inline fn earliest<T: Offset, n, w>(
   window: Span,
   length: Length,
 ) -> Answer {
-  claim if result is :found(offer) { offer.fits(window, length) }
+  claim if result is :found(offer) {
+    offer.fits(window, length) and offer.lane < w and lanes.is_open(offer.lane)
+  }
 
   if length > T.longest { return :too_far }
 

@@ -1,11 +1,11 @@
 // Chooses where a job goes. Nothing here changes a reservation.
 
-import ./bank { Bank }
-import ./booking { Job, Processor, Slot, is_safe_pair }
+import ./bank { Bank, is_open }
+import ./booking { Booking, Job, Processor, Slot, is_safe_pair }
 import ./far_search { Shortcuts }
 import ./near_search { Lanes, Offer }
 import ./offsets { Offset }
-import ./page { Holder, backups_of, outright }
+import ./page { Held, Holder, backups_of, outright }
 import ./ticks { Length, Span, Tick }
 
 // Whether backups may overlap. Keeping them separate is only good for seeing what sharing gains.
@@ -14,6 +14,26 @@ pub type Backups = shared | separate
 // Returns who holds the backup of a job whose primary is on this processor.
 internal fn Backups.holder(self, primary: Processor) -> Holder {
   if self == :shared { backups_of(primary) } else { outright }
+}
+
+// Returns the reservation for the slot that a job runs in.
+pub fn running(booked: Booking) -> Held {
+  slot = booked.running_slot()
+  Held { lane: slot.processor, span: slot.span(), holder: outright }
+}
+
+// This is one of the job's reservations.
+pub spec fn Backups.reserves(self, booked: Booking, held: Held) -> Bool {
+  held == running(booked) or (booked.status == :protected and held == @spare(booked))
+}
+
+// Returns the reservation that a protected job has for its backup.
+internal fn Backups.spare(self, booked: Booking) -> Held {
+  Held {
+    lane: booked.backup.processor,
+    span: booked.backup.span(),
+    holder: @holder(booked.primary.processor),
+  }
 }
 
 // `shared` counts the ticks of the backup that other backups already hold.
@@ -29,7 +49,10 @@ pub inline fn place<T: Offset, n, w>(
   now: Tick,
 ) -> Placement? {
   claim if result is some(found) {
-    is_safe_pair(job, found.primary, found.backup) and found.primary.start >= now
+    is_safe_pair(job, found.primary, found.backup)
+      and found.primary.start >= now
+      and is_open(banks, found.primary.processor)
+      and is_open(banks, found.backup.processor)
   }
 
   window = Span { start: max(job.ready, now), end: try Tick.of(job.deadline - job.length) }
@@ -47,7 +70,15 @@ inline fn earliest_primary<T: Offset, n, w>(
   length: Length,
   lanes_of: fn(Size) -> Lanes<T, w>,
 ) -> Slot? {
-  claim if result is some(slot) { slot.span().fits(window, length) }
+  proved require every index, bank in banks {
+    every lane in 0..w {
+      bank.lanes.is_open(lane) or not lanes_of(index).is_open(lane)
+    }
+  }
+
+  claim if result is some(slot) {
+    slot.span().fits(window, length) and is_open(banks, slot.processor)
+  }
 
   var best: Slot? = none, rest = window
   for index, bank in banks {
@@ -75,7 +106,9 @@ fn far_primary<T: Offset, n, w>(
   window: Span,
   length: Length,
 ) -> Offer? {
-  claim if result is some(offer) { offer.fits(window, length) }
+  claim if result is some(offer) {
+    offer.fits(window, length) and offer.lane < n and lanes.is_open(offer.lane)
+  }
 
   var best: Offer? = none, rest = window
   for lane in 0..n {
@@ -101,6 +134,8 @@ simd fn with_later_primary<T: Offset, n, w>(
 ) -> Placement? {
   claim if result is some(found) {
     is_safe_pair(Job { ..job, ready: first.start }, found.primary, found.backup)
+      and is_open(banks, found.primary.processor)
+      and is_open(banks, found.backup.processor)
   }
 
   // A free slot that starts after the first has ended would have served as its backup.
@@ -128,6 +163,7 @@ inline fn with_backup<T: Offset, n, w>(
 ) -> Placement? {
   claim if result is some(found) {
     found.primary == primary
+      and is_open(banks, found.backup.processor)
       and found.backup.processor != primary.processor
       and found.backup.span().fits(Span { start: primary.end, end: job.deadline }, job.length)
   }
@@ -136,6 +172,8 @@ inline fn with_backup<T: Offset, n, w>(
   holder = backups.holder(primary.processor)
   var best: Placement? = none
   for index, bank in banks {
+    invariant best is not some(found) or is_open(banks, found.backup.processor)
+
     lanes = bank.lanes.without(primary.processor - index * n)
     offer = match near_search.best_backup(bank.timeline, lanes, holder, window, job.length) {
       :found(offer) => offer

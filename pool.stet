@@ -33,6 +33,18 @@ pub spec fn Pool.size_at(self, first: u32) -> Int {
   if @runs.get(first) is some(run) and run.spare_at is none { run.size } else { 0 }
 }
 
+pub spec fn Pool.run(self, first: u32) -> [Item] {
+  if @size_at(first) == 0 { [] } else { @items[first..first + @size_at(first)] }
+}
+
+// All the other runs are those of an earlier pool.
+pub spec fn Pool.differs_only_at(self, earlier: Pool<Item>, first: u32) -> Bool {
+  every other: u32 {
+    other == first
+      or (@size_at(other) == earlier.size_at(other) and identical(@run(other), earlier.run(other)))
+  }
+}
+
 pub proof fn runs_are_apart<Item: Plain>(pool: Pool<Item>, a: u32, b: u32) {
   about pool.size_at(a), pool.size_at(b)
   claim if a < b and pool.size_at(b) > 0 { a + pool.size_at(a) <= b }

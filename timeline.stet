@@ -4,7 +4,7 @@
 
 import ./aligned { Bits, aligned_span }
 import ./offsets { Offset }
-import ./page { Boundary, Holder, Row }
+import ./page { Held, Holder, Row, is_page, outright, stores }
 import ./pool { Pool }
 import ./ticks { Span, Tick }
 import ./trie { Extent, Link, Trie, least_bits }
@@ -29,7 +29,9 @@ pub type Timeline<T: Offset, n> { rows: Pool<Row<T, n>>, trie: Trie, forgotten: 
   claim @trie.page_bits == T.page_bits
   // Each page has a run of rows to itself.
   claim every time: Tick {
-    if @trie.page(time) is some(it) { @rows.size_at(it.first) == row_count(it.blocks) }
+    if @trie.page(time) is some(it) {
+      @rows.size_at(it.first) == row_count(it.blocks) and is_page(@rows.run(it.first), it.span)
+    }
   }
   claim every time: Tick {
     every other: Tick {
@@ -37,7 +39,40 @@ pub type Timeline<T: Offset, n> { rows: Pool<Row<T, n>>, trie: Trie, forgotten: 
     }
   }
 
+// The reservation includes this time, and the page that has the time stores it. All the claims
+// about a timeline are in these terms.
+pub spec fn Timeline.holds(self, time: Tick, held: Held) -> Bool {
+  opaque
+
+  claim if result { held.span.has(time) and held.lane < n }
+
+  held.span.has(time)
+    and @trie.page(time) is some(it)
+    and stores(@rows.run(it.first), it.span, held)
+}
+
+// The page has this time, and stores just what the timeline holds in the page's span.
+pub spec fn Timeline.shows(self, found: Page<T, n>, time: Int) -> Bool {
+  found.span.has(time) and is_page(found.rows, found.span) and every other: Tick {
+    every it: Held {
+      if found.span.has(other) {
+        @holds(other, it) == (it.span.has(other) and stores(found.rows, found.span, it))
+      }
+    }
+  }
+}
+
+pub spec fn Timeline.agrees_with(self, earlier: Timeline<T, n>, from: Tick) -> Bool {
+  every time: Tick {
+    every it: Held { time < from or @holds(time, it) == earlier.holds(time, it) }
+  }
+}
+
 pub fn Timeline.new() -> Timeline<T, n> {
+  claim every time: Tick {
+    every it: Held { not result.holds(time, it) }
+  }
+
   Timeline { rows: Pool.new(), trie: Trie.new(Bits(T.page_bits)) }
 }
 
@@ -50,92 +85,317 @@ pub fn Timeline.is_sparse(self) -> Bool { @trie.slot_count() > max(16 * @rows.it
 
 // Returns the page that has this time. If it's empty, it's no wider than offsets can reach.
 pub inline fn Timeline.page_at(self, time: Tick) -> Page<T, n> {
+  claim time == Int.max_value() or @shows(result, time)
+  claim result.span.end - result.span.start <= 1 << T.page_bits
+
   link = @trie.link_at(time)
-  Page { rows: @rows_of(link), span: aligned_span(time, link.bits) }
+  prove time == Int.max_value() or @trie.page(time) == link.extent(time)
+  Page { rows: rows_of(@rows, link), span: aligned_span(time, link.bits) }
 }
 
 // This is like `page_at`, but an empty page may be of any width.
 pub inline fn Timeline.widest_page_at(self, time: Tick) -> Page<T, n> {
-  found = @page_at(time)
-  if found.rows.is_empty() { Page { ..found, span: @trie.widest_span_at(time) } } else { found }
+  claim time == Int.max_value() or @shows(result, time)
+
+  (link, span) = @widest_at(time)
+  Page { rows: rows_of(@rows, link), span }
 }
 
-inline fn Timeline.rows_of(self, link: Link) -> edit [Row<T, n>] {
-  @rows.all()[link.first..link.first + row_count(link.blocks)]
+inline fn Timeline.widest_at(self, time: Tick) -> (Link, Span) {
+  claim time == Int.max_value() or (result.1.has(time) and @is_linked(result.0, result.1))
+
+  link = @trie.link_at(time)
+  (link, if link.blocks == 0 { @trie.widest_span_at(time) } else { aligned_span(time, link.bits) })
 }
 
-// Takes a span out of a lane's gaps. It can't be longer than `T.longest`.
-pub inline fn Timeline.reserve(edit self, lane: Size, span: Span, holder: Holder) {
-  var time = span.start
-  while time < span.end {
+// The span is that of the link's page, or else they're both empty.
+spec fn Timeline.is_linked(self, link: Link, span: Span) -> Bool {
+  extent: Extent? = if link.blocks == 0 {
+    none
+  } else {
+    Extent { span, first: link.first, blocks: link.blocks }
+  }
+
+  span.start < span.end and @trie.page(span.start) == extent and @trie.maps(span, extent)
+}
+
+inline fn rows_of<T: Offset, n>(pool: Pool<Row<T, n>>, link: Link) -> edit [Row<T, n>] {
+  pool.all()[link.first..link.first + row_count(link.blocks)]
+}
+
+// Takes a reservation out of its lane's gaps, and panics if its time isn't free.
+pub inline fn Timeline.reserve(edit self, held: Held) {
+  proved require held.span.end - held.span.start <= T.longest
+  claim @has_reserved(old self, held, held.span)
+
+  var time = held.span.start
+  while time < held.span.end {
+    invariant held.span.start <= time
+      and @has_reserved(old self, held, Span { start: 0, end: time })
+
     link = @trie.link_at(time)
-    if not page.has_room(@rows_of(link), lane) {
-      @make_room(time, lane)
+    if not page.has_room(rows_of(@rows, link), held.lane) {
+      @make_room(time, held.lane)
       continue
     }
 
     own = aligned_span(time, link.bits)
-    page.insert(edit @rows_of(link), lane, Boundary.of(span, holder, T.origin_for(own.start)))
+    @insert(link, own, held)
     time = own.end
   }
 }
 
-// Gives back a span that was reserved with these arguments, apart from any that's before `from`.
-pub inline fn Timeline.release(edit self, lane: Size, span: Span, holder: Holder, from: Tick) {
-  var time = max(span.start, from)
-  while time < span.end {
+// The only change is that the reservation's time within this span is now held for it, and none of
+// that was held for anything that excludes it.
+pub spec fn Timeline.has_reserved(self, earlier: Timeline<T, n>, held: Held, span: Span) -> Bool {
+  every time: Tick {
+    every it: Held {
+      if held.span.has(time) and span.has(time) and it.excludes(held) {
+        @holds(time, it) == (it == held) and not earlier.holds(time, it)
+      } else {
+        @holds(time, it) == earlier.holds(time, it)
+      }
+    }
+  }
+}
+
+inline fn Timeline.insert(edit self, link: Link, own: Span, held: Held) {
+  proved require @is_linked(link, own)
+    and link.blocks > 0
+    and page.has_room(@rows.run(link.first), held.lane)
+  proved require held.span.overlaps(own) and 0 < held.span.end - held.span.start <= T.longest
+  claim @has_reserved(old self, held, own)
+
+  page.insert(edit rows_of(edit @rows, link), own, held)
+  prove @rows.differs_only_at(old @rows, link.first)
+}
+
+// Gives back a reservation, apart from any of it that's before `from`.
+pub inline fn Timeline.release(edit self, held: Held, from: Tick) {
+  claim @has_released(old self, held, Span { start: from, end: held.span.end })
+
+  var time = max(held.span.start, from)
+  while time < held.span.end {
+    invariant held.span.start <= time
+      and @has_released(old self, held, Span { start: from, end: time })
+
     link = @trie.link_at(time)
     own = aligned_span(time, link.bits)
-    page.remove(edit @rows_of(link), lane, Boundary.of(span, holder, T.origin_for(own.start)))
+    @remove(link, own, held)
     time = own.end
   }
 }
 
-pub fn Timeline.clear(edit self, lane: Size) { page.clear(edit @rows.all(), lane) }
+// The reservation is no longer held in this span, and no other has changed.
+pub spec fn Timeline.has_released(self, earlier: Timeline<T, n>, held: Held, span: Span) -> Bool {
+  every time: Tick {
+    every it: Held {
+      if it == held {
+        not (span.has(time) and @holds(time, it))
+      } else {
+        @holds(time, it) == earlier.holds(time, it)
+      }
+    }
+  }
+}
 
-// A backup that overlaps one that's going to run.
-pub data Displaced { processor: Size, start: Tick, holder: Holder }
+inline fn Timeline.remove(edit self, link: Link, own: Span, held: Held) {
+  proved require @is_linked(link, own) and held.span.start < held.span.end
+  claim @has_released(old self, held, own)
+  claim every time: Tick { (old self).holds(time, held) or not @holds(time, held) }
 
-// Gives this holder's backups their time outright, and adds the backups that overlap them to
-// `found`, for the caller to release. `first` is the processor in lane 0.
-pub simd fn Timeline.call_on(edit self, holder: Holder, first: Size, edit found: Set<Displaced>) {
-  var time: Tick = 0
-  while time < Int.max_value() {
-    link = @trie.link_at(time)
-    own = @widest_page_at(time).span
-    page.call_on(edit @rows_of(link), holder, (lane, it) => {
-      start = it.span(T.origin_for(own.start)).start
-      found.add(Displaced { processor: first + lane, start, holder: it.holder.int() })
-    })
+  page.remove(edit rows_of(edit @rows, link), own, held)
+  prove @rows.differs_only_at(old @rows, link.first)
+}
 
-    time = own.end
+// Frees all of a lane's time.
+pub fn Timeline.clear(edit self, lane: Size) {
+  claim every time: Tick {
+    every it: Held {
+      @holds(time, it) == ((old self).holds(time, it) and it.lane != lane)
+    }
+  }
+
+  var done: Tick = 0
+  while done < Int.max_value() {
+    invariant every time: Tick {
+      every it: Held {
+        if it.lane == lane {
+          time >= done or not @holds(time, it)
+        } else {
+          @holds(time, it) == (old self).holds(time, it)
+        }
+      }
+    }
+
+    (link, own) = @widest_at(done)
+    @clear_page(link, own, lane)
+    done = own.end
+  }
+}
+
+inline fn Timeline.clear_page(edit self, link: Link, own: Span, lane: Size) {
+  proved require @is_linked(link, own)
+  claim every time: Tick {
+    every it: Held {
+      @holds(time, it) == ((old self).holds(time, it) and not (own.has(time) and it.lane == lane))
+    }
+  }
+
+  if link.blocks == 0 { return }
+  page.clear(edit rows_of(edit @rows, link), lane)
+  prove @rows.differs_only_at(old @rows, link.first)
+}
+
+// Gives this holder's backups their time outright. Returns the backups that overlap them, perhaps
+// more than once, for the caller to release.
+pub simd fn Timeline.call_on(edit self, holder: Holder) -> List<Held> {
+  proved require holder != outright
+  claim @has_called_on(old self, holder)
+  claim every it: Held {
+    it.holder == holder or result.has(it) == any time: Tick { (old self).shares(time, it, holder) }
+  }
+
+  var found = List<Held>(), done: Tick = 0
+  while done < Int.max_value() {
+    invariant identical(@trie, old @trie)
+      and (@trie.page(done) is not some(next) or next.span.start == done)
+    invariant every time: Tick {
+      every it: Held {
+        @holds(time, it)
+          == if time < done {
+            (old self).holds_once_called(time, it, holder)
+          } else {
+            (old self).holds(time, it)
+          }
+      }
+    }
+
+    invariant every it: Held {
+      it.holder == holder
+        or found.has(it) == any time: Tick { time < done and (old self).shares(time, it, holder) }
+    }
+
+    (link, own) = @widest_at(done)
+    if link.blocks > 0 { @call_on_page(link, own, holder, edit found) }
+    done = own.end
+    proof trie.pages_are_whole(@trie, done, done - 1)
+  }
+
+  found
+}
+
+pub spec fn Timeline.has_called_on(self, earlier: Timeline<T, n>, holder: Holder) -> Bool {
+  every time: Tick {
+    every it: Held {
+      @holds(time, it) == earlier.holds_once_called(time, it, holder)
+    }
+  }
+}
+
+// The timeline would hold this if the holder's backups had their time outright.
+pub spec fn Timeline.holds_once_called(self, time: Tick, held: Held, holder: Holder) -> Bool {
+  is_called = held.holder == outright and @holds(time, Held { ..held, holder })
+  is_called or (held.holder != holder and @holds(time, held))
+}
+
+// The reservation shares this time with one of the holder's.
+pub spec fn Timeline.shares(self, time: Tick, held: Held, holder: Holder) -> Bool {
+  @holds(time, held) and any span: Span { @holds(time, Held { lane: held.lane, span, holder }) }
+}
+
+inline fn Timeline.call_on_page(
+  edit self,
+  link: Link,
+  own: Span,
+  holder: Holder,
+  edit found: List<Held>,
+) {
+  proved require @is_linked(link, own) and link.blocks > 0 and holder != outright
+  claim identical(@trie, old @trie)
+  claim every time: Tick {
+    every it: Held {
+      @holds(time, it)
+        == if own.has(time) {
+          (old self).holds_once_called(time, it, holder)
+        } else {
+          (old self).holds(time, it)
+        }
+    }
+  }
+
+  claim every it: Held {
+    it.holder == holder
+      or found.has(it)
+        == ((old found).has(it)
+          or any time: Tick { own.has(time) and (old self).shares(time, it, holder) })
+  }
+
+  proof overlap_is_in_page(self, link, own, holder)
+  page.find_in_the_way(rows_of(@rows, link), own, holder, edit found)
+  page.call_on(edit rows_of(edit @rows, link), holder)
+  prove @rows.differs_only_at(old @rows, link.first)
+}
+
+// Two reservations that touch a page and each other share one of the page's ticks.
+proof fn overlap_is_in_page<T: Offset, n>(
+  timeline: Timeline<T, n>,
+  link: Link,
+  own: Span,
+  holder: Holder,
+) {
+  rows = timeline.rows.run(link.first)
+
+  require timeline.is_linked(link, own), link.blocks > 0
+
+  claim every it: Held {
+    page.is_in_the_way(rows, own, it, holder)
+      == any time: Tick { own.has(time) and timeline.shares(time, it, holder) }
+  }
+
+  prove every a: Held {
+    every b: Held {
+      time = max(max(a.span.start, b.span.start), own.start)
+      if stores(rows, own, a) and stores(rows, own, b) and a.span.overlaps(b.span) {
+        own.has(time) and timeline.holds(time, a) and timeline.holds(time, b)
+      }
+    }
   }
 }
 
 // Drops the pages that are over, so that a long run needs no more memory than a short one.
 pub fn Timeline.forget_until(edit self, time: Tick) {
-  while @forgotten < time {
-    end = @widest_page_at(@forgotten).span.end
-    if end > time { break }
-    link = @trie.link_at(@forgotten)
-    if link.blocks > 0 {
-      @trie.set_rows(@forgotten, 0, 0)
-      @rows.free(link.first, row_count(link.blocks))
-    }
+  claim @agrees_with(old self, time)
 
-    @forgotten = end
+  while @forgotten < time {
+    invariant @agrees_with(old self, time)
+
+    (link, own) = @widest_at(@forgotten)
+    if own.end > time { break }
+    if link.blocks > 0 { @drop_page(link, own) }
+    @forgotten = own.end
   }
 
   @trie.forget_until(time)
 }
 
+fn Timeline.drop_page(edit self, link: Link, own: Span) {
+  proved require @is_linked(link, own) and link.blocks > 0
+  claim @agrees_with(old self, own.end)
+
+  @trie.set_rows(own.start, 0, 0)
+  @rows.free(link.first, row_count(link.blocks))
+}
+
 // Takes a step toward a page at this time that has room in this lane.
 fn Timeline.make_room(edit self, time: Tick, lane: Size) {
   proved require time < Int.max_value()
+  claim @agrees_with(old self, 0)
 
   link = @trie.link_at(time)
   is_large = row_count(link.blocks) >= max_rows(n) and link.bits > least_bits
-  if is_large and page.is_spread_out(@rows_of(link), lane, aligned_span(time, link.bits).start) {
+  if is_large
+      and page.is_spread_out(rows_of(@rows, link), lane, aligned_span(time, link.bits).start) {
     @split(time)
   } else {
     @add_block(time)
@@ -144,6 +404,7 @@ fn Timeline.make_room(edit self, time: Tick, lane: Size) {
 
 fn Timeline.add_block(edit self, time: Tick) {
   proved require time < Int.max_value()
+  claim @agrees_with(old self, 0)
 
   link = @trie.link_at(time)
   count = row_count(link.blocks)
@@ -151,16 +412,23 @@ fn Timeline.add_block(edit self, time: Tick) {
   prove count == 0 or @rows.size_at(link.first) == count
   first = @rows.allocate(count + block_rows, Row.padding())
   @rows.all().copy_items(link.first, first, count)
-  @trie.set_rows(time, first, link.blocks + 1)
+  prove @rows.differs_only_at(old @rows, first)
+  _own = @trie.set_rows(time, first, link.blocks + 1)
+  proof page.padding_is_ignored(
+    if count == 0 { [] } else { @rows.run(link.first) },
+    @rows.run(first),
+    _own,
+  )
   @rows.free(link.first, count)
 }
 
 fn Timeline.split(edit self, time: Tick) {
   proved require @trie.page(time) is not none
+  claim @agrees_with(old self, 0)
 
   link = @trie.link_at(time)
   own = aligned_span(time, link.bits)
-  rows = copy @rows_of(link)
+  rows = copy rows_of(@rows, link)
   (lower, upper) = @trie.halve(time)
   (lower_first, lower_blocks) = add_part(edit @rows, rows, own, lower)
   (upper_first, upper_blocks) = add_part(edit @rows, rows, own, upper)
@@ -177,21 +445,28 @@ fn add_part<T: Offset, n>(
   own: Span,
   part: Span,
 ) -> (u32, u16) {
-  claim result.1 == 0 or (old pool).size_at(result.0) == 0
-  claim every first: u32 {
-    pool.size_at(first)
-      == if first == result.0 and result.1 > 0 {
-        row_count(result.1)
-      } else {
-        (old pool).size_at(first)
+  proved require is_page(rows, own) and own.start <= part.start < part.end <= own.end
+  proved require part.end - part.start <= 1 << T.page_bits
+  claim if result.1 == 0 {
+    identical(pool, old pool)
+      and every it: Held { not (stores(rows, own, it) and it.span.overlaps(part)) }
+  } else {
+    (old pool).size_at(result.0) == 0
+      and pool.size_at(result.0) == row_count(result.1)
+      and pool.differs_only_at(old pool, result.0)
+      and is_page(pool.run(result.0), part)
+      and every it: Held {
+        stores(pool.run(result.0), part, it) == (stores(rows, own, it) and it.span.overlaps(part))
       }
   }
 
   var scratch = List.filled(rows.size, Row<T, n>.padding())
-  used = page.write_part(rows, T.origin_for(own.start), part, edit scratch)
+  used = page.write_part(rows, own, part, edit scratch)
   if used == 0 { return (0, 0) }
   blocks = u16(used.ceil_div(block_rows))
   first = pool.allocate(row_count(blocks), Row.padding())
   pool.all()[first..first + used].copy_from(scratch[..used])
+  proof page.padding_is_ignored(scratch[..used], scratch, part)
+  proof page.padding_is_ignored(scratch[..used], pool.run(first), part)
   (first, blocks)
 }

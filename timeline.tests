@@ -2,9 +2,6 @@ import random
 import sim
 import tasks
 import ./offsets { Long, Short }
-import ./page { outright }
-
-pub data Held { lane: Size, span: Span, holder: Holder }
 
 pub fn overlap(a: Span, b: Span) -> Bool { a.start < b.end and b.start < a.end }
 
@@ -29,7 +26,7 @@ pub fn fill<T: Offset, n>(
     })
 
     if clashes { continue }
-    timeline.reserve(lane, span, holder)
+    timeline.reserve(Held { lane, span, holder })
     all.push(Held { lane, span, holder })
   }
 
@@ -79,20 +76,17 @@ fn check_edits<T: Offset>(edit timeline: Timeline<T, 4>, seed: u32) {
   timeline.check(all, 0)
 
   rng.shuffle(edit all)
-  for held in all.split_off(all.size / 2) { timeline.release(held.lane, held.span, held.holder, 0) }
+  for held in all.split_off(all.size / 2) { timeline.release(held, 0) }
   timeline.clear(2)
   all.retain(it => it.lane != 2)
 
-  var displaced = Set<Displaced>()
-  timeline.call_on(3, 0, edit displaced)
+  displaced = timeline.call_on(3)
   called = all.filter(it => it.holder == 3)
   overlapping = all.filter(it => {
     it.holder != 3 and called.any(other => other.lane == it.lane and overlap(other.span, it.span))
   })
 
-  expect displaced == Set.of(overlapping.map(it => {
-    Displaced { processor: it.lane, start: it.span.start, holder: it.holder }
-  }))
+  expect Set.of(displaced) == Set.of(overlapping)
 
   for edit held in all {
     if held.holder == 3 { held.holder = outright }
@@ -117,7 +111,12 @@ test "each page holds the reservations that touch it" (seed: u32) {
 test "a long run reuses its pages and nodes" {
   var timeline = Timeline<Short, 4>.new()
   for now in 0..300_000 by 10 {
-    timeline.reserve(0, Span { start: now + 50, end: now + 55 }, outright)
+    timeline.reserve(Held {
+      lane: 0,
+      span: Span { start: now + 50, end: now + 55 },
+      holder: outright,
+    })
+
     if now % 1000 == 0 { timeline.forget_until(now) }
   }
 
@@ -128,7 +127,7 @@ test "a long run reuses its pages and nodes" {
 test "the past stays empty when its nodes are reused" {
   var timeline = Timeline<Short, 4>.new()
   for now in 0..100_000 by 10 {
-    timeline.reserve(0, Span { start: now, end: now + 5 }, outright)
+    timeline.reserve(Held { lane: 0, span: Span { start: now, end: now + 5 }, holder: outright })
     timeline.forget_until(now)
     for past in now % 8192..now by 8192 { expect timeline.page_at(past).rows.is_empty() }
   }
@@ -136,14 +135,17 @@ test "the past stays empty when its nodes are reused" {
 
 test "backups that all overlap don't split their page" {
   var timeline = Timeline<Short, 4>.new()
-  for holder in 1..100 { timeline.reserve(0, Span { start: 5, end: 10 }, holder) }
+  for holder in 1..100 {
+    timeline.reserve(Held { lane: 0, span: Span { start: 5, end: 10 }, holder: holder })
+  }
+
   expect timeline.page_at(5).span == aligned_span(0, Bits(Short.page_bits))
 }
 
 fn can_reserve<T: Offset>(timeline: Timeline<T, 4>, wanted: Held) -> Bool {
   tasks.isolated(() => {
     var edited = copy timeline
-    edited.reserve(wanted.lane, wanted.span, wanted.holder)
+    edited.reserve(wanted)
     true
   }) catch _ {
     false
@@ -156,8 +158,8 @@ test "reserving time that's taken panics, unless both are backups that may share
   // Short pages end at tick 8192, so some of these meet in only one of their pages.
   held = Held { lane: 1, span: Span { start: 8192, end: 8200 }, holder: each(outright, 1) }
   var short = Timeline<Short, 4>.new(), long = Timeline<Long, 4>.new()
-  short.reserve(held.lane, held.span, held.holder)
-  long.reserve(held.lane, held.span, held.holder)
+  short.reserve(held)
+  long.reserve(held)
 
   (start, end) = each((8100, 8192), (8100, 8193), (8194, 8195), (8199, 8300), (8200, 8300))
   wanted = Held { lane: each(0, 1), span: Span { start, end }, holder: each(outright, 1, 2) }

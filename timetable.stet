@@ -1,27 +1,72 @@
 // Every processor's reservations, in the most compact banks that can hold them.
 
 import ./bank { Bank, new_banks }
-import ./booking { Job, Processor, Slot, is_safe_pair }
+import ./booking { Booking, Job, Processor, is_safe_pair }
 import ./far_search { Shortcuts }
 import ./offsets { Long, Offset, Short }
-import ./page { Holder }
-import ./placement { Backups, Placement }
-import ./ticks { Length, Tick }
-import ./timeline { Displaced }
+import ./page { Held, Holder, backups_of, outright }
+import ./placement { Backups, Placement, running }
+import ./ticks { Length, Span, Tick }
 
 pub type Timetable =
   | few(List<Bank<Short, 4, 8>>)
   | many(List<Bank<Short, 16, 16>>)
   | long(List<Bank<Long, 4, 4>>)
 
+// The reservation has this time. What it says of the past isn't kept up to date.
+pub spec fn Timetable.holds(self, time: Tick, held: Held) -> Bool {
+  opaque
+
+  claim if result { held.span.has(time) }
+
+  match self {
+    :few(banks) => bank.holds(banks, time, held)
+    :many(banks) => bank.holds(banks, time, held)
+    :long(banks) => bank.holds(banks, time, held)
+  }
+}
+
+// Searches may use this processor.
+pub spec fn Timetable.is_open(self, processor: Processor) -> Bool {
+  opaque
+  match self {
+    :few(banks) => bank.is_open(banks, processor)
+    :many(banks) => bank.is_open(banks, processor)
+    :long(banks) => bank.is_open(banks, processor)
+  }
+}
+
+// The two differ only in their reservations.
+pub spec fn Timetable.is_like(self, other: Timetable) -> Bool {
+  (self is :long(_)) == (other is :long(_))
+    and every processor: Processor { @is_open(processor) == other.is_open(processor) }
+}
+
+pub spec fn Timetable.is_empty(self) -> Bool {
+  every time: Tick {
+    every it: Held { not @holds(time, it) }
+  }
+}
+
+pub spec fn Timetable.can_hold(self, length: Int) -> Bool {
+  length <= Short.longest or self is :long(_)
+}
+
 pub fn Timetable.new(processors: Size) -> Timetable {
+  claim result.is_empty() and every it: Processor { result.is_open(it) == (it < processors) }
+
   // A holder is stored like an offset, and there's one for each processor.
   if processors > Short.last().int() { return Timetable.new_long(processors) }
   if processors <= 4 { :few(new_banks(processors)) } else { :many(new_banks(processors)) }
 }
 
 // Returns an empty timetable that suits any jobs.
-pub fn Timetable.new_long(processors: Size) -> Timetable { :long(new_banks(processors)) }
+pub fn Timetable.new_long(processors: Size) -> Timetable {
+  claim result.is_empty() and every it: Processor { result.is_open(it) == (it < processors) }
+  claim result is :long(_)
+
+  :long(new_banks(processors))
+}
 
 // Returns whether a job of this length should be added to this timetable, and not to a long one.
 pub inline fn Timetable.suits(self, length: Length) -> Bool {
@@ -40,7 +85,10 @@ pub simd fn Timetable.place(
   now: Tick,
 ) -> Placement? {
   claim if result is some(found) {
-    is_safe_pair(job, found.primary, found.backup) and found.primary.start >= now
+    is_safe_pair(job, found.primary, found.backup)
+      and found.primary.start >= now
+      and @is_open(found.primary.processor)
+      and @is_open(found.backup.processor)
   }
 
   match self {
@@ -50,64 +98,167 @@ pub simd fn Timetable.place(
   }
 }
 
-pub inline fn Timetable.reserve(
+// Reserves the slots that a job holds, and panics if their time isn't free.
+pub simd fn Timetable.book(
   edit self,
   edit shortcuts: [Shortcuts],
-  slot: Slot,
-  holder: Holder,
+  backups: Backups,
+  booked: Booking,
 ) {
-  edit known = shortcuts[slot.processor]
+  proved require @can_hold(booked.job.length)
+  claim @is_like(old self)
+  claim every time: Tick {
+    every it: Held {
+      @holds(time, it)
+        == ((old self).holds(time, it) or (backups.reserves(booked, it) and it.span.has(time)))
+    }
+  }
+
+  claim (old self).is_free_for(running(booked))
+  claim booked.status != :protected or (old self).is_free_for(backups.spare(booked))
+
+  @reserve(edit shortcuts, running(booked))
+  if booked.status == :protected { @reserve(edit shortcuts, backups.spare(booked)) }
+}
+
+inline fn Timetable.reserve(edit self, edit shortcuts: [Shortcuts], held: Held) {
+  proved require @can_hold(held.span.end - held.span.start)
+  claim @is_like(old self)
+  claim every time: Tick {
+    every it: Held {
+      @holds(time, it) == ((old self).holds(time, it) or (it == held and held.span.has(time)))
+    }
+  }
+
+  claim (old self).is_free_for(held)
+
+  edit known = shortcuts[held.lane]
   match edit self {
-    :few(banks) => bank.reserve(edit banks, edit known, slot, holder)
-    :many(banks) => bank.reserve(edit banks, edit known, slot, holder)
-    :long(banks) => bank.reserve(edit banks, edit known, slot, holder)
+    :few(banks) => bank.reserve(edit banks, edit known, held)
+    :many(banks) => bank.reserve(edit banks, edit known, held)
+    :long(banks) => bank.reserve(edit banks, edit known, held)
   }
 }
 
-// Gives back a slot that this holder reserved. What's before `now` no longer matters, and may stay.
-pub inline fn Timetable.release(
-  edit self,
-  edit shortcuts: [Shortcuts],
-  slot: Slot,
-  holder: Holder,
-  now: Tick,
-) {
-  edit known = shortcuts[slot.processor]
+// None of the reservation's time is held for anything that excludes it.
+pub spec fn Timetable.is_free_for(self, held: Held) -> Bool {
+  every time: Tick {
+    every it: Held {
+      not (held.span.has(time) and @holds(time, it) and it.excludes(held))
+    }
+  }
+}
+
+// Gives back a reservation. What's before `now` no longer matters, and may stay.
+pub inline fn Timetable.release(edit self, edit shortcuts: [Shortcuts], held: Held, now: Tick) {
+  claim @is_like(old self)
+  claim every time: Tick {
+    every it: Held {
+      time < now or @holds(time, it) == ((old self).holds(time, it) and it != held)
+    }
+  }
+
+  edit known = shortcuts[held.lane]
   match edit self {
-    :few(banks) => bank.release(edit banks, edit known, slot, holder, now)
-    :many(banks) => bank.release(edit banks, edit known, slot, holder, now)
-    :long(banks) => bank.release(edit banks, edit known, slot, holder, now)
+    :few(banks) => bank.release(edit banks, edit known, held, now)
+    :many(banks) => bank.release(edit banks, edit known, held, now)
+    :long(banks) => bank.release(edit banks, edit known, held, now)
   }
 }
 
 // Empties and closes a processor, and gives the backups of its jobs their time outright. Returns
 // the other backups that those overlap, which the caller has to release.
-pub fn Timetable.kill(
-  edit self,
-  edit shortcuts: [Shortcuts],
-  processor: Processor,
-) -> Set<Displaced> {
-  shortcuts.fill(Shortcuts.new())
+pub fn Timetable.kill(edit self, processor: Processor) -> Set<Held> {
+  spec holder = backups_of(processor)
+  claim every it: Processor { @is_open(it) == (it != processor and (old self).is_open(it)) }
+  claim every time: Tick {
+    every it: Held {
+      is_called = it.holder == outright and (old self).holds(time, Held { ..it, holder })
+      is_kept = it.holder != holder and (old self).holds(time, it)
+      @holds(time, it) == (it.lane != processor and (is_called or is_kept))
+    }
+  }
+
+  claim every it: Held {
+    it.holder == holder
+      or result.has(it) == (it.lane != processor and (old self).is_in_the_way(it, holder))
+  }
+
+  @set_open(processor, false)
+  @clear(processor)
+  @call_on(backups_of(processor))
+}
+
+fn Timetable.clear(edit self, processor: Processor) {
+  claim @is_like(old self)
+  claim every time: Tick {
+    every it: Held {
+      @holds(time, it) == ((old self).holds(time, it) and it.lane != processor)
+    }
+  }
+
   match edit self {
-    :few(banks) => bank.kill(edit banks, processor)
-    :many(banks) => bank.kill(edit banks, processor)
-    :long(banks) => bank.kill(edit banks, processor)
+    :few(banks) => bank.clear(edit banks, processor)
+    :many(banks) => bank.clear(edit banks, processor)
+    :long(banks) => bank.clear(edit banks, processor)
   }
 }
 
-pub fn Timetable.repair(edit self, processor: Processor) {
+fn Timetable.call_on(edit self, holder: Holder) -> Set<Held> {
+  proved require holder != outright
+  claim @is_like(old self)
+  claim every time: Tick {
+    every it: Held {
+      is_called = it.holder == outright and (old self).holds(time, Held { ..it, holder })
+      @holds(time, it) == (is_called or (it.holder != holder and (old self).holds(time, it)))
+    }
+  }
+
+  claim every it: Held {
+    it.holder == holder or result.has(it) == (old self).is_in_the_way(it, holder)
+  }
+
   match edit self {
-    :few(banks) => bank.repair(edit banks, processor)
-    :many(banks) => bank.repair(edit banks, processor)
-    :long(banks) => bank.repair(edit banks, processor)
+    :few(banks) => bank.call_on(edit banks, holder)
+    :many(banks) => bank.call_on(edit banks, holder)
+    :long(banks) => bank.call_on(edit banks, holder)
   }
 }
 
-pub fn Timetable.forget_until(edit self, edit shortcuts: [Shortcuts], time: Tick) {
-  for edit known in shortcuts { known.forget_until(time) }
+// The reservation shares some time with one of this holder's.
+pub spec fn Timetable.is_in_the_way(self, held: Held, holder: Holder) -> Bool {
+  any time: Tick {
+    @holds(time, held) and any span: Span { @holds(time, Held { lane: held.lane, span, holder }) }
+  }
+}
+
+pub fn Timetable.set_open(edit self, processor: Processor, is_working: Bool) {
+  claim (self is :long(_)) == ((old self) is :long(_))
+  claim every it: Processor {
+    @is_open(it) == if it == processor { is_working } else { (old self).is_open(it) }
+  }
+
+  claim every time: Tick {
+    every it: Held { @holds(time, it) == (old self).holds(time, it) }
+  }
+
   match edit self {
-    :few(banks) => bank.forget_until(edit banks, time)
-    :many(banks) => bank.forget_until(edit banks, time)
-    :long(banks) => bank.forget_until(edit banks, time)
+    :few(banks) => bank.set_open(edit banks, processor, is_working)
+    :many(banks) => bank.set_open(edit banks, processor, is_working)
+    :long(banks) => bank.set_open(edit banks, processor, is_working)
+  }
+}
+
+pub fn Timetable.forget_until(edit self, edit shortcuts: [Shortcuts], now: Tick) {
+  claim @is_like(old self)
+  claim every time: Tick {
+    every it: Held { time < now or @holds(time, it) == (old self).holds(time, it) }
+  }
+
+  for edit known in shortcuts { known.forget_until(now) }
+  match edit self {
+    :few(banks) => bank.forget_until(edit banks, now)
+    :many(banks) => bank.forget_until(edit banks, now)
+    :long(banks) => bank.forget_until(edit banks, now)
   }
 }

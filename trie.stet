@@ -61,7 +61,9 @@ pub type Trie {
 pub spec fn Trie.page(self, time: Tick) -> Extent? {
   opaque
 
-  claim if result is some(page) { page.span.has(time) and page.blocks > 0 }
+  claim if result is some(page) {
+    page.span.has(time) and page.blocks > 0 and page.span.end - page.span.start <= 1 << @page_bits
+  }
 
   if time == Int.max_value() { return none }
   (try @link_for(time, leaf_bits(@nodes, time, @root_bits))).extent(time)

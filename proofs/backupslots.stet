@@ -1,0 +1,183 @@
+// Why each call keeps the scheduler's jobs apart, and its timetable in step with them.
+
+part of backupslots
+
+// A job's reservations are in the timetable at this time, if they include it.
+proof fn reservations_are_held(scheduler: Scheduler, booked: Booking, time: Tick) {
+  require scheduler.booking(booked.id) == booked, time >= scheduler.now
+  claim scheduler.timetable.holds(time, running(booked)) == running(booked).span.has(time)
+  claim if booked.status == :protected {
+    scheduler.timetable.holds(time, scheduler.backups.spare(booked))
+      == booked.backup.span().has(time)
+  }
+}
+
+// If two slots overlap, this is the last tick that they share.
+spec fn last_shared(a: Slot, b: Slot) -> Tick { max(min(a.end, b.end) - 1, 0) }
+
+proof fn free_time_keeps_the_rule(scheduler: Scheduler, new: Booking) {
+  require new.status == :protected, new.primary.start >= scheduler.now
+  require scheduler.timetable.is_free_for(running(new))
+  require scheduler.timetable.is_free_for(scheduler.backups.spare(new))
+  claim every id: Int {
+    if scheduler.booking(id) is some(other) {
+      can_coexist(new, other) and (scheduler.backups == :shared or not share_backups(new, other))
+    }
+  } by {
+    if scheduler.booking(id) is some(other) {
+      reservations_are_held(scheduler, other, last_shared(new.primary, other.running_slot()))
+      reservations_are_held(scheduler, other, last_shared(new.primary, other.backup))
+      reservations_are_held(scheduler, other, last_shared(new.backup, other.running_slot()))
+      reservations_are_held(scheduler, other, last_shared(new.backup, other.backup))
+    }
+  }
+}
+
+proof fn reservations_have_one_owner(scheduler: Scheduler, held: Held) {
+  claim every id: Int {
+    every other: Int {
+      if scheduler.booking(id) is some(a)
+          and scheduler.booking(other) is some(b)
+          and scheduler.backups.reserves(a, held)
+          and scheduler.backups.reserves(b, held) {
+        id == other
+      }
+    }
+  }
+}
+
+proof fn finishing_frees_reservations(before: Scheduler, after: Agenda, finished: [Booking]) {
+  require after.is_left_of(before.pending, finished)
+  claim every it: Held {
+    is_booked(after, before.backups, it)
+      == (is_booked(before.pending, before.backups, it)
+        and not any done in finished { before.backups.reserves(done, it) })
+  } by {
+    reservations_have_one_owner(before, it)
+  }
+}
+
+// Each job is what the failure rule leaves of it.
+spec fn follows_failure(after: Agenda, before: Scheduler, dead: Processor) -> Bool {
+  every id: Int {
+    after.get(id)
+      == if before.booking(id) is some(booked) {
+        booked.after_failure(dead, before.is_displaced(booked, dead))
+      } else {
+        none
+      }
+  }
+}
+
+// The backups that the timetable reports are just those that the rule takes away.
+proof fn failure_follows_the_rule(before: Scheduler, death: Failure, after: Agenda) {
+  holder = backups_of(death.processor)
+
+  require death.backups == before.backups
+  require every it: Held {
+    it.holder == holder
+      or death.displaced.has(it)
+        == (it.lane != death.processor and before.timetable.is_in_the_way(it, holder))
+  }
+
+  require every id: Int { after.get(id) == death.leaves(before.booking(id)) }
+
+  claim follows_failure(after, before, death.processor)
+
+  prove every id: Int {
+    if before.booking(id) is some(booked)
+        and booked.status == :protected
+        and booked.primary.processor != death.processor {
+      before.timetable.is_in_the_way(before.backups.spare(booked), holder)
+        == before.is_displaced(booked, death.processor)
+    }
+  } by {
+    if before.booking(id) is some(booked) {
+      in_the_way_is_displaced(before, booked, death.processor)
+    }
+  }
+}
+
+proof fn in_the_way_is_displaced(scheduler: Scheduler, booked: Booking, dead: Processor) {
+  spare = scheduler.backups.spare(booked)
+
+  require scheduler.booking(booked.id) == booked,
+    booked.status == :protected,
+    booked.primary.processor != dead
+
+  claim scheduler.timetable.is_in_the_way(spare, backups_of(dead))
+    == scheduler.is_displaced(booked, dead)
+
+  prove every id: Int {
+    if scheduler.booking(id) is some(other) and other.displaces(booked, dead) {
+      scheduler.timetable.is_in_the_way(spare, backups_of(dead))
+    }
+  } by {
+    if scheduler.booking(id) is some(other) {
+      reservations_are_held(scheduler, booked, last_shared(booked.backup, other.backup))
+      reservations_are_held(scheduler, other, last_shared(booked.backup, other.backup))
+    }
+  }
+}
+
+proof fn failure_keeps_jobs_apart(before: Scheduler, dead: Processor, after: Agenda) {
+  require follows_failure(after, before, dead)
+  claim every id: Int {
+    every other: Int {
+      if id != other and after.get(id) is some(a) and after.get(other) is some(b) {
+        can_coexist(a, b) and (before.backups == :shared or not share_backups(a, b))
+      }
+    }
+  }
+}
+
+// The jobs' reservations change just as the timetable's do.
+proof fn failure_changes_reservations(
+  before: Scheduler,
+  dead: Processor,
+  after: Agenda,
+  impact: Impact,
+) {
+  backups = before.backups
+
+  require follows_failure(after, before, dead)
+  require every id: Int { impact.describes(id, before.booking(id), after.get(id)) }
+
+  claim every it: Held {
+    is_booked(after, backups, it)
+      == (is_left_after(before, dead, it)
+        and not any booked in impact.unprotected { backups.spare(booked) == it })
+  } by {
+    reservations_have_one_owner(before, it)
+    reservations_have_one_owner(before, Held { ..it, holder: backups_of(dead) })
+    prove every booked in impact.unprotected {
+      after.get(booked.id) == booked
+        and before.booking(booked.id)?.status == :protected
+        and booked.status == :primary_only
+    }
+
+    prove every id: Int {
+      if before.booking(id)?.status == :protected
+          and after.get(id) is some(booked)
+          and booked.status == :primary_only {
+        impact.unprotected.has(booked)
+      }
+    }
+
+    prove (any booked in impact.unprotected { backups.spare(booked) == it }) == any id: Int {
+      before.booking(id) is some(booked)
+        and booked.status == :protected
+        and after.get(id)?.status == :primary_only
+        and backups.spare(booked) == it
+    }
+  }
+}
+
+// The timetable has this reservation once the processor is killed, and before any are released.
+spec fn is_left_after(before: Scheduler, dead: Processor, held: Held) -> Bool {
+  holder = backups_of(dead)
+  is_called =
+    held.holder == outright and is_booked(before.pending, before.backups, Held { ..held, holder })
+  is_kept = held.holder != holder and is_booked(before.pending, before.backups, held)
+  held.lane != dead and (is_called or is_kept)
+}
