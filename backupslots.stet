@@ -12,15 +12,9 @@ import ./booking { can_coexist, overlap }
 import ./failure { Failure }
 import ./ticks
 import ./far_search { Shortcuts }
-import ./page { backups_of, outright }
+import ./page { Held, backups_of, outright }
 import ./placement { running }
-import ./timetable { Timetable }
-
-pub type Holder = page.Holder
-
-pub type Span = ticks.Span
-
-pub type Held = page.Held
+import ./timetable { Timetable, shortcuts_stay_right }
 
 pub type Tick = ticks.Tick
 pub type Length = ticks.Length
@@ -96,6 +90,11 @@ pub type Scheduler {
   }
   // The time that's reserved is just what those jobs hold, so a success frees its backup at once.
   claim is_timetable_of(@timetable, @pending, @backups)
+  claim every id: Int {
+    if @pending.get(id) is some(booked) { @timetable.has_no_rival(running(booked)) }
+  }
+  // Each tree has just the free time that the timetable does.
+  claim @timetable.is_followed_by(@shortcuts, @now)
 
 spec fn share_backups(a: Booking, b: Booking) -> Bool {
   a.status == :protected and b.status == :protected and overlap(a.backup, b.backup)
@@ -139,6 +138,7 @@ pub fn Scheduler.admit(edit self, job: Job) -> Booking fails Refusal {
   claim (fails :too_tight) == (max(job.ready, old @now) + 2 * job.length > job.deadline)
   claim if fails {
     identical(Scheduler { ..self, shortcuts: old @shortcuts }, old self)
+      and @processor_count() == (old self).processor_count()
   }
 
   claim if succeeds {
@@ -154,6 +154,7 @@ pub fn Scheduler.admit(edit self, job: Job) -> Booking fails Refusal {
 
   if (job.deadline - max(job.ready, @now)) / 2 < job.length { fail :too_tight }
   if @processor_count() - @dead.size < 2 { fail :too_few_processors }
+  proof timetable_is_tidy(self)
   found = @timetable.place(edit @shortcuts, @backups, job, @now) else fail :no_room
   if not @timetable.suits(job.length) { @widen() }
 
@@ -186,8 +187,10 @@ fn Scheduler.widen(edit self) {
     timetable.set_open(processor, @is_working(processor))
   }
 
+  proof shortcuts_stay_right(timetable, shortcuts, @now, @now)
   bookings = @bookings()
   for done, booked in bookings {
+    invariant timetable.is_followed_by(shortcuts, @now)
     invariant timetable is :long(_)
       and every it: Processor { timetable.is_open(it) == @timetable.is_open(it) }
     invariant every time: Tick {
@@ -225,7 +228,9 @@ pub fn Scheduler.advance_to(edit self, time: Tick) -> ignorable List<Booking> {
 
   finished = @pending.finish_until(time)
   @now = time
+  proof shortcuts_stay_right(@timetable, @shortcuts, old @now, time)
   for at, done in finished {
+    invariant @timetable.is_followed_by(@shortcuts, time) and @timetable.is_within(old @timetable)
     invariant @timetable.is_like(old @timetable) and @totals.accepted == old @totals.accepted
     invariant every later: Tick {
       every it: Held {
@@ -277,7 +282,9 @@ pub fn Scheduler.fail_processor(edit self, processor: Processor) -> ignorable Im
   death = Failure { processor, backups: @backups, displaced: @timetable.kill(processor) }
   spec killed = @timetable
   impact = @pending.apply(death)
+  proof shortcuts_stay_right(@timetable, @shortcuts, @now, @now)
   for at, booked in impact.unprotected {
+    invariant @timetable.is_followed_by(@shortcuts, @now) and @timetable.is_within(killed)
     invariant @timetable.is_like(killed)
     invariant every time: Tick {
       every it: Held {

@@ -24,6 +24,23 @@ pub spec fn is_open<T: Offset, n, w>(banks: [Bank<T, n, w>], processor: Processo
   banks.get(processor / n) is some(bank) and bank.lanes.is_open(processor % n)
 }
 
+// Each processor's shortcuts agree with its timeline from now on.
+pub spec fn are_followed_by<T: Offset, n, w>(
+  banks: [Bank<T, n, w>],
+  shortcuts: [Shortcuts],
+  now: Tick,
+) -> Bool {
+  every processor, known in shortcuts {
+    banks.get(processor / n) is not some(bank) or known.follow(bank.timeline, processor % n, now)
+  }
+}
+
+pub spec fn are_tidy<T: Offset, n, w>(banks: [Bank<T, n, w>], now: Tick) -> Bool {
+  every bank in banks {
+    every later: Tick { later < now or bank.timeline.is_tidy(later) }
+  }
+}
+
 pub fn new_banks<T: Offset, n, w>(processors: Size) -> List<Bank<T, n, w>> {
   claim every processor: Processor { is_open(result, processor) == (processor < processors) }
   claim every time: Tick {
@@ -37,14 +54,18 @@ pub fn new_banks<T: Offset, n, w>(processors: Size) -> List<Bank<T, n, w>> {
 
 pub inline fn reserve<T: Offset, n, w>(
   edit banks: [Bank<T, n, w>],
-  edit shortcuts: Shortcuts,
+  edit shortcuts: [Shortcuts],
   held: Held,
 ) {
-  proved require held.span.end - held.span.start <= T.longest
+  proved require 0 < held.span.end - held.span.start <= T.longest
   claim have_same_lanes(banks, old banks)
+  claim every now: Tick {
+    if are_followed_by(old banks, old shortcuts, now) { are_followed_by(banks, shortcuts, now) }
+  }
 
-  banks[held.lane / n].timeline.reserve(Held { ..held, lane: held.lane % n })
-  if not shortcuts.is_empty() { shortcuts.note_reserved(held.span, held.holder) }
+  own = Held { ..held, lane: held.lane % n }
+  banks[held.lane / n].timeline.reserve(own)
+  if not shortcuts[held.lane].is_empty() { shortcuts[held.lane].note_reserved(own) }
 }
 
 spec fn have_same_lanes<T: Offset, n, w>(a: [Bank<T, n, w>], b: [Bank<T, n, w>]) -> Bool {
@@ -53,17 +74,19 @@ spec fn have_same_lanes<T: Offset, n, w>(a: [Bank<T, n, w>], b: [Bank<T, n, w>])
 
 pub inline fn release<T: Offset, n, w>(
   edit banks: [Bank<T, n, w>],
-  edit shortcuts: Shortcuts,
+  edit shortcuts: [Shortcuts],
   held: Held,
   now: Tick,
 ) {
-  claim have_same_lanes(banks, old banks)
+  proved require are_followed_by(banks, shortcuts, now)
+  claim have_same_lanes(banks, old banks) and are_followed_by(banks, shortcuts, now)
 
+  own = Held { ..held, lane: held.lane % n }
   edit timeline = banks[held.lane / n].timeline
-  timeline.release(Held { ..held, lane: held.lane % n }, now)
-  if not shortcuts.is_empty() {
+  timeline.release(own, now)
+  if not shortcuts[held.lane].is_empty() {
     ahead = Span { start: max(held.span.start, now), end: held.span.end }
-    shortcuts.note_released(timeline, held.lane % n, ahead, held.holder)
+    shortcuts[held.lane].note_released(timeline, Held { ..own, span: ahead })
   }
 }
 

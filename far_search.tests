@@ -1,6 +1,5 @@
 import random
 import ./offsets { Long, Short }
-import ./page { Held }
 import ./timeline { fill, overlap, random_span }
 
 // Tries each place where a slot could touch the window's edge or a reservation.
@@ -51,12 +50,12 @@ fn check_searches<T: Offset>(edit timeline: Timeline<T, 4>, seed: u32) {
   for _ in 0..200 {
     if rng.below(8) == 0 and released.pop() is some(held) {
       timeline.reserve(held)
-      shortcuts[held.lane].note_reserved(held.span, held.holder)
+      shortcuts[held.lane].note_reserved(held)
       all.push(held)
     } else if rng.below(2) == 0 {
       held = all.swap_remove(rng.below(all.size))
       timeline.release(held, 0)
-      shortcuts[held.lane].note_released(timeline, held.lane, held.span, held.holder)
+      shortcuts[held.lane].note_released(timeline, held)
       released.push(held)
     }
 

@@ -1,5 +1,5 @@
 import random
-import ./far_search { Purpose, plain_find, plain_ticks_held }
+import ./far_search { plain_find, plain_ticks_held }
 import ./offsets { Long, Short }
 import ./timeline { fill, random_span }
 

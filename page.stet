@@ -27,6 +27,18 @@ pub spec fn Held.excludes(self, other: Held) -> Bool {
     and (@holder == outright or other.holder == outright or @holder == other.holder)
 }
 
+// A primary takes the first gap that nothing holds. A backup takes the last that's held neither
+// outright nor by its own holder.
+pub type Purpose = primary | backup(Holder)
+
+pub inline fn Purpose.is_blocked_by(self, holder: Holder) -> Bool {
+  self is not :backup(own) or holder == outright or holder == own
+}
+
+pub spec fn Held.blocks(self, purpose: Purpose, time: Int) -> Bool {
+  @span.has(time) and purpose.is_blocked_by(@holder)
+}
+
 // Where a gap closes and where the next one opens, as offsets from the page's origin.
 pub data Boundary<T: Offset> { closes: T, reopens: T, holder: T }
 
@@ -110,6 +122,11 @@ spec fn Row.belongs_in(self, own: Span, lane: Int) -> Bool {
   0 <= start < end <= min(start + T.longest, Int.max_value())
     and start < own.end
     and own.start < end
+}
+
+// The row has a reservation in this lane that's in the way of this purpose.
+pub spec fn Row.blocks(self, lane: Int, purpose: Purpose) -> Bool {
+  0 <= lane < n and @closes[lane] != T.last() and purpose.is_blocked_by(@holders[lane].int())
 }
 
 pub inline fn has_room<T: Offset, n>(rows: [Row<T, n>], lane: Size) -> Bool {

@@ -1,6 +1,6 @@
 // Chooses where a job goes. Nothing here changes a reservation.
 
-import ./bank { Bank, is_open }
+import ./bank { Bank, are_followed_by, are_tidy, is_open }
 import ./booking { Booking, Job, Processor, Slot, is_safe_pair }
 import ./far_search { Shortcuts }
 import ./near_search { Lanes, Offer }
@@ -23,7 +23,7 @@ pub fn running(booked: Booking) -> Held {
 }
 
 // This is one of the job's reservations.
-pub spec fn Backups.reserves(self, booked: Booking, held: Held) -> Bool {
+internal spec fn Backups.reserves(self, booked: Booking, held: Held) -> Bool {
   held == running(booked) or (booked.status == :protected and held == @spare(booked))
 }
 
@@ -39,6 +39,25 @@ internal fn Backups.spare(self, booked: Booking) -> Held {
 // `shared` counts the ticks of the backup that other backups already hold.
 pub data Placement { primary: Slot, backup: Slot, shared: Int }
 
+spec fn can_search<T: Offset, n, w>(
+  banks: [Bank<T, n, w>],
+  shortcuts: [Shortcuts],
+  from: Tick,
+) -> Bool {
+  are_tidy(banks, from) and are_followed_by(banks, shortcuts, from)
+}
+
+// Whatever has been added to the shortcuts agrees with the banks.
+spec fn are_still_right<T: Offset, n, w>(
+  banks: [Bank<T, n, w>],
+  shortcuts: [Shortcuts],
+  earlier: [Shortcuts],
+) -> Bool {
+  every now: Tick {
+    if are_followed_by(banks, earlier, now) { are_followed_by(banks, shortcuts, now) }
+  }
+}
+
 // Finds the earliest primary that can be given a backup, or returns none if there's no such pair.
 // An early primary releases its backup soon, and leaves the most time for it.
 pub inline fn place<T: Offset, n, w>(
@@ -48,6 +67,8 @@ pub inline fn place<T: Offset, n, w>(
   job: Job,
   now: Tick,
 ) -> Placement? {
+  proved require can_search(banks, shortcuts, now)
+  claim are_still_right(banks, shortcuts, old shortcuts)
   claim if result is some(found) {
     is_safe_pair(job, found.primary, found.backup)
       and found.primary.start >= now
@@ -70,6 +91,8 @@ inline fn earliest_primary<T: Offset, n, w>(
   length: Length,
   lanes_of: fn(Size) -> Lanes<T, w>,
 ) -> Slot? {
+  proved require can_search(banks, shortcuts, window.start)
+  claim are_still_right(banks, shortcuts, old shortcuts)
   proved require every index, bank in banks {
     every lane in 0..w {
       bank.lanes.is_open(lane) or not lanes_of(index).is_open(lane)
@@ -82,13 +105,14 @@ inline fn earliest_primary<T: Offset, n, w>(
 
   var best: Slot? = none, rest = window
   for index, bank in banks {
+    invariant are_still_right(banks, shortcuts, old shortcuts)
     invariant rest.start == window.start and rest.end <= window.end
 
     lanes = lanes_of(index)
     offer = match near_search.earliest(bank.timeline, lanes, rest, length) {
       :found(offer) => offer
       :nothing => continue
-      :too_far => far_primary(bank, lanes, edit shortcuts[index * n..], rest, length) else continue
+      :too_far => far_primary(banks, index, lanes, edit shortcuts, rest, length) else continue
     }
 
     best = Slot { processor: index * n + offer.lane, start: offer.start, end: offer.start + length }
@@ -100,21 +124,36 @@ inline fn earliest_primary<T: Offset, n, w>(
 }
 
 fn far_primary<T: Offset, n, w>(
-  bank: Bank<T, n, w>,
+  banks: [Bank<T, n, w>],
+  index: Size,
   lanes: Lanes<T, w>,
   edit shortcuts: [Shortcuts],
   window: Span,
   length: Length,
 ) -> Offer? {
+  proved require can_search(banks, shortcuts, window.start)
+  claim are_still_right(banks, shortcuts, old shortcuts)
   claim if result is some(offer) {
     offer.fits(window, length) and offer.lane < n and lanes.is_open(offer.lane)
   }
 
+  bank = banks[index]
   var best: Offer? = none, rest = window
   for lane in 0..n {
+    invariant are_still_right(banks, shortcuts, old shortcuts)
+    invariant rest.start == window.start and rest.end <= window.end
+    invariant best is not some(offer)
+      or (offer.fits(window, length) and offer.lane < n and lanes.is_open(offer.lane))
+
     if not lanes.is_open(lane) { continue }
-    span = far_search.find(bank.timeline, edit shortcuts[lane], lane, :primary, rest, length)
-      else continue
+    span = far_search.find(
+      bank.timeline,
+      edit shortcuts[index * n + lane],
+      lane,
+      :primary,
+      rest,
+      length,
+    ) else continue
 
     best = Offer { lane, start: span.start }
     rest.end = span.end - 1
@@ -132,6 +171,8 @@ simd fn with_later_primary<T: Offset, n, w>(
   job: Job,
   first: Slot,
 ) -> Placement? {
+  proved require can_search(banks, shortcuts, first.start)
+  claim are_still_right(banks, shortcuts, old shortcuts)
   claim if result is some(found) {
     is_safe_pair(Job { ..job, ready: first.start }, found.primary, found.backup)
       and is_open(banks, found.primary.processor)
@@ -143,6 +184,8 @@ simd fn with_later_primary<T: Offset, n, w>(
   window = Span { start: first.start, end }
   var untried = banks.map(bank => bank.lanes), primary = first
   for _ in 1..shortcuts.size {
+    invariant are_still_right(banks, shortcuts, old shortcuts)
+
     untried[primary.processor / n] = untried[primary.processor / n].without(primary.processor % n)
     primary =
       try earliest_primary(banks, edit shortcuts, window, job.length, index => untried[index])
@@ -161,6 +204,8 @@ inline fn with_backup<T: Offset, n, w>(
   job: Job,
   primary: Slot,
 ) -> Placement? {
+  proved require can_search(banks, shortcuts, primary.end)
+  claim are_still_right(banks, shortcuts, old shortcuts)
   claim if result is some(found) {
     found.primary == primary
       and is_open(banks, found.backup.processor)
@@ -172,6 +217,7 @@ inline fn with_backup<T: Offset, n, w>(
   holder = backups.holder(primary.processor)
   var best: Placement? = none
   for index, bank in banks {
+    invariant are_still_right(banks, shortcuts, old shortcuts)
     invariant best is not some(found) or is_open(banks, found.backup.processor)
 
     lanes = bank.lanes.without(primary.processor - index * n)
@@ -179,8 +225,7 @@ inline fn with_backup<T: Offset, n, w>(
       :found(offer) => offer
       :nothing => continue
       :too_far => {
-        far_backup(bank, lanes, edit shortcuts[index * n..], holder, window, job.length)
-          else continue
+        far_backup(banks, index, lanes, edit shortcuts, holder, window, job.length) else continue
       }
     }
 
@@ -204,30 +249,36 @@ inline fn with_backup<T: Offset, n, w>(
 }
 
 fn far_backup<T: Offset, n, w>(
-  bank: Bank<T, n, w>,
+  banks: [Bank<T, n, w>],
+  index: Size,
   lanes: Lanes<T, w>,
   edit shortcuts: [Shortcuts],
   holder: Holder,
   window: Span,
   length: Length,
 ) -> Offer? {
+  proved require can_search(banks, shortcuts, window.start)
+  claim are_still_right(banks, shortcuts, old shortcuts)
   claim if result is some(offer) {
     offer.fits(window, length) and offer.lane < w and lanes.is_open(offer.lane)
   }
 
+  bank = banks[index]
   var best: Offer? = none
   for lane in 0..n {
+    invariant are_still_right(banks, shortcuts, old shortcuts)
+
     if not lanes.is_open(lane) { continue }
     span = far_search.find(
       bank.timeline,
-      edit shortcuts[lane],
+      edit shortcuts[index * n + lane],
       lane,
       :backup(holder),
       window,
       length,
     ) else continue
 
-    shared = far_search.ticks_held(bank.timeline, shortcuts[lane], lane, span)
+    shared = far_search.ticks_held(bank.timeline, shortcuts[index * n + lane], lane, span)
     if best is some(other) and (other.shared, other.start) >= (shared, span.start) { continue }
     best = Offer { lane, start: span.start, shared }
     if shared == length and span.end == window.end { break }  // Nothing can beat this.

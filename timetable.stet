@@ -36,6 +36,77 @@ pub spec fn Timetable.is_open(self, processor: Processor) -> Bool {
   }
 }
 
+// Each processor's shortcuts agree with the timetable from now on.
+pub spec fn Timetable.is_followed_by(self, shortcuts: [Shortcuts], now: Tick) -> Bool {
+  opaque
+  match self {
+    :few(banks) => bank.are_followed_by(banks, shortcuts, now)
+    :many(banks) => bank.are_followed_by(banks, shortcuts, now)
+    :long(banks) => bank.are_followed_by(banks, shortcuts, now)
+  }
+}
+
+// What the searches rely on. A reservation that isn't over has all of its time from now on, and
+// has never shared any with one that excludes it.
+pub spec fn Timetable.is_tidy(self, now: Tick) -> Bool {
+  opaque
+  every time: Tick {
+    every it: Held {
+      if time >= now and @holds(time, it) {
+        @has_no_rival(it)
+          and every other: Tick { other < now or @holds(other, it) == it.span.has(other) }
+      }
+    }
+  }
+}
+
+pub spec fn Timetable.has_no_rival(self, held: Held) -> Bool {
+  every time: Tick {
+    every it: Held {
+      it == held or not (held.span.has(time) and @holds(time, it) and it.excludes(held))
+    }
+  }
+}
+
+proof fn banks_are_tidy<T: Offset, n, w>(timetable: Timetable, banks: [Bank<T, n, w>], now: Tick) {
+  require timetable.is_tidy(now)
+  require every time: Tick {
+    every it: Held { timetable.holds(time, it) == bank.holds(banks, time, it) }
+  }
+
+  claim bank.are_tidy(banks, now)
+
+  prove every index, own in banks {
+    every time: Tick {
+      every it: Held {
+        if it.lane < n {
+          own.timeline.holds(time, it)
+            == timetable.holds(time, Held { ..it, lane: index * n + it.lane })
+        }
+      }
+    }
+  }
+}
+
+// Shortcuts that agree with a timetable go on doing so as time passes, and empty ones always do.
+pub proof fn shortcuts_stay_right(
+  timetable: Timetable,
+  shortcuts: [Shortcuts],
+  now: Tick,
+  later: Tick,
+) {
+  require (now <= later and timetable.is_followed_by(shortcuts, now))
+    or every it in shortcuts { it.is_empty() }
+  claim timetable.is_followed_by(shortcuts, later)
+}
+
+// The timetable holds nothing that the other doesn't, even in the past.
+pub spec fn Timetable.is_within(self, other: Timetable) -> Bool {
+  every time: Tick {
+    every it: Held { other.holds(time, it) or not @holds(time, it) }
+  }
+}
+
 // The two differ only in their reservations.
 pub spec fn Timetable.is_like(self, other: Timetable) -> Bool {
   (self is :long(_)) == (other is :long(_))
@@ -84,11 +155,19 @@ pub simd fn Timetable.place(
   job: Job,
   now: Tick,
 ) -> Placement? {
+  proved require @is_tidy(now) and @is_followed_by(shortcuts, now)
+  claim @is_followed_by(shortcuts, now)
   claim if result is some(found) {
     is_safe_pair(job, found.primary, found.backup)
       and found.primary.start >= now
       and @is_open(found.primary.processor)
       and @is_open(found.backup.processor)
+  }
+
+  proof {
+    if self is :few(banks) { banks_are_tidy(self, banks, now) }
+    if self is :many(banks) { banks_are_tidy(self, banks, now) }
+    if self is :long(banks) { banks_are_tidy(self, banks, now) }
   }
 
   match self {
@@ -107,6 +186,10 @@ pub simd fn Timetable.book(
 ) {
   proved require @can_hold(booked.job.length)
   claim @is_like(old self)
+  claim every now: Tick {
+    if (old self).is_followed_by(old shortcuts, now) { @is_followed_by(shortcuts, now) }
+  }
+
   claim every time: Tick {
     every it: Held {
       @holds(time, it)
@@ -122,8 +205,12 @@ pub simd fn Timetable.book(
 }
 
 inline fn Timetable.reserve(edit self, edit shortcuts: [Shortcuts], held: Held) {
-  proved require @can_hold(held.span.end - held.span.start)
+  proved require held.span.start < held.span.end and @can_hold(held.span.end - held.span.start)
   claim @is_like(old self)
+  claim every now: Tick {
+    if (old self).is_followed_by(old shortcuts, now) { @is_followed_by(shortcuts, now) }
+  }
+
   claim every time: Tick {
     every it: Held {
       @holds(time, it) == ((old self).holds(time, it) or (it == held and held.span.has(time)))
@@ -132,11 +219,10 @@ inline fn Timetable.reserve(edit self, edit shortcuts: [Shortcuts], held: Held) 
 
   claim (old self).is_free_for(held)
 
-  edit known = shortcuts[held.lane]
   match edit self {
-    :few(banks) => bank.reserve(edit banks, edit known, held)
-    :many(banks) => bank.reserve(edit banks, edit known, held)
-    :long(banks) => bank.reserve(edit banks, edit known, held)
+    :few(banks) => bank.reserve(edit banks, edit shortcuts, held)
+    :many(banks) => bank.reserve(edit banks, edit shortcuts, held)
+    :long(banks) => bank.reserve(edit banks, edit shortcuts, held)
   }
 }
 
@@ -151,18 +237,18 @@ pub spec fn Timetable.is_free_for(self, held: Held) -> Bool {
 
 // Gives back a reservation. What's before `now` no longer matters, and may stay.
 pub inline fn Timetable.release(edit self, edit shortcuts: [Shortcuts], held: Held, now: Tick) {
-  claim @is_like(old self)
+  proved require @is_followed_by(shortcuts, now)
+  claim @is_like(old self) and @is_within(old self) and @is_followed_by(shortcuts, now)
   claim every time: Tick {
     every it: Held {
       time < now or @holds(time, it) == ((old self).holds(time, it) and it != held)
     }
   }
 
-  edit known = shortcuts[held.lane]
   match edit self {
-    :few(banks) => bank.release(edit banks, edit known, held, now)
-    :many(banks) => bank.release(edit banks, edit known, held, now)
-    :long(banks) => bank.release(edit banks, edit known, held, now)
+    :few(banks) => bank.release(edit banks, edit shortcuts, held, now)
+    :many(banks) => bank.release(edit banks, edit shortcuts, held, now)
+    :long(banks) => bank.release(edit banks, edit shortcuts, held, now)
   }
 }
 
@@ -233,6 +319,12 @@ pub spec fn Timetable.is_in_the_way(self, held: Held, holder: Holder) -> Bool {
 }
 
 pub fn Timetable.set_open(edit self, processor: Processor, is_working: Bool) {
+  claim every shortcuts: List<Shortcuts> {
+    every now: Tick {
+      if (old self).is_followed_by(shortcuts, now) { @is_followed_by(shortcuts, now) }
+    }
+  }
+
   claim (self is :long(_)) == ((old self) is :long(_))
   claim every it: Processor {
     @is_open(it) == if it == processor { is_working } else { (old self).is_open(it) }
@@ -250,12 +342,18 @@ pub fn Timetable.set_open(edit self, processor: Processor, is_working: Bool) {
 }
 
 pub fn Timetable.forget_until(edit self, edit shortcuts: [Shortcuts], now: Tick) {
-  claim @is_like(old self)
+  proved require @is_followed_by(shortcuts, now)
+  claim @is_like(old self) and @is_within(old self) and @is_followed_by(shortcuts, now)
   claim every time: Tick {
     every it: Held { time < now or @holds(time, it) == (old self).holds(time, it) }
   }
 
-  for edit known in shortcuts { known.forget_until(now) }
+  for edit known in shortcuts {
+    invariant @is_followed_by(shortcuts, now)
+
+    known.forget_until(now)
+  }
+
   match edit self {
     :few(banks) => bank.forget_until(edit banks, now)
     :many(banks) => bank.forget_until(edit banks, now)

@@ -12,6 +12,16 @@ proof fn reservations_are_held(scheduler: Scheduler, booked: Booking, time: Tick
   }
 }
 
+proof fn timetable_is_tidy(scheduler: Scheduler) {
+  claim scheduler.timetable.is_tidy(scheduler.now)
+
+  prove every id: Int {
+    if scheduler.booking(id) is some(booked) and booked.status == :protected {
+      scheduler.timetable.has_no_rival(scheduler.backups.spare(booked))
+    }
+  }
+}
+
 // If two slots overlap, this is the last tick that they share.
 spec fn last_shared(a: Slot, b: Slot) -> Tick { max(min(a.end, b.end) - 1, 0) }
 
@@ -33,7 +43,7 @@ proof fn free_time_keeps_the_rule(scheduler: Scheduler, new: Booking) {
   }
 }
 
-proof fn reservations_have_one_owner(scheduler: Scheduler, held: Held) {
+proof fn reservations_have_one_owner(scheduler: Scheduler, held: page.Held) {
   claim every id: Int {
     every other: Int {
       if scheduler.booking(id) is some(a)
@@ -48,7 +58,7 @@ proof fn reservations_have_one_owner(scheduler: Scheduler, held: Held) {
 
 proof fn finishing_frees_reservations(before: Scheduler, after: Agenda, finished: [Booking]) {
   require after.is_left_of(before.pending, finished)
-  claim every it: Held {
+  claim every it: page.Held {
     is_booked(after, before.backups, it)
       == (is_booked(before.pending, before.backups, it)
         and not any done in finished { before.backups.reserves(done, it) })
@@ -74,7 +84,7 @@ proof fn failure_follows_the_rule(before: Scheduler, death: Failure, after: Agen
   holder = backups_of(death.processor)
 
   require death.backups == before.backups
-  require every it: Held {
+  require every it: page.Held {
     it.holder == holder
       or death.displaced.has(it)
         == (it.lane != death.processor and before.timetable.is_in_the_way(it, holder))
@@ -143,13 +153,13 @@ proof fn failure_changes_reservations(
   require follows_failure(after, before, dead)
   require every id: Int { impact.describes(id, before.booking(id), after.get(id)) }
 
-  claim every it: Held {
+  claim every it: page.Held {
     is_booked(after, backups, it)
       == (is_left_after(before, dead, it)
         and not any booked in impact.unprotected { backups.spare(booked) == it })
   } by {
     reservations_have_one_owner(before, it)
-    reservations_have_one_owner(before, Held { ..it, holder: backups_of(dead) })
+    reservations_have_one_owner(before, page.Held { ..it, holder: backups_of(dead) })
     prove every booked in impact.unprotected {
       after.get(booked.id) == booked
         and before.booking(booked.id)?.status == :protected
@@ -174,7 +184,7 @@ proof fn failure_changes_reservations(
 }
 
 // The timetable has this reservation once the processor is killed, and before any are released.
-spec fn is_left_after(before: Scheduler, dead: Processor, held: Held) -> Bool {
+spec fn is_left_after(before: Scheduler, dead: Processor, held: page.Held) -> Bool {
   holder = backups_of(dead)
   is_called =
     held.holder == outright and is_booked(before.pending, before.backups, Held { ..held, holder })
