@@ -8,11 +8,13 @@ pub module
 part proofs/backupslots
 
 import ./agenda { Agenda }
-import ./booking { can_coexist, overlap }
+import ./booking { can_coexist, is_safe_pair, overlap }
+import ./choice { Placement, is_choice }
 import ./failure { Failure }
 import ./ticks
 import ./far_search { Shortcuts }
-import ./page { Held, backups_of, outright }
+import ./free_time { Ticks, all_ticks, count_held }
+import ./page { Purpose, Held, backups_of, outright }
 import ./placement { running }
 import ./timetable { Timetable, shortcuts_stay_right }
 
@@ -88,6 +90,7 @@ pub type Scheduler {
   claim every it: Processor {
     @timetable.is_open(it) == (it < @shortcuts.size and not @dead.has(it))
   }
+  claim every it in @dead { it < @shortcuts.size }
   // The time that's reserved is just what those jobs hold, so a success frees its backup at once.
   claim is_timetable_of(@timetable, @pending, @backups)
   claim every id: Int {
@@ -132,10 +135,72 @@ pub fn Scheduler.new(processors: ProcessorCount, backups: Backups = :shared) -> 
   }
 }
 
+// The job could be given these slots now.
+pub spec fn Scheduler.can_book(self, job: Job, primary: Slot, backup: Slot) -> Bool {
+  opaque
+
+  claim if result {
+    is_safe_pair(job, primary, backup)
+      and primary.start >= @now
+      and @is_up(primary)
+      and @is_up(backup)
+  }
+
+  is_safe_pair(job, primary, backup)
+    and primary.start >= @now
+    and @is_up(primary)
+    and @is_up(backup)
+    and every id: Int {
+      if @booking(id) is some(other) {
+        new = Booking.new(@totals.accepted, job, primary, backup)
+        can_coexist(new, other) and (@backups == :shared or not share_backups(new, other))
+      }
+    }
+}
+
+spec fn Scheduler.is_up(self, slot: Slot) -> Bool {
+  slot.processor < @processor_count() and not @dead.has(slot.processor)
+}
+
+// The ticks of a processor that no job holds.
+spec fn Scheduler.free_ticks(self, processor: Processor) -> Ticks {
+  opaque
+
+  claim every time: Int {
+    result.has(time) == (0 <= time < Int.max_value() and not @is_held(processor, time))
+  }
+
+  all_ticks().filter(time => not @is_held(processor, time))
+}
+
+spec fn Scheduler.is_held(self, processor: Processor, time: Int) -> Bool {
+  any it: Held {
+    is_booked(@pending, @backups, it) and it.lane == processor and it.span.has(time)
+  }
+}
+
+// Counts the ticks of a slot that jobs already hold.
+pub spec fn Scheduler.shared_in(self, slot: Slot) -> Int {
+  count_held(@free_ticks(slot.processor), slot.start, slot.end)
+}
+
+// This is where the rule in choice.stet puts the job, or none if it refuses it.
+internal spec fn Scheduler.would_choose(self, job: Job, found: Placement?) -> Bool {
+  opaque
+
+  claim if result and found is some(it) {
+    @can_book(job, it.primary, it.backup) and it.shared == @shared_in(it.backup)
+  }
+
+  is_choice(found, (primary, backup) => @can_book(job, primary, backup), slot => @shared_in(slot))
+}
+
 // Books a primary and a backup for a job that arrives now, or fails and changes nothing but
 // the shortcuts.
 pub fn Scheduler.admit(edit self, job: Job) -> Booking fails Refusal {
   claim (fails :too_tight) == (max(job.ready, old @now) + 2 * job.length > job.deadline)
+  claim (fails :too_few_processors)
+    == (not fails :too_tight and @processor_count() - @dead.size < 2)
   claim if fails {
     identical(Scheduler { ..self, shortcuts: old @shortcuts }, old self)
       and @processor_count() == (old self).processor_count()
@@ -145,6 +210,17 @@ pub fn Scheduler.admit(edit self, job: Job) -> Booking fails Refusal {
     result.job == job and result.status == :protected and result.primary.start >= old @now
   }
 
+  // The answer depends only on the jobs that are booked and the processors that are working. In
+  // particular, a job is only refused if nothing fits.
+  claim if fails { (old self).would_choose(job, none) }
+  claim if succeeds {
+    (old self).would_choose(job, Placement {
+      primary: result.primary,
+      backup: result.backup,
+      shared: (old self).shared_in(result.backup),
+    })
+  }
+
   // An accepted job gets a new id, and no other job changes.
   claim if succeeds {
     (old self).booking(result.id) is none and every id: Int {
@@ -152,22 +228,55 @@ pub fn Scheduler.admit(edit self, job: Job) -> Booking fails Refusal {
     }
   }
 
-  if (job.deadline - max(job.ready, @now)) / 2 < job.length { fail :too_tight }
-  if @processor_count() - @dead.size < 2 { fail :too_few_processors }
-  proof timetable_is_tidy(self)
-  found = @timetable.place(edit @shortcuts, @backups, job, @now) else fail :no_room
+  found = @choose(job)
   if not @timetable.suits(job.length) { @widen() }
 
   booked = Booking.new(@totals.accepted, job, found.primary, found.backup)
-  spec before = self
-  @timetable.book(edit @shortcuts, @backups, booked)
-  proof free_time_keeps_the_rule(before, booked)
-  @pending.add(booked)
-
-  @totals.accepted += 1
+  @book(booked)
   @totals.backup_ticks += job.length
   @totals.saved_ticks += found.shared
   booked
+}
+
+inline fn Scheduler.choose(edit self, job: Job) -> Placement fails Refusal {
+  claim identical(Scheduler { ..self, shortcuts: old @shortcuts }, old self)
+    and @processor_count() == (old self).processor_count()
+  claim (fails :too_tight) == (max(job.ready, @now) + 2 * job.length > job.deadline)
+  claim (fails :too_few_processors)
+    == (not fails :too_tight and @processor_count() - @dead.size < 2)
+  claim if succeeds {
+    (old self).would_choose(job, result)
+  } else {
+    (old self).would_choose(job, none)
+  }
+
+  proof quick_refusals_are_right(self, job)
+  if (job.deadline - max(job.ready, @now)) / 2 < job.length { fail :too_tight }
+  if @processor_count() - @dead.size < 2 { fail :too_few_processors }
+
+  proof timetable_is_tidy(self)
+  found = @timetable.place(edit @shortcuts, @backups, job, @now)
+  proof timetable_chooses_by_the_rule(old self, job, found)
+  found else fail :no_room
+}
+
+inline fn Scheduler.book(edit self, booked: Booking) {
+  proved require booked.id == @totals.accepted
+    and booked.status == :protected
+    and booked.primary.start >= @now
+  proved require @is_up(booked.primary)
+    and @is_up(booked.backup)
+    and @timetable.can_hold(booked.job.length)
+  claim @processor_count() == (old self).processor_count()
+  claim @totals == Totals { ..old @totals, accepted: old @totals.accepted + 1 }
+  claim every id: Int {
+    @booking(id) == if id == booked.id { booked } else { (old self).booking(id) }
+  }
+
+  @timetable.book(edit @shortcuts, @backups, booked)
+  proof free_time_keeps_the_rule(old self, booked)
+  @pending.add(booked)
+  @totals.accepted += 1
 }
 
 // Writes the timetable afresh in the form that suits any jobs. This happens at most once.

@@ -1,11 +1,12 @@
 // The reservations of up to n processors whose numbers follow on, which share one timeline.
 
-import ./booking { Processor }
+import ./booking { Processor, Slot }
 import ./far_search { Shortcuts }
+import ./free_time { count_held, has_all, is_slot }
 import ./near_search { Lanes }
 import ./offsets { Offset }
-import ./page { Held, Holder, outright }
-import ./ticks { Span, Tick }
+import ./page { Held, Holder, Purpose, outright }
+import ./ticks { Length, Span, Tick }
 import ./timeline { Timeline }
 
 // Processor p has lane p % n of bank p / n. The lanes of working processors are open.
@@ -13,7 +14,7 @@ pub type Bank<T: Offset, n, w> {
   pub readonly lanes: Lanes<T, w>,
   pub readonly timeline: Timeline<T, n>,
 }
-  claim every lane in n..w { not @lanes.is_open(lane) }
+  claim @lanes.are_below(n)
 
 pub spec fn holds<T: Offset, n, w>(banks: [Bank<T, n, w>], time: Tick, held: Held) -> Bool {
   banks.get(held.lane / n) is some(bank)
@@ -22,6 +23,53 @@ pub spec fn holds<T: Offset, n, w>(banks: [Bank<T, n, w>], time: Tick, held: Hel
 
 pub spec fn is_open<T: Offset, n, w>(banks: [Bank<T, n, w>], processor: Processor) -> Bool {
   banks.get(processor / n) is some(bank) and bank.lanes.is_open(processor % n)
+}
+
+// The slot is on an open processor, and nothing in it is in this purpose's way.
+pub spec fn can_use<T: Offset, n, w>(banks: [Bank<T, n, w>], purpose: Purpose, slot: Slot) -> Bool {
+  opaque
+
+  claim if result { is_open(banks, slot.processor) }
+
+  is_open(banks, slot.processor)
+    and has_all(
+      banks[slot.processor / n].timeline.usable(slot.processor % n, purpose),
+      slot.start,
+      slot.end,
+    )
+}
+
+// Counts the ticks of a slot that are already held.
+pub spec fn shared_in<T: Offset, n, w>(banks: [Bank<T, n, w>], slot: Slot) -> Int {
+  opaque
+
+  claim 0 <= result <= max(slot.end - slot.start, 0)
+
+  bank = banks.get(slot.processor / n) else return 0
+  count_held(bank.timeline.usable(slot.processor % n, :primary), slot.start, slot.end)
+}
+
+pub proof fn usable_is_slot<T: Offset, n, w>(
+  banks: [Bank<T, n, w>],
+  purpose: Purpose,
+  window: Span,
+  length: Length,
+  slot: Slot,
+) {
+  claim if is_open(banks, slot.processor) and slot.span().fits(window, length) {
+    can_use(banks, purpose, slot) == is_slot(
+      banks[slot.processor / n].timeline.usable(slot.processor % n, purpose),
+      window,
+      length,
+      slot.start,
+    )
+  }
+}
+
+pub proof fn free_time_suits_any_backup<T: Offset, n, w>(banks: [Bank<T, n, w>], holder: Holder) {
+  claim every slot: Slot {
+    if can_use(banks, :primary, slot) { can_use(banks, :backup(holder), slot) }
+  }
 }
 
 // Each processor's shortcuts agree with its timeline from now on.

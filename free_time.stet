@@ -115,3 +115,11 @@ pub proof fn slots_carry_over(a: Ticks, b: Ticks, window: Span, length: Int) {
     if is_slot(a, window, length, start) { is_slot(b, window, length, start) }
   }
 }
+
+pub proof fn narrower_window(free: Ticks, window: Span, narrower: Span, length: Int) {
+  require narrower.start == window.start, narrower.end <= window.end
+  claim every start: Int {
+    is_slot(free, narrower, length, start)
+      == (is_slot(free, window, length, start) and start + length <= narrower.end)
+  }
+}

@@ -1,12 +1,17 @@
 // Chooses where a job goes. Nothing here changes a reservation.
 
-import ./bank { Bank, are_followed_by, are_tidy, is_open }
+part proofs/placement
+
+import ./bank { Bank, are_followed_by, are_tidy, can_use, is_open, shared_in }
 import ./booking { Booking, Job, Processor, Slot, is_safe_pair }
+import ./choice { Placement, is_choice, is_no_later }
 import ./far_search { Shortcuts }
-import ./near_search { Lanes, Offer }
+import ./free_time
+import ./near_search { Lanes, Offer, is_best_offer, is_first_offer }
 import ./offsets { Offset }
 import ./page { Held, Holder, backups_of, outright }
 import ./ticks { Length, Span, Tick }
+import ./timeline { Timeline }
 
 // Whether backups may overlap. Keeping them separate is only good for seeing what sharing gains.
 pub type Backups = shared | separate
@@ -36,26 +41,19 @@ internal fn Backups.spare(self, booked: Booking) -> Held {
   }
 }
 
-// `shared` counts the ticks of the backup that other backups already hold.
-pub data Placement { primary: Slot, backup: Slot, shared: Int }
-
-spec fn can_search<T: Offset, n, w>(
+// The slots suit the job, and nothing is in their way.
+pub spec fn can_book<T: Offset, n, w>(
   banks: [Bank<T, n, w>],
-  shortcuts: [Shortcuts],
-  from: Tick,
+  backups: Backups,
+  job: Job,
+  now: Tick,
+  primary: Slot,
+  backup: Slot,
 ) -> Bool {
-  are_tidy(banks, from) and are_followed_by(banks, shortcuts, from)
-}
-
-// Whatever has been added to the shortcuts agrees with the banks.
-spec fn are_still_right<T: Offset, n, w>(
-  banks: [Bank<T, n, w>],
-  shortcuts: [Shortcuts],
-  earlier: [Shortcuts],
-) -> Bool {
-  every now: Tick {
-    if are_followed_by(banks, earlier, now) { are_followed_by(banks, shortcuts, now) }
-  }
+  is_safe_pair(job, primary, backup)
+    and primary.start >= now
+    and can_use(banks, :primary, primary)
+    and can_use(banks, :backup(backups.holder(primary.processor)), backup)
 }
 
 // Finds the earliest primary that can be given a backup, or returns none if there's no such pair.
@@ -68,15 +66,15 @@ pub inline fn place<T: Offset, n, w>(
   now: Tick,
 ) -> Placement? {
   proved require can_search(banks, shortcuts, now)
+    and max(job.ready, now) + job.length < job.deadline
   claim are_still_right(banks, shortcuts, old shortcuts)
-  claim if result is some(found) {
-    is_safe_pair(job, found.primary, found.backup)
-      and found.primary.start >= now
-      and is_open(banks, found.primary.processor)
-      and is_open(banks, found.backup.processor)
-  }
+  claim is_choice(
+    result,
+    (primary, backup) => can_book(banks, backups, job, now, primary, backup),
+    slot => shared_in(banks, slot),
+  )
 
-  window = Span { start: max(job.ready, now), end: try Tick.of(job.deadline - job.length) }
+  window = Span { start: max(job.ready, now), end: job.deadline - job.length }
   first =
     try earliest_primary(banks, edit shortcuts, window, job.length, index => banks[index].lanes)
   with_backup(banks, edit shortcuts, backups, job, first)
@@ -91,36 +89,96 @@ inline fn earliest_primary<T: Offset, n, w>(
   length: Length,
   lanes_of: fn(Size) -> Lanes<T, w>,
 ) -> Slot? {
-  proved require can_search(banks, shortcuts, window.start)
-  claim are_still_right(banks, shortcuts, old shortcuts)
-  proved require every index, bank in banks {
-    every lane in 0..w {
-      bank.lanes.is_open(lane) or not lanes_of(index).is_open(lane)
-    }
+  proved require can_search(banks, shortcuts, window.start) and window.start < window.end
+  proved require every index, own in banks {
+    every lane: Size { own.lanes.is_open(lane) or not lanes_of(index).is_open(lane) }
   }
 
+  claim are_still_right(banks, shortcuts, old shortcuts)
   claim if result is some(slot) {
-    slot.span().fits(window, length) and is_open(banks, slot.processor)
+    is_candidate(banks, window, length, slot)
+      and lanes_of(slot.processor / n).is_open(slot.processor % n)
+  }
+
+  claim every slot: Slot {
+    if is_candidate(banks, window, length, slot)
+        and lanes_of(slot.processor / n).is_open(slot.processor % n) {
+      result is some(it) and is_no_later(it, slot)
+    }
   }
 
   var best: Slot? = none, rest = window
-  for index, bank in banks {
-    invariant are_still_right(banks, shortcuts, old shortcuts)
-    invariant rest.start == window.start and rest.end <= window.end
-
-    lanes = lanes_of(index)
-    offer = match near_search.earliest(bank.timeline, lanes, rest, length) {
-      :found(offer) => offer
-      :nothing => continue
-      :too_far => far_primary(banks, index, lanes, edit shortcuts, rest, length) else continue
+  for index in 0..banks.size {
+    invariant are_still_right(banks, shortcuts, old shortcuts) and rest.start == window.start
+    invariant if best is some(it) {
+      it.processor / n < index
+        and window.start < it.start
+        and rest.end == it.end - 1
+        and is_candidate(banks, window, length, it)
+        and lanes_of(it.processor / n).is_open(it.processor % n)
+    } else {
+      rest == window
     }
 
-    best = Slot { processor: index * n + offer.lane, start: offer.start, end: offer.start + length }
-    if offer.start == window.start { break }  // Nothing can beat this.
-    rest.end = offer.start + length - 1
+    invariant every slot: Slot {
+      if is_candidate(banks, window, length, slot)
+          and slot.processor / n < index
+          and lanes_of(slot.processor / n).is_open(slot.processor % n) {
+        best is some(it) and is_no_later(it, slot)
+      }
+    }
+
+    slot =
+      primary_in_bank(banks, index, lanes_of(index), edit shortcuts, rest, length) else continue
+    best = slot
+    if slot.start == window.start { break }  // Nothing can beat this.
+    rest.end = slot.end - 1
   }
 
   best
+}
+
+inline fn primary_in_bank<T: Offset, n, w>(
+  banks: [Bank<T, n, w>],
+  index: Size,
+  lanes: Lanes<T, w>,
+  edit shortcuts: [Shortcuts],
+  window: Span,
+  length: Length,
+) -> Slot? {
+  proved require can_search(banks, shortcuts, window.start) and window.start < window.end
+  proved require index < banks.size
+    and every lane: Size { banks[index].lanes.is_open(lane) or not lanes.is_open(lane) }
+  claim are_still_right(banks, shortcuts, old shortcuts)
+  claim if result is some(slot) {
+    is_candidate(banks, window, length, slot)
+      and slot.processor / n == index
+      and lanes.is_open(slot.processor % n)
+  }
+
+  claim every slot: Slot {
+    if is_candidate(banks, window, length, slot)
+        and slot.processor / n == index
+        and lanes.is_open(slot.processor % n) {
+      result is some(it) and is_no_later(it, slot)
+    }
+  }
+
+  found: Offer? = match near_search.earliest(banks[index].timeline, lanes, window, length) {
+    :found(near) => near
+    :nothing => none
+    :too_far => far_primary(banks, index, lanes, edit shortcuts, window, length)
+  }
+
+  proof first_offer_is_earliest(banks, index, lanes, window, length, found)
+  slot = slot_for(try found, index * n, length)
+  proof bank.usable_is_slot(banks, :primary, window, length, slot)
+  slot
+}
+
+// `first` is the processor in lane 0.
+inline fn slot_for(offer: Offer, first: Processor, length: Length) -> Slot {
+  Slot { processor: first + offer.lane, start: offer.start, end: offer.start + length }
 }
 
 fn far_primary<T: Offset, n, w>(
@@ -131,29 +189,27 @@ fn far_primary<T: Offset, n, w>(
   window: Span,
   length: Length,
 ) -> Offer? {
-  proved require can_search(banks, shortcuts, window.start)
+  require index < banks.size
+  proved require can_search(banks, shortcuts, window.start) and lanes.are_below(n)
   claim are_still_right(banks, shortcuts, old shortcuts)
-  claim if result is some(offer) {
-    offer.fits(window, length) and offer.lane < n and lanes.is_open(offer.lane)
-  }
+  claim is_first_offer(banks[index].timeline, lanes, window, length, result, n)
 
-  bank = banks[index]
+  timeline = banks[index].timeline
   var best: Offer? = none, rest = window
   for lane in 0..n {
-    invariant are_still_right(banks, shortcuts, old shortcuts)
-    invariant rest.start == window.start and rest.end <= window.end
-    invariant best is not some(offer)
-      or (offer.fits(window, length) and offer.lane < n and lanes.is_open(offer.lane))
+    invariant are_still_right(banks, shortcuts, old shortcuts) and rest.start == window.start
+    invariant if best is some(it) {
+      it.lane < lane and rest.end == it.start + length - 1
+    } else {
+      rest == window
+    }
+
+    invariant is_first_offer(timeline, lanes, window, length, best, lane)
 
     if not lanes.is_open(lane) { continue }
-    span = far_search.find(
-      bank.timeline,
-      edit shortcuts[index * n + lane],
-      lane,
-      :primary,
-      rest,
-      length,
-    ) else continue
+    proof free_time.narrower_window(timeline.usable(lane, :primary), window, rest, length)
+    span = far_search.find(timeline, edit shortcuts[index * n + lane], lane, :primary, rest, length)
+      else continue
 
     best = Offer { lane, start: span.start }
     rest.end = span.end - 1
@@ -171,28 +227,45 @@ simd fn with_later_primary<T: Offset, n, w>(
   job: Job,
   first: Slot,
 ) -> Placement? {
-  proved require can_search(banks, shortcuts, first.start)
+  proved require can_search(banks, shortcuts, first.start) and is_open(banks, first.processor)
+  proved require job.ready <= first.start
+    and first.end == first.start + job.length
+    and first.end + job.length <= job.deadline
+  proved require every backup: Slot { not can_back_up(banks, backups, job, first, backup) }
   claim are_still_right(banks, shortcuts, old shortcuts)
-  claim if result is some(found) {
-    is_safe_pair(Job { ..job, ready: first.start }, found.primary, found.backup)
-      and is_open(banks, found.primary.processor)
-      and is_open(banks, found.backup.processor)
-  }
+  claim is_choice(
+    result,
+    (its, backup) => can_book(banks, backups, job, first.start, its, backup),
+    slot => shared_in(banks, slot),
+  )
 
   // A free slot that starts after the first has ended would have served as its backup.
+  proof bank.free_time_suits_any_backup(banks, backups.holder(first.processor))
   end = first.end + min(job.length, job.deadline - job.length - first.end)
   window = Span { start: first.start, end }
-  var untried = banks.map(bank => bank.lanes), primary = first
-  for _ in 1..shortcuts.size {
-    invariant are_still_right(banks, shortcuts, old shortcuts)
+  var untried = banks.map(it => it.lanes), tried = first.processor
+  loop {
+    invariant are_still_right(banks, shortcuts, old shortcuts) and untried.size == banks.size
+    invariant every index, own in banks {
+      every lane: Size { own.lanes.is_open(lane) or not untried[index].is_open(lane) }
+    }
 
-    untried[primary.processor / n] = untried[primary.processor / n].without(primary.processor % n)
+    invariant every slot: Slot {
+      every backup: Slot {
+        if can_book(banks, backups, job, first.start, slot, backup) {
+          slot.processor != tried
+            and untried[slot.processor / n].is_open(slot.processor % n)
+            and slot.end <= end
+        }
+      }
+    }
+
+    untried[tried / n] = untried[tried / n].without(tried % n)
     primary =
       try earliest_primary(banks, edit shortcuts, window, job.length, index => untried[index])
     if with_backup(banks, edit shortcuts, backups, job, primary) is some(found) { return found }
+    tried = primary.processor
   }
-
-  none
 }
 
 // Each other processor offers its latest slot, which is the least likely to be in the way of a
@@ -206,46 +279,60 @@ inline fn with_backup<T: Offset, n, w>(
 ) -> Placement? {
   proved require can_search(banks, shortcuts, primary.end)
   claim are_still_right(banks, shortcuts, old shortcuts)
-  claim if result is some(found) {
-    found.primary == primary
-      and is_open(banks, found.backup.processor)
-      and found.backup.processor != primary.processor
-      and found.backup.span().fits(Span { start: primary.end, end: job.deadline }, job.length)
-  }
+  claim is_best_among(banks, backups, job, primary, 0, banks.size * n, result)
 
-  window = Span { start: primary.end, end: job.deadline }
-  holder = backups.holder(primary.processor)
   var best: Placement? = none
-  for index, bank in banks {
+  for index in 0..banks.size {
     invariant are_still_right(banks, shortcuts, old shortcuts)
-    invariant best is not some(found) or is_open(banks, found.backup.processor)
+    invariant is_best_among(banks, backups, job, primary, 0, index * n, best)
 
-    lanes = bank.lanes.without(primary.processor - index * n)
-    offer = match near_search.best_backup(bank.timeline, lanes, holder, window, job.length) {
-      :found(offer) => offer
-      :nothing => continue
-      :too_far => {
-        far_backup(banks, index, lanes, edit shortcuts, holder, window, job.length) else continue
-      }
-    }
-
-    if best is some(other) and (other.shared, other.backup.start) >= (offer.shared, offer.start) {
+    found = backup_in_bank(banks, index, edit shortcuts, backups, job, primary) else continue
+    if best is some(other)
+        and (other.shared, other.backup.start) >= (found.shared, found.backup.start) {
       continue
     }
 
-    backup = Slot {
-      processor: index * n + offer.lane,
-      start: offer.start,
-      end: offer.start + job.length,
-    }
-
-    best = Placement { primary, backup, shared: offer.shared }
+    best = found
 
     // Nothing can beat this.
-    if offer.shared == job.length and backup.end == job.deadline { break }
+    if found.shared == job.length and found.backup.end == job.deadline { break }
   }
 
   best
+}
+
+inline fn backup_in_bank<T: Offset, n, w>(
+  banks: [Bank<T, n, w>],
+  index: Size,
+  edit shortcuts: [Shortcuts],
+  backups: Backups,
+  job: Job,
+  primary: Slot,
+) -> Placement? {
+  proved require can_search(banks, shortcuts, primary.end)
+  claim are_still_right(banks, shortcuts, old shortcuts)
+  claim is_best_among(banks, backups, job, primary, index * n, index * n + n, result)
+
+  window = Span { start: primary.end, end: job.deadline }
+  holder = backups.holder(primary.processor)
+  lanes = banks[index].lanes.without(primary.processor - index * n)
+  found: Offer? = match near_search.best_backup(
+    banks[index].timeline,
+    lanes,
+    holder,
+    window,
+    job.length,
+  ) {
+    :found(near) => near
+    :nothing => none
+    :too_far => far_backup(banks, index, lanes, edit shortcuts, holder, window, job.length)
+  }
+
+  proof best_offer_is_best(banks, index, backups, job, primary, found)
+  offer = try found
+  backup = slot_for(offer, index * n, job.length)
+  proof offer_is_latest(banks, backups, job, primary, offer, backup)
+  Placement { primary, backup, shared: offer.shared }
 }
 
 fn far_backup<T: Offset, n, w>(
@@ -257,32 +344,61 @@ fn far_backup<T: Offset, n, w>(
   window: Span,
   length: Length,
 ) -> Offer? {
-  proved require can_search(banks, shortcuts, window.start)
+  require index < banks.size
+  proved require can_search(banks, shortcuts, window.start) and lanes.are_below(n)
   claim are_still_right(banks, shortcuts, old shortcuts)
-  claim if result is some(offer) {
-    offer.fits(window, length) and offer.lane < w and lanes.is_open(offer.lane)
-  }
+  claim is_best_offer(banks[index].timeline, lanes, holder, window, length, result, n)
 
-  bank = banks[index]
+  timeline = banks[index].timeline
   var best: Offer? = none
   for lane in 0..n {
     invariant are_still_right(banks, shortcuts, old shortcuts)
+      and (best is not some(it) or it.lane < lane)
+    invariant is_best_offer(timeline, lanes, holder, window, length, best, lane)
 
     if not lanes.is_open(lane) { continue }
-    span = far_search.find(
-      bank.timeline,
-      edit shortcuts[index * n + lane],
-      lane,
-      :backup(holder),
-      window,
-      length,
-    ) else continue
+    offer = far_offer(timeline, edit shortcuts[index * n + lane], lane, holder, window, length)
+      else continue
+    if best is some(other) and (other.shared, other.start) >= (offer.shared, offer.start) {
+      continue
+    }
 
-    shared = far_search.ticks_held(bank.timeline, shortcuts[index * n + lane], lane, span)
-    if best is some(other) and (other.shared, other.start) >= (shared, span.start) { continue }
-    best = Offer { lane, start: span.start, shared }
-    if shared == length and span.end == window.end { break }  // Nothing can beat this.
+    best = offer
+
+    // Nothing can beat this.
+    if offer.shared == length and offer.start + length == window.end {
+      prove every later: Size {
+        later <= lane or near_search.is_no_better(timeline, later, holder, window, length, best)
+      } by {
+        near_search.nothing_beats(timeline, later, holder, window, length, offer, window.end)
+      }
+
+      break
+    }
   }
 
   best
+}
+
+inline fn far_offer<T: Offset, n>(
+  timeline: Timeline<T, n>,
+  edit known: Shortcuts,
+  lane: Size,
+  holder: Holder,
+  window: Span,
+  length: Length,
+) -> Offer? {
+  proved require timeline.is_tidy(window.start) and known.follow(timeline, lane, window.start)
+  claim every now: Tick {
+    if (old known).follow(timeline, lane, now) { known.follow(timeline, lane, now) }
+  }
+
+  claim if result is some(offer) {
+    offer.lane == lane and offer.is_made_by(timeline, holder, window, length)
+  }
+
+  claim near_search.is_no_better(timeline, lane, holder, window, length, result)
+
+  span = try far_search.find(timeline, edit known, lane, :backup(holder), window, length)
+  Offer { lane, start: span.start, shared: far_search.ticks_held(timeline, known, lane, span) }
 }

@@ -1,11 +1,13 @@
 // Every processor's reservations, in the most compact banks that can hold them.
 
 import ./bank { Bank, new_banks }
-import ./booking { Booking, Job, Processor, is_safe_pair }
+import ./booking { Booking, Job, Processor, Slot, is_safe_pair }
+import ./choice { Placement, is_choice }
 import ./far_search { Shortcuts }
+import ./free_time { Ticks, all_ticks, count_held, has_all }
 import ./offsets { Long, Offset, Short }
-import ./page { Held, Holder, backups_of, outright }
-import ./placement { Backups, Placement, running }
+import ./page { Held, Holder, Purpose, backups_of, outright }
+import ./placement { Backups, running }
 import ./ticks { Length, Span, Tick }
 
 pub type Timetable =
@@ -148,6 +150,105 @@ pub inline fn Timetable.suits(self, length: Length) -> Bool {
   }
 }
 
+// The ticks of a processor that a search for this purpose may use.
+pub spec fn Timetable.usable(self, processor: Processor, purpose: Purpose) -> Ticks {
+  opaque
+
+  claim every time: Int {
+    result.has(time) == (0 <= time < Int.max_value() and not @blocks(processor, purpose, time))
+  }
+
+  all_ticks().filter(time => time >= 0 and not @blocks(processor, purpose, time))
+}
+
+pub spec fn Timetable.blocks(self, processor: Processor, purpose: Purpose, time: Tick) -> Bool {
+  any it: Held {
+    @holds(time, it) and it.lane == processor and purpose.is_blocked_by(it.holder)
+  }
+}
+
+pub spec fn Timetable.can_use(self, purpose: Purpose, slot: Slot) -> Bool {
+  opaque
+  @is_open(slot.processor) and has_all(@usable(slot.processor, purpose), slot.start, slot.end)
+}
+
+// The slots suit the job, and nothing is in their way.
+pub spec fn Timetable.can_book(
+  self,
+  backups: Backups,
+  job: Job,
+  now: Tick,
+  primary: Slot,
+  backup: Slot,
+) -> Bool {
+  is_safe_pair(job, primary, backup)
+    and primary.start >= now
+    and @can_use(:primary, primary)
+    and @can_use(:backup(backups.holder(primary.processor)), backup)
+}
+
+// Counts the ticks of a slot that are already held.
+pub spec fn Timetable.shared_in(self, slot: Slot) -> Int {
+  opaque
+  count_held(@usable(slot.processor, :primary), slot.start, slot.end)
+}
+
+spec fn Timetable.is_made_of<T: Offset, n, w>(self, banks: [Bank<T, n, w>]) -> Bool {
+  (every it: Processor { @is_open(it) == bank.is_open(banks, it) }) and every time: Tick {
+    every it: Held { @holds(time, it) == bank.holds(banks, time, it) }
+  }
+}
+
+proof fn banks_have_same_room<T: Offset, n, w>(timetable: Timetable, banks: [Bank<T, n, w>]) {
+  require timetable.is_made_of(banks)
+  claim every purpose: Purpose {
+    every slot: Slot {
+      timetable.can_use(purpose, slot) == bank.can_use(banks, purpose, slot)
+    }
+  } by {
+    lane_has_same_time(timetable, banks, purpose, slot)
+  }
+
+  claim every slot: Slot {
+    if timetable.is_open(slot.processor) {
+      timetable.shared_in(slot) == bank.shared_in(banks, slot)
+    }
+  } by {
+    lane_has_same_time(timetable, banks, :primary, slot)
+    free_time.counts_agree(
+      timetable.usable(slot.processor, :primary),
+      banks[slot.processor / n].timeline.usable(slot.processor % n, :primary),
+      slot.start,
+      slot.end,
+    )
+  }
+}
+
+proof fn lane_has_same_time<T: Offset, n, w>(
+  timetable: Timetable,
+  banks: [Bank<T, n, w>],
+  purpose: Purpose,
+  slot: Slot,
+) {
+  require timetable.is_made_of(banks)
+  claim if banks.get(slot.processor / n) is some(own) {
+    free_time.agree(
+      timetable.usable(slot.processor, purpose),
+      own.timeline.usable(slot.processor % n, purpose),
+      slot.start,
+      slot.end,
+    )
+  }
+
+  prove every time: Tick {
+    every it: Held {
+      if it.lane == slot.processor % n and banks.get(slot.processor / n) is some(own) {
+        own.timeline.holds(time, it) == timetable.holds(time, Held { ..it, lane: slot.processor })
+      }
+    }
+  }
+}
+
 pub simd fn Timetable.place(
   self,
   edit shortcuts: [Shortcuts],
@@ -156,18 +257,29 @@ pub simd fn Timetable.place(
   now: Tick,
 ) -> Placement? {
   proved require @is_tidy(now) and @is_followed_by(shortcuts, now)
+  proved require max(job.ready, now) + job.length < job.deadline
   claim @is_followed_by(shortcuts, now)
-  claim if result is some(found) {
-    is_safe_pair(job, found.primary, found.backup)
-      and found.primary.start >= now
-      and @is_open(found.primary.processor)
-      and @is_open(found.backup.processor)
-  }
+  claim is_choice(
+    result,
+    (primary, backup) => @can_book(backups, job, now, primary, backup),
+    slot => @shared_in(slot),
+  )
 
   proof {
-    if self is :few(banks) { banks_are_tidy(self, banks, now) }
-    if self is :many(banks) { banks_are_tidy(self, banks, now) }
-    if self is :long(banks) { banks_are_tidy(self, banks, now) }
+    if self is :few(banks) {
+      banks_are_tidy(self, banks, now)
+      banks_have_same_room(self, banks)
+    }
+
+    if self is :many(banks) {
+      banks_are_tidy(self, banks, now)
+      banks_have_same_room(self, banks)
+    }
+
+    if self is :long(banks) {
+      banks_are_tidy(self, banks, now)
+      banks_have_same_room(self, banks)
+    }
   }
 
   match self {

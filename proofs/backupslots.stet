@@ -43,6 +43,125 @@ proof fn free_time_keeps_the_rule(scheduler: Scheduler, new: Booking) {
   }
 }
 
+proof fn quick_refusals_are_right(scheduler: Scheduler, job: Job) {
+  count = scheduler.processor_count()
+  claim if max(job.ready, scheduler.now) + 2 * job.length > job.deadline
+      or count - scheduler.dead.size < 2 {
+    scheduler.would_choose(job, none)
+  }
+
+  prove every primary: Slot {
+    every backup: Slot {
+      if scheduler.can_book(job, primary, backup) { count - scheduler.dead.size >= 2 }
+    }
+  } by {
+    two_more_fit(scheduler.dead, count, primary.processor, backup.processor)
+  }
+}
+
+proof fn two_more_fit(dead: Set<Processor>, count: Size, a: Processor, b: Processor) {
+  require every it in dead { it < count },
+    a < count,
+    b < count,
+    a != b,
+    not dead.has(a),
+    not dead.has(b)
+  claim dead.size + 2 <= count
+
+  pigeonhole_in_range(dead.keys() + [a, b], it => it, 0, count)
+}
+
+// The timetable stands for the jobs, so what's chosen by one is what's chosen by the other.
+proof fn timetable_chooses_by_the_rule(scheduler: Scheduler, job: Job, found: Placement?) {
+  (timetable, now) = (scheduler.timetable, scheduler.now)
+
+  require is_choice(
+    found,
+    (primary, backup) => timetable.can_book(scheduler.backups, job, now, primary, backup),
+    slot => timetable.shared_in(slot),
+  )
+
+  claim scheduler.would_choose(job, found)
+
+  prove every primary: Slot {
+    every backup: Slot {
+      scheduler.can_book(job, primary, backup)
+        == timetable.can_book(scheduler.backups, job, now, primary, backup)
+    }
+  } by {
+    if is_safe_pair(job, primary, backup) and primary.start >= now {
+      room_is_the_same(scheduler, Booking.new(scheduler.totals.accepted, job, primary, backup))
+    }
+  }
+
+  prove every slot: Slot {
+    slot.start < now or scheduler.shared_in(slot) == timetable.shared_in(slot)
+  } by {
+    sharing_is_the_same(scheduler, slot)
+  }
+}
+
+proof fn sharing_is_the_same(scheduler: Scheduler, slot: Slot) {
+  require slot.start >= scheduler.now
+  claim scheduler.shared_in(slot) == scheduler.timetable.shared_in(slot)
+
+  prove every time in slot.start..slot.end {
+    scheduler.is_held(slot.processor, time)
+      == scheduler.timetable.blocks(slot.processor, :primary, time)
+  }
+
+  free_time.counts_agree(
+    scheduler.free_ticks(slot.processor),
+    scheduler.timetable.usable(slot.processor, :primary),
+    slot.start,
+    slot.end,
+  )
+}
+
+proof fn room_is_the_same(scheduler: Scheduler, new: Booking) {
+  (timetable, backups) = (scheduler.timetable, scheduler.backups)
+
+  require new.id == scheduler.totals.accepted,
+    new.status == :protected,
+    new.primary.start >= scheduler.now
+
+  claim scheduler.can_book(new.job, new.primary, new.backup)
+    == timetable.can_book(backups, new.job, scheduler.now, new.primary, new.backup)
+
+  usable_is_free(scheduler, :primary, new.primary, running(new))
+  usable_is_free(scheduler, :backup(backups.spare(new).holder), new.backup, backups.spare(new))
+  if timetable.is_free_for(running(new)) and timetable.is_free_for(backups.spare(new)) {
+    free_time_keeps_the_rule(scheduler, new)
+  }
+
+  unfold scheduler.can_book(new.job, new.primary, new.backup)
+}
+
+// A search may use just the slots that could be reserved. So the check on reserving never fails.
+proof fn usable_is_free(scheduler: Scheduler, purpose: Purpose, slot: Slot, held: Held) {
+  timetable = scheduler.timetable
+
+  require held.lane == slot.processor, held.span == slot.span(), slot.start >= scheduler.now
+  require if purpose is :backup(own) {
+    held.holder == own and (own != outright or scheduler.backups == :separate)
+  } else {
+    held.holder == outright
+  }
+
+  claim timetable.can_use(purpose, slot) == (scheduler.is_up(slot) and timetable.is_free_for(held))
+
+  prove every time: Tick {
+    every it: Held {
+      if held.span.has(time) and timetable.holds(time, it) {
+        it.excludes(held) == (it.lane == slot.processor and purpose.is_blocked_by(it.holder))
+          and not (it.excludes(held) and timetable.usable(slot.processor, purpose).has(time))
+      }
+    }
+  }
+
+  unfold timetable.can_use(purpose, slot)
+}
+
 proof fn reservations_have_one_owner(scheduler: Scheduler, held: page.Held) {
   claim every id: Int {
     every other: Int {
