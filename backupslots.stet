@@ -261,11 +261,8 @@ inline fn Scheduler.choose(edit self, job: Job) -> Placement fails Refusal {
 }
 
 inline fn Scheduler.book(edit self, booked: Booking) {
-  proved require booked.id == @totals.accepted
-    and booked.status == :protected
-    and booked.primary.start >= @now
-  proved require @is_up(booked.primary)
-    and @is_up(booked.backup)
+  proved require booked.id == @totals.accepted and booked.status == :protected
+  proved require @can_book(booked.job, booked.primary, booked.backup)
     and @timetable.can_hold(booked.job.length)
   claim @processor_count() == (old self).processor_count()
   claim @totals == Totals { ..old @totals, accepted: old @totals.accepted + 1 }
@@ -273,8 +270,9 @@ inline fn Scheduler.book(edit self, booked: Booking) {
     @booking(id) == if id == booked.id { booked } else { (old self).booking(id) }
   }
 
+  proof room_is_the_same(self, booked)
+  proof free_time_keeps_the_rule(self, booked)
   @timetable.book(edit @shortcuts, @backups, booked)
-  proof free_time_keeps_the_rule(old self, booked)
   @pending.add(booked)
   @totals.accepted += 1
 }
@@ -309,6 +307,7 @@ fn Scheduler.widen(edit self) {
       }
     }
 
+    proof reservations_are_apart(self, booked)
     timetable.book(edit shortcuts, @backups, booked)
   }
 

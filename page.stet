@@ -133,43 +133,7 @@ pub inline fn has_room<T: Offset, n>(rows: [Row<T, n>], lane: Size) -> Bool {
   rows.last() is some(row) and row.get(lane).is_padding()
 }
 
-spec fn Row.clashes_with(self, lane: Int, wanted: Boundary<T>) -> Bool {
-  require 0 <= lane < n
-
-  holder = @holders[lane].int()
-  max(@closes[lane].int(), wanted.closes.int()) < min(@reopens[lane].int(), wanted.reopens.int())
-    and (holder == outright or wanted.holder.int() == outright or holder == wanted.holder.int())
-}
-
-// Returns whether nothing in the lane overlaps this reservation, but backups that it may share.
-inline fn is_free<T: Offset, n>(rows: [Row<T, n>], lane: Size, wanted: Boundary<T>) -> Bool {
-  require lane < n
-  claim result == every at in 0..rows.size { not rows[at].clashes_with(lane, wanted) }
-
-  // Vectors check every lane in less time than a plain loop checks one.
-  (zero, taken) = (T.of_int(0), T.of_int(outright))
-  sharing = if wanted.holder == taken { zero } else { T.last() }
-  var clashes = [zero; n]
-  for done, row in rows {
-    invariant (clashes[lane] == zero)
-      == every at in 0..done { not rows[at].clashes_with(lane, wanted) }
-
-    for k in 0..n {
-      invariant (clashes[lane] == zero)
-        == every at in 0..done + Int(k > lane) { not rows[at].clashes_with(lane, wanted) }
-
-      holder = row.holders[k]
-      ignored = if (holder == taken) | (holder == wanted.holder) { zero } else { sharing }
-      from = max(max(row.closes[k], wanted.closes), ignored)
-      clashes[k] = max(clashes[k], min(row.reopens[k], wanted.reopens).past(from))
-    }
-  }
-
-  clashes[lane] == zero
-}
-
-// Takes a reservation out of a lane's gaps. The lane has to have room. This doesn't trust the
-// search that found the time, and panics if it isn't free.
+// Takes a reservation out of a lane's gaps. The lane has to have room.
 pub inline fn insert<T: Offset, n>(edit rows: [Row<T, n>], own: Span, held: Held) {
   require held.lane < n, rows.size > 0
   proved require is_page(rows, own) and has_room(rows, held.lane)
@@ -179,12 +143,7 @@ pub inline fn insert<T: Offset, n>(edit rows: [Row<T, n>], own: Span, held: Held
     stores(rows, own, it) == (it == held or stores(old rows, own, it))
   }
 
-  claim every it: Held {
-    not (stores(old rows, own, it) and it.span.overlaps(held.span) and it.excludes(held))
-  }
-
   boundary = Boundary<T>.of(held, T.origin_for(own.start))
-  if not is_free(rows, held.lane, boundary) { panic("only free time can be reserved") }
   at = open_row(edit rows, held.lane, boundary.closes)
   rows[at].set(held.lane, boundary)
 

@@ -392,7 +392,7 @@ inline fn rows_of<T: Offset, n>(pool: Pool<Row<T, n>>, link: Link) -> edit [Row<
   pool.all()[link.first..link.first + row_count(link.blocks)]
 }
 
-// Takes a reservation out of its lane's gaps, and panics if its time isn't free.
+// Takes a reservation out of its lane's gaps.
 pub inline fn Timeline.reserve(edit self, held: Held) {
   proved require held.span.end - held.span.start <= T.longest
   claim @has_reserved(old self, held, held.span)
@@ -414,16 +414,12 @@ pub inline fn Timeline.reserve(edit self, held: Held) {
   }
 }
 
-// The only change is that the reservation's time within this span is now held for it, and none of
-// that was held for anything that excludes it.
+// The only change is that the reservation's time within this span is now held for it.
 pub spec fn Timeline.has_reserved(self, earlier: Timeline<T, n>, held: Held, span: Span) -> Bool {
   every time: Tick {
     every it: Held {
-      if held.span.has(time) and span.has(time) and it.excludes(held) {
-        @holds(time, it) == (it == held) and not earlier.holds(time, it)
-      } else {
-        @holds(time, it) == earlier.holds(time, it)
-      }
+      @holds(time, it)
+        == (earlier.holds(time, it) or (it == held and held.span.has(time) and span.has(time)))
     }
   }
 }

@@ -1,6 +1,4 @@
 import random
-import sim
-import tasks
 import ./offsets { Long, Short }
 
 pub fn overlap(a: Span, b: Span) -> Bool { a.start < b.end and b.start < a.end }
@@ -140,31 +138,4 @@ test "backups that all overlap don't split their page" {
   }
 
   expect timeline.page_at(5).span == aligned_span(0, Bits(Short.page_bits))
-}
-
-fn can_reserve<T: Offset>(timeline: Timeline<T, 4>, wanted: Held) -> Bool {
-  tasks.isolated(() => {
-    var edited = copy timeline
-    edited.reserve(wanted)
-    true
-  }) catch _ {
-    false
-  }
-}
-
-test "reserving time that's taken panics, unless both are backups that may share it" {
-  sim.allow_panics(2)
-
-  // Short pages end at tick 8192, so some of these meet in only one of their pages.
-  held = Held { lane: 1, span: Span { start: 8192, end: 8200 }, holder: each(outright, 1) }
-  var short = Timeline<Short, 4>.new(), long = Timeline<Long, 4>.new()
-  short.reserve(held)
-  long.reserve(held)
-
-  (start, end) = each((8100, 8192), (8100, 8193), (8194, 8195), (8199, 8300), (8200, 8300))
-  wanted = Held { lane: each(0, 1), span: Span { start, end }, holder: each(outright, 1, 2) }
-  is_allowed = wanted.lane == 0
-    or not overlap(held.span, wanted.span)
-    or (held.holder, wanted.holder) == (1, 2)
-  expect can_reserve(short, wanted) == is_allowed and can_reserve(long, wanted) == is_allowed
 }

@@ -289,13 +289,15 @@ pub simd fn Timetable.place(
   }
 }
 
-// Reserves the slots that a job holds, and panics if their time isn't free.
+// Reserves the slots that a job holds. The caller has to prove that their time is free.
 pub simd fn Timetable.book(
   edit self,
   edit shortcuts: [Shortcuts],
   backups: Backups,
   booked: Booking,
 ) {
+  proved require @is_free_for(running(booked))
+  proved require booked.status != :protected or @is_free_for(backups.spare(booked))
   proved require @can_hold(booked.job.length)
   claim @is_like(old self)
   claim every now: Tick {
@@ -309,14 +311,12 @@ pub simd fn Timetable.book(
     }
   }
 
-  claim (old self).is_free_for(running(booked))
-  claim booked.status != :protected or (old self).is_free_for(backups.spare(booked))
-
   @reserve(edit shortcuts, running(booked))
   if booked.status == :protected { @reserve(edit shortcuts, backups.spare(booked)) }
 }
 
 inline fn Timetable.reserve(edit self, edit shortcuts: [Shortcuts], held: Held) {
+  proved require @is_free_for(held)
   proved require held.span.start < held.span.end and @can_hold(held.span.end - held.span.start)
   claim @is_like(old self)
   claim every now: Tick {
@@ -328,8 +328,6 @@ inline fn Timetable.reserve(edit self, edit shortcuts: [Shortcuts], held: Held) 
       @holds(time, it) == ((old self).holds(time, it) or (it == held and held.span.has(time)))
     }
   }
-
-  claim (old self).is_free_for(held)
 
   match edit self {
     :few(banks) => bank.reserve(edit banks, edit shortcuts, held)

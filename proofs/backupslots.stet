@@ -128,6 +128,10 @@ proof fn room_is_the_same(scheduler: Scheduler, new: Booking) {
   claim scheduler.can_book(new.job, new.primary, new.backup)
     == timetable.can_book(backups, new.job, scheduler.now, new.primary, new.backup)
 
+  claim if scheduler.can_book(new.job, new.primary, new.backup) {
+    timetable.is_free_for(running(new)) and timetable.is_free_for(backups.spare(new))
+  }
+
   usable_is_free(scheduler, :primary, new.primary, running(new))
   usable_is_free(scheduler, :backup(backups.spare(new).holder), new.backup, backups.spare(new))
   if timetable.is_free_for(running(new)) and timetable.is_free_for(backups.spare(new)) {
@@ -137,7 +141,7 @@ proof fn room_is_the_same(scheduler: Scheduler, new: Booking) {
   unfold scheduler.can_book(new.job, new.primary, new.backup)
 }
 
-// A search may use just the slots that could be reserved. So the check on reserving never fails.
+// A search may use just the slots that could be reserved.
 proof fn usable_is_free(scheduler: Scheduler, purpose: Purpose, slot: Slot, held: Held) {
   timetable = scheduler.timetable
 
@@ -160,6 +164,25 @@ proof fn usable_is_free(scheduler: Scheduler, purpose: Purpose, slot: Slot, held
   }
 
   unfold timetable.can_use(purpose, slot)
+}
+
+proof fn reservations_are_apart(scheduler: Scheduler, booked: Booking) {
+  backups = scheduler.backups
+
+  require scheduler.booking(booked.id) == booked
+
+  claim every id: Int {
+    if id != booked.id and scheduler.booking(id) is some(other) {
+      every a: Held {
+        every b: Held {
+          not (backups.reserves(booked, a)
+            and backups.reserves(other, b)
+            and b.excludes(a)
+            and a.span.overlaps(b.span))
+        }
+      }
+    }
+  }
 }
 
 proof fn reservations_have_one_owner(scheduler: Scheduler, held: page.Held) {
