@@ -1,7 +1,7 @@
 // The jobs that are waiting or running, in a timing wheel by the time when they end. When the clock
 // reaches a bucket, its jobs move to lower levels.
 
-import ./booking { Booking, is_in_admission_order }
+import ./booking { Booking, is_in_admission_order, is_in_finishing_order }
 import ./buckets { Buckets }
 import ./failure { Failure, Impact, Report, entry_for }
 import ./packed { Batch, Packed, Packer }
@@ -56,7 +56,7 @@ inline fn file(edit buckets: Buckets, item: Packed, clock: Tick) {
 // admission.
 pub fn Agenda.finish_until(edit self, time: Tick) -> List<Booking> {
   proved require time >= @clock
-  claim @clock == time and @is_left_of(old self, result)
+  claim @clock == time and @is_left_of(old self, result) and is_in_finishing_order(result)
   claim every done in result { done.running_slot().end <= time }
   claim every id: Int {
     if @get(id) is some(kept) { kept.running_slot().end > time }
@@ -64,7 +64,7 @@ pub fn Agenda.finish_until(edit self, time: Tick) -> List<Booking> {
 
   var finished = List<Booking>()
   while @buckets.first() is some(bucket) {
-    invariant @clock <= time and @is_left_of(old self, finished)
+    invariant @clock <= time and @is_left_of(old self, finished) and @comes_after(finished)
     invariant every done in finished { done.running_slot().end <= time }
 
     start = wheel.start_of(bucket, @clock)
@@ -98,17 +98,37 @@ pub spec fn Agenda.is_left_of(self, earlier: Agenda, removed: [Booking]) -> Bool
   }
 }
 
-// Moves a bucket's jobs to the end of `finished`.
+// The finished jobs are in order, and the agenda's all end later.
+spec fn Agenda.comes_after(self, finished: [Booking]) -> Bool {
+  is_in_finishing_order(finished) and every done in finished {
+    every id: Int {
+      if @buckets.get(id) is some(filed) { done.running_slot().end < filed.item.end }
+    }
+  }
+}
+
+// Moves the jobs of the first bucket, which all end on one tick, to the end of `finished`.
 inline fn Agenda.finish(edit self, bucket: Size, edit finished: List<Booking>) {
-  claim @clock == old @clock
+  spec tick = wheel.start_of(bucket, old @clock)
+  proved require @buckets.first() == bucket and wheel.is_one_tick(bucket) and @comes_after(finished)
+  claim @clock == old @clock and @comes_after(finished)
   claim every earlier: Agenda {
     if (old self).is_left_of(earlier, old finished) { @is_left_of(earlier, finished) }
   }
 
-  claim every done in finished {
-    (old finished).has(done) or (old @buckets).get(done.id)?.bucket == bucket
+  claim every done in finished { (old finished).has(done) or done.running_slot().end == tick }
+
+  prove every id: Int {
+    if @buckets.get(id) is some(filed) {
+      filed.item.end >= tick and (filed.item.end == tick) == (filed.bucket == bucket)
+    }
+  } by {
+    if @buckets.get(id) is some(filed) {
+      wheel.buckets_are_in_order(@clock, tick, bucket, filed.item.end, filed.bucket)
+    }
   }
 
+  prove every done in finished { done.running_slot().end < tick }
   first = finished.size
   if first == 0 { finished.reserve(8) }
   while @buckets.pop(bucket) is some(item) {
@@ -121,8 +141,14 @@ inline fn Agenda.finish(edit self, bucket: Size, edit finished: List<Booking>) {
       if (old self).is_left_of(earlier, old finished) { @is_left_of(earlier, finished) }
     }
 
-    invariant every done in finished {
-      (old finished).has(done) or (old @buckets).get(done.id)?.bucket == bucket
+    invariant first <= finished.size and every at, done in finished {
+      if at < first {
+        done == (old finished)[at]
+      } else {
+        done.running_slot().end == tick
+          and @get(done.id) is none
+          and every other in first..at { finished[other].id != done.id }
+      }
     }
 
     finished.push(@packer.remove(item))
@@ -132,10 +158,23 @@ inline fn Agenda.finish(edit self, bucket: Size, edit finished: List<Booking>) {
 }
 
 fn sort_from(edit bookings: [Booking], first: Size) {
+  proved require every j in first..bookings.size {
+    every i in first..j { bookings[i].id != bookings[j].id }
+  }
+
   claim every booking: Booking { bookings.has(booking) == (old bookings).has(booking) }
+  claim every at, booking in bookings {
+    if at < first {
+      booking == (old bookings)[at]
+    } else {
+      (any from in first..bookings.size { booking == (old bookings)[from] })
+        and every other in first..at { bookings[other].id < booking.id }
+    }
+  }
 
   bookings[first..].sort_by(it => it.id)
   prove is_permutation(bookings, old bookings)
+  prove is_in_admission_order(bookings[first..])
 }
 
 // Moves the clock to the first bucket, and that bucket's jobs to lower levels.

@@ -55,6 +55,12 @@ pub data Totals {
   saved_ticks: i128 = 0,  // The part of that which other backups already held, and so cost nothing.
 }
 
+spec fn Totals.admissions(self) -> (Int, i128, i128) { (@accepted, @backup_ticks, @saved_ticks) }
+
+spec fn Totals.endings(self) -> (Int, Int, Int) {
+  (@finished_on_primary, @finished_on_backup, @lost)
+}
+
 pub type Scheduler {
   pub readonly now: Tick = 0,
   pub readonly totals: Totals = Totals {},
@@ -98,6 +104,11 @@ pub type Scheduler {
   }
   // Each tree has just the free time that the timetable does.
   claim @timetable.is_followed_by(@shortcuts, @now)
+  claim every method {
+    @processor_count() == (old self).processor_count() and @backups == old @backups
+  }
+  claim every method except [advance_to] { @now == old @now }
+  claim every method except [fail_processor, repair] { identical(@dead, old @dead) }
 
 spec fn share_backups(a: Booking, b: Booking) -> Bool {
   a.status == :protected and b.status == :protected and overlap(a.backup, b.backup)
@@ -122,11 +133,25 @@ spec fn is_booked(jobs: Agenda, backups: Backups, held: Held) -> Bool {
 // The job with this id, if it's waiting or running.
 pub spec fn Scheduler.booking(self, id: Int) -> Booking? { @pending.get(id) }
 
+// The two have the same time, totals, processors and jobs. Their shortcuts may differ, and so may
+// the way that they store things.
+internal spec fn Scheduler.looks_like(self, other: Scheduler) -> Bool {
+  @now == other.now
+    and @totals == other.totals
+    and @backups == other.backups
+    and @processor_count() == other.processor_count()
+    and (every it: Processor { @dead.has(it) == other.dead.has(it) })
+    and every id: Int { @booking(id) == other.booking(id) }
+}
+
 // The past is dropped from the timetable each time that this many jobs have ended.
 const sweep_interval = 256
 
 // Returns a scheduler at tick 0, whose processors are all idle.
 pub fn Scheduler.new(processors: ProcessorCount, backups: Backups = :shared) -> Scheduler {
+  claim result.now == 0 and result.processor_count() == processors and result.dead.is_empty()
+  claim result.backups == backups and every id: Int { result.booking(id) is none }
+
   Scheduler {
     backups,
     timetable: Timetable.new(processors),
@@ -221,11 +246,18 @@ pub fn Scheduler.admit(edit self, job: Job) -> Booking fails Refusal {
     })
   }
 
-  // An accepted job gets a new id, and no other job changes.
+  // An accepted job gets the next id, and no other job changes.
   claim if succeeds {
-    (old self).booking(result.id) is none and every id: Int {
+    result.id == old @totals.accepted and every id: Int {
       @booking(id) == if id == result.id { result } else { (old self).booking(id) }
     }
+  }
+
+  claim if succeeds {
+    @totals.accepted == old @totals.accepted + 1
+      and @totals.backup_ticks == old @totals.backup_ticks + job.length
+      and @totals.saved_ticks == old @totals.saved_ticks + (old self).shared_in(result.backup)
+      and @totals.endings() == (old @totals).endings()
   }
 
   found = @choose(job)
@@ -240,7 +272,6 @@ pub fn Scheduler.admit(edit self, job: Job) -> Booking fails Refusal {
 
 inline fn Scheduler.choose(edit self, job: Job) -> Placement fails Refusal {
   claim identical(Scheduler { ..self, shortcuts: old @shortcuts }, old self)
-    and @processor_count() == (old self).processor_count()
   claim (fails :too_tight) == (max(job.ready, @now) + 2 * job.length > job.deadline)
   claim (fails :too_few_processors)
     == (not fails :too_tight and @processor_count() - @dead.size < 2)
@@ -264,7 +295,6 @@ inline fn Scheduler.book(edit self, booked: Booking) {
   proved require booked.id == @totals.accepted and booked.status == :protected
   proved require @can_book(booked.job, booked.primary, booked.backup)
     and @timetable.can_hold(booked.job.length)
-  claim @processor_count() == (old self).processor_count()
   claim @totals == Totals { ..old @totals, accepted: old @totals.accepted + 1 }
   claim every id: Int {
     @booking(id) == if id == booked.id { booked } else { (old self).booking(id) }
@@ -279,8 +309,7 @@ inline fn Scheduler.book(edit self, booked: Booking) {
 
 // Writes the timetable afresh in the form that suits any jobs. This happens at most once.
 fn Scheduler.widen(edit self) {
-  claim @timetable is :long(_) and @processor_count() == (old self).processor_count()
-  claim identical(@pending, old @pending) and identical(@dead, old @dead)
+  claim @timetable is :long(_) and identical(@pending, old @pending)
 
   var timetable = Timetable.new_long(@processor_count())
   var shortcuts = List.filled(@processor_count(), Shortcuts.new())
@@ -322,17 +351,27 @@ fn Scheduler.widen(edit self) {
 // the order that they did. A job that succeeds releases its backup.
 pub fn Scheduler.advance_to(edit self, time: Tick) -> ignorable List<Booking> {
   require time >= @now
-  claim @now == time
+  claim @now == time and booking.is_in_finishing_order(result)
 
   // Just the jobs whose slots are over are reported, and the others stay as they were.
   claim every done: Booking {
     result.has(done) == ((old self).booking(done.id) == done and done.running_slot().end <= time)
   }
 
-  claim every kept: Booking {
-    (@booking(kept.id) == kept)
-      == ((old self).booking(kept.id) == kept and kept.running_slot().end > time)
+  claim every id: Int {
+    @booking(id)
+      == if (old self).booking(id) is some(kept) and kept.running_slot().end > time {
+        kept
+      } else {
+        none
+      }
   }
+
+  claim @totals.finished_on_backup
+    == old @totals.finished_on_backup + result.count(it => it.status == :backup_only)
+  claim @totals.finished_on_primary
+    == old @totals.finished_on_primary + result.count(it => it.status != :backup_only)
+  claim @totals.lost == old @totals.lost and @totals.admissions() == (old @totals).admissions()
 
   finished = @pending.finish_until(time)
   @now = time
@@ -340,6 +379,10 @@ pub fn Scheduler.advance_to(edit self, time: Tick) -> ignorable List<Booking> {
   for at, done in finished {
     invariant @timetable.is_followed_by(@shortcuts, time) and @timetable.is_within(old @timetable)
     invariant @timetable.is_like(old @timetable) and @totals.accepted == old @totals.accepted
+    invariant @totals.finished_on_backup
+      == old @totals.finished_on_backup + finished[..at].count(it => it.status == :backup_only)
+    invariant @totals.finished_on_primary
+      == old @totals.finished_on_primary + finished[..at].count(it => it.status != :backup_only)
     invariant every later: Tick {
       every it: Held {
         later < time
@@ -383,6 +426,8 @@ pub fn Scheduler.fail_processor(edit self, processor: Processor) -> ignorable Im
 
   claim every id: Int { result.describes(id, (old self).booking(id), @booking(id)) }
   claim result.is_in_order()
+  claim @totals == Totals { ..old @totals, lost: old @totals.lost + result.lost.size }
+  claim every it: Processor { @dead.has(it) == (it == processor or (old @dead).has(it)) }
 
   if not @is_working(processor) { return Impact {} }
   @dead.add(processor)
@@ -427,6 +472,8 @@ pub spec fn Scheduler.is_displaced(self, booked: Booking, dead: Processor) -> Bo
 // Brings a dead processor back, with nothing booked on it. It does nothing to one that's working.
 pub fn Scheduler.repair(edit self, processor: Processor) {
   require processor < @processor_count()
+  claim every it: Processor { @dead.has(it) == (it != processor and (old @dead).has(it)) }
+  claim identical(@pending, old @pending) and @totals == old @totals
 
   if @is_working(processor) { return }
   _ = @dead.swap_remove(processor)

@@ -1,3 +1,4 @@
+import ./far_search { has_primary_tree }
 import ./timeline { rows_allocated }
 
 fn slot(processor: Processor, start: Tick, end: Tick) -> Slot { Slot { processor, start, end } }
@@ -46,6 +47,33 @@ test "a refused job changes nothing" {
   expect scheduler.admit(Job { ready: 40, length: 1, deadline: 30 }) fails :too_tight
   claim identical(scheduler, before)
   expect scheduler.bookings() == before.bookings()
+}
+
+test "refusals that build gap trees change no later answer" {
+  // Every fifth tick is free, so a job of two ticks is only refused after a long search.
+  var asked = Scheduler.new(2)
+  for ready in 0..5000 by 5 {
+    for _ in 0..2 {
+      _ = asked.admit(Job { ready, length: 2, deadline: ready + 4 })
+    }
+  }
+
+  var untouched = copy asked
+  for _ in 0..10 {
+    expect asked.admit(Job { length: 2, deadline: 5000 }) fails :no_room
+  }
+
+  expect asked.shortcuts.all(has_primary_tree) and not untouched.shortcuts.any(has_primary_tree)
+  expect asked.processor_count() == 2
+
+  for time in 0..4000 by 7 {
+    expect asked.advance_to(time) == untouched.advance_to(time)
+    job = Job { length: 1 + time % 3, deadline: 20_000 }
+    expect asked.admit(job) == untouched.admit(job)
+  }
+
+  expect asked.fail_processor(0) == untouched.fail_processor(0)
+  expect asked.bookings() == untouched.bookings() and asked.totals == untouched.totals
 }
 
 test "times as large as an Int don't overflow" {

@@ -73,6 +73,18 @@ pub spec fn is_in_admission_order(bookings: [Booking]) -> Bool {
   }
 }
 
+// They're in the order of ending, and then of admission.
+pub spec fn is_in_finishing_order(bookings: [Booking]) -> Bool {
+  every j in 0..bookings.size {
+    every i in 0..j { bookings[i].finishes_before(bookings[j]) }
+  }
+}
+
+internal spec fn Booking.finishes_before(self, other: Booking) -> Bool {
+  (end, other_end) = (@running_slot().end, other.running_slot().end)
+  end < other_end or (end == other_end and @id < other.id)
+}
+
 pub spec fn overlap(a: Slot, b: Slot) -> Bool {
   a.processor == b.processor and a.start < b.end and b.start < a.end
 }

@@ -41,6 +41,8 @@ pub fn plain_ticks_held(all: [Held], lane: Size, span: Span) -> Int {
   held
 }
 
+pub fn has_primary_tree(shortcuts: Shortcuts) -> Bool { shortcuts.tree(:primary) is not none }
+
 // Searches between releases and reservations, which the trees have to follow.
 fn check_searches<T: Offset>(edit timeline: Timeline<T, 4>, seed: u32) {
   var rng = random.new(seed), shortcuts = List.filled(4, Shortcuts.new())

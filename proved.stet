@@ -1,6 +1,155 @@
-// Why sharing is safe. This file is only here for its proofs, so users can't import it.
+// What's true of any sequence of calls, and why sharing is safe. This file is only here for its
+// proofs, so users can't import it.
 
-import ./booking { Booking, Processor, can_coexist, overlap }
+import ./backupslots { Refusal, Scheduler, lookalikes_choose_alike, lookalikes_displace_alike }
+import ./booking {
+  Booking, Job, Processor, can_coexist, is_in_admission_order, is_in_finishing_order, overlap,
+}
+import ./ticks { Tick }
+
+pub type Call = admit(Job) | advance_to(Tick) | fail_processor(Processor) | repair(Processor)
+
+// An accepted job finishes by its deadline, whichever processor dies and whenever it does. The
+// scheduler may have had any history, and `earlier` and `later` may be any calls but failures.
+pub fn finishes_despite_one_failure(
+  edit scheduler: Scheduler,
+  job: Job,
+  earlier: [Call],
+  dead: Processor,
+  later: [Call],
+) -> Bool fails Refusal {
+  proved require has_no_failure(earlier) and has_no_failure(later)
+  claim if succeeds { result }
+
+  booked = scheduler.admit(job)
+  if finishes_during(edit scheduler, booked, earlier) { return booked.primary.end <= job.deadline }
+
+  impact = scheduler.fail_processor(dead)
+  spec kept = scheduler.booking(booked.id) else booked
+  waiting = scheduler.bookings()
+  prove waiting.has(kept)
+  left = waiting.first_where(it => it.id == booked.id) else return false
+  slot = left.running_slot()
+  if slot.processor == dead or slot.end > job.deadline or impact.lost.has(booked) { return false }
+
+  // If it has to run its backup, that's still to come.
+  if slot != booked.primary and (slot != booked.backup or slot.start < scheduler.now) {
+    return false
+  }
+
+  finishes_during(edit scheduler, left, later) or scheduler.advance_to(job.deadline).has(left)
+}
+
+pub spec fn has_no_failure(calls: [Call]) -> Bool {
+  every call in calls { call is not :fail_processor(_) }
+}
+
+// Makes the calls until the job is reported as finished, and returns whether it was.
+fn finishes_during(edit scheduler: Scheduler, booked: Booking, calls: [Call]) -> Bool {
+  proved require scheduler.booking(booked.id) == booked and has_no_failure(calls)
+  claim result or scheduler.booking(booked.id) == booked
+
+  for call in calls {
+    invariant scheduler.booking(booked.id) == booked
+
+    match call {
+      :admit(job) => _ = scheduler.admit(job) catch _ {}
+      :advance_to(time) => if scheduler.advance_to(time).has(booked) { return true }
+      :fail_processor(processor) => scheduler.fail_processor(processor)
+      :repair(processor) => scheduler.repair(processor)
+    }
+  }
+
+  false
+}
+
+// After a refusal, every call gets the answer that it would have if the job had never been offered.
+pub fn refusal_changes_no_answer(scheduler: Scheduler, job: Job, later: [Call]) -> Bool {
+  claim result
+
+  var asked = copy scheduler, untouched = copy scheduler
+  if admission(edit asked, job) is :booked(_) { return true }
+  for call in later {
+    invariant asked.looks_like(untouched)
+
+    if not answer_alike(edit asked, edit untouched, call) { return false }
+  }
+
+  are_same(asked.bookings(), untouched.bookings())
+    and asked.totals == untouched.totals
+    and asked.processor_count() == untouched.processor_count()
+}
+
+type Admission = booked(Booking) | refused(Refusal)
+
+inline fn admission(edit scheduler: Scheduler, job: Job) -> Admission {
+  :booked(scheduler.admit(job) catch refusal { return :refused(refusal) })
+}
+
+// Makes a call of two schedulers, and returns whether they gave the same answer.
+fn answer_alike(edit a: Scheduler, edit b: Scheduler, call: Call) -> Bool {
+  proved require a.looks_like(b)
+  claim result and a.looks_like(b)
+
+  match call {
+    :admit(job) => {
+      proof lookalikes_choose_alike(a, b, job)
+      admission(edit a, job) == admission(edit b, job)
+    }
+    :advance_to(time) => are_same(a.advance_to(time), b.advance_to(time))
+    :fail_processor(processor) => {
+      proof lookalikes_displace_alike(a, b, processor)
+      (first, second) = (a.fail_processor(processor), b.fail_processor(processor))
+      prove every id: Int { a.booking(id) == b.booking(id) }
+      prove every it: Booking {
+        first.activated.has(it) == second.activated.has(it)
+          and first.unprotected.has(it) == second.unprotected.has(it)
+          and first.lost.has(it) == second.lost.has(it)
+      } by {
+        prove first.describes(it.id, (old a).booking(it.id), a.booking(it.id))
+        prove second.describes(it.id, (old a).booking(it.id), a.booking(it.id))
+      }
+
+      are_same(first.activated, second.activated)
+        and are_same(first.unprotected, second.unprotected)
+        and are_same(first.lost, second.lost)
+    }
+    :repair(processor) => {
+      a.repair(processor)
+      b.repair(processor)
+      true
+    }
+  }
+}
+
+fn are_same(a: [Booking], b: [Booking]) -> Bool {
+  proved require are_sorted_alike(a, b)
+  claim result and a == b
+
+  proof sorted_alike_are_equal(a, b, min(a.size, b.size))
+  a == b
+}
+
+spec fn are_sorted_alike(a: [Booking], b: [Booking]) -> Bool {
+  (every it: Booking { a.has(it) == b.has(it) })
+    and ((is_in_admission_order(a) and is_in_admission_order(b))
+      or (is_in_finishing_order(a) and is_in_finishing_order(b)))
+}
+
+proof fn sorted_alike_are_equal(a: [Booking], b: [Booking], count: Int) {
+  require are_sorted_alike(a, b), 0 <= count <= min(a.size, b.size)
+  decreases count
+  claim every at in 0..=count { a.get(at) == b.get(at) }
+
+  if count > 0 { sorted_alike_are_equal(a, b, count - 1) }
+  if count < a.size {
+    prove a.has(a[count]) and any at in count..b.size { b[at] == a[count] }
+  }
+
+  if count < b.size {
+    prove b.has(b[count]) and any at in count..a.size { a[at] == b[count] }
+  }
+}
 
 // Whichever processor dies, a protected job is left with a whole slot elsewhere, in time.
 pub proof fn survives_any_failure(booked: Booking, dead: Processor, is_displaced: Bool) {

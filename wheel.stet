@@ -44,7 +44,7 @@ pub inline fn start_of(bucket: Size, clock: Tick) -> Tick {
 
 pub inline fn is_one_tick(bucket: Size) -> Bool { bucket < radix }
 
-proof fn buckets_are_in_order(clock: Tick, a: Tick, a_bucket: Size, b: Tick, b_bucket: Size) {
+pub proof fn buckets_are_in_order(clock: Tick, a: Tick, a_bucket: Size, b: Tick, b_bucket: Size) {
   require clock <= a, clock <= b, is_in_bucket(a, clock, a_bucket), is_in_bucket(b, clock, b_bucket)
   claim if a_bucket < b_bucket { a < b }
 

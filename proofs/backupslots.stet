@@ -333,3 +333,38 @@ spec fn is_left_after(before: Scheduler, dead: Processor, held: page.Held) -> Bo
   is_kept = held.holder != holder and is_booked(before.pending, before.backups, held)
   held.lane != dead and (is_called or is_kept)
 }
+
+internal proof fn lookalikes_choose_alike(a: Scheduler, b: Scheduler, job: Job) {
+  require a.looks_like(b)
+  claim a.dead.size == b.dead.size
+  claim every first: Placement? {
+    every second: Placement? {
+      if a.would_choose(job, first) and b.would_choose(job, second) { first == second }
+    }
+  }
+
+  prove a.dead == b.dead
+  prove every primary: Slot {
+    every backup: Slot {
+      a.can_book(job, primary, backup) == b.can_book(job, primary, backup)
+    }
+  }
+
+  prove every it: Held {
+    is_booked(a.pending, a.backups, it) == is_booked(b.pending, b.backups, it)
+  }
+
+  prove every slot: Slot { a.shared_in(slot) == b.shared_in(slot) } by {
+    free_time.counts_agree(
+      a.free_ticks(slot.processor),
+      b.free_ticks(slot.processor),
+      slot.start,
+      slot.end,
+    )
+  }
+}
+
+internal proof fn lookalikes_displace_alike(a: Scheduler, b: Scheduler, dead: Processor) {
+  require a.looks_like(b)
+  claim every booked: Booking { a.is_displaced(booked, dead) == b.is_displaced(booked, dead) }
+}
