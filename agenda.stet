@@ -109,7 +109,7 @@ spec fn Agenda.comes_after(self, finished: [Booking]) -> Bool {
 
 // Moves the jobs of the first bucket, which all end on one tick, to the end of `finished`.
 inline fn Agenda.finish(edit self, bucket: Size, edit finished: List<Booking>) {
-  spec tick = wheel.start_of(bucket, old @clock)
+  spec tick = wheel.first_tick(bucket, old @clock)
   proved require @buckets.first() == bucket and wheel.is_one_tick(bucket) and @comes_after(finished)
   claim @clock == old @clock and @comes_after(finished)
   claim every earlier: Agenda {
@@ -180,7 +180,7 @@ fn sort_from(edit bookings: [Booking], first: Size) {
 // Moves the clock to the first bucket, and that bucket's jobs to lower levels.
 inline fn Agenda.spread(edit self, bucket: Size) {
   proved require @buckets.first() == bucket and not wheel.is_one_tick(bucket)
-  claim @clock == wheel.start_of(bucket, old @clock)
+  claim @clock == wheel.first_tick(bucket, old @clock)
   claim every id: Int { @get(id) == (old self).get(id) }
 
   start = wheel.start_of(bucket, @clock)

@@ -14,7 +14,7 @@ import ./failure { Failure }
 import ./ticks
 import ./far_search { Shortcuts }
 import ./free_time { Ticks, all_ticks, count_held }
-import ./page { Purpose, Held, backups_of, outright }
+import ./page { Held, Purpose, backups_of, outright }
 import ./placement { running }
 import ./timetable { Timetable, shortcuts_stay_right }
 
@@ -133,17 +133,6 @@ spec fn is_booked(jobs: Agenda, backups: Backups, held: Held) -> Bool {
 // The job with this id, if it's waiting or running.
 pub spec fn Scheduler.booking(self, id: Int) -> Booking? { @pending.get(id) }
 
-// The two have the same time, totals, processors and jobs. Their shortcuts may differ, and so may
-// the way that they store things.
-internal spec fn Scheduler.looks_like(self, other: Scheduler) -> Bool {
-  @now == other.now
-    and @totals == other.totals
-    and @backups == other.backups
-    and @processor_count() == other.processor_count()
-    and (every it: Processor { @dead.has(it) == other.dead.has(it) })
-    and every id: Int { @booking(id) == other.booking(id) }
-}
-
 // The past is dropped from the timetable each time that this many jobs have ended.
 const sweep_interval = 256
 
@@ -187,23 +176,6 @@ spec fn Scheduler.is_up(self, slot: Slot) -> Bool {
   slot.processor < @processor_count() and not @dead.has(slot.processor)
 }
 
-// The ticks of a processor that no job holds.
-spec fn Scheduler.free_ticks(self, processor: Processor) -> Ticks {
-  opaque
-
-  claim every time: Int {
-    result.has(time) == (0 <= time < Int.max_value() and not @is_held(processor, time))
-  }
-
-  all_ticks().filter(time => not @is_held(processor, time))
-}
-
-spec fn Scheduler.is_held(self, processor: Processor, time: Int) -> Bool {
-  any it: Held {
-    is_booked(@pending, @backups, it) and it.lane == processor and it.span.has(time)
-  }
-}
-
 // Counts the ticks of a slot that jobs already hold.
 pub spec fn Scheduler.shared_in(self, slot: Slot) -> Int {
   count_held(@free_ticks(slot.processor), slot.start, slot.end)
@@ -220,8 +192,8 @@ internal spec fn Scheduler.would_choose(self, job: Job, found: Placement?) -> Bo
   is_choice(found, (primary, backup) => @can_book(job, primary, backup), slot => @shared_in(slot))
 }
 
-// Books a primary and a backup for a job that arrives now, or fails and changes nothing but
-// the shortcuts.
+// Books a primary and a backup for a job that arrives now, or fails and changes nothing but the
+// shortcuts, which no answer depends on.
 pub fn Scheduler.admit(edit self, job: Job) -> Booking fails Refusal {
   claim (fails :too_tight) == (max(job.ready, old @now) + 2 * job.length > job.deadline)
   claim (fails :too_few_processors)

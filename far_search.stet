@@ -4,6 +4,8 @@
 // all of it, it's copied into a tree that skips short gaps, and edits keep that up to date. So only
 // the lists that need a tree pay for one.
 
+part proofs/far_search
+
 import ./free_time {
   Ticks, count_held, has_all, has_none, is_earliest, is_latest, slots_are_within,
 }
@@ -65,25 +67,6 @@ pub fn Shortcuts.is_empty(self) -> Bool { @lists.is_empty() }
 inline fn Shortcuts.tree(self, purpose: Purpose) -> read Gaps? {
   list = try @lists.get(number_of(purpose))
   if list.tree is some(tree) { tree } else { none }
-}
-
-proof fn tree_is_right<T: Offset, n>(
-  shortcuts: Shortcuts,
-  timeline: Timeline<T, n>,
-  lane: Size,
-  purpose: Purpose,
-  now: Tick,
-) {
-  require shortcuts.follow(timeline, lane, now)
-  claim if shortcuts.tree(purpose) is some(tree) {
-    every time: Tick {
-      time < now or tree.has(time) == timeline.usable(lane, purpose).has(time)
-    }
-  }
-
-  prove every time: Tick {
-    shortcuts.say_free(purpose, time) == shortcuts.tree(purpose)?.has(time)
-  }
 }
 
 fn Shortcuts.charge<T: Offset, n>(
@@ -281,17 +264,6 @@ inline fn last_fit<T: Offset, n>(
   end
 }
 
-// These are the free stretches of the window, in order.
-spec fn are_gaps(gaps: [Span], free: Ticks, start: Int, end: Int) -> Bool {
-  (every at, gap in gaps {
-    start <= gap.start < gap.end <= end
-      and every earlier in 0..at { gaps[earlier].end <= gap.start }
-  })
-    and every time in start..end {
-      free.has(time) == any gap in gaps { gap.has(time) }
-    }
-}
-
 // Returns the gaps of a list that are inside the window, in order. One that crosses pages is in
 // pieces.
 fn gaps_in<T: Offset, n>(
@@ -453,22 +425,6 @@ pub fn Shortcuts.note_reserved(edit self, held: Held) {
       if is_all_free { tree.reserve(held.span) } else { tree.reserve_rest(held.span) }
     }
   }
-}
-
-// The tree is an earlier one, except that within the span it has just these ticks free.
-spec fn Shortcut.is_edit_of(
-  self,
-  earlier: Shortcut,
-  is_edited: Bool,
-  span: Span,
-  free: Ticks,
-) -> Bool {
-  @purpose == earlier.purpose
-    and (@tree is not some(tree)
-      or (tree.is_valid() and earlier.tree is some(before) and every time: Tick {
-        tree.has(time)
-          == if is_edited and span.has(time) { free.has(time) } else { before.has(time) }
-      }))
 }
 
 // Follows a release in the timeline. The parts that other backups share stay closed to primaries.

@@ -6,6 +6,8 @@
 // opens. Backups that overlap leave an empty gap between them. A search for a backup joins up the
 // gaps on either side of any backup that it may share.
 
+part proofs/page
+
 import ./offsets { Offset }
 import ./ticks { Span, Tick }
 
@@ -112,18 +114,6 @@ pub spec fn is_page<T: Offset, n>(rows: [Row<T, n>], own: Span) -> Bool {
   }
 }
 
-spec fn Row.belongs_in(self, own: Span, lane: Int) -> Bool {
-  require 0 <= lane < n
-
-  origin = T.origin_for(own.start)
-  (start, end) = (origin + @closes[lane].int(), origin + @reopens[lane].int())
-  if own.end - own.start > 1 << T.page_bits { return false }
-  if @closes[lane] == T.last() { return start == end and @holders[lane].int() == outright }
-  0 <= start < end <= min(start + T.longest, Int.max_value())
-    and start < own.end
-    and own.start < end
-}
-
 // The row has a reservation in this lane that's in the way of this purpose.
 pub spec fn Row.blocks(self, lane: Int, purpose: Purpose) -> Bool {
   0 <= lane < n and @closes[lane] != T.last() and purpose.is_blocked_by(@holders[lane].int())
@@ -181,13 +171,6 @@ inline fn open_row<T: Offset, n>(edit rows: [Row<T, n>], lane: Size, closes: T) 
   }
 
   0
-}
-
-// The row is a copy of another, but with this boundary in this lane.
-spec fn Row.is_with(self, other: Row<T, n>, lane: Size, boundary: Boundary<T>) -> Bool {
-  every k in 0..n {
-    @get(k) == if k == lane { boundary } else { other.get(k) }
-  }
 }
 
 // Joins the gaps on either side of a reservation.
@@ -509,21 +492,4 @@ inline fn find_in_lane<T: Offset, n>(
     prove overlaps == is_in_the_way(rows, own, held, holder)
     if overlaps { found.push(held) }
   }
-}
-
-pub proof fn stored_touches_page<T: Offset, n>(rows: [Row<T, n>], own: Span, held: Held) {
-  about stores(rows, own, held)
-  claim if is_page(rows, own) and stores(rows, own, held) {
-    held.span.overlaps(own) and held.span.start < held.span.end
-  }
-}
-
-// Rows of padding can be added to a page, or taken off it.
-pub proof fn padding_is_ignored<T: Offset, n>(rows: [Row<T, n>], padded: [Row<T, n>], own: Span) {
-  require rows.size <= padded.size,
-    is_padding(padded[rows.size..]),
-    every at in 0..rows.size { padded[at] == rows[at] }
-  require own.end - own.start <= 1 << T.page_bits
-  claim is_page(rows, own) == is_page(padded, own)
-  claim every it: Held { stores(rows, own, it) == stores(padded, own, it) }
 }

@@ -75,34 +75,29 @@ pub inline fn place<T: Offset, n, w>(
   )
 
   window = Span { start: max(job.ready, now), end: job.deadline - job.length }
-  first =
-    try earliest_primary(banks, edit shortcuts, window, job.length, index => banks[index].lanes)
+  first = try earliest_primary(banks, edit shortcuts, window, job.length, [])
   with_backup(banks, edit shortcuts, backups, job, first)
     else with_later_primary(banks, edit shortcuts, backups, job, first)
 }
 
-// Returns the earliest free slot, on the first processor that has it.
+// Returns the earliest free slot, on the first processor that has it. `untried` has the lanes to
+// search in each bank, or is empty to search them all.
 inline fn earliest_primary<T: Offset, n, w>(
   banks: [Bank<T, n, w>],
   edit shortcuts: [Shortcuts],
   window: Span,
   length: Length,
-  lanes_of: fn(Size) -> Lanes<T, w>,
+  untried: [Lanes<T, w>],
 ) -> Slot? {
   proved require can_search(banks, shortcuts, window.start) and window.start < window.end
-  proved require every index, own in banks {
-    every lane: Size { own.lanes.is_open(lane) or not lanes_of(index).is_open(lane) }
-  }
-
+  proved require are_within(untried, banks)
   claim are_still_right(banks, shortcuts, old shortcuts)
   claim if result is some(slot) {
-    is_candidate(banks, window, length, slot)
-      and lanes_of(slot.processor / n).is_open(slot.processor % n)
+    is_candidate(banks, window, length, slot) and is_untried<T, n, w>(untried, slot)
   }
 
   claim every slot: Slot {
-    if is_candidate(banks, window, length, slot)
-        and lanes_of(slot.processor / n).is_open(slot.processor % n) {
+    if is_candidate(banks, window, length, slot) and is_untried<T, n, w>(untried, slot) {
       result is some(it) and is_no_later(it, slot)
     }
   }
@@ -115,7 +110,7 @@ inline fn earliest_primary<T: Offset, n, w>(
         and window.start < it.start
         and rest.end == it.end - 1
         and is_candidate(banks, window, length, it)
-        and lanes_of(it.processor / n).is_open(it.processor % n)
+        and is_untried<T, n, w>(untried, it)
     } else {
       rest == window
     }
@@ -123,13 +118,19 @@ inline fn earliest_primary<T: Offset, n, w>(
     invariant every slot: Slot {
       if is_candidate(banks, window, length, slot)
           and slot.processor / n < index
-          and lanes_of(slot.processor / n).is_open(slot.processor % n) {
+          and is_untried<T, n, w>(untried, slot) {
         best is some(it) and is_no_later(it, slot)
       }
     }
 
-    slot =
-      primary_in_bank(banks, index, lanes_of(index), edit shortcuts, rest, length) else continue
+    slot = primary_in_bank(
+      banks,
+      index,
+      untried.get(index) else banks[index].lanes,
+      edit shortcuts,
+      rest,
+      length,
+    ) else continue
     best = slot
     if slot.start == window.start { break }  // Nothing can beat this.
     rest.end = slot.end - 1
@@ -246,23 +247,17 @@ simd fn with_later_primary<T: Offset, n, w>(
   var untried = banks.map(it => it.lanes), tried = first.processor
   loop {
     invariant are_still_right(banks, shortcuts, old shortcuts) and untried.size == banks.size
-    invariant every index, own in banks {
-      every lane: Size { own.lanes.is_open(lane) or not untried[index].is_open(lane) }
-    }
-
+    invariant are_within(untried, banks)
     invariant every slot: Slot {
       every backup: Slot {
         if can_book(banks, backups, job, first.start, slot, backup) {
-          slot.processor != tried
-            and untried[slot.processor / n].is_open(slot.processor % n)
-            and slot.end <= end
+          slot.processor != tried and is_untried<T, n, w>(untried, slot) and slot.end <= end
         }
       }
     }
 
     untried[tried / n] = untried[tried / n].without(tried % n)
-    primary =
-      try earliest_primary(banks, edit shortcuts, window, job.length, index => untried[index])
+    primary = try earliest_primary(banks, edit shortcuts, window, job.length, untried)
     if with_backup(banks, edit shortcuts, backups, job, primary) is some(found) { return found }
     tried = primary.processor
   }

@@ -26,8 +26,10 @@ pub spec fn is_in_bucket(time: Tick, clock: Tick, bucket: Size) -> Bool {
     and (shift == 0 or time >> shift != clock >> shift)
 }
 
-// Returns the first time in a bucket.
-pub inline fn start_of(bucket: Size, clock: Tick) -> Tick {
+// The first time in a bucket.
+pub spec fn first_tick(bucket: Size, clock: Tick) -> Int {
+  opaque
+
   claim every time: Tick {
     if clock <= time and is_in_bucket(time, clock, bucket) {
       clock <= result <= time
@@ -37,6 +39,13 @@ pub inline fn start_of(bucket: Size, clock: Tick) -> Tick {
   } by {
     cases bucket / radix
   }
+
+  shift = bucket / radix * digit_bits
+  if shift < 63 { ((clock >> shift) / radix * radix + bucket % radix) << shift } else { 0 }
+}
+
+pub inline fn start_of(bucket: Size, clock: Tick) -> Tick {
+  claim result == first_tick(bucket, clock)
 
   shift = bucket / radix * digit_bits
   ((clock >> shift) / radix * radix + bucket % radix) << shift
@@ -63,12 +72,12 @@ proof fn bucket_is_kept(clock: Tick, later: Tick, time: Tick, bucket: Size) {
 // times have to move, once it gets there.
 pub proof fn clock_can_move(clock: Tick, first: Size, later: Tick, time: Tick, bucket: Size) {
   require any earliest: Tick { clock <= earliest and is_in_bucket(earliest, clock, first) }
-  require clock <= later <= start_of(first, clock)
+  require clock <= later <= first_tick(first, clock)
   require clock <= time, is_in_bucket(time, clock, bucket), first <= bucket
-  claim start_of(first, clock) <= time
-  claim is_in_bucket(time, later, bucket) or (bucket == first and later == start_of(first, clock))
+  claim first_tick(first, clock) <= time
+  claim is_in_bucket(time, later, bucket) or (bucket == first and later == first_tick(first, clock))
 
-  start = start_of(first, clock)
+  start = first_tick(first, clock)
   buckets_are_in_order(clock, start, first, time, bucket)
   bucket_is_kept(clock, later, time, bucket)
   if is_in_bucket(later, clock, bucket) { buckets_are_in_order(clock, start, first, later, bucket) }

@@ -1,6 +1,35 @@
-// Why each call keeps the scheduler's jobs apart, and its timetable in step with them.
+// Why each call keeps the scheduler's jobs apart and its timetable in step with them, and why its
+// answer depends only on the jobs.
 
 part of backupslots
+
+// The two have the same time, totals, processors and jobs. Their shortcuts may differ, and so may
+// the way that they store things.
+internal spec fn Scheduler.looks_like(self, other: Scheduler) -> Bool {
+  @now == other.now
+    and @totals == other.totals
+    and @backups == other.backups
+    and @processor_count() == other.processor_count()
+    and (every it: Processor { @dead.has(it) == other.dead.has(it) })
+    and every id: Int { @booking(id) == other.booking(id) }
+}
+
+// The ticks of a processor that no job holds.
+spec fn Scheduler.free_ticks(self, processor: Processor) -> Ticks {
+  opaque
+
+  claim every time: Int {
+    result.has(time) == (0 <= time < Int.max_value() and not @is_held(processor, time))
+  }
+
+  all_ticks().filter(time => not @is_held(processor, time))
+}
+
+spec fn Scheduler.is_held(self, processor: Processor, time: Int) -> Bool {
+  any it: Held {
+    is_booked(@pending, @backups, it) and it.lane == processor and it.span.has(time)
+  }
+}
 
 // A job's reservations are in the timetable at this time, if they include it.
 proof fn reservations_are_held(scheduler: Scheduler, booked: Booking, time: Tick) {

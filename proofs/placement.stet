@@ -21,6 +21,17 @@ spec fn are_still_right<T: Offset, n, w>(
   }
 }
 
+spec fn is_untried<T: Offset, n, w>(untried: [Lanes<T, w>], slot: Slot) -> Bool {
+  untried.get(slot.processor / n) is not some(lanes) or lanes.is_open(slot.processor % n)
+}
+
+// No lane is open that its bank has closed.
+spec fn are_within<T: Offset, n, w>(untried: [Lanes<T, w>], banks: [Bank<T, n, w>]) -> Bool {
+  untried.size <= banks.size and every index, lanes in untried {
+    every lane: Size { banks[index].lanes.is_open(lane) or not lanes.is_open(lane) }
+  }
+}
+
 // A primary could have this slot.
 spec fn is_candidate<T: Offset, n, w>(
   banks: [Bank<T, n, w>],
