@@ -65,10 +65,8 @@ pub fn Agenda.finish_until(edit self, time: Tick) -> List<Booking> {
   var finished = List<Booking>()
   while @buckets.first() is some(bucket) {
     invariant @clock <= time and @is_left_of(old self, finished) and @comes_after(finished)
-    invariant every done in finished { done.running_slot().end <= time }
 
     start = wheel.start_of(bucket, @clock)
-    prove @clock <= start and is_in_bucket(start, @clock, bucket)
     if start > time {
       prove every id: Int {
         if @buckets.get(id) is some(filed) {
@@ -174,7 +172,6 @@ fn sort_from(edit bookings: [Booking], first: Size) {
 
   bookings[first..].sort_by(it => it.id)
   prove is_permutation(bookings, old bookings)
-  prove is_in_admission_order(bookings[first..])
 }
 
 // Moves the clock to the first bucket, and that bucket's jobs to lower levels.
@@ -220,7 +217,6 @@ pub fn Agenda.apply(edit self, failure: Failure) -> Impact {
 
   var report = Report.new()
   for bucket in 0..@buckets.count() {
-    invariant @clock == old @clock
     invariant every id: Int { report.describes(id, (old self).get(id), @get(id)) }
 
     // A job that has moved to a later bucket is met again, but the rule has no more effect on it.
@@ -257,7 +253,6 @@ fn Agenda.apply_to_bucket(edit self, bucket: Size, failure: Failure, edit report
 
   items = @buckets.drain(bucket)
   for at, item in items {
-    invariant @clock == old @clock
     invariant every i in at..items.size {
       @buckets.get(items[i].id) is none
         and @packer.can_unpack(items[i])

@@ -28,7 +28,7 @@ pub spec fn stretch(time: Tick, bits: Bits) -> Span {
 }
 
 pub inline fn aligned_span(time: Tick, bits: Bits) -> Span {
-  claim result == stretch(time, bits) by { cases bits }
+  claim result == stretch(time, bits)
 
   low = Int.max_value() >> (63 - bits)
   Span { start: time & ~low, end: min(time | low, Int.max_value() - 1) + 1 }
@@ -43,14 +43,10 @@ pub fn halves(time: Tick, bits: Bits) -> (Span, Span) {
     and result.1.start < result.1.end
   claim every other: Tick {
     if result.0.has(other) { stretch(other, bits - 1) == result.0 }
-  } by {
-    cases bits
   }
 
   claim every other: Tick {
     if result.1.has(other) { stretch(other, bits - 1) == result.1 }
-  } by {
-    cases bits
   }
 
   Span { start, end } = aligned_span(time, bits)
@@ -64,8 +60,6 @@ pub proof fn same_index_same_stretch(time: Tick, other: Tick, bits: Bits) {
   claim if index_of(other, bits) == index_of(time, bits) {
     stretch(other, bits) == stretch(time, bits)
   }
-
-  cases bits
 }
 
 pub proof fn wider_index(time: Tick, bits: Int, wider: Int) {
@@ -80,16 +74,11 @@ pub proof fn same_wider_index(time: Tick, other: Tick, bits: Int, wider: Int) {
   claim if index_of(time, bits) == index_of(other, bits) {
     index_of(time, wider) == index_of(other, wider)
   }
-
-  wider_index(time, bits, wider)
-  wider_index(other, bits, wider)
 }
 
 pub proof fn stretches_are_whole(time: Tick, bits: Bits) {
   claim every other: Tick {
     if stretch(time, bits).has(other) { stretch(other, bits) == stretch(time, bits) }
-  } by {
-    same_index_same_stretch(time, other, bits)
   }
 }
 

@@ -257,7 +257,8 @@ inline fn Scheduler.choose(edit self, job: Job) -> Placement fails Refusal {
   if (job.deadline - max(job.ready, @now)) / 2 < job.length { fail :too_tight }
   if @processor_count() - @dead.size < 2 { fail :too_few_processors }
 
-  proof timetable_is_tidy(self)
+  // The searches rely on the overlap rule, so this is where it keeps itself true.
+  prove @timetable.is_tidy(@now)
   found = @timetable.place(edit @shortcuts, @backups, job, @now)
   proof timetable_chooses_by_the_rule(old self, job, found)
   found else fail :no_room
@@ -428,6 +429,7 @@ pub fn Scheduler.fail_processor(edit self, processor: Processor) -> ignorable Im
   proof failure_follows_the_rule(old self, death, @pending)
   proof failure_keeps_jobs_apart(old self, processor, @pending)
   proof failure_changes_reservations(old self, processor, @pending, impact)
+  proof failure_leaves_no_rival(old self, processor, @pending, @timetable)
   @totals.lost += impact.lost.size
   @ended_since_sweep += impact.lost.size
   impact

@@ -113,6 +113,19 @@ pub inline fn reserve<T: Offset, n, w>(
 
   own = Held { ..held, lane: held.lane % n }
   banks[held.lane / n].timeline.reserve(own)
+
+  // The trees have to lose just the time that the lane does.
+  spec (before, after) = ((old banks)[held.lane / n].timeline, banks[held.lane / n].timeline)
+  prove every lane in 0..n {
+    every purpose: Purpose {
+      every time: Tick {
+        after.blocks(lane, purpose, time)
+          == (before.blocks(lane, purpose, time)
+            or (lane == own.lane and own.blocks(purpose, time)))
+      }
+    }
+  }
+
   if not shortcuts[held.lane].is_empty() { shortcuts[held.lane].note_reserved(own) }
 }
 
@@ -159,11 +172,6 @@ pub fn call_on<T: Offset, n, w>(edit banks: [Bank<T, n, w>], holder: Holder) -> 
 
   var displaced = Set<Held>()
   for index in 0..banks.size {
-    invariant have_same_lanes(banks, old banks)
-    invariant every done in 0..index {
-      banks[done].timeline.has_called_on((old banks)[done].timeline, holder)
-    }
-
     invariant every later in index..banks.size { identical(banks[later], (old banks)[later]) }
     invariant every it: Held {
       it.holder == holder
@@ -190,15 +198,7 @@ fn add_all(edit all: Set<Held>, found: [Held], first: Processor) {
         or (it.lane >= first and found.has(Held { ..it, lane: it.lane - first })))
   }
 
-  for done, held in found {
-    invariant every it: Held {
-      all.has(it)
-        == ((old all).has(it)
-          or (it.lane >= first and found[..done].has(Held { ..it, lane: it.lane - first })))
-    }
-
-    all.add(Held { ..held, lane: first + held.lane })
-  }
+  for held in found { all.add(Held { ..held, lane: first + held.lane }) }
 }
 
 pub fn set_open<T: Offset, n, w>(
@@ -217,12 +217,5 @@ pub fn forget_until<T: Offset, n, w>(edit banks: [Bank<T, n, w>], time: Tick) {
   claim have_same_lanes(banks, old banks)
   claim every index, bank in banks { bank.timeline.agrees_with((old banks)[index].timeline, time) }
 
-  for edit bank in banks {
-    invariant have_same_lanes(banks, old banks)
-    invariant every index in 0..banks.size {
-      banks[index].timeline.agrees_with((old banks)[index].timeline, time)
-    }
-
-    bank.timeline.forget_until(time)
-  }
+  for edit bank in banks { bank.timeline.forget_until(time) }
 }

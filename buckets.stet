@@ -61,7 +61,6 @@ pub inline fn Buckets.first(self) -> Size? {
 
   word = try @occupied.find_where(it => it != 0)
   bucket: Size = word * word_bits + @occupied[word].trailing_zeros()
-  prove is_marked(@occupied, bucket)
   prove @get(@stacks.items(bucket)[0].id)?.bucket == bucket
   bucket
 }

@@ -82,7 +82,6 @@ fn Shortcuts.charge<T: Offset, n>(
 
   for number in @lists.size..number_of(purpose) + 1 {
     invariant @lists.size == number
-    invariant every at, it in @lists { it.purpose == purpose_of(at) }
     invariant every it: Purpose {
       every time: Tick { @say_free(it, time) == (old self).say_free(it, time) }
     }
@@ -218,7 +217,6 @@ fn read_backward<T: Offset, n>(
   while end - window.start >= length {
     invariant checked <= end <= window.end
       and has_all(free, max(max(checked, end - length), window.start), end)
-    invariant slots_are_within(free, window, length, 0, end - length)
 
     if end - checked >= length { return Span { start: end - length, end } }
     page = timeline.widest_page_at(checked - 1)
@@ -347,7 +345,6 @@ fn reopen<T: Offset, n>(
 
   gaps = gaps_in(timeline, lane, purpose, span)
   for done, gap in gaps {
-    invariant tree.is_valid()
     invariant every time: Int {
       tree.has(time) == ((old tree).has(time) or any at in 0..done { gaps[at].has(time) })
     }
@@ -371,7 +368,6 @@ pub fn ticks_held<T: Offset, n>(
   if shortcuts.tree(:primary) is some(tree) {
     proof tree_is_right(shortcuts, timeline, lane, :primary, span.start)
     while tree.first_within(rest) is some(gap) {
-      invariant span.start <= rest.start <= rest.end and rest.end == span.end
       invariant held == count_held(free, span.start, rest.start)
 
       proof free_time.count_passes_gap(free, span.start, rest.start, gap)
@@ -380,8 +376,7 @@ pub fn ticks_held<T: Offset, n>(
     }
   } else {
     gaps = gaps_in(timeline, lane, :primary, span)
-    for done, gap in gaps {
-      invariant rest.start == if done == 0 { span.start } else { gaps[done - 1].end }
+    for gap in gaps {
       invariant held == count_held(free, span.start, rest.start)
 
       proof free_time.count_passes_gap(free, span.start, rest.start, gap)
@@ -473,13 +468,6 @@ pub fn Shortcuts.forget_until(edit self, now: Tick) {
   }
 
   for edit list in @lists {
-    invariant every at, it in @lists { it.purpose == purpose_of(at) }
-    invariant every purpose: Purpose {
-      every time: Tick {
-        time < now or @say_free(purpose, time) == (old self).say_free(purpose, time)
-      }
-    }
-
     if edit list.tree is some(tree) { tree.forget_until(now) }
   }
 }

@@ -18,8 +18,6 @@ pub spec fn all_ticks() -> Ticks {
 
 proof fn ticks_before(end: Int, time: Int) {
   claim range_list(0, end).has(time) == (0 <= time < end)
-
-  if 0 <= time < end { prove range_list(0, end)[time] == time }
 }
 
 pub spec fn has_all(free: Ticks, start: Int, end: Int) -> Bool {
@@ -97,7 +95,6 @@ pub proof fn count_passes_gap(free: Ticks, start: Int, counted: Int, gap: Span) 
   claim count_held(free, start, gap.end) == count_held(free, start, counted) + gap.start - counted
 
   count_goes_on(free, start, counted, gap.start)
-  count_goes_on(free, start, gap.start, gap.end)
 }
 
 pub proof fn counts_agree(a: Ticks, b: Ticks, start: Int, end: Int) {

@@ -116,7 +116,6 @@ pub fn Gaps.first_within(self, window: Span) -> Span? {
   at = @count_ended_by(window.start)
   entry = try @entries.get(at)
   proof ends_are_free(self)
-  proof children_are_within_entries(self)
   if not @is_leaf() { return @children[at].first_within(window) }
   found = Span { start: max(entry.start, window.start), end: min(entry.end, window.end) }
   if found.start < found.end { found } else { none }
@@ -138,12 +137,7 @@ pub fn Gaps.reserve_rest(edit self, span: Span) {
   claim @is_valid()
     and every time: Int { @has(time) == ((old self).has(time) and not span.has(time)) }
 
-  while @first_within(span) is some(free) {
-    invariant @is_valid()
-      and every time: Int { span.has(time) or @has(time) == (old self).has(time) }
-
-    @reserve(free)
-  }
+  while @first_within(span) is some(free) { @reserve(free) }
 }
 
 // Makes a span free. None of it may be free already.
@@ -181,7 +175,6 @@ fn Gaps.drop_ended(edit self, time: Tick) {
   }
 
   if @is_leaf() { return }
-  proof children_are_within_entries(self)
   @children[0].drop_ended(time)
   @refresh(0)
 }
@@ -231,8 +224,6 @@ fn Gaps.join(edit self, span: Span) {
 
   proof ends_are_free(self)
   proof children_are_within_entries(self)
-  prove every time in whole.start..whole.end { not @has(time) }
-  prove at + 1 == @entries.size or whole.end < @entries[at + 1].start
 
   // allow(may-not-terminate): each call goes down one level of the tree.
   @children[at].join(whole)
@@ -254,9 +245,7 @@ fn Gaps.take_first_gap(edit self, at: Size) -> Span {
     }
   }
 
-  proof children_are_within_entries(self)
   taken = @children[at].first_gap()
-  prove @children[at].has(taken.end - 1) and not @has(taken.end)
   @children[at].cut(taken)
   @refresh(at)
   taken
@@ -269,7 +258,6 @@ fn Gaps.join_in_leaf(edit self, at: Size, span: Span) {
   claim @is_valid() and every time: Int { @has(time) == ((old self).has(time) or span.has(time)) }
 
   proof ends_are_free(self)
-  prove not @has(span.start)
   if at == @entries.size or span.end < @entries[at].start {
     return @entries.insert(at, gap(span.start, span.end))
   }
@@ -307,7 +295,6 @@ fn Gaps.refresh(edit self, at: Size) {
     @entries[at] = @children[at].summary()
   }
 
-  prove every time: Int { @has_below(time) == (old self).has_below(time) }
   proof children_are_within_entries(self)
 }
 
@@ -320,13 +307,9 @@ fn Gaps.fit_root(edit self) {
     upper = @split()
     lower = replace(edit self, Gaps { entries: [] })
     self = Gaps { entries: [lower.summary(), upper.summary()], children: [lower, upper] }
-    proof children_are_within_entries(self)
   }
 
   while @children.size == 1 {
-    invariant @is_valid() and every time: Int { @has(time) == (old self).has(time) }
-
-    proof children_are_within_entries(self)
     only = @children.remove(0)
     self = only
   }

@@ -159,12 +159,6 @@ inline fn open_row<T: Offset, n>(edit rows: [Row<T, n>], lane: Size, closes: T) 
   }
 
   for at in reverse 1..rows.size {
-    invariant every i in 0..at { rows[i] == (old rows)[i] }
-    invariant every i in at..rows.size {
-      rows[i].is_with((old rows)[i], lane, (old rows)[i - 1].get(lane))
-        and rows[i].closes[lane] > closes
-    }
-
     before = rows[at - 1].get(lane)
     if before.closes <= closes { return at }
     rows[at].set(lane, before)
@@ -237,7 +231,6 @@ pub fn write_part<T: Offset, n>(
 
   var used: Size = 0
   for lane in 0..n {
-    invariant used <= out.size and is_page(out, part)
     invariant every k in 0..n {
       every at in 0..out.size {
         if k >= lane or at >= used { out[at].closes[k] == T.last() }
@@ -294,7 +287,6 @@ inline fn write_lane<T: Offset, n>(
   shift = T.of_int(T.origin_for(part.start) - origin)
   var count: Size = 0
   for done, row in rows {
-    invariant count <= out.size and is_page(out, part)
     invariant count == 0
       or done == rows.size
       or out[count - 1].closes[lane].int() + shift.int() <= rows[done].closes[lane].int()

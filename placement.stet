@@ -104,7 +104,6 @@ inline fn earliest_primary<T: Offset, n, w>(
 
   var best: Slot? = none, rest = window
   for index in 0..banks.size {
-    invariant are_still_right(banks, shortcuts, old shortcuts) and rest.start == window.start
     invariant if best is some(it) {
       it.processor / n < index
         and window.start < it.start
@@ -172,9 +171,7 @@ inline fn primary_in_bank<T: Offset, n, w>(
   }
 
   proof first_offer_is_earliest(banks, index, lanes, window, length, found)
-  slot = slot_for(try found, index * n, length)
-  proof bank.usable_is_slot(banks, :primary, window, length, slot)
-  slot
+  slot_for(try found, index * n, length)
 }
 
 // `first` is the processor in lane 0.
@@ -204,8 +201,6 @@ fn far_primary<T: Offset, n, w>(
     } else {
       rest == window
     }
-
-    invariant is_first_offer(timeline, lanes, window, length, best, lane)
 
     if not lanes.is_open(lane) { continue }
     proof free_time.narrower_window(timeline.usable(lane, :primary), window, rest, length)
@@ -246,8 +241,6 @@ simd fn with_later_primary<T: Offset, n, w>(
   window = Span { start: first.start, end }
   var untried = banks.map(it => it.lanes), tried = first.processor
   loop {
-    invariant are_still_right(banks, shortcuts, old shortcuts) and untried.size == banks.size
-    invariant are_within(untried, banks)
     invariant every slot: Slot {
       every backup: Slot {
         if can_book(banks, backups, job, first.start, slot, backup) {
@@ -278,7 +271,7 @@ inline fn with_backup<T: Offset, n, w>(
 
   var best: Placement? = none
   for index in 0..banks.size {
-    invariant are_still_right(banks, shortcuts, old shortcuts)
+    // `best` is the answer for the banks so far.
     invariant is_best_among(banks, backups, job, primary, 0, index * n, best)
 
     found = backup_in_bank(banks, index, edit shortcuts, backups, job, primary) else continue
@@ -349,7 +342,6 @@ fn far_backup<T: Offset, n, w>(
   for lane in 0..n {
     invariant are_still_right(banks, shortcuts, old shortcuts)
       and (best is not some(it) or it.lane < lane)
-    invariant is_best_offer(timeline, lanes, holder, window, length, best, lane)
 
     if not lanes.is_open(lane) { continue }
     offer = far_offer(timeline, edit shortcuts[index * n + lane], lane, holder, window, length)

@@ -70,6 +70,7 @@ pub fn refusal_changes_no_answer(scheduler: Scheduler, job: Job, later: [Call]) 
   var asked = copy scheduler, untouched = copy scheduler
   if admission(edit asked, job) is :booked(_) { return true }
   for call in later {
+    // The refusal only changed the shortcuts, and no call can tell.
     invariant asked.looks_like(untouched)
 
     if not answer_alike(edit asked, edit untouched, call) { return false }
@@ -142,13 +143,6 @@ proof fn sorted_alike_are_equal(a: [Booking], b: [Booking], count: Int) {
   claim every at in 0..=count { a.get(at) == b.get(at) }
 
   if count > 0 { sorted_alike_are_equal(a, b, count - 1) }
-  if count < a.size {
-    prove a.has(a[count]) and any at in count..b.size { b[at] == a[count] }
-  }
-
-  if count < b.size {
-    prove b.has(b[count]) and any at in count..a.size { a[at] == b[count] }
-  }
 }
 
 // Whichever processor dies, a protected job is left with a whole slot elsewhere, in time.

@@ -119,7 +119,6 @@ pub fn Stacks.list(self, stack: Size) -> List<Packed> {
   for at in reverse 0..own.size {
     invariant at == 0 or chunk == own.chain[(at - 1) / chunk_size]
     invariant list.size == own.size - at
-    invariant every k in 0..list.size { identical(list[k], own.items[own.size - 1 - k]) }
 
     list.push(@chunks[chunk].items[at % chunk_size])
     if at % chunk_size == 0 { chunk = @chunks[chunk].below }

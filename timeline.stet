@@ -131,7 +131,6 @@ pub inline fn Timeline.page_at(self, time: Tick) -> Page<T, n> {
   claim result.span.end - result.span.start <= 1 << T.page_bits
 
   link = @trie.link_at(time)
-  prove time == Int.max_value() or @trie.page(time) == link.extent(time)
   Page { rows: rows_of(@rows, link), span: aligned_span(time, link.bits) }
 }
 
@@ -297,8 +296,6 @@ pub simd fn Timeline.call_on(edit self, holder: Holder) -> List<Held> {
 
   var found = List<Held>(), done: Tick = 0
   while done < Int.max_value() {
-    invariant identical(@trie, old @trie)
-      and (@trie.page(done) is not some(next) or next.span.start == done)
     invariant every time: Tick {
       every it: Held {
         @holds(time, it)

@@ -208,18 +208,10 @@ fn Trie.make_slot(edit self, time: Tick) -> Branch {
   claim @has_pages_of(old self) and @is_leaf_for(result, time) and @shows_page_of(time, result.bits)
   claim result.bits <= @slots.items[result.slot].bits
 
-  while time >> @root_bits != 0 {
-    invariant @has_pages_of(old self)
-
-    @grow_root()
-  }
+  while time >> @root_bits != 0 { @grow_root() }
 
   var branch = @locate(time)
-  while @slots.items[branch.slot].bits < branch.bits {
-    invariant @has_pages_of(old self) and @is_leaf_for(branch, time)
-
-    branch = @branch_out(branch, time)
-  }
+  while @slots.items[branch.slot].bits < branch.bits { branch = @branch_out(branch, time) }
 
   proof leaf_shows_page(self, time, branch.bits)
   branch
@@ -268,7 +260,6 @@ fn double(edit landmarks: List<Landmark>) {
     if are_landmarks(old landmarks, nodes) { are_landmarks(landmarks, nodes) }
   }
 
-  proof wider_mask(landmarks.size)
   landmarks.append(copy landmarks)
 }
 
@@ -316,9 +307,7 @@ fn Trie.forget(edit self, branch: Branch, time: Tick) {
   if not link.is_node() { return }
 
   bits = branch.bits - digit_bits
-  proof aligned.wider_index(time, bits, branch.bits)
   (low, current) = (branch.index * radix, time >> bits)
-  prove current == index_of(time, bits)
   for index in low..min(low + radix - 1, current) + 1 {
     invariant @has_only_dropped(old self, time) and @is_pruned_from(old self, bits)
     invariant every over in low..min(index, current) { not @nodes.has((over, bits)) }

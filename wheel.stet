@@ -56,16 +56,6 @@ pub inline fn is_one_tick(bucket: Size) -> Bool { bucket < radix }
 pub proof fn buckets_are_in_order(clock: Tick, a: Tick, a_bucket: Size, b: Tick, b_bucket: Size) {
   require clock <= a, clock <= b, is_in_bucket(a, clock, a_bucket), is_in_bucket(b, clock, b_bucket)
   claim if a_bucket < b_bucket { a < b }
-
-  cases a_bucket / radix, b_bucket / radix
-}
-
-// A time stays in its bucket until the clock reaches that bucket.
-proof fn bucket_is_kept(clock: Tick, later: Tick, time: Tick, bucket: Size) {
-  require clock <= later <= time, is_in_bucket(time, clock, bucket)
-  claim is_in_bucket(later, clock, bucket) or is_in_bucket(time, later, bucket)
-
-  cases bucket / radix
 }
 
 // The clock can move as far as the start of the first bucket that's in use, and only that bucket's
@@ -79,6 +69,5 @@ pub proof fn clock_can_move(clock: Tick, first: Size, later: Tick, time: Tick, b
 
   start = first_tick(first, clock)
   buckets_are_in_order(clock, start, first, time, bucket)
-  bucket_is_kept(clock, later, time, bucket)
   if is_in_bucket(later, clock, bucket) { buckets_are_in_order(clock, start, first, later, bucket) }
 }

@@ -41,16 +41,6 @@ proof fn reservations_are_held(scheduler: Scheduler, booked: Booking, time: Tick
   }
 }
 
-proof fn timetable_is_tidy(scheduler: Scheduler) {
-  claim scheduler.timetable.is_tidy(scheduler.now)
-
-  prove every id: Int {
-    if scheduler.booking(id) is some(booked) and booked.status == :protected {
-      scheduler.timetable.has_no_rival(scheduler.backups.spare(booked))
-    }
-  }
-}
-
 // If two slots overlap, this is the last tick that they share.
 spec fn last_shared(a: Slot, b: Slot) -> Tick { max(min(a.end, b.end) - 1, 0) }
 
@@ -133,18 +123,6 @@ proof fn timetable_chooses_by_the_rule(scheduler: Scheduler, job: Job, found: Pl
 proof fn sharing_is_the_same(scheduler: Scheduler, slot: Slot) {
   require slot.start >= scheduler.now
   claim scheduler.shared_in(slot) == scheduler.timetable.shared_in(slot)
-
-  prove every time in slot.start..slot.end {
-    scheduler.is_held(slot.processor, time)
-      == scheduler.timetable.blocks(slot.processor, :primary, time)
-  }
-
-  free_time.counts_agree(
-    scheduler.free_ticks(slot.processor),
-    scheduler.timetable.usable(slot.processor, :primary),
-    slot.start,
-    slot.end,
-  )
 }
 
 proof fn room_is_the_same(scheduler: Scheduler, new: Booking) {
@@ -166,8 +144,6 @@ proof fn room_is_the_same(scheduler: Scheduler, new: Booking) {
   if timetable.is_free_for(running(new)) and timetable.is_free_for(backups.spare(new)) {
     free_time_keeps_the_rule(scheduler, new)
   }
-
-  unfold scheduler.can_book(new.job, new.primary, new.backup)
 }
 
 // A search may use just the slots that could be reserved.
@@ -191,8 +167,6 @@ proof fn usable_is_free(scheduler: Scheduler, purpose: Purpose, slot: Slot, held
       }
     }
   }
-
-  unfold timetable.can_use(purpose, slot)
 }
 
 proof fn reservations_are_apart(scheduler: Scheduler, booked: Booking) {
@@ -363,6 +337,36 @@ spec fn is_left_after(before: Scheduler, dead: Processor, held: page.Held) -> Bo
   held.lane != dead and (is_called or is_kept)
 }
 
+// From now on that's the overlap rule, and a slot that has begun had no rival before.
+proof fn failure_leaves_no_rival(
+  before: Scheduler,
+  dead: Processor,
+  after: Agenda,
+  timetable: Timetable,
+) {
+  require follows_failure(after, before, dead), after.clock == before.now
+  require is_timetable_of(timetable, after, before.backups)
+  require every time: Tick {
+    every it: Held {
+      if timetable.holds(time, it) {
+        before.timetable.holds(time, it)
+          or before.timetable.holds(time, Held { ..it, holder: backups_of(dead) })
+      }
+    }
+  }
+
+  claim every id: Int {
+    if after.get(id) is some(booked) { timetable.has_no_rival(running(booked)) }
+  }
+
+  failure_keeps_jobs_apart(before, dead, after)
+  prove every id: Int {
+    if after.get(id) is some(booked) and booked.running_slot().start < before.now {
+      before.timetable.has_no_rival(running(booked))
+    }
+  }
+}
+
 internal proof fn lookalikes_choose_alike(a: Scheduler, b: Scheduler, job: Job) {
   require a.looks_like(b)
   claim a.dead.size == b.dead.size
@@ -372,7 +376,6 @@ internal proof fn lookalikes_choose_alike(a: Scheduler, b: Scheduler, job: Job) 
     }
   }
 
-  prove a.dead == b.dead
   prove every primary: Slot {
     every backup: Slot {
       a.can_book(job, primary, backup) == b.can_book(job, primary, backup)
@@ -383,14 +386,7 @@ internal proof fn lookalikes_choose_alike(a: Scheduler, b: Scheduler, job: Job) 
     is_booked(a.pending, a.backups, it) == is_booked(b.pending, b.backups, it)
   }
 
-  prove every slot: Slot { a.shared_in(slot) == b.shared_in(slot) } by {
-    free_time.counts_agree(
-      a.free_ticks(slot.processor),
-      b.free_ticks(slot.processor),
-      slot.start,
-      slot.end,
-    )
-  }
+  prove every slot: Slot { a.shared_in(slot) == b.shared_in(slot) }
 }
 
 internal proof fn lookalikes_displace_alike(a: Scheduler, b: Scheduler, dead: Processor) {

@@ -10,14 +10,10 @@ proof fn tree_is_right<T: Offset, n>(
   now: Tick,
 ) {
   require shortcuts.follow(timeline, lane, now)
-  claim if shortcuts.tree(purpose) is some(tree) {
+  claim if shortcuts.tree(purpose) returns some(tree) {
     every time: Tick {
       time < now or tree.has(time) == timeline.usable(lane, purpose).has(time)
     }
-  }
-
-  prove every time: Tick {
-    shortcuts.say_free(purpose, time) == shortcuts.tree(purpose)?.has(time)
   }
 }
 

@@ -68,16 +68,9 @@ proof fn slot_is_in_one_entry(node: Gaps, window: Span, length: Length, start: I
 
   at = node.entries.find_where(entry => entry.has(start)) else never
   prove not node.ticks().has(node.entries[at].end)
-  prove start + length <= node.entries[at].end
   if not node.is_leaf() {
-    prove every time in start..start + length {
-      node.ticks().has(time) and node.children[at].ticks().has(time)
-    }
-
     slot_is_in_one_entry(node.children[at], window, length, start)
   }
-
-  prove node.has_slot_at(at, window, length, start)
 }
 
 spec fn Gaps.has_slot_at(self, at: Int, window: Span, length: Length, start: Int) -> Bool {
@@ -104,8 +97,5 @@ proof fn slots_are_in_entries(node: Gaps, window: Span, length: Length) {
         is_slot(node.ticks(), window, length, start)
       }
     }
-  } by {
-    children_are_within_entries(node)
-    free_time.slots_carry_over(child.ticks(), node.ticks(), window, length)
   }
 }

@@ -137,7 +137,6 @@ proof fn forward_finds_first_fit<T: Offset, n>(
   if done > 0 {
     forward_finds_first_fit(found, lane, from, length, done - 1)
     row_is_in_the_way(found, done - 1, lane, :primary, length)
-    unfold is_page(found.rows, found.span)
   }
 }
 
@@ -190,7 +189,6 @@ proof fn reading_forward<T: Offset, n>(
 
   page_can_be_trusted(timeline, found, lane, :primary, window.start)
   forward_finds_first_fit(found, lane, from, length, found.rows.size)
-  prove found.is_first_fit(lane, from, length, start)
   free_time.slots_carry_over(free, found.usable(lane, :primary), window, length)
 }
 
@@ -224,7 +222,6 @@ proof fn backward_finds_last_fit<T: Offset, n>(
     backward_finds_last_fit(found, lane, own, from, length, now, done + 1)
     row_is_in_the_way(found, done, lane, :backup(own), length)
     prove found.rows[done].closes[lane] <= found.rows[done].reopens[lane]
-    unfold found.ends_in_order(lane, :backup(own), now)
   }
 }
 
@@ -303,11 +300,8 @@ proof fn tally_counts_held<T: Offset, n>(
     counted = origin + min(tally(found.rows, lane, low, high, done - 1).edge, high)
     closes = max(origin + min(row.closes[lane].int(), high), counted)
     reopens = max(origin + min(row.reopens[lane].int(), high), counted)
-    prove closes <= reopens and has_all(free, counted, closes) by {
-      unfold is_page(found.rows, found.span)
-    }
+    prove closes <= reopens and has_all(free, counted, closes)
 
-    prove has_none(free, closes, reopens)
     if low <= high {
       free_time.count_goes_on(free, origin + low, counted, closes)
       free_time.count_goes_on(free, origin + low, closes, reopens)
@@ -339,11 +333,9 @@ proof fn counting_a_page<T: Offset, n>(
   tally_counts_held(found, lane, low, high, found.rows.size)
   if low <= high {
     counted = origin + min(tally(found.rows, lane, low, high, found.rows.size).edge, high)
-    prove has_all(local, counted, origin + high)
     free_time.count_goes_on(local, origin + low, counted, origin + high)
     page_knows_its_own_time(timeline, found, lane, :primary)
     free_time.counts_agree(free, local, origin + low, origin + high)
-    free_time.count_goes_on(free, end - length, origin + low, origin + high)
   }
 }
 

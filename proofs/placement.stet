@@ -144,14 +144,6 @@ proof fn best_offer_is_best<T: Offset, n, w>(
     }
   } by {
     bank.usable_is_slot(banks, :backup(holder), window, job.length, other)
-    prove near_search.is_no_better(
-      banks[index].timeline,
-      other.processor % n,
-      holder,
-      window,
-      job.length,
-      offer,
-    )
     prove every own: Offer {
       if own.is_made_by(banks[index].timeline, holder, window, job.length)
           and own.lane == other.processor % n
@@ -188,8 +180,6 @@ proof fn offer_is_latest<T: Offset, n, w>(
   claim is_latest_backup(banks, backups, job, primary, slot)
     and offer.shared == shared_in(banks, slot)
 
-  unfold offer.is_made_by(banks[slot.processor / n].timeline, holder, window, job.length)
-  bank.usable_is_slot(banks, :backup(holder), window, job.length, slot)
   prove every other: Slot {
     if can_back_up(banks, backups, job, primary, other) and other.processor == slot.processor {
       other.start <= slot.start

@@ -134,8 +134,6 @@ proof fn blocked_ticks_are_stored<T: Offset, n>(found: Page<T, n>, lane: Size, p
       stores(found.rows, found.span, found.held(at, lane))
         and row.stores(found.origin(), found.held(at, lane))
     }
-  } by {
-    row_is_stored(found, at, lane)
   }
 }
 
@@ -174,12 +172,8 @@ proof fn stored_is_held<T: Offset, n>(
     or rival == held
     or not (rival.excludes(held) and rival.span.overlaps(held.span))
 
-  page.stored_touches_page(found.rows, found.span, held)
-  page.stored_touches_page(found.rows, found.span, rival)
   first = max(held.span.start, found.span.start)
-  prove held.span.end <= now or timeline.holds(max(first, now), held)
   prove timeline.holds(max(first, rival.span.start), rival) or not rival.span.overlaps(held.span)
-  unfold timeline.is_tidy(now)
 }
 
 // A search can go by this page within its span, and can skip whatever the page has in its way.
@@ -222,10 +216,7 @@ pub proof fn page_can_be_trusted<T: Offset, n>(
     }
   } by {
     row_is_stored(found, i, lane)
-    row_is_stored(found, j, lane)
-    prove found.rows[i].closes[lane] <= found.rows[j].closes[lane] by {
-      unfold is_page(found.rows, found.span)
-    }
+    prove found.rows[i].closes[lane] <= found.rows[j].closes[lane]
 
     stored_is_held(timeline, found, found.held(i, lane), found.held(j, lane), now)
   }

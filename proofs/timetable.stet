@@ -54,14 +54,6 @@ proof fn banks_have_same_room<T: Offset, n, w>(timetable: Timetable, banks: [Ban
     if timetable.is_open(slot.processor) {
       timetable.shared_in(slot) == bank.shared_in(banks, slot)
     }
-  } by {
-    lane_has_same_time(timetable, banks, :primary, slot)
-    free_time.counts_agree(
-      timetable.usable(slot.processor, :primary),
-      banks[slot.processor / n].timeline.usable(slot.processor % n, :primary),
-      slot.start,
-      slot.end,
-    )
   }
 }
 

@@ -174,7 +174,6 @@ proof fn leaf_shows_page(trie: Trie, time: Tick, bits: Bits) {
     aligned.same_index_same_stretch(time, other, bits)
     aligned.same_index_same_stretch(time, other, link.bits)
     aligned.same_wider_index(time, other, min(bits, link.bits), max(bits, link.bits))
-    prove trie.link_for(other, bits) == link
     leaf_has_page(trie, other, bits)
   }
 }
@@ -208,7 +207,6 @@ proof fn root_covers(trie: Trie) {
   claim every time: Tick {
     if time >= end { trie.page(time) is none } else { time >> trie.root_bits == 0 }
   } by {
-    aligned.same_index_same_stretch(0, time, trie.root_bits)
     find_leaf(trie, time)
   }
 }
@@ -219,11 +217,7 @@ proof fn past_the_root(trie: Trie, time: Tick, bits: Bits) {
     if stretch(time, bits).has(other) { trie.page(other) is none }
   } by {
     aligned.same_index_same_stretch(time, other, bits)
-    if bits <= trie.root_bits {
-      aligned.same_wider_index(time, other, bits, trie.root_bits)
-    } else {
-      aligned.same_wider_index(0, other, trie.root_bits, bits)
-    }
+    if bits <= trie.root_bits { aligned.same_wider_index(time, other, bits, trie.root_bits) }
 
     find_leaf(trie, other)
   }
@@ -348,8 +342,6 @@ proof fn neighbors(index: Tick, bits: Bits) {
   claim every other: Tick {
     are_neighbors(index, other, bits) == (low <= other < low + (1 << bits))
   }
-
-  cases bits
 }
 
 proof fn closer_neighbors(bits: Int, wider: Int) {
@@ -358,15 +350,5 @@ proof fn closer_neighbors(bits: Int, wider: Int) {
     every b: Tick { are_neighbors(a, b, wider) or not are_neighbors(a, b, bits) }
   } by {
     aligned.same_wider_index(a, b, bits, wider)
-  }
-}
-
-proof fn wider_mask(size: Size) {
-  claim every district: Tick {
-    if size > 0 and size & (size - 1) == 0 {
-      (2 * size) & (2 * size - 1) == 0
-        and (district & (2 * size - 1) == district & (size - 1)
-          or district & (2 * size - 1) == (district & (size - 1)) + size)
-    }
   }
 }
