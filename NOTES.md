@@ -7,8 +7,8 @@
 ## Rules that must always hold
 1. A job that was accepted finishes by its deadline, even if any one processor dies at any moment.
 2. A job's backup is on another processor than its primary, and starts only once the primary would have ended.
-3. Two reservations share time on a processor only if both are backups and their primaries are on different processors. So no processor is ever asked to run two jobs at once.
-4. A refused job leaves every reservation exactly as it was.
+3. Two reservations share time on a processor only if both are backups that aren't yet needed, and their primaries are on different processors. So no processor is ever asked to run two jobs at once.
+4. A refused job leaves every reservation exactly as it was, and changes no later answer.
 5. When a primary succeeds, its backup's time is free at once, apart from what other backups still hold.
 6. A job is refused only if no primary and backup fit around the reservations that are already there.
 

@@ -56,7 +56,7 @@ A tick in the past for `advance_to`, or a processor that doesn't exist, is a cal
 A job gets the earliest primary that can be given a backup. Each other processor then offers its latest backup slot, and the one that shares the most wins. A slot never moves once it's booked, so a job may be refused that would have fitted in another arrangement.
 
 ## Speed
-Each processor has one ordered gap list, which also says who holds the time between its gaps, so it serves both primaries and backups. The lists of up to 16 processors lie side by side in pages of time, and one vector instruction takes a step along all of them. A list that's often searched over long distances also gets a B-tree, which skips short gaps in logarithmic time. Waiting jobs are kept in a timing wheel, most of them in 24 bytes. A failure makes one pass over the pages and one over the jobs.
+Each processor has one ordered gap list, which also says who holds the time between its gaps, so it serves both primaries and backups. The lists of up to 16 processors lie side by side in pages of time, and one vector instruction takes a step along all of them. A list that's often searched over long distances also gets a B-tree, which skips short gaps in logarithmic time. Waiting jobs are kept in a timing wheel, most of them in 24 bytes. A failure reads every page and every job.
 
 It's fastest while jobs are at most 8,000 ticks long, since times are then stored in 16 bits. The first longer job moves everything to 64 bits for good, and so do jobs that are scattered over a vast time. That takes up to two or three times the time and memory, and changes no answer. Booking a job also takes a step for each page that it spans.
 
@@ -83,16 +83,32 @@ A failure in those backlogs takes 1.2 s and 1.4 s, and the larger needs 510 MB. 
 bench/unusual.stet times other shapes of input. The slowest are jobs that all share one wide window, and jobs whose lengths differ a millionfold, at up to 8 µs each on 16 processors.
 
 ## What's proved
+These hold after any history of calls, for times of any size and any number of processors. The first two are stated in proved.stet, and the rest on `Scheduler`, its methods and `Booking`.
+
+- **An accepted job finishes by its deadline despite any one failure,** whichever processor dies, whenever it does, and whatever else is admitted or repaired meanwhile.
+- **A refusal changes no later answer.** Every later call returns what it would have if the job had never been offered. A refusal leaves the scheduler exactly as it was, apart from a cache for long searches, and that cache always agrees with the reservations.
 - A booking's primary and backup are on different processors. Each is as long as the job, neither starts before the job is ready, and both end by its deadline. The backup starts no earlier than the primary ends. The slots that `admit` returns don't start in the past.
-- A refused job leaves the scheduler exactly as it was, apart from a cache that speeds up long searches.
-- A job is refused as `:too_tight` exactly when there isn't time to run it twice.
-- The rule that decides what a failure leaves of a booking is safe (proved.stet). Whichever processor dies, a job that holds both slots is left with one on another processor, in time. If two such jobs overlap only in backups whose primaries are on different processors, they're never left needing the same time.
+- Two jobs that are waiting or running share time only in backups that neither needs yet, and only if their primaries are on different processors. That covers jobs with one slot left, after any number of failures. With `:separate` they share no time at all. No job holds a slot on a dead processor.
+- Time is free before it's reserved. That isn't checked at run time: a search that could double-book a processor fails the proof.
+- A job is refused exactly when no primary and backup fit around the slots that other jobs still hold, so a success frees its backup at once. The reason is `:too_tight` if there isn't time to run it twice, or else `:too_few_processors` if fewer than two are working. Any other job gets just the slots that the rule under "The calls" gives (choice.stet).
+- A failure reaches every job. One whose primary was on the dead processor runs its backup. One loses its backup only if that was on the dead processor, or overlaps a backup that's now needed. One is lost only if its last slot was on the dead processor. The report lists just those jobs, each once, in the order of admission.
+- Nothing else changes a booking, however it's packed while it waits. `bookings()` lists each one, and `advance_to` returns just those whose slots are over, each once and in order.
+- Each call adds just what it should to the totals, including the ticks that sharing saved.
+
+The proofs are about calls that return. They don't show that a call never panics or that it ends, and they say nothing of time or memory. They take the claims of Stet's standard library as given.
 
 ## What's only tested
-- That admission overlaps nothing but such backups, and that the scheduler applies the failure rule to every job. So the whole promise, that every accepted job finishes on time despite any one failure, is tested and not proved.
-- That a job is refused only if nothing fits, that success frees a backup's time, and the reports and totals.
-- That the cache changes no answer, and that a job is later reported with the slots that it was given.
+- That valid calls return. Indexes and arithmetic that aren't proved safe are checked at run time. So is that time was reserved, and just once, before it's released.
+- That a long run needs no more memory than a short one, and that long searches get their trees.
 
-Random histories of arrivals, failures and repairs are compared with a plain scheduler that tries every tick, and are checked for jobs that ran late, at the same time or on a dead processor. Longer ones, with times of every size, are compared with one that sorts and sweeps. The pages, both searches, the trees and the wheel each have a plain model too. test/scale.stet runs a million jobs through a failure, and test/site.stet checks that a busy site gets the answers that the first version gave.
+Random histories of arrivals, failures and repairs are compared with a plain scheduler that tries every tick. Longer ones, with times of every size, are compared with one that sorts and sweeps. Both kinds are also checked for jobs that ran late, at the same time or on a dead processor, on narrow and wide pages and with up to 35 processors. The pages, both searches, the trees and the wheel each have a plain model too. test/scale.stet runs a million jobs through a failure, and test/site.stet checks that a busy site gets the answers that the first version gave.
 
-Indexes and arithmetic that aren't proved safe are checked at run time, and so is that time was reserved before it's released. That time is free before it's reserved is only tested.
+## Reading the proofs
+Each layer says what it holds by one spec function, and the layer above relies on its claims about that. Most lemmas are in proofs/, and `stet doc FILE --code` prints a file without its proofs.
+
+| Layers, from the bottom up | Described by |
+|-|-|
+| pool, trie | `Trie.page`: which page has a tick |
+| page, timeline, bank, timetable | `holds`: which reservations have a tick |
+| gaps, far_search, near_search, placement | the ticks that a search may use (free_time.stet) |
+| packed, stacks, buckets, wheel, agenda | `Agenda.get`: the job that has an id |
