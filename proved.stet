@@ -79,6 +79,8 @@ pub fn refusal_changes_no_answer(scheduler: Scheduler, job: Job, later: [Call]) 
   are_same(asked.bookings(), untouched.bookings())
     and asked.totals == untouched.totals
     and asked.processor_count() == untouched.processor_count()
+    and asked.now == untouched.now
+    and every it in 0..asked.processor_count() { asked.is_working(it) == untouched.is_working(it) }
 }
 
 type Admission = booked(Booking) | refused(Refusal)
