@@ -51,7 +51,7 @@ pub spec fn is_first_offer<T: Offset, n, w>(
 }
 
 // Of the open lanes' latest slots for a backup, this is the best. It's only none if they have no
-// slots.
+// slots. Only the lanes before `below` count.
 pub spec fn is_best_offer<T: Offset, n, w>(
   timeline: Timeline<T, n>,
   lanes: Lanes<T, w>,

@@ -1,5 +1,7 @@
 // Returns a booking whose times are these distances apart.
 fn spaced(id: Int, ready: Tick, distances: [Int; 4], processors: (Size, Size)) -> Booking {
+  require processors.0 != processors.1, distances.all(it => it >= 0)
+
   [wait, length, between, slack] = distances
   primary = Slot { processor: processors.0, start: ready + wait, end: ready + wait + length }
   start = primary.end + between

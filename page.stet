@@ -392,7 +392,7 @@ pub inline fn call_on<T: Offset, n>(edit rows: [Row<T, n>], holder: Holder) {
   }
 }
 
-// Adds each other reservation that overlaps one of this holder's to `found`, perhaps twice.
+// Adds each other reservation that overlaps one of this holder's to `found`.
 pub inline fn find_in_the_way<T: Offset, n>(
   rows: [Row<T, n>],
   own: Span,

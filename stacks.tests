@@ -4,6 +4,8 @@ import ./ticks { Tick }
 
 // Its primary is on processor 0, and its backup ends `delay` ticks later on processor 1.
 pub fn ending_at(id: Int, end: Tick, delay: Int) -> Booking {
+  require delay >= 1
+
   primary = Slot { processor: 0, start: end - 1, end }
   backup = Slot { processor: 1, start: end + delay - 1, end: end + delay }
   Booking.new(id, Job { ready: end - 1, length: 1, deadline: backup.end }, primary, backup)
