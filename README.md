@@ -64,8 +64,8 @@ bench/site.stet, which is built like the demo, runs two million arrivals at a si
 
 | Processors | Whole run | Peak memory |
 |-|-|-|
-| 4 | 1.7 s | 18 MB |
-| 16 | 2.5 s | 24 MB |
+| 4 | 1.7 s | 19 MB |
+| 16 | 2.5 s | 26 MB |
 
 bench/main.stet runs a million jobs for each row. The first four rows offer enough work to fill 90% of the processors, 1,000 ticks before it's ready, and time admitting and finishing it. The last two book every job before the clock starts, with wide windows, and time admission.
 

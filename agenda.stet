@@ -209,7 +209,7 @@ inline fn Agenda.spread(edit self, bucket: Size) {
 }
 
 // Applies the failure rule to every job.
-pub fn Agenda.apply(edit self, failure: Failure) -> Impact {
+pub fn Agenda.apply(edit self, take failure: Failure) -> Impact {
   claim @clock == old @clock
   claim every id: Int { @get(id) == failure.leaves((old self).get(id)) }
   claim every id: Int { result.describes(id, (old self).get(id), @get(id)) }
@@ -230,6 +230,8 @@ pub fn Agenda.apply(edit self, failure: Failure) -> Impact {
     @apply_to_bucket(bucket, failure, edit report)
   }
 
+  // Memory peaks as the report is unpacked, so the set of displaced backups is freed first.
+  _ = take failure
   report.into_impact()
 }
 

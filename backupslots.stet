@@ -406,7 +406,7 @@ pub fn Scheduler.fail_processor(edit self, processor: Processor) -> ignorable Im
   @dead.add(processor)
   @shortcuts.fill(Shortcuts.new())
   death = Failure { processor, backups: @backups, displaced: @timetable.kill(processor) }
-  spec killed = @timetable
+  spec (killed, applied) = (@timetable, death)
   impact = @pending.apply(death)
   proof shortcuts_stay_right(@timetable, @shortcuts, @now, @now)
   for at, booked in impact.unprotected {
@@ -426,7 +426,7 @@ pub fn Scheduler.fail_processor(edit self, processor: Processor) -> ignorable Im
     }
   }
 
-  proof failure_follows_the_rule(old self, death, @pending)
+  proof failure_follows_the_rule(old self, applied, @pending)
   proof failure_keeps_jobs_apart(old self, processor, @pending)
   proof failure_changes_reservations(old self, processor, @pending, impact)
   proof failure_leaves_no_rival(old self, processor, @pending, @timetable)
