@@ -2,6 +2,7 @@
 
 import backupslots { Job, Scheduler }
 import bytes
+import random
 
 fn size_of(scheduler: Scheduler) -> Int {
   bytes.memory_size(scheduler) else panic("a scheduler can be measured")
@@ -16,4 +17,56 @@ test "jobs that finish long before their deadlines leave no memory behind" {
 
   expect scheduler.bookings().is_empty()
   expect size_of(scheduler) < 500_000
+}
+
+// A kind of steady work. Jobs are up to `longest` ticks long, are ready within `notice` ticks, and
+// are due up to `slack` ticks later than they have to be.
+data Work { processors: Size, longest: Int, notice: Int, slack: Int }
+
+// Returns a number of any magnitude, up to this many bits.
+fn any_scale(edit rng: random.Rng, bits: Int) -> Int { 1 << rng.below(bits + 1) }
+
+fn random_work(edit rng: random.Rng) -> Work {
+  Work {
+    processors: [2, 3, 4, 7, 16, 20][rng.below(6)],
+    longest: any_scale(edit rng, 20),
+    notice: any_scale(edit rng, 40),
+    slack: any_scale(edit rng, 50),
+  }
+}
+
+fn Work.random_job(self, edit rng: random.Rng, now: Int) -> Job {
+  (ready, length) = (now + rng.below(@notice), 1 + rng.below(@longest))
+  Job { ready, length, deadline: ready + 2 * length + rng.below(@slack) }
+}
+
+// In each round, ten jobs arrive and then end: most succeed, but some run their backups and some
+// are lost. Returns the most memory that the scheduler had between rounds.
+fn Work.run(self, edit scheduler: Scheduler, edit rng: random.Rng, rounds: Int) -> Int {
+  var peak = 0
+  for _ in 0..rounds {
+    for _ in 0..10 {
+      _ = scheduler.admit(@random_job(edit rng, scheduler.now)) catch _ {}
+    }
+
+    if rng.below(200) == 0 {
+      dead = 1 + rng.below(@processors)
+      for processor in 0..dead { scheduler.fail_processor(processor) }
+      for processor in 0..dead { scheduler.repair(processor) }
+    }
+
+    scheduler.advance_to(scheduler.bookings().map(it => it.running_slot().end).max() else continue)
+    peak = max(peak, size_of(scheduler))
+  }
+
+  peak
+}
+
+test "a long run of any steady work needs no more memory than a short one" (seed: u32) {
+  set_time_limit(120s)
+  var rng = random.new(seed)
+  work = random_work(edit rng)
+  var scheduler = Scheduler.new(work.processors)
+  short = work.run(edit scheduler, edit rng, 60)
+  expect work.run(edit scheduler, edit rng, 600) < 2 * short + 500_000
 }
