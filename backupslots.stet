@@ -55,6 +55,10 @@ pub data Totals {
   saved_ticks: i128 = 0,  // The part of that which other backups already held, and so cost nothing.
 }
 
+fn Totals.waiting(self) -> Int {
+  @accepted - @finished_on_primary - @finished_on_backup - @lost
+}
+
 spec fn Totals.admissions(self) -> (Int, i128, i128) { (@accepted, @backup_ticks, @saved_ticks) }
 
 spec fn Totals.endings(self) -> (Int, Int, Int) {
@@ -70,6 +74,7 @@ pub type Scheduler {
   dead: Set<Processor> = Set(),
   pending: Agenda,
   ended_since_sweep: Int = 0,
+  swept_since_rewrite: Int = 0,  // The jobs that ended between the last rewrite and the last sweep.
 }
   claim @pending.clock == @now
   // No job is still waiting once its slot is over, so none is at its deadline.
@@ -101,6 +106,10 @@ pub type Scheduler {
   claim is_timetable_of(@timetable, @pending, @backups)
   claim every id: Int {
     if @pending.get(id) is some(booked) { @timetable.has_no_rival(running(booked)) }
+  }
+  // Every job fits again when the timetable is rewritten in the same form.
+  claim every id: Int {
+    if @pending.get(id) is some(booked) { @timetable.can_hold(booked.job.length) }
   }
   // Each tree has just the free time that the timetable does.
   claim @timetable.is_followed_by(@shortcuts, @now)
@@ -135,6 +144,9 @@ pub spec fn Scheduler.booking(self, id: Int) -> Booking? { @pending.get(id) }
 
 // The past is dropped from the timetable each time that this many jobs have ended.
 const sweep_interval = 256
+
+// A timetable that's larger than this for each waiting job may be mostly left over from others.
+const ample_size_per_job = 32
 
 // Returns a scheduler at tick 0, whose processors are all idle.
 pub fn Scheduler.new(processors: ProcessorCount, backups: Backups = :shared) -> Scheduler {
@@ -233,7 +245,7 @@ pub fn Scheduler.admit(edit self, job: Job) -> Booking fails Refusal {
   }
 
   found = @choose(job)
-  if not @timetable.suits(job.length) { @widen() }
+  if not @timetable.suits(job.length) { @rewrite(widen: true) }
 
   booked = Booking.new(@totals.accepted, job, found.primary, found.backup)
   @book(booked)
@@ -280,14 +292,21 @@ inline fn Scheduler.book(edit self, booked: Booking) {
   @totals.accepted += 1
 }
 
-// Writes the timetable afresh in the form that suits any jobs. This happens at most once.
-fn Scheduler.widen(edit self) {
-  claim @timetable is :long(_) and identical(@pending, old @pending)
+// Writes the timetable afresh from the jobs. With `widen`, it takes the form that suits any jobs,
+// and keeps that from then on.
+fn Scheduler.rewrite(edit self, widen: Bool = false) {
+  claim (@timetable is :long(_) or not widen) and identical(@pending, old @pending)
 
-  var timetable = Timetable.new_long(@processor_count())
+  is_long = widen or @timetable is :long(_)
+  var timetable = if is_long {
+    Timetable.new_long(@processor_count())
+  } else {
+    Timetable.new(@processor_count())
+  }
+
   var shortcuts = List.filled(@processor_count(), Shortcuts.new())
   for processor in 0..@processor_count() {
-    invariant timetable is :long(_) and timetable.is_empty()
+    invariant (timetable is :long(_) or not is_long) and timetable.is_empty()
     invariant every it: Processor {
       timetable.is_open(it)
         == if it < processor { @timetable.is_open(it) } else { it < @processor_count() }
@@ -300,7 +319,7 @@ fn Scheduler.widen(edit self) {
   bookings = @bookings()
   for done, booked in bookings {
     invariant timetable.is_followed_by(shortcuts, @now)
-    invariant timetable is :long(_)
+    invariant (timetable is :long(_) or not is_long)
       and every it: Processor { timetable.is_open(it) == @timetable.is_open(it) }
     invariant every time: Tick {
       every it: Held {
@@ -318,6 +337,24 @@ fn Scheduler.widen(edit self) {
   }
 
   (@timetable, @shortcuts) = (timetable, shortcuts)
+  @swept_since_rewrite = 0
+}
+
+// Frees the memory of jobs that have ended.
+fn Scheduler.sweep(edit self) {
+  claim identical(@pending, old @pending) and @totals == old @totals
+
+  @timetable.forget_until(edit @shortcuts, @now)
+  @swept_since_rewrite += @ended_since_sweep
+  @ended_since_sweep = 0
+
+  // That only drops the past, but a released backup can leave an empty page far ahead. A rewrite
+  // books every waiting job again, so it isn't done until as many have ended.
+  waiting = @totals.waiting()
+  if @swept_since_rewrite >= waiting
+      and @timetable.size() > ample_size_per_job * (waiting + sweep_interval) {
+    @rewrite()
+  }
 }
 
 // Runs the processors until `time`, which can't be in the past. Returns the jobs that finished, in
@@ -375,11 +412,7 @@ pub fn Scheduler.advance_to(edit self, time: Tick) -> ignorable List<Booking> {
 
   proof finishing_frees_reservations(old self, @pending, finished)
   @ended_since_sweep += finished.size
-  if @ended_since_sweep >= sweep_interval {
-    @timetable.forget_until(edit @shortcuts, time)
-    @ended_since_sweep = 0
-  }
-
+  if @ended_since_sweep >= sweep_interval { @sweep() }
   finished
 }
 

@@ -134,6 +134,26 @@ test "a long run leaves nothing behind in the timetable" {
   expect rows_allocated(bank.timeline) < 4 * sweep_interval
 }
 
+test "a rewrite keeps the waiting jobs' time, the dead processors and the narrow pages" {
+  var scheduler = Scheduler.new(3)
+  scheduler.fail_processor(0)
+  distant = Job { ready: 1 << 30, length: 5, deadline: (1 << 30) + 10 }
+  waiting = List.filled_by(2, _ => scheduler.admit(distant))
+
+  // Each of these leaves an empty page behind.
+  var rewrites = 0
+  for index in 1..5000 {
+    _ = scheduler.admit(Job { length: 1, deadline: index * 10_000 })
+    size = scheduler.timetable.size()
+    scheduler.advance_to(index)
+    rewrites += Int(scheduler.timetable.size() < size)
+  }
+
+  expect rewrites > 0 and scheduler.timetable is :few(_)
+  expect scheduler.admit(distant) fails :no_room
+  expect scheduler.advance_to(distant.deadline) == waiting
+}
+
 fn ids(bookings: [Booking]) -> List<Int> { bookings.map(it => it.id) }
 
 // Job n's primary is on processor n. Job 0's backup is on 1, and jobs 1 and 2 share theirs on 0.

@@ -120,6 +120,15 @@ pub inline fn Timetable.suits(self, length: Length) -> Bool {
   }
 }
 
+// Returns how many rows and trie slots it has memory for.
+pub fn Timetable.size(self) -> Int {
+  match self {
+    :few(banks) => banks.sum(it => it.timeline.cost_to_read())
+    :many(banks) => banks.sum(it => it.timeline.cost_to_read())
+    :long(banks) => banks.sum(it => it.timeline.cost_to_read())
+  }
+}
+
 // The ticks of a processor that a search for this purpose may use.
 pub spec fn Timetable.usable(self, processor: Processor, purpose: Purpose) -> Ticks {
   opaque
