@@ -70,3 +70,9 @@ test "a long run of any steady work needs no more memory than a short one" (seed
   short = work.run(edit scheduler, edit rng, 60)
   expect work.run(edit scheduler, edit rng, 600) < 2 * short + 500_000
 }
+
+test "a thousand backups that share one slot take little memory" {
+  var scheduler = Scheduler.new(1000)
+  for _ in 0..1000 { _ = scheduler.admit(Job { length: 5, deadline: 10 }) }
+  expect size_of(scheduler) < 2_000_000
+}
