@@ -76,3 +76,20 @@ test "a thousand backups that share one slot take little memory" {
   for _ in 0..1000 { _ = scheduler.admit(Job { length: 5, deadline: 10 }) }
   expect size_of(scheduler) < 2_000_000
 }
+
+// A backup is stored in each page that it spans, and a long one may span a few dozen.
+test "a burst of like jobs takes a bounded amount of memory for each" (seed: u32) {
+  set_time_limit(120s)
+  var rng = random.new(seed)
+  processors = 2 + rng.below(1000)
+  (start, length, jitter) =
+    (any_scale(edit rng, 40), any_scale(edit rng, 14), any_scale(edit rng, 12))
+  due = start + jitter + 2 * length + any_scale(edit rng, 40)
+  var scheduler = Scheduler.new(processors)
+  for _ in 0..processors {
+    job = Job { ready: start + rng.below(jitter), length, deadline: due + rng.below(jitter) }
+    _ = scheduler.admit(job) catch _ {}
+  }
+
+  expect size_of(scheduler) < 100_000 + 12_000 * scheduler.totals.accepted
+}
