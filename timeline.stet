@@ -12,7 +12,7 @@ import ./pool { Pool }
 import ./ticks { Length, Span, Tick }
 import ./trie { Extent, Link, Trie, least_bits }
 
-// Pages grow by this many rows, which the vector loops take in one pass.
+// Pages are made of blocks of this many rows, which the vector loops take in one pass.
 const block_rows = 4
 
 // A page of this many rows is split when a lane is full, if that would help. With more lanes, more
@@ -408,11 +408,13 @@ fn Timeline.make_room(edit self, time: Tick, lane: Size) {
       and page.is_spread_out(rows_of(@rows, link), lane, aligned_span(time, link.bits).start) {
     @split(time)
   } else {
-    @add_block(time)
+    @grow(time)
   }
 }
 
-fn Timeline.add_block(edit self, time: Tick) {
+// A page that can't be split may get very long. It then grows by a quarter at a time, since the
+// pool keeps each run that it outgrows.
+fn Timeline.grow(edit self, time: Tick) {
   proved require time < Int.max_value()
   claim @agrees_with(old self, 0)
 
@@ -420,10 +422,11 @@ fn Timeline.add_block(edit self, time: Tick) {
   count = row_count(link.blocks)
   prove @trie.page(time) == link.extent(time)
   prove count == 0 or @rows.size_at(link.first) == count
-  first = @rows.allocate(count + block_rows, Row.padding())
+  blocks = link.blocks + max(link.blocks / 4, 1)
+  first = @rows.allocate(row_count(blocks), Row.padding())
   @rows.all().copy_items(link.first, first, count)
   prove @rows.differs_only_at(old @rows, first)
-  _own = @trie.set_rows(time, first, link.blocks + 1)
+  _own = @trie.set_rows(time, first, blocks)
   proof page.padding_is_ignored(
     if count == 0 { [] } else { @rows.run(link.first) },
     @rows.run(first),
