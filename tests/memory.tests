@@ -93,3 +93,19 @@ test "a burst of like jobs takes a bounded amount of memory for each" (seed: u32
 
   expect size_of(scheduler) < 100_000 + 12_000 * scheduler.totals.accepted
 }
+
+// Books short jobs at random times before `horizon`, and returns the memory for each.
+fn size_per_scattered_job(edit scheduler: Scheduler, edit rng: random.Rng, horizon: Int) -> Int {
+  for _ in 0..3000 {
+    ready = rng.below(horizon)
+    _ = scheduler.admit(Job { ready, length: 5, deadline: ready + 30 }) catch _ {}
+  }
+
+  size_of(scheduler) / scheduler.totals.accepted
+}
+
+test "scattered jobs take little memory while the first sixteen processors are dead" {
+  var scheduler = Scheduler.new(32), rng = random.new(1)
+  for processor in 0..16 { scheduler.fail_processor(processor) }
+  expect size_per_scattered_job(edit scheduler, edit rng, 1 << 60) < 500
+}
