@@ -109,3 +109,19 @@ test "scattered jobs take little memory while the first sixteen processors are d
   for processor in 0..16 { scheduler.fail_processor(processor) }
   expect size_per_scattered_job(edit scheduler, edit rng, 1 << 60) < 500
 }
+
+test "scattered jobs take little memory, whichever processors are working" (seed: u32) {
+  set_time_limit(120s)
+  var rng = random.new(seed)
+  var scheduler = Scheduler.new(2 + rng.below(60))
+
+  // Just a run of two or more processors is left.
+  first = rng.below(scheduler.processor_count() - 1)
+  last = first + 1 + rng.below(scheduler.processor_count() - first - 1)
+  for processor in 0..scheduler.processor_count() {
+    if not first <= processor <= last { scheduler.fail_processor(processor) }
+  }
+
+  // Each of a job's slots may have a narrow page to itself, which is allowed about 1,000 bytes.
+  expect size_per_scattered_job(edit scheduler, edit rng, any_scale(edit rng, 50) << 12) < 2000
+}
