@@ -114,8 +114,8 @@ pub fn Timetable.new_long(processors: Size) -> Timetable {
 // Returns whether a job of this length should be added to this timetable, and not to a long one.
 pub inline fn Timetable.suits(self, length: Length) -> Bool {
   match self {
-    :few(banks) => length <= Short.longest and not banks[0].timeline.is_sparse()
-    :many(banks) => length <= Short.longest and not banks[0].timeline.is_sparse()
+    :few(banks) => length <= Short.longest and not banks.any(it => it.timeline.is_sparse())
+    :many(banks) => length <= Short.longest and not banks.any(it => it.timeline.is_sparse())
     :long(_) => true
   }
 }
