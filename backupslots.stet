@@ -152,6 +152,7 @@ const ample_size_per_job = 32
 pub fn Scheduler.new(processors: ProcessorCount, backups: Backups = :shared) -> Scheduler {
   claim result.now == 0 and result.processor_count() == processors and result.dead.is_empty()
   claim result.backups == backups and every id: Int { result.booking(id) is none }
+  claim result.totals.admissions() == (0, 0, 0) and result.totals.endings() == (0, 0, 0)
 
   Scheduler {
     backups,

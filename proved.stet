@@ -158,6 +158,15 @@ pub proof fn survives_any_failure(booked: Booking, dead: Processor, is_displaced
     and after.running_slot().end <= booked.job.deadline
 }
 
+// A protected job gives up just the slot that the failure took, if it took one, and nothing moves.
+pub proof fn loses_only_what_was_taken(booked: Booking, dead: Processor, is_displaced: Bool) {
+  require booked.status == :protected
+  claim booked.after_failure(dead, is_displaced) is some(after)
+    and (after.job, after.primary, after.backup) == (booked.job, booked.primary, booked.backup)
+    and (after.status == :backup_only) == (booked.primary.processor == dead)
+    and (after.status != :primary_only or booked.backup.processor == dead or is_displaced)
+}
+
 // A job with one slot left keeps it, unless that slot's own processor dies.
 pub proof fn last_slot_is_kept(booked: Booking, dead: Processor, is_displaced: Bool) {
   require booked.status != :protected, booked.running_slot().processor != dead
