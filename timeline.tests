@@ -139,3 +139,12 @@ test "backups that all overlap don't split their page" {
 
   expect timeline.page_at(5).span == aligned_span(0, Bits(Short.page_bits))
 }
+
+// This many backups can start within eight ticks of one processor, if there are 32,767 processors.
+test "a page can grow to hold 262,136 backups in a lane" {
+  var timeline = Timeline<Short, 4>.new()
+  held = Held { lane: 0, span: Span { start: 5, end: 6 }, holder: 1 }
+  timeline.reserve(held)
+  while timeline.page_at(5).rows.size < 262_136 { timeline.grow(5) }
+  timeline.check([held], 0)
+}
