@@ -10,7 +10,7 @@ import ./offsets { Offset }
 import ./page { Held, Holder, Purpose, Row, is_page, outright, stores }
 import ./pool { Pool }
 import ./ticks { Length, Span, Tick }
-import ./trie { Extent, Link, Trie, least_bits }
+import ./trie { Blocks, Extent, Link, Trie, least_bits }
 
 // Pages are made of blocks of this many rows, which the vector loops take in one pass.
 const block_rows = 4
@@ -21,7 +21,7 @@ fn max_rows(lanes: Size) -> Size {
   if lanes <= 4 { 16 } else { 24 }
 }
 
-fn row_count(blocks: u16) -> Size { Int(blocks) * block_rows }
+fn row_count(blocks: Blocks) -> Size { Int(blocks) * block_rows }
 
 // A page's rows, and the time that it covers.
 pub data Page<T: Offset, n> { rows: [Row<T, n>], span: Span }
@@ -457,7 +457,7 @@ fn add_part<T: Offset, n>(
   rows: [Row<T, n>],
   own: Span,
   part: Span,
-) -> (u32, u16) {
+) -> (u32, Blocks) {
   proved require is_page(rows, own) and own.start <= part.start < part.end <= own.end
   proved require part.end - part.start <= 1 << T.page_bits
   claim if result.1 == 0 {
@@ -476,7 +476,7 @@ fn add_part<T: Offset, n>(
   var scratch = List.filled(rows.size, Row<T, n>.padding())
   used = page.write_part(rows, own, part, edit scratch)
   if used == 0 { return (0, 0) }
-  blocks = u16(used.ceil_div(block_rows))
+  blocks = Blocks(used.ceil_div(block_rows))
   first = pool.allocate(row_count(blocks), Row.padding())
   pool.all()[first..first + used].copy_from(scratch[..used])
   proof page.padding_is_ignored(scratch[..used], scratch, part)

@@ -148,3 +148,7 @@ test "a page can grow to hold 262,136 backups in a lane" {
   while timeline.page_at(5).rows.size < 262_136 { timeline.grow(5) }
   timeline.check([held], 0)
 }
+
+test "a page can be as large as any run that a pool can address" {
+  expect row_count(Blocks.max_value()) >= u32.max_value()
+}

@@ -14,14 +14,17 @@ const radix = 1 << digit_bits
 pub const least_bits = 3
 const first_root_bits = 13
 
+// The size of a page, in blocks of rows.
+pub type Blocks = u16
+
 // What's in a slot of the trie. For a page, it's all that's needed to read it: where its rows are
 // in their pool, and how much time it covers. A node has no bits, and `first` is its first slot.
-pub data Link { first: u32 = 0, blocks: u16 = 0, bits: Bits = 0 }
+pub data Link { first: u32 = 0, blocks: Blocks = 0, bits: Bits = 0 }
 
 fn Link.is_node(self) -> Bool { @bits == 0 }
 
 // A page that isn't empty.
-pub data Extent { span: Span, first: u32, blocks: u16 }
+pub data Extent { span: Span, first: u32, blocks: Blocks }
 
 // What a link says, if it was found for this time.
 pub spec fn Link.extent(self, time: Tick) -> Extent? {
@@ -163,7 +166,7 @@ inline fn Trie.locate(self, time: Tick) -> Branch {
 }
 
 // Says where the rows of the page that has this time now are. Returns the time that it covers.
-pub fn Trie.set_rows(edit self, time: Tick, first: u32, blocks: u16) -> ignorable Span {
+pub fn Trie.set_rows(edit self, time: Tick, first: u32, blocks: Blocks) -> ignorable Span {
   proved require time < Int.max_value()
   claim result.has(time) and result.end - result.start <= 1 << @page_bits
   claim (old self).maps(result, (old self).page(time))
