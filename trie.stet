@@ -15,7 +15,7 @@ pub const least_bits = 3
 const first_root_bits = 13
 
 // The size of a page, in blocks of rows.
-pub type Blocks = u16
+pub type Blocks = u32
 
 // What's in a slot of the trie. For a page, it's all that's needed to read it: where its rows are
 // in their pool, and how much time it covers. A node has no bits, and `first` is its first slot.
