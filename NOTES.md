@@ -3,6 +3,7 @@
 ## Open questions
 - **What happens after the one failure?** SPEC.md promises nothing. Here the scheduler goes on: a job is lost only if two processors fail between its admission and its end, and a lost job is always reported. A job that loses its backup isn't given a new one.
 - **Should a last working processor take new jobs?** It can't give them a backup, so they're refused. A barge with two controllers therefore takes no new work until the dead one is repaired.
+- **How many processors does it have to be quick for?** SPEC.md gives no number. Any number gets the right answers, but it's built for up to a few dozen. README.md gives the two costs that grow beyond that.
 
 ## Rules that must always hold
 1. A job that was accepted finishes by its deadline, even if any one processor dies at any moment.

@@ -60,6 +60,10 @@ Each processor has one ordered gap list, which also says who holds the time betw
 
 It's fastest while jobs are at most 8,000 ticks long, since times are then stored in 16 bits. The first longer job moves everything to 64 bits for good, and so do jobs that are scattered over a vast time. That takes up to two or three times the time and memory, and changes no answer. Booking a job also takes a step for each page that it spans.
 
+Two costs grow with the number of processors, and matter once there are hundreds:
+- A job may try each processor's primary against each other's backup. Such a refusal takes about 20 µs on 64 processors, and 7 ms on 1,024.
+- A backup is stored in each page that it spans. If every processor has a long backup over the same 40,000 short jobs, that takes 45 MB on 16 processors, and 960 MB on 256.
+
 bench/site.stet, which is built like the demo, runs two million arrivals at a site that has about 100,000 jobs waiting, with a failure after every 100,000. These times are from a shared 2.1 GHz Xeon. About 10 MB of each peak comes from reporting a failure.
 
 | Processors | Whole run | Peak memory |
@@ -99,7 +103,7 @@ The proofs are about calls that return. They don't show that a call never panics
 
 ## What's only tested
 - That valid calls return. Indexes and arithmetic that aren't proved safe are checked at run time. So is that time was reserved, and just once, before it's released.
-- That a long run needs no more memory than a short one, and that long searches get their trees.
+- That a long run needs no more memory than a short one, that bursts of like jobs and scattered jobs take a bounded amount each (tests/memory.tests), and that long searches get their trees.
 
 Random histories of arrivals, failures and repairs are compared with a plain scheduler that tries every tick. Longer ones, with times of every size, are compared with one that sorts and sweeps. Both kinds are also checked for jobs that ran late, at the same time or on a dead processor, on narrow and wide pages and with up to 35 processors. The pages, both searches, the trees and the wheel each have a plain model too. test/scale.stet runs a million jobs through a failure, and test/site.stet checks that a busy site gets the answers that the first version gave.
 
