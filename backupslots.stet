@@ -442,7 +442,6 @@ pub fn Scheduler.fail_processor(edit self, processor: Processor) -> ignorable Im
   death = Failure { processor, backups: @backups, displaced: @timetable.kill(processor) }
   spec (killed, applied) = (@timetable, death)
   impact = @pending.apply(death)
-  proof shortcuts_stay_right(@timetable, @shortcuts, @now, @now)
   for at, booked in impact.unprotected {
     invariant @timetable.is_followed_by(@shortcuts, @now) and @timetable.is_within(killed)
     invariant @timetable.is_like(killed)

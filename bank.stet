@@ -172,7 +172,6 @@ pub fn call_on<T: Offset, n, w>(edit banks: [Bank<T, n, w>], holder: Holder) -> 
 
   var displaced = Set<Held>()
   for index in 0..banks.size {
-    invariant every later in index..banks.size { identical(banks[later], (old banks)[later]) }
     invariant every it: Held {
       it.holder == holder
         or displaced.has(it) == (it.lane / n < index and is_in_the_way(old banks, it, holder))

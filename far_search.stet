@@ -81,7 +81,6 @@ fn Shortcuts.charge<T: Offset, n>(
   }
 
   for number in @lists.size..number_of(purpose) + 1 {
-    invariant @lists.size == number
     invariant every it: Purpose {
       every time: Tick { @say_free(it, time) == (old self).say_free(it, time) }
     }

@@ -170,9 +170,6 @@ fn Gaps.drop_ended(edit self, time: Tick) {
   count = @count_ended_by(time)
   @entries.remove_range(0, count)
   if not @is_leaf() { @children.remove_range(0, count) }
-  prove @is_valid() and every it: Int {
-    if @has(it) { (old self).has(it) } else { it < time or not (old self).has(it) }
-  }
 
   if @is_leaf() { return }
   @children[0].drop_ended(time)

@@ -118,7 +118,6 @@ pub fn Stacks.list(self, stack: Size) -> List<Packed> {
   list.reserve(own.size)
   for at in reverse 0..own.size {
     invariant at == 0 or chunk == own.chain[(at - 1) / chunk_size]
-    invariant list.size == own.size - at
 
     list.push(@chunks[chunk].items[at % chunk_size])
     if at % chunk_size == 0 { chunk = @chunks[chunk].below }

@@ -315,7 +315,6 @@ pub simd fn Timeline.call_on(edit self, holder: Holder) -> List<Held> {
     (link, own) = @widest_at(done)
     if link.blocks > 0 { @call_on_page(link, own, holder, edit found) }
     done = own.end
-    proof trie.pages_are_whole(@trie, done, done - 1)
   }
 
   found

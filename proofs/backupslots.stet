@@ -382,10 +382,6 @@ internal proof fn lookalikes_choose_alike(a: Scheduler, b: Scheduler, job: Job) 
     }
   }
 
-  prove every it: Held {
-    is_booked(a.pending, a.backups, it) == is_booked(b.pending, b.backups, it)
-  }
-
   prove every slot: Slot { a.shared_in(slot) == b.shared_in(slot) }
 }
 

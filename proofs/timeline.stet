@@ -195,7 +195,6 @@ pub proof fn page_can_be_trusted<T: Offset, n>(
 
   claim purpose == :primary or found.ends_in_order(lane, purpose, now)
 
-  page_knows_its_own_time(timeline, found, lane, purpose)
   blocked_ticks_are_stored(found, lane, purpose)
   prove every it: Held {
     if stores(found.rows, found.span, it) {
