@@ -178,15 +178,6 @@ proof fn leaf_shows_page(trie: Trie, time: Tick, bits: Bits) {
   }
 }
 
-pub proof fn pages_are_whole(trie: Trie, time: Tick, other: Tick) {
-  claim if trie.page(time) is some(page) and page.span.has(other) { trie.page(other) == page }
-
-  find_leaf(trie, time)
-  if trie.page(time) is not none {
-    leaf_shows_page(trie, time, Bits(leaf_bits(trie.nodes, time, trie.root_bits)))
-  }
-}
-
 proof fn below_a_district(trie: Trie, time: Tick, first: u32) {
   require trie.nodes.get((time >> district_bits, district_bits)) == first
   claim trie.slots.items.get(first + digit_of(time, 13)) is some(upper)
