@@ -49,6 +49,7 @@ Time is in whole ticks of any unit that you like. The processors are all equally
 | `fail_processor(p)` | Kills a processor now. Returns the jobs that will run their backups, those that lost their backups, and those lost to a second failure. |
 | `repair(p)` | Brings a dead processor back, empty. |
 | `bookings()` | Lists the jobs that are waiting or running. A Booking is a snapshot, and its `status` says which slots the job held then. |
+| `unprotected_count` | How many of those have only one slot now, whether that's a primary or a backup. It's kept up to date, so reading it costs nothing. |
 | `totals` | Counts how jobs ended. `saved_ticks` is the backup time that other backups already held when it was booked. |
 
 A tick in the past for `advance_to`, or a processor that doesn't exist, is a caller's mistake, and panics.

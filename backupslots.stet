@@ -68,6 +68,7 @@ spec fn Totals.endings(self) -> (Int, Int, Int) {
 pub type Scheduler {
   pub readonly now: Tick = 0,
   pub readonly totals: Totals = Totals {},
+  pub readonly unprotected_count: Int = 0,  // The waiting or running jobs that have only one slot.
   backups: Backups,
   timetable: Timetable,
   shortcuts: List<Shortcuts>,  // For each processor, what earlier searches have learned.
@@ -409,6 +410,7 @@ pub fn Scheduler.advance_to(edit self, time: Tick) -> ignorable List<Booking> {
 
     @totals.finished_on_backup += Int(done.status == :backup_only)
     @totals.finished_on_primary += Int(done.status != :backup_only)
+    @unprotected_count -= Int(done.status != :protected)
   }
 
   proof finishing_frees_reservations(old self, @pending, finished)
@@ -464,6 +466,7 @@ pub fn Scheduler.fail_processor(edit self, processor: Processor) -> ignorable Im
   proof failure_changes_reservations(old self, processor, @pending, impact)
   proof failure_leaves_no_rival(old self, processor, @pending, @timetable)
   @totals.lost += impact.lost.size
+  @unprotected_count += impact.activated.size + impact.unprotected.size - impact.lost.size
   @ended_since_sweep += impact.lost.size
   impact
 }

@@ -201,6 +201,17 @@ test "a second failure reports the jobs that it loses" {
   expect ids(scheduler.advance_to(10)) == [2]
 }
 
+test "a job is counted as unprotected from when it loses a slot until it ends or is lost" {
+  var scheduler = three_tight_jobs()
+  expect scheduler.unprotected_count == 0
+  scheduler.fail_processor(1)
+  scheduler.repair(1)
+  expect scheduler.unprotected_count == 3
+  expect ids(scheduler.fail_processor(2).lost) == [2] and scheduler.unprotected_count == 2
+  expect ids(scheduler.advance_to(5)) == [0] and scheduler.unprotected_count == 1
+  expect ids(scheduler.advance_to(10)) == [1] and scheduler.unprotected_count == 0
+}
+
 test "one processor takes no new jobs until another is repaired" {
   var scheduler = Scheduler.new(2)
   _ = scheduler.admit(tight)

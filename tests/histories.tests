@@ -45,6 +45,11 @@ fn kill_in_both(edit scheduler: Scheduler, edit plain: Plain, processor: Size) {
     == before.filter(job => { not plain.jobs.any(kept => kept.id == job.id) })
 }
 
+fn expect_same_state(scheduler: Scheduler, plain: Plain) {
+  expect scheduler.bookings().map(as_plain) == plain.jobs and scheduler.totals == plain.totals
+  expect scheduler.unprotected_count == plain.jobs.count(it => it.has_one_slot())
+}
+
 test "it does just what the plain scheduler does" (seed: u32, may_share: Bool) {
   set_time_limit(120s)
   var rng = random.new(seed)
@@ -67,7 +72,7 @@ test "it does just what the plain scheduler does" (seed: u32, may_share: Bool) {
       }
     }
 
-    expect scheduler.bookings().map(as_plain) == plain.jobs and scheduler.totals == plain.totals
+    expect_same_state(scheduler, plain)
   }
 }
 
@@ -150,7 +155,7 @@ fn compare_with_sweep(mix: Mix, seed: u32, steps: Int) {
     }
   }
 
-  expect scheduler.bookings().map(as_plain) == plain.jobs and scheduler.totals == plain.totals
+  expect_same_state(scheduler, plain)
   end = Int.max_value()
   expect scheduler.advance_to(end).map(as_plain) == sweep.advance_to(edit plain, end)
 }

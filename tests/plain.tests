@@ -22,6 +22,8 @@ pub fn overlap(a: Slot?, b: Slot?) -> Bool {
     and y.start < x.end
 }
 
+pub fn PlainJob.has_one_slot(self) -> Bool { @primary is none or @backup is none }
+
 // Every slot of this length on a working processor, earliest first.
 fn Plain.all_slots(self, from: Int, job: Job) -> List<Slot> {
   var slots = List<Slot>()
