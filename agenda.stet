@@ -298,6 +298,25 @@ inline fn Agenda.refile(edit self, item: Packed, failure: Failure, edit report: 
   if after is some(kept) { @add(kept) }
 }
 
+// Removes the jobs that have only one slot. They're in the order of admission.
+pub fn Agenda.remove_unprotected(edit self) -> List<Booking> {
+  var batch = Batch.new()
+  for bucket in 0..@buckets.count() { @move_unprotected(bucket, edit batch) }
+  batch.into_list()
+}
+
+fn Agenda.move_unprotected(edit self, bucket: Size, edit batch: Batch) {
+  for item in @buckets.drain(bucket) {
+    booked = @packer.unpack(item)
+    if booked.status == :protected {
+      @buckets.push(bucket, item)
+    } else {
+      @packer.discard(item)
+      batch.push(booked)
+    }
+  }
+}
+
 // Returns the jobs in the order of admission.
 pub fn Agenda.bookings(self) -> List<Booking> {
   claim is_in_admission_order(result)

@@ -19,6 +19,10 @@ test "jobs come out as they would from a sorted list" (seed: u32) {
         expect agenda.finish_until(now) == due.sorted_by(it => it.running_slot().end)
         plain.retain(it => it.running_slot().end > now)
       }
+      5 => {
+        expect agenda.remove_unprotected() == plain.filter(it => it.status != :protected)
+        plain.retain(it => it.status == :protected)
+      }
       else => {
         booking = ending_at(id, now + 1 + distance, 1 + rng.below(1 << rng.below(bits)))
         agenda.add(booking)

@@ -16,6 +16,7 @@ import ./far_search { Shortcuts }
 import ./free_time { Ticks, all_ticks, count_held }
 import ./page { Held, Purpose, backups_of, outright }
 import ./placement { running }
+import ./restoration
 import ./timetable { Timetable, shortcuts_stay_right }
 
 pub type Tick = ticks.Tick
@@ -51,6 +52,7 @@ pub data Totals {
   finished_on_primary: Int = 0,
   finished_on_backup: Int = 0,
   lost: Int = 0,
+  restorations: Int = 0,  // A job counts each time that it's restored.
   backup_ticks: i128 = 0,  // The length of all the backups that were booked.
   saved_ticks: i128 = 0,  // The part of that which other backups already held, and so cost nothing.
 }
@@ -488,6 +490,21 @@ pub fn Scheduler.repair(edit self, processor: Processor) {
   if @is_working(processor) { return }
   _ = @dead.swap_remove(processor)
   @timetable.set_open(processor, true)
+}
+
+// Gives a second slot to each job that has only one, where there's room. Every job keeps the slots
+// that it has. Returns the jobs that were restored, as they now are, in the order of admission.
+pub fn Scheduler.restore(edit self) -> ignorable List<Booking> {
+  if @unprotected_count == 0 { return [] }
+
+  var jobs = @pending.remove_unprotected()
+  restoration.run_round(edit @timetable, edit @shortcuts, @backups, @now, edit jobs)
+  for booked in jobs { @pending.add(booked) }
+
+  jobs.retain(it => it.status == :protected)
+  @totals.restorations += jobs.size
+  @unprotected_count -= jobs.size
+  jobs
 }
 
 pub fn Scheduler.processor_count(self) -> Size { @shortcuts.size }

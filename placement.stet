@@ -80,6 +80,23 @@ pub inline fn place<T: Offset, n, w>(
     else with_later_primary(banks, edit shortcuts, backups, job, first)
 }
 
+// Finds the earliest primary that a job's one slot can be the backup of.
+pub inline fn place_before<T: Offset, n, w>(
+  banks: [Bank<T, n, w>],
+  edit shortcuts: [Shortcuts],
+  job: Job,
+  now: Tick,
+  kept: Slot,
+) -> Placement? {
+  window = Span { start: max(job.ready, now), end: kept.start }
+  if window.end - window.start < job.length { return none }
+
+  var others = banks.map(it => it.lanes)
+  others[kept.processor / n] = others[kept.processor / n].without(kept.processor % n)
+  primary = try earliest_primary(banks, edit shortcuts, window, job.length, others)
+  Placement { primary, backup: kept, shared: 0 }
+}
+
 // Returns the earliest free slot, on the first processor that has it. `untried` has the lanes to
 // search in each bank, or is empty to search them all.
 inline fn earliest_primary<T: Offset, n, w>(

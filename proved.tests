@@ -3,7 +3,9 @@ import ./backupslots { Job, Scheduler }
 
 test "admission keeps the rule that the proofs rely on" (seed: u32) {
   var rng = random.new(seed), scheduler = Scheduler.new(2 + rng.below(7))
+  restores = each(false, true)
   for _ in 0..150 {
+    if restores and rng.below(20) == 0 { scheduler.restore() }
     processor = rng.below(scheduler.processor_count())
     match rng.below(40) {
       0 => scheduler.fail_processor(processor)

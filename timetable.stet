@@ -212,6 +212,21 @@ pub simd fn Timetable.place(
   }
 }
 
+// Finds a second slot for a job that has only the one that's `kept`.
+pub simd fn Timetable.place_beside(
+  self,
+  edit shortcuts: [Shortcuts],
+  job: Job,
+  now: Tick,
+  kept: Slot,
+) -> Placement? {
+  match self {
+    :few(banks) => placement.place_before(banks, edit shortcuts, job, now, kept)
+    :many(banks) => placement.place_before(banks, edit shortcuts, job, now, kept)
+    :long(banks) => placement.place_before(banks, edit shortcuts, job, now, kept)
+  }
+}
+
 // Reserves the slots that a job holds. The caller has to prove that their time is free.
 pub simd fn Timetable.book(
   edit self,

@@ -1,15 +1,17 @@
-// Runs the scheduler through long histories of arrivals, failures and repairs.
+// Runs the scheduler through long histories of arrivals, failures and repairs. Each kind is run
+// both with restoring and without it, since that leaves far fewer jobs with one slot.
 
 import backupslots { Booking, Job, Refusal, Scheduler }
 import random
 import ./plain { Plain, PlainJob, overlap }
 import ./sweep
 
-type Step = arrive(Job) | wait(Int) | kill(Size) | repair(Size)
+type Step = arrive(Job) | wait(Int) | kill(Size) | repair(Size) | restore
 
 // Generated lists are too short to fill a schedule, so histories are drawn from a seed. Some jobs
 // were ready in the past, and some can't meet their deadlines.
-fn random_step(edit rng: random.Rng, now: Int, processors: Size) -> Step {
+fn random_step(edit rng: random.Rng, now: Int, processors: Size, restores: Bool) -> Step {
+  if restores and rng.below(20) == 0 { return :restore }
   match rng.below(40) {
     0 => :kill(rng.below(processors))
     1..=4 => :repair(rng.below(processors))
@@ -53,12 +55,12 @@ fn expect_same_state(scheduler: Scheduler, plain: Plain) {
 test "it does just what the plain scheduler does" (seed: u32, may_share: Bool) {
   set_time_limit(120s)
   var rng = random.new(seed)
-  processors = 2 + rng.below(4)
+  (processors, restores) = (2 + rng.below(4), each(false, true))
   var scheduler = Scheduler.new(processors, if may_share { :shared } else { :separate })
   var plain = Plain { is_working: List.filled(processors, true), may_share }
 
   for _ in 0..120 {
-    match random_step(edit rng, plain.now, processors) {
+    match random_step(edit rng, plain.now, processors, restores) {
       :arrive(job) => expect refusal_of(edit scheduler, job) == plain.admit(job)
       :wait(ticks) => {
         var finished = List<PlainJob>()
@@ -70,6 +72,7 @@ test "it does just what the plain scheduler does" (seed: u32, may_share: Bool) {
         plain.is_working[processor] = true
         scheduler.repair(processor)
       }
+      :restore => expect scheduler.restore().map(as_plain) == plain.restore()
     }
 
     expect_same_state(scheduler, plain)
@@ -85,6 +88,7 @@ data Mix {
   notice: Int,
   laxity: Int = 8,
   due: Int? = none,
+  restores: Bool = false,
 }
 
 const mixes = [
@@ -116,6 +120,7 @@ fn Mix.random_job(self, edit rng: random.Rng, now: Int) -> Job {
 }
 
 fn Mix.random_step(self, edit rng: random.Rng, now: Int) -> Step {
+  if @restores and rng.below(70) == 0 { return :restore }
   processor = rng.below(@processors)
   match rng.below(100) {
     0 => :kill(processor)
@@ -139,6 +144,7 @@ fn compare_with_sweep(mix: Mix, seed: u32, steps: Int) {
         plain.is_working[processor] = true
         scheduler.repair(processor)
       }
+      :restore => expect scheduler.restore().map(as_plain) == sweep.restore(edit plain)
       :wait(ticks) => {
         time = later(plain.now, ticks)
         expect scheduler.advance_to(time).map(as_plain) == sweep.advance_to(edit plain, time)
@@ -162,17 +168,18 @@ fn compare_with_sweep(mix: Mix, seed: u32, steps: Int) {
 
 test "it agrees with a sweep on a long history of each kind" {
   set_time_limit(120s)
-  compare_with_sweep(each(mixes), 1, 1500)
+  compare_with_sweep(Mix { ..each(mixes), restores: each(false, true) }, 1, 1500)
 }
 
 test "it agrees with a sweep on histories of any kind" (seed: u32) {
   set_time_limit(120s)
-  compare_with_sweep(mixes[seed % mixes.size], seed, 200)
+  compare_with_sweep(Mix { ..mixes[seed % mixes.size], restores: each(false, true) }, seed, 200)
 }
 
-// Checks that a job that lives through at most one failure runs alone, in full and on time. This
-// looks only at what ran, and knows nothing of how slots are chosen or shared. `step_at` is given
-// the time. Returns the jobs that finished.
+// Checks that a job that lives through at most one failure runs alone, in full and on time. The
+// count of failures starts again when a job is restored. This looks only at what ran, and knows
+// nothing of how slots are chosen or shared. `step_at` is given the time. Returns the jobs that
+// finished.
 fn check_what_ran(processors: Size, steps: Int, step_at: fn(Int) -> Step) -> List<Booking> {
   var scheduler = Scheduler.new(processors), jobs = List<Job>(), finished = List<Booking>()
   var failures_seen = List<Int>(), lost = List<Int>()
@@ -198,6 +205,7 @@ fn check_what_ran(processors: Size, steps: Int, step_at: fn(Int) -> Step) -> Lis
           if outage.0 == processor and outage.2 is none { outage.2 = scheduler.now }
         }
       }
+      :restore => for booking in scheduler.restore() { failures_seen[booking.id] = 0 }
     }
   }
 
@@ -220,21 +228,21 @@ fn check_what_ran(processors: Size, steps: Int, step_at: fn(Int) -> Step) -> Lis
 test "a job that lives through at most one failure runs alone, in full and on time" (seed: u32) {
   set_time_limit(120s)
   var rng = random.new(seed)
-  processors = 2 + rng.below(5)
-  _ = check_what_ran(processors, 200, now => random_step(edit rng, now, processors))
+  (processors, restores) = (2 + rng.below(5), each(false, true))
+  _ = check_what_ran(processors, 200, now => random_step(edit rng, now, processors, restores))
 }
 
 test "jobs run alone and on time in histories of any kind" (seed: u32) {
   set_time_limit(120s)
   var rng = random.new(seed)
-  mix = mixes[seed % mixes.size]
+  mix = Mix { ..mixes[seed % mixes.size], restores: each(false, true) }
   _ = check_what_ran(mix.processors, 400, now => mix.random_step(edit rng, now))
 }
 
 test "jobs run alone and on time across banks, on narrow pages and wide ones" {
   // A bank has at most 16 processors, and a job of over 8,000 ticks needs wide pages.
   (longest, is_wide) = each((8000, false), (8100, true), (1 << 40, true))
-  mix = Mix { processors: 20, longest, notice: 4 * longest }
+  mix = Mix { processors: 20, longest, notice: 4 * longest, restores: each(false, true) }
   var rng = random.new(1)
 
   // It takes extra arrivals to fill the first bank, and extra failures to call on enough backups.

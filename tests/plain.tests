@@ -11,6 +11,7 @@ pub data Plain {
   may_share: Bool,
   now: Int = 0,
   jobs: List<PlainJob> = [],
+  accepted: List<Job> = [],  // What each job asked for, by its id.
   totals: Totals = Totals {},
 }
 
@@ -75,6 +76,7 @@ pub fn Plain.admit(edit self, job: Job) -> Refusal? {
     @totals.backup_ticks += job.length
     @totals.saved_ticks += @ticks_shared(backup)
     @jobs.push(PlainJob { id: @totals.accepted, primary, backup })
+    @accepted.push(job)
     @totals.accepted += 1
     return none
   }
@@ -109,4 +111,27 @@ pub fn Plain.kill(edit self, processor: Size) {
 
   @totals.lost += @jobs.count(job => job.primary is none and job.backup is none)
   @jobs.retain(job => job.primary is not none or job.backup is not none)
+}
+
+// Returns the slot of a job that has only one.
+pub fn PlainJob.kept(self) -> Slot? {
+  if @has_one_slot() { @primary else @backup } else { none }
+}
+
+// Returns the jobs that are given a second slot.
+pub fn Plain.restore(edit self) -> List<PlainJob> {
+  before = copy @jobs
+  for index in 0..@jobs.size {
+    kept = @jobs[index].kept() else continue
+    job = @accepted[@jobs[index].id]
+    primary = @all_slots(max(job.ready, @now), job).first_where(slot => {
+      slot.processor != kept.processor and slot.end <= kept.start and @is_free(slot)
+    }) else continue
+
+    @jobs[index] = PlainJob { id: @jobs[index].id, primary, backup: kept }
+  }
+
+  restored = @jobs.filter(job => not before.has(job))
+  @totals.restorations += restored.size
+  restored
 }

@@ -34,21 +34,29 @@ fn size(slot: Slot) -> Int { slot.end - slot.start }
 
 fn ticks_shared(plain: Plain, slot: Slot) -> Int { size(slot) - gaps(plain, slot, none).sum(size) }
 
+fn working(plain: Plain) -> List<Size> {
+  List.filled_by(plain.is_working.size, it => Size(it)).filter(it => plain.is_working[it])
+}
+
+// Returns each working processor's first free slot that's over by `end`, earliest first.
+fn primaries(plain: Plain, job: Job, end: Int) -> List<Slot> {
+  firsts = working(plain).filter_map(processor => {
+    free = gaps(plain, Slot { processor, start: max(job.ready, plain.now), end }, none)
+    gap = try free.first_where(it => size(it) >= job.length)
+    Slot { ..gap, end: gap.start + job.length }
+  })
+
+  firsts.sorted_by(it => it.start)
+}
+
 // Returns why the job is refused, or none if it's accepted.
 pub fn admit(edit plain: Plain, job: Job) -> Refusal? {
   from = max(job.ready, plain.now)
   if i128(from) + 2 * i128(job.length) > job.deadline { return :too_tight }
   if plain.is_working.count(it => it) < 2 { return :too_few_processors }
 
-  working = List.filled_by(plain.is_working.size, it => it).filter(it => plain.is_working[it])
-  primaries = working.filter_map(processor => {
-    free = gaps(plain, Slot { processor, start: from, end: job.deadline }, none)
-    gap = try free.first_where(it => size(it) >= job.length)
-    Slot { ..gap, end: gap.start + job.length }
-  })
-
-  for primary in primaries.sorted_by(it => it.start) {
-    offers = working.filter(it => it != primary.processor).filter_map(processor => {
+  for primary in primaries(plain, job, job.deadline) {
+    offers = working(plain).filter(it => it != primary.processor).filter_map(processor => {
       window = Slot { processor, start: primary.end, end: job.deadline }
       usable = gaps(plain, window, primary.processor)
       gap = try usable.last_where(it => size(it) >= job.length)
@@ -60,11 +68,27 @@ pub fn admit(edit plain: Plain, job: Job) -> Refusal? {
     plain.totals.backup_ticks += job.length
     plain.totals.saved_ticks += shared
     plain.jobs.push(PlainJob { id: plain.totals.accepted, primary, backup })
+    plain.accepted.push(job)
     plain.totals.accepted += 1
     return none
   }
 
   :no_room
+}
+
+// Returns the jobs that are given a second slot.
+pub fn restore(edit plain: Plain) -> List<PlainJob> {
+  var ids = Set<Int>()
+  for index in 0..plain.jobs.size {
+    (id, kept) = (plain.jobs[index].id, plain.jobs[index].kept() else continue)
+    earlier = primaries(plain, plain.accepted[id], kept.start)
+    primary = earlier.first_where(it => it.processor != kept.processor) else continue
+    plain.jobs[index] = PlainJob { id, primary, backup: kept }
+    ids.add(id)
+  }
+
+  plain.totals.restorations += ids.size
+  plain.jobs.filter(job => ids.has(job.id))
 }
 
 fn end_of(job: PlainJob) -> Int {
