@@ -498,11 +498,13 @@ pub fn Scheduler.restore(edit self) -> ignorable List<Booking> {
   if @unprotected_count == 0 { return [] }
 
   var jobs = @pending.remove_unprotected()
-  restoration.run_round(edit @timetable, edit @shortcuts, @backups, @now, edit jobs)
+  added = restoration.restore(edit @timetable, edit @shortcuts, @backups, @now, edit jobs)
   for booked in jobs { @pending.add(booked) }
 
   jobs.retain(it => it.status == :protected)
   @totals.restorations += jobs.size
+  @totals.backup_ticks += added.ticks
+  @totals.saved_ticks += added.saved
   @unprotected_count -= jobs.size
   jobs
 }

@@ -80,8 +80,27 @@ pub inline fn place<T: Offset, n, w>(
     else with_later_primary(banks, edit shortcuts, backups, job, first)
 }
 
+// Where a job that has one slot left is to get its second.
+pub type Round = primary_before | backup_after
+
+// Finds a second slot for a job that has only the one that's `kept`.
+pub inline fn place_beside<T: Offset, n, w>(
+  banks: [Bank<T, n, w>],
+  edit shortcuts: [Shortcuts],
+  backups: Backups,
+  job: Job,
+  now: Tick,
+  kept: Slot,
+  round: Round,
+) -> Placement? {
+  match round {
+    :primary_before => with_primary(banks, edit shortcuts, job, now, kept)
+    :backup_after => with_backup(banks, edit shortcuts, backups, job, kept)
+  }
+}
+
 // Finds the earliest primary that a job's one slot can be the backup of.
-pub inline fn place_before<T: Offset, n, w>(
+inline fn with_primary<T: Offset, n, w>(
   banks: [Bank<T, n, w>],
   edit shortcuts: [Shortcuts],
   job: Job,

@@ -9,7 +9,7 @@ import ./far_search { Shortcuts }
 import ./free_time { Ticks, all_ticks, count_held, has_all }
 import ./offsets { Long, Offset, Short }
 import ./page { Held, Holder, Purpose, backups_of, outright }
-import ./placement { Backups, running }
+import ./placement { Backups, Round, running }
 import ./ticks { Length, Span, Tick }
 
 pub type Timetable =
@@ -216,14 +216,16 @@ pub simd fn Timetable.place(
 pub simd fn Timetable.place_beside(
   self,
   edit shortcuts: [Shortcuts],
+  backups: Backups,
   job: Job,
   now: Tick,
   kept: Slot,
+  round: Round,
 ) -> Placement? {
   match self {
-    :few(banks) => placement.place_before(banks, edit shortcuts, job, now, kept)
-    :many(banks) => placement.place_before(banks, edit shortcuts, job, now, kept)
-    :long(banks) => placement.place_before(banks, edit shortcuts, job, now, kept)
+    :few(banks) => placement.place_beside(banks, edit shortcuts, backups, job, now, kept, round)
+    :many(banks) => placement.place_beside(banks, edit shortcuts, backups, job, now, kept, round)
+    :long(banks) => placement.place_beside(banks, edit shortcuts, backups, job, now, kept, round)
   }
 }
 
@@ -253,7 +255,7 @@ pub simd fn Timetable.book(
   if booked.status == :protected { @reserve(edit shortcuts, backups.spare(booked)) }
 }
 
-inline fn Timetable.reserve(edit self, edit shortcuts: [Shortcuts], held: Held) {
+pub inline fn Timetable.reserve(edit self, edit shortcuts: [Shortcuts], held: Held) {
   proved require @is_free_for(held)
   proved require held.span.start < held.span.end and @can_hold(held.span.end - held.span.start)
   claim @is_like(old self)

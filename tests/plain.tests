@@ -59,6 +59,19 @@ fn Plain.ticks_shared(self, slot: Slot) -> Int {
   shared
 }
 
+// Chooses a backup for this primary, and counts its time.
+fn Plain.choose_backup(edit self, job: Job, primary: Slot) -> Slot? {
+  usable = @all_slots(primary.end, job).filter(slot => @can_back_up(primary, slot))
+  latest = usable.filter(slot => {
+    not usable.any(other => other.processor == slot.processor and other.start > slot.start)
+  })
+
+  backup = try latest.min_by(it => (-@ticks_shared(it), -it.start, it.processor))
+  @totals.backup_ticks += job.length
+  @totals.saved_ticks += @ticks_shared(backup)
+  backup
+}
+
 // Returns why the job is refused, or none if it's accepted.
 pub fn Plain.admit(edit self, job: Job) -> Refusal? {
   from = max(job.ready, @now)
@@ -67,14 +80,7 @@ pub fn Plain.admit(edit self, job: Job) -> Refusal? {
 
   for primary in @all_slots(from, job) {
     if not @is_free(primary) { continue }
-    usable = @all_slots(primary.end, job).filter(slot => @can_back_up(primary, slot))
-    latest = usable.filter(slot => {
-      not usable.any(other => other.processor == slot.processor and other.start > slot.start)
-    })
-
-    backup = latest.min_by(it => (-@ticks_shared(it), -it.start, it.processor)) else continue
-    @totals.backup_ticks += job.length
-    @totals.saved_ticks += @ticks_shared(backup)
+    backup = @choose_backup(job, primary) else continue
     @jobs.push(PlainJob { id: @totals.accepted, primary, backup })
     @accepted.push(job)
     @totals.accepted += 1
@@ -129,6 +135,12 @@ pub fn Plain.restore(edit self) -> List<PlainJob> {
     }) else continue
 
     @jobs[index] = PlainJob { id: @jobs[index].id, primary, backup: kept }
+  }
+
+  for index in 0..@jobs.size {
+    (id, kept) = (@jobs[index].id, @jobs[index].kept() else continue)
+    backup = @choose_backup(@accepted[id], kept) else continue
+    @jobs[index] = PlainJob { id, primary: kept, backup }
   }
 
   restored = @jobs.filter(job => not before.has(job))

@@ -1,6 +1,6 @@
 // Worked cases of restoring. The scheduler is used just as another program would use it.
 
-import backupslots { Booking, Job, Scheduler, Slot, Totals }
+import backupslots { Backups, Booking, Job, Scheduler, Slot, Totals }
 
 fn slot(processor: Size, start: Int, end: Int) -> Slot { Slot { processor, start, end } }
 
@@ -26,6 +26,129 @@ test "a job gets a new primary once a second processor is working" {
   expect scheduler.advance_to(30).map(it => it.running_slot()) == [slot(0, 12, 17)]
   expect scheduler.totals
     == Totals { accepted: 1, finished_on_primary: 1, restorations: 1, backup_ticks: 5 }
+}
+
+fn three_tight_jobs() -> Scheduler {
+  var scheduler = Scheduler.new(3)
+  for _ in 0..3 { _ = scheduler.admit(Job { length: 5, deadline: 10 }) }
+  scheduler
+}
+
+test "running jobs get new backups, and one that finds no room is tried again" {
+  var scheduler = three_tight_jobs()
+  expect slots(scheduler.bookings()) == [
+    (0, slot(0, 0, 5), slot(1, 5, 10)),
+    (1, slot(1, 0, 5), slot(0, 5, 10)),
+    (2, slot(2, 0, 5), slot(0, 5, 10)),
+  ]
+
+  scheduler.advance_to(2)
+  [stranded] = scheduler.fail_processor(1).activated else panic("one job was on processor 1")
+  expect scheduler.unprotected_count == 3
+  expect slots(scheduler.restore()) == [(0, slot(0, 0, 5), slot(2, 5, 10))]
+  expect scheduler.unprotected_count == 2
+
+  scheduler.repair(1)
+  expect slots(scheduler.restore()) == [(2, slot(2, 0, 5), slot(1, 5, 10))]
+  expect scheduler.bookings()[1] == stranded and stranded.running_slot() == slot(0, 5, 10)
+  expect scheduler.restore().is_empty()
+  expect scheduler.totals
+    == Totals { accepted: 3, restorations: 2, backup_ticks: 25, saved_ticks: 5 }
+
+  expect scheduler.fail_processor(2).lost.is_empty()
+  expect scheduler.advance_to(10).map(it => (it.id, it.status == :backup_only))
+    == [(0, false), (1, true), (2, true)]
+}
+
+test "a kept slot that becomes a backup in the first round is shared in the second" {
+  var scheduler = three_tight_jobs()
+  admitted = scheduler.bookings()
+  scheduler.fail_processor(1)
+  scheduler.repair(1)
+  expect scheduler.restore() == admitted
+  expect scheduler.totals
+    == Totals { accepted: 3, restorations: 3, backup_ticks: 25, saved_ticks: 10 }
+}
+
+// Three jobs are booked while processor 2 is dead, and then processor 1 dies.
+fn down_to_one_processor() -> Scheduler {
+  var scheduler = Scheduler.new(3)
+  scheduler.fail_processor(2)
+  for _ in 0..3 { _ = scheduler.admit(Job { length: 5, deadline: 30 }) }
+  expect slots(scheduler.bookings()) == [
+    (0, slot(0, 0, 5), slot(1, 25, 30)),
+    (1, slot(1, 0, 5), slot(0, 25, 30)),
+    (2, slot(0, 5, 10), slot(1, 20, 25)),
+  ]
+
+  scheduler.fail_processor(1)
+  scheduler
+}
+
+test "the earlier job gets the room" {
+  var scheduler = down_to_one_processor()
+  scheduler.repair(2)
+  expect slots(scheduler.restore()) == [
+    (0, slot(0, 0, 5), slot(2, 25, 30)),
+    (1, slot(2, 0, 5), slot(0, 25, 30)),
+    (2, slot(0, 5, 10), slot(2, 20, 25)),
+  ]
+
+  expect scheduler.totals == Totals { accepted: 3, restorations: 3, backup_ticks: 25 }
+}
+
+test "a primary becomes a backup" {
+  var scheduler = down_to_one_processor()
+  for processor in 1..=2 { scheduler.repair(processor) }
+  restored = scheduler.restore()
+  expect slots(restored) == [
+    (0, slot(0, 0, 5), slot(1, 25, 30)),
+    (1, slot(1, 0, 5), slot(0, 25, 30)),
+    (2, slot(2, 0, 5), slot(0, 5, 10)),
+  ]
+
+  expect scheduler.advance_to(5) == restored
+  expect scheduler.totals
+    == Totals { accepted: 3, finished_on_primary: 3, restorations: 3, backup_ticks: 20 }
+}
+
+test "a running backup becomes a primary" {
+  var scheduler = Scheduler.new(2)
+  booked = slots(List.filled_by(4, _ => scheduler.admit(Job { length: 5, deadline: 20 })))
+  expect booked[0] == (0, slot(0, 0, 5), slot(1, 15, 20))
+  expect booked[2] == (2, slot(0, 5, 10), slot(1, 10, 15))
+
+  stranded = scheduler.fail_processor(0).activated[0]
+  expect scheduler.advance_to(11).map(it => it.id) == [1, 3]
+  scheduler.repair(0)
+  expect slots(scheduler.restore()) == [(2, slot(1, 10, 15), slot(0, 15, 20))]
+  expect scheduler.bookings()[0] == stranded and stranded.id == 0
+
+  scheduler.advance_to(20)
+  expect scheduler.totals == Totals {
+    accepted: 4,
+    finished_on_primary: 3,
+    finished_on_backup: 1,
+    restorations: 1,
+    backup_ticks: 25,
+  }
+}
+
+test "where backups are kept separate, a kept slot isn't shared" {
+  backups: Backups = each(:shared, :separate)
+  var scheduler = Scheduler.new(3, backups)
+  job = Job { length: 5, deadline: 10 }
+  for _ in 0..2 { _ = scheduler.admit(job) }
+  scheduler.fail_processor(1)
+  scheduler.repair(1)
+  expect slots(scheduler.restore())
+    == [(0, slot(0, 0, 5), slot(1, 5, 10)), (1, slot(1, 0, 5), slot(0, 5, 10))]
+
+  if backups == :shared {
+    expect scheduler.admit(job).backup == slot(0, 5, 10)
+  } else {
+    expect scheduler.admit(job) fails :no_room
+  }
 }
 
 test "a lost job stays lost" {

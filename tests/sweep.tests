@@ -49,6 +49,22 @@ fn primaries(plain: Plain, job: Job, end: Int) -> List<Slot> {
   firsts.sorted_by(it => it.start)
 }
 
+// Chooses a backup for this primary, and counts its time.
+fn choose_backup(edit plain: Plain, job: Job, primary: Slot) -> Slot? {
+  offers = working(plain).filter(it => it != primary.processor).filter_map(processor => {
+    window = Slot { processor, start: primary.end, end: job.deadline }
+    usable = gaps(plain, window, primary.processor)
+    gap = try usable.last_where(it => size(it) >= job.length)
+    slot = Slot { ..gap, start: gap.end - job.length }
+    (slot, ticks_shared(plain, slot))
+  })
+
+  (backup, shared) = try offers.min_by(it => (-it.1, -it.0.start, it.0.processor))
+  plain.totals.backup_ticks += job.length
+  plain.totals.saved_ticks += shared
+  backup
+}
+
 // Returns why the job is refused, or none if it's accepted.
 pub fn admit(edit plain: Plain, job: Job) -> Refusal? {
   from = max(job.ready, plain.now)
@@ -56,17 +72,7 @@ pub fn admit(edit plain: Plain, job: Job) -> Refusal? {
   if plain.is_working.count(it => it) < 2 { return :too_few_processors }
 
   for primary in primaries(plain, job, job.deadline) {
-    offers = working(plain).filter(it => it != primary.processor).filter_map(processor => {
-      window = Slot { processor, start: primary.end, end: job.deadline }
-      usable = gaps(plain, window, primary.processor)
-      gap = try usable.last_where(it => size(it) >= job.length)
-      slot = Slot { ..gap, start: gap.end - job.length }
-      (slot, ticks_shared(plain, slot))
-    })
-
-    (backup, shared) = offers.min_by(it => (-it.1, -it.0.start, it.0.processor)) else continue
-    plain.totals.backup_ticks += job.length
-    plain.totals.saved_ticks += shared
+    backup = choose_backup(edit plain, job, primary) else continue
     plain.jobs.push(PlainJob { id: plain.totals.accepted, primary, backup })
     plain.accepted.push(job)
     plain.totals.accepted += 1
@@ -84,6 +90,14 @@ pub fn restore(edit plain: Plain) -> List<PlainJob> {
     earlier = primaries(plain, plain.accepted[id], kept.start)
     primary = earlier.first_where(it => it.processor != kept.processor) else continue
     plain.jobs[index] = PlainJob { id, primary, backup: kept }
+    ids.add(id)
+  }
+
+  for index in 0..plain.jobs.size {
+    (id, kept) = (plain.jobs[index].id, plain.jobs[index].kept() else continue)
+    job = plain.accepted[id]
+    backup = choose_backup(edit plain, job, kept) else continue
+    plain.jobs[index] = PlainJob { id, primary: kept, backup }
     ids.add(id)
   }
 
