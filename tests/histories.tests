@@ -176,6 +176,28 @@ test "it agrees with a sweep on histories of any kind" (seed: u32) {
   compare_with_sweep(Mix { ..mixes[seed % mixes.size], restores: each(false, true) }, seed, 200)
 }
 
+// Restores, and checks that no job is worse off. Returns the jobs that were restored.
+fn restore_without_harm(edit scheduler: Scheduler) -> List<Booking> {
+  before = scheduler.bookings()
+  restored = scheduler.restore()
+  after = scheduler.bookings()
+  expect after.map(it => (it.id, it.job)) == before.map(it => (it.id, it.job))
+
+  var changed = List<Booking>()
+  for at, booking in after {
+    if booking == before[at] { continue }
+    kept = before[at].running_slot()
+    expect before[at].status != :protected and booking.status == :protected
+    expect kept == booking.primary or kept == booking.backup
+    expect booking.running_slot().end <= kept.end
+    changed.push(booking)
+  }
+
+  // Nothing is left that a second request could do.
+  expect restored == changed and scheduler.restore().is_empty()
+  restored
+}
+
 // Checks that a job that lives through at most one failure runs alone, in full and on time. The
 // count of failures starts again when a job is restored. This looks only at what ran, and knows
 // nothing of how slots are chosen or shared. `step_at` is given the time. Returns the jobs that
@@ -205,7 +227,9 @@ fn check_what_ran(processors: Size, steps: Int, step_at: fn(Int) -> Step) -> Lis
           if outage.0 == processor and outage.2 is none { outage.2 = scheduler.now }
         }
       }
-      :restore => for booking in scheduler.restore() { failures_seen[booking.id] = 0 }
+      :restore => for booking in restore_without_harm(edit scheduler) {
+        failures_seen[booking.id] = 0
+      }
     }
   }
 
