@@ -506,6 +506,9 @@ pub fn Scheduler.restore(edit self) -> ignorable List<Booking> {
   @totals.backup_ticks += added.ticks
   @totals.saved_ticks += added.saved
   @unprotected_count -= jobs.size
+
+  // The slot that a job lost may have left pages behind, just as if the job had ended.
+  @ended_since_sweep += jobs.size
   jobs
 }
 

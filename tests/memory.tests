@@ -125,3 +125,18 @@ test "scattered jobs take little memory, whichever processors are working" (seed
   // Each of a job's slots may have a narrow page to itself, which is allowed about 1,000 bytes.
   expect size_per_scattered_job(edit scheduler, edit rng, any_scale(edit rng, 50) << 12) < 2000
 }
+
+test "a job that's restored again and again leaves no memory behind" {
+  var scheduler = Scheduler.new(2)
+  _ = scheduler.admit(Job { length: 8000, deadline: 1_000_000_000_000 })
+
+  // Each primary is cut short, and the next is booked further on. No job ever ends.
+  for _ in 0..3000 {
+    scheduler.advance_to(scheduler.now + 7999)
+    scheduler.fail_processor(0)
+    scheduler.repair(0)
+    expect scheduler.restore().size == 1
+  }
+
+  expect size_of(scheduler) < 100_000
+}
