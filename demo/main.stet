@@ -1,4 +1,5 @@
-// A feed barge's four controllers close its valves. One of them dies partway through.
+// A feed barge's four controllers close its valves. One of them dies partway through. The
+// shift is then run again with restoring, and a second one dies.
 
 import backupslots { Booking, Job, Scheduler, Slot }
 
@@ -45,6 +46,7 @@ fn main() {
   Console.print("Backups called on: {names(impact.activated, valves)}")
   Console.print("Backups given up: {names(impact.unprotected, valves)}\n")
   draw(barge, valves)
+  after_failure = copy barge
 
   Console.print("")
   report(barge.advance_to(horizon), valves)
@@ -57,6 +59,28 @@ fn main() {
   }
 
   Console.print("Without it, {separate.totals.accepted} valves would fit instead of {valves.size}.")
+  replay_with_restoring(after_failure, valves)
+}
+
+fn replay_with_restoring(take barge: Scheduler, valves: [Char]) {
+  Console.print("\nBack at 5 s, {barge.unprotected_count} valves have only one slot.")
+  var unrestored = copy barge
+  restore(edit barge, valves)
+  barge.repair(1)
+  Console.print("Controller 1 is repaired.")
+  restore(edit barge, valves)
+  Console.print("")
+  draw(barge, valves)
+
+  unrestored.repair(1)
+  Console.print("\nIf controller 0 dies now:")
+  Console.print("Lost without restoring: {names(unrestored.fail_processor(0).lost, valves)}")
+  Console.print("Lost with restoring: {names(barge.fail_processor(0).lost, valves)}")
+}
+
+fn restore(edit barge: Scheduler, valves: [Char]) {
+  restored = names(barge.restore(), valves)
+  Console.print("Restored: {restored}. That leaves {barge.unprotected_count} with one slot.")
 }
 
 fn report(finished: [Booking], valves: [Char]) {
@@ -70,6 +94,7 @@ fn report(finished: [Booking], valves: [Char]) {
 }
 
 fn names(bookings: [Booking], valves: [Char]) -> Text {
+  if bookings.is_empty() { return "none" }
   bookings.map(booking => "{valves[booking.id]}").join(", ")
 }
 

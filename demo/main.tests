@@ -12,3 +12,14 @@ test "the valves of the dead controller are closed on time by their backups" {
   expect text.contains("Valve G is closed at 24 s (due 24), by its backup.\n")
   expect text.contains("Sharing saved 22 of 45 s of backup time.\n")
 }
+
+test "restoring saves the valves that a second failure would lose" {
+  var stdout = FakeStdout.new()
+  with Console = edit stdout, Log = FakeLog.new() { main() }
+
+  text = stdout.out.utf8_lossy()
+  expect text.contains("Back at 5 s, 7 valves have only one slot.\n")
+  expect text.contains("Restored: A, E, F, G, H. That leaves 2 with one slot.\n")
+  expect text.contains("Restored: B, D. That leaves 0 with one slot.\n")
+  expect text.contains("Lost without restoring: A, B, F, G\nLost with restoring: none\n")
+}
