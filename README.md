@@ -72,6 +72,15 @@ bench/site.stet, which is built like the demo, runs two million arrivals at a si
 | 4 | 1.7 s | 19 MB |
 | 16 | 2.5 s | 26 MB |
 
+With `--restore`, the site restores after each failure and each repair. Far fewer jobs are lost, and fewer are accepted, since the second slots take room. These times are from another machine, a shared AMD EPYC.
+
+| Processors | Restoring | Whole run | Jobs lost | Jobs accepted |
+|-|-|-|-|-|
+| 4 | no | 0.9 s | 207,694 | 1,865,994 |
+| 4 | yes | 1.5 s | 256 | 1,671,217 |
+| 16 | no | 1.4 s | 34,002 | 2,053,343 |
+| 16 | yes | 2.1 s | 0 | 2,028,606 |
+
 bench/main.stet runs a million jobs for each row. The first four rows offer enough work to fill 90% of the processors, 1,000 ticks before it's ready, and time admitting and finishing it. The last two book every job before the clock starts, with wide windows, and time admission.
 
 | Processors | Time for a job | Backup time saved | Accepted | Accepted without sharing |

@@ -1,7 +1,8 @@
 // A long run of a busy site, with about 100,000 jobs waiting throughout.
 //
-// Usage: site PROCESSORS [ARRIVALS] [TICK_SCALE]
-// The last multiplies every time, as if the caller counted in a finer unit.
+// Usage: site [--restore] PROCESSORS [ARRIVALS] [TICK_SCALE]
+// The last multiplies every time, as if the caller counted in a finer unit. With --restore, the
+// site restores protection after each failure and each repair.
 
 import backupslots { Booking, Job, Scheduler }
 import random
@@ -41,7 +42,7 @@ fn Site.note_all(edit self, bookings: [Booking]) {
 }
 
 // Returns a summary of all that happened.
-pub fn run(processors: Size, arrivals: Int, scale: Int) -> Text {
+pub fn run(processors: Size, arrivals: Int, scale: Int, restores: Bool = false) -> Text {
   var site = Site { scheduler: Scheduler.new(processors), rng: random.new(1), scale }
 
   // Half of the arrivals wait for half of this on average, which keeps the backlog steady.
@@ -57,6 +58,7 @@ pub fn run(processors: Size, arrivals: Int, scale: Int) -> Text {
 
     if outage is some((processor, until)) and until <= site.scheduler.now {
       site.scheduler.repair(processor)
+      if restores { site.note_all(site.scheduler.restore()) }
       outage = none
     }
 
@@ -66,6 +68,7 @@ pub fn run(processors: Size, arrivals: Int, scale: Int) -> Text {
       site.note_all(impact.activated)
       site.note_all(impact.unprotected)
       site.note_all(impact.lost)
+      if restores { site.note_all(site.scheduler.restore()) }
       outage = (processor, site.scheduler.now + 3000 * scale)
     }
   }
@@ -77,8 +80,15 @@ pub fn run(processors: Size, arrivals: Int, scale: Int) -> Text {
 }
 
 fn main() {
-  numbers = Env.args().map(arg => arg.to_int() else panic("the arguments are numbers"))
+  args = Env.args()
+  restores = args.any(arg => arg == "--restore")
+  numbers = args
+    .filter(arg => arg != "--restore")
+    .map(arg => arg.to_int() else panic("the other arguments are numbers"))
+
+  (processors, arrivals, scale) =
+    (numbers.get(0) else 4, numbers.get(1) else 2_000_000, numbers.get(2) else 1)
   start = Clock.monotonic()
-  Console.print(run(numbers.get(0) else 4, numbers.get(1) else 2_000_000, numbers.get(2) else 1))
+  Console.print(run(processors, arrivals, scale, restores))
   Log.line("{(Clock.monotonic() - start).ms()} ms")
 }

@@ -1,10 +1,11 @@
 // Runs the busy site of bench/site.stet. The expected summaries come from the first version of the
-// scheduler, which kept a plain B-tree of gaps for each pair of processors.
+// scheduler, which kept a plain B-tree of gaps for each pair of processors. That version couldn't
+// restore, so the last summary comes from the first version that could.
 
 import ../bench/site
 
-fn check(processors: Size, arrivals: Int, scale: Int, expected: Str) {
-  summary = site.run(processors, arrivals, scale)
+fn check(processors: Size, arrivals: Int, scale: Int, expected: Str, restores: Bool = false) {
+  summary = site.run(processors, arrivals, scale, restores)
   if summary != expected {
     panic("{processors} processors: {summary}, and not {expected}")
   }
@@ -34,5 +35,12 @@ fn main() {
     200_000,
     1000,
     "275063 accepted, 123300 waiting, 0 lost, 3866033753 ticks saved, checksum 4807302795513678571",
+  )
+  check(
+    4,
+    300_000,
+    1,
+    "343020 accepted, 114622 waiting, 130 lost, 9649613 ticks saved, checksum -3133315305362583261",
+    restores: true,
   )
 }
