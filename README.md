@@ -1,6 +1,6 @@
 # backupslots
 
-A scheduler whose jobs meet their deadlines even if a processor dies. It books each job twice: a primary slot, and a later backup slot on another simulated processor. Backups share time when their primaries are on different processors, since one failure can't need both, and a primary that succeeds releases its backup at once.
+A scheduler whose jobs meet their deadlines even if a processor dies. It books each job twice: a primary slot, and a later backup slot on another simulated processor. Backups share time when their primaries are on different processors, since one failure can't need both, and a primary that succeeds releases its backup at once. After a failure or a repair, jobs that are left with one slot can be given a second.
 
 Add it to a Stet program with `stet add PATH_TO_THIS_FOLDER farm/backupslots`.
 
@@ -36,7 +36,7 @@ job 1 ran its backup
 sharing saved 5 of 15 ticks
 ```
 
-demo/main.stet draws a feed barge's schedule before and after a controller dies. Build it with `stet build demo/main.stet -o tmp/demo`, and run `tmp/demo`.
+demo/main.stet draws a feed barge's schedule before and after a controller dies, and after restoring. Build it with `stet build demo/main.stet -o tmp/demo`, and run `tmp/demo`.
 
 ## The calls
 Time is in whole ticks of any unit that you like. The processors are all equally fast, and a job runs without a break for exactly its `length`, somewhere between its `ready` and its `deadline`.
@@ -48,16 +48,25 @@ Time is in whole ticks of any unit that you like. The processors are all equally
 | `advance_to(tick)` | Runs the clock forward, and returns the jobs that finished. Their `running_slot()` is where they ran. |
 | `fail_processor(p)` | Kills a processor now. Returns the jobs that will run their backups, those that lost their backups, and those lost to a second failure. |
 | `repair(p)` | Brings a dead processor back, empty. |
+| `restore()` | Gives a second slot to each waiting or running job that has only one, where there's room. Returns those jobs as they now are, in order of admission. |
 | `bookings()` | Lists the jobs that are waiting or running. A Booking is a snapshot, and its `status` says which slots the job held then. |
 | `unprotected_count` | How many of those have only one slot now, whether that's a primary or a backup. It's kept up to date, so reading it costs nothing. |
-| `totals` | Counts how jobs ended. `saved_ticks` is the backup time that other backups already held when it was booked. |
+| `totals` | Counts how jobs ended, and `restorations` counts each time that one was restored. `saved_ticks` is the backup time that other backups already held when it was booked. |
 
 A tick in the past for `advance_to`, or a processor that doesn't exist, is a caller's mistake, and panics.
 
 A job gets the earliest primary that can be given a backup. Each other processor then offers its latest backup slot, and the one that shares the most wins. A slot never moves once it's booked, so a job may be refused that would have fitted in another arrangement.
 
+### Restoring
+Failures and repairs don't restore by themselves, so call `restore()` after them, or at any other time. It's never refused, though it helps nobody while fewer than two processors are working. A job keeps the slot that it has, whichever of its two that was. There are two rounds. Each takes the jobs that still have one slot in order of admission, and each job sees what was booked before its turn.
+
+1. The job gets the earliest wholly free slot on another working processor that's over by the time the kept slot starts, and isn't before now or its `ready`. The lowest processor wins a tie. That's its primary, and the kept slot becomes a backup that others may share.
+2. The kept slot becomes the primary, even if it's running, and gets the backup that admission would choose for it. Only this round adds to `backup_ticks` and `saved_ticks`.
+
+A job that neither round helps stays as it was, and the next call tries it again. A restored job keeps its id and is like any other protected job, so it counts as finishing on its primary or its backup by what that slot is then.
+
 ## Speed
-Each processor has one ordered gap list, which also says who holds the time between its gaps, so it serves both primaries and backups. The lists of up to 16 processors lie side by side in pages of time, and one vector instruction takes a step along all of them. A list that's often searched over long distances also gets a B-tree, which skips short gaps in logarithmic time. Waiting jobs are kept in a timing wheel, most of them in 24 bytes. A failure reads every page and every job. When the pages have grown far larger than the waiting jobs need, `advance_to` writes them afresh, so jobs that have ended leave no memory behind, however far off their deadlines were.
+Each processor has one ordered gap list, which also says who holds the time between its gaps, so it serves both primaries and backups. The lists of up to 16 processors lie side by side in pages of time, and one vector instruction takes a step along all of them. A list that's often searched over long distances also gets a B-tree, which skips short gaps in logarithmic time. Waiting jobs are kept in a timing wheel, most of them in 24 bytes. A failure reads every page and every job. `restore()` returns at once if no job has one slot. Otherwise it reads every job, and searches once or twice for each that has one, which takes up to about twice as long as a failure plus admitting them. When the pages have grown far larger than the waiting jobs need, `advance_to` writes them afresh, so jobs that have ended leave no memory behind, however far off their deadlines were.
 
 It's fastest while jobs are at most 8,000 ticks long, since times are then stored in 16 bits. The first longer job moves everything to 64 bits for good, and so do jobs that are scattered over a vast time. That takes up to two or three times the time and memory, and changes no answer. Booking a job also takes a step for each page that it spans.
 
