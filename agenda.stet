@@ -1,7 +1,7 @@
 // The jobs that are waiting or running, in a timing wheel by the time when they end. When the clock
 // reaches a bucket, its jobs move to lower levels.
 
-import ./booking { Booking, is_in_admission_order, is_in_finishing_order }
+import ./booking { Booking, is_in_admission_order, is_in_finishing_order, is_unprotected }
 import ./buckets { Buckets }
 import ./failure { Failure, Impact, Report, entry_for }
 import ./packed { Batch, Packed, Packer }
@@ -300,13 +300,62 @@ inline fn Agenda.refile(edit self, item: Packed, failure: Failure, edit report: 
 
 // Removes the jobs that have only one slot. They're in the order of admission.
 pub fn Agenda.remove_unprotected(edit self) -> List<Booking> {
+  claim @clock == old @clock and @is_left_of(old self, result) and is_in_admission_order(result)
+  claim every id: Int {
+    @get(id) == if is_unprotected((old self).get(id)) { none } else { (old self).get(id) }
+  }
+
   var batch = Batch.new()
-  for bucket in 0..@buckets.count() { @move_unprotected(bucket, edit batch) }
+  for bucket in 0..@buckets.count() {
+    invariant @clock == old @clock
+    invariant every id: Int {
+      if (old self).is_before(id, bucket) and is_unprotected((old self).get(id)) {
+        @buckets.get(id) is none and batch.get(id) == (old self).get(id)
+      } else {
+        @buckets.get(id) == (old @buckets).get(id) and batch.get(id) is none
+      }
+    }
+
+    @move_unprotected(bucket, edit batch)
+  }
+
   batch.into_list()
 }
 
 fn Agenda.move_unprotected(edit self, bucket: Size, edit batch: Batch) {
-  for item in @buckets.drain(bucket) {
+  proved require every id: Int { @get(id) is none or batch.get(id) is none }
+  claim @clock == old @clock
+  claim every id: Int {
+    if (old @buckets).get(id)?.bucket == bucket and is_unprotected((old self).get(id)) {
+      @buckets.get(id) is none and batch.get(id) == (old self).get(id)
+    } else {
+      @buckets.get(id) == (old @buckets).get(id) and batch.get(id) == (old batch).get(id)
+    }
+  }
+
+  items = @buckets.drain(bucket)
+  for at, item in items {
+    invariant is_filed(@buckets, @packer, @clock)
+    invariant every i in at..items.size {
+      @buckets.get(items[i].id) is none
+        and @packer.can_unpack(items[i])
+        and batch.get(items[i].id) is none
+    }
+
+    invariant every i in 0..at {
+      if items[i].booking.status == :protected {
+        @buckets.get(items[i].id) == (old @buckets).get(items[i].id)
+          and batch.get(items[i].id) is none
+      } else {
+        @buckets.get(items[i].id) is none and batch.get(items[i].id) == items[i].booking
+      }
+    }
+
+    invariant every id: Int {
+      (old @buckets).get(id)?.bucket == bucket
+        or (@buckets.get(id) == (old @buckets).get(id) and batch.get(id) == (old batch).get(id))
+    }
+
     booked = @packer.unpack(item)
     if booked.status == :protected {
       @buckets.push(bucket, item)

@@ -18,6 +18,10 @@ Slot is Shown {
 
 internal fn Slot.span(self) -> Span { Span { start: @start, end: @end } }
 
+internal spec fn Job.can_run_in(self, slot: Slot) -> Bool {
+  @ready <= slot.start and slot.end == slot.start + @length and slot.end <= @deadline
+}
+
 // Which of its two slots a job still holds.
 pub type Status = protected | primary_only | backup_only
 
@@ -64,6 +68,11 @@ pub fn Booking.running_slot(self) -> Slot {
   }
 
   if @status == :backup_only { @backup } else { @primary }
+}
+
+// There's such a job, and it has only one slot.
+pub spec fn is_unprotected(job: Booking?) -> Bool {
+  job is some(booked) and booked.status != :protected
 }
 
 // No id comes twice, either.

@@ -83,6 +83,24 @@ pub inline fn place<T: Offset, n, w>(
 // Where a job that has one slot left is to get its second.
 pub type Round = primary_before | backup_after
 
+// The slots suit the job. One is the kept slot, and nothing is in the other's way.
+pub spec fn can_add<T: Offset, n, w>(
+  banks: [Bank<T, n, w>],
+  backups: Backups,
+  job: Job,
+  now: Tick,
+  kept: Slot,
+  round: Round,
+  primary: Slot,
+  backup: Slot,
+) -> Bool {
+  is_safe_pair(job, primary, backup) and match round {
+    :primary_before => backup == kept and primary.start >= now and can_use(banks, :primary, primary)
+    :backup_after =>
+      primary == kept and can_use(banks, :backup(backups.holder(kept.processor)), backup)
+  }
+}
+
 // Finds a second slot for a job that has only the one that's `kept`.
 pub inline fn place_beside<T: Offset, n, w>(
   banks: [Bank<T, n, w>],
@@ -93,6 +111,17 @@ pub inline fn place_beside<T: Offset, n, w>(
   kept: Slot,
   round: Round,
 ) -> Placement? {
+  proved require can_search(banks, shortcuts, now)
+    and now < kept.end
+    and is_open(banks, kept.processor)
+  proved require job.can_run_in(kept)
+  claim are_still_right(banks, shortcuts, old shortcuts)
+  claim is_choice(
+    result,
+    (primary, backup) => can_add(banks, backups, job, now, kept, round, primary, backup),
+    slot => if round == :backup_after { shared_in(banks, slot) } else { 0 },
+  )
+
   match round {
     :primary_before => with_primary(banks, edit shortcuts, job, now, kept)
     :backup_after => with_backup(banks, edit shortcuts, backups, job, kept)
@@ -107,6 +136,15 @@ inline fn with_primary<T: Offset, n, w>(
   now: Tick,
   kept: Slot,
 ) -> Placement? {
+  proved require can_search(banks, shortcuts, now) and is_open(banks, kept.processor)
+  proved require job.can_run_in(kept)
+  claim are_still_right(banks, shortcuts, old shortcuts)
+  claim is_choice(
+    result,
+    (its, backup) => can_add(banks, :shared, job, now, kept, :primary_before, its, backup),
+    _ => 0,
+  )
+
   window = Span { start: max(job.ready, now), end: kept.start }
   if window.end - window.start < job.length { return none }
 

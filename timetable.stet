@@ -212,6 +212,23 @@ pub simd fn Timetable.place(
   }
 }
 
+// The slots suit the job. One is the kept slot, and nothing is in the other's way.
+pub spec fn Timetable.can_add(
+  self,
+  backups: Backups,
+  job: Job,
+  now: Tick,
+  kept: Slot,
+  round: Round,
+  primary: Slot,
+  backup: Slot,
+) -> Bool {
+  is_safe_pair(job, primary, backup) and match round {
+    :primary_before => backup == kept and primary.start >= now and @can_use(:primary, primary)
+    :backup_after => primary == kept and @can_use(:backup(backups.holder(kept.processor)), backup)
+  }
+}
+
 // Finds a second slot for a job that has only the one that's `kept`.
 pub simd fn Timetable.place_beside(
   self,
@@ -222,6 +239,32 @@ pub simd fn Timetable.place_beside(
   kept: Slot,
   round: Round,
 ) -> Placement? {
+  proved require @is_tidy(now) and @is_followed_by(shortcuts, now)
+  proved require job.can_run_in(kept) and now < kept.end and @is_open(kept.processor)
+  claim @is_followed_by(shortcuts, now)
+  claim is_choice(
+    result,
+    (primary, backup) => @can_add(backups, job, now, kept, round, primary, backup),
+    slot => if round == :backup_after { @shared_in(slot) } else { 0 },
+  )
+
+  proof {
+    if self is :few(banks) {
+      banks_are_tidy(self, banks, now)
+      banks_have_same_room(self, banks)
+    }
+
+    if self is :many(banks) {
+      banks_are_tidy(self, banks, now)
+      banks_have_same_room(self, banks)
+    }
+
+    if self is :long(banks) {
+      banks_are_tidy(self, banks, now)
+      banks_have_same_room(self, banks)
+    }
+  }
+
   match self {
     :few(banks) => placement.place_beside(banks, edit shortcuts, backups, job, now, kept, round)
     :many(banks) => placement.place_beside(banks, edit shortcuts, backups, job, now, kept, round)
