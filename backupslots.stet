@@ -5,10 +5,10 @@
 
 pub module
 
-part proofs/backupslots
+part proofs/backupslots, proofs/counting
 
 import ./agenda { Agenda }
-import ./booking { can_coexist, is_safe_pair, overlap }
+import ./booking { can_coexist, is_safe_pair, is_unprotected, overlap }
 import ./choice { Placement, is_choice }
 import ./failure { Failure }
 import ./ticks
@@ -79,13 +79,14 @@ pub type Scheduler {
   ended_since_sweep: Int = 0,
   swept_since_rewrite: Int = 0,  // The jobs that ended between the last rewrite and the last sweep.
 }
-  claim @pending.clock == @now
+  claim @pending.clock == @now and @totals.accepted >= 0
   // No job is still waiting once its slot is over, so none is at its deadline.
   claim every id: Int {
     if @pending.get(id) is some(booked) {
-      id < @totals.accepted and @now < booked.running_slot().end
+      0 <= id < @totals.accepted and @now < booked.running_slot().end
     }
   }
+  claim @unprotected_count == count_unprotected(@pending, @totals.accepted)
   // Every two jobs keep the overlap rule, so no processor is asked to run two at once.
   claim every id: Int {
     every other: Int {
@@ -142,6 +143,12 @@ spec fn is_booked(jobs: Agenda, backups: Backups, held: Held) -> Bool {
   }
 }
 
+// Counts the jobs that have only one slot, by looking at every id that has been given out.
+spec fn count_unprotected(jobs: Agenda, accepted: Int) -> Int {
+  opaque
+  range_list(0, accepted).count(id => is_unprotected(jobs.get(id)))
+}
+
 // The job with this id, if it's waiting or running.
 pub spec fn Scheduler.booking(self, id: Int) -> Booking? { @pending.get(id) }
 
@@ -156,6 +163,7 @@ pub fn Scheduler.new(processors: ProcessorCount, backups: Backups = :shared) -> 
   claim result.now == 0 and result.processor_count() == processors and result.dead.is_empty()
   claim result.backups == backups and every id: Int { result.booking(id) is none }
   claim result.totals.admissions() == (0, 0, 0) and result.totals.endings() == (0, 0, 0)
+  claim result.totals.restorations == 0
 
   Scheduler {
     backups,
@@ -246,6 +254,7 @@ pub fn Scheduler.admit(edit self, job: Job) -> Booking fails Refusal {
       and @totals.backup_ticks == old @totals.backup_ticks + job.length
       and @totals.saved_ticks == old @totals.saved_ticks + (old self).shared_in(result.backup)
       and @totals.endings() == (old @totals).endings()
+      and @totals.restorations == old @totals.restorations
   }
 
   found = @choose(job)
@@ -293,6 +302,7 @@ inline fn Scheduler.book(edit self, booked: Booking) {
   proof free_time_keeps_the_rule(self, booked)
   @timetable.book(edit @shortcuts, @backups, booked)
   @pending.add(booked)
+  proof admission_keeps_count(old @pending, @pending, @totals.accepted)
   @totals.accepted += 1
 }
 
@@ -386,6 +396,7 @@ pub fn Scheduler.advance_to(edit self, time: Tick) -> ignorable List<Booking> {
   claim @totals.finished_on_primary
     == old @totals.finished_on_primary + result.count(it => it.status != :backup_only)
   claim @totals.lost == old @totals.lost and @totals.admissions() == (old @totals).admissions()
+  claim @totals.restorations == old @totals.restorations
 
   finished = @pending.finish_until(time)
   @now = time
@@ -397,6 +408,8 @@ pub fn Scheduler.advance_to(edit self, time: Tick) -> ignorable List<Booking> {
       == old @totals.finished_on_backup + finished[..at].count(it => it.status == :backup_only)
     invariant @totals.finished_on_primary
       == old @totals.finished_on_primary + finished[..at].count(it => it.status != :backup_only)
+    invariant @unprotected_count
+      == old @unprotected_count - finished[..at].count(it => it.status != :protected)
     invariant every later: Tick {
       every it: Held {
         later < time
@@ -416,6 +429,7 @@ pub fn Scheduler.advance_to(edit self, time: Tick) -> ignorable List<Booking> {
   }
 
   proof finishing_frees_reservations(old self, @pending, finished)
+  proof finishing_lowers_count(old self, @pending, finished)
   @ended_since_sweep += finished.size
   if @ended_since_sweep >= sweep_interval { @sweep() }
   finished
@@ -467,6 +481,7 @@ pub fn Scheduler.fail_processor(edit self, processor: Processor) -> ignorable Im
   proof failure_keeps_jobs_apart(old self, processor, @pending)
   proof failure_changes_reservations(old self, processor, @pending, impact)
   proof failure_leaves_no_rival(old self, processor, @pending, @timetable)
+  proof failure_changes_count(old self, processor, @pending, impact)
   @totals.lost += impact.lost.size
   @unprotected_count += impact.activated.size + impact.unprotected.size - impact.lost.size
   @ended_since_sweep += impact.lost.size

@@ -1,0 +1,159 @@
+// Why a running count of the jobs that have one slot stays right.
+
+part of backupslots
+
+spec fn lists_unprotected(bookings: [Booking], id: Int) -> Bool {
+  any it in bookings { it.id == id and it.status != :protected }
+}
+
+// No id comes twice, and each is one that was given out.
+spec fn are_distinct_jobs(bookings: [Booking], accepted: Int) -> Bool {
+  every j in 0..bookings.size {
+    0 <= bookings[j].id < accepted and every i in 0..j { bookings[i].id != bookings[j].id }
+  }
+}
+
+// Jobs with one slot have joined the agenda from two lists, and left it by a third.
+spec fn differs_by(
+  before: Agenda,
+  after: Agenda,
+  joined: [Booking],
+  also_joined: [Booking],
+  left: [Booking],
+) -> Bool {
+  every id: Int {
+    Int(is_unprotected(after.get(id))) + Int(lists_unprotected(left, id))
+      == Int(is_unprotected(before.get(id)))
+        + Int(lists_unprotected(joined, id))
+        + Int(lists_unprotected(also_joined, id))
+  }
+}
+
+proof fn count_follows_lists(
+  before: Agenda,
+  after: Agenda,
+  accepted: Int,
+  joined: [Booking],
+  also_joined: [Booking],
+  left: [Booking],
+) {
+  require accepted >= 0, differs_by(before, after, joined, also_joined, left)
+  require are_distinct_jobs(joined, accepted), are_distinct_jobs(also_joined, accepted)
+  require are_distinct_jobs(left, accepted)
+  claim count_unprotected(after, accepted) + left.count(it => it.status != :protected)
+    == count_unprotected(before, accepted)
+      + joined.count(it => it.status != :protected)
+      + also_joined.count(it => it.status != :protected)
+
+  ids_count_alike(joined, accepted)
+  ids_count_alike(also_joined, accepted)
+  ids_count_alike(left, accepted)
+  counts_add_up(before, after, accepted, joined, also_joined, left)
+}
+
+spec fn count_listed(bookings: [Booking], accepted: Int) -> Int {
+  range_list(0, accepted).count(id => lists_unprotected(bookings, id))
+}
+
+proof fn counts_add_up(
+  before: Agenda,
+  after: Agenda,
+  ids: Int,
+  joined: [Booking],
+  also_joined: [Booking],
+  left: [Booking],
+) {
+  require ids >= 0, differs_by(before, after, joined, also_joined, left)
+  decreases ids
+  claim count_unprotected(after, ids) + count_listed(left, ids)
+    == count_unprotected(before, ids) + count_listed(joined, ids) + count_listed(also_joined, ids)
+
+  if ids > 0 {
+    counts_add_up(before, after, ids - 1, joined, also_joined, left)
+  }
+}
+
+// Counting a list's jobs is the same as counting the ids that it has.
+proof fn ids_count_alike(bookings: [Booking], accepted: Int) {
+  require accepted >= 0, are_distinct_jobs(bookings, accepted)
+  decreases bookings.size
+  claim count_listed(bookings, accepted) == bookings.count(it => it.status != :protected)
+
+  if bookings.size > 0 {
+    ids_count_alike(bookings[..bookings.size - 1], accepted)
+    last_job_adds_its_id(bookings, accepted, accepted)
+  }
+}
+
+proof fn last_job_adds_its_id(bookings: [Booking], accepted: Int, ids: Int) {
+  require bookings.size > 0, ids >= 0, are_distinct_jobs(bookings, accepted)
+  decreases ids
+  claim count_listed(bookings, ids)
+    == count_listed(bookings[..bookings.size - 1], ids) + Int(
+      bookings[bookings.size - 1].id < ids and bookings[bookings.size - 1].status != :protected
+    )
+
+  if ids > 0 { last_job_adds_its_id(bookings, accepted, ids - 1) }
+}
+
+proof fn all_are_counted(bookings: [Booking]) {
+  require every it in bookings { it.status != :protected }
+  claim bookings.count(it => it.status != :protected) == bookings.size
+}
+
+proof fn admission_keeps_count(before: Agenda, after: Agenda, accepted: Int) {
+  require accepted >= 0, not is_unprotected(after.get(accepted))
+  require every id: Int { id == accepted or after.get(id) == before.get(id) }
+  claim count_unprotected(after, accepted + 1) == count_unprotected(before, accepted)
+}
+
+proof fn finishing_lowers_count(before: Scheduler, after: Agenda, finished: [Booking]) {
+  require after.is_left_of(before.pending, finished), booking.is_in_finishing_order(finished)
+  claim count_unprotected(after, before.totals.accepted)
+    == before.unprotected_count - finished.count(it => it.status != :protected)
+
+  prove every done in finished {
+    before.booking(done.id) == done and after.get(done.id) is none
+  }
+
+  prove every id: Int {
+    if before.booking(id) is some(done) and after.get(id) is none { finished.has(done) }
+  }
+
+  count_follows_lists(before.pending, after, before.totals.accepted, [], [], finished)
+}
+
+proof fn failure_changes_count(before: Scheduler, dead: Processor, after: Agenda, impact: Impact) {
+  (activated, unprotected, lost) = (impact.activated, impact.unprotected, impact.lost)
+
+  require follows_failure(after, before, dead), impact.is_in_order()
+  require every id: Int { impact.describes(id, before.booking(id), after.get(id)) }
+
+  claim count_unprotected(after, before.totals.accepted)
+    == before.unprotected_count + activated.size + unprotected.size - lost.size
+
+  prove every it: Booking {
+    (was, is_now) = (before.booking(it.id), after.get(it.id))
+    activated.has(it) == (it.status == :backup_only and is_now == it and was?.status == :protected)
+      and unprotected.has(it)
+        == (it.status == :primary_only and is_now == it and was?.status == :protected)
+      and lost.has(it) == (it.status != :protected and is_now is none and was == it)
+  } by {
+    prove impact.describes(it.id, before.booking(it.id), after.get(it.id))
+  }
+
+  prove every id: Int {
+    if before.booking(id) is some(booked) and after.get(id) != booked {
+      if after.get(id) is some(kept) {
+        kept.id == id and (activated.has(kept) or unprotected.has(kept))
+      } else {
+        lost.has(booked)
+      }
+    }
+  }
+
+  all_are_counted(activated)
+  all_are_counted(unprotected)
+  all_are_counted(lost)
+  count_follows_lists(before.pending, after, before.totals.accepted, activated, unprotected, lost)
+}
