@@ -8,7 +8,7 @@ pub module
 part proofs/backupslots, proofs/counting
 
 import ./agenda { Agenda }
-import ./booking { can_coexist, is_safe_pair, is_unprotected, overlap }
+import ./booking { can_coexist, is_safe_pair, is_unprotected, share_backups }
 import ./choice { Placement, is_choice }
 import ./failure { Failure }
 import ./ticks
@@ -122,10 +122,6 @@ pub type Scheduler {
   }
   claim every method except [advance_to] { @now == old @now }
   claim every method except [fail_processor, repair] { identical(@dead, old @dead) }
-
-spec fn share_backups(a: Booking, b: Booking) -> Bool {
-  a.status == :protected and b.status == :protected and overlap(a.backup, b.backup)
-}
 
 // From now on, the timetable has the reservations of these jobs and no others.
 spec fn is_timetable_of(timetable: Timetable, jobs: Agenda, backups: Backups) -> Bool {

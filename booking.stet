@@ -109,6 +109,22 @@ pub spec fn can_coexist(a: Booking, b: Booking) -> Bool {
     and not (could_need_both and overlap(a.backup, b.backup))
 }
 
+pub spec fn share_backups(a: Booking, b: Booking) -> Bool {
+  a.status == :protected and b.status == :protected and overlap(a.backup, b.backup)
+}
+
+// This is the same job as one that had a single slot. It still has that slot and now has a second,
+// and it's due to finish no later.
+pub spec fn Booking.restores(self, earlier: Booking) -> Bool {
+  kept = earlier.running_slot()
+  @id == earlier.id
+    and @job == earlier.job
+    and earlier.status != :protected
+    and @status == :protected
+    and (@primary == kept or @backup == kept)
+    and @primary.end <= kept.end
+}
+
 // When this processor dies, the job needs time that the other's backup shares.
 pub spec fn Booking.displaces(self, other: Booking, dead: Processor) -> Bool {
   @status == :protected and @primary.processor == dead and overlap(@backup, other.backup)
