@@ -5,7 +5,7 @@
 
 pub module
 
-part proofs/backupslots, proofs/counting
+part proofs/backupslots, proofs/counting, proofs/restoring
 
 import ./agenda { Agenda }
 import ./booking { can_coexist, is_safe_pair, is_unprotected, share_backups }
@@ -16,7 +16,10 @@ import ./far_search { Shortcuts }
 import ./free_time { Ticks, all_ticks, count_held }
 import ./page { Held, Purpose, backups_of, outright }
 import ./placement { running }
-import ./restoration
+import ./restoration { are_from, are_in_step }
+import ./schedule {
+  Schedule, restoring_has_one_outcome, restoring_is_harmless, round_begins, round_skips,
+}
 import ./timetable { Timetable, shortcuts_stay_right }
 
 pub type Tick = ticks.Tick
@@ -503,16 +506,81 @@ pub fn Scheduler.repair(edit self, processor: Processor) {
   @timetable.set_open(processor, true)
 }
 
+// The jobs, and all else that the rule for restoring looks at.
+internal spec fn Scheduler.schedule(self) -> Schedule {
+  opaque
+
+  claim result.now == @now and result.backups == @backups and result.accepted == @totals.accepted
+  claim result.backup_ticks == @totals.backup_ticks and result.saved_ticks == @totals.saved_ticks
+  claim every it: Processor {
+    result.working.has(it) == (it < @processor_count() and not @dead.has(it))
+  }
+
+  claim every id: Int { result.jobs.get(id) == @booking(id) }
+
+  Schedule {
+    now: @now,
+    backups: @backups,
+    working: working_below(@dead, @processor_count()),
+    accepted: @totals.accepted,
+    jobs: jobs_below(@pending, @totals.accepted),
+    backup_ticks: @totals.backup_ticks,
+    saved_ticks: @totals.saved_ticks,
+  }
+}
+
 // Gives a second slot to each job that has only one, where there's room. Every job keeps the slots
 // that it has. Returns the jobs that were restored, as they now are, in the order of admission.
 pub fn Scheduler.restore(edit self) -> ignorable List<Booking> {
-  if @unprotected_count == 0 { return [] }
+  // Each job gets just what the rule in schedule.stet gives it, and so do the totals of backup
+  // time.
+  claim (old self).schedule().is_restored_to(@schedule())
+
+  // Nobody is harmed. A job only changes by gaining a second slot, and then it's reported.
+  claim every id: Int {
+    @booking(id) == (old self).booking(id)
+      or ((old self).booking(id) is some(was)
+        and @booking(id) is some(booked)
+        and booked.restores(was))
+  }
+
+  claim every booked: Booking {
+    result.has(booked)
+      == (@booking(booked.id) == booked and (old self).booking(booked.id) != booked)
+  }
+
+  claim booking.is_in_admission_order(result)
+
+  // A job still has one slot only if no second one fits before or after it.
+  claim @schedule().is_full(:primary_before) and @schedule().is_full(:backup_after)
+
+  claim @totals.restorations == old @totals.restorations + result.size
+    and @totals.accepted == old @totals.accepted
+    and @totals.endings() == (old @totals).endings()
+
+  proof schedule_is_in_step(self)
+  if @unprotected_count == 0 {
+    proof nothing_to_restore(self)
+    return []
+  }
 
   var jobs = @pending.remove_unprotected()
-  added = restoration.restore(edit @timetable, edit @shortcuts, @backups, @now, edit jobs)
-  for booked in jobs { @pending.add(booked) }
+  spec (removed, protected) = (jobs, @pending)
+  var schedule: ProofOnly<Schedule> = proof_only((old self).schedule())
+  proof removed_are_from_schedule(old self, protected, removed)
+  added =
+    restoration.restore(edit @timetable, edit @shortcuts, @backups, @now, edit jobs, edit schedule)
+  for at, booked in jobs {
+    invariant @pending.clock == @now and is_refilled(@pending, protected, jobs, at)
 
+    @pending.add(booked)
+  }
+
+  proof agenda_has_the_schedule(old self, protected, removed, jobs, schedule, @pending)
+  proof in_step_is_valid(@timetable, schedule, @pending)
+  spec all = jobs
   jobs.retain(it => it.status == :protected)
+  proof restored_are_listed(all, jobs)
   @totals.restorations += jobs.size
   @totals.backup_ticks += added.ticks
   @totals.saved_ticks += added.saved
@@ -520,6 +588,9 @@ pub fn Scheduler.restore(edit self) -> ignorable List<Booking> {
 
   // The slot that a job lost may have left pages behind, just as if the job had ended.
   @ended_since_sweep += jobs.size
+  prove schedule.is_like(@schedule())
+  prove (old self).schedule().is_restored_to(@schedule())
+  proof restoring_is_harmless((old self).schedule(), @schedule())
   jobs
 }
 
