@@ -1,13 +1,21 @@
 // What's true of any sequence of calls, and why sharing is safe. This file is only here for its
 // proofs, so users can't import it.
 
-import ./backupslots { Refusal, Scheduler, lookalikes_choose_alike, lookalikes_displace_alike }
+import ./backupslots {
+  Refusal, Scheduler, lookalikes_choose_alike, lookalikes_count_alike, lookalikes_displace_alike,
+  lookalikes_restore_alike,
+}
 import ./booking {
   Booking, Job, Processor, can_coexist, is_in_admission_order, is_in_finishing_order, overlap,
 }
 import ./ticks { Tick }
 
-pub type Call = admit(Job) | advance_to(Tick) | fail_processor(Processor) | repair(Processor)
+pub type Call =
+  | admit(Job)
+  | advance_to(Tick)
+  | fail_processor(Processor)
+  | repair(Processor)
+  | restore
 
 // An accepted job finishes by its deadline, whichever processor dies and whenever it does. The
 // scheduler may have had any history, and `earlier` and `later` may be any calls but failures.
@@ -22,7 +30,41 @@ pub fn finishes_despite_one_failure(
   claim if succeeds { result }
 
   booked = scheduler.admit(job)
-  if finishes_during(edit scheduler, booked, earlier) { return booked.primary.end <= job.deadline }
+  booked.job == job and protected_job_finishes(edit scheduler, booked, earlier, dead, later)
+}
+
+// So does any job that's restored, despite one further failure. `which` picks it from the answer.
+pub fn restored_job_finishes_despite_one_failure(
+  edit scheduler: Scheduler,
+  which: Int,
+  earlier: [Call],
+  dead: Processor,
+  later: [Call],
+) -> Bool {
+  proved require has_no_failure(earlier) and has_no_failure(later)
+  claim result
+
+  restored = scheduler.restore()
+  booked = restored.get(which) else return true
+  protected_job_finishes(edit scheduler, booked, earlier, dead, later)
+}
+
+fn protected_job_finishes(
+  edit scheduler: Scheduler,
+  booked: Booking,
+  earlier: [Call],
+  dead: Processor,
+  later: [Call],
+) -> Bool {
+  proved require scheduler.booking(booked.id) == booked and booked.status == :protected
+  proved require has_no_failure(earlier) and has_no_failure(later)
+  claim result
+
+  job = booked.job
+  var latest = booked
+  if finishes_during(edit scheduler, edit latest, earlier) {
+    return latest == booked and booked.primary.end <= job.deadline
+  }
 
   impact = scheduler.fail_processor(dead)
   spec kept = scheduler.booking(booked.id) else booked
@@ -37,26 +79,39 @@ pub fn finishes_despite_one_failure(
     return false
   }
 
-  finishes_during(edit scheduler, left, later) or scheduler.advance_to(job.deadline).has(left)
+  // It may be restored meanwhile, but then it finishes no later.
+  latest = copy left
+  has_finished = finishes_during(edit scheduler, edit latest, later)
+    or scheduler.advance_to(job.deadline).has(latest)
+  has_finished and latest.id == booked.id and latest.running_slot().end <= slot.end
 }
 
 pub spec fn has_no_failure(calls: [Call]) -> Bool {
   every call in calls { call is not :fail_processor(_) }
 }
 
-// Makes the calls until the job is reported as finished, and returns whether it was.
-fn finishes_during(edit scheduler: Scheduler, booked: Booking, calls: [Call]) -> Bool {
+// Makes the calls until the job is reported as finished, and returns whether it was. The booking
+// only changes if the job is reported as restored.
+fn finishes_during(edit scheduler: Scheduler, edit booked: Booking, calls: [Call]) -> Bool {
   proved require scheduler.booking(booked.id) == booked and has_no_failure(calls)
   claim result or scheduler.booking(booked.id) == booked
+  claim booked == old booked or booked.restores(old booked)
 
   for call in calls {
     invariant scheduler.booking(booked.id) == booked
+    invariant booked == old booked or booked.restores(old booked)
 
     match call {
       :admit(job) => _ = scheduler.admit(job) catch _ {}
       :advance_to(time) => if scheduler.advance_to(time).has(booked) { return true }
       :fail_processor(processor) => scheduler.fail_processor(processor)
       :repair(processor) => scheduler.repair(processor)
+      :restore => {
+        (id, restored) = (booked.id, scheduler.restore())
+        spec kept = scheduler.booking(id) else booked
+        prove kept == booked or restored.has(kept)
+        if restored.first_where(it => it.id == id) is some(changed) { booked = changed }
+      }
     }
   }
 
@@ -76,8 +131,10 @@ pub fn refusal_changes_no_answer(scheduler: Scheduler, job: Job, later: [Call]) 
     if not answer_alike(edit asked, edit untouched, call) { return false }
   }
 
+  proof lookalikes_count_alike(asked, untouched)
   are_same(asked.bookings(), untouched.bookings())
     and asked.totals == untouched.totals
+    and asked.unprotected_count == untouched.unprotected_count
     and asked.processor_count() == untouched.processor_count()
     and asked.now == untouched.now
     and every it in 0..asked.processor_count() { asked.is_working(it) == untouched.is_working(it) }
@@ -121,6 +178,11 @@ fn answer_alike(edit a: Scheduler, edit b: Scheduler, call: Call) -> Bool {
       a.repair(processor)
       b.repair(processor)
       true
+    }
+    :restore => {
+      (first, second) = (a.restore(), b.restore())
+      proof lookalikes_restore_alike(old a, old b, a, b)
+      are_same(first, second)
     }
   }
 }

@@ -157,3 +157,8 @@ proof fn failure_changes_count(before: Scheduler, dead: Processor, after: Agenda
   all_are_counted(lost)
   count_follows_lists(before.pending, after, before.totals.accepted, activated, unprotected, lost)
 }
+
+internal proof fn lookalikes_count_alike(a: Scheduler, b: Scheduler) {
+  require a.looks_like(b)
+  claim a.unprotected_count == b.unprotected_count
+}
