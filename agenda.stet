@@ -307,7 +307,6 @@ pub fn Agenda.remove_unprotected(edit self) -> List<Booking> {
 
   var batch = Batch.new()
   for bucket in 0..@buckets.count() {
-    invariant @clock == old @clock
     invariant every id: Int {
       if (old self).is_before(id, bucket) and is_unprotected((old self).get(id)) {
         @buckets.get(id) is none and batch.get(id) == (old self).get(id)
@@ -335,7 +334,6 @@ fn Agenda.move_unprotected(edit self, bucket: Size, edit batch: Batch) {
 
   items = @buckets.drain(bucket)
   for at, item in items {
-    invariant is_filed(@buckets, @packer, @clock)
     invariant every i in at..items.size {
       @buckets.get(items[i].id) is none
         and @packer.can_unpack(items[i])

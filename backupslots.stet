@@ -532,8 +532,7 @@ internal spec fn Scheduler.schedule(self) -> Schedule {
 // Gives a second slot to each job that has only one, where there's room. Every job keeps the slots
 // that it has. Returns the jobs that were restored, as they now are, in the order of admission.
 pub fn Scheduler.restore(edit self) -> ignorable List<Booking> {
-  // Each job gets just what the rule in schedule.stet gives it, and so do the totals of backup
-  // time.
+  // The jobs' slots and the totals of backup time are just what the rule in schedule.stet gives.
   claim (old self).schedule().is_restored_to(@schedule())
 
   // Nobody is harmed. A job only changes by gaining a second slot, and then it's reported.
@@ -589,7 +588,6 @@ pub fn Scheduler.restore(edit self) -> ignorable List<Booking> {
   // The slot that a job lost may have left pages behind, just as if the job had ended.
   @ended_since_sweep += jobs.size
   prove schedule.is_like(@schedule())
-  prove (old self).schedule().is_restored_to(@schedule())
   proof restoring_is_harmless((old self).schedule(), @schedule())
   jobs
 }

@@ -80,6 +80,7 @@ fn protected_job_finishes(
   }
 
   // It may be restored meanwhile, but then it finishes no later.
+  prove left == kept and scheduler.booking(left.id) == left
   latest = copy left
   has_finished = finishes_during(edit scheduler, edit latest, later)
     or scheduler.advance_to(job.deadline).has(latest)
@@ -99,7 +100,6 @@ fn finishes_during(edit scheduler: Scheduler, edit booked: Booking, calls: [Call
 
   for call in calls {
     invariant scheduler.booking(booked.id) == booked
-    invariant booked == old booked or booked.restores(old booked)
 
     match call {
       :admit(job) => _ = scheduler.admit(job) catch _ {}

@@ -72,9 +72,6 @@ pub fn restore(
 
   var added = BackupTime {}
   for done, round in Round.all {
-    invariant are_in_step(timetable, schedule) and timetable.is_followed_by(shortcuts, now)
-    invariant are_from(jobs, schedule)
-      and every at, booked in jobs { booked.id == (old jobs)[at].id }
     invariant schedule.has_same_setting(old schedule)
       and added.follows(BackupTime {}, old schedule, schedule)
     invariant has_had_rounds(old schedule, done, schedule)
@@ -114,11 +111,8 @@ fn run_round(
 
   proof round_begins(schedule, round)
   for at in 0..jobs.size {
-    invariant are_in_step(timetable, schedule) and timetable.is_followed_by(shortcuts, now)
-    invariant are_from(jobs, schedule) and every i, booked in jobs { booked.id == (old jobs)[i].id }
+    // The rule gives every id a turn, and those between these jobs' do nothing with theirs.
     invariant (old schedule).gives_turns(round, turns_before(jobs, at), schedule)
-    invariant schedule.has_same_setting(old schedule)
-      and added.follows(old added, old schedule, schedule)
 
     spec (before, listed) = (schedule, jobs)
     proof others_are_passed_over(old schedule, round, jobs, at, schedule)
@@ -136,6 +130,7 @@ fn run_round(
     proof list_follows_turn(listed, before, round, at, jobs, schedule)
   }
 
+  // Nor do the ids after the last job.
   proof others_are_passed_over(old schedule, round, jobs, jobs.size, schedule)
 }
 
@@ -164,7 +159,6 @@ fn take_turn(
     timetable.place_beside(edit shortcuts, backups, booked.job, now, booked.running_slot(), round)
   proof timetable_gives_by_the_rule(timetable, schedule, now, round, booked, found)
   schedule = proof_only(schedule.with_slots(round, booked, found))
-  prove (old schedule).gives_turn(round, booked.id, schedule)
   proof turn_is_harmless(old schedule, round, booked.id, schedule)
 
   Placement { primary, backup, shared } = found else return

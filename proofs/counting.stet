@@ -45,6 +45,7 @@ proof fn count_follows_lists(
       + joined.count(it => it.status != :protected)
       + also_joined.count(it => it.status != :protected)
 
+  // Each list is counted by its ids, and then the counts are compared an id at a time.
   ids_count_alike(joined, accepted)
   ids_count_alike(also_joined, accepted)
   ids_count_alike(left, accepted)
@@ -114,10 +115,6 @@ proof fn finishing_lowers_count(before: Scheduler, after: Agenda, finished: [Boo
 
   prove every done in finished {
     before.booking(done.id) == done and after.get(done.id) is none
-  }
-
-  prove every id: Int {
-    if before.booking(id) is some(done) and after.get(id) is none { finished.has(done) }
   }
 
   count_follows_lists(before.pending, after, before.totals.accepted, [], [], finished)

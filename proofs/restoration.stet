@@ -50,8 +50,6 @@ proof fn list_follows_turn(
 
   require before.gives_turn(round, listed[at].id, after), after.jobs.get(jobs[at].id) == jobs[at]
   claim are_from(jobs, after)
-
-  turn_is_harmless(before, round, listed[at].id, after)
 }
 
 // No two jobs' reservations are in each other's way.
@@ -62,12 +60,6 @@ proof fn reservations_are_apart(schedule: Schedule, booked: Booking) {
     if id != booked.id and schedule.jobs.get(id) is some(other) {
       are_apart(backups, booked, other)
     }
-  }
-
-  prove every other: Booking {
-    are_apart(backups, booked, other)
-      == (booking.can_coexist(booked, other)
-        and (backups == :shared or not booking.share_backups(booked, other)))
   }
 }
 
@@ -107,15 +99,6 @@ proof fn free_is_clear(timetable: Timetable, schedule: Schedule, held: Held) {
     if schedule.reserves(it) and it.span.start < it.span.end and clash(held, it) {
       not timetable.is_free_for(held)
     }
-  } by {
-    prove timetable.holds(max(held.span.start, it.span.start), it)
-  }
-
-  prove every id: Int {
-    if schedule.jobs.get(id) is some(other) {
-      schedule.reserves(running(other))
-        and (other.status != :protected or schedule.reserves(schedule.backups.spare(other)))
-    }
   }
 }
 
@@ -137,15 +120,6 @@ proof fn usable_is_free(
 
   claim timetable.can_use(purpose, slot)
     == (timetable.is_open(slot.processor) and timetable.is_free_for(held))
-
-  prove every time: Tick {
-    every it: Held {
-      if held.span.has(time) and timetable.holds(time, it) {
-        it.excludes(held) == (it.lane == slot.processor and purpose.is_blocked_by(it.holder))
-          and not (it.excludes(held) and timetable.usable(slot.processor, purpose).has(time))
-      }
-    }
-  }
 }
 
 // The reservation for the slot that a restored job gains in this round.
@@ -174,22 +148,17 @@ proof fn room_is_the_same(
   claim schedule.can_give(round, booked, new.primary, new.backup)
     == timetable.can_add(backups, booked.job, now, kept, round, new.primary, new.backup)
 
+  // Only the new slot has to be looked at, since the kept one is already clear of the others.
   if round == :primary_before {
     usable_is_free(timetable, schedule, :primary, new.primary, running(new))
   } else {
-    usable_is_free(
-      timetable,
-      schedule,
-      :backup(backups.spare(new).holder),
-      new.backup,
-      backups.spare(new),
-    )
+    spare = backups.spare(new)
+    usable_is_free(timetable, schedule, :backup(spare.holder), new.backup, spare)
   }
 
   free_is_clear(timetable, schedule, gained(backups, round, new))
   reservations_are_apart(schedule, booked)
   reservations_are_apart(schedule, new)
-  prove schedule.has_room_for(new) == timetable.is_free_for(gained(backups, round, new))
 }
 
 proof fn sharing_is_the_same(timetable: Timetable, schedule: Schedule, slot: Slot) {
@@ -323,7 +292,5 @@ proof fn turn_keeps_step(
 
   prove every id: Int {
     if after.jobs.get(id) is some(job) { timetable.has_no_rival(running(job)) }
-  } by {
-    if after.jobs.get(id) is some(job) { reservations_are_apart(after, job) }
   }
 }

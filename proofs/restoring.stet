@@ -25,10 +25,6 @@ spec fn jobs_below(jobs: Agenda, count: Int) -> SpecMap<Int, Booking> {
 proof fn schedule_is_in_step(scheduler: Scheduler) {
   claim are_in_step(scheduler.timetable, scheduler.schedule())
 
-  prove every it: Held {
-    scheduler.schedule().reserves(it) == is_booked(scheduler.pending, scheduler.backups, it)
-  }
-
   prove every id: Int {
     if scheduler.booking(id) is some(booked) {
       booked.id == id and scheduler.schedule().has_room_for(booked)
@@ -44,12 +40,11 @@ proof fn nothing_to_restore(scheduler: Scheduler) {
   claim schedule.is_restored_to(schedule)
     and every id: Int { not is_unprotected(scheduler.booking(id)) }
 
-  prove every id: Int { not is_unprotected(scheduler.booking(id)) }
+  // Both rounds pass over every id.
   round_begins(schedule, :primary_before)
   round_skips(schedule, :primary_before, 0, schedule.accepted, schedule)
   round_begins(schedule, :backup_after)
   round_skips(schedule, :backup_after, 0, schedule.accepted, schedule)
-  prove schedule.has_rounds(schedule, schedule)
 }
 
 // The scheduler's jobs have been divided into the protected ones and a list of the others.
@@ -105,14 +100,12 @@ proof fn agenda_has_the_schedule(
   claim count_unprotected(after, before.totals.accepted)
     == jobs.count(it => it.status != :protected) + before.unprotected_count - jobs.size
 
-  schedule_is_in_step(before)
   removed_are_from_schedule(before, protected, removed)
   restoring_is_harmless(before.schedule(), schedule)
   prove every id: Int {
     is_unprotected(before.booking(id)) == any booked in jobs { booked.id == id }
   }
 
-  prove every id: Int { after.get(id) == schedule.jobs.get(id) }
   prove every id: Int {
     lists_unprotected(removed, id) == is_unprotected(before.booking(id))
   }
@@ -127,15 +120,15 @@ proof fn in_step_is_valid(timetable: Timetable, schedule: Schedule, jobs: Agenda
   require every id: Int { jobs.get(id) == schedule.jobs.get(id) }
   claim is_timetable_of(timetable, jobs, schedule.backups)
   claim every id: Int {
+    if jobs.get(id) is some(booked) { timetable.can_hold(booked.job.length) }
+  }
+
+  claim every id: Int {
     every other: Int {
       if id != other and jobs.get(id) is some(a) and jobs.get(other) is some(b) {
         can_coexist(a, b) and (schedule.backups == :shared or not share_backups(a, b))
       }
     }
-  }
-
-  prove every it: Held {
-    schedule.reserves(it) == is_booked(jobs, schedule.backups, it)
   }
 }
 

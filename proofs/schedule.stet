@@ -122,21 +122,8 @@ proof fn like_schedules_give_alike(a: Schedule, b: Schedule, round: Round, booke
   }
 
   like_schedules_have_same_room(a, b)
-  prove every primary: Slot {
-    every backup: Slot {
-      a.can_give(round, booked, primary, backup) == b.can_give(round, booked, primary, backup)
-    }
-  }
 
-  prove every it: Held { a.reserves(it) == b.reserves(it) }
-  prove every slot: Slot { a.shared_in(slot) == b.shared_in(slot) } by {
-    free_time.counts_agree(
-      a.free_ticks(slot.processor),
-      b.free_ticks(slot.processor),
-      slot.start,
-      slot.end,
-    )
-  }
+  prove every slot: Slot { a.shared_in(slot) == b.shared_in(slot) }
 }
 
 proof fn turn_has_one_outcome(
