@@ -106,15 +106,18 @@ A failure in those backlogs takes 1.2 s and 1.4 s, and the larger needs 510 MB. 
 bench/unusual.stet times other shapes of input. The slowest are jobs that all share one wide window, and jobs whose lengths differ a millionfold, at up to 8 µs each on 16 processors.
 
 ## What's proved
-These hold after any history of calls, for times of any size and any number of processors. The first two are stated in proved.stet, and the rest on `Scheduler`, its methods and `Booking`.
+These hold after any history of calls, including `restore()`, for times of any size and any number of processors. The first two are stated in proved.stet, and the rest on `Scheduler`, its methods and `Booking`.
 
-- **An accepted job finishes by its deadline despite any one failure,** whichever processor dies, whenever it does, and whatever else is admitted or repaired meanwhile.
+- **An accepted job finishes by its deadline despite any one failure,** whichever processor dies, whenever it does, and whatever else is admitted, repaired or restored meanwhile. So does a restored job, despite any one further failure.
 - **A refusal changes no later answer.** Every later call returns what it would have if the job had never been offered. A refusal leaves the scheduler exactly as it was, apart from a cache for long searches, and that cache always agrees with the reservations.
 - A booking's primary and backup are on different processors. Each is as long as the job, neither starts before the job is ready, and both end by its deadline. The backup starts no earlier than the primary ends. The slots that `admit` returns don't start in the past.
 - Two jobs that are waiting or running share time only in backups that neither needs yet, and only if their primaries are on different processors. That covers jobs with one slot left, after any number of failures. With `:separate` they share no time at all. No job holds a slot on a dead processor.
 - Time is free before it's reserved. That isn't checked at run time: a search that could double-book a processor fails the proof.
 - A job is refused exactly when no primary and backup fit around the slots that other jobs still hold, so a success frees its backup at once. The reason is `:too_tight` if there isn't time to run it twice, or else `:too_few_processors` if fewer than two are working. Any other job gets just the slots that the rule under "The calls" gives (choice.stet).
 - A failure reaches every job. One whose primary was on the dead processor runs its backup. One loses its backup only if that was on the dead processor, or overlaps a backup that's now needed. One is lost only if its last slot was on the dead processor. The report lists just those jobs, each once, in the order of admission.
+- Restoring harms nobody. A job only changes by going from one slot to two, keeps the slot that it had, and is due to finish no later. The answer lists just those jobs, each once, in the order of admission.
+- Each job gets just the slot that the two rounds under "Restoring" give it (schedule.stet), and a new slot doesn't start in the past. Afterward, a job has one slot only if no second one fits before or after it.
+- `unprotected_count` is always the number of waiting or running jobs that have one slot.
 - Nothing else changes a booking, however it's packed while it waits. `bookings()` lists each one, and `advance_to` returns just those whose slots are over, each once and in order.
 - Each call adds just what it should to the totals, including the ticks that sharing saved.
 
@@ -123,8 +126,9 @@ The proofs are about calls that return. They don't show that a call never panics
 ## What's only tested
 - That valid calls return. Indexes and arithmetic that aren't proved safe are checked at run time. So is that time was reserved, and just once, before it's released.
 - That a long run needs no more memory than a short one, that bursts of like jobs and scattered jobs take a bounded amount each (tests/memory.tests), and that long searches get their trees.
+- That restoring is quick. test/restoring.stet compares it with the time to admit 100,000 jobs.
 
-Random histories of arrivals, failures and repairs are compared with a plain scheduler that tries every tick. Longer ones, with times of every size, are compared with one that sorts and sweeps. Both kinds are also checked for jobs that ran late, at the same time or on a dead processor, on narrow and wide pages and with up to 35 processors. The pages, both searches, the trees and the wheel each have a plain model too. test/scale.stet runs a million jobs through a failure, and test/site.stet checks that a busy site gets the answers that the first version gave.
+Random histories of arrivals, failures and repairs, with and without restoring, are compared with a plain scheduler that tries every tick. Longer ones, with times of every size, are compared with one that sorts and sweeps. Both kinds are also checked for jobs that ran late, at the same time or on a dead processor, or that restoring harmed, on narrow and wide pages and with up to 35 processors. The pages, both searches, the trees and the wheel each have a plain model too. test/scale.stet runs a million jobs through a failure, and test/site.stet checks that a busy site gets the answers that the first version gave, as long as it doesn't restore.
 
 ## Reading the proofs
 Each layer says what it holds by one spec function, and the layer above relies on its claims about that. Most lemmas are in proofs/, and `stet doc FILE --code` prints a file without its proofs.
@@ -135,3 +139,4 @@ Each layer says what it holds by one spec function, and the layer above relies o
 | page, timeline, bank, timetable | `holds`: which reservations have a tick |
 | gaps, far_search, near_search, placement | the ticks that a search may use (free_time.stet) |
 | packed, stacks, buckets, wheel, agenda | `Agenda.get`: the job that has an id |
+| restoration | `Schedule`: every job, while some are out of the agenda (schedule.stet) |
