@@ -481,6 +481,7 @@ pub fn Scheduler.fail_processor(edit self, processor: Processor) -> ignorable Im
   proof failure_changes_reservations(old self, processor, @pending, impact)
   proof failure_leaves_no_rival(old self, processor, @pending, @timetable)
   proof failure_changes_count(old self, processor, @pending, impact)
+  proof failure_keeps_lengths(old self, processor, @pending)
   @totals.lost += impact.lost.size
   @unprotected_count += impact.activated.size + impact.unprotected.size - impact.lost.size
   @ended_since_sweep += impact.lost.size

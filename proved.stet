@@ -79,12 +79,19 @@ fn protected_job_finishes(
     return false
   }
 
-  // It may be restored meanwhile, but then it finishes no later.
-  prove left == kept and scheduler.booking(left.id) == left
-  latest = copy left
-  has_finished = finishes_during(edit scheduler, edit latest, later)
-    or scheduler.advance_to(job.deadline).has(latest)
-  has_finished and latest.id == booked.id and latest.running_slot().end <= slot.end
+  left.job == job and finishes_in_time(edit scheduler, left, later)
+}
+
+// Without a failure, a job is reported as finished by its deadline. It may be restored meanwhile,
+// but then it ends no later than it would have.
+fn finishes_in_time(edit scheduler: Scheduler, booked: Booking, calls: [Call]) -> Bool {
+  proved require scheduler.booking(booked.id) == booked and has_no_failure(calls)
+  claim result
+
+  var latest = copy booked
+  has_finished = finishes_during(edit scheduler, edit latest, calls)
+    or scheduler.advance_to(booked.job.deadline).has(latest)
+  has_finished and latest.id == booked.id and latest.running_slot().end <= booked.running_slot().end
 }
 
 pub spec fn has_no_failure(calls: [Call]) -> Bool {

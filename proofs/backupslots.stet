@@ -286,6 +286,13 @@ proof fn failure_keeps_jobs_apart(before: Scheduler, dead: Processor, after: Age
   }
 }
 
+proof fn failure_keeps_lengths(before: Scheduler, dead: Processor, after: Agenda) {
+  require follows_failure(after, before, dead)
+  claim every id: Int {
+    if after.get(id) is some(booked) { before.timetable.can_hold(booked.job.length) }
+  }
+}
+
 // The jobs' reservations change just as the timetable's do.
 proof fn failure_changes_reservations(
   before: Scheduler,
