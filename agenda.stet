@@ -1,7 +1,7 @@
 // The jobs that are waiting or running, in a timing wheel by the time when they end. When the clock
 // reaches a bucket, its jobs move to lower levels.
 
-import ./booking { Booking, is_in_admission_order, is_in_finishing_order, is_unprotected }
+import ./booking { Booking, is_in_admission_order, is_in_finishing_order }
 import ./buckets { Buckets }
 import ./failure { Failure, Impact, Report, entry_for }
 import ./packed { Batch, Packed, Packer }
@@ -298,34 +298,42 @@ inline fn Agenda.refile(edit self, item: Packed, failure: Failure, edit report: 
   if after is some(kept) { @add(kept) }
 }
 
-// Removes the jobs that have only one slot. They're in the order of admission.
-pub fn Agenda.remove_unprotected(edit self) -> List<Booking> {
+// Removes the jobs that are chosen. They're in the order of admission.
+pub fn Agenda.remove_where(edit self, is_chosen: pure fn(Booking) -> Bool) -> List<Booking> {
   claim @clock == old @clock and @is_left_of(old self, result) and is_in_admission_order(result)
   claim every id: Int {
-    @get(id) == if is_unprotected((old self).get(id)) { none } else { (old self).get(id) }
+    @get(id)
+      == if (old self).get(id) is some(it) and is_chosen(it) { none } else { (old self).get(id) }
   }
 
   var batch = Batch.new()
   for bucket in 0..@buckets.count() {
     invariant every id: Int {
-      if (old self).is_before(id, bucket) and is_unprotected((old self).get(id)) {
+      if (old self).is_before(id, bucket) and (old self).get(id) is some(it) and is_chosen(it) {
         @buckets.get(id) is none and batch.get(id) == (old self).get(id)
       } else {
         @buckets.get(id) == (old @buckets).get(id) and batch.get(id) is none
       }
     }
 
-    @move_unprotected(bucket, edit batch)
+    @move_where(bucket, is_chosen, edit batch)
   }
 
   batch.into_list()
 }
 
-fn Agenda.move_unprotected(edit self, bucket: Size, edit batch: Batch) {
+fn Agenda.move_where(
+  edit self,
+  bucket: Size,
+  is_chosen: pure fn(Booking) -> Bool,
+  edit batch: Batch,
+) {
   proved require every id: Int { @get(id) is none or batch.get(id) is none }
   claim @clock == old @clock
   claim every id: Int {
-    if (old @buckets).get(id)?.bucket == bucket and is_unprotected((old self).get(id)) {
+    if (old @buckets).get(id)?.bucket == bucket
+        and (old self).get(id) is some(it)
+        and is_chosen(it) {
       @buckets.get(id) is none and batch.get(id) == (old self).get(id)
     } else {
       @buckets.get(id) == (old @buckets).get(id) and batch.get(id) == (old batch).get(id)
@@ -341,11 +349,11 @@ fn Agenda.move_unprotected(edit self, bucket: Size, edit batch: Batch) {
     }
 
     invariant every i in 0..at {
-      if items[i].booking.status == :protected {
+      if is_chosen(items[i].booking) {
+        @buckets.get(items[i].id) is none and batch.get(items[i].id) == items[i].booking
+      } else {
         @buckets.get(items[i].id) == (old @buckets).get(items[i].id)
           and batch.get(items[i].id) is none
-      } else {
-        @buckets.get(items[i].id) is none and batch.get(items[i].id) == items[i].booking
       }
     }
 
@@ -355,11 +363,11 @@ fn Agenda.move_unprotected(edit self, bucket: Size, edit batch: Batch) {
     }
 
     booked = @packer.unpack(item)
-    if booked.status == :protected {
-      @buckets.push(bucket, item)
-    } else {
+    if is_chosen(booked) {
       @packer.discard(item)
       batch.push(booked)
+    } else {
+      @buckets.push(bucket, item)
     }
   }
 }

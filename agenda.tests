@@ -20,8 +20,14 @@ test "jobs come out as they would from a sorted list" (seed: u32) {
         plain.retain(it => it.running_slot().end > now)
       }
       5 => {
-        expect agenda.remove_unprotected() == plain.filter(it => it.status != :protected)
+        expect agenda.remove_where(it => it.status != :protected)
+          == plain.filter(it => it.status != :protected)
         plain.retain(it => it.status == :protected)
+      }
+      6 => {
+        expect agenda.remove_where(it => it.id % 3 == id % 3)
+          == plain.filter(it => it.id % 3 == id % 3)
+        plain.retain(it => it.id % 3 != id % 3)
       }
       else => {
         booking = ending_at(id, now + 1 + distance, 1 + rng.below(1 << rng.below(bits)))

@@ -564,7 +564,7 @@ pub fn Scheduler.restore(edit self) -> ignorable List<Booking> {
     return []
   }
 
-  var jobs = @pending.remove_unprotected()
+  var jobs = @pending.remove_where(it => it.status != :protected)
   spec (removed, protected) = (jobs, @pending)
   var schedule: ProofOnly<Schedule> = proof_only((old self).schedule())
   proof removed_are_from_schedule(old self, protected, removed)
