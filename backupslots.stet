@@ -55,13 +55,14 @@ pub data Totals {
   finished_on_primary: Int = 0,
   finished_on_backup: Int = 0,
   lost: Int = 0,
+  cancelled: Int = 0,
   restorations: Int = 0,  // A job counts each time that it's restored.
   backup_ticks: i128 = 0,  // The length of all the backups that were booked.
   saved_ticks: i128 = 0,  // The part of that which other backups already held, and so cost nothing.
 }
 
 fn Totals.waiting(self) -> Int {
-  @accepted - @finished_on_primary - @finished_on_backup - @lost
+  @accepted - @finished_on_primary - @finished_on_backup - @lost - @cancelled
 }
 
 spec fn Totals.admissions(self) -> (Int, i128, i128) { (@accepted, @backup_ticks, @saved_ticks) }
@@ -591,6 +592,24 @@ pub fn Scheduler.restore(edit self) -> ignorable List<Booking> {
   prove schedule.is_like(@schedule())
   proof restoring_is_harmless((old self).schedule(), @schedule())
   jobs
+}
+
+// Removes the jobs that have these ids, and frees their time. A job that's under way is left to
+// finish, and an id that no waiting job has is passed over. Returns the jobs that were cancelled,
+// as they were just before, in the order of admission.
+pub fn Scheduler.cancel(edit self, ids: [Int]) -> ignorable List<Booking> {
+  (named, now) = (Set.of(ids), @now)
+  cancelled = @pending.remove_where(it => named.has(it.id) and not it.is_under_way(now))
+  for booked in cancelled {
+    @timetable.release(edit @shortcuts, running(booked), now)
+    if booked.status == :protected {
+      @timetable.release(edit @shortcuts, @backups.spare(booked), now)
+    }
+  }
+
+  @totals.cancelled += cancelled.size
+  @unprotected_count -= cancelled.count(it => it.status != :protected)
+  cancelled
 }
 
 pub fn Scheduler.processor_count(self) -> Size { @shortcuts.size }

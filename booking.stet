@@ -70,6 +70,9 @@ pub fn Booking.running_slot(self) -> Slot {
   if @status == :backup_only { @backup } else { @primary }
 }
 
+// Returns whether the slot that the job is due to run in started before now.
+internal fn Booking.is_under_way(self, now: Tick) -> Bool { @running_slot().start < now }
+
 // There's such a job, and it has only one slot.
 pub spec fn is_unprotected(job: Booking?) -> Bool {
   job is some(booked) and booked.status != :protected
