@@ -1,17 +1,36 @@
 // Runs the scheduler through long histories of arrivals, failures and repairs. Each kind is run
-// both with restoring and without it, since that leaves far fewer jobs with one slot.
+// both with restoring and without it, since that leaves far fewer jobs with one slot. Each is also
+// run with and without cancelling, which leaves more room.
 
 import backupslots { Booking, Job, Refusal, Scheduler }
 import random
 import ./plain { Plain, PlainJob, overlap }
 import ./sweep
 
-type Step = arrive(Job) | wait(Int) | kill(Size) | repair(Size) | restore
+// The jobs to cancel are given by their ages. The newest job's is 1.
+type Step = arrive(Job) | wait(Int) | kill(Size) | repair(Size) | restore | cancel(List<Int>)
+
+// Most are of recent jobs. Some repeat, and some are of ids that haven't been given out.
+fn random_ages(edit rng: random.Rng) -> List<Int> {
+  oldest = 4 << rng.below(8)
+  List.filled_by(rng.below(12), _ => rng.below(oldest))
+}
+
+fn ids_by_age(scheduler: Scheduler, ages: [Int]) -> List<Int> {
+  ages.map(age => scheduler.totals.accepted - age)
+}
 
 // Generated lists are too short to fill a schedule, so histories are drawn from a seed. Some jobs
 // were ready in the past, and some can't meet their deadlines.
-fn random_step(edit rng: random.Rng, now: Int, processors: Size, restores: Bool) -> Step {
+fn random_step(
+  edit rng: random.Rng,
+  now: Int,
+  processors: Size,
+  restores: Bool,
+  cancels: Bool,
+) -> Step {
   if restores and rng.below(20) == 0 { return :restore }
+  if cancels and rng.below(12) == 0 { return :cancel(random_ages(edit rng)) }
   match rng.below(40) {
     0 => :kill(rng.below(processors))
     1..=4 => :repair(rng.below(processors))
@@ -47,6 +66,11 @@ fn kill_in_both(edit scheduler: Scheduler, edit plain: Plain, processor: Size) {
     == before.filter(job => { not plain.jobs.any(kept => kept.id == job.id) })
 }
 
+fn cancel_in_both(edit scheduler: Scheduler, edit plain: Plain, ages: [Int]) {
+  ids = ids_by_age(scheduler, ages)
+  expect scheduler.cancel(ids).map(as_plain) == plain.cancel(ids)
+}
+
 fn expect_same_state(scheduler: Scheduler, plain: Plain) {
   expect scheduler.bookings().map(as_plain) == plain.jobs and scheduler.totals == plain.totals
   expect scheduler.unprotected_count == plain.jobs.count(it => it.has_one_slot())
@@ -55,12 +79,12 @@ fn expect_same_state(scheduler: Scheduler, plain: Plain) {
 test "it does just what the plain scheduler does" (seed: u32, may_share: Bool) {
   set_time_limit(120s)
   var rng = random.new(seed)
-  (processors, restores) = (2 + rng.below(4), each(false, true))
+  (processors, restores, cancels) = (2 + rng.below(4), each(false, true), each(false, true))
   var scheduler = Scheduler.new(processors, if may_share { :shared } else { :separate })
   var plain = Plain { is_working: List.filled(processors, true), may_share }
 
   for _ in 0..120 {
-    match random_step(edit rng, plain.now, processors, restores) {
+    match random_step(edit rng, plain.now, processors, restores, cancels) {
       :arrive(job) => expect refusal_of(edit scheduler, job) == plain.admit(job)
       :wait(ticks) => {
         var finished = List<PlainJob>()
@@ -73,6 +97,7 @@ test "it does just what the plain scheduler does" (seed: u32, may_share: Bool) {
         scheduler.repair(processor)
       }
       :restore => expect scheduler.restore().map(as_plain) == plain.restore()
+      :cancel(ages) => cancel_in_both(edit scheduler, edit plain, ages)
     }
 
     expect_same_state(scheduler, plain)
@@ -89,6 +114,7 @@ data Mix {
   laxity: Int = 8,
   due: Int? = none,
   restores: Bool = false,
+  cancels: Bool = false,
 }
 
 const mixes = [
@@ -121,6 +147,7 @@ fn Mix.random_job(self, edit rng: random.Rng, now: Int) -> Job {
 
 fn Mix.random_step(self, edit rng: random.Rng, now: Int) -> Step {
   if @restores and rng.below(70) == 0 { return :restore }
+  if @cancels and rng.below(25) == 0 { return :cancel(random_ages(edit rng)) }
   processor = rng.below(@processors)
   match rng.below(100) {
     0 => :kill(processor)
@@ -145,6 +172,7 @@ fn compare_with_sweep(mix: Mix, seed: u32, steps: Int) {
         scheduler.repair(processor)
       }
       :restore => expect scheduler.restore().map(as_plain) == sweep.restore(edit plain)
+      :cancel(ages) => cancel_in_both(edit scheduler, edit plain, ages)
       :wait(ticks) => {
         time = later(plain.now, ticks)
         expect scheduler.advance_to(time).map(as_plain) == sweep.advance_to(edit plain, time)
@@ -168,12 +196,14 @@ fn compare_with_sweep(mix: Mix, seed: u32, steps: Int) {
 
 test "it agrees with a sweep on a long history of each kind" {
   set_time_limit(120s)
-  compare_with_sweep(Mix { ..each(mixes), restores: each(false, true) }, 1, 1500)
+  mix = Mix { ..each(mixes), restores: each(false, true), cancels: each(false, true) }
+  compare_with_sweep(mix, 1, 1500)
 }
 
 test "it agrees with a sweep on histories of any kind" (seed: u32) {
   set_time_limit(120s)
-  compare_with_sweep(Mix { ..mixes[seed % mixes.size], restores: each(false, true) }, seed, 200)
+  mix = Mix { ..mixes[seed % mixes.size], restores: each(false, true), cancels: each(false, true) }
+  compare_with_sweep(mix, seed, 200)
 }
 
 // Restores, and checks that no job is worse off. Returns the jobs that were restored.
@@ -198,13 +228,23 @@ fn restore_without_harm(edit scheduler: Scheduler) -> List<Booking> {
   restored
 }
 
-// Checks that a job that lives through at most one failure runs alone, in full and on time. The
-// count of failures starts again when a job is restored. This looks only at what ran, and knows
-// nothing of how slots are chosen or shared. `step_at` is given the time. Returns the jobs that
-// finished.
+// Cancels, and checks that only jobs that were named and aren't running are gone, and that the
+// others are as they were. Returns the ids of those that are gone.
+fn cancel_without_harm(edit scheduler: Scheduler, ids: [Int]) -> List<Int> {
+  before = scheduler.bookings()
+  cancelled = scheduler.cancel(ids)
+  expect (scheduler.bookings() + cancelled).sorted_by(it => it.id) == before
+  expect cancelled.all(it => ids.has(it.id) and it.running_slot().start >= scheduler.now)
+  cancelled.map(it => it.id)
+}
+
+// Checks that a job that lives through at most one failure runs alone, in full and on time, unless
+// it's cancelled, and that every job ends in just one way. The count of failures starts again when
+// a job is restored. This looks only at what ran, and knows nothing of how slots are chosen or
+// shared. `step_at` is given the time. Returns the jobs that finished.
 fn check_what_ran(processors: Size, steps: Int, step_at: fn(Int) -> Step) -> List<Booking> {
   var scheduler = Scheduler.new(processors), jobs = List<Job>(), finished = List<Booking>()
-  var failures_seen = List<Int>(), lost = List<Int>()
+  var failures_seen = List<Int>(), lost = List<Int>(), cancelled = List<Int>()
 
   // Each is a processor, when it died, and when it was repaired if it has been.
   var outages = List<(Size, Int, Int?)>()
@@ -230,12 +270,17 @@ fn check_what_ran(processors: Size, steps: Int, step_at: fn(Int) -> Step) -> Lis
       :restore => for booking in restore_without_harm(edit scheduler) {
         failures_seen[booking.id] = 0
       }
+      :cancel(ages) => {
+        ids = ids_by_age(scheduler, ages)
+        cancelled.append(cancel_without_harm(edit scheduler, ids))
+      }
     }
   }
 
   finished.append(scheduler.advance_to(Int.max_value()))
   expect lost.all(id => failures_seen[id] >= 2)
-  expect (finished.map(it => it.id) + lost).sorted() == List.filled_by(jobs.size, id => id)
+  expect (finished.map(it => it.id) + lost + cancelled).sorted()
+    == List.filled_by(jobs.size, id => id)
 
   for index, booking in finished {
     (job, ran) = (jobs[booking.id], booking.running_slot())
@@ -252,25 +297,40 @@ fn check_what_ran(processors: Size, steps: Int, step_at: fn(Int) -> Step) -> Lis
 test "a job that lives through at most one failure runs alone, in full and on time" (seed: u32) {
   set_time_limit(120s)
   var rng = random.new(seed)
-  (processors, restores) = (2 + rng.below(5), each(false, true))
-  _ = check_what_ran(processors, 200, now => random_step(edit rng, now, processors, restores))
+  (processors, restores, cancels) = (2 + rng.below(5), each(false, true), each(false, true))
+  _ = check_what_ran(
+    processors,
+    200,
+    now => random_step(edit rng, now, processors, restores, cancels),
+  )
 }
 
 test "jobs run alone and on time in histories of any kind" (seed: u32) {
   set_time_limit(120s)
   var rng = random.new(seed)
-  mix = Mix { ..mixes[seed % mixes.size], restores: each(false, true) }
+  mix = Mix { ..mixes[seed % mixes.size], restores: each(false, true), cancels: each(false, true) }
   _ = check_what_ran(mix.processors, 400, now => mix.random_step(edit rng, now))
 }
 
 test "jobs run alone and on time across banks, on narrow pages and wide ones" {
+  set_time_limit(120s)
+
   // A bank has at most 16 processors, and a job of over 8,000 ticks needs wide pages.
   (longest, is_wide) = each((8000, false), (8100, true), (1 << 40, true))
-  mix = Mix { processors: 20, longest, notice: 4 * longest, restores: each(false, true) }
+  mix = Mix {
+    processors: 20,
+    longest,
+    notice: 4 * longest,
+    restores: each(false, true),
+    cancels: each(false, true),
+  }
+
   var rng = random.new(1)
 
   // It takes extra arrivals to fill the first bank, and extra failures to call on enough backups.
-  finished = check_what_ran(mix.processors, 3000, now => match rng.below(100) {
+  // Few of those spill into the second bank, and cancelling makes room, so it needs a longer run.
+  steps = if mix.cancels { 6000 } else { 3000 }
+  finished = check_what_ran(mix.processors, steps, now => match rng.below(100) {
     0..=1 => :kill(rng.below(mix.processors))
     2..=60 => :arrive(mix.random_job(edit rng, now))
     else => mix.random_step(edit rng, now)

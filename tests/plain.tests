@@ -147,3 +147,15 @@ pub fn Plain.restore(edit self) -> List<PlainJob> {
   @totals.restorations += restored.size
   restored
 }
+
+// Returns the jobs that are cancelled.
+pub fn Plain.cancel(edit self, ids: [Int]) -> List<PlainJob> {
+  now = @now
+  cancelled = @jobs.filter(job => {
+    ids.has(job.id) and (job.primary else job.backup) is some(due) and due.start >= now
+  })
+
+  @jobs.retain(job => not cancelled.has(job))
+  @totals.cancelled += cancelled.size
+  cancelled
+}
