@@ -609,6 +609,8 @@ pub fn Scheduler.cancel(edit self, ids: [Int]) -> ignorable List<Booking> {
 
   @totals.cancelled += cancelled.size
   @unprotected_count -= cancelled.count(it => it.status != :protected)
+  @ended_since_sweep += cancelled.size
+  if @ended_since_sweep >= sweep_interval { @sweep() }
   cancelled
 }
 

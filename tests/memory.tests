@@ -140,3 +140,38 @@ test "a job that's restored again and again leaves no memory behind" {
 
   expect size_of(scheduler) < 100_000
 }
+
+test "cancelled jobs leave no memory behind, though the clock never moves" (seed: u32) {
+  set_time_limit(120s)
+  var rng = random.new(seed)
+  work = random_work(edit rng)
+  var scheduler = Scheduler.new(work.processors), peaks = [0, 0]
+
+  // The first job is kept throughout. Each round's jobs are later than those of the round before.
+  kept = scheduler.admit(work.random_job(edit rng, 0))
+  for round in 0..660 {
+    var ids = List<Int>()
+    for _ in 0..10 {
+      job = work.random_job(edit rng, round * 100_000)
+      ids.push((scheduler.admit(job) catch _ { continue }).id)
+    }
+
+    expect scheduler.cancel(ids).size == ids.size
+    peaks[Int(round >= 60)] = max(peaks[Int(round >= 60)], size_of(scheduler))
+  }
+
+  expect peaks[1] < 2 * peaks[0] + 500_000 and scheduler.bookings() == [kept]
+}
+
+test "a backlog that's cancelled leaves no more memory than one that finishes" {
+  var booked = Scheduler.new(each(2, 16))
+  slack = each(10, 1 << 40)
+  ids = List.filled_by(20_000, i => {
+    booked.admit(Job { ready: 10 * i, length: 2, deadline: 10 * i + slack }).id
+  })
+
+  var finished = copy booked, unwanted = copy booked
+  finished.advance_to(200_000)
+  unwanted.cancel(ids)
+  expect size_of(unwanted) <= size_of(finished)
+}
