@@ -158,6 +158,10 @@ const sweep_interval = 256
 // A timetable that's larger than this for each waiting job may be mostly left over from others.
 const ample_size_per_job = 32
 
+// If one job in this many is cancelled at once, keeping the trees up to date could cost several
+// times as much as a failure. So they're dropped, as they are by a failure.
+const mass_cancellation_ratio = 16
+
 // Returns a scheduler at tick 0, whose processors are all idle.
 pub fn Scheduler.new(processors: ProcessorCount, backups: Backups = :shared) -> Scheduler {
   claim result.now == 0 and result.processor_count() == processors and result.dead.is_empty()
@@ -600,6 +604,10 @@ pub fn Scheduler.restore(edit self) -> ignorable List<Booking> {
 pub fn Scheduler.cancel(edit self, ids: [Int]) -> ignorable List<Booking> {
   (named, now) = (Set.of(ids), @now)
   cancelled = @pending.remove_where(it => named.has(it.id) and not it.is_under_way(now))
+  if cancelled.size > @totals.waiting() / mass_cancellation_ratio {
+    @shortcuts.fill(Shortcuts.new())
+  }
+
   for booked in cancelled {
     @timetable.release(edit @shortcuts, running(booked), now)
     if booked.status == :protected {

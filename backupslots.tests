@@ -49,15 +49,20 @@ test "a refused job changes nothing" {
   expect scheduler.bookings() == before.bookings()
 }
 
-test "refusals that build gap trees change no later answer" {
-  // Every fifth tick is free, so a job of two ticks is only refused after a long search.
-  var asked = Scheduler.new(2)
+// Every fifth tick is free, so a job of two ticks is only refused after a long search.
+fn crowded() -> Scheduler {
+  var scheduler = Scheduler.new(2)
   for ready in 0..5000 by 5 {
     for _ in 0..2 {
-      _ = asked.admit(Job { ready, length: 2, deadline: ready + 4 })
+      _ = scheduler.admit(Job { ready, length: 2, deadline: ready + 4 })
     }
   }
 
+  scheduler
+}
+
+test "refusals that build gap trees change no later answer" {
+  var asked = crowded()
   var untouched = copy asked
   for _ in 0..10 {
     expect asked.admit(Job { length: 2, deadline: 5000 }) fails :no_room
@@ -74,6 +79,18 @@ test "refusals that build gap trees change no later answer" {
 
   expect asked.fail_processor(0) == untouched.fail_processor(0)
   expect asked.bookings() == untouched.bookings() and asked.totals == untouched.totals
+}
+
+test "gap trees follow a few cancellations and are dropped by many, which changes no answer" {
+  var asked = crowded(), untouched = crowded()
+  wide = Job { length: 2, deadline: 5000 }
+  for _ in 0..10 { expect asked.admit(wide) fails :no_room }
+
+  count = each(20, 500)
+  unwanted = List.filled_by(count, i => 1999 - 3 * i)
+  expect asked.cancel(unwanted) == untouched.cancel(unwanted)
+  expect asked.shortcuts.map(has_primary_tree) == [count == 20, count == 20]
+  for _ in 0..10 { expect asked.admit(wide) == untouched.admit(wide) }
 }
 
 test "times as large as an Int don't overflow" {

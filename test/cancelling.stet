@@ -1,4 +1,4 @@
-// Cancels half of long backlogs, and checks that it doesn't take far longer than booking them.
+// Cancels parts of long backlogs, and checks that it doesn't take far longer than booking them.
 
 import backupslots { Job, Scheduler }
 
@@ -16,7 +16,7 @@ fn check_time(start: MonotonicTime, admitted: MonotonicTime) {
   check(Clock.monotonic() - admitted < (admitted - start) * allowed_ratio, "cancelling is quick")
 }
 
-fn even_ids() -> List<Int> { List.filled_by(job_count / 2, i => 2 * i) }
+fn ids_by(stride: Int) -> List<Int> { List.filled_by(job_count / stride, i => stride * i) }
 
 fn long_backlog() {
   var scheduler = Scheduler.new(2)
@@ -26,7 +26,7 @@ fn long_backlog() {
   })
 
   admitted = Clock.monotonic()
-  cancelled = scheduler.cancel(even_ids())
+  cancelled = scheduler.cancel(ids_by(2))
   check(cancelled == booked.filter(it => it.id % 2 == 0), "the even jobs are listed, in order")
   for i, was in cancelled {
     again = scheduler.admit(was.job)
@@ -38,9 +38,9 @@ fn long_backlog() {
   check_time(start, admitted)
 }
 
-// All the jobs share one window, so the searches have built trees, which have to follow each
-// release. The ids come newest first.
-fn one_window(processors: Size) {
+// All the jobs share one window, so the searches have built trees. Those follow each release if
+// the ids are a long stride apart, and are dropped otherwise. The ids come newest first.
+fn one_window(processors: Size, stride: Int) {
   var scheduler = Scheduler.new(processors)
   start = Clock.monotonic()
   for i in 0..job_count {
@@ -48,8 +48,8 @@ fn one_window(processors: Size) {
   }
 
   admitted = Clock.monotonic()
-  cancelled = scheduler.cancel(even_ids().reversed())
-  check(cancelled.map(it => it.id) == even_ids(), "the even jobs are listed, in order")
+  cancelled = scheduler.cancel(ids_by(stride).reversed())
+  check(cancelled.map(it => it.id) == ids_by(stride), "those jobs are listed, in order")
   for was in cancelled { _ = scheduler.admit(was.job) }
   check(scheduler.fail_processor(0).lost.is_empty(), "the others survive a failure")
   check(scheduler.advance_to(100 * job_count).size == job_count, "every other job finishes")
@@ -58,5 +58,7 @@ fn one_window(processors: Size) {
 
 fn main() {
   long_backlog()
-  for processors in [2, 4, 16] { one_window(processors) }
+  for processors in [2, 4, 16] {
+    for stride in [2, 25] { one_window(processors, stride) }
+  }
 }
