@@ -67,8 +67,8 @@ fn Totals.waiting(self) -> Int {
 
 spec fn Totals.admissions(self) -> (Int, i128, i128) { (@accepted, @backup_ticks, @saved_ticks) }
 
-spec fn Totals.endings(self) -> (Int, Int, Int) {
-  (@finished_on_primary, @finished_on_backup, @lost)
+spec fn Totals.endings(self) -> (Int, Int, Int, Int) {
+  (@finished_on_primary, @finished_on_backup, @lost, @cancelled)
 }
 
 pub type Scheduler {
@@ -166,7 +166,7 @@ const mass_cancellation_ratio = 16
 pub fn Scheduler.new(processors: ProcessorCount, backups: Backups = :shared) -> Scheduler {
   claim result.now == 0 and result.processor_count() == processors and result.dead.is_empty()
   claim result.backups == backups and every id: Int { result.booking(id) is none }
-  claim result.totals.admissions() == (0, 0, 0) and result.totals.endings() == (0, 0, 0)
+  claim result.totals.admissions() == (0, 0, 0) and result.totals.endings() == (0, 0, 0, 0)
   claim result.totals.restorations == 0
 
   Scheduler {
@@ -401,6 +401,7 @@ pub fn Scheduler.advance_to(edit self, time: Tick) -> ignorable List<Booking> {
     == old @totals.finished_on_primary + result.count(it => it.status != :backup_only)
   claim @totals.lost == old @totals.lost and @totals.admissions() == (old @totals).admissions()
   claim @totals.restorations == old @totals.restorations
+    and @totals.cancelled == old @totals.cancelled
 
   finished = @pending.finish_until(time)
   @now = time
@@ -432,8 +433,8 @@ pub fn Scheduler.advance_to(edit self, time: Tick) -> ignorable List<Booking> {
     @unprotected_count -= Int(done.status != :protected)
   }
 
-  proof finishing_frees_reservations(old self, @pending, finished)
-  proof finishing_lowers_count(old self, @pending, finished)
+  proof removal_frees_reservations(old self, @pending, finished)
+  proof removal_lowers_count(old self, @pending, finished)
   @ended_since_sweep += finished.size
   if @ended_since_sweep >= sweep_interval { @sweep() }
   finished
@@ -602,19 +603,49 @@ pub fn Scheduler.restore(edit self) -> ignorable List<Booking> {
 // finish, and an id that no waiting job has is passed over. Returns the jobs that were cancelled,
 // as they were just before, in the order of admission.
 pub fn Scheduler.cancel(edit self, ids: [Int]) -> ignorable List<Booking> {
+  // Just the jobs that are named and haven't started are reported, and the others stay as they
+  // were.
+  claim every booked: Booking {
+    result.has(booked)
+      == ((old self).booking(booked.id) == booked
+        and ids.has(booked.id)
+        and booked.running_slot().start >= @now)
+  }
+
+  claim every id: Int {
+    @booking(id)
+      == if (old self).booking(id) is some(kept) and not result.has(kept) { kept } else { none }
+  }
+
+  claim booking.is_in_admission_order(result)
+  claim @totals == Totals { ..old @totals, cancelled: old @totals.cancelled + result.size }
+
   (named, now) = (Set.of(ids), @now)
   cancelled = @pending.remove_where(it => named.has(it.id) and not it.is_under_way(now))
   if cancelled.size > @totals.waiting() / mass_cancellation_ratio {
     @shortcuts.fill(Shortcuts.new())
   }
 
-  for booked in cancelled {
+  for at, booked in cancelled {
+    invariant @timetable.is_followed_by(@shortcuts, now) and @timetable.is_within(old @timetable)
+    invariant @timetable.is_like(old @timetable)
+    invariant every time: Tick {
+      every it: Held {
+        time < now
+          or @timetable.holds(time, it)
+            == ((old @timetable).holds(time, it)
+              and not any i in 0..at { @backups.reserves(cancelled[i], it) })
+      }
+    }
+
     @timetable.release(edit @shortcuts, running(booked), now)
     if booked.status == :protected {
       @timetable.release(edit @shortcuts, @backups.spare(booked), now)
     }
   }
 
+  proof removal_frees_reservations(old self, @pending, cancelled)
+  proof removal_lowers_count(old self, @pending, cancelled)
   @totals.cancelled += cancelled.size
   @unprotected_count -= cancelled.count(it => it.status != :protected)
   @ended_since_sweep += cancelled.size

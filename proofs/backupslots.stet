@@ -201,12 +201,12 @@ proof fn reservations_have_one_owner(scheduler: Scheduler, held: page.Held) {
   }
 }
 
-proof fn finishing_frees_reservations(before: Scheduler, after: Agenda, finished: [Booking]) {
-  require after.is_left_of(before.pending, finished)
+proof fn removal_frees_reservations(before: Scheduler, after: Agenda, removed: [Booking]) {
+  require after.is_left_of(before.pending, removed)
   claim every it: page.Held {
     is_booked(after, before.backups, it)
       == (is_booked(before.pending, before.backups, it)
-        and not any done in finished { before.backups.reserves(done, it) })
+        and not any done in removed { before.backups.reserves(done, it) })
   } by {
     reservations_have_one_owner(before, it)
   }

@@ -108,16 +108,17 @@ proof fn admission_keeps_count(before: Agenda, after: Agenda, accepted: Int) {
   claim count_unprotected(after, accepted + 1) == count_unprotected(before, accepted)
 }
 
-proof fn finishing_lowers_count(before: Scheduler, after: Agenda, finished: [Booking]) {
-  require after.is_left_of(before.pending, finished), booking.is_in_finishing_order(finished)
+proof fn removal_lowers_count(before: Scheduler, after: Agenda, removed: [Booking]) {
+  require after.is_left_of(before.pending, removed)
+  require booking.is_in_finishing_order(removed) or booking.is_in_admission_order(removed)
   claim count_unprotected(after, before.totals.accepted)
-    == before.unprotected_count - finished.count(it => it.status != :protected)
+    == before.unprotected_count - removed.count(it => it.status != :protected)
 
-  prove every done in finished {
+  prove every done in removed {
     before.booking(done.id) == done and after.get(done.id) is none
   }
 
-  count_follows_lists(before.pending, after, before.totals.accepted, [], [], finished)
+  count_follows_lists(before.pending, after, before.totals.accepted, [], [], removed)
 }
 
 proof fn failure_changes_count(before: Scheduler, dead: Processor, after: Agenda, impact: Impact) {
