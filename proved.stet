@@ -2,8 +2,8 @@
 // proofs, so users can't import it.
 
 import ./backupslots {
-  Refusal, Scheduler, lookalikes_choose_alike, lookalikes_count_alike, lookalikes_displace_alike,
-  lookalikes_restore_alike,
+  Backups, ProcessorCount, Refusal, Scheduler, lookalikes_choose_alike, lookalikes_count_alike,
+  lookalikes_displace_alike, lookalikes_restore_alike,
 }
 import ./booking {
   Booking, Job, Processor, can_coexist, is_in_admission_order, is_in_finishing_order, overlap,
@@ -16,9 +16,11 @@ pub type Call =
   | fail_processor(Processor)
   | repair(Processor)
   | restore
+  | cancel(List<Int>)
 
 // An accepted job finishes by its deadline, whichever processor dies and whenever it does. The
-// scheduler may have had any history, and `earlier` and `later` may be any calls but failures.
+// scheduler may have had any history, and `earlier` and `later` may be any calls but failures and
+// requests to cancel that very job.
 pub fn finishes_despite_one_failure(
   edit scheduler: Scheduler,
   job: Job,
@@ -27,6 +29,8 @@ pub fn finishes_despite_one_failure(
   later: [Call],
 ) -> Bool fails Refusal {
   proved require has_no_failure(earlier) and has_no_failure(later)
+  proved require not asks_to_cancel(earlier, scheduler.totals.accepted)
+  proved require not asks_to_cancel(later, scheduler.totals.accepted)
   claim if succeeds { result }
 
   booked = scheduler.admit(job)
@@ -46,6 +50,7 @@ pub fn restored_job_finishes_despite_one_failure(
 
   restored = scheduler.restore()
   booked = restored.get(which) else return true
+  if asks_to_cancel(earlier, booked.id) or asks_to_cancel(later, booked.id) { return true }
   protected_job_finishes(edit scheduler, booked, earlier, dead, later)
 }
 
@@ -58,6 +63,7 @@ fn protected_job_finishes(
 ) -> Bool {
   proved require scheduler.booking(booked.id) == booked and booked.status == :protected
   proved require has_no_failure(earlier) and has_no_failure(later)
+  proved require not asks_to_cancel(earlier, booked.id) and not asks_to_cancel(later, booked.id)
   claim result
 
   job = booked.job
@@ -86,6 +92,7 @@ fn protected_job_finishes(
 // but then it ends no later than it would have.
 fn finishes_in_time(edit scheduler: Scheduler, booked: Booking, calls: [Call]) -> Bool {
   proved require scheduler.booking(booked.id) == booked and has_no_failure(calls)
+  proved require not asks_to_cancel(calls, booked.id)
   claim result
 
   var latest = copy booked
@@ -98,10 +105,15 @@ pub spec fn has_no_failure(calls: [Call]) -> Bool {
   every call in calls { call is not :fail_processor(_) }
 }
 
+pub fn asks_to_cancel(calls: [Call], id: Int) -> Bool {
+  calls.any(call => call is :cancel(ids) and ids.has(id))
+}
+
 // Makes the calls until the job is reported as finished, and returns whether it was. The booking
 // only changes if the job is reported as restored.
 fn finishes_during(edit scheduler: Scheduler, edit booked: Booking, calls: [Call]) -> Bool {
   proved require scheduler.booking(booked.id) == booked and has_no_failure(calls)
+  proved require not asks_to_cancel(calls, booked.id)
   claim result or scheduler.booking(booked.id) == booked
   claim booked == old booked or booked.restores(old booked)
 
@@ -119,11 +131,105 @@ fn finishes_during(edit scheduler: Scheduler, edit booked: Booking, calls: [Call
         prove kept == booked or restored.has(kept)
         if restored.first_where(it => it.id == id) is some(changed) { booked = changed }
       }
+      :cancel(ids) => {
+        prove not ids.has(booked.id)
+        scheduler.cancel(ids)
+        prove scheduler.booking(booked.id) == booked
+      }
     }
   }
 
   false
 }
+
+// No later call reports or lists a job that was cancelled, so it never finishes either. `which`
+// picks it from the answer.
+pub fn cancelled_job_is_never_seen_again(
+  edit scheduler: Scheduler,
+  ids: [Int],
+  which: Int,
+  later: [Call],
+) -> Bool {
+  claim result
+
+  cancelled = scheduler.cancel(ids)
+  id = (cancelled.get(which) else return true).id
+  for call in later {
+    invariant scheduler.booking(id) is none and 0 <= id < scheduler.totals.accepted
+
+    if news_of(edit scheduler, call, id) != :nothing { return false }
+  }
+
+  not lists(scheduler.bookings(), id)
+}
+
+// After any history, an accepted job is either still listed, or has been reported by just one call
+// as finished, lost or cancelled. No other id has been either.
+pub fn job_ends_just_once(
+  processors: ProcessorCount,
+  backups: Backups,
+  calls: [Call],
+  id: Int,
+) -> Bool {
+  claim result
+
+  var scheduler = Scheduler.new(processors, backups), endings = 0
+  for call in calls {
+    invariant endings + Int(scheduler.booking(id) is not none)
+      == Int(0 <= id < scheduler.totals.accepted)
+
+    endings += Int(news_of(edit scheduler, call, id) == :ended)
+  }
+
+  waiting = scheduler.bookings()
+  prove if scheduler.booking(id) is some(booked) { waiting.has(booked) }
+  endings + Int(lists(waiting, id)) == Int(0 <= id < scheduler.totals.accepted)
+}
+
+// What a call's answer says of a job: that it has new slots or fewer, or else that it has finished,
+// is lost or is cancelled.
+type News = nothing | changed | ended
+
+// Makes a call, and returns what its answer says of the job with this id.
+fn news_of(edit scheduler: Scheduler, call: Call, id: Int) -> News {
+  spec was_waiting = (old scheduler).booking(id) is not none
+  claim (result == :ended) == (was_waiting and scheduler.booking(id) is none)
+  claim result != :changed or scheduler.booking(id) is not none
+  claim scheduler.totals.accepted >= old scheduler.totals.accepted
+  claim (not was_waiting and scheduler.booking(id) is not none)
+    == (old scheduler.totals.accepted <= id < scheduler.totals.accepted)
+
+  match call {
+    :admit(job) => if admission(edit scheduler, job) is :booked(it) and it.id == id {
+      return :changed
+    }
+    :advance_to(time) => {
+      finished = scheduler.advance_to(time)
+      prove if (old scheduler).booking(id) is some(was) {
+        finished.has(was) == (scheduler.booking(id) is none)
+      }
+
+      if lists(finished, id) { return :ended }
+    }
+    :fail_processor(processor) => {
+      impact = scheduler.fail_processor(processor)
+      prove impact.describes(id, (old scheduler).booking(id), scheduler.booking(id))
+      prove if (old scheduler).booking(id) is some(was) {
+        impact.lost.has(was) == (scheduler.booking(id) is none)
+      }
+
+      if lists(impact.lost, id) { return :ended }
+      if lists(impact.activated, id) or lists(impact.unprotected, id) { return :changed }
+    }
+    :repair(processor) => scheduler.repair(processor)
+    :restore => if lists(scheduler.restore(), id) { return :changed }
+    :cancel(ids) => if lists(scheduler.cancel(ids), id) { return :ended }
+  }
+
+  :nothing
+}
+
+fn lists(bookings: [Booking], id: Int) -> Bool { bookings.any(it => it.id == id) }
 
 // After a refusal, every call gets the answer that it would have if the job had never been offered.
 pub fn refusal_changes_no_answer(scheduler: Scheduler, job: Job, later: [Call]) -> Bool {
@@ -191,6 +297,7 @@ fn answer_alike(edit a: Scheduler, edit b: Scheduler, call: Call) -> Bool {
       proof lookalikes_restore_alike(old a, old b, a, b)
       are_same(first, second)
     }
+    :cancel(ids) => are_same(a.cancel(ids), b.cancel(ids))
   }
 }
 
