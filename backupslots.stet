@@ -90,7 +90,14 @@ pub type Scheduler {
       0 <= id < @totals.accepted and @now < booked.running_slot().end
     }
   }
-  claim @unprotected_count == count_unprotected(@pending, @totals.accepted)
+  claim @unprotected_count == count_jobs(:unprotected, @pending, @totals.accepted)
+  // Each accepted job is counted just once: as waiting or running, finished, lost or cancelled.
+  claim @totals.accepted
+    == count_jobs(:waiting, @pending, @totals.accepted)
+      + @totals.finished_on_primary
+      + @totals.finished_on_backup
+      + @totals.lost
+      + @totals.cancelled
   // Every two jobs keep the overlap rule, so no processor is asked to run two at once.
   claim every id: Int {
     every other: Int {
@@ -143,10 +150,17 @@ spec fn is_booked(jobs: Agenda, backups: Backups, held: Held) -> Bool {
   }
 }
 
-// Counts the jobs that have only one slot, by looking at every id that has been given out.
-spec fn count_unprotected(jobs: Agenda, accepted: Int) -> Int {
+// All the jobs that are waiting or running, or just those that have only one slot.
+spec type Kind = waiting | unprotected
+
+spec fn Kind.has(self, job: Booking?) -> Bool {
+  if self == :waiting { job is not none } else { is_unprotected(job) }
+}
+
+// Counts the jobs of a kind, by looking at every id that has been given out.
+spec fn count_jobs(kind: Kind, jobs: Agenda, accepted: Int) -> Int {
   opaque
-  range_list(0, accepted).count(id => is_unprotected(jobs.get(id)))
+  range_list(0, accepted).count(id => kind.has(jobs.get(id)))
 }
 
 // The job with this id, if it's waiting or running.

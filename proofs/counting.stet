@@ -1,9 +1,9 @@
-// Why a running count of the jobs that have one slot stays right.
+// Why the running counts of jobs stay right.
 
 part of backupslots
 
-spec fn lists_unprotected(bookings: [Booking], id: Int) -> Bool {
-  any it in bookings { it.id == id and it.status != :protected }
+spec fn is_listed(kind: Kind, bookings: [Booking], id: Int) -> Bool {
+  any it in bookings { it.id == id and kind.has(it) }
 }
 
 // No id comes twice, and each is one that was given out.
@@ -13,8 +13,9 @@ spec fn are_distinct_jobs(bookings: [Booking], accepted: Int) -> Bool {
   }
 }
 
-// Jobs with one slot have joined the agenda from two lists, and left it by a third.
+// Jobs of a kind have joined the agenda from two lists, and left it by a third.
 spec fn differs_by(
+  kind: Kind,
   before: Agenda,
   after: Agenda,
   joined: [Booking],
@@ -22,14 +23,15 @@ spec fn differs_by(
   left: [Booking],
 ) -> Bool {
   every id: Int {
-    Int(is_unprotected(after.get(id))) + Int(lists_unprotected(left, id))
-      == Int(is_unprotected(before.get(id)))
-        + Int(lists_unprotected(joined, id))
-        + Int(lists_unprotected(also_joined, id))
+    Int(kind.has(after.get(id))) + Int(is_listed(kind, left, id))
+      == Int(kind.has(before.get(id)))
+        + Int(is_listed(kind, joined, id))
+        + Int(is_listed(kind, also_joined, id))
   }
 }
 
 proof fn count_follows_lists(
+  kind: Kind,
   before: Agenda,
   after: Agenda,
   accepted: Int,
@@ -37,26 +39,27 @@ proof fn count_follows_lists(
   also_joined: [Booking],
   left: [Booking],
 ) {
-  require accepted >= 0, differs_by(before, after, joined, also_joined, left)
+  require accepted >= 0, differs_by(kind, before, after, joined, also_joined, left)
   require are_distinct_jobs(joined, accepted), are_distinct_jobs(also_joined, accepted)
   require are_distinct_jobs(left, accepted)
-  claim count_unprotected(after, accepted) + left.count(it => it.status != :protected)
-    == count_unprotected(before, accepted)
-      + joined.count(it => it.status != :protected)
-      + also_joined.count(it => it.status != :protected)
+  claim count_jobs(kind, after, accepted) + left.count(it => kind.has(it))
+    == count_jobs(kind, before, accepted)
+      + joined.count(it => kind.has(it))
+      + also_joined.count(it => kind.has(it))
 
   // Each list is counted by its ids, and then the counts are compared an id at a time.
-  ids_count_alike(joined, accepted)
-  ids_count_alike(also_joined, accepted)
-  ids_count_alike(left, accepted)
-  counts_add_up(before, after, accepted, joined, also_joined, left)
+  ids_count_alike(kind, joined, accepted)
+  ids_count_alike(kind, also_joined, accepted)
+  ids_count_alike(kind, left, accepted)
+  counts_add_up(kind, before, after, accepted, joined, also_joined, left)
 }
 
-spec fn count_listed(bookings: [Booking], accepted: Int) -> Int {
-  range_list(0, accepted).count(id => lists_unprotected(bookings, id))
+spec fn count_listed(kind: Kind, bookings: [Booking], accepted: Int) -> Int {
+  range_list(0, accepted).count(id => is_listed(kind, bookings, id))
 }
 
 proof fn counts_add_up(
+  kind: Kind,
   before: Agenda,
   after: Agenda,
   ids: Int,
@@ -64,37 +67,38 @@ proof fn counts_add_up(
   also_joined: [Booking],
   left: [Booking],
 ) {
-  require ids >= 0, differs_by(before, after, joined, also_joined, left)
+  require ids >= 0, differs_by(kind, before, after, joined, also_joined, left)
   decreases ids
-  claim count_unprotected(after, ids) + count_listed(left, ids)
-    == count_unprotected(before, ids) + count_listed(joined, ids) + count_listed(also_joined, ids)
+  claim count_jobs(kind, after, ids) + count_listed(kind, left, ids)
+    == count_jobs(kind, before, ids)
+      + count_listed(kind, joined, ids)
+      + count_listed(kind, also_joined, ids)
 
   if ids > 0 {
-    counts_add_up(before, after, ids - 1, joined, also_joined, left)
+    counts_add_up(kind, before, after, ids - 1, joined, also_joined, left)
   }
 }
 
 // Counting a list's jobs is the same as counting the ids that it has.
-proof fn ids_count_alike(bookings: [Booking], accepted: Int) {
+proof fn ids_count_alike(kind: Kind, bookings: [Booking], accepted: Int) {
   require accepted >= 0, are_distinct_jobs(bookings, accepted)
   decreases bookings.size
-  claim count_listed(bookings, accepted) == bookings.count(it => it.status != :protected)
+  claim count_listed(kind, bookings, accepted) == bookings.count(it => kind.has(it))
 
   if bookings.size > 0 {
-    ids_count_alike(bookings[..bookings.size - 1], accepted)
-    last_job_adds_its_id(bookings, accepted, accepted)
+    ids_count_alike(kind, bookings[..bookings.size - 1], accepted)
+    last_job_adds_its_id(kind, bookings, accepted, accepted)
   }
 }
 
-proof fn last_job_adds_its_id(bookings: [Booking], accepted: Int, ids: Int) {
+proof fn last_job_adds_its_id(kind: Kind, bookings: [Booking], accepted: Int, ids: Int) {
   require bookings.size > 0, ids >= 0, are_distinct_jobs(bookings, accepted)
   decreases ids
-  claim count_listed(bookings, ids)
-    == count_listed(bookings[..bookings.size - 1], ids) + Int(
-      bookings[bookings.size - 1].id < ids and bookings[bookings.size - 1].status != :protected
-    )
+  claim count_listed(kind, bookings, ids)
+    == count_listed(kind, bookings[..bookings.size - 1], ids)
+      + Int(bookings[bookings.size - 1].id < ids and kind.has(bookings[bookings.size - 1]))
 
-  if ids > 0 { last_job_adds_its_id(bookings, accepted, ids - 1) }
+  if ids > 0 { last_job_adds_its_id(kind, bookings, accepted, ids - 1) }
 }
 
 proof fn all_are_counted(bookings: [Booking]) {
@@ -103,22 +107,26 @@ proof fn all_are_counted(bookings: [Booking]) {
 }
 
 proof fn admission_keeps_count(before: Agenda, after: Agenda, accepted: Int) {
-  require accepted >= 0, not is_unprotected(after.get(accepted))
+  require accepted >= 0, after.get(accepted)?.status == :protected
   require every id: Int { id == accepted or after.get(id) == before.get(id) }
-  claim count_unprotected(after, accepted + 1) == count_unprotected(before, accepted)
+  claim count_jobs(:unprotected, after, accepted + 1) == count_jobs(:unprotected, before, accepted)
+  claim count_jobs(:waiting, after, accepted + 1) == count_jobs(:waiting, before, accepted) + 1
 }
 
 proof fn removal_lowers_count(before: Scheduler, after: Agenda, removed: [Booking]) {
   require after.is_left_of(before.pending, removed)
   require booking.is_in_finishing_order(removed) or booking.is_in_admission_order(removed)
-  claim count_unprotected(after, before.totals.accepted)
+  claim count_jobs(:unprotected, after, before.totals.accepted)
     == before.unprotected_count - removed.count(it => it.status != :protected)
+  claim count_jobs(:waiting, after, before.totals.accepted)
+    == count_jobs(:waiting, before.pending, before.totals.accepted) - removed.size
 
   prove every done in removed {
     before.booking(done.id) == done and after.get(done.id) is none
   }
 
-  count_follows_lists(before.pending, after, before.totals.accepted, [], [], removed)
+  count_follows_lists(:unprotected, before.pending, after, before.totals.accepted, [], [], removed)
+  count_follows_lists(:waiting, before.pending, after, before.totals.accepted, [], [], removed)
 }
 
 proof fn failure_changes_count(before: Scheduler, dead: Processor, after: Agenda, impact: Impact) {
@@ -127,8 +135,10 @@ proof fn failure_changes_count(before: Scheduler, dead: Processor, after: Agenda
   require follows_failure(after, before, dead), impact.is_in_order()
   require every id: Int { impact.describes(id, before.booking(id), after.get(id)) }
 
-  claim count_unprotected(after, before.totals.accepted)
+  claim count_jobs(:unprotected, after, before.totals.accepted)
     == before.unprotected_count + activated.size + unprotected.size - lost.size
+  claim count_jobs(:waiting, after, before.totals.accepted)
+    == count_jobs(:waiting, before.pending, before.totals.accepted) - lost.size
 
   prove every it: Booking {
     (was, is_now) = (before.booking(it.id), after.get(it.id))
@@ -153,7 +163,10 @@ proof fn failure_changes_count(before: Scheduler, dead: Processor, after: Agenda
   all_are_counted(activated)
   all_are_counted(unprotected)
   all_are_counted(lost)
-  count_follows_lists(before.pending, after, before.totals.accepted, activated, unprotected, lost)
+  count_follows_lists(
+    :unprotected, before.pending, after, before.totals.accepted, activated, unprotected, lost,
+  )
+  count_follows_lists(:waiting, before.pending, after, before.totals.accepted, [], [], lost)
 }
 
 internal proof fn lookalikes_count_alike(a: Scheduler, b: Scheduler) {

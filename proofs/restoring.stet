@@ -97,8 +97,10 @@ proof fn agenda_has_the_schedule(
       == (after.get(it.id) == it and before.booking(it.id) != it)
   }
 
-  claim count_unprotected(after, before.totals.accepted)
+  claim count_jobs(:unprotected, after, before.totals.accepted)
     == jobs.count(it => it.status != :protected) + before.unprotected_count - jobs.size
+  claim count_jobs(:waiting, after, before.totals.accepted)
+    == count_jobs(:waiting, before.pending, before.totals.accepted)
 
   removed_are_from_schedule(before, protected, removed)
   restoring_is_harmless(before.schedule(), schedule)
@@ -107,12 +109,24 @@ proof fn agenda_has_the_schedule(
   }
 
   prove every id: Int {
-    lists_unprotected(removed, id) == is_unprotected(before.booking(id))
+    is_listed(:unprotected, removed, id) == is_unprotected(before.booking(id))
   }
 
-  prove every id: Int { lists_unprotected(jobs, id) == is_unprotected(after.get(id)) }
+  prove every id: Int {
+    is_listed(:unprotected, jobs, id) == is_unprotected(after.get(id))
+  }
+
   all_are_counted(removed)
-  count_follows_lists(before.pending, after, before.totals.accepted, jobs, [], removed)
+  count_follows_lists(
+    :unprotected,
+    before.pending,
+    after,
+    before.totals.accepted,
+    jobs,
+    [],
+    removed,
+  )
+  count_follows_lists(:waiting, before.pending, after, before.totals.accepted, [], [], [])
 }
 
 proof fn in_step_is_valid(timetable: Timetable, schedule: Schedule, jobs: Agenda) {
