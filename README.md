@@ -1,6 +1,6 @@
 # backupslots
 
-A scheduler whose jobs meet their deadlines even if a processor dies. It books each job twice: a primary slot, and a later backup slot on another simulated processor. Backups share time when their primaries are on different processors, since one failure can't need both, and a primary that succeeds releases its backup at once. After a failure or a repair, jobs that are left with one slot can be given a second.
+A scheduler whose jobs meet their deadlines even if a processor dies. It books each job twice: a primary slot, and a later backup slot on another simulated processor. Backups share time when their primaries are on different processors, since one failure can't need both, and a primary that succeeds releases its backup at once. After a failure or a repair, jobs that are left with one slot can be given a second. Jobs that are no longer wanted can be cancelled.
 
 Add it to a Stet program with `stet add PATH_TO_THIS_FOLDER farm/backupslots`.
 
@@ -49,9 +49,10 @@ Time is in whole ticks of any unit that you like. The processors are all equally
 | `fail_processor(p)` | Kills a processor now. Returns the jobs that will run their backups, those that lost their backups, and those lost to a second failure. |
 | `repair(p)` | Brings a dead processor back, empty. |
 | `restore()` | Gives a second slot to each waiting or running job that has only one, where there's room. Returns those jobs as they now are, in order of admission. |
+| `cancel(ids)` | Removes the jobs with these ids that aren't under way, and frees their time at once. Returns them as they were just before, each once and in order of admission. |
 | `bookings()` | Lists the jobs that are waiting or running. A Booking is a snapshot, and its `status` says which slots the job held then. |
 | `unprotected_count` | How many of those have only one slot now, whether that's a primary or a backup. It's kept up to date, so reading it costs nothing. |
-| `totals` | Counts how jobs ended, and `restorations` counts each time that one was restored. `saved_ticks` is the backup time that other backups already held when it was booked. |
+| `totals` | Counts how jobs ended, including those `cancelled`, and `restorations` counts each time that one was restored. `saved_ticks` is the backup time that other backups already held when it was booked. |
 
 A tick in the past for `advance_to`, or a processor that doesn't exist, is a caller's mistake, and panics.
 
@@ -65,8 +66,13 @@ Failures and repairs don't restore by themselves, so call `restore()` after them
 
 A job that neither round helps stays as it was, and the next call tries it again. A restored job keeps its id and is like any other protected job, so it counts as finishing on its primary or its backup by what that slot is then.
 
+### Cancelling
+A job is under way if its `running_slot()` started before now, and then it's left to finish. So a job that starts on this very tick can be cancelled, and so can one whose primary was cut short and whose backup is still to come.
+
+`cancel` never fails. The ids may repeat and come in any order, and it passes over one whose job is under way, finished, lost or already cancelled, or that was never given out. Ids are never used again. No other job moves or is restored, so call `restore()` afterward if the room might help. A cancelled job still counts in `accepted`, `backup_ticks` and `saved_ticks`.
+
 ## Speed
-Each processor has one ordered gap list, which also says who holds the time between its gaps, so it serves both primaries and backups. The lists of up to 16 processors lie side by side in pages of time, and one vector instruction takes a step along all of them. A list that's often searched over long distances also gets a B-tree, which skips short gaps in logarithmic time. Waiting jobs are kept in a timing wheel, most of them in 24 bytes. A failure reads every page and every job. `restore()` returns at once if no job has one slot. Otherwise it reads every job, and searches once or twice for each that has one, which takes up to about twice as long as a failure plus admitting them. When the pages have grown far larger than the waiting jobs need, `advance_to` writes them afresh, so jobs that have ended leave no memory behind, however far off their deadlines were.
+Each processor has one ordered gap list, which also says who holds the time between its gaps, so it serves both primaries and backups. The lists of up to 16 processors lie side by side in pages of time, and one vector instruction takes a step along all of them. A list that's often searched over long distances also gets a B-tree, which skips short gaps in logarithmic time. Waiting jobs are kept in a timing wheel, most of them in 24 bytes. A failure reads every page and every job. `restore()` returns at once if no job has one slot. Otherwise it reads every job, and searches once or twice for each that has one, which takes up to about twice as long as a failure plus admitting them. `cancel` also reads every job, however few ids it's given, so put them all in one request. If it removes more than one job in 16, it drops the trees, as a failure does. Among a million jobs, cancelling one takes up to 0.13 s and cancelling them all up to 2.4 s, where a failure takes up to 1.6 s. When the pages have grown far larger than the waiting jobs need, `advance_to` or `cancel` writes them afresh, so jobs that have ended or been cancelled leave no memory behind, however far off their deadlines were.
 
 It's fastest while jobs are at most 8,000 ticks long, since times are then stored in 16 bits. The first longer job moves everything to 64 bits for good, and so do jobs that are scattered over a vast time. That takes up to two or three times the time and memory, and changes no answer. Booking a job also takes a step for each page that it spans.
 
@@ -106,17 +112,20 @@ A failure in those backlogs takes 1.2 s and 1.4 s, and the larger needs 510 MB. 
 bench/unusual.stet times other shapes of input. The slowest are jobs that all share one wide window, and jobs whose lengths differ a millionfold, at up to 8 µs each on 16 processors.
 
 ## What's proved
-These hold after any history of calls, including `restore()`, for times of any size and any number of processors. The first two are stated in proved.stet, and the rest on `Scheduler`, its methods and `Booking`.
+These hold after any history of calls, including `restore()` and `cancel`, for times of any size and any number of processors. The first four are stated in proved.stet, and the rest on `Scheduler`, its methods and `Booking`.
 
-- **An accepted job finishes by its deadline despite any one failure,** whichever processor dies, whenever it does, and whatever else is admitted, repaired or restored meanwhile. So does a restored job, despite any one further failure.
+- **An accepted job finishes by its deadline despite any one failure,** whichever processor dies, whenever it does, and whatever else is admitted, repaired, restored or cancelled meanwhile, unless the caller asks to cancel that very job. So does a restored job, despite any one further failure.
 - **A refusal changes no later answer.** Every later call returns what it would have if the job had never been offered. A refusal leaves the scheduler exactly as it was, apart from a cache for long searches, and that cache always agrees with the reservations.
+- **A cancelled job never runs.** No later call lists it, or reports it as finished or as anything else.
+- **Every accepted job is exactly one of these: waiting or running, finished, lost, or cancelled.** It's either still listed, or one call and no other has reported its end. The totals count it just once too.
 - A booking's primary and backup are on different processors. Each is as long as the job, neither starts before the job is ready, and both end by its deadline. The backup starts no earlier than the primary ends. The slots that `admit` returns don't start in the past.
 - Two jobs that are waiting or running share time only in backups that neither needs yet, and only if their primaries are on different processors. That covers jobs with one slot left, after any number of failures. With `:separate` they share no time at all. No job holds a slot on a dead processor.
 - Time is free before it's reserved. That isn't checked at run time: a search that could double-book a processor fails the proof.
-- A job is refused exactly when no primary and backup fit around the slots that other jobs still hold, so a success frees its backup at once. The reason is `:too_tight` if there isn't time to run it twice, or else `:too_few_processors` if fewer than two are working. Any other job gets just the slots that the rule under "The calls" gives (choice.stet).
+- A job is refused exactly when no primary and backup fit around the slots that other jobs still hold, so a success frees its backup at once, and cancelling frees both slots. The reason is `:too_tight` if there isn't time to run it twice, or else `:too_few_processors` if fewer than two are working. Any other job gets just the slots that the rule under "The calls" gives (choice.stet).
 - A failure reaches every job. One whose primary was on the dead processor runs its backup. One loses its backup only if that was on the dead processor, or overlaps a backup that's now needed. One is lost only if its last slot was on the dead processor. The report lists just those jobs, each once, in the order of admission.
 - Restoring harms nobody. A job only changes by going from one slot to two, keeps the slot that it had, and is due to finish no later. The answer lists just those jobs, each once, in the order of admission.
 - Each job gets just the slot that the two rounds under "Restoring" give it (schedule.stet), and a new slot doesn't start in the past. Afterward, a job has one slot only if no second one fits before or after it.
+- `cancel` removes just the jobs that were named and aren't under way, and changes no other. The answer lists just those jobs, as they were, each once, in the order of admission.
 - `unprotected_count` is always the number of waiting or running jobs that have one slot.
 - Nothing else changes a booking, however it's packed while it waits. `bookings()` lists each one, and `advance_to` returns just those whose slots are over, each once and in order.
 - Each call adds just what it should to the totals, including the ticks that sharing saved.
@@ -125,10 +134,10 @@ The proofs are about calls that return. They don't show that a call never panics
 
 ## What's only tested
 - That valid calls return. Indexes and arithmetic that aren't proved safe are checked at run time. So is that time was reserved, and just once, before it's released.
-- That a long run needs no more memory than a short one, that bursts of like jobs and scattered jobs take a bounded amount each (tests/memory.tests), and that long searches get their trees.
-- That restoring is quick. test/restoring.stet compares it with the time to admit 100,000 jobs.
+- That a long run needs no more memory than a short one, whether its jobs finish or are cancelled, that bursts of like jobs and scattered jobs take a bounded amount each (tests/memory.tests), and that long searches get their trees.
+- That restoring and cancelling are quick. test/restoring.stet and test/cancelling.stet compare them with the time to admit 100,000 jobs.
 
-Random histories of arrivals, failures and repairs, with and without restoring, are compared with a plain scheduler that tries every tick. Longer ones, with times of every size, are compared with one that sorts and sweeps. Both kinds are also checked for jobs that ran late, at the same time or on a dead processor, or that restoring harmed, on narrow and wide pages and with up to 35 processors. The pages, both searches, the trees and the wheel each have a plain model too. test/scale.stet runs a million jobs through a failure, and test/site.stet checks that a busy site gets the answers that the first version gave, as long as it doesn't restore.
+Random histories of arrivals, failures and repairs, with and without restoring and cancelling, are compared with a plain scheduler that tries every tick. Longer ones, with times of every size, are compared with one that sorts and sweeps. Both kinds are also checked for jobs that ran late, at the same time or on a dead processor, or that restoring or cancelling harmed, on narrow and wide pages and with up to 35 processors. The pages, both searches, the trees and the wheel each have a plain model too. test/scale.stet runs a million jobs through a failure, and test/site.stet checks that a busy site gets the answers that the first version gave, as long as it doesn't restore.
 
 ## Reading the proofs
 Each layer says what it holds by one spec function, and the layer above relies on its claims about that. Most lemmas are in proofs/, and `stet doc FILE --code` prints a file without its proofs.
