@@ -132,6 +132,7 @@ fn finishes_during(edit scheduler: Scheduler, edit booked: Booking, calls: [Call
         if restored.first_where(it => it.id == id) is some(changed) { booked = changed }
       }
       :cancel(ids) => {
+        // A job that isn't named is left alone.
         prove not ids.has(booked.id)
         scheduler.cancel(ids)
         prove scheduler.booking(booked.id) == booked

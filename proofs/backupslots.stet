@@ -269,6 +269,7 @@ proof fn in_the_way_is_displaced(scheduler: Scheduler, booked: Booking, dead: Pr
     }
   } by {
     if scheduler.booking(id) is some(other) {
+      // The timetable has both backups on the last tick that they share.
       reservations_are_held(scheduler, booked, last_shared(booked.backup, other.backup))
       reservations_are_held(scheduler, other, last_shared(booked.backup, other.backup))
     }
