@@ -112,25 +112,27 @@ A failure in those backlogs takes 1.2 s and 1.4 s, and the larger needs 510 MB. 
 bench/unusual.stet times other shapes of input. The slowest are jobs that all share one wide window, and jobs whose lengths differ a millionfold, at up to 8 µs each on 16 processors.
 
 ## What's proved
-These hold after any history of calls, including `restore()` and `cancel`, for times of any size and any number of processors. The first four are stated in proved.stet, and the rest on `Scheduler`, its methods and `Booking`.
+These hold after any history of calls, for any times and any number of processors. The proofs are about calls that return. They don't show that a call never panics or that it ends, and they say nothing of time or memory. They take the claims of Stet's standard library as given.
 
-- **An accepted job finishes by its deadline despite any one failure,** whichever processor dies, whenever it does, and whatever else is admitted, repaired, restored or cancelled meanwhile, unless the caller asks to cancel that very job. So does a restored job, despite any one further failure.
-- **A refusal changes no later answer.** Every later call returns what it would have if the job had never been offered. A refusal leaves the scheduler exactly as it was, apart from a cache for long searches, and that cache always agrees with the reservations.
-- **A cancelled job never runs.** No later call lists it, or reports it as finished or as anything else.
-- **Every accepted job is exactly one of these: waiting or running, finished, lost, or cancelled.** It's either still listed, or one call and no other has reported its end. The totals count it just once too.
-- A booking's primary and backup are on different processors. Each is as long as the job, neither starts before the job is ready, and both end by its deadline. The backup starts no earlier than the primary ends. The slots that `admit` returns don't start in the past.
-- Two jobs that are waiting or running share time only in backups that neither needs yet, and only if their primaries are on different processors. That covers jobs with one slot left, after any number of failures. With `:separate` they share no time at all. No job holds a slot on a dead processor.
-- Time is free before it's reserved. That isn't checked at run time: a search that could double-book a processor fails the proof.
-- A job is refused exactly when no primary and backup fit around the slots that other jobs still hold, so a success frees its backup at once, and cancelling frees both slots. The reason is `:too_tight` if there isn't time to run it twice, or else `:too_few_processors` if fewer than two are working. Any other job gets just the slots that the rule under "The calls" gives (choice.stet).
-- A failure reaches every job. One whose primary was on the dead processor runs its backup. One loses its backup only if that was on the dead processor, or overlaps a backup that's now needed. One is lost only if its last slot was on the dead processor. The report lists just those jobs, each once, in the order of admission.
-- Restoring harms nobody. A job only changes by going from one slot to two, keeps the slot that it had, and is due to finish no later. The answer lists just those jobs, each once, in the order of admission.
-- Each job gets just the slot that the two rounds under "Restoring" give it (schedule.stet), and a new slot doesn't start in the past. Afterward, a job has one slot only if no second one fits before or after it.
-- `cancel` removes just the jobs that were named and aren't under way, and changes no other. The answer lists just those jobs, as they were, each once, in the order of admission.
+The main promises are stated in proved.stet:
+- **An accepted job finishes by its deadline despite any one failure,** whichever processor dies, whenever it does, and whatever other calls are made, unless the caller asks to cancel that very job. So does a restored job, despite one further failure. A second failure can lose a job that hasn't been restored since the first, even if the first processor has been repaired.
+- **A refusal changes no reservation, and no later answer.** Every later call returns what it would have if the job had never been offered.
+- **A job that `cancel` returns never runs.** No later call lists it or reports it.
+- **Every accepted job is exactly one of these: waiting or running, finished, lost, or cancelled.** Either it's still listed, or just one call has reported its end. The totals count it just once too.
+
+The rest are stated on `Scheduler`, its methods and `Booking`:
+- A job's primary and backup are on different processors, and the backup starts no earlier than the primary ends. Each is as long as the job, and lies between its `ready` and its `deadline`. A new slot never starts in the past.
+- No processor is double-booked, after any number of failures. Two jobs share time only in backups that neither needs yet, and only if their primaries are on different processors. With `:separate` they share no time at all. No job holds a slot on a dead processor.
+- A job is refused exactly when no primary and backup fit around the slots that other jobs still hold. So a success frees its backup at once, and cancelling frees both slots. The reason is `:too_tight` if there isn't time to run the job twice, or else `:too_few_processors` if fewer than two are working, or else `:no_room`.
+- An accepted job gets just the slots that the rule under "The calls" gives (choice.stet).
+- When a processor dies, each protected job whose primary was on it switches to its backup. A job loses its backup only if that was on the dead processor, or overlaps a backup that's now needed. A job is lost only if its last slot was on the dead processor.
+- Restoring only changes a job by giving it a second slot. The job keeps the slot that it had, and is due to finish no later. That slot may become a shared backup, though, so two further failures can lose a job that would have survived them without restoring.
+- A restored job gets just the slot that the two rounds under "Restoring" give it (schedule.stet). Afterward, a job has one slot only if no second one fits before or after it.
+- `cancel` removes just the jobs that were named and aren't under way, and changes no other. It returns them as they were.
+- `fail_processor`, `restore` and `cancel` each return just the jobs that they changed or removed, each once, in order of admission.
+- `advance_to` returns just the jobs that have finished, each once, in the order that they did. `bookings()` lists all that are waiting or running. Nothing but a failure or restoring changes the booking of such a job.
 - `unprotected_count` is always the number of waiting or running jobs that have one slot.
-- Nothing else changes a booking, however it's packed while it waits. `bookings()` lists each one, and `advance_to` returns just those whose slots are over, each once and in order.
-- Each call adds just what it should to the totals, including the ticks that sharing saved.
-
-The proofs are about calls that return. They don't show that a call never panics or that it ends, and they say nothing of time or memory. They take the claims of Stet's standard library as given.
+- The totals are exact, including the ticks that sharing saved.
 
 ## What's only tested
 - That valid calls return. Indexes and arithmetic that aren't proved safe are checked at run time. So is that time was reserved, and just once, before it's released.
