@@ -2,6 +2,7 @@
 
 import backupslots { Booking, Job, Scheduler }
 import bytes
+import random
 
 fn check(holds: Bool, rule: Str) {
   if not holds { panic("broken: {rule}") }
@@ -49,7 +50,74 @@ fn finishing_beside_a_backlog() {
   check(scheduler.totals.finished_on_primary == 1_000_000, "the others finish on their primaries")
 }
 
+// Jobs that are ready `step` ticks apart, in order or not, and have `slack` ticks to spare.
+data Work { count: Size, step: Int, longest: Int, slack: Int, is_in_order: Bool }
+
+// Returns a number of any magnitude, up to this many bits.
+fn any_scale(edit rng: random.Rng, bits: Int) -> Int { 1 << rng.below(bits + 1) }
+
+fn random_work(edit rng: random.Rng, count: Size) -> Work {
+  step = any_scale(edit rng, [5, 15, 36][rng.below(3)])
+  longest = min(any_scale(edit rng, 16), 2 * step)
+  slack = if rng.below(3) == 0 { 1 << 52 } else { longest * any_scale(edit rng, 4) }
+  Work { count, step, longest, slack, is_in_order: rng.below(2) == 0 }
+}
+
+// Offers the jobs from this time on, and returns those that are accepted.
+fn Work.offer(self, edit scheduler: Scheduler, start: Int) -> List<Booking> {
+  var rng = random.new(1), accepted = List<Booking>()
+  for i in 0..@count {
+    ready = start + @step * if @is_in_order { i } else { rng.below(@count) }
+    length = 1 + rng.below(@longest)
+    job = Job { ready, length, deadline: ready + 2 * length + @slack }
+    accepted.push(scheduler.admit(job) catch _ { continue })
+  }
+
+  accepted
+}
+
+// Cancels the jobs or lets them finish, all at once or bit by bit.
+fn remove(edit scheduler: Scheduler, edit rng: random.Rng, jobs: [Booking]) {
+  (cancels, calls) = (rng.below(2) == 0, [1, 3, 20][rng.below(3)])
+  if cancels {
+    for part in jobs.chunks(1 + jobs.size / calls) { scheduler.cancel(part.map(it => it.id)) }
+  } else {
+    for ends in jobs.map(it => it.primary.end).sorted().chunks(1 + jobs.size / calls / calls) {
+      scheduler.advance_to(ends[ends.size - 1])
+    }
+  }
+}
+
+// Returns the memory that these jobs take by themselves, on narrow pages or on wide ones.
+fn size_alone(processors: Size, work: Work, start: Int) -> Int {
+  var narrow = Scheduler.new(processors), wide = Scheduler.new(processors)
+  wide.cancel([wide.admit(Job { length: 10_000, deadline: 20_000 }).id])
+  _ = work.offer(edit narrow, start)
+  _ = work.offer(edit wide, start)
+  max(size_of(narrow), size_of(wide))
+}
+
+// The backlog and the other jobs are each of any kind, and either may have come first.
+fn any_jobs_beside_any_backlog(seed: u32) {
+  var rng = random.new(seed)
+  (processors, far_ahead) = ([2, 4, 7, 16, 40][rng.below(5)], 1 << 60)
+  backlog = random_work(edit rng, 10_000)
+  others = random_work(edit rng, 1000 * any_scale(edit rng, 4))
+  allowed = 3 * size_alone(processors, backlog, far_ahead) + 1_000_000
+
+  var scheduler = Scheduler.new(processors)
+  first = if rng.below(2) == 0 { others.offer(edit scheduler, 0) } else { [] }
+  _ = backlog.offer(edit scheduler, far_ahead)
+  remove(edit scheduler, edit rng, first)
+  for round in 1..=60_000 / others.count {
+    check(size_of(scheduler) <= allowed, "memory follows the backlog, with the seed {seed}")
+    passing = others.offer(edit scheduler, round << 53)
+    remove(edit scheduler, edit rng, passing)
+  }
+}
+
 fn main() {
   cancelling_beside_a_backlog()
   finishing_beside_a_backlog()
+  for seed in 0..80 { any_jobs_beside_any_backlog(u32(seed)) }
 }
