@@ -1,7 +1,7 @@
 # Notes
 
 ## Open questions
-None.
+1. The ticket asks both that memory follows the waiting jobs and that ordinary work is no slower. Keeping within three times while a backlog just runs out made that work 20% to 55% slower, so memory is given back later then. Is that the right choice?
 
 ## Rules that must always hold
 These hold in any history of admissions, failures, repairs, restoring and cancelling.
@@ -31,5 +31,6 @@ These hold in any history of admissions, failures, repairs, restoring and cancel
 - A job can be cancelled unless the slot that it's due to run in started before now. A primary that a failure cut short doesn't count.
 - Cancelling never fails. An id that it passes over isn't remembered, so it has no effect on a job that's given that id later, or on one that's no longer under way after a failure.
 - Cancelling changes no other job, and no total but the count of cancelled jobs. Ids are never used again.
-- One request to cancel costs about as much as a failure, plus a little for each id. Cancelled jobs leave no memory behind, even if the clock never moves.
+- One request to cancel costs about as much as a failure, plus a little for each id.
+- Jobs that finish or are cancelled beside a backlog don't take the scheduler past three times what the waiting jobs need, even if the clock never moves. While a backlog just runs out, memory doesn't grow, and is given back in a few large steps.
 - Any number of processors gets the right answers, but it only has to be quick for a few dozen.

@@ -9,6 +9,7 @@ part proofs/backupslots, proofs/counting, proofs/restoring
 
 import ./agenda { Agenda }
 import ./booking { can_coexist, is_safe_pair, is_unprotected, share_backups }
+import ./budget { Budget, Usage }
 import ./choice { Placement, is_choice }
 import ./failure { Failure }
 import ./ticks
@@ -81,7 +82,7 @@ pub type Scheduler {
   dead: Set<Processor> = Set(),
   pending: Agenda,
   ended_since_sweep: Int = 0,
-  swept_since_rewrite: Int = 0,  // The jobs that ended between the last rewrite and the last sweep.
+  budget: Budget = Budget.new(),
 }
   claim @pending.clock == @now and @totals.accepted >= 0
   // No job is still waiting once its slot is over, so none is at its deadline.
@@ -168,9 +169,6 @@ pub spec fn Scheduler.booking(self, id: Int) -> Booking? { @pending.get(id) }
 
 // The past is dropped from the timetable each time that this many jobs have ended.
 const sweep_interval = 256
-
-// A timetable that's larger than this for each waiting job may be mostly left over from others.
-const ample_size_per_job = 32
 
 // If one job in this many is cancelled at once, keeping the trees up to date could cost several
 // times as much as a failure. So they're dropped, as they are by a failure.
@@ -336,7 +334,6 @@ fn Scheduler.rewrite(edit self, widen: Bool = false) {
     Timetable.new(@processor_count())
   }
 
-  var shortcuts = List.filled(@processor_count(), Shortcuts.new())
   for processor in 0..@processor_count() {
     invariant (timetable is :long(_) or not is_long) and timetable.is_empty()
     invariant every it: Processor {
@@ -347,29 +344,35 @@ fn Scheduler.rewrite(edit self, widen: Bool = false) {
     timetable.set_open(processor, @is_working(processor))
   }
 
-  proof shortcuts_stay_right(timetable, shortcuts, @now, @now)
-  bookings = @bookings()
+  // The old pages are freed before the new ones are written.
+  @timetable = timetable
+  @shortcuts.fill(Shortcuts.new())
+  proof shortcuts_stay_right(@timetable, @shortcuts, @now, @now)
+  bookings = @pending.bookings()
   for done, booked in bookings {
-    invariant timetable.is_followed_by(shortcuts, @now)
-    invariant (timetable is :long(_) or not is_long)
-      and every it: Processor { timetable.is_open(it) == @timetable.is_open(it) }
+    invariant @timetable.is_followed_by(@shortcuts, @now)
+    invariant (@timetable is :long(_) or not is_long)
+      and every it: Processor { @timetable.is_open(it) == (old @timetable).is_open(it) }
     invariant every time: Tick {
       every it: Held {
-        timetable.holds(time, it)
+        @timetable.holds(time, it)
           == (it.span.has(time) and any at in 0..done { @backups.reserves(bookings[at], it) })
       }
     }
 
-    proof reservations_are_apart(self, booked)
-    timetable.book(edit shortcuts, @backups, booked)
+    proof reservations_are_apart(old self, booked)
+    @timetable.book(edit @shortcuts, @backups, booked)
   }
 
   prove every it: Held {
     is_booked(@pending, @backups, it) == any booked in bookings { @backups.reserves(booked, it) }
   }
 
-  (@timetable, @shortcuts) = (timetable, shortcuts)
-  @swept_since_rewrite = 0
+  @budget = Budget.after_rewrite(@usage())
+}
+
+fn Scheduler.usage(self) -> Usage {
+  Usage { size: @timetable.size(), least_size: @timetable.least_size(), jobs: @totals.waiting() }
 }
 
 // Frees the memory of jobs that have ended.
@@ -377,16 +380,11 @@ fn Scheduler.sweep(edit self) {
   claim identical(@pending, old @pending) and @totals == old @totals
 
   @timetable.forget_until(edit @shortcuts, @now)
-  @swept_since_rewrite += @ended_since_sweep
+  @budget.note_ended(@ended_since_sweep)
   @ended_since_sweep = 0
 
-  // That only drops the past, but a released backup can leave an empty page far ahead. A rewrite
-  // books every waiting job again, so it isn't done until as many have ended.
-  waiting = @totals.waiting()
-  if @swept_since_rewrite >= waiting
-      and @timetable.size() > ample_size_per_job * (waiting + sweep_interval) {
-    @rewrite()
-  }
+  // That only frees the past for reuse, and a released slot can leave an empty page far ahead.
+  if @budget.is_due(@timetable.size(), @totals.waiting()) and @budget.check(@usage()) { @rewrite() }
 }
 
 // Runs the processors until `time`, which can't be in the past. Returns the jobs that finished, in
@@ -662,6 +660,7 @@ pub fn Scheduler.cancel(edit self, ids: [Int]) -> ignorable List<Booking> {
   proof removal_lowers_count(old self, @pending, cancelled)
   @totals.cancelled += cancelled.size
   @unprotected_count -= cancelled.count(it => it.status != :protected)
+  @budget.note_cancelled(cancelled.size)
   @ended_since_sweep += cancelled.size
   if @ended_since_sweep >= sweep_interval { @sweep() }
   cancelled

@@ -71,6 +71,8 @@ pub inline fn Row.padding() -> Row<T, n> {
   Row { closes: [T.last(); n], reopens: [T.last(); n], holders: [T.of_int(outright); n] }
 }
 
+pub inline fn Row.is_padding(self) -> Bool { @closes == [T.last(); n] }
+
 pub inline fn Row.get(self, lane: Size) -> Boundary<T> {
   Boundary { closes: @closes[lane], reopens: @reopens[lane], holder: @holders[lane] }
 }

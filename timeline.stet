@@ -10,7 +10,7 @@ import ./offsets { Offset }
 import ./page { Held, Holder, Purpose, Row, is_page, outright, stores }
 import ./pool { Pool }
 import ./ticks { Length, Span, Tick }
-import ./trie { Blocks, Extent, Link, Trie, least_bits }
+import ./trie { Blocks, Extent, Link, Trie, least_bits, slot_size, slots_apart }
 
 // Pages are made of blocks of this many rows, which the vector loops take in one pass.
 const block_rows = 4
@@ -22,6 +22,9 @@ fn max_rows(lanes: Size) -> Size {
 }
 
 fn row_count(blocks: Blocks) -> Size { Int(blocks) * block_rows }
+
+// In bytes. A row has three offsets in each lane.
+fn row_size(lanes: Size, offset_size: Int) -> Int { 3 * lanes * offset_size }
 
 // A page's rows, and the time that it covers.
 pub data Page<T: Offset, n> { rows: [Row<T, n>], span: Span }
@@ -120,6 +123,30 @@ pub fn Timeline.new() -> Timeline<T, n> {
 
 // Returns about how many rows' worth of work it is to read every page.
 pub fn Timeline.cost_to_read(self) -> Int { @rows.items.size + @trie.slot_count() }
+
+// Returns the bytes that it has for rows and trie slots, whether or not they're in use.
+pub fn Timeline.size(self) -> Int {
+  @rows.items.size * row_size(n, T.size) + @trie.slot_count() * slot_size
+}
+
+// Returns about the fewest bytes that its reservations could take, if its pages were as wide as
+// they can be. This looks at every page.
+pub fn Timeline.least_size(self) -> Int {
+  var rows = 0, slots = 0, last_used: Tick? = none
+  @trie.visit_pages((start, link) => {
+    own = rows_of(@rows, link)
+    if own[0].is_padding() { return }
+    rows += own.partition_point(row => not row.is_padding())
+    if last_used is some(earlier) and (earlier ^ start) >> T.page_bits != 0 {
+      rows += block_rows - 1
+      slots += slots_apart(earlier, start)
+    }
+
+    last_used = start
+  })
+
+  rows * row_size(n, T.size) + slots * slot_size
+}
 
 // Returns whether the trie takes far more memory than the rows, as it does if narrow pages are
 // scattered over a vast time.

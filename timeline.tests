@@ -152,3 +152,18 @@ test "a page can grow to hold 262,136 backups in a lane" {
 test "a page can be as large as any run that a pool can address" {
   expect row_count(Blocks.max_value()) >= u32.max_value()
 }
+
+test "the least size follows the reservations, and not the pages that they leave" {
+  var timeline = Timeline<Short, 4>.new()
+  step = each(10, 10_000, 1 << 30)
+  all = List.filled_by(1000, i => {
+    Held { lane: 0, span: Span { start: step * i, end: step * i + 5 }, holder: outright }
+  })
+
+  for held in all { timeline.reserve(held) }
+  (size, least) = (timeline.size(), timeline.least_size())
+  expect size / 2 < least <= size
+
+  for held in all[100..] { timeline.release(held, 0) }
+  expect timeline.size() == size and least / 11 < timeline.least_size() < least / 9
+}

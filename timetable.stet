@@ -120,12 +120,21 @@ pub inline fn Timetable.suits(self, length: Length) -> Bool {
   }
 }
 
-// Returns how many rows and trie slots it has memory for.
+// Returns the bytes that it has for pages, whether or not they're in use.
 pub fn Timetable.size(self) -> Int {
   match self {
-    :few(banks) => banks.sum(it => it.timeline.cost_to_read())
-    :many(banks) => banks.sum(it => it.timeline.cost_to_read())
-    :long(banks) => banks.sum(it => it.timeline.cost_to_read())
+    :few(banks) => banks.sum(it => it.timeline.size())
+    :many(banks) => banks.sum(it => it.timeline.size())
+    :long(banks) => banks.sum(it => it.timeline.size())
+  }
+}
+
+// Returns about the fewest bytes that its reservations could take. This looks at every page.
+pub fn Timetable.least_size(self) -> Int {
+  match self {
+    :few(banks) => banks.sum(it => it.timeline.least_size())
+    :many(banks) => banks.sum(it => it.timeline.least_size())
+    :long(banks) => banks.sum(it => it.timeline.least_size())
   }
 }
 

@@ -100,6 +100,14 @@ pub fn Trie.new(page_bits: Bits) -> Trie {
 
 pub fn Trie.slot_count(self) -> Size { @slots.items.size }
 
+// The bytes that a Link takes.
+pub const slot_size = 12
+
+// Counts the slots above the districts that a page needs, and that one at an earlier time doesn't.
+pub fn slots_apart(earlier: Tick, time: Tick) -> Int {
+  max((earlier ^ time).bit_width() - 1 - district_bits, 0) / digit_bits * radix
+}
+
 fn Trie.root(self) -> Branch { Branch { slot: 0, index: 0, bits: @root_bits } }
 
 // Returns which of a node's slots covers a time, if the node covers this many bits.
@@ -143,6 +151,25 @@ pub fn Trie.widest_span_at(self, time: Tick) -> Span {
 
   branch = @locate(time)
   aligned_span(time, max(@slots.items[branch.slot].bits, branch.bits))
+}
+
+// Gives `visit` the start and the link of each page that has rows, in order of time.
+pub fn Trie.visit_pages(self, visit: fn(Tick, Link)) {
+  @visit_slots(@slots.items[..1], 0, @root_bits, visit)
+}
+
+// The slots follow on from this time, and each covers this many bits.
+fn Trie.visit_slots(self, slots: [Link], time: Tick, bits: Bits, visit: fn(Tick, Link)) {
+  for at, link in slots {
+    if link.blocks == 0 and not link.is_node() { continue }
+    start = time + (at << bits)
+    if link.is_node() {
+      // allow(may-not-terminate): each call goes down one level of the trie.
+      @visit_slots(@slots.items[link.first..link.first + radix], start, bits - digit_bits, visit)
+    } else if start == aligned_span(start, link.bits).start {
+      visit(start, link)
+    }
+  }
 }
 
 // Returns the smallest branch that covers a time.

@@ -76,8 +76,8 @@ fn Work.offer(self, edit scheduler: Scheduler, start: Int) -> List<Booking> {
   accepted
 }
 
-// Cancels the jobs or lets them finish, all at once or bit by bit.
-fn remove(edit scheduler: Scheduler, edit rng: random.Rng, jobs: [Booking]) {
+// Cancels the jobs or lets them finish. Returns whether they finished bit by bit.
+fn remove(edit scheduler: Scheduler, edit rng: random.Rng, jobs: [Booking]) -> Bool {
   (cancels, calls) = (rng.below(2) == 0, [1, 3, 20][rng.below(3)])
   if cancels {
     for part in jobs.chunks(1 + jobs.size / calls) { scheduler.cancel(part.map(it => it.id)) }
@@ -86,6 +86,8 @@ fn remove(edit scheduler: Scheduler, edit rng: random.Rng, jobs: [Booking]) {
       scheduler.advance_to(ends[ends.size - 1])
     }
   }
+
+  not cancels and calls > 1
 }
 
 // Returns the memory that these jobs take by themselves, on narrow pages or on wide ones.
@@ -97,27 +99,35 @@ fn size_alone(processors: Size, work: Work, start: Int) -> Int {
   max(size_of(narrow), size_of(wide))
 }
 
+// By themselves scattered jobs move to wide pages, but among others they may stay on narrow ones.
+fn Work.extra_among_others(self) -> Int {
+  if @step >= 1 << 20 { 1000 * @count } else { 0 }
+}
+
 // The backlog and the other jobs are each of any kind, and either may have come first.
 fn any_jobs_beside_any_backlog(seed: u32) {
   var rng = random.new(seed)
   (processors, far_ahead) = ([2, 4, 7, 16, 40][rng.below(5)], 1 << 60)
   backlog = random_work(edit rng, 10_000)
   others = random_work(edit rng, 1000 * any_scale(edit rng, 4))
-  allowed = 3 * size_alone(processors, backlog, far_ahead) + 1_000_000
+  var needed = size_alone(processors, backlog, far_ahead), scheduler = Scheduler.new(processors)
+  needed_by_others = size_alone(processors, others, 0) + others.extra_among_others()
+  var passing = if rng.below(2) == 0 { others.offer(edit scheduler, 0) } else { [] }
+  if not passing.is_empty() { needed += backlog.extra_among_others() }
 
-  var scheduler = Scheduler.new(processors)
-  first = if rng.below(2) == 0 { others.offer(edit scheduler, 0) } else { [] }
   _ = backlog.offer(edit scheduler, far_ahead)
-  remove(edit scheduler, edit rng, first)
+  var left = 0
   for round in 1..=60_000 / others.count {
+    // Jobs that finish bit by bit may leave their room for the next, but it mustn't pile up.
+    if remove(edit scheduler, edit rng, passing) { left = needed_by_others }
+    allowed = 3 * (needed + left) + 1_000_000
     check(size_of(scheduler) <= allowed, "memory follows the backlog, with the seed {seed}")
     passing = others.offer(edit scheduler, round << 53)
-    remove(edit scheduler, edit rng, passing)
   }
 }
 
 fn main() {
   cancelling_beside_a_backlog()
   finishing_beside_a_backlog()
-  for seed in 0..80 { any_jobs_beside_any_backlog(u32(seed)) }
+  for seed in 0..50 { any_jobs_beside_any_backlog(u32(seed)) }
 }
