@@ -1,6 +1,6 @@
 // Runs millions of jobs through schedulers, and checks that memory follows those that are waiting.
 
-import backupslots { Booking, Job, Scheduler }
+import backupslots { Booking, Job, Scheduler, Slot }
 import bytes
 import random
 
@@ -48,6 +48,22 @@ fn finishing_beside_a_backlog() {
 
   check(scheduler.bookings() == backlog, "the backlog keeps its slots")
   check(scheduler.totals.finished_on_primary == 1_000_000, "the others finish on their primaries")
+}
+
+fn emptied() {
+  var cancelled = Scheduler.new(2)
+  _ = admit_row(edit cancelled, 0, 1_000_000)
+  var finished = copy cancelled
+
+  cancelled.cancel(List.filled_by(999_999, id => id))
+  check(size_of(cancelled) < 1_000_000, "one job takes under a megabyte")
+  [last] = cancelled.bookings() else panic("just the last job is listed")
+  check(last.id == 999_999, "it's the last job")
+  check(last.primary == Slot { processor: 0, start: 9_999_990, end: 9_999_992 }, "its primary")
+  check(last.backup == Slot { processor: 1, start: 9_999_998, end: 10_000_000 }, "its backup")
+
+  check(finished.advance_to(10_000_000).size == 1_000_000, "every job finishes")
+  check(size_of(finished) < 1_000_000, "an emptied scheduler takes under a megabyte")
 }
 
 // Jobs that are ready `step` ticks apart, in order or not, and have `slack` ticks to spare.
@@ -129,5 +145,6 @@ fn any_jobs_beside_any_backlog(seed: u32) {
 fn main() {
   cancelling_beside_a_backlog()
   finishing_beside_a_backlog()
+  emptied()
   for seed in 0..50 { any_jobs_beside_any_backlog(u32(seed)) }
 }
