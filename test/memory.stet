@@ -142,9 +142,25 @@ fn any_jobs_beside_any_backlog(seed: u32) {
   }
 }
 
+// A backlog of any kind is cancelled or finishes, all but for a few jobs. Then those leave too.
+fn any_backlog_is_emptied(seed: u32) {
+  var rng = random.new(seed)
+  var scheduler = Scheduler.new([2, 4, 7, 16, 64][rng.below(5)])
+  jobs = random_work(edit rng, 60_000).offer(edit scheduler, 0).sorted_by(it => it.primary.end)
+  var done = 0
+  for left in [250, 20, 0] {
+    end = max(jobs.size - left, 0)
+    _ = remove(edit scheduler, edit rng, jobs[done..end])
+    done = end
+    allowed = 500_000 + 10_000 * left
+    check(size_of(scheduler) < allowed, "a few jobs take little memory, with the seed {seed}")
+  }
+}
+
 fn main() {
   cancelling_beside_a_backlog()
   finishing_beside_a_backlog()
   emptied()
   for seed in 0..50 { any_jobs_beside_any_backlog(u32(seed)) }
+  for seed in 0..15 { any_backlog_is_emptied(u32(seed)) }
 }
