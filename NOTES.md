@@ -32,5 +32,5 @@ These hold in any history of admissions, failures, repairs, restoring and cancel
 - Cancelling never fails. An id that it passes over isn't remembered, so it has no effect on a job that's given that id later, or on one that's no longer under way after a failure.
 - Cancelling changes no other job, and no total but the count of cancelled jobs. Ids are never used again.
 - One request to cancel costs about as much as a failure, plus a little for each id.
-- Jobs that finish or are cancelled beside a backlog don't take the scheduler past three times what the waiting jobs need, even if the clock never moves. While a backlog just runs out, memory doesn't grow, and is given back in a few large steps.
+- Jobs that finish or are cancelled beside a backlog don't take the scheduler past three times what the waiting jobs need, even if the clock never moves. While a backlog just runs out, memory doesn't grow, and is given back in a few large steps. A scheduler with few jobs or none holds under 1 MB.
 - Any number of processors gets the right answers, but it only has to be quick for a few dozen.

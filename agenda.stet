@@ -372,6 +372,14 @@ fn Agenda.move_where(
   }
 }
 
+// Frees the memory of jobs that have been removed, if there's much of it.
+pub fn Agenda.shrink(edit self) {
+  claim @clock == old @clock and every id: Int { @get(id) == (old self).get(id) }
+
+  @buckets.shrink()
+  @packer.shrink()
+}
+
 // Returns the jobs in the order of admission.
 pub fn Agenda.bookings(self) -> List<Booking> {
   claim is_in_admission_order(result)

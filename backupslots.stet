@@ -375,10 +375,18 @@ fn Scheduler.usage(self) -> Usage {
   Usage { size: @timetable.size(), least_size: @timetable.least_size(), jobs: @totals.waiting() }
 }
 
+// The last few jobs to end don't fill an interval, but they too may leave a lot behind.
+inline fn Scheduler.needs_sweep(self) -> Bool {
+  @ended_since_sweep >= sweep_interval
+    or (@ended_since_sweep > @totals.waiting() and @timetable.size() > budget.small_size)
+}
+
 // Frees the memory of jobs that have ended.
 fn Scheduler.sweep(edit self) {
-  claim identical(@pending, old @pending) and @totals == old @totals
+  claim @totals == old @totals and every id: Int { @booking(id) == (old self).booking(id) }
 
+  @pending.shrink()
+  proof same_jobs_count_alike(old @pending, @pending, @totals.accepted)
   @timetable.forget_until(edit @shortcuts, @now)
   @budget.note_ended(@ended_since_sweep)
   @ended_since_sweep = 0
@@ -448,7 +456,7 @@ pub fn Scheduler.advance_to(edit self, time: Tick) -> ignorable List<Booking> {
   proof removal_frees_reservations(old self, @pending, finished)
   proof removal_lowers_count(old self, @pending, finished)
   @ended_since_sweep += finished.size
-  if @ended_since_sweep >= sweep_interval { @sweep() }
+  if @needs_sweep() { @sweep() }
   finished
 }
 
@@ -662,7 +670,7 @@ pub fn Scheduler.cancel(edit self, ids: [Int]) -> ignorable List<Booking> {
   @unprotected_count -= cancelled.count(it => it.status != :protected)
   @budget.note_cancelled(cancelled.size)
   @ended_since_sweep += cancelled.size
-  if @ended_since_sweep >= sweep_interval { @sweep() }
+  if @needs_sweep() { @sweep() }
   cancelled
 }
 

@@ -134,3 +134,10 @@ pub fn Buckets.drain(edit self, bucket: Size) -> List<Packed> {
 
   items
 }
+
+// Frees the memory of items that have been taken out, if there's much of it.
+pub fn Buckets.shrink(edit self) {
+  claim every id: Int { @get(id) == (old self).get(id) }
+
+  @stacks.shrink()
+}

@@ -2,7 +2,7 @@
 // written afresh. No answer depends on this. Sizes are in bytes.
 
 // A timetable this small is left alone.
-const small_size = 200_000
+pub const small_size = 200_000
 
 // A timetable may grow to this many percent of what it would take if it were written afresh.
 const allowed_percent = 270

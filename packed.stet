@@ -44,7 +44,10 @@ spec fn is_shape_of(shape: u64, booking: Booking) -> Bool {
 }
 
 // Packs bookings, and keeps the ones that don't fit by their ids.
-pub type Packer { outsized: Map<Int, Booking> = Map() }
+pub type Packer {
+  outsized: Map<Int, Booking> = Map(),
+  most_outsized: Size = 0,  // The Map still has room for this many.
+}
 
 pub fn Packer.new() -> Packer { Packer {} }
 
@@ -64,7 +67,11 @@ pub inline fn Packer.pack(edit self, booking: Booking) -> Packed {
   claim @keeps_others(old self, booking.id)
 
   shape = shape_of(booking)
-  if shape == 0 { @outsized[booking.id] = booking }
+  if shape == 0 {
+    @outsized[booking.id] = booking
+    @most_outsized = max(@most_outsized, @outsized.size)
+  }
+
   Packed { id: booking.id, end: booking.running_slot().end, shape, booking: proof_only(booking) }
 }
 
@@ -88,6 +95,18 @@ pub inline fn Packer.discard(edit self, packed: Packed) {
   claim @keeps_others(old self, packed.id)
 
   if packed.shape == 0 { _ = @remove(packed) }
+}
+
+// This much spare room for bookings isn't worth freeing.
+const few_bookings = 500
+
+// Frees the room of bookings that have been removed, if they far outnumber those that are left.
+pub fn Packer.shrink(edit self) {
+  claim every packed: Packed { @can_unpack(packed) == (old self).can_unpack(packed) }
+
+  if @most_outsized <= 3 * @outsized.size + few_bookings { return }
+  @outsized.shrink_to_fit()
+  @most_outsized = @outsized.size
 }
 
 inline fn shape_of(booking: Booking) -> u64 {

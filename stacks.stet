@@ -5,6 +5,9 @@ import ./packed { Packed }
 
 const chunk_size = 16
 
+// This many spare chunks aren't worth freeing.
+const few_chunks = 256
+
 // A chunk has this position in a stack's chain, or else among the spare chunks.
 spec data Place { stack: Int?, position: Int }
 
@@ -125,4 +128,36 @@ pub fn Stacks.list(self, stack: Size) -> List<Packed> {
 
   list.reverse()
   list
+}
+
+// Frees the spare chunks, if they far outnumber those in use.
+pub fn Stacks.shrink(edit self) {
+  claim every stack: Int { identical(@items(stack), (old self).items(stack)) }
+
+  if @spare.size <= 2 * (@chunks.size - @spare.size) + few_chunks { return }
+
+  var fresh = Stacks.new()
+  fresh.grow_to(@stacks.size)
+  for stack in 0..@stacks.size {
+    invariant every it: Int {
+      if it < stack { identical(fresh.items(it), @items(it)) } else { fresh.items(it).is_empty() }
+    }
+
+    fresh.push_all(stack, @list(stack))
+  }
+
+  self = fresh
+}
+
+fn Stacks.push_all(edit self, stack: Size, items: [Packed]) {
+  claim identical(@items(stack), (old self).items(stack) + items)
+  claim every other: Int {
+    other == stack or identical(@items(other), (old self).items(other))
+  }
+
+  for done, item in items {
+    invariant identical(@items(stack), (old self).items(stack) + items[..done])
+
+    @push(stack, item)
+  }
 }

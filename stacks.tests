@@ -26,3 +26,15 @@ test "moving items from one stack to another reuses their chunks" {
 }
 
 pub fn chunk_count(stacks: Stacks) -> Size { stacks.chunks.size }
+
+test "shrinking frees the spare chunks, and keeps each stack as it was" {
+  var stacks = Stacks.new(), packer = Packer.new()
+  stacks.grow_to(3)
+  for id in 0..20_000 { stacks.push(id % 2, packer.pack(ending_at(id, 1, 1))) }
+  for _ in 0..9900 { _ = (stacks.pop(0), stacks.pop(1)) }
+  stacks.shrink()
+  expect stacks.chunks.size == 2 * 100.ceil_div(chunk_size) and stacks.is_empty(2)
+  for stack in 0..2 {
+    expect stacks.list(stack).map(it => it.id) == List.filled_by(100, i => 2 * i + stack)
+  }
+}

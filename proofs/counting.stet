@@ -113,6 +113,13 @@ proof fn admission_keeps_count(before: Agenda, after: Agenda, accepted: Int) {
   claim count_jobs(:waiting, after, accepted + 1) == count_jobs(:waiting, before, accepted) + 1
 }
 
+proof fn same_jobs_count_alike(before: Agenda, after: Agenda, accepted: Int) {
+  require every id: Int { after.get(id) == before.get(id) }
+  claim every kind: Kind {
+    count_jobs(kind, after, accepted) == count_jobs(kind, before, accepted)
+  }
+}
+
 proof fn removal_lowers_count(before: Scheduler, after: Agenda, removed: [Booking]) {
   require after.is_left_of(before.pending, removed)
   require booking.is_in_finishing_order(removed) or booking.is_in_admission_order(removed)
