@@ -1,0 +1,67 @@
+// Checks that restoring takes at most about twice as long as the offers and the failure before it.
+
+import backupslots { Booking, Job, Scheduler }
+
+fn check(holds: Bool, rule: Str) {
+  if not holds { panic("broken: {rule}") }
+}
+
+data Outcome { accepted: Int, unprotected: Int, restored: List<Booking>, left: Int, percent: Int }
+
+// Offers the jobs, and then fails processor 0, repairs it and restores.
+fn run(processors: Size, jobs: [Job]) -> Outcome {
+  var scheduler = Scheduler.new(processors)
+  start = Clock.monotonic()
+  for job in jobs {
+    _ = scheduler.admit(job) catch _ {}
+  }
+
+  scheduler.fail_processor(0)
+  (failed, unprotected) = (Clock.monotonic(), scheduler.unprotected_count)
+  scheduler.repair(0)
+  restored = scheduler.restore()
+  Outcome {
+    percent: (Clock.monotonic() - failed).micros() * 100 / (failed - start).micros(),
+    accepted: scheduler.totals.accepted,
+    unprotected,
+    restored,
+    left: scheduler.unprotected_count,
+  }
+}
+
+// Other programs may slow any one run, so it has three tries.
+fn check_time(processors: Size, jobs: [Job], title: Str) -> ignorable Outcome {
+  for _ in 0..3 {
+    outcome = run(processors, jobs)
+    if outcome.percent <= 250 { return outcome }
+    Log.line("restoring took {outcome.percent}% of the time before it")
+  }
+
+  panic("broken: restoring is quick on {processors} processors, with {title}")
+}
+
+fn checksum_of(bookings: [Booking]) -> Int {
+  var checksum = 0
+  for booking in bookings {
+    slots = booking.primary.start +% booking.backup.start *% 3 +% booking.backup.processor
+    checksum = checksum *% 31 +% slots *% 17 +% booking.primary.processor +% booking.id
+  }
+
+  checksum
+}
+
+// The primaries fill the first third of the time, so many backups have to be found among them.
+fn ready_at_once() {
+  jobs = List.filled_by(200_000, i => {
+    Job { length: 1 + i % 100, deadline: 300 + (7919 * i) % 833_333 }
+  })
+
+  outcome = check_time(48, jobs, "jobs that are ready at once")
+  check(outcome.accepted == 176_388 and outcome.unprotected == 171_460, "the failure's counts")
+  check(outcome.restored.size == 169_505 and outcome.left == 1955, "restoring's counts")
+
+  // This comes from the version before restoring was made quicker.
+  check(checksum_of(outcome.restored) == 4274874748261840422, "the jobs get the same slots")
+}
+
+fn main() { ready_at_once() }
