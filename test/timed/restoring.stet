@@ -1,6 +1,7 @@
 // Checks that restoring takes at most about twice as long as the offers and the failure before it.
 
 import backupslots { Booking, Job, Scheduler }
+import random
 
 fn check(holds: Bool, rule: Str) {
   if not holds { panic("broken: {rule}") }
@@ -64,4 +65,24 @@ fn ready_at_once() {
   check(checksum_of(outcome.restored) == 4274874748261840422, "the jobs get the same slots")
 }
 
-fn main() { ready_at_once() }
+// The jobs would fill from a quarter to all of the time. They're ready at once or throughout, their
+// windows are of any width, and their ticks may be fine enough to need wide pages.
+fn any_backlog(seed: u32) {
+  var rng = random.new(seed)
+  (processors, count) = ([2, 4, 9, 16, 24, 36, 48][rng.below(7)], 50_000)
+  longest = [10, 100, 100, 100_000][rng.below(4)]
+  horizon = count * longest * (2 + rng.below(7)) / (4 * processors)
+  is_ready_at_once = rng.below(2) == 0
+  (notice, slack) = if is_ready_at_once { (1, horizon) } else { (horizon, horizon >> rng.below(9)) }
+  jobs = List.filled_by(count, _ => {
+    (ready, length) = (rng.below(notice), 1 + rng.below(longest))
+    Job { ready, length, deadline: ready + 2 * length + rng.below(slack) }
+  })
+
+  check_time(processors, jobs, "the seed {seed}")
+}
+
+fn main() {
+  ready_at_once()
+  for seed in 0..30 { any_backlog(u32(seed)) }
+}
