@@ -27,7 +27,7 @@ These hold in any history of admissions, failures, repairs, restoring and cancel
 - A job counts as finishing on its primary or its backup by what that slot is when it finishes.
 - The last working processor refuses new jobs, since an accepted job has to be a protected one.
 - Slots never move to fit a new job.
-- Counting the jobs that have one slot is immediate, and so is restoring when there are none. Otherwise restoring costs about as much as a failure plus admitting those jobs.
+- Counting the jobs that have one slot is immediate, and so is restoring when there are none. Otherwise restoring costs at most about twice as much as a failure plus admitting those jobs, on up to a few dozen processors.
 - A job can be cancelled unless the slot that it's due to run in started before now. A primary that a failure cut short doesn't count.
 - Cancelling never fails. An id that it passes over isn't remembered, so it has no effect on a job that's given that id later, or on one that's no longer under way after a failure.
 - Cancelling changes no other job, and no total but the count of cancelled jobs. Ids are never used again.

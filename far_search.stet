@@ -3,11 +3,14 @@
 // A search reads page after page. Once long searches of a list have cost about as much as reading
 // all of it, it's copied into a tree that skips short gaps, and edits keep that up to date. So only
 // the lists that need a tree pay for one.
+//
+// Each holder of backups has its own list, but they differ little. So they first share one tree,
+// the *guide*, which skips the time that's held outright.
 
 part proofs/far_search
 
 import ./free_time {
-  Ticks, count_held, has_all, has_none, is_earliest, is_latest, slots_are_within,
+  Ticks, count_held, has_all, has_none, is_earliest, is_latest, is_slot, slots_are_within,
 }
 import ./gaps { Gaps }
 import ./offsets { Offset }
@@ -24,6 +27,9 @@ inline fn number_of(purpose: Purpose) -> Size {
 fn purpose_of(number: Size) -> Purpose {
   if number == 0 { :primary } else { :backup(number - 1) }
 }
+
+// Only time that's held outright is in this purpose's way, and that's in every backup's way.
+pub const any_backup = Purpose.backup(outright)
 
 // `cost` counts the rows that long searches of the list have read.
 type Shortcut { purpose: Purpose, cost: Int = 0, tree: Gaps? = none }
@@ -67,6 +73,13 @@ pub fn Shortcuts.is_empty(self) -> Bool { @lists.is_empty() }
 inline fn Shortcuts.tree(self, purpose: Purpose) -> read Gaps? {
   list = try @lists.get(number_of(purpose))
   if list.tree is some(tree) { tree } else { none }
+}
+
+// Returns the purpose whose tree a long search counts toward. A guide only pays if it's shared.
+fn Shortcuts.next_tree_for(self, purpose: Purpose) -> Purpose {
+  if purpose == :primary or @tree(any_backup) is not none { return purpose }
+  is_shared = @lists.any(it => it.purpose != :primary and it.purpose != purpose and it.cost > 0)
+  if is_shared { any_backup } else { purpose }
 }
 
 fn Shortcuts.charge<T: Offset, n>(
@@ -133,10 +146,13 @@ pub fn find<T: Offset, n>(
   var cost = 0
   found = match purpose {
     :primary => read_forward(timeline, lane, window, length, edit cost)
-    :backup(_) => read_backward(timeline, lane, purpose, window, length, edit cost)
+    :backup(_) => read_backward(timeline, shortcuts, lane, purpose, window, length, edit cost)
   }
 
-  if cost > few_rows { shortcuts.charge(timeline, lane, purpose, cost) }
+  if cost > few_rows {
+    shortcuts.charge(timeline, lane, shortcuts.next_tree_for(purpose), cost)
+  }
+
   found
 }
 
@@ -200,6 +216,7 @@ inline fn first_fit<T: Offset, n>(
 
 fn read_backward<T: Offset, n>(
   timeline: Timeline<T, n>,
+  shortcuts: Shortcuts,
   lane: Size,
   purpose: Purpose,
   window: Span,
@@ -209,6 +226,7 @@ fn read_backward<T: Offset, n>(
   spec free = timeline.usable(lane, purpose)
   require lane < n
   proved require timeline.is_tidy(window.start) and purpose != :primary
+  proved require shortcuts.follow(timeline, lane, window.start)
   claim if result is some(span) { span.fits(window, length) }
   claim is_latest(free, window, length, result?.start)
 
@@ -218,6 +236,13 @@ fn read_backward<T: Offset, n>(
       and has_all(free, max(max(checked, end - length), window.start), end)
 
     if end - checked >= length { return Span { start: end - length, end } }
+    if shortcuts.tree(any_backup) is some(guide) {
+      rest = Span { start: window.start, end }
+      proof guide_misses_no_slot(shortcuts, timeline, lane, purpose, window, rest, length)
+      end = (try guide.latest(rest, length)).end
+      checked = min(checked, end)
+    }
+
     page = timeline.widest_page_at(checked - 1)
     proof page_can_be_trusted(timeline, page, lane, purpose, window.start)
     proof free_time.slots_carry_over(free, page.usable(lane, purpose), window, length)

@@ -67,6 +67,10 @@ fn check_searches<T: Offset>(edit timeline: Timeline<T, 4>, seed: u32) {
       shortcuts[lane].charge(timeline, lane, purpose, timeline.cost_to_read())
     }
 
+    if rng.below(100) == 0 {
+      shortcuts[lane].charge(timeline, lane, any_backup, timeline.cost_to_read())
+    }
+
     window = Span { start: span.start + rng.below(size / 4), end: span.end - rng.below(size / 4) }
     length = 1 + rng.below(size / 16)
     expect find(timeline, edit shortcuts[lane], lane, purpose, window, length)
@@ -101,6 +105,25 @@ test "a list gets a tree after a few long searches, and not after short ones" {
   }
 
   expect shortcuts.tree(:primary) is not none and shortcuts.tree(:backup(1)) is none
+}
+
+test "holders share a guide, and only get trees if their own backups are in the way" {
+  var timeline = Timeline<Short, 4>.new(), shortcuts = Shortcuts.new()
+  for start in 10..100_000 by 5 {
+    holder = if start < 50_000 { 3 } else { outright }
+    timeline.reserve(Held { lane: 0, span: Span { start, end: start + 4 }, holder })
+  }
+
+  window = Span { start: 0, end: 100_000 }
+  for _ in 0..10 {
+    for holder in 1..=3 {
+      found = find(timeline, edit shortcuts, 0, :backup(holder), window, 2)
+      expect found?.end == if holder == 3 { 10 } else { 50_000 }
+    }
+  }
+
+  expect shortcuts.lists.filter(it => it.tree is not none).map(it => it.purpose)
+    == [any_backup, :backup(3)]
 }
 
 test "a tree ignores what's left in the past of a backup that was released" {

@@ -193,7 +193,7 @@ inline fn Lanes.find(self, values: [T; w], value: T) -> Size {
 }
 
 // A window that's wide for its job may be packed solid for a long way, so it's given up sooner.
-inline fn page_limit(window: Span, length: Length) -> Int {
+pub inline fn page_limit(window: Span, length: Length) -> Int {
   if (window.end - window.start) >> 5 > length { 3 } else { 100 }
 }
 
@@ -294,13 +294,14 @@ inline fn first_fits<T: Offset, n, w>(rows: [Row<T, n>], starts: [T; w], length:
 }
 
 // Each open lane offers its latest slot for a backup of this holder. Finds the one that shares the
-// most, then the latest, and then the first lane.
+// most, then the latest, and then the first lane. It gives up after `max_pages`.
 pub inline fn best_backup<T: Offset, n, w>(
   timeline: Timeline<T, n>,
   lanes: Lanes<T, w>,
   holder: Holder,
   window: Span,
   length: Length,
+  max_pages: Int,
 ) -> Answer {
   proved require timeline.is_tidy(window.start) and lanes.are_below(n)
   claim result == :too_far
@@ -309,7 +310,8 @@ pub inline fn best_backup<T: Offset, n, w>(
   if length > T.longest { return :too_far }
   if window.end - window.start < length { return :nothing }
 
-  (ends, origin) = latest_ends(timeline, lanes, holder, window, length) else return :too_far
+  (ends, origin) =
+    latest_ends(timeline, lanes, holder, window, length, max_pages) else return :too_far
   offering = lanes.at_least(ends, T.of_int(max(window.start + length - origin, 0)))
   unshared = count_unshared(timeline, offering, ends, origin, window, length)
   prove every k in 0..w {
@@ -338,6 +340,7 @@ inline fn latest_ends<T: Offset, n, w>(
   holder: Holder,
   window: Span,
   length: Length,
+  max_pages: Int,
 ) -> ([T; w], Int)? {
   proved require timeline.is_tidy(window.start) and lanes.are_below(n) and window.start < window.end
   claim if result is some((found, base)) {
@@ -354,7 +357,7 @@ inline fn latest_ends<T: Offset, n, w>(
     }
   }
 
-  var page = timeline.page_at(window.end - 1), pages_left = page_limit(window, length)
+  var page = timeline.page_at(window.end - 1), pages_left = max_pages
   var origin = page.origin()
   var ends = [T.of_int(window.end - origin); w]
   loop {

@@ -27,7 +27,7 @@ fn check_searches<T: Offset>(edit timeline: Timeline<T, 4>, seed: u32) {
       Offer { lane, start: slot.start, shared: plain_ticks_held(all, lane, slot) }
     })
 
-    found = best_backup(timeline, lanes, holder, window, length)
+    found = best_backup(timeline, lanes, holder, window, length, page_limit(window, length))
     is_in_reach = window.end - window.start <= T.longest
     if is_in_reach or found != :too_far {
       expect found == answer(backups.min_by(it => (-it.shared, -it.start)))

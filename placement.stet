@@ -343,18 +343,24 @@ inline fn with_backup<T: Offset, n, w>(
   claim are_still_right(banks, shortcuts, old shortcuts)
   claim is_best_among(banks, backups, job, primary, 0, banks.size * n, result)
 
+  max_pages = near_search.page_limit(Span { start: primary.end, end: job.deadline }, job.length)
   var best: Placement? = none
   for index in 0..banks.size {
     // `best` is the answer for the banks so far.
     invariant is_best_among(banks, backups, job, primary, 0, index * n, best)
 
-    found = backup_in_bank(banks, index, edit shortcuts, backups, job, primary) else continue
+    // Only a later backup can beat one that's wholly shared, so there's no need to look before it.
+    until = if best is some(it) and it.shared == job.length { it.backup.start } else { primary.end }
+    stretched = Slot { ..primary, end: until }
+    proof later_backups_are_the_same(banks, backups, job, primary, stretched)
+    found =
+      backup_in_bank(banks, index, edit shortcuts, backups, job, stretched, max_pages) else continue
     if best is some(other)
         and (other.shared, other.backup.start) >= (found.shared, found.backup.start) {
       continue
     }
 
-    best = found
+    best = Placement { ..found, primary }
 
     // Nothing can beat this.
     if found.shared == job.length and found.backup.end == job.deadline { break }
@@ -370,6 +376,7 @@ inline fn backup_in_bank<T: Offset, n, w>(
   backups: Backups,
   job: Job,
   primary: Slot,
+  max_pages: Int,
 ) -> Placement? {
   proved require can_search(banks, shortcuts, primary.end)
   claim are_still_right(banks, shortcuts, old shortcuts)
@@ -384,6 +391,7 @@ inline fn backup_in_bank<T: Offset, n, w>(
     holder,
     window,
     job.length,
+    max_pages,
   ) {
     :found(near) => near
     :nothing => none

@@ -17,6 +17,32 @@ proof fn tree_is_right<T: Offset, n>(
   }
 }
 
+// The guide has every slot that a backup could have in the rest of the window.
+proof fn guide_misses_no_slot<T: Offset, n>(
+  shortcuts: Shortcuts,
+  timeline: Timeline<T, n>,
+  lane: Size,
+  purpose: Purpose,
+  window: Span,
+  rest: Span,
+  length: Length,
+) {
+  free = timeline.usable(lane, purpose)
+
+  require shortcuts.follow(timeline, lane, window.start)
+  require rest.start == window.start, rest.end <= window.end
+
+  claim if shortcuts.tree(any_backup) returns some(guide) {
+    every start: Int {
+      if is_slot(free, window, length, start) and start + length <= rest.end {
+        is_slot(guide.ticks(), rest, length, start)
+      }
+    }
+  }
+
+  tree_is_right(shortcuts, timeline, lane, any_backup, window.start)
+}
+
 // These are the free stretches of the window, in order.
 spec fn are_gaps(gaps: [Span], free: Ticks, start: Int, end: Int) -> Bool {
   (every at, gap in gaps {

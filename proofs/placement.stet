@@ -114,6 +114,21 @@ spec fn is_latest_backup<T: Offset, n, w>(
   choice.is_offered(primary, backup, (its, other) => can_back_up(banks, backups, job, its, other))
 }
 
+// A primary that went on for longer could have just those of the backups that start after it.
+proof fn later_backups_are_the_same<T: Offset, n, w>(
+  banks: [Bank<T, n, w>],
+  backups: Backups,
+  job: Job,
+  primary: Slot,
+  stretched: Slot,
+) {
+  require stretched.processor == primary.processor, stretched.end >= primary.end
+  claim every backup: Slot {
+    is_latest_backup(banks, backups, job, stretched, backup)
+      == (is_latest_backup(banks, backups, job, primary, backup) and backup.start >= stretched.end)
+  }
+}
+
 // A bank's best offer, in terms of processors.
 proof fn best_offer_is_best<T: Offset, n, w>(
   banks: [Bank<T, n, w>],
