@@ -38,6 +38,18 @@ test "another primary is tried when the first can't be given a backup" {
   expect booked.primary == slot(1, 0, 3) and booked.backup == slot(0, 7, 10)
 }
 
+test "a job that only just fits is still accepted" {
+  var scheduler = Scheduler.new(3)
+  first = scheduler.admit(Job { length: 10, deadline: 20 })
+  expect first.primary == slot(0, 0, 10) and first.backup == slot(1, 10, 20)
+  second = scheduler.admit(Job { ready: 5, length: 10, deadline: 30 })
+  expect second.primary == slot(2, 5, 15) and second.backup == slot(0, 20, 30)
+
+  // A primary from 0 to 5 on processor 1 could have no backup.
+  booked = scheduler.admit(tight)
+  expect booked.primary == slot(2, 0, 5) and booked.backup == slot(1, 5, 10)
+}
+
 test "a refused job changes nothing" {
   var scheduler = Scheduler.new(2)
   for _ in 0..2 { _ = scheduler.admit(tight) }
