@@ -1,6 +1,7 @@
 // Offers jobs that don't fit to crowded schedules, and checks that they're refused quickly.
 
 import backupslots { Job, Scheduler, Slot }
+import random
 
 fn check(holds: Bool, rule: Str) {
   if not holds { panic("broken: {rule}") }
@@ -33,4 +34,60 @@ fn many_short_jobs() {
   check(booked.backup == Slot { processor: 2, start: 2999, end: 3099 }, "its backup")
 }
 
-fn main() { many_short_jobs() }
+// Cancels a processor's short jobs to make room for a long backup, and then fills that room with
+// the backups of every other processor's jobs.
+fn add_full_hole(edit scheduler: Scheduler, hole: Slot) {
+  inside = scheduler.bookings().filter(it => {
+    it.primary.processor == hole.processor and hole.start <= it.primary.start < hole.end
+  })
+
+  scheduler.cancel(inside.map(it => it.id))
+  for _ in 0..scheduler.processor_count() {
+    _ = scheduler.admit(Job { length: hole.end - hole.start, deadline: hole.end })
+  }
+}
+
+// The processors have room for a primary, and the rest of the job's window is crowded with short
+// jobs, but for a few holes. Each refusal may cost a few searches, and not one for each processor.
+fn any_crowd(seed: u32) {
+  var rng = random.new(seed)
+  (processors, may_share) = (32 + rng.below(33), rng.below(4) > 0)
+  var scheduler = Scheduler.new(processors, if may_share { :shared } else { :separate })
+  short = [1, 3, 10, 10_000][rng.below(4)]
+  length = 2 * short * (10 + rng.below(50))
+  job = Job { ready: 9 * length, length, deadline: (15 + rng.below(26)) * length }
+
+  start = Clock.monotonic()
+  for ready in 10 * length..job.deadline by 2 * short {
+    for _ in 0..processors {
+      _ = scheduler.admit(Job { ready, length: short, deadline: ready + 2 * short }) catch _ {}
+    }
+  }
+
+  thousand_admissions = (Clock.monotonic() - start) * 1000 / scheduler.totals.accepted
+  for _ in 0..if may_share { rng.below(4) } else { 0 } {
+    from = length * (10 + rng.below(job.deadline / length - 10))
+    hole = Slot { processor: 2 + rng.below(processors - 2), start: from, end: from + length }
+    add_full_hole(edit scheduler, hole)
+  }
+
+  while not is_refused(edit scheduler, job) {}
+
+  // The least time leaves out building the trees, and any other program's turn.
+  var least = 1h
+  for _ in 0..200 {
+    before = Clock.monotonic()
+    check(is_refused(edit scheduler, job), "there's still no room")
+    least = min(least, Clock.monotonic() - before)
+  }
+
+  check(
+    least < thousand_admissions,
+    "a refusal is quicker than 1,000 admissions, with the seed {seed}",
+  )
+}
+
+fn main() {
+  many_short_jobs()
+  for seed in 0..30 { any_crowd(u32(seed)) }
+}
