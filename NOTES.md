@@ -26,6 +26,7 @@ These hold in any history of admissions, failures, repairs, restoring and cancel
 - Restoring is never refused. It first looks for a primary before each job's kept slot, and then for a backup after it, both times in order of admission. Which of the two the kept slot used to be doesn't matter.
 - A job counts as finishing on its primary or its backup by what that slot is when it finishes.
 - The last working processor refuses new jobs, since an accepted job has to be a protected one.
+- A refusal costs a few searches of the job's window, unless many processors have room there that's only blocked by other backups. Then it costs a search for each processor.
 - Slots never move to fit a new job.
 - Counting the jobs that have one slot is immediate, and so is restoring when there are none. Otherwise restoring costs at most about twice as much as a failure plus admitting those jobs, on up to a few dozen processors.
 - A job can be cancelled unless the slot that it's due to run in started before now. A primary that a failure cut short doesn't count.

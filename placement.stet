@@ -313,8 +313,9 @@ simd fn with_later_primary<T: Offset, n, w>(
   proof bank.free_time_suits_any_backup(banks, backups.holder(first.processor))
   end = first.end + min(job.length, job.deadline - job.length - first.end)
   window = Span { start: first.start, end }
-  var untried = banks.map(it => it.lanes), tried = first.processor
+  var untried = banks.map(it => it.lanes), tried = first.processor, hosts: List<Processor>? = none
   loop {
+    invariant hosts is not some(few) or has_every_host(banks, job, first.end, few)
     invariant every slot: Slot {
       every backup: Slot {
         if can_book(banks, backups, job, first.start, slot, backup) {
@@ -325,9 +326,107 @@ simd fn with_later_primary<T: Offset, n, w>(
 
     untried[tried / n] = untried[tried / n].without(tried % n)
     primary = try earliest_primary(banks, edit shortcuts, window, job.length, untried)
-    if with_backup(banks, edit shortcuts, backups, job, primary) is some(found) { return found }
+
+    // In a full schedule, each of these primaries would search the same crowded time in vain.
+    if tried == first.processor { hosts = find_hosts(banks, edit shortcuts, job, first.end) }
     tried = primary.processor
+    if hosts is some(few) {
+      proof hosts_serve_later_primaries(banks, backups, job, first, few)
+      if few.is_empty() { return none }
+      if not can_host(banks, edit shortcuts, backups, job, primary, few) {
+        proof later_slots_are_no_better(banks, backups, job, first.start, primary)
+        continue
+      }
+    }
+
+    if with_backup(banks, edit shortcuts, backups, job, primary) is some(found) { return found }
+    proof later_slots_are_no_better(banks, backups, job, first.start, primary)
   }
+}
+
+// With more processors than this to ask, it's quicker to search whole banks.
+const few_hosts = 8
+
+// Returns the processors that would have room for a backup after this time, if it could share with
+// any other. Returns none unless that narrows them down to a few.
+fn find_hosts<T: Offset, n, w>(
+  banks: [Bank<T, n, w>],
+  edit shortcuts: [Shortcuts],
+  job: Job,
+  from: Tick,
+) -> List<Processor>? {
+  proved require can_search(banks, shortcuts, from)
+  claim are_still_right(banks, shortcuts, old shortcuts)
+  claim result is not some(few) or has_every_host(banks, job, from, few)
+
+  if shortcuts.size <= few_hosts { return none }
+  var hosts = List<Processor>()
+  for processor in 0..banks.size * n {
+    invariant are_still_right(banks, shortcuts, old shortcuts)
+    invariant every it in 0..processor { hosts.has(it) or is_full(banks, job, from, outright, it) }
+
+    if has_room(banks, edit shortcuts, job, from, outright, processor) { hosts.push(processor) }
+    if hosts.size > few_hosts { return none }
+  }
+
+  proof others_cannot_host(banks, job, from, hosts)
+  hosts
+}
+
+// Returns whether any of these processors has room for this primary's backup.
+fn can_host<T: Offset, n, w>(
+  banks: [Bank<T, n, w>],
+  edit shortcuts: [Shortcuts],
+  backups: Backups,
+  job: Job,
+  primary: Slot,
+  hosts: [Processor],
+) -> Bool {
+  proved require can_search(banks, shortcuts, primary.end)
+  proved require has_every_host(banks, job, primary.end, hosts)
+  claim are_still_right(banks, shortcuts, old shortcuts)
+  claim result or every backup: Slot { not can_back_up(banks, backups, job, primary, backup) }
+
+  holder = backups.holder(primary.processor)
+  for done, host in hosts {
+    invariant are_still_right(banks, shortcuts, old shortcuts)
+    invariant every at in 0..done {
+      hosts[at] == primary.processor or is_full(banks, job, primary.end, holder, hosts[at])
+    }
+
+    if host == primary.processor { continue }
+    if has_room(banks, edit shortcuts, job, primary.end, holder, host) { return true }
+  }
+
+  false
+}
+
+// Returns whether a processor has room after this time for a backup of this holder's.
+fn has_room<T: Offset, n, w>(
+  banks: [Bank<T, n, w>],
+  edit shortcuts: [Shortcuts],
+  job: Job,
+  from: Tick,
+  holder: Holder,
+  processor: Processor,
+) -> Bool {
+  proved require can_search(banks, shortcuts, from)
+  claim are_still_right(banks, shortcuts, old shortcuts)
+  claim result or is_full(banks, job, from, holder, processor)
+
+  (own, lane) = (banks[processor / n], processor % n)
+  if not own.lanes.is_open(lane) { return false }
+  window = Span { start: from, end: job.deadline }
+  found = far_search.find(
+    own.timeline,
+    edit shortcuts[processor],
+    lane,
+    :backup(holder),
+    window,
+    job.length,
+  )
+  prove found is not none or is_full(banks, job, from, holder, processor)
+  found is not none
 }
 
 // Each other processor offers its latest slot, which is the least likely to be in the way of a

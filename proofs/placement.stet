@@ -54,6 +54,90 @@ spec fn can_back_up<T: Offset, n, w>(
     and can_use(banks, :backup(backups.holder(primary.processor)), backup)
 }
 
+// After this time, the processor has no room for a backup of this holder's.
+spec fn is_full<T: Offset, n, w>(
+  banks: [Bank<T, n, w>],
+  job: Job,
+  from: Tick,
+  holder: Holder,
+  processor: Int,
+) -> Bool {
+  every slot: Slot {
+    if slot.processor == processor and can_use(banks, :backup(holder), slot) {
+      not slot.span().fits(Span { start: from, end: job.deadline }, job.length)
+    }
+  }
+}
+
+// After this time, only these processors have room for a backup, whoever would hold it.
+spec fn has_every_host<T: Offset, n, w>(
+  banks: [Bank<T, n, w>],
+  job: Job,
+  from: Tick,
+  hosts: [Processor],
+) -> Bool {
+  opaque
+  every holder: Holder {
+    every it: Processor { hosts.has(it) or is_full(banks, job, from, holder, it) }
+  }
+}
+
+proof fn others_cannot_host<T: Offset, n, w>(
+  banks: [Bank<T, n, w>],
+  job: Job,
+  from: Tick,
+  hosts: [Processor],
+) {
+  require every it in 0..banks.size * n { hosts.has(it) or is_full(banks, job, from, outright, it) }
+  claim has_every_host(banks, job, from, hosts)
+
+  prove every holder: Holder {
+    every slot: Slot {
+      if can_use(banks, :backup(holder), slot) { can_use(banks, :backup(outright), slot) }
+    }
+  } by {
+    bank.any_backup_has_the_most_room(banks, holder)
+  }
+}
+
+proof fn hosts_serve_later_primaries<T: Offset, n, w>(
+  banks: [Bank<T, n, w>],
+  backups: Backups,
+  job: Job,
+  first: Slot,
+  hosts: [Processor],
+) {
+  require has_every_host(banks, job, first.end, hosts), first.end == first.start + job.length
+  claim every later: Tick {
+    later < first.end or has_every_host(banks, job, later, hosts)
+  }
+
+  claim every primary: Slot {
+    every backup: Slot {
+      if can_book(banks, backups, job, first.start, primary, backup) { hosts.size > 0 }
+    }
+  }
+}
+
+// If a primary can have no backup, nor can a later one on its processor.
+proof fn later_slots_are_no_better<T: Offset, n, w>(
+  banks: [Bank<T, n, w>],
+  backups: Backups,
+  job: Job,
+  now: Tick,
+  primary: Slot,
+) {
+  require primary.end == primary.start + job.length
+  require every backup: Slot { not can_back_up(banks, backups, job, primary, backup) }
+  claim every slot: Slot {
+    every backup: Slot {
+      if can_book(banks, backups, job, now, slot, backup) and slot.processor == primary.processor {
+        slot.start < primary.start
+      }
+    }
+  }
+}
+
 // A bank's first offer, in terms of processors.
 proof fn first_offer_is_earliest<T: Offset, n, w>(
   banks: [Bank<T, n, w>],

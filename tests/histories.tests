@@ -122,6 +122,7 @@ const mixes = [
   Mix { processors: 16, longest: 100, notice: 600 },
   Mix { processors: 7, longest: 3, notice: 40, start: (1 << 24) - 30 },
   Mix { processors: 35, longest: 50, notice: 30, laxity: 4 },
+  Mix { processors: 10, longest: 8, notice: 8, laxity: 4 },
   Mix { processors: 3, longest: 20, notice: 1, laxity: 3000 },
   Mix { processors: 3, longest: 3, notice: 1, due: 100_000 },
   Mix { processors: 6, longest: 300, notice: 1, due: 300_000 },
