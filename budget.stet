@@ -40,7 +40,7 @@ pub fn Budget.note_cancelled(edit self, count: Int) { @cancelled_since_check += 
 // Finding the least size takes a look at every page, so it waits until a lot has changed.
 pub fn Budget.is_due(self, size: Int, jobs: Int) -> Bool {
   size > small_size
-    and (size > @recheck_size or @ended_since_check > jobs / 2 or @has_cancelled_some_of(jobs))
+    and (size > @recheck_size or @ended_since_check > jobs or @has_cancelled_some_of(jobs))
 }
 
 // Cancelling reads every job anyway, so it can afford more checks.

@@ -134,9 +134,9 @@ pub fn Timeline.size(self) -> Int {
 pub fn Timeline.least_size(self) -> Int {
   var rows = 0, slots = 0, last_used: Tick? = none
   @trie.visit_pages((start, link) => {
-    own = rows_of(@rows, link)
-    if own[0].is_padding() { return }
-    rows += own.partition_point(row => not row.is_padding())
+    used = rows_in_use(rows_of(@rows, link))
+    if used == 0 { return }
+    rows += used
     if last_used is some(earlier) and (earlier ^ start) >> T.page_bits != 0 {
       rows += block_rows - 1
       slots += slots_apart(earlier, start)
@@ -146,6 +146,13 @@ pub fn Timeline.least_size(self) -> Int {
   })
 
   rows * row_size(n, T.size) + slots * slot_size
+}
+
+// Most pages are full or empty, and one row shows that. Reading more would miss the cache.
+inline fn rows_in_use<T: Offset, n>(rows: [Row<T, n>]) -> Size {
+  if rows.size > block_rows and not rows[rows.size - block_rows].is_padding() { return rows.size }
+  if rows[0].is_padding() { return 0 }
+  rows.partition_point(row => not row.is_padding())
 }
 
 // Returns whether the trie takes far more memory than the rows, as it does if narrow pages are

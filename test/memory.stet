@@ -66,6 +66,16 @@ fn emptied() {
   check(size_of(finished) < 1_000_000, "an emptied scheduler takes under a megabyte")
 }
 
+fn running_out() {
+  var scheduler = Scheduler.new(16)
+  _ = admit_row(edit scheduler, 0, 200_000)
+  per_job = size_of(scheduler) / 200_000
+  for left in reverse 0..200_000 by 100 {
+    scheduler.advance_to(10 * (200_000 - left))
+    check(size_of(scheduler) < 20 * per_job * left + 1_000_000, "memory is given back in steps")
+  }
+}
+
 // Jobs that are ready `step` ticks apart, in order or not, and have `slack` ticks to spare.
 data Work { count: Size, step: Int, longest: Int, slack: Int, is_in_order: Bool }
 
@@ -161,6 +171,7 @@ fn main() {
   cancelling_beside_a_backlog()
   finishing_beside_a_backlog()
   emptied()
+  running_out()
   for seed in 0..50 { any_jobs_beside_any_backlog(u32(seed)) }
   for seed in 0..15 { any_backlog_is_emptied(u32(seed)) }
 }
