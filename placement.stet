@@ -519,19 +519,24 @@ fn far_backup<T: Offset, n, w>(
   claim is_best_offer(banks[index].timeline, lanes, holder, window, length, result, n)
 
   timeline = banks[index].timeline
-  var best: Offer? = none
+  var best: Offer? = none, rest = window
   for lane in 0..n {
     invariant are_still_right(banks, shortcuts, old shortcuts)
       and (best is not some(it) or it.lane < lane)
+    invariant near_search.is_worth_searching(window, length, best, rest)
 
     if not lanes.is_open(lane) { continue }
-    offer = far_offer(timeline, edit shortcuts[index * n + lane], lane, holder, window, length)
-      else continue
+    found = far_offer(timeline, edit shortcuts[index * n + lane], lane, holder, rest, length)
+    proof near_search.rest_is_enough(timeline, lane, holder, window, length, best, rest, found)
+    offer = found else continue
     if best is some(other) and (other.shared, other.start) >= (offer.shared, offer.start) {
       continue
     }
 
     best = offer
+
+    // Only a later offer can beat one that's wholly shared.
+    if offer.shared == length { rest.start = offer.start }
 
     // Nothing can beat this.
     if offer.shared == length and offer.start + length == window.end {

@@ -352,7 +352,7 @@ pub proof fn nothing_beats<T: Offset, n>(
 ) {
   free = timeline.usable(lane, :backup(holder))
 
-  require offer.shared == length, offer.start + length == window.end, offer.lane <= lane
+  require offer.shared == length, offer.start >= min(last, window.end - length), offer.lane <= lane
   require slots_are_within(free, window, length, 0, last)
   decreases max(last + 1, 0)
 
@@ -365,5 +365,51 @@ pub proof fn nothing_beats<T: Offset, n>(
     if last >= 0 {
       nothing_beats(timeline, lane, holder, window, length, offer, last - 1)
     }
+  }
+}
+
+// The rest is all of the window, or else begins with the best offer, which is wholly shared.
+pub spec fn is_worth_searching(window: Span, length: Length, best: Offer?, rest: Span) -> Bool {
+  rest == window
+    or (best is some(it)
+      and it.shared == length
+      and window.start <= rest.start <= it.start
+      and rest.end == window.end)
+}
+
+// What a lane offers in the rest of the window is its offer in the whole. If it offers nothing
+// there, it can't beat the best.
+pub proof fn rest_is_enough<T: Offset, n>(
+  timeline: Timeline<T, n>,
+  lane: Size,
+  holder: Holder,
+  window: Span,
+  length: Length,
+  best: Offer?,
+  rest: Span,
+  found: Offer?,
+) {
+  free = timeline.usable(lane, :backup(holder))
+
+  require is_worth_searching(window, length, best, rest), best is not some(it) or it.lane < lane
+  require is_no_better(timeline, lane, holder, rest, length, found)
+  require found is not some(it)
+    or (it.lane == lane and it.is_made_by(timeline, holder, rest, length))
+
+  claim if found is some(it) {
+    it.is_made_by(timeline, holder, window, length)
+      and it.fits(rest, length)
+      and is_no_better(timeline, lane, holder, window, length, it)
+  } else {
+    is_no_better(timeline, lane, holder, window, length, best)
+  }
+
+  prove every start: Int {
+    is_slot(free, rest, length, start)
+      == (is_slot(free, window, length, start) and start >= rest.start)
+  }
+
+  if found is none and rest != window and best is some(it) {
+    nothing_beats(timeline, lane, holder, window, length, it, it.start)
   }
 }

@@ -82,7 +82,17 @@ fn any_backlog(seed: u32) {
   check_time(processors, jobs, "the seed {seed}")
 }
 
+// Two jobs in five are refused, so most holes among the primaries fill up with backups.
+fn overloaded() {
+  jobs = List.filled_by(300_000, i => {
+    Job { length: 1 + i % 100, deadline: 300 + (7919 * i) % 625_000 }
+  })
+
+  check_time(24, jobs, "too many jobs")
+}
+
 fn main() {
   ready_at_once()
+  overloaded()
   for seed in 0..30 { any_backlog(u32(seed)) }
 }
