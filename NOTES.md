@@ -1,7 +1,8 @@
 # Notes
 
 ## Open questions
-1. The ticket asks both that memory follows the waiting jobs and that ordinary work is no slower. Keeping within three times while a backlog just runs out made that work 20% to 55% slower, so memory is given back later then. Is that the right choice?
+1. Memory has to follow the waiting jobs, and ordinary work has to stay as quick. Keeping within three times while a backlog just runs out made that work 20% to 55% slower, so memory is given back later then. Is that the right choice?
+2. A long job is slow if its slots lie over thousands of short jobs. Is curing that worth slower searches wherever long and short jobs mix?
 
 ## Rules that must always hold
 These hold in any history of admissions, failures, repairs, restoring and cancelling.
@@ -16,6 +17,7 @@ These hold in any history of admissions, failures, repairs, restoring and cancel
 9. After restoring, a job has one slot only if no second one fits before or after it.
 10. A cancelled job never runs, and is never listed or reported again.
 11. Every accepted job is exactly one of these: waiting or running, finished, lost, or cancelled.
+12. Memory follows the jobs that are waiting, however many others have finished or been cancelled.
 
 ## Other rules
 - A job that ends on the very tick when its processor fails has succeeded.
@@ -26,12 +28,10 @@ These hold in any history of admissions, failures, repairs, restoring and cancel
 - Restoring is never refused. It first looks for a primary before each job's kept slot, and then for a backup after it, both times in order of admission. Which of the two the kept slot used to be doesn't matter.
 - A job counts as finishing on its primary or its backup by what that slot is when it finishes.
 - The last working processor refuses new jobs, since an accepted job has to be a protected one.
-- A refusal costs a few searches of the job's window, unless many processors have room there that's only blocked by other backups. Then it costs a search for each processor.
 - Slots never move to fit a new job.
-- Counting the jobs that have one slot is immediate, and so is restoring when there are none. Otherwise restoring costs at most about twice as much as a failure plus admitting those jobs, on up to a few dozen processors.
+- Counting the jobs that have one slot is immediate, and so is restoring when there are none. Otherwise restoring costs at most about twice as much as a failure plus offering the backlog, on up to a few dozen processors.
 - A job can be cancelled unless the slot that it's due to run in started before now. A primary that a failure cut short doesn't count.
 - Cancelling never fails. An id that it passes over isn't remembered, so it has no effect on a job that's given that id later, or on one that's no longer under way after a failure.
 - Cancelling changes no other job, and no total but the count of cancelled jobs. Ids are never used again.
 - One request to cancel costs about as much as a failure, plus a little for each id.
-- Jobs that finish or are cancelled beside a backlog don't take the scheduler past three times what the waiting jobs need, even if the clock never moves. While a backlog just runs out, memory doesn't grow, and is given back in a few large steps. A scheduler with few jobs or none holds under 1 MB.
 - Any number of processors gets the right answers, but it only has to be quick for a few dozen.

@@ -72,14 +72,53 @@ A job is under way if its `running_slot()` started before now, and then it's lef
 `cancel` never fails. The ids may repeat and come in any order, and it passes over one whose job is under way, finished, lost or already cancelled, or that was never given out. Ids are never used again. No other job moves or is restored, so call `restore()` afterward if the room might help. A cancelled job still counts in `accepted`, `backup_ticks` and `saved_ticks`.
 
 ## Speed
-Each processor has one ordered gap list, which also says who holds the time between its gaps, so it serves both primaries and backups. The lists of up to 16 processors lie side by side in pages of time, and one vector instruction takes a step along all of them. A list that's often searched over long distances also gets a B-tree, which skips short gaps in logarithmic time. Waiting jobs are kept in a timing wheel, most of them in 24 bytes. A failure reads every page and every job. `restore()` returns at once if no job has one slot. Otherwise it reads every job, and searches once or twice for each that has one, which takes up to about twice as long as a failure plus admitting them. `cancel` also reads every job, however few ids it's given, so put them all in one request. If it removes more than one job in 16, it drops the trees, as a failure does. Among a million jobs, cancelling one takes up to 0.13 s and cancelling them all up to 2.4 s, where a failure takes up to 1.6 s. When the pages have grown far larger than the waiting jobs need, `advance_to` or `cancel` writes them afresh, so jobs that have ended or been cancelled leave no memory behind, however far off their deadlines were.
+Each processor has one ordered gap list, which also says who holds the time between its gaps, so it serves both primaries and backups. The lists of up to 16 processors lie side by side in pages of time, and one vector instruction takes a step along all of them. A list that's often searched over long distances also gets B-trees, which skip short gaps in logarithmic time. Waiting jobs are kept in a timing wheel, in 24 bytes each, or about 130 if their windows are thousands of ticks wide.
 
-It's fastest while jobs are at most 8,000 ticks long, since times are then stored in 16 bits. The first longer job moves everything to 64 bits for good, and so do jobs that are scattered over a vast time. That takes up to two or three times the time and memory, and changes no answer. Booking a job also takes a step for each page that it spans.
+The times here are measurements, and not limits. Unless they say otherwise they're from a shared AMD EPYC, and an older machine has taken three times as long.
 
-Two costs grow with the number of processors, and matter once there are hundreds:
-- A job may try each processor's primary against each other's backup. Such a refusal takes about 20 µs on 64 processors, and 7 ms on 1,024.
-- A backup is stored in each page that it spans. If every processor has a long backup over the same 40,000 short jobs, that takes 45 MB on 16 processors, and 960 MB on 256.
+- **A failure** reads every page and every job. Among a million jobs it takes up to 1.4 s.
+- **`restore()`** returns at once if no job has one slot. Otherwise it reads every job, and searches once or twice for each that has one. On up to a few dozen processors, that takes at most about twice as long as the failure plus offering the backlog.
+- **`cancel`** also reads every job, however few ids it's given, so put them all in one request. If it removes more than one job in 16, it drops the trees, as a failure does. Among a million jobs, cancelling one takes about 0.1 s, and cancelling them all up to 2.4 s.
+- **Giving memory back** books every waiting job again. So now and then one call of `advance_to` or `cancel` can take nearly as long as admitting the waiting jobs did.
 
+It's fastest while jobs are at most 8,000 ticks long, since times are then stored in 16 bits. The first longer job moves everything to 64 bits for good, and so do jobs that are scattered over a vast time. That changes no answer, but can take about four times the time and memory, and more for the slowest refusals.
+
+### Memory
+Memory follows the jobs that are waiting, however many others have come and gone. A job usually takes 50 to 400 bytes, or up to about 3,000 if it's far from any other.
+
+- **Beside a backlog,** jobs that finish or are cancelled take the scheduler to at most three times what the waiting jobs need, plus a megabyte. That holds even if the clock never moves, and however far off their deadlines were. It doesn't count a move to 64 bits, or trees that their searches build for the backlog.
+- **When a backlog or a large burst finishes bit by bit,** its memory is kept for later jobs, and given back in a few large steps, usually by the time a sixteenth of the jobs are left. Giving it back sooner would slow every run.
+- **With up to 20 jobs waiting,** a scheduler of up to 64 processors holds under 1 MB. The memory of lost jobs is given back by the next `advance_to` or `cancel`.
+
+### The slowest calls
+bench/slowest.stet times most of these. A job is written (ready, length, deadline).
+
+**A refusal** usually takes a few microseconds or less, and costs a few searches of the job's window. On 64 processors, with 92,800 short jobs in that window, it takes 50 µs, though the first few take up to 10 ms while they build trees.
+
+The slowest kind costs a search for each processor. Then many processors have room for the primary, and more than eight would have room for the backup, but that's taken by other backups that it can't share. On 64 processors:
+
+| In the job's window | Each refusal | With 64-bit times |
+|-|-|-|
+| 4,000 backups | 30 µs | 170 µs |
+| 100,000 short jobs or more | up to 7 ms | up to 30 ms |
+| A million backups, while the trees are built again after a failure or `cancel` | 0.1 s, and once 0.3 s | 0.4 s, and once 4.5 s |
+
+That grows with the number of jobs in the window, and at least with the square of the number of processors: the first row takes 2 ms on 256.
+
+**A long job costs 3 to 8 ns for each other job that has a slot during its own,** whichever processors those are on. So it's slow once its primary or its backup lies over more than a few thousand jobs, as it may if they share its deadline. On 4 processors, admit (2^49 + 10i, 2, 2^50) for many values of i. Then, 25,000 times, admit (0, 100,000, 2^50) four times and advance by 100,000:
+
+| Short jobs | The 100,000 long jobs take |
+|-|-|
+| none | 0.02 s |
+| 1,000 | 0.4 s |
+| 10,000 | 2.7 s |
+| 100,000 | 30 s, or 104 s on an older machine |
+
+Such a backup also takes memory for the jobs that it lies over. If every processor has one over the same 40,000 short jobs, that takes 45 MB on 16 processors, and 960 MB on 256.
+
+**A backlog with one deadline** needs a tree for each pair of processors. A million such jobs, ready at different times, take 2 s and 200 MB on 4 processors, 6 s and 600 MB on 16, and 16 s and 1.2 GB on 48.
+
+### Benchmarks
 bench/site.stet, which is built like the demo, runs two million arrivals at a site that has about 100,000 jobs waiting, with a failure after every 100,000. These times are from a shared 2.1 GHz Xeon. About 10 MB of each peak comes from reporting a failure.
 
 | Processors | Whole run | Peak memory |
@@ -96,7 +135,7 @@ With `--restore`, the site restores after each failure and each repair. Far fewe
 | 16 | no | 1.4 s | 34,002 | 2,053,343 |
 | 16 | yes | 2.1 s | 0 | 2,028,606 |
 
-bench/main.stet runs a million jobs for each row. The first four rows offer enough work to fill 90% of the processors, 1,000 ticks before it's ready, and time admitting and finishing it. The last two book every job before the clock starts, with wide windows, and time admission.
+bench/main.stet runs a million jobs for each row. The first four rows offer enough work to fill 90% of the processors, 1,000 ticks before it's ready, and time admitting and finishing it. The last two book every job before the clock starts, with wide windows, and time admission. These times are from an older machine.
 
 | Processors | Time for a job | Backup time saved | Accepted | Accepted without sharing |
 |-|-|-|-|-|
@@ -137,7 +176,8 @@ The rest are stated on `Scheduler`, its methods and `Booking`:
 ## What's only tested
 - That valid calls return. Indexes and arithmetic that aren't proved safe are checked at run time. So is that time was reserved, and just once, before it's released.
 - That a long run needs no more memory than a short one, whether its jobs finish or are cancelled, that bursts of like jobs and scattered jobs take a bounded amount each (tests/memory.tests), and that long searches get their trees.
-- That restoring and cancelling are quick. test/restoring.stet and test/cancelling.stet compare them with the time to admit 100,000 jobs.
+- The three points under "Memory". test/memory.stet draws backlogs and passing jobs of many kinds.
+- That restoring, cancelling and refusing are quick. test/timed.sh runs optimized builds of bench/timed/, which time restoring, refusals and long jobs. test/restoring.stet and test/cancelling.stet compare those calls with the time to admit 100,000 jobs.
 
 Random histories of arrivals, failures and repairs, with and without restoring and cancelling, are compared with a plain scheduler that tries every tick. Longer ones, with times of every size, are compared with one that sorts and sweeps. Both kinds are also checked for jobs that ran late, at the same time or on a dead processor, or that restoring or cancelling harmed, on narrow and wide pages and with up to 35 processors. The pages, both searches, the trees and the wheel each have a plain model too. test/scale.stet runs a million jobs through a failure, and test/site.stet checks that a busy site gets the answers that the first version gave, as long as it doesn't restore.
 
