@@ -335,6 +335,7 @@ fn Scheduler.rewrite(edit self, widen: Bool = false) {
   }
 
   for processor in 0..@processor_count() {
+    // The processors so far are open just if they were before.
     invariant (timetable is :long(_) or not is_long) and timetable.is_empty()
     invariant every it: Processor {
       timetable.is_open(it)
@@ -350,6 +351,7 @@ fn Scheduler.rewrite(edit self, widen: Bool = false) {
   proof shortcuts_stay_right(@timetable, @shortcuts, @now, @now)
   bookings = @pending.bookings()
   for done, booked in bookings {
+    // It has the same processors, and the reservations of the jobs so far.
     invariant @timetable.is_followed_by(@shortcuts, @now)
     invariant (@timetable is :long(_) or not is_long)
       and every it: Processor { @timetable.is_open(it) == (old @timetable).is_open(it) }

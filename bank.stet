@@ -72,12 +72,6 @@ pub proof fn free_time_suits_any_backup<T: Offset, n, w>(banks: [Bank<T, n, w>],
   }
 }
 
-pub proof fn any_backup_has_the_most_room<T: Offset, n, w>(banks: [Bank<T, n, w>], holder: Holder) {
-  claim every slot: Slot {
-    if can_use(banks, :backup(holder), slot) { can_use(banks, :backup(outright), slot) }
-  }
-}
-
 // Each processor's shortcuts agree with its timeline from now on.
 pub spec fn are_followed_by<T: Offset, n, w>(
   banks: [Bank<T, n, w>],

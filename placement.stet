@@ -315,7 +315,6 @@ simd fn with_later_primary<T: Offset, n, w>(
   window = Span { start: first.start, end }
   var untried = banks.map(it => it.lanes), tried = first.processor, hosts: List<Processor>? = none
   loop {
-    invariant hosts is not some(few) or has_every_host(banks, job, first.end, few)
     invariant every slot: Slot {
       every backup: Slot {
         if can_book(banks, backups, job, first.start, slot, backup) {
@@ -333,14 +332,10 @@ simd fn with_later_primary<T: Offset, n, w>(
     if hosts is some(few) {
       proof hosts_serve_later_primaries(banks, backups, job, first, few)
       if few.is_empty() { return none }
-      if not can_host(banks, edit shortcuts, backups, job, primary, few) {
-        proof later_slots_are_no_better(banks, backups, job, first.start, primary)
-        continue
-      }
+      if not can_host(banks, edit shortcuts, backups, job, primary, few) { continue }
     }
 
     if with_backup(banks, edit shortcuts, backups, job, primary) is some(found) { return found }
-    proof later_slots_are_no_better(banks, backups, job, first.start, primary)
   }
 }
 
@@ -362,7 +357,7 @@ fn find_hosts<T: Offset, n, w>(
   if shortcuts.size <= few_hosts { return none }
   var hosts = List<Processor>()
   for processor in 0..banks.size * n {
-    invariant are_still_right(banks, shortcuts, old shortcuts)
+    // Each that's left out has no room, even if only what's held outright is in the way.
     invariant every it in 0..processor { hosts.has(it) or is_full(banks, job, from, outright, it) }
 
     if has_room(banks, edit shortcuts, job, from, outright, processor) { hosts.push(processor) }
@@ -389,7 +384,6 @@ fn can_host<T: Offset, n, w>(
 
   holder = backups.holder(primary.processor)
   for done, host in hosts {
-    invariant are_still_right(banks, shortcuts, old shortcuts)
     invariant every at in 0..done {
       hosts[at] == primary.processor or is_full(banks, job, primary.end, holder, hosts[at])
     }

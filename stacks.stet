@@ -155,9 +155,5 @@ fn Stacks.push_all(edit self, stack: Size, items: [Packed]) {
     other == stack or identical(@items(other), (old self).items(other))
   }
 
-  for done, item in items {
-    invariant identical(@items(stack), (old self).items(stack) + items[..done])
-
-    @push(stack, item)
-  }
+  for item in items { @push(stack, item) }
 }

@@ -82,6 +82,7 @@ spec fn has_every_host<T: Offset, n, w>(
   }
 }
 
+// Time that's held outright is in every holder's way.
 proof fn others_cannot_host<T: Offset, n, w>(
   banks: [Bank<T, n, w>],
   job: Job,
@@ -90,14 +91,6 @@ proof fn others_cannot_host<T: Offset, n, w>(
 ) {
   require every it in 0..banks.size * n { hosts.has(it) or is_full(banks, job, from, outright, it) }
   claim has_every_host(banks, job, from, hosts)
-
-  prove every holder: Holder {
-    every slot: Slot {
-      if can_use(banks, :backup(holder), slot) { can_use(banks, :backup(outright), slot) }
-    }
-  } by {
-    bank.any_backup_has_the_most_room(banks, holder)
-  }
 }
 
 proof fn hosts_serve_later_primaries<T: Offset, n, w>(
@@ -115,25 +108,6 @@ proof fn hosts_serve_later_primaries<T: Offset, n, w>(
   claim every primary: Slot {
     every backup: Slot {
       if can_book(banks, backups, job, first.start, primary, backup) { hosts.size > 0 }
-    }
-  }
-}
-
-// If a primary can have no backup, nor can a later one on its processor.
-proof fn later_slots_are_no_better<T: Offset, n, w>(
-  banks: [Bank<T, n, w>],
-  backups: Backups,
-  job: Job,
-  now: Tick,
-  primary: Slot,
-) {
-  require primary.end == primary.start + job.length
-  require every backup: Slot { not can_back_up(banks, backups, job, primary, backup) }
-  claim every slot: Slot {
-    every backup: Slot {
-      if can_book(banks, backups, job, now, slot, backup) and slot.processor == primary.processor {
-        slot.start < primary.start
-      }
     }
   }
 }
