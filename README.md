@@ -175,11 +175,11 @@ The rest are stated on `Scheduler`, its methods and `Booking`:
 
 ## What's only tested
 - That valid calls return. Indexes and arithmetic that aren't proved safe are checked at run time. So is that time was reserved, and just once, before it's released.
-- That a long run needs no more memory than a short one, whether its jobs finish or are cancelled, that bursts of like jobs and scattered jobs take a bounded amount each (tests/memory.tests), and that long searches get their trees.
-- The three points under "Memory". test/memory.stet draws backlogs and passing jobs of many kinds.
-- That restoring, cancelling and refusing are quick. test/timed.sh runs optimized builds of bench/timed/, which time restoring, refusals and long jobs. test/restoring.stet and test/cancelling.stet compare those calls with the time to admit 100,000 jobs.
+- That a long run needs no more memory than a short one, whether its jobs finish or are cancelled, that bursts of like jobs and scattered jobs take a bounded amount each (test/memory.tests), and that long searches get their trees.
+- The three points under "Memory". test/large_memory.stet draws backlogs and passing jobs of many kinds.
+- That restoring, cancelling and refusing are quick. test/timed.sh runs optimized builds of test/timed/, which time restoring, refusals and long jobs. test/large_restoring.stet and test/large_cancelling.stet compare those calls with the time to admit 100,000 jobs.
 
-Random histories of arrivals, failures and repairs, with and without restoring and cancelling, are compared with a plain scheduler that tries every tick. Longer ones, with times of every size, are compared with one that sorts and sweeps. Both kinds are also checked for jobs that ran late, at the same time or on a dead processor, or that restoring or cancelling harmed, on narrow and wide pages and with up to 35 processors. The pages, both searches, the trees and the wheel each have a plain model too. test/scale.stet runs a million jobs through a failure, and test/site.stet checks that a busy site gets the answers that the first version gave, as long as it doesn't restore.
+Random histories of arrivals, failures and repairs, with and without restoring and cancelling, are compared with a plain scheduler that tries every tick. Longer ones, with times of every size, are compared with one that sorts and sweeps. Both kinds are also checked for jobs that ran late, at the same time or on a dead processor, or that restoring or cancelling harmed, on narrow and wide pages and with up to 35 processors. The pages, both searches, the trees and the wheel each have a plain model too. test/large_schedules.stet runs a million jobs through a failure, and test/site.stet checks that a busy site gets the answers that the first version gave, as long as it doesn't restore.
 
 ## Reading the proofs
 Each layer says what it holds by one spec function, and the layer above relies on its claims about that. Most lemmas are in proofs/, and `stet doc FILE --code` prints a file without its proofs.

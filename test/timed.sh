@@ -1,10 +1,13 @@
 #!/bin/sh
-# Runs the programs in bench/timed/. Their limits are on time, so unlike the other scripts they have
-# to be optimized.
+# Runs each check in test/timed/. Their limits are on time, so unlike the other scripts they have to
+# be optimized. Each gets its main here, since stet would take a file that had one for a script.
 set -e
-folder=$(mktemp -d)
+mkdir -p tmp
+folder=$(mktemp -d tmp/timed.XXXXXX)
 trap 'rm -r "$folder"' EXIT
-for program in bench/timed/*.stet; do
-  stet build "$program" -o "$folder/program"
+for file in test/timed/*.stet; do
+  name=$(basename "$file" .stet)
+  printf 'import /test/timed/%s\n\nfn main() { %s.run() }\n' "$name" "$name" > "$folder/main.stet"
+  stet build "$folder/main.stet" -o "$folder/program" --quiet
   "$folder/program"
 done

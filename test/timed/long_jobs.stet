@@ -6,7 +6,7 @@ fn check(holds: Bool, rule: Str) {
   if not holds { panic("broken: {rule}") }
 }
 
-fn main() {
+pub fn run() {
   var scheduler = Scheduler.new(4)
   start = Clock.monotonic()
   for i in 0..100_000 {

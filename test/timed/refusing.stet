@@ -87,7 +87,7 @@ fn any_crowd(seed: u32) {
   )
 }
 
-fn main() {
+pub fn run() {
   many_short_jobs()
   for seed in 0..30 { any_crowd(u32(seed)) }
 }

@@ -10,7 +10,7 @@ fn check(holds: Bool, rule: Str) {
 data Outcome { accepted: Int, unprotected: Int, restored: List<Booking>, left: Int, percent: Int }
 
 // Offers the jobs, and then fails processor 0, repairs it and restores.
-fn run(processors: Size, jobs: [Job]) -> Outcome {
+fn time_restoring(processors: Size, jobs: [Job]) -> Outcome {
   var scheduler = Scheduler.new(processors)
   start = Clock.monotonic()
   for job in jobs {
@@ -33,7 +33,7 @@ fn run(processors: Size, jobs: [Job]) -> Outcome {
 // Other programs may slow any one run, so it has three tries.
 fn check_time(processors: Size, jobs: [Job], title: Str) -> ignorable Outcome {
   for _ in 0..3 {
-    outcome = run(processors, jobs)
+    outcome = time_restoring(processors, jobs)
     if outcome.percent <= 250 { return outcome }
     Log.line("restoring took {outcome.percent}% of the time before it")
   }
@@ -91,7 +91,7 @@ fn overloaded() {
   check_time(24, jobs, "too many jobs")
 }
 
-fn main() {
+pub fn run() {
   ready_at_once()
   overloaded()
   for seed in 0..30 { any_backlog(u32(seed)) }
