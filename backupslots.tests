@@ -1,10 +1,6 @@
 import ./far_search { has_primary_tree }
+import ./test/helpers/cases { ids, slot, three_tight_jobs, tight }
 import ./timeline { rows_allocated }
-
-fn slot(processor: Processor, start: Tick, end: Tick) -> Slot { Slot { processor, start, end } }
-
-// It takes up the whole of its window: ticks 0 to 5 for its primary, and 5 to 10 for its backup.
-const tight = Job { length: 5, deadline: 10 }
 
 test "a primary goes as early as it can, and its backup as late, on another processor" {
   var scheduler = Scheduler.new(2)
@@ -181,15 +177,6 @@ test "a rewrite keeps the waiting jobs' time, the dead processors and the narrow
   expect rewrites > 0 and scheduler.timetable is :few(_)
   expect scheduler.admit(distant) fails :no_room
   expect scheduler.advance_to(distant.deadline) == waiting
-}
-
-fn ids(bookings: [Booking]) -> List<Int> { bookings.map(it => it.id) }
-
-// Job n's primary is on processor n. Job 0's backup is on 1, and jobs 1 and 2 share theirs on 0.
-fn three_tight_jobs() -> Scheduler {
-  var scheduler = Scheduler.new(3)
-  for _ in 0..3 { _ = scheduler.admit(tight) }
-  scheduler
 }
 
 test "every job finishes in time, whichever processor dies and whenever it does" {

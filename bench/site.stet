@@ -6,6 +6,7 @@
 
 import backupslots { Booking, Job, Scheduler }
 import random
+import ../test/helpers/checks { add_to_checksum }
 
 const booked_ahead = 100_000
 const arrivals_between_failures = 100_000
@@ -32,10 +33,7 @@ fn Site.offer(edit self, notice: Int) {
   @note(@scheduler.admit(job) catch _ { return })
 }
 
-fn Site.note(edit self, booking: Booking) {
-  slots = booking.primary.start +% booking.backup.start *% 3 +% booking.backup.processor
-  @checksum = @checksum *% 31 +% slots *% 17 +% booking.primary.processor +% booking.id
-}
+fn Site.note(edit self, booking: Booking) { @checksum = add_to_checksum(@checksum, booking) }
 
 fn Site.note_all(edit self, bookings: [Booking]) {
   for booking in bookings { @note(booking) }

@@ -1,6 +1,7 @@
 // Times the slowest calls that are known, for the figures in README.md.
 
 import backupslots { Job, Scheduler }
+import ../test/helpers/workloads { time_long_jobs_over_short_ones }
 
 // The backups of a million jobs fill the end of their window on every processor, so each processor
 // has room for a primary before them, and then finds its own backups in the way everywhere.
@@ -37,20 +38,7 @@ fn refusals_among_backups(unit: Int, length: Int) {
 
 fn long_jobs_over_short_ones(short_count: Int) {
   var scheduler = Scheduler.new(4)
-  for i in 0..short_count {
-    _ = scheduler.admit(Job { ready: (1 << 49) + 10 * i, length: 2, deadline: 1 << 50 })
-  }
-
-  start = Clock.monotonic()
-  for _ in 0..25_000 {
-    for _ in 0..4 {
-      _ = scheduler.admit(Job { length: 100_000, deadline: 1 << 50 })
-    }
-
-    scheduler.advance_to(scheduler.now + 100_000)
-  }
-
-  took = Clock.monotonic() - start
+  took = time_long_jobs_over_short_ones(edit scheduler, short_count, rounds: 25_000).long_jobs
   Console.print("100,000 long jobs over {short_count} short ones: {took.ms()} ms")
 }
 

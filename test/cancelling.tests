@@ -1,13 +1,8 @@
 // Worked cases of cancelling. The scheduler is used just as another program would use it.
 
-import backupslots { Backups, Booking, Impact, Job, Scheduler, Slot, Totals }
-
-fn slot(processor: Size, start: Int, end: Int) -> Slot { Slot { processor, start, end } }
-
-fn ids(bookings: [Booking]) -> List<Int> { bookings.map(it => it.id) }
-
-// It takes up the whole of its window: ticks 0 to 5 for its primary, and 5 to 10 for its backup.
-const tight = Job { length: 5, deadline: 10 }
+import backupslots { Backups, Impact, Job, Scheduler, Totals }
+import ./helpers/cases { ids, slot, tight }
+import ./helpers/workloads { admit_backlog }
 
 test "the very next job is given a cancelled job's room" {
   backups: Backups = each(:shared, :separate)
@@ -38,10 +33,7 @@ test "a job can be cancelled on the tick that it starts, and no later" {
 
 test "ids may repeat or come in any order, and those of no waiting job are passed over" {
   var scheduler = Scheduler.new(2)
-  for ready in 0..40 by 10 {
-    _ = scheduler.admit(Job { ready, length: 2, deadline: ready + 10 })
-  }
-
+  admit_backlog(edit scheduler, 4)
   expect ids(scheduler.advance_to(5)) == [0]
 
   expect ids(scheduler.cancel([3, 1, 3, 0, 99, -1])) == [1, 3]

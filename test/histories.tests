@@ -2,8 +2,9 @@
 // both with restoring and without it, since that leaves far fewer jobs with one slot. Each is also
 // run with and without cancelling, which leaves more room.
 
-import backupslots { Booking, Job, Refusal, Scheduler }
+import backupslots { Booking, Job, Scheduler }
 import random
+import ./helpers/checks { refusal_of }
 import ./plain { Plain, PlainJob, overlap }
 import ./sweep
 
@@ -48,11 +49,6 @@ fn as_plain(booking: Booking) -> PlainJob {
     primary: if booking.status == :backup_only { none } else { booking.primary },
     backup: if booking.status == :primary_only { none } else { booking.backup },
   }
-}
-
-fn refusal_of(edit scheduler: Scheduler, job: Job) -> Refusal? {
-  _ = scheduler.admit(job) catch refusal { return refusal }
-  none
 }
 
 fn kill_in_both(edit scheduler: Scheduler, edit plain: Plain, processor: Size) {

@@ -1,30 +1,17 @@
 // Cancels parts of long backlogs, and checks that it doesn't take far longer than booking them.
 
-import backupslots { Job, Scheduler }
+import backupslots { Scheduler }
+import ./helpers/checks { check, check_time }
+import ./helpers/workloads { admit_backlog, admit_in_one_window }
 
 const job_count = 100_000
-
-// A case takes a few times as long as admitting its jobs. If each id read the whole backlog, that
-// would be thousands of times. Comparing the two keeps the check fair on a slow machine.
-const allowed_ratio = 40
-
-fn check(holds: Bool, rule: Str) {
-  if not holds { panic("broken: {rule}") }
-}
-
-fn check_time(start: MonotonicTime, admitted: MonotonicTime) {
-  check(Clock.monotonic() - admitted < (admitted - start) * allowed_ratio, "cancelling is quick")
-}
 
 fn ids_by(stride: Int) -> List<Int> { List.filled_by(job_count / stride, i => stride * i) }
 
 fn long_backlog() {
   var scheduler = Scheduler.new(2)
   start = Clock.monotonic()
-  booked = List.filled_by(job_count, i => {
-    scheduler.admit(Job { ready: 10 * i, length: 2, deadline: 10 * i + 10 })
-  })
-
+  booked = admit_backlog(edit scheduler, job_count)
   admitted = Clock.monotonic()
   cancelled = scheduler.cancel(ids_by(2))
   check(cancelled == booked.filter(it => it.id % 2 == 0), "the even jobs are listed, in order")
@@ -35,7 +22,7 @@ fn long_backlog() {
   }
 
   check(scheduler.advance_to(10 * job_count).size == job_count, "every other job finishes")
-  check_time(start, admitted)
+  check_time(start, admitted, "cancelling is quick")
 }
 
 // All the jobs share one window, so the searches have built trees. Those follow each release if
@@ -43,17 +30,14 @@ fn long_backlog() {
 fn one_window(processors: Size, stride: Int) {
   var scheduler = Scheduler.new(processors)
   start = Clock.monotonic()
-  for i in 0..job_count {
-    _ = scheduler.admit(Job { length: 1 + i % 7, deadline: 100 * job_count })
-  }
-
+  deadline = admit_in_one_window(edit scheduler, job_count)
   admitted = Clock.monotonic()
   cancelled = scheduler.cancel(ids_by(stride).reversed())
   check(cancelled.map(it => it.id) == ids_by(stride), "those jobs are listed, in order")
   for was in cancelled { _ = scheduler.admit(was.job) }
   check(scheduler.fail_processor(0).lost.is_empty(), "the others survive a failure")
-  check(scheduler.advance_to(100 * job_count).size == job_count, "every other job finishes")
-  check_time(start, admitted)
+  check(scheduler.advance_to(deadline).size == job_count, "every other job finishes")
+  check_time(start, admitted, "cancelling is quick")
 }
 
 fn main() {

@@ -1,28 +1,15 @@
 // Restores long backlogs, and checks that it doesn't take far longer than booking them.
 
-import backupslots { Job, Scheduler, Slot }
+import backupslots { Scheduler, Slot }
+import ./helpers/checks { check, check_time }
+import ./helpers/workloads { admit_backlog, admit_in_one_window }
 
 const job_count = 100_000
-
-// A case takes a few times as long as admitting its jobs. If a step read the whole backlog, that
-// would be thousands of times. Comparing the two keeps the check fair on a slow machine.
-const allowed_ratio = 40
-
-fn check(holds: Bool, rule: Str) {
-  if not holds { panic("broken: {rule}") }
-}
-
-fn check_time(start: MonotonicTime, admitted: MonotonicTime) {
-  check(Clock.monotonic() - admitted < (admitted - start) * allowed_ratio, "restoring is quick")
-}
 
 fn long_backlog() {
   var scheduler = Scheduler.new(2)
   start = Clock.monotonic()
-  for i in 0..job_count {
-    _ = scheduler.admit(Job { ready: 10 * i, length: 2, deadline: 10 * i + 10 })
-  }
-
+  admit_backlog(edit scheduler, job_count)
   admitted = Clock.monotonic()
   scheduler.fail_processor(0)
   check(scheduler.unprotected_count == job_count, "every job has one slot")
@@ -45,17 +32,14 @@ fn long_backlog() {
   scheduler.fail_processor(1)
   scheduler.advance_to(10 * job_count)
   check(scheduler.totals.finished_on_primary == job_count, "every job finishes on its primary")
-  check_time(start, admitted)
+  check_time(start, admitted, "restoring is quick")
 }
 
 // All the jobs share one window, so each search has to pass the slots of the jobs before it.
 fn one_window(processors: Size) {
   var scheduler = Scheduler.new(processors)
   start = Clock.monotonic()
-  for i in 0..job_count {
-    _ = scheduler.admit(Job { length: 1 + i % 7, deadline: 100 * job_count })
-  }
-
+  _ = admit_in_one_window(edit scheduler, job_count)
   admitted = Clock.monotonic()
   for processor in 0..2 {
     check(scheduler.fail_processor(processor).lost.is_empty(), "a restored job survives a failure")
@@ -64,7 +48,7 @@ fn one_window(processors: Size) {
     check(scheduler.unprotected_count == 0, "there's room for every job")
   }
 
-  check_time(start, admitted)
+  check_time(start, admitted, "restoring is quick")
 }
 
 fn main() {

@@ -2,12 +2,9 @@
 
 import backupslots { Booking, Job, Scheduler }
 import random
+import ./helpers/checks { check }
 
 const job_count = 1_000_000
-
-fn check(holds: Bool, rule: Str) {
-  if not holds { panic("broken: {rule}") }
-}
 
 fn check_all_ran(scheduler: Scheduler, take finished: List<Booking>) {
   check(finished.size == scheduler.totals.accepted, "every accepted job finishes")

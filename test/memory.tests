@@ -1,12 +1,9 @@
 // Checks that a scheduler's memory follows the jobs that are waiting in it.
 
 import backupslots { Job, Scheduler }
-import bytes
 import random
-
-fn size_of(scheduler: Scheduler) -> Int {
-  bytes.memory_size(scheduler) else panic("a scheduler can be measured")
-}
+import ./helpers/checks { memory_of }
+import ./helpers/workloads { admit_backlog, any_scale }
 
 test "jobs that finish long before their deadlines leave no memory behind" {
   var scheduler = Scheduler.new(4)
@@ -16,18 +13,15 @@ test "jobs that finish long before their deadlines leave no memory behind" {
   }
 
   expect scheduler.bookings().is_empty()
-  expect size_of(scheduler) < 500_000
+  expect memory_of(scheduler) < 500_000
 }
 
 // A kind of steady work. Jobs are up to `longest` ticks long, are ready within `notice` ticks, and
 // are due up to `slack` ticks later than they have to be.
-data Work { processors: Size, longest: Int, notice: Int, slack: Int }
+data Stream { processors: Size, longest: Int, notice: Int, slack: Int }
 
-// Returns a number of any magnitude, up to this many bits.
-fn any_scale(edit rng: random.Rng, bits: Int) -> Int { 1 << rng.below(bits + 1) }
-
-fn random_work(edit rng: random.Rng) -> Work {
-  Work {
+fn random_stream(edit rng: random.Rng) -> Stream {
+  Stream {
     processors: [2, 3, 4, 7, 16, 20][rng.below(6)],
     longest: any_scale(edit rng, 20),
     notice: any_scale(edit rng, 40),
@@ -35,14 +29,14 @@ fn random_work(edit rng: random.Rng) -> Work {
   }
 }
 
-fn Work.random_job(self, edit rng: random.Rng, now: Int) -> Job {
+fn Stream.random_job(self, edit rng: random.Rng, now: Int) -> Job {
   (ready, length) = (now + rng.below(@notice), 1 + rng.below(@longest))
   Job { ready, length, deadline: ready + 2 * length + rng.below(@slack) }
 }
 
 // In each round, ten jobs arrive and then end: most succeed, but some run their backups and some
 // are lost. Returns the most memory that the scheduler had between rounds.
-fn Work.run(self, edit scheduler: Scheduler, edit rng: random.Rng, rounds: Int) -> Int {
+fn Stream.run(self, edit scheduler: Scheduler, edit rng: random.Rng, rounds: Int) -> Int {
   var peak = 0
   for _ in 0..rounds {
     for _ in 0..10 {
@@ -56,7 +50,7 @@ fn Work.run(self, edit scheduler: Scheduler, edit rng: random.Rng, rounds: Int) 
     }
 
     scheduler.advance_to(scheduler.bookings().map(it => it.running_slot().end).max() else continue)
-    peak = max(peak, size_of(scheduler))
+    peak = max(peak, memory_of(scheduler))
   }
 
   peak
@@ -65,16 +59,16 @@ fn Work.run(self, edit scheduler: Scheduler, edit rng: random.Rng, rounds: Int) 
 test "a long run of any steady work needs no more memory than a short one" (seed: u32) {
   set_time_limit(120s)
   var rng = random.new(seed)
-  work = random_work(edit rng)
-  var scheduler = Scheduler.new(work.processors)
-  short = work.run(edit scheduler, edit rng, 60)
-  expect work.run(edit scheduler, edit rng, 600) < 2 * short + 500_000
+  stream = random_stream(edit rng)
+  var scheduler = Scheduler.new(stream.processors)
+  short = stream.run(edit scheduler, edit rng, 60)
+  expect stream.run(edit scheduler, edit rng, 600) < 2 * short + 500_000
 }
 
 test "a thousand backups that share one slot take little memory" {
   var scheduler = Scheduler.new(1000)
   for _ in 0..1000 { _ = scheduler.admit(Job { length: 5, deadline: 10 }) }
-  expect size_of(scheduler) < 2_000_000
+  expect memory_of(scheduler) < 2_000_000
 }
 
 // A backup is stored in each page that it spans, and a long one may span a few dozen.
@@ -91,7 +85,7 @@ test "a burst of like jobs takes a bounded amount of memory for each" (seed: u32
     _ = scheduler.admit(job) catch _ {}
   }
 
-  expect size_of(scheduler) < 100_000 + 12_000 * scheduler.totals.accepted
+  expect memory_of(scheduler) < 100_000 + 12_000 * scheduler.totals.accepted
 }
 
 // Books short jobs at random times before `horizon`, and returns the memory for each.
@@ -101,7 +95,7 @@ fn size_per_scattered_job(edit scheduler: Scheduler, edit rng: random.Rng, horiz
     _ = scheduler.admit(Job { ready, length: 5, deadline: ready + 30 }) catch _ {}
   }
 
-  size_of(scheduler) / scheduler.totals.accepted
+  memory_of(scheduler) / scheduler.totals.accepted
 }
 
 test "scattered jobs take little memory while the first sixteen processors are dead" {
@@ -138,26 +132,26 @@ test "a job that's restored again and again leaves no memory behind" {
     expect scheduler.restore().size == 1
   }
 
-  expect size_of(scheduler) < 100_000
+  expect memory_of(scheduler) < 100_000
 }
 
 test "cancelled jobs leave no memory behind, though the clock never moves" (seed: u32) {
   set_time_limit(120s)
   var rng = random.new(seed)
-  work = random_work(edit rng)
-  var scheduler = Scheduler.new(work.processors), peaks = [0, 0]
+  stream = random_stream(edit rng)
+  var scheduler = Scheduler.new(stream.processors), peaks = [0, 0]
 
   // The first job is kept throughout. Each round's jobs are later than those of the round before.
-  kept = scheduler.admit(work.random_job(edit rng, 0))
+  kept = scheduler.admit(stream.random_job(edit rng, 0))
   for round in 0..660 {
     var ids = List<Int>()
     for _ in 0..10 {
-      job = work.random_job(edit rng, round * 100_000)
+      job = stream.random_job(edit rng, round * 100_000)
       ids.push((scheduler.admit(job) catch _ { continue }).id)
     }
 
     expect scheduler.cancel(ids).size == ids.size
-    peaks[Int(round >= 60)] = max(peaks[Int(round >= 60)], size_of(scheduler))
+    peaks[Int(round >= 60)] = max(peaks[Int(round >= 60)], memory_of(scheduler))
   }
 
   expect peaks[1] < 2 * peaks[0] + 500_000 and scheduler.bookings() == [kept]
@@ -165,13 +159,9 @@ test "cancelled jobs leave no memory behind, though the clock never moves" (seed
 
 test "a backlog that's cancelled leaves no more memory than one that finishes" {
   var booked = Scheduler.new(each(2, 16))
-  slack = each(10, 1 << 40)
-  ids = List.filled_by(20_000, i => {
-    booked.admit(Job { ready: 10 * i, length: 2, deadline: 10 * i + slack }).id
-  })
-
+  ids = admit_backlog(edit booked, 20_000, window: each(10, 1 << 40)).map(it => it.id)
   var finished = copy booked, unwanted = copy booked
   finished.advance_to(200_000)
   unwanted.cancel(ids)
-  expect size_of(unwanted) <= size_of(finished)
+  expect memory_of(unwanted) <= memory_of(finished)
 }

@@ -1,14 +1,7 @@
 // Worked cases of restoring. The scheduler is used just as another program would use it.
 
-import backupslots { Backups, Booking, Job, Scheduler, Slot, Totals }
-
-fn slot(processor: Size, start: Int, end: Int) -> Slot { Slot { processor, start, end } }
-
-// Returns each job's id, primary and backup. They all have to be protected.
-fn slots(bookings: [Booking]) -> List<(Int, Slot, Slot)> {
-  expect bookings.all(it => it.status == :protected)
-  bookings.map(it => (it.id, it.primary, it.backup))
-}
+import backupslots { Backups, Job, Scheduler, Totals }
+import ./helpers/cases { slot, slots, three_tight_jobs }
 
 test "a job gets a new primary once a second processor is working" {
   var scheduler = Scheduler.new(2)
@@ -26,12 +19,6 @@ test "a job gets a new primary once a second processor is working" {
   expect scheduler.advance_to(30).map(it => it.running_slot()) == [slot(0, 12, 17)]
   expect scheduler.totals
     == Totals { accepted: 1, finished_on_primary: 1, restorations: 1, backup_ticks: 5 }
-}
-
-fn three_tight_jobs() -> Scheduler {
-  var scheduler = Scheduler.new(3)
-  for _ in 0..3 { _ = scheduler.admit(Job { length: 5, deadline: 10 }) }
-  scheduler
 }
 
 test "running jobs get new backups, and one that finds no room is tried again" {

@@ -1,29 +1,15 @@
 // Checks the cost that README.md gives for a long job whose backup lies over many short ones.
 
-import backupslots { Job, Scheduler, Totals }
-
-fn check(holds: Bool, rule: Str) {
-  if not holds { panic("broken: {rule}") }
-}
+import backupslots { Scheduler, Totals }
+import ../helpers/checks { check }
+import ../helpers/workloads { time_long_jobs_over_short_ones }
 
 pub fn run() {
   var scheduler = Scheduler.new(4)
-  start = Clock.monotonic()
-  for i in 0..100_000 {
-    _ = scheduler.admit(Job { ready: (1 << 49) + 10 * i, length: 2, deadline: 1 << 50 })
-  }
-
-  admitted = Clock.monotonic()
-  for _ in 0..1000 {
-    for _ in 0..4 {
-      _ = scheduler.admit(Job { length: 100_000, deadline: 1 << 50 })
-    }
-
-    scheduler.advance_to(scheduler.now + 100_000)
-  }
+  took = time_long_jobs_over_short_ones(edit scheduler, short_count: 100_000, rounds: 1000)
 
   // A long job takes under 1% of the time to admit the short ones. This allows for a busy machine.
-  check((Clock.monotonic() - admitted) / 4000 < (admitted - start) / 30, "it costs no more")
+  check(took.long_jobs / 4000 < took.short_jobs / 30, "it costs no more")
 
   expected = Totals {
     accepted: 104_000,

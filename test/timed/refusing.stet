@@ -2,14 +2,10 @@
 
 import backupslots { Job, Scheduler, Slot }
 import random
-
-fn check(holds: Bool, rule: Str) {
-  if not holds { panic("broken: {rule}") }
-}
+import ../helpers/checks { check, refusal_of }
 
 fn is_refused(edit scheduler: Scheduler, job: Job) -> Bool {
-  _ = scheduler.admit(job) catch refusal { return refusal == :no_room }
-  false
+  refusal_of(edit scheduler, job) == :no_room
 }
 
 // Each processor has room for a primary before tick 100, and none has room for a backup.

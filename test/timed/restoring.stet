@@ -2,10 +2,7 @@
 
 import backupslots { Booking, Job, Scheduler }
 import random
-
-fn check(holds: Bool, rule: Str) {
-  if not holds { panic("broken: {rule}") }
-}
+import ../helpers/checks { add_to_checksum, check }
 
 data Outcome { accepted: Int, unprotected: Int, restored: List<Booking>, left: Int, percent: Int }
 
@@ -43,11 +40,7 @@ fn check_time(processors: Size, jobs: [Job], title: Str) -> ignorable Outcome {
 
 fn checksum_of(bookings: [Booking]) -> Int {
   var checksum = 0
-  for booking in bookings {
-    slots = booking.primary.start +% booking.backup.start *% 3 +% booking.backup.processor
-    checksum = checksum *% 31 +% slots *% 17 +% booking.primary.processor +% booking.id
-  }
-
+  for booking in bookings { checksum = add_to_checksum(checksum, booking) }
   checksum
 }
 
