@@ -86,6 +86,19 @@ test "an id that was passed over isn't remembered" {
   expect ids(scheduler.advance_to(10)) == [0]
 }
 
+test "a job that was too late to cancel can be cancelled once its processor has failed" {
+  var scheduler = Scheduler.new(2)
+  _ = scheduler.admit(Job { length: 5, deadline: 20 })
+  scheduler.advance_to(1)
+  expect scheduler.cancel([0]).is_empty()
+
+  scheduler.fail_processor(0)
+  expect scheduler.cancel([0]).map(it => (it.id, it.status, it.running_slot()))
+    == [(0, :backup_only, slot(1, 15, 20))]
+  expect scheduler.advance_to(20).is_empty()
+  expect scheduler.totals.cancelled == 1 and scheduler.unprotected_count == 0
+}
+
 test "cancelling makes room for restoring, but doesn't restore" {
   var scheduler = Scheduler.new(2)
   _ = scheduler.admit(tight)

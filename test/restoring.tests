@@ -1,7 +1,7 @@
 // Worked cases of restoring. The scheduler is used just as another program would use it.
 
 import backupslots { Backups, Job, Scheduler, Totals }
-import ./helpers/cases { slot, slots, three_tight_jobs }
+import ./helpers/cases { ids, slot, slots, three_tight_jobs }
 
 test "a job gets a new primary once a second processor is working" {
   var scheduler = Scheduler.new(2)
@@ -144,4 +144,50 @@ test "a lost job stays lost" {
   for processor in 0..2 { scheduler.fail_processor(processor) }
   for processor in 0..2 { scheduler.repair(processor) }
   expect scheduler.restore().is_empty() and scheduler.bookings().is_empty()
+}
+
+test "restoring can change which job two further failures lose" {
+  restores = each(false, true)
+  var scheduler = three_tight_jobs()
+  scheduler.fail_processor(1)
+  scheduler.repair(1)
+  if restores {
+    expect ids(scheduler.restore()) == [0, 1, 2]
+    expect scheduler.fail_processor(2).lost.is_empty()
+    expect ids(scheduler.fail_processor(1).lost) == [1]
+    expect ids(scheduler.advance_to(10)) == [0, 2]
+  } else {
+    expect ids(scheduler.fail_processor(2).lost) == [2]
+    expect scheduler.fail_processor(1).lost.is_empty()
+    expect ids(scheduler.advance_to(10)) == [0, 1]
+  }
+}
+
+test "restoring goes by admission, and not by urgency" {
+  var scheduler = Scheduler.new(2)
+  _ = scheduler.admit(Job { length: 10, deadline: 1000 })
+  _ = scheduler.admit(Job { length: 5, deadline: 15 })
+  scheduler.advance_to(2)
+  scheduler.fail_processor(0)
+  scheduler.repair(0)
+  expect slots(scheduler.restore()) == [(0, slot(0, 2, 12), slot(1, 990, 1000))]
+
+  urgent = scheduler.bookings()[1]
+  expect urgent.status == :primary_only and urgent.primary == slot(1, 0, 5)
+  expect ids(scheduler.fail_processor(1).lost) == [1]
+}
+
+test "a job with no real deadline waits for the end of time, until it's restored" {
+  last = Int.max_value()
+  var scheduler = Scheduler.new(2)
+  _ = scheduler.admit(Job { length: 5, deadline: last })
+  scheduler.fail_processor(0)
+  kept = slot(1, last - 5, last)
+  expect scheduler.bookings().map(it => (it.status, it.running_slot())) == [(:backup_only, kept)]
+  expect scheduler.restore().is_empty()
+
+  scheduler.advance_to(1000)
+  scheduler.repair(0)
+  expect slots(scheduler.restore()) == [(0, slot(0, 1000, 1005), kept)]
+  expect ids(scheduler.advance_to(1005)) == [0] and scheduler.totals.finished_on_primary == 1
 }
