@@ -1,46 +1,15 @@
-// Runs the scheduler through long histories of arrivals, failures and repairs. Each kind is run
-// both with restoring and without it, since that leaves far fewer jobs with one slot. Each is also
-// run with and without cancelling, which leaves more room.
+// Runs the scheduler through long random histories. Its answers are compared with two models', and
+// what ran is checked without a model.
 
 import backupslots { Booking, Job, Scheduler }
 import random
 import ./helpers/checks { refusal_of }
+import ./helpers/mixes { Mix, later, mixes, small_mix }
 import ./plain { Plain, PlainJob, overlap }
 import ./sweep
 
-// The jobs to cancel are given by their ages. The newest job's is 1.
-type Step = arrive(Job) | wait(Int) | kill(Size) | repair(Size) | restore | cancel(List<Int>)
-
-// Most are of recent jobs. Some repeat, and some are of ids that haven't been given out.
-fn random_ages(edit rng: random.Rng) -> List<Int> {
-  oldest = 4 << rng.below(8)
-  List.filled_by(rng.below(12), _ => rng.below(oldest))
-}
-
 fn ids_by_age(scheduler: Scheduler, ages: [Int]) -> List<Int> {
   ages.map(age => scheduler.totals.accepted - age)
-}
-
-// Generated lists are too short to fill a schedule, so histories are drawn from a seed. Some jobs
-// were ready in the past, and some can't meet their deadlines.
-fn random_step(
-  edit rng: random.Rng,
-  now: Int,
-  processors: Size,
-  restores: Bool,
-  cancels: Bool,
-) -> Step {
-  if restores and rng.below(20) == 0 { return :restore }
-  if cancels and rng.below(12) == 0 { return :cancel(random_ages(edit rng)) }
-  match rng.below(40) {
-    0 => :kill(rng.below(processors))
-    1..=4 => :repair(rng.below(processors))
-    5..=12 => :wait(rng.below(5))
-    else => {
-      ready = max(now - 2 + rng.below(12), 0)
-      :arrive(Job { ready, length: 1 + rng.below(5), deadline: ready + rng.below(24) })
-    }
-  }
 }
 
 fn as_plain(booking: Booking) -> PlainJob {
@@ -75,12 +44,12 @@ fn expect_same_state(scheduler: Scheduler, plain: Plain) {
 test "it does just what the plain scheduler does" (seed: u32, may_share: Bool) {
   set_time_limit(120s)
   var rng = random.new(seed)
-  (processors, restores, cancels) = (2 + rng.below(4), each(false, true), each(false, true))
-  var scheduler = Scheduler.new(processors, if may_share { :shared } else { :separate })
-  var plain = Plain { is_working: List.filled(processors, true), may_share }
+  mix = small_mix(2 + rng.below(4)).each_variant()
+  var scheduler = Scheduler.new(mix.processors, if may_share { :shared } else { :separate })
+  var plain = Plain { is_working: List.filled(mix.processors, true), may_share }
 
   for _ in 0..120 {
-    match random_step(edit rng, plain.now, processors, restores, cancels) {
+    match mix.random_step(edit rng, plain.now) {
       :arrive(job) => expect refusal_of(edit scheduler, job) == plain.admit(job)
       :wait(ticks) => {
         var finished = List<PlainJob>()
@@ -97,60 +66,6 @@ test "it does just what the plain scheduler does" (seed: u32, may_share: Bool) {
     }
 
     expect_same_state(scheduler, plain)
-  }
-}
-
-// A kind of history. Jobs are up to `longest` ticks long, and are ready within `notice` ticks.
-// They're due up to `laxity` lengths after that, or else most are due at the tick `due`.
-data Mix {
-  processors: Size,
-  start: Int = 0,
-  longest: Int,
-  notice: Int,
-  laxity: Int = 8,
-  due: Int? = none,
-  restores: Bool = false,
-  cancels: Bool = false,
-}
-
-const mixes = [
-  Mix { processors: 4, longest: 100, notice: 5000 },
-  Mix { processors: 16, longest: 100, notice: 600 },
-  Mix { processors: 7, longest: 3, notice: 40, start: (1 << 24) - 30 },
-  Mix { processors: 35, longest: 50, notice: 30, laxity: 4 },
-  Mix { processors: 10, longest: 8, notice: 8, laxity: 4 },
-  Mix { processors: 3, longest: 20, notice: 1, laxity: 3000 },
-  Mix { processors: 3, longest: 3, notice: 1, due: 100_000 },
-  Mix { processors: 6, longest: 300, notice: 1, due: 300_000 },
-  Mix { processors: 2, longest: 4000, notice: 100_000, laxity: 100 },
-  Mix { processors: 9, longest: 8300, notice: 100_000 },
-  Mix { processors: 3, longest: 100, notice: 1 << 61 },
-  Mix { processors: 5, longest: 1 << 36, notice: 1 << 41, start: 1 << 60 },
-  Mix { processors: 4, longest: 1 << 58, notice: 1 << 62, laxity: 16 },
-  Mix { processors: 4, longest: 100, notice: 5000, start: Int.max_value() - 6000 },
-]
-
-// Adds two times, but stops at the end of time.
-fn later(time: Int, ticks: Int) -> Int { time + min(ticks, Int.max_value() - time) }
-
-// One job in five is far shorter than the rest, and one in twenty has been ready since tick 0.
-fn Mix.random_job(self, edit rng: random.Rng, now: Int) -> Job {
-  length = 1 + rng.below(if rng.below(5) == 0 { @longest.isqrt() } else { @longest })
-  ready = later(now, rng.below(@notice))
-  own = later(ready, length + rng.below(@laxity * length))
-  deadline = if rng.below(8) > 0 { @due else own } else { own }
-  Job { ready: if rng.below(20) == 0 { 0 } else { ready }, length, deadline }
-}
-
-fn Mix.random_step(self, edit rng: random.Rng, now: Int) -> Step {
-  if @restores and rng.below(70) == 0 { return :restore }
-  if @cancels and rng.below(25) == 0 { return :cancel(random_ages(edit rng)) }
-  processor = rng.below(@processors)
-  match rng.below(100) {
-    0 => :kill(processor)
-    1..=10 => :repair(processor)
-    11..=20 => :wait(rng.below(max(@longest, @notice / 20)))
-    else => :arrive(@random_job(edit rng, now))
   }
 }
 
@@ -193,13 +108,13 @@ fn compare_with_sweep(mix: Mix, seed: u32, steps: Int) {
 
 test "it agrees with a sweep on a long history of each kind" {
   set_time_limit(120s)
-  mix = Mix { ..each(mixes), restores: each(false, true), cancels: each(false, true) }
+  mix = each(mixes).each_variant()
   compare_with_sweep(mix, 1, 1500)
 }
 
 test "it agrees with a sweep on histories of any kind" (seed: u32) {
   set_time_limit(120s)
-  mix = Mix { ..mixes[seed % mixes.size], restores: each(false, true), cancels: each(false, true) }
+  mix = mixes[seed % mixes.size].each_variant()
   compare_with_sweep(mix, seed, 200)
 }
 
@@ -238,16 +153,16 @@ fn cancel_without_harm(edit scheduler: Scheduler, ids: [Int]) -> List<Int> {
 // Checks that a job that lives through at most one failure runs alone, in full and on time, unless
 // it's cancelled, and that every job ends in just one way. The count of failures starts again when
 // a job is restored. This looks only at what ran, and knows nothing of how slots are chosen or
-// shared. `step_at` is given the time. Returns the jobs that finished.
-fn check_what_ran(processors: Size, steps: Int, step_at: fn(Int) -> Step) -> List<Booking> {
-  var scheduler = Scheduler.new(processors), jobs = List<Job>(), finished = List<Booking>()
+// shared. Returns the jobs that finished.
+fn check_what_ran(mix: Mix, edit rng: random.Rng, steps: Int) -> List<Booking> {
+  var scheduler = Scheduler.new(mix.processors), jobs = List<Job>(), finished = List<Booking>()
   var failures_seen = List<Int>(), lost = List<Int>(), cancelled = List<Int>()
 
   // Each is a processor, when it died, and when it was repaired if it has been.
   var outages = List<(Size, Int, Int?)>()
 
   for _ in 0..steps {
-    match step_at(scheduler.now) {
+    match mix.random_step(edit rng, scheduler.now) {
       :arrive(job) => if refusal_of(edit scheduler, job) is none {
         jobs.push(Job { ..job, ready: max(job.ready, scheduler.now) })
         failures_seen.push(0)
@@ -294,19 +209,15 @@ fn check_what_ran(processors: Size, steps: Int, step_at: fn(Int) -> Step) -> Lis
 test "a job that lives through at most one failure runs alone, in full and on time" (seed: u32) {
   set_time_limit(120s)
   var rng = random.new(seed)
-  (processors, restores, cancels) = (2 + rng.below(5), each(false, true), each(false, true))
-  _ = check_what_ran(
-    processors,
-    200,
-    now => random_step(edit rng, now, processors, restores, cancels),
-  )
+  mix = small_mix(2 + rng.below(7)).each_variant()
+  _ = check_what_ran(mix, edit rng, 200)
 }
 
 test "jobs run alone and on time in histories of any kind" (seed: u32) {
   set_time_limit(120s)
   var rng = random.new(seed)
-  mix = Mix { ..mixes[seed % mixes.size], restores: each(false, true), cancels: each(false, true) }
-  _ = check_what_ran(mix.processors, 400, now => mix.random_step(edit rng, now))
+  mix = mixes[seed % mixes.size].each_variant()
+  _ = check_what_ran(mix, edit rng, 400)
 }
 
 test "jobs run alone and on time across banks, on narrow pages and wide ones" {
@@ -314,25 +225,12 @@ test "jobs run alone and on time across banks, on narrow pages and wide ones" {
 
   // A bank has at most 16 processors, and a job of over 8,000 ticks needs wide pages.
   (longest, is_wide) = each((8000, false), (8100, true), (1 << 40, true))
-  mix = Mix {
-    processors: 20,
-    longest,
-    notice: 4 * longest,
-    restores: each(false, true),
-    cancels: each(false, true),
-  }
-
-  var rng = random.new(1)
 
   // It takes extra arrivals to fill the first bank, and extra failures to call on enough backups.
-  // Few of those spill into the second bank, and cancelling makes room, so it needs a longer run.
-  steps = if mix.cancels { 6000 } else { 3000 }
-  finished = check_what_ran(mix.processors, steps, now => match rng.below(100) {
-    0..=1 => :kill(rng.below(mix.processors))
-    2..=60 => :arrive(mix.random_job(edit rng, now))
-    else => mix.random_step(edit rng, now)
-  })
-
+  // Only about one of those in 1,500 steps spills into the second bank, so it needs a long run.
+  mix = Mix { processors: 20, longest, notice: 4 * longest, pace: :crowded }.each_variant()
+  var rng = random.new(1)
+  finished = check_what_ran(mix, edit rng, 10_000)
   expect finished.any(it => it.job.length > 8000) == is_wide
 
   on_backup = finished.filter(it => it.status == :backup_only)
