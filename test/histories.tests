@@ -1,10 +1,10 @@
 // Runs the scheduler through long random histories. Its answers are compared with two models', and
 // what ran is checked without a model.
 
-import backupslots { Booking, Job, Scheduler }
+import backupslots { Booking, Job, Refusal, Scheduler }
 import random
 import ./helpers/checks { refusal_of }
-import ./helpers/mixes { Mix, later, mixes, small_mix }
+import ./helpers/mixes { Mix, Step, later, mixes, small_mix }
 import ./plain { Plain, PlainJob, overlap }
 import ./sweep
 
@@ -31,79 +31,93 @@ fn kill_in_both(edit scheduler: Scheduler, edit plain: Plain, processor: Size) {
     == before.filter(job => { not plain.jobs.any(kept => kept.id == job.id) })
 }
 
-fn cancel_in_both(edit scheduler: Scheduler, edit plain: Plain, ages: [Int]) {
-  ids = ids_by_age(scheduler, ages)
-  expect scheduler.cancel(ids).map(as_plain) == plain.cancel(ids)
+// The models keep their jobs alike, but each has its own way to find slots and to pass time.
+type Model = every_tick | sweep
+
+fn Model.admit(self, edit plain: Plain, job: Job) -> Refusal? {
+  match self {
+    :every_tick => plain.admit(job)
+    :sweep => sweep.admit(edit plain, job)
+  }
 }
 
-fn expect_same_state(scheduler: Scheduler, plain: Plain) {
+fn Model.restore(self, edit plain: Plain) -> List<PlainJob> {
+  match self {
+    :every_tick => plain.restore()
+    :sweep => sweep.restore(edit plain)
+  }
+}
+
+fn Model.advance_to(self, edit plain: Plain, time: Int) -> List<PlainJob> {
+  match self {
+    :every_tick => {
+      var finished = List<PlainJob>()
+      while plain.now < time { finished.append(plain.tick()) }
+      finished
+    }
+    :sweep => sweep.advance_to(edit plain, time)
+  }
+}
+
+fn Model.admit_in_both(self, edit scheduler: Scheduler, edit plain: Plain, job: Job) {
+  expected = @admit(edit plain, job)
+  booked = scheduler.admit(job) catch refusal {
+    expect refusal == expected
+    return
+  }
+
+  expect expected is none and as_plain(booked) == plain.jobs.last()
+}
+
+// Takes a step in the scheduler and in the model, and compares their answers and their jobs.
+fn Model.compare_step(self, edit scheduler: Scheduler, edit plain: Plain, step: Step) {
+  match step {
+    :arrive(job) => @admit_in_both(edit scheduler, edit plain, job)
+    :wait(ticks) => {
+      time = later(plain.now, ticks)
+      expect scheduler.advance_to(time).map(as_plain) == @advance_to(edit plain, time)
+    }
+    :kill(processor) => kill_in_both(edit scheduler, edit plain, processor)
+    :repair(processor) => {
+      plain.is_working[processor] = true
+      scheduler.repair(processor)
+    }
+    :restore => expect scheduler.restore().map(as_plain) == @restore(edit plain)
+    :cancel(ages) => {
+      ids = ids_by_age(scheduler, ages)
+      expect scheduler.cancel(ids).map(as_plain) == plain.cancel(ids)
+    }
+  }
+
   expect scheduler.bookings().map(as_plain) == plain.jobs and scheduler.totals == plain.totals
   expect scheduler.unprotected_count == plain.jobs.count(it => it.has_one_slot())
+}
+
+fn Model.compare(self, mix: Mix, may_share: Bool, edit rng: random.Rng, steps: Int) {
+  var scheduler = Scheduler.new(mix.processors, if may_share { :shared } else { :separate })
+  var plain = Plain { is_working: List.filled(mix.processors, true), may_share, now: mix.start }
+  scheduler.advance_to(mix.start)
+  for _ in 0..steps {
+    @compare_step(edit scheduler, edit plain, mix.random_step(edit rng, plain.now))
+  }
+
+  // Only a sweep can get to the end of time.
+  if self == :sweep {
+    @compare_step(edit scheduler, edit plain, :wait(Int.max_value()))
+  }
 }
 
 test "it does just what the plain scheduler does" (seed: u32, may_share: Bool) {
   set_time_limit(120s)
   var rng = random.new(seed)
   mix = small_mix(2 + rng.below(4)).each_variant()
-  var scheduler = Scheduler.new(mix.processors, if may_share { :shared } else { :separate })
-  var plain = Plain { is_working: List.filled(mix.processors, true), may_share }
-
-  for _ in 0..120 {
-    match mix.random_step(edit rng, plain.now) {
-      :arrive(job) => expect refusal_of(edit scheduler, job) == plain.admit(job)
-      :wait(ticks) => {
-        var finished = List<PlainJob>()
-        for _ in 0..ticks { finished.append(plain.tick()) }
-        expect scheduler.advance_to(plain.now).map(as_plain) == finished
-      }
-      :kill(processor) => kill_in_both(edit scheduler, edit plain, processor)
-      :repair(processor) => {
-        plain.is_working[processor] = true
-        scheduler.repair(processor)
-      }
-      :restore => expect scheduler.restore().map(as_plain) == plain.restore()
-      :cancel(ages) => cancel_in_both(edit scheduler, edit plain, ages)
-    }
-
-    expect_same_state(scheduler, plain)
-  }
+  Model.every_tick.compare(mix, may_share, edit rng, 120)
 }
 
 fn compare_with_sweep(mix: Mix, seed: u32, steps: Int) {
   var rng = random.new(seed)
   may_share = rng.below(4) > 0
-  var scheduler = Scheduler.new(mix.processors, if may_share { :shared } else { :separate })
-  var plain = Plain { is_working: List.filled(mix.processors, true), may_share, now: mix.start }
-  scheduler.advance_to(mix.start)
-
-  for _ in 0..steps {
-    match mix.random_step(edit rng, plain.now) {
-      :kill(processor) => kill_in_both(edit scheduler, edit plain, processor)
-      :repair(processor) => {
-        plain.is_working[processor] = true
-        scheduler.repair(processor)
-      }
-      :restore => expect scheduler.restore().map(as_plain) == sweep.restore(edit plain)
-      :cancel(ages) => cancel_in_both(edit scheduler, edit plain, ages)
-      :wait(ticks) => {
-        time = later(plain.now, ticks)
-        expect scheduler.advance_to(time).map(as_plain) == sweep.advance_to(edit plain, time)
-      }
-      :arrive(job) => {
-        expected = sweep.admit(edit plain, job)
-        booked = scheduler.admit(job) catch refusal {
-          expect refusal == expected
-          continue
-        }
-
-        expect expected is none and as_plain(booked) == plain.jobs.last()
-      }
-    }
-  }
-
-  expect_same_state(scheduler, plain)
-  end = Int.max_value()
-  expect scheduler.advance_to(end).map(as_plain) == sweep.advance_to(edit plain, end)
+  Model.sweep.compare(mix, may_share, edit rng, steps)
 }
 
 test "it agrees with a sweep on a long history of each kind" {
