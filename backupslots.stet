@@ -374,13 +374,17 @@ fn Scheduler.rewrite(edit self, widen: Bool = false) {
 }
 
 fn Scheduler.usage(self) -> Usage {
-  Usage { size: @timetable.size(), least_size: @timetable.least_size(), jobs: @totals.waiting() }
+  Usage {
+    size: @timetable.allocated_bytes(),
+    least_size: @timetable.least_bytes(),
+    jobs: @totals.waiting(),
+  }
 }
 
 // The last few jobs to end don't fill an interval, but they too may leave a lot behind.
 inline fn Scheduler.needs_sweep(self) -> Bool {
   @ended_since_sweep >= sweep_interval
-    or (@ended_since_sweep > @totals.waiting() and @timetable.size() > budget.small_size)
+    or (@ended_since_sweep > @totals.waiting() and @timetable.allocated_bytes() > budget.small_size)
 }
 
 // Frees the memory of jobs that have ended.
@@ -394,7 +398,9 @@ fn Scheduler.sweep(edit self) {
   @ended_since_sweep = 0
 
   // That only frees the past for reuse, and a released slot can leave an empty page far ahead.
-  if @budget.is_due(@timetable.size(), @totals.waiting()) and @budget.check(@usage()) { @rewrite() }
+  if @budget.is_due(@timetable.allocated_bytes(), @totals.waiting()) and @budget.check(@usage()) {
+    @rewrite()
+  }
 }
 
 // Runs the processors until `time`, which can't be in the past. Returns the jobs that finished, in

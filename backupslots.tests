@@ -169,9 +169,9 @@ test "a rewrite keeps the waiting jobs' time, the dead processors and the narrow
   var rewrites = 0
   for index in 1..5000 {
     _ = scheduler.admit(Job { length: 1, deadline: index * 10_000 })
-    size = scheduler.timetable.size()
+    before = scheduler.timetable.allocated_bytes()
     scheduler.advance_to(index)
-    rewrites += Int(scheduler.timetable.size() < size)
+    rewrites += Int(scheduler.timetable.allocated_bytes() < before)
   }
 
   expect rewrites > 0 and scheduler.timetable is :few(_)

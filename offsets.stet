@@ -6,7 +6,7 @@ import ./ticks { Tick }
 pub trait Offset: Ordered + Plain {
   const longest: Int    // A page can hold reservations of up to this many ticks.
   const page_bits: Int  // A page covers at most two to the power of this many ticks.
-  const size: Int       // In bytes.
+  const byte_count: Int
 
   origin_for(page_start: Tick) -> Int
   last() -> Self
@@ -30,7 +30,7 @@ const longest_short = 8000
 pub Short is Offset {
   longest = longest_short
   page_bits = 13
-  size = 2
+  byte_count = 2
 
   fn origin_for(page_start: Tick) -> Int { page_start - longest_short }
   fn last() -> Short { Short(i16.max_value()) }
@@ -47,7 +47,7 @@ pub type Long = distinct Int where it >= 0
 pub Long is Offset {
   longest = Int.max_value()
   page_bits = 63
-  size = 8
+  byte_count = 8
 
   fn origin_for(_page_start: Tick) -> Int { 0 }
   fn last() -> Long { Long(Int.max_value()) }

@@ -10,7 +10,7 @@ import ./offsets { Offset }
 import ./page { Held, Holder, Purpose, Row, is_page, outright, stores }
 import ./pool { Pool }
 import ./ticks { Length, Span, Tick }
-import ./trie { Blocks, Extent, Link, Trie, least_bits, slot_size, slots_apart }
+import ./trie { Blocks, Extent, Link, Trie, least_bits, slot_bytes, slots_apart }
 
 // Pages are made of blocks of this many rows, which the vector loops take in one pass.
 const block_rows = 4
@@ -23,8 +23,8 @@ fn max_rows(lanes: Size) -> Size {
 
 fn row_count(blocks: Blocks) -> Size { Int(blocks) * block_rows }
 
-// In bytes. A row has three offsets in each lane.
-fn row_size(lanes: Size, offset_size: Int) -> Int { 3 * lanes * offset_size }
+// A row has three offsets in each lane.
+fn row_bytes(lanes: Size, offset_bytes: Int) -> Int { 3 * lanes * offset_bytes }
 
 // A page's rows, and the time that it covers.
 pub data Page<T: Offset, n> { rows: [Row<T, n>], span: Span }
@@ -125,13 +125,13 @@ pub fn Timeline.new() -> Timeline<T, n> {
 pub fn Timeline.cost_to_read(self) -> Int { @rows.items.size + @trie.slot_count() }
 
 // Returns the bytes that it has for rows and trie slots, whether or not they're in use.
-pub fn Timeline.size(self) -> Int {
-  @rows.items.size * row_size(n, T.size) + @trie.slot_count() * slot_size
+pub fn Timeline.allocated_bytes(self) -> Int {
+  @rows.items.size * row_bytes(n, T.byte_count) + @trie.slot_count() * slot_bytes
 }
 
 // Returns about the fewest bytes that its reservations could take, if its pages were as wide as
 // they can be. This looks at every page.
-pub fn Timeline.least_size(self) -> Int {
+pub fn Timeline.least_bytes(self) -> Int {
   var rows = 0, slots = 0, last_used: Tick? = none
   @trie.visit_pages((start, link) => {
     used = rows_in_use(rows_of(@rows, link))
@@ -145,7 +145,7 @@ pub fn Timeline.least_size(self) -> Int {
     last_used = start
   })
 
-  rows * row_size(n, T.size) + slots * slot_size
+  rows * row_bytes(n, T.byte_count) + slots * slot_bytes
 }
 
 // Most pages are full or empty, and one row shows that. Reading more would miss the cache.

@@ -161,9 +161,9 @@ test "the least size follows the reservations, and not the pages that they leave
   })
 
   for held in all { timeline.reserve(held) }
-  (size, least) = (timeline.size(), timeline.least_size())
-  expect size / 2 < least <= size
+  (allocated, least) = (timeline.allocated_bytes(), timeline.least_bytes())
+  expect allocated / 2 < least <= allocated
 
   for held in all[100..] { timeline.release(held, 0) }
-  expect timeline.size() == size and least / 11 < timeline.least_size() < least / 9
+  expect timeline.allocated_bytes() == allocated and least / 11 < timeline.least_bytes() < least / 9
 }

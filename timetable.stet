@@ -121,20 +121,20 @@ pub inline fn Timetable.suits(self, length: Length) -> Bool {
 }
 
 // Returns the bytes that it has for pages, whether or not they're in use.
-pub fn Timetable.size(self) -> Int {
+pub fn Timetable.allocated_bytes(self) -> Int {
   match self {
-    :few(banks) => banks.sum(it => it.timeline.size())
-    :many(banks) => banks.sum(it => it.timeline.size())
-    :long(banks) => banks.sum(it => it.timeline.size())
+    :few(banks) => banks.sum(it => it.timeline.allocated_bytes())
+    :many(banks) => banks.sum(it => it.timeline.allocated_bytes())
+    :long(banks) => banks.sum(it => it.timeline.allocated_bytes())
   }
 }
 
 // Returns about the fewest bytes that its reservations could take. This looks at every page.
-pub fn Timetable.least_size(self) -> Int {
+pub fn Timetable.least_bytes(self) -> Int {
   match self {
-    :few(banks) => banks.sum(it => it.timeline.least_size())
-    :many(banks) => banks.sum(it => it.timeline.least_size())
-    :long(banks) => banks.sum(it => it.timeline.least_size())
+    :few(banks) => banks.sum(it => it.timeline.least_bytes())
+    :many(banks) => banks.sum(it => it.timeline.least_bytes())
+    :long(banks) => banks.sum(it => it.timeline.least_bytes())
   }
 }
 

@@ -101,7 +101,7 @@ pub fn Trie.new(page_bits: Bits) -> Trie {
 pub fn Trie.slot_count(self) -> Size { @slots.items.size }
 
 // The bytes that a Link takes.
-pub const slot_size = 12
+pub const slot_bytes = 12
 
 // Counts the slots above the districts that a page needs, and that one at an earlier time doesn't.
 pub fn slots_apart(earlier: Tick, time: Tick) -> Int {
