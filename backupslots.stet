@@ -81,7 +81,6 @@ pub type Scheduler {
   shortcuts: List<Shortcuts>,  // For each processor, what earlier searches have learned.
   dead: Set<Processor> = Set(),
   pending: Agenda,
-  ended_since_sweep: Int = 0,
   budget: Budget = Budget.new(),
 }
   claim @pending.clock == @now and @totals.accepted >= 0
@@ -166,9 +165,6 @@ spec fn count_jobs(kind: Kind, jobs: Agenda, accepted: Int) -> Int {
 
 // The job with this id, if it's waiting or running.
 pub spec fn Scheduler.booking(self, id: Int) -> Booking? { @pending.get(id) }
-
-// The past is dropped from the timetable each time that this many jobs have ended.
-const sweep_interval = 256
 
 // If one job in this many is cancelled at once, keeping the trees up to date could cost several
 // times as much as a failure. So they're dropped, as they are by a failure.
@@ -370,21 +366,7 @@ fn Scheduler.rewrite(edit self, widen: Bool = false) {
     is_booked(@pending, @backups, it) == any booked in bookings { @backups.reserves(booked, it) }
   }
 
-  @budget = Budget.after_rewrite(@usage())
-}
-
-fn Scheduler.usage(self) -> Usage {
-  Usage {
-    size: @timetable.allocated_bytes(),
-    least_size: @timetable.least_bytes(),
-    jobs: @totals.waiting(),
-  }
-}
-
-// The last few jobs to end don't fill an interval, but they too may leave a lot behind.
-inline fn Scheduler.needs_sweep(self) -> Bool {
-  @ended_since_sweep >= sweep_interval
-    or (@ended_since_sweep > @totals.waiting() and @timetable.allocated_bytes() > budget.small_size)
+  @budget.note_rewritten(Usage.measure(@timetable, @totals.waiting()))
 }
 
 // Frees the memory of jobs that have ended.
@@ -394,13 +376,12 @@ fn Scheduler.sweep(edit self) {
   @pending.shrink()
   proof same_jobs_count_alike(old @pending, @pending, @totals.accepted)
   @timetable.forget_until(edit @shortcuts, @now)
-  @budget.note_ended(@ended_since_sweep)
-  @ended_since_sweep = 0
+  @budget.note_swept()
 
   // That only frees the past for reuse, and a released slot can leave an empty page far ahead.
-  if @budget.is_due(@timetable.allocated_bytes(), @totals.waiting()) and @budget.check(@usage()) {
-    @rewrite()
-  }
+  if not @budget.needs_measuring(@timetable, @totals.waiting()) { return }
+  usage = Usage.measure(@timetable, @totals.waiting())
+  if @budget.needs_rewrite(usage) { @rewrite() } else { @budget.note_measured(usage) }
 }
 
 // Runs the processors until `time`, which can't be in the past. Returns the jobs that finished, in
@@ -463,8 +444,8 @@ pub fn Scheduler.advance_to(edit self, time: Tick) -> ignorable List<Booking> {
 
   proof removal_frees_reservations(old self, @pending, finished)
   proof removal_lowers_count(old self, @pending, finished)
-  @ended_since_sweep += finished.size
-  if @needs_sweep() { @sweep() }
+  @budget.note_ended(finished.size)
+  if @budget.needs_sweep(@timetable, @totals.waiting()) { @sweep() }
   finished
 }
 
@@ -518,7 +499,7 @@ pub fn Scheduler.fail_processor(edit self, processor: Processor) -> ignorable Im
   proof failure_keeps_lengths(old self, processor, @pending)
   @totals.lost += impact.lost.size
   @unprotected_count += impact.activated.size + impact.unprotected.size - impact.lost.size
-  @ended_since_sweep += impact.lost.size
+  @budget.note_ended(impact.lost.size)
   impact
 }
 
@@ -619,9 +600,7 @@ pub fn Scheduler.restore(edit self) -> ignorable List<Booking> {
   @totals.backup_ticks += added.ticks
   @totals.saved_ticks += added.saved
   @unprotected_count -= jobs.size
-
-  // The slot that a job lost may have left pages behind, just as if the job had ended.
-  @ended_since_sweep += jobs.size
+  @budget.note_restored(jobs.size)
   prove schedule.is_like(@schedule())
   proof restoring_is_harmless((old self).schedule(), @schedule())
   jobs
@@ -677,8 +656,7 @@ pub fn Scheduler.cancel(edit self, ids: [Int]) -> ignorable List<Booking> {
   @totals.cancelled += cancelled.size
   @unprotected_count -= cancelled.count(it => it.status != :protected)
   @budget.note_cancelled(cancelled.size)
-  @ended_since_sweep += cancelled.size
-  if @needs_sweep() { @sweep() }
+  if @budget.needs_sweep(@timetable, @totals.waiting()) { @sweep() }
   cancelled
 }
 

@@ -1,3 +1,4 @@
+import ./budget { sweep_interval }
 import ./far_search { has_primary_tree }
 import ./test/helpers/cases { ids, slot, three_tight_jobs, tight }
 import ./timeline { rows_allocated }
