@@ -294,7 +294,8 @@ inline fn first_fits<T: Offset, n, w>(rows: [Row<T, n>], starts: [T; w], length:
 }
 
 // Each open lane offers its latest slot for a backup of this holder. Finds the one that shares the
-// most, then the latest, and then the first lane. It gives up after `max_pages`.
+// most, then the latest, and then the first lane. It gives up after `max_pages`, which the caller
+// chooses, since this window may be only a part of the job's.
 pub inline fn best_backup<T: Offset, n, w>(
   timeline: Timeline<T, n>,
   lanes: Lanes<T, w>,

@@ -434,26 +434,26 @@ inline fn with_backup<T: Offset, n, w>(
 ) -> Placement? {
   proved require can_search(banks, shortcuts, primary.end)
   claim are_still_right(banks, shortcuts, old shortcuts)
-  claim is_best_among(banks, backups, job, primary, 0, banks.size * n, result)
+  claim is_best_among(banks, backups, job, primary, primary.end, 0, banks.size * n, result)
 
-  max_pages = near_search.page_limit(Span { start: primary.end, end: job.deadline }, job.length)
-  var best: Placement? = none
+  window = Span { start: primary.end, end: job.deadline }
+  var best: Placement? = none, rest = window
   for index in 0..banks.size {
-    // `best` is the answer for the banks so far.
-    invariant is_best_among(banks, backups, job, primary, 0, index * n, best)
+    // `best` is the answer for the banks so far, and only what's in `rest` can beat it.
+    invariant is_best_among(banks, backups, job, primary, primary.end, 0, index * n, best)
+    invariant rest == window
+      or (best is some(it)
+        and it.shared == job.length
+        and rest == Span { ..window, start: it.backup.start })
 
-    // Only a later backup can beat one that's wholly shared, so there's no need to look before it.
-    until = if best is some(it) and it.shared == job.length { it.backup.start } else { primary.end }
-    stretched = Slot { ..primary, end: until }
-    proof later_backups_are_the_same(banks, backups, job, primary, stretched)
-    found =
-      backup_in_bank(banks, index, edit shortcuts, backups, job, stretched, max_pages) else continue
+    found = backup_in_bank(banks, index, edit shortcuts, backups, job, primary, rest) else continue
     if best is some(other)
         and (other.shared, other.backup.start) >= (found.shared, found.backup.start) {
       continue
     }
 
-    best = Placement { ..found, primary }
+    best = found
+    rest = worth_searching(window, job.length, found.backup.start, found.shared)
 
     // Nothing can beat this.
     if found.shared == job.length and found.backup.end == job.deadline { break }
@@ -462,6 +462,14 @@ inline fn with_backup<T: Offset, n, w>(
   best
 }
 
+// Returns the part of a window where a backup could beat the one that has this start, and shares
+// this many ticks. Only a later backup can beat one that's wholly shared.
+inline fn worth_searching(window: Span, length: Length, start: Tick, shared: Int) -> Span {
+  if shared == length { Span { ..window, start } } else { window }
+}
+
+// Returns the best of a bank's backups that lie in `rest`, the part of the window that's still
+// worth searching.
 inline fn backup_in_bank<T: Offset, n, w>(
   banks: [Bank<T, n, w>],
   index: Size,
@@ -469,32 +477,35 @@ inline fn backup_in_bank<T: Offset, n, w>(
   backups: Backups,
   job: Job,
   primary: Slot,
-  max_pages: Int,
+  rest: Span,
 ) -> Placement? {
-  proved require can_search(banks, shortcuts, primary.end)
+  proved require can_search(banks, shortcuts, rest.start)
+  proved require primary.end <= rest.start and rest.end == job.deadline
   claim are_still_right(banks, shortcuts, old shortcuts)
-  claim is_best_among(banks, backups, job, primary, index * n, index * n + n, result)
+  claim is_best_among(banks, backups, job, primary, rest.start, index * n, index * n + n, result)
 
-  window = Span { start: primary.end, end: job.deadline }
+  // The limit goes by the whole window. The rest is no less crowded for being narrow, but by itself
+  // it could be allowed far more pages before the trees take over.
+  max_pages = near_search.page_limit(Span { start: primary.end, end: job.deadline }, job.length)
   holder = backups.holder(primary.processor)
   lanes = banks[index].lanes.without(primary.processor - index * n)
   found: Offer? = match near_search.best_backup(
     banks[index].timeline,
     lanes,
     holder,
-    window,
+    rest,
     job.length,
     max_pages,
   ) {
     :found(near) => near
     :nothing => none
-    :too_far => far_backup(banks, index, lanes, edit shortcuts, holder, window, job.length)
+    :too_far => far_backup(banks, index, lanes, edit shortcuts, holder, rest, job.length)
   }
 
-  proof best_offer_is_best(banks, index, backups, job, primary, found)
+  proof best_offer_is_best(banks, index, backups, job, primary, rest, found)
   offer = try found
   backup = slot_for(offer, index * n, job.length)
-  proof offer_is_latest(banks, backups, job, primary, offer, backup)
+  proof offer_is_latest(banks, backups, job, primary, rest, offer, backup)
   Placement { primary, backup, shared: offer.shared }
 }
 
@@ -528,9 +539,7 @@ fn far_backup<T: Offset, n, w>(
     }
 
     best = offer
-
-    // Only a later offer can beat one that's wholly shared.
-    if offer.shared == length { rest.start = offer.start }
+    rest = worth_searching(window, length, offer.start, offer.shared)
 
     // Nothing can beat this.
     if offer.shared == length and offer.start + length == window.end {

@@ -134,12 +134,14 @@ proof fn first_offer_is_earliest<T: Offset, n, w>(
   }
 }
 
-// Of the backups on these processors, this is the best. It's only none if they have no backups.
+// Of the backups on these processors that don't start before `from`, this is the best. It's only
+// none if they have no such backups.
 spec fn is_best_among<T: Offset, n, w>(
   banks: [Bank<T, n, w>],
   backups: Backups,
   job: Job,
   primary: Slot,
+  from: Tick,
   first: Int,
   end: Int,
   best: Placement?,
@@ -147,10 +149,13 @@ spec fn is_best_among<T: Offset, n, w>(
   (best is not some(it)
       or (it.primary == primary
         and first <= it.backup.processor < end
+        and it.backup.start >= from
         and is_latest_backup(banks, backups, job, primary, it.backup)
         and it.shared == shared_in(banks, it.backup)))
     and every other: Slot {
-      if first <= other.processor < end and can_back_up(banks, backups, job, primary, other) {
+      if first <= other.processor < end
+          and other.start >= from
+          and can_back_up(banks, backups, job, primary, other) {
         best is some(found)
           and (not is_latest_backup(banks, backups, job, primary, other)
             or found.is_as_good_as(other, shared_in(banks, other)))
@@ -172,21 +177,6 @@ spec fn is_latest_backup<T: Offset, n, w>(
   choice.is_offered(primary, backup, (its, other) => can_back_up(banks, backups, job, its, other))
 }
 
-// A primary that went on for longer could have just those of the backups that start after it.
-proof fn later_backups_are_the_same<T: Offset, n, w>(
-  banks: [Bank<T, n, w>],
-  backups: Backups,
-  job: Job,
-  primary: Slot,
-  stretched: Slot,
-) {
-  require stretched.processor == primary.processor, stretched.end >= primary.end
-  claim every backup: Slot {
-    is_latest_backup(banks, backups, job, stretched, backup)
-      == (is_latest_backup(banks, backups, job, primary, backup) and backup.start >= stretched.end)
-  }
-}
-
 // A bank's best offer, in terms of processors.
 proof fn best_offer_is_best<T: Offset, n, w>(
   banks: [Bank<T, n, w>],
@@ -194,11 +184,12 @@ proof fn best_offer_is_best<T: Offset, n, w>(
   backups: Backups,
   job: Job,
   primary: Slot,
+  window: Span,
   offer: Offer?,
 ) {
-  (window, holder) =
-    (Span { start: primary.end, end: job.deadline }, backups.holder(primary.processor))
+  holder = backups.holder(primary.processor)
 
+  require primary.end <= window.start, window.end == job.deadline
   require index < banks.size
   require every lane: Size {
     if banks[index].lanes.is_open(lane) and index * n + lane != primary.processor {
@@ -207,7 +198,9 @@ proof fn best_offer_is_best<T: Offset, n, w>(
   }
 
   claim every other: Slot {
-    if other.processor / n == index and can_back_up(banks, backups, job, primary, other) {
+    if other.processor / n == index
+        and other.start >= window.start
+        and can_back_up(banks, backups, job, primary, other) {
       offer is some(it)
         and (not is_latest_backup(banks, backups, job, primary, other) or it.is_as_good_as(Offer {
           lane: other.processor % n,
@@ -224,7 +217,7 @@ proof fn best_offer_is_best<T: Offset, n, w>(
         own.start == other.start and own.shared == shared_in(banks, other)
       }
     } by {
-      offer_is_latest(banks, backups, job, primary, own, Slot {
+      offer_is_latest(banks, backups, job, primary, window, own, Slot {
         processor: other.processor,
         start: own.start,
         end: own.start + job.length,
@@ -238,12 +231,13 @@ proof fn offer_is_latest<T: Offset, n, w>(
   backups: Backups,
   job: Job,
   primary: Slot,
+  window: Span,
   offer: Offer,
   slot: Slot,
 ) {
-  (window, holder) =
-    (Span { start: primary.end, end: job.deadline }, backups.holder(primary.processor))
+  holder = backups.holder(primary.processor)
 
+  require primary.end <= window.start, window.end == job.deadline
   require is_open(banks, slot.processor), slot.processor != primary.processor
   require offer.lane == slot.processor % n,
     offer.start == slot.start,
