@@ -29,7 +29,7 @@ fn purpose_of(number: Size) -> Purpose {
 }
 
 // Only time that's held outright is in this purpose's way, and that's in every backup's way.
-const any_backup = Purpose.backup(outright)
+pub const any_backup = Purpose.backup(outright)
 
 // `cost` counts the rows that long searches of the list have read.
 type Shortcut { purpose: Purpose, cost: Int = 0, tree: Gaps? = none }

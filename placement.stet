@@ -5,11 +5,11 @@ part proofs/placement
 import ./bank { Bank, are_followed_by, are_tidy, can_use, is_open, shared_in }
 import ./booking { Booking, Job, Processor, Slot, is_safe_pair }
 import ./choice { Placement, is_choice, is_no_later }
-import ./far_search { Shortcuts }
+import ./far_search { Shortcuts, any_backup }
 import ./free_time
 import ./near_search { Lanes, Offer, is_best_offer, is_first_offer }
 import ./offsets { Offset }
-import ./page { Held, Holder, backups_of, outright }
+import ./page { Held, Holder, Purpose, backups_of, outright }
 import ./ticks { Length, Span, Tick }
 import ./timeline { Timeline }
 
@@ -75,7 +75,7 @@ pub inline fn place<T: Offset, n, w>(
   )
 
   window = Span { start: max(job.ready, now), end: job.deadline - job.length }
-  first = try earliest_primary(banks, edit shortcuts, window, job.length, [])
+  first = try earliest_primary(banks, edit shortcuts, window, job.length, :all)
   with_backup(banks, edit shortcuts, backups, job, first)
     else with_later_primary(banks, edit shortcuts, backups, job, first)
 }
@@ -148,30 +148,52 @@ inline fn with_primary<T: Offset, n, w>(
   window = Span { start: max(job.ready, now), end: kept.start }
   if window.end - window.start < job.length { return none }
 
-  var others = banks.map(it => it.lanes)
-  others[kept.processor / n] = others[kept.processor / n].without(kept.processor % n)
-  primary = try earliest_primary(banks, edit shortcuts, window, job.length, others)
+  others = lanes_without(banks, kept.processor)
+  primary = try earliest_primary(banks, edit shortcuts, window, job.length, :only(others))
   Placement { primary, backup: kept, shared: 0 }
 }
 
-// Returns the earliest free slot, on the first processor that has it. `untried` has the lanes to
-// search in each bank, or is empty to search them all.
+// Which working processors a search tries: all of them, or only these lanes of each bank.
+type Among<T: Offset, w> = all | only([Lanes<T, w>])
+
+inline fn Among.lanes_in<T: Offset, w, n>(
+  self,
+  banks: [Bank<T, n, w>],
+  index: Size,
+) -> Lanes<T, w> {
+  match self {
+    :all => banks[index].lanes
+    :only(lanes) => lanes[index]
+  }
+}
+
+// Returns each bank's working lanes, but for this processor's.
+inline fn lanes_without<T: Offset, n, w>(
+  banks: [Bank<T, n, w>],
+  processor: Processor,
+) -> List<Lanes<T, w>> {
+  var lanes = banks.map(it => it.lanes)
+  lanes[processor / n] = lanes[processor / n].without(processor % n)
+  lanes
+}
+
+// Returns the earliest free slot, on the first processor that has it.
 inline fn earliest_primary<T: Offset, n, w>(
   banks: [Bank<T, n, w>],
   edit shortcuts: [Shortcuts],
   window: Span,
   length: Length,
-  untried: [Lanes<T, w>],
+  among: Among<T, w>,
 ) -> Slot? {
   proved require can_search(banks, shortcuts, window.start) and window.start < window.end
-  proved require are_within(untried, banks)
+  proved require is_within(among, banks)
   claim are_still_right(banks, shortcuts, old shortcuts)
   claim if result is some(slot) {
-    is_candidate(banks, window, length, slot) and is_untried<T, n, w>(untried, slot)
+    is_candidate(banks, window, length, slot) and is_among<T, n, w>(among, slot)
   }
 
   claim every slot: Slot {
-    if is_candidate(banks, window, length, slot) and is_untried<T, n, w>(untried, slot) {
+    if is_candidate(banks, window, length, slot) and is_among<T, n, w>(among, slot) {
       result is some(it) and is_no_later(it, slot)
     }
   }
@@ -183,7 +205,7 @@ inline fn earliest_primary<T: Offset, n, w>(
         and window.start < it.start
         and rest.end == it.end - 1
         and is_candidate(banks, window, length, it)
-        and is_untried<T, n, w>(untried, it)
+        and is_among<T, n, w>(among, it)
     } else {
       rest == window
     }
@@ -191,19 +213,13 @@ inline fn earliest_primary<T: Offset, n, w>(
     invariant every slot: Slot {
       if is_candidate(banks, window, length, slot)
           and slot.processor / n < index
-          and is_untried<T, n, w>(untried, slot) {
+          and is_among<T, n, w>(among, slot) {
         best is some(it) and is_no_later(it, slot)
       }
     }
 
-    slot = primary_in_bank(
-      banks,
-      index,
-      untried.get(index) else banks[index].lanes,
-      edit shortcuts,
-      rest,
-      length,
-    ) else continue
+    slot = primary_in_bank(banks, index, among.lanes_in(banks, index), edit shortcuts, rest, length)
+      else continue
     best = slot
     if slot.start == window.start { break }  // Nothing can beat this.
     rest.end = slot.end - 1
@@ -313,113 +329,118 @@ simd fn with_later_primary<T: Offset, n, w>(
   proof bank.free_time_suits_any_backup(banks, backups.holder(first.processor))
   end = first.end + min(job.length, job.deadline - job.length - first.end)
   window = Span { start: first.start, end }
-  var untried = banks.map(it => it.lanes), tried = first.processor, hosts: List<Processor>? = none
+  var untried = lanes_without(banks, first.processor)
+  var primary = try earliest_primary(banks, edit shortcuts, window, job.length, :only(untried))
+
+  // In a full schedule, each of these primaries would search the same crowded time in vain.
+  hosts = find_hosts(banks, edit shortcuts, job, first.end)
+  if hosts is :few(few) {
+    proof hosts_serve_later_primaries(banks, backups, job, first, few)
+    if few.is_empty() { return none }
+  }
+
   loop {
+    // Only untried processors can have a primary with a backup, and this is their earliest.
+    invariant is_candidate(banks, window, job.length, primary)
     invariant every slot: Slot {
       every backup: Slot {
         if can_book(banks, backups, job, first.start, slot, backup) {
-          slot.processor != tried and is_untried<T, n, w>(untried, slot) and slot.end <= end
+          is_among<T, n, w>(:only(untried), slot) and slot.end <= end and is_no_later(primary, slot)
         }
       }
     }
 
-    untried[tried / n] = untried[tried / n].without(tried % n)
-    primary = try earliest_primary(banks, edit shortcuts, window, job.length, untried)
-
-    // In a full schedule, each of these primaries would search the same crowded time in vain.
-    if tried == first.processor { hosts = find_hosts(banks, edit shortcuts, job, first.end) }
-    tried = primary.processor
-    if hosts is some(few) {
-      proof hosts_serve_later_primaries(banks, backups, job, first, few)
-      if few.is_empty() { return none }
-      if not can_host(banks, edit shortcuts, backups, job, primary, few) { continue }
+    if may_host(banks, edit shortcuts, backups, job, primary, hosts)
+        and with_backup(banks, edit shortcuts, backups, job, primary) is some(found) {
+      return found
     }
 
-    if with_backup(banks, edit shortcuts, backups, job, primary) is some(found) { return found }
+    untried[primary.processor / n] = untried[primary.processor / n].without(primary.processor % n)
+    primary = try earliest_primary(banks, edit shortcuts, window, job.length, :only(untried))
   }
 }
+
+// The processors that could have room for a job's backup, if they're few enough to ask one by one.
+type Hosts = few(List<Processor>) | many
 
 // With more processors than this to ask, it's quicker to search whole banks.
 const few_hosts = 8
 
 // Returns the processors that would have room for a backup after this time, if it could share with
-// any other. Returns none unless that narrows them down to a few.
+// any other.
 fn find_hosts<T: Offset, n, w>(
   banks: [Bank<T, n, w>],
   edit shortcuts: [Shortcuts],
   job: Job,
   from: Tick,
-) -> List<Processor>? {
+) -> Hosts {
   proved require can_search(banks, shortcuts, from)
   claim are_still_right(banks, shortcuts, old shortcuts)
-  claim result is not some(few) or has_every_host(banks, job, from, few)
+  claim result is not :few(few) or has_every_host(banks, job, from, few)
 
-  if shortcuts.size <= few_hosts { return none }
+  if shortcuts.size <= few_hosts { return :many }
   var hosts = List<Processor>()
   for processor in 0..banks.size * n {
     // Each that's left out has no room, even if only what's held outright is in the way.
-    invariant every it in 0..processor { hosts.has(it) or is_full(banks, job, from, outright, it) }
+    invariant every it in 0..processor {
+      hosts.has(it) or is_full(banks, job, from, any_backup, it)
+    }
 
-    if has_room(banks, edit shortcuts, job, from, outright, processor) { hosts.push(processor) }
-    if hosts.size > few_hosts { return none }
+    if has_room(banks, edit shortcuts, job, from, any_backup, processor) { hosts.push(processor) }
+    if hosts.size > few_hosts { return :many }
   }
 
   proof others_cannot_host(banks, job, from, hosts)
-  hosts
+  :few(hosts)
 }
 
-// Returns whether any of these processors has room for this primary's backup.
-fn can_host<T: Offset, n, w>(
+// Returns false if the hosts are few, and none of them has room for this primary's backup.
+fn may_host<T: Offset, n, w>(
   banks: [Bank<T, n, w>],
   edit shortcuts: [Shortcuts],
   backups: Backups,
   job: Job,
   primary: Slot,
-  hosts: [Processor],
+  hosts: Hosts,
 ) -> Bool {
   proved require can_search(banks, shortcuts, primary.end)
-  proved require has_every_host(banks, job, primary.end, hosts)
+  proved require hosts is not :few(few) or has_every_host(banks, job, primary.end, few)
   claim are_still_right(banks, shortcuts, old shortcuts)
   claim result or every backup: Slot { not can_back_up(banks, backups, job, primary, backup) }
 
-  holder = backups.holder(primary.processor)
-  for done, host in hosts {
+  :few(few) = hosts else return true
+  purpose = Purpose.backup(backups.holder(primary.processor))
+  for done, host in few {
     invariant every at in 0..done {
-      hosts[at] == primary.processor or is_full(banks, job, primary.end, holder, hosts[at])
+      few[at] == primary.processor or is_full(banks, job, primary.end, purpose, few[at])
     }
 
     if host == primary.processor { continue }
-    if has_room(banks, edit shortcuts, job, primary.end, holder, host) { return true }
+    if has_room(banks, edit shortcuts, job, primary.end, purpose, host) { return true }
   }
 
   false
 }
 
-// Returns whether a processor has room after this time for a backup of this holder's.
+// Returns whether a processor has room for the job after this time, for this purpose.
 fn has_room<T: Offset, n, w>(
   banks: [Bank<T, n, w>],
   edit shortcuts: [Shortcuts],
   job: Job,
   from: Tick,
-  holder: Holder,
+  purpose: Purpose,
   processor: Processor,
 ) -> Bool {
   proved require can_search(banks, shortcuts, from)
   claim are_still_right(banks, shortcuts, old shortcuts)
-  claim result or is_full(banks, job, from, holder, processor)
+  claim result or is_full(banks, job, from, purpose, processor)
 
   (own, lane) = (banks[processor / n], processor % n)
   if not own.lanes.is_open(lane) { return false }
   window = Span { start: from, end: job.deadline }
-  found = far_search.find(
-    own.timeline,
-    edit shortcuts[processor],
-    lane,
-    :backup(holder),
-    window,
-    job.length,
-  )
-  prove found is not none or is_full(banks, job, from, holder, processor)
+  found =
+    far_search.find(own.timeline, edit shortcuts[processor], lane, purpose, window, job.length)
+  prove found is not none or is_full(banks, job, from, purpose, processor)
   found is not none
 }
 

@@ -21,13 +21,15 @@ spec fn are_still_right<T: Offset, n, w>(
   }
 }
 
-spec fn is_untried<T: Offset, n, w>(untried: [Lanes<T, w>], slot: Slot) -> Bool {
-  untried.get(slot.processor / n) is not some(lanes) or lanes.is_open(slot.processor % n)
+spec fn is_among<T: Offset, n, w>(among: Among<T, w>, slot: Slot) -> Bool {
+  among is not :only(all_lanes)
+    or (all_lanes.get(slot.processor / n) is some(lanes) and lanes.is_open(slot.processor % n))
 }
 
-// No lane is open that its bank has closed.
-spec fn are_within<T: Offset, n, w>(untried: [Lanes<T, w>], banks: [Bank<T, n, w>]) -> Bool {
-  untried.size <= banks.size and every index, lanes in untried {
+// There are lanes for each bank, and none is open that its bank has closed.
+spec fn is_within<T: Offset, n, w>(among: Among<T, w>, banks: [Bank<T, n, w>]) -> Bool {
+  :only(all_lanes) = among else return true
+  all_lanes.size == banks.size and every index, lanes in all_lanes {
     every lane: Size { banks[index].lanes.is_open(lane) or not lanes.is_open(lane) }
   }
 }
@@ -54,16 +56,16 @@ spec fn can_back_up<T: Offset, n, w>(
     and can_use(banks, :backup(backups.holder(primary.processor)), backup)
 }
 
-// After this time, the processor has no room for a backup of this holder's.
+// After this time, the processor has no room for the job, for this purpose.
 spec fn is_full<T: Offset, n, w>(
   banks: [Bank<T, n, w>],
   job: Job,
   from: Tick,
-  holder: Holder,
+  purpose: Purpose,
   processor: Int,
 ) -> Bool {
   every slot: Slot {
-    if slot.processor == processor and can_use(banks, :backup(holder), slot) {
+    if slot.processor == processor and can_use(banks, purpose, slot) {
       not slot.span().fits(Span { start: from, end: job.deadline }, job.length)
     }
   }
@@ -78,7 +80,9 @@ spec fn has_every_host<T: Offset, n, w>(
 ) -> Bool {
   opaque
   every holder: Holder {
-    every it: Processor { hosts.has(it) or is_full(banks, job, from, holder, it) }
+    every it: Processor {
+      hosts.has(it) or is_full(banks, job, from, :backup(holder), it)
+    }
   }
 }
 
@@ -89,7 +93,10 @@ proof fn others_cannot_host<T: Offset, n, w>(
   from: Tick,
   hosts: [Processor],
 ) {
-  require every it in 0..banks.size * n { hosts.has(it) or is_full(banks, job, from, outright, it) }
+  require every it in 0..banks.size * n {
+    hosts.has(it) or is_full(banks, job, from, any_backup, it)
+  }
+
   claim has_every_host(banks, job, from, hosts)
 }
 
