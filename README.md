@@ -166,7 +166,7 @@ The rest are stated on `Scheduler`, its methods and `Booking`:
 - An accepted job gets just the slots that the rule under "The calls" gives (choice.stet).
 - When a processor dies, each protected job whose primary was on it switches to its backup. A job loses its backup only if that was on the dead processor, or overlaps a backup that's now needed. A job is lost only if its last slot was on the dead processor.
 - Restoring only changes a job by giving it a second slot. The job keeps the slot that it had, and is due to finish no later. That slot may become a shared backup, though, so two further failures can lose a job that would have survived them without restoring.
-- A restored job gets just the slot that the two rounds under "Restoring" give it (schedule.stet). Afterward, a job has one slot only if no second one fits before or after it.
+- A restored job gets just the slot that the two rounds under "Restoring" give it (restore_rule.stet). Afterward, a job has one slot only if no second one fits before or after it.
 - `cancel` removes just the jobs that were named and aren't under way, and changes no other. It returns them as they were.
 - `fail_processor`, `restore` and `cancel` each return just the jobs that they changed or removed, each once, in order of admission.
 - `advance_to` returns just the jobs that have finished, each once, in the order that they did. `bookings()` lists all that are waiting or running. Nothing but a failure or restoring changes the booking of such a job.
@@ -190,4 +190,4 @@ Each layer says what it holds by one spec function, and the layer above relies o
 | page, timeline, bank, timetable | `holds`: which reservations have a tick |
 | gaps, far_search, near_search, placement | the ticks that a search may use (free_time.stet) |
 | packed, stacks, buckets, wheel, agenda | `Agenda.get`: the job that has an id |
-| restoration | `Schedule`: every job, while some are out of the agenda (schedule.stet) |
+| restore_rounds | `Schedule`: every job, while some are out of the agenda (restore_rule.stet) |

@@ -5,7 +5,7 @@
 
 pub module
 
-part proofs/backupslots, proofs/counting, proofs/restoring
+part proofs/backupslots, proofs/counting, proofs/restore_call
 
 import ./agenda { Agenda }
 import ./booking { can_coexist, is_safe_pair, is_unprotected, share_backups }
@@ -17,9 +17,9 @@ import ./far_search { Shortcuts }
 import ./free_time { Ticks, all_ticks, count_held }
 import ./page { Held, Purpose, backups_of, outright }
 import ./placement { running }
-import ./restoration { are_from, are_in_step }
-import ./schedule {
-  Schedule, restoring_has_one_outcome, restoring_is_harmless, round_begins, round_skips,
+import ./restore_rounds { are_from, are_in_step }
+import ./restore_rule {
+  Schedule, restoring_has_one_outcome, restoring_only_adds_slots, round_begins, round_skips,
 }
 import ./timetable { Timetable, shortcuts_stay_right }
 
@@ -548,10 +548,12 @@ internal spec fn Scheduler.schedule(self) -> Schedule {
 // Gives a second slot to each job that has only one, where there's room. Every job keeps the slots
 // that it has. Returns the jobs that were restored, as they now are, in the order of admission.
 pub fn Scheduler.restore(edit self) -> ignorable List<Booking> {
-  // The jobs' slots and the totals of backup time are just what the rule in schedule.stet gives.
+  // The jobs' slots and the totals of backup time are just what the rule in restore_rule.stet
+  // gives.
   claim (old self).schedule().is_restored_to(@schedule())
 
-  // Nobody is harmed. A job only changes by gaining a second slot, and then it's reported.
+  // A job only changes by gaining a second slot, and then it's reported. The slot that it kept may
+  // now be a shared backup, so two further failures can lose a job that would have survived them.
   claim every id: Int {
     @booking(id) == (old self).booking(id)
       or ((old self).booking(id) is some(was)
@@ -583,8 +585,14 @@ pub fn Scheduler.restore(edit self) -> ignorable List<Booking> {
   spec (removed, protected) = (jobs, @pending)
   var schedule: ProofOnly<Schedule> = proof_only((old self).schedule())
   proof removed_are_from_schedule(old self, protected, removed)
-  added =
-    restoration.restore(edit @timetable, edit @shortcuts, @backups, @now, edit jobs, edit schedule)
+  added = restore_rounds.restore(
+    edit @timetable,
+    edit @shortcuts,
+    @backups,
+    @now,
+    edit jobs,
+    edit schedule,
+  )
   for at, booked in jobs {
     invariant @pending.clock == @now and is_refilled(@pending, protected, jobs, at)
 
@@ -602,7 +610,7 @@ pub fn Scheduler.restore(edit self) -> ignorable List<Booking> {
   @unprotected_count -= jobs.size
   @budget.note_restored(jobs.size)
   prove schedule.is_like(@schedule())
-  proof restoring_is_harmless((old self).schedule(), @schedule())
+  proof restoring_only_adds_slots((old self).schedule(), @schedule())
   jobs
 }
 

@@ -132,8 +132,8 @@ test "it agrees with a sweep on histories of any kind" (seed: u32) {
   compare_with_sweep(mix, seed, 200)
 }
 
-// Restores, and checks that no job is worse off. Returns the jobs that were restored.
-fn restore_without_harm(edit scheduler: Scheduler) -> List<Booking> {
+// Restores, and checks that jobs only gain slots. Returns the jobs that were restored.
+fn checked_restore(edit scheduler: Scheduler) -> List<Booking> {
   before = scheduler.bookings()
   restored = scheduler.restore()
   after = scheduler.bookings()
@@ -156,7 +156,7 @@ fn restore_without_harm(edit scheduler: Scheduler) -> List<Booking> {
 
 // Cancels, and checks that only jobs that were named and aren't running are gone, and that the
 // others are as they were. Returns the ids of those that are gone.
-fn cancel_without_harm(edit scheduler: Scheduler, ids: [Int]) -> List<Int> {
+fn checked_cancel(edit scheduler: Scheduler, ids: [Int]) -> List<Int> {
   before = scheduler.bookings()
   cancelled = scheduler.cancel(ids)
   expect (scheduler.bookings() + cancelled).sorted_by(it => it.id) == before
@@ -193,12 +193,10 @@ fn check_what_ran(mix: Mix, edit rng: random.Rng, steps: Int) -> List<Booking> {
           if outage.0 == processor and outage.2 is none { outage.2 = scheduler.now }
         }
       }
-      :restore => for booking in restore_without_harm(edit scheduler) {
-        failures_seen[booking.id] = 0
-      }
+      :restore => for booking in checked_restore(edit scheduler) { failures_seen[booking.id] = 0 }
       :cancel(ages) => {
         ids = ids_by_age(scheduler, ages)
-        cancelled.append(cancel_without_harm(edit scheduler, ids))
+        cancelled.append(checked_cancel(edit scheduler, ids))
       }
     }
   }

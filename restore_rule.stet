@@ -1,6 +1,6 @@
 // The rule for restoring, in terms of the jobs alone. Nothing here is compiled.
 
-part proofs/schedule
+part proofs/restore_rule
 
 import ./booking {
   Booking, Processor, Slot, can_coexist, is_safe_pair, is_unprotected, share_backups,

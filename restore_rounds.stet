@@ -1,13 +1,14 @@
-// Gives second slots to the jobs that failures have left with one.
+// Gives second slots to the jobs that failures have left with one, by the rule in
+// restore_rule.stet.
 
-part proofs/restoration
+part proofs/restore_rounds
 
 import ./booking { Booking, Processor, Slot, is_in_admission_order, is_safe_pair, is_unprotected }
 import ./choice { Placement, is_choice }
 import ./far_search { Shortcuts }
 import ./page { Held, Purpose, outright }
 import ./placement { Backups, Round, running }
-import ./schedule { Schedule, round_begins, round_goes_on, round_skips, turn_is_harmless }
+import ./restore_rule { Schedule, round_begins, round_goes_on, round_skips, turn_only_adds_a_slot }
 import ./ticks { Tick }
 import ./timetable { Timetable }
 
@@ -159,7 +160,7 @@ fn take_turn(
     timetable.place_beside(edit shortcuts, backups, booked.job, now, booked.running_slot(), round)
   proof timetable_gives_by_the_rule(timetable, schedule, now, round, booked, found)
   schedule = proof_only(schedule.with_slots(round, booked, found))
-  proof turn_is_harmless(old schedule, round, booked.id, schedule)
+  proof turn_only_adds_a_slot(old schedule, round, booked.id, schedule)
 
   Placement { primary, backup, shared } = found else return
   restored = Booking.new(booked.id, booked.job, primary, backup)

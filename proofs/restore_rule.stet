@@ -1,6 +1,6 @@
-// Why the rule for restoring harms nobody, leaves no room unused, and has just one outcome.
+// Why the rule for restoring only adds slots, leaves no room unused, and has just one outcome.
 
-part of schedule
+part of restore_rule
 
 // Each job is as it was, or else had one slot and has gained the one that this round gives.
 pub spec fn Schedule.extends(self, earlier: Schedule, round: Round) -> Bool {
@@ -14,7 +14,7 @@ pub spec fn Schedule.extends(self, earlier: Schedule, round: Round) -> Bool {
   }
 }
 
-pub proof fn turn_is_harmless(before: Schedule, round: Round, id: Int, after: Schedule) {
+pub proof fn turn_only_adds_a_slot(before: Schedule, round: Round, id: Int, after: Schedule) {
   require before.is_sound(), before.gives_turn(round, id, after)
   claim after.is_sound() and after.extends(before, round)
   claim every other: Int {
@@ -45,7 +45,7 @@ proof fn room_only_shrinks(before: Schedule, round: Round, after: Schedule, want
   }
 }
 
-proof fn steps_are_harmless(steps: [Schedule], round: Round, count: Int) {
+proof fn steps_only_add_slots(steps: [Schedule], round: Round, count: Int) {
   require 0 <= count < steps.size, steps[0].is_sound()
   require every id in 0..count { steps[id].gives_turn(round, id, steps[id + 1]) }
   decreases count
@@ -54,8 +54,8 @@ proof fn steps_are_harmless(steps: [Schedule], round: Round, count: Int) {
     and steps[count].is_full_below(round, count)
 
   if count > 0 {
-    steps_are_harmless(steps, round, count - 1)
-    turn_is_harmless(steps[count - 1], round, count - 1, steps[count])
+    steps_only_add_slots(steps, round, count - 1)
+    turn_only_adds_a_slot(steps[count - 1], round, count - 1, steps[count])
     room_only_shrinks(steps[count - 1], round, steps[count], round)
   }
 }
@@ -67,7 +67,7 @@ proof fn like_schedules_have_same_room(a: Schedule, b: Schedule) {
   claim every round: Round { a.is_full(round) == b.is_full(round) }
 }
 
-proof fn round_is_harmless(before: Schedule, round: Round, after: Schedule) {
+proof fn round_only_adds_slots(before: Schedule, round: Round, after: Schedule) {
   require before.is_sound(), before.gives_turns(round, before.accepted, after)
   claim after.is_sound() and after.extends(before, round) and after.is_full(round)
 
@@ -76,11 +76,12 @@ proof fn round_is_harmless(before: Schedule, round: Round, after: Schedule) {
       after.is_sound() and after.extends(before, round) and after.is_full(round)
     }
   } by {
-    steps_are_harmless(it.schedules, round, before.accepted)
+    steps_only_add_slots(it.schedules, round, before.accepted)
   }
 }
 
-pub spec fn Schedule.harms_nobody_in(self, earlier: Schedule) -> Bool {
+// Each job is as it was, or else had one slot and has gained a second.
+pub spec fn Schedule.only_adds_slots_to(self, earlier: Schedule) -> Bool {
   every id: Int {
     @jobs.get(id) == earlier.jobs.get(id)
       or (earlier.jobs.get(id) is some(was)
@@ -89,23 +90,23 @@ pub spec fn Schedule.harms_nobody_in(self, earlier: Schedule) -> Bool {
   }
 }
 
-pub proof fn restoring_is_harmless(before: Schedule, after: Schedule) {
+pub proof fn restoring_only_adds_slots(before: Schedule, after: Schedule) {
   require before.is_sound(), before.is_restored_to(after)
-  claim after.harms_nobody_in(before)
+  claim after.only_adds_slots_to(before)
     and after.is_full(:primary_before)
     and after.is_full(:backup_after)
 
   prove every between: Schedule {
     every last: Schedule {
       if before.has_rounds(between, last) and last.is_like(after) {
-        after.harms_nobody_in(before)
+        after.only_adds_slots_to(before)
           and after.is_full(:primary_before)
           and after.is_full(:backup_after)
       }
     }
   } by {
-    round_is_harmless(before, :primary_before, between)
-    round_is_harmless(between, :backup_after, last)
+    round_only_adds_slots(before, :primary_before, between)
+    round_only_adds_slots(between, :backup_after, last)
     room_only_shrinks(between, :backup_after, last, :primary_before)
     like_schedules_have_same_room(last, after)
   }

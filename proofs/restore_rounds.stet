@@ -1,6 +1,7 @@
-// Why each turn follows the rule in schedule.stet, and keeps the timetable in step with the jobs.
+// Why each turn follows the rule in restore_rule.stet, and keeps the timetable in step with the
+// jobs.
 
-part of restoration
+part of restore_rounds
 
 spec fn has_had_rounds(first: Schedule, count: Int, schedule: Schedule) -> Bool {
   match count {

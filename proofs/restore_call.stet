@@ -1,4 +1,5 @@
-// Why the scheduler is as it should be once the rounds in restoration.stet have run on its parts.
+// Why `Scheduler.restore` leaves the scheduler as it should be, once the rounds in
+// restore_rounds.stet have run on its parts.
 
 part of backupslots
 
@@ -103,7 +104,7 @@ proof fn agenda_has_the_schedule(
     == count_jobs(:waiting, before.pending, before.totals.accepted)
 
   removed_are_from_schedule(before, protected, removed)
-  restoring_is_harmless(before.schedule(), schedule)
+  restoring_only_adds_slots(before.schedule(), schedule)
   prove every id: Int {
     is_unprotected(before.booking(id)) == any booked in jobs { booked.id == id }
   }
