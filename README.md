@@ -1,8 +1,11 @@
 # backupslots
 
-A scheduler whose jobs meet their deadlines even if a processor dies. It books each job twice: a primary slot, and a later backup slot on another simulated processor. Backups share time when their primaries are on different processors, since one failure can't need both, and a primary that succeeds releases its backup at once. After a failure or a repair, jobs that are left with one slot can be given a second. Jobs that are no longer wanted can be cancelled.
+This package is a scheduler whose jobs meet their deadlines even if a processor dies. It's for work such as closing a feed barge's valves on time when one of its controllers fails. The processors and the clock are simulated: you offer jobs, move the clock and report failures, and it tells you what runs where and when.
 
-Add it to a Stet program with `stet add PATH_TO_THIS_FOLDER farm/backupslots`.
+It books each job twice, in a primary slot and in a later backup slot on another processor. Backups share time when their primaries are on different processors, since one failure can't need both, and a primary that succeeds releases its backup at once. After a failure or a repair, you can restore the jobs that are left with one slot, which gives them a second. You can also cancel jobs that are no longer wanted.
+
+## Getting started
+In the folder of your Stet program, run `stet add PATH_TO_THIS_FOLDER farm/backupslots`. Put this in src/main.stet, and run it with `stet run src/main.stet`. It offers four jobs to three processors, and then one processor dies.
 
 ```stet
 import farm/backupslots { Job, Scheduler }
@@ -36,119 +39,7 @@ job 1 ran its backup
 sharing saved 5 of 15 ticks
 ```
 
-demo/main.stet draws a feed barge's schedule before and after a controller dies, and after restoring. Build it with `stet build demo/main.stet -o tmp/demo`, and run `tmp/demo`.
-
-## The calls
-Time is in whole ticks of any unit that you like. The processors are all equally fast, and a job runs without a break for exactly its `length`, somewhere between its `ready` and its `deadline`.
-
-| Call | What it does |
-|-|-|
-| `Scheduler.new(n)` | Makes n idle processors, at least 2, numbered from 0. With `:separate` as a second argument, backups never overlap, which shows what sharing gains. |
-| `admit(job)` | Returns the job's Booking, or fails with `:too_tight`, `:too_few_processors` or `:no_room`. |
-| `advance_to(tick)` | Runs the clock forward, and returns the jobs that finished. Their `running_slot()` is where they ran. |
-| `fail_processor(p)` | Kills a processor now. Returns the jobs that will run their backups, those that lost their backups, and those lost to a second failure. |
-| `repair(p)` | Brings a dead processor back, empty. |
-| `restore()` | Gives a second slot to each waiting or running job that has only one, where there's room. Returns those jobs as they now are, in order of admission. |
-| `cancel(ids)` | Removes the jobs with these ids that aren't under way, and frees their time at once. Returns them as they were just before, each once and in order of admission. |
-| `bookings()` | Lists the jobs that are waiting or running. A Booking is a snapshot, and its `status` says which slots the job held then. |
-| `unprotected_count` | How many of those have only one slot now, whether that's a primary or a backup. It's kept up to date, so reading it costs nothing. |
-| `totals` | Counts how jobs ended, including those `cancelled`, and `restorations` counts each time that one was restored. `saved_ticks` is the backup time that other backups already held when it was booked. |
-
-A tick in the past for `advance_to`, or a processor that doesn't exist, is a caller's mistake, and panics.
-
-A job gets the earliest primary that can be given a backup. Each other processor then offers its latest backup slot, and the one that shares the most wins. A slot never moves once it's booked, so a job may be refused that would have fitted in another arrangement.
-
-### Restoring
-Failures and repairs don't restore by themselves, so call `restore()` after them, or at any other time. It's never refused, though it helps nobody while fewer than two processors are working. A job keeps the slot that it has, whichever of its two that was. There are two rounds. Each takes the jobs that still have one slot in order of admission, and each job sees what was booked before its turn.
-
-1. The job gets the earliest wholly free slot on another working processor that's over by the time the kept slot starts, and isn't before now or its `ready`. The lowest processor wins a tie. That's its primary, and the kept slot becomes a backup that others may share.
-2. The kept slot becomes the primary, even if it's running, and gets the backup that admission would choose for it. Only this round adds to `backup_ticks` and `saved_ticks`.
-
-A job that neither round helps stays as it was, and the next call tries it again. A restored job keeps its id and is like any other protected job, so it counts as finishing on its primary or its backup by what that slot is then.
-
-### Cancelling
-A job is under way if its `running_slot()` started before now, and then it's left to finish. So a job that starts on this very tick can be cancelled, and so can one whose primary was cut short and whose backup is still to come.
-
-`cancel` never fails. The ids may repeat and come in any order, and it passes over one whose job is under way, finished, lost or already cancelled, or that was never given out. Ids are never used again. No other job moves or is restored, so call `restore()` afterward if the room might help. A cancelled job still counts in `accepted`, `backup_ticks` and `saved_ticks`.
-
-## Speed
-Each processor has one ordered gap list, which also says who holds the time between its gaps, so it serves both primaries and backups. The lists of up to 16 processors lie side by side in pages of time, and one vector instruction takes a step along all of them. A list that's often searched over long distances also gets B-trees, which skip short gaps in logarithmic time. Waiting jobs are kept in a timing wheel, in 24 bytes each, or about 130 if their windows are thousands of ticks wide.
-
-The times here are measurements, and not limits. Unless they say otherwise they're from a shared AMD EPYC, and an older machine has taken three times as long.
-
-- **A failure** reads every page and every job. Among a million jobs it takes up to 1.4 s.
-- **`restore()`** returns at once if no job has one slot. Otherwise it reads every job, and searches once or twice for each that has one. On up to a few dozen processors, that takes at most about twice as long as the failure plus offering the backlog.
-- **`cancel`** also reads every job, however few ids it's given, so put them all in one request. If it removes more than one job in 16, it drops the trees, as a failure does. Among a million jobs, cancelling one takes about 0.1 s, and cancelling them all up to 2.4 s.
-- **Giving memory back** books every waiting job again. So now and then one call of `advance_to` or `cancel` can take nearly as long as admitting the waiting jobs did.
-
-It's fastest while jobs are at most 8,000 ticks long, since times are then stored in 16 bits. The first longer job moves everything to 64 bits for good, and so do jobs that are scattered over a vast time. That changes no answer, but can take about four times the time and memory, and more for the slowest refusals.
-
-### Memory
-Memory follows the jobs that are waiting, however many others have come and gone. A job usually takes 50 to 400 bytes, or up to about 3,000 if it's far from any other.
-
-- **Beside a backlog,** jobs that finish or are cancelled take the scheduler to at most three times what the waiting jobs need, plus a megabyte. That holds even if the clock never moves, and however far off their deadlines were. It doesn't count a move to 64 bits, or trees that their searches build for the backlog.
-- **When a backlog or a large burst finishes bit by bit,** its memory is kept for later jobs, and given back in a few large steps, usually by the time a sixteenth of the jobs are left. Giving it back sooner would slow every run.
-- **With up to 20 jobs waiting,** a scheduler of up to 64 processors holds under 1 MB. The memory of lost jobs is given back by the next `advance_to` or `cancel`.
-
-### The slowest calls
-bench/slowest.stet times most of these. A job is written (ready, length, deadline).
-
-**A refusal** usually takes a few microseconds or less, and costs a few searches of the job's window. On 64 processors, with 92,800 short jobs in that window, it takes 50 µs, though the first few take up to 10 ms while they build trees.
-
-The slowest kind costs a search for each processor. Then many processors have room for the primary, and more than eight would have room for the backup, but that's taken by other backups that it can't share. On 64 processors:
-
-| In the job's window | Each refusal | With 64-bit times |
-|-|-|-|
-| 4,000 backups | 30 µs | 170 µs |
-| 100,000 short jobs or more | up to 7 ms | up to 30 ms |
-| A million backups, while the trees are built again after a failure or `cancel` | 0.1 s, and once 0.3 s | 0.4 s, and once 4.5 s |
-
-That grows with the number of jobs in the window, and at least with the square of the number of processors: the first row takes 2 ms on 256.
-
-**A long job costs 3 to 8 ns for each other job that has a slot during its own,** whichever processors those are on. So it's slow once its primary or its backup lies over more than a few thousand jobs, as it may if they share its deadline. On 4 processors, admit (2^49 + 10i, 2, 2^50) for many values of i. Then, 25,000 times, admit (0, 100,000, 2^50) four times and advance by 100,000:
-
-| Short jobs | The 100,000 long jobs take |
-|-|-|
-| none | 0.02 s |
-| 1,000 | 0.4 s |
-| 10,000 | 2.7 s |
-| 100,000 | 30 s, or 104 s on an older machine |
-
-Such a backup also takes memory for the jobs that it lies over. If every processor has one over the same 40,000 short jobs, that takes 45 MB on 16 processors, and 960 MB on 256.
-
-**A backlog with one deadline** needs a tree for each pair of processors. A million such jobs, ready at different times, take 2 s and 200 MB on 4 processors, 6 s and 600 MB on 16, and 16 s and 1.2 GB on 48.
-
-### Benchmarks
-bench/site.stet, which is built like the demo, runs two million arrivals at a site that has about 100,000 jobs waiting, with a failure after every 100,000. These times are from a shared 2.1 GHz Xeon. About 10 MB of each peak comes from reporting a failure.
-
-| Processors | Whole run | Peak memory |
-|-|-|-|
-| 4 | 1.7 s | 19 MB |
-| 16 | 2.5 s | 26 MB |
-
-With `--restore`, the site restores after each failure and each repair. Far fewer jobs are lost, and fewer are accepted, since the second slots take room. These times are from another machine, a shared AMD EPYC.
-
-| Processors | Restoring | Whole run | Jobs lost | Jobs accepted |
-|-|-|-|-|-|
-| 4 | no | 0.9 s | 207,694 | 1,865,994 |
-| 4 | yes | 1.5 s | 256 | 1,671,217 |
-| 16 | no | 1.4 s | 34,002 | 2,053,343 |
-| 16 | yes | 2.1 s | 0 | 2,028,606 |
-
-bench/main.stet runs a million jobs for each row. The first four rows offer enough work to fill 90% of the processors, 1,000 ticks before it's ready, and time admitting and finishing it. The last two book every job before the clock starts, with wide windows, and time admission. These times are from an older machine.
-
-| Processors | Time for a job | Backup time saved | Accepted | Accepted without sharing |
-|-|-|-|-|-|
-| 2 | 0.4 µs | 0% | 40% | 40% |
-| 4 | 0.5 µs | 35% | 55% | 43% |
-| 16 | 1 µs | 81% | 85% | 46% |
-| 64 | 2.6 µs | 95% | 100% | 47% |
-| 4, backlog | 2.6 µs | 46% | 99.8% | |
-| 16, backlog | 8 µs | 84% | 99.8% | |
-
-A failure in those backlogs takes 1.2 s and 1.4 s, and the larger needs 510 MB. Two processors can never share. When the same jobs arrive with no notice, backups are released so soon that sharing lets no more of them in.
-
-bench/unusual.stet times other shapes of input. The slowest are jobs that all share one wide window, and jobs whose lengths differ a millionfold, at up to 8 µs each on 16 processors.
+For a longer example, run `stet run demo/main.stet` in this folder. It draws a feed barge's schedule before and after a controller dies, and after restoring.
 
 ## What's proved
 These hold after any history of calls, for any times and any number of processors. The proofs are about calls that return. They don't show that a call never panics or that it ends, and they say nothing of time or memory. They take the claims of Stet's standard library as given.
@@ -174,14 +65,86 @@ The rest are stated on `Scheduler`, its methods and `Booking`:
 - The totals are exact, including the ticks that sharing saved.
 
 ## What's only tested
-- That valid calls return. Indexes and arithmetic that aren't proved safe are checked at run time. So is that time was reserved, and just once, before it's released.
-- That a long run needs no more memory than a short one, whether its jobs finish or are cancelled, that bursts of like jobs and scattered jobs take a bounded amount each (test/memory.tests), and that long searches get their trees.
-- The three points under "Memory". test/large_memory.stet draws backlogs and passing jobs of many kinds.
-- That restoring, cancelling and refusing are quick. test/timed.sh runs optimized builds of test/timed/, which time restoring, refusals and long jobs. test/large_restoring.stet and test/large_cancelling.stet compare those calls with the time to admit 100,000 jobs.
+- Valid calls are only tested to return. Indexes and arithmetic that aren't proved safe are checked at run time. So is that time was reserved, and just once, before it's released.
+- The bounds under "Memory" are only tested, with backlogs and passing jobs of many kinds. So is that a long run needs no more memory than a short one, and that bursts of like jobs and scattered jobs take a bounded amount each.
+- Speed is only tested. The tests time restoring, cancelling, refusals and long jobs, and check that long searches get their trees.
 
-Random histories of arrivals, failures and repairs, with and without restoring and cancelling, are compared with a plain scheduler that tries every tick. Longer ones, with times of every size, are compared with one that sorts and sweeps. Both kinds are also checked for jobs that ran late, at the same time or on a dead processor, or that restoring or cancelling harmed, on narrow and wide pages and with up to 35 processors. The pages, both searches, the trees and the wheel each have a plain model too. test/large_schedules.stet runs a million jobs through a failure, and test/site.stet checks that a busy site gets the answers that the first version gave, as long as it doesn't restore.
+The tests also go over what's proved. Random histories of arrivals, failures and repairs, with and without restoring and cancelling, are compared with a plain scheduler that tries every tick. Longer ones, with times of every size, are compared with one that sorts and sweeps. Both kinds are also checked for jobs that ran late, at the same time or on a dead processor, or that lost a slot to restoring or to another job's cancellation. One script runs a million jobs through a failure, and another checks that a busy site gets the answers that earlier versions gave.
 
-## Reading the proofs
+## The calls
+Time is in whole ticks of any unit that you like. The processors are all equally fast, and a job runs without a break for exactly its `length`, somewhere between its `ready` and its `deadline`.
+
+| Call | What it does |
+|-|-|
+| `Scheduler.new(n)` | Makes n idle processors, at least 2, numbered from 0. With `:separate` as a second argument, backups never overlap, which shows what sharing gains. |
+| `admit(job)` | Returns the job's Booking, or fails with `:too_tight`, `:too_few_processors` or `:no_room`. |
+| `advance_to(tick)` | Runs the clock forward, and returns the jobs that finished. Their `running_slot()` is where they ran. |
+| `fail_processor(p)` | Kills a processor now. Returns the jobs that will run their backups, those that lost their backups, and those lost to a second failure. |
+| `repair(p)` | Brings a dead processor back, empty. |
+| `restore()` | Gives a second slot to each waiting or running job that has only one, where there's room. Returns those jobs as they now are, in order of admission. |
+| `cancel(ids)` | Removes the jobs with these ids that aren't under way, and frees their time at once. Returns them as they were just before, each once and in order of admission. |
+| `bookings()` | Lists the jobs that are waiting or running. A Booking is a snapshot, and its `status` says which slots the job held then. |
+| `unprotected_count` | Counts how many of those have only one slot now, whether that's a primary or a backup. It's kept up to date, so reading it costs nothing. |
+| `totals` | Counts how jobs ended, including those `cancelled`, and `restorations` counts each time that one was restored. `saved_ticks` is the backup time that other backups already held when it was booked. |
+
+A tick in the past for `advance_to`, or a processor that doesn't exist, is a caller's mistake, and panics.
+
+A job is refused while fewer than two processors are working, since it couldn't have a backup. Otherwise it gets the earliest primary that can be given a backup. Each other processor then offers its latest backup slot, and the one that shares the most wins. A slot never moves once it's booked, so a job may be refused that would have fitted in another arrangement.
+
+### Restoring
+Failures and repairs don't restore by themselves, so call `restore()` after them, or at any other time. It's never refused, though it helps nobody while fewer than two processors are working. A job keeps the slot that it has, whichever of its two that was. There are two rounds. Each takes the jobs that still have one slot in order of admission, and each job sees what was booked before its turn.
+
+1. The job gets the earliest wholly free slot on another working processor that's over by the time the kept slot starts, and isn't before now or its `ready`. The lowest processor wins a tie. That's its primary, and the kept slot becomes a backup that others may share.
+2. The kept slot becomes the primary, even if it's running, and gets the backup that admission would choose for it. Only this round adds to `backup_ticks` and `saved_ticks`.
+
+A job that neither round helps stays as it was, and the next call tries it again. A restored job keeps its id and is like any other protected job, so it counts as finishing on its primary or its backup by what that slot is then.
+
+### Cancelling
+A job is under way if its `running_slot()` started before now, and then it's left to finish. So a job that starts on this very tick can be cancelled, and so can one whose primary was cut short and whose backup is still to come.
+
+A request isn't remembered. So a job that was too late to cancel runs its backup if its processor then fails, unless you cancel it again.
+
+`cancel` never fails. The ids may repeat and come in any order, and it passes over one whose job is under way, finished, lost or already cancelled, or that was never given out. That has no effect on a job that gets the id later, and ids are never used again. No other job moves or is restored, so call `restore()` afterward if the room might help. No total changes but `cancelled`, so a cancelled job still counts in `accepted`, `backup_ticks` and `saved_ticks`.
+
+## Limits
+Any number of processors gets the right answers, but the scheduler is only meant to be quick for up to a few dozen. The times here are measurements from one machine, and an older one has taken three times as long. bench/README.md has the rest of the figures.
+
+### Speed
+Admitting or refusing a job usually takes a few microseconds or less. These things take longer:
+
+- **A failure** reads every job. Among a million jobs it takes up to 1.4 s.
+- **`restore()`** returns at once if no job has one slot. Otherwise, on up to a few dozen processors, it takes at most about twice as long as a failure plus offering the backlog.
+- **`cancel`** reads every job, however few ids it's given, so put them all in one request. Among a million jobs, cancelling one takes about 0.1 s, and cancelling them all up to 2.4 s.
+- **Giving memory back** books every waiting job again. So now and then one call of `advance_to` or `cancel` can take nearly as long as admitting the waiting jobs did.
+- **A refusal in a crowded window** can take 7 ms on 64 processors, or 30 ms with 64-bit times. That grows with the jobs in the window, and at least with the square of the number of processors. Among a million backups, just after a failure or a large `cancel`, refusals have taken 0.1 to 0.4 s, and once 4.5 s.
+- **A long job that lies over many short ones** costs 3 to 8 ns for each job that has a slot during its own, on any processor. So it's slow over more than a few thousand, as it may be if they share its deadline: 100,000 long jobs take 30 s over 100,000 short ones, and 0.02 s alone.
+- **A backlog with one deadline** is costly on many processors. A million such jobs take 2 s and 200 MB on 4 processors, and 16 s and 1.2 GB on 48.
+
+Times are stored in 16 bits while jobs are at most 8,000 ticks long. The first longer job moves everything to 64 bits for good, and so do jobs that are scattered over a vast time. That changes no answer, but can take about four times the time and memory.
+
+### Memory
+Memory follows the jobs that are waiting, however many others have come and gone. A job usually takes 50 to 400 bytes, or up to about 3,000 if it's far from any other.
+
+- **A scheduler takes at most three times what its waiting jobs need, plus a megabyte, except after many jobs finish bit by bit.** The memory of such a burst or backlog is kept for later jobs. It's given back in a few large steps, usually by the time a sixteenth of the jobs are left, so it can stay for as long as other jobs are waiting. On 16 processors, beside 100,000 waiting jobs (17 MB), bursts of a million that finished bit by bit left 155 MB. The bound holds even if the clock never moves, and however far off the deadlines were. It doesn't count a move to 64 bits, or the trees that long searches build.
+- **With up to 20 jobs waiting,** a scheduler of up to 64 processors holds under 1 MB. The memory of lost jobs is given back by the next `advance_to` or `cancel`.
+- **A long backup** also takes memory for the jobs that it lies over. If every processor has one over the same 40,000 short jobs, that takes 45 MB on 16 processors, and 960 MB on 256.
+
+## Working on the package
+backupslots.stet has the calls, and NOTES.md has the rules that must always hold. A change has to pass `stet prove --thorough`, and then `stet test --thorough --scripts`.
+
+Each processor has one ordered gap list, which also says who holds the time between its gaps, so it serves both primaries and backups. The lists of up to 16 processors lie side by side in pages of time, and one vector instruction takes a step along all of them. A list that's often searched over long distances also gets B-trees, which skip short gaps in logarithmic time. Waiting jobs are kept in a timing wheel, and budget.stet decides when memory is given back.
+
+### Where a check belongs
+| To check | Put it in |
+|-|-|
+| One module, with its private parts | The .tests file beside that module |
+| What a caller sees | A .tests file in test/. The models are plain.tests and sweep.tests, and they share no code with the scheduler |
+| A schedule too large for a test | A script in test/, which is a .stet file with a `main` |
+| A time that needs optimized code | A file in test/timed/ with a `pub fn run`, which test/timed.sh builds and runs |
+
+What several checks share is in test/helpers/, including the one way to draw a random history (mixes.tests). The programs in bench/ only print measurements.
+
+### Reading the proofs
 Each layer says what it holds by one spec function, and the layer above relies on its claims about that. Most lemmas are in proofs/, and `stet doc FILE --code` prints a file without its proofs.
 
 | Layers, from the bottom up | Described by |
