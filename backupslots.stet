@@ -331,8 +331,9 @@ fn Scheduler.rewrite(edit self, widen: Bool = false) {
   }
 
   for processor in 0..@processor_count() {
-    // The processors so far are open just if they were before.
     invariant (timetable is :long(_) or not is_long) and timetable.is_empty()
+
+    // The processors so far are open just if they were before.
     invariant every it: Processor {
       timetable.is_open(it)
         == if it < processor { @timetable.is_open(it) } else { it < @processor_count() }
@@ -344,11 +345,11 @@ fn Scheduler.rewrite(edit self, widen: Bool = false) {
   // The old pages are freed before the new ones are written.
   @timetable = timetable
   @shortcuts.fill(Shortcuts.new())
-  proof shortcuts_stay_right(@timetable, @shortcuts, @now, @now)
   bookings = @pending.bookings()
   for done, booked in bookings {
-    // It has the same processors, and the reservations of the jobs so far.
     invariant @timetable.is_followed_by(@shortcuts, @now)
+
+    // It has the same processors, and the reservations of the jobs so far.
     invariant (@timetable is :long(_) or not is_long)
       and every it: Processor { @timetable.is_open(it) == (old @timetable).is_open(it) }
     invariant every time: Tick {

@@ -204,14 +204,7 @@ fn news_of(edit scheduler: Scheduler, call: Call, id: Int) -> News {
     :admit(job) => if admission(edit scheduler, job) is :booked(it) and it.id == id {
       return :changed
     }
-    :advance_to(time) => {
-      finished = scheduler.advance_to(time)
-      prove if (old scheduler).booking(id) is some(was) {
-        finished.has(was) == (scheduler.booking(id) is none)
-      }
-
-      if lists(finished, id) { return :ended }
-    }
+    :advance_to(time) => if lists(scheduler.advance_to(time), id) { return :ended }
     :fail_processor(processor) => {
       impact = scheduler.fail_processor(processor)
       prove impact.describes(id, (old scheduler).booking(id), scheduler.booking(id))

@@ -50,7 +50,7 @@ proof fn count_follows_lists(
   // Each list is counted by its ids, and then the counts are compared an id at a time.
   ids_count_alike(kind, joined, accepted)
   ids_count_alike(kind, also_joined, accepted)
-  ids_count_alike(kind, left, accepted)
+  ids_count_alike(kind, left, accepted)  // These are the jobs that are taken away.
   counts_add_up(kind, before, after, accepted, joined, also_joined, left)
 }
 

@@ -45,6 +45,8 @@ proof fn nothing_to_restore(scheduler: Scheduler) {
   round_begins(schedule, :primary_before)
   round_skips(schedule, :primary_before, 0, schedule.accepted, schedule)
   round_begins(schedule, :backup_after)
+
+  // The second round begins where the first did, since that changed nothing.
   round_skips(schedule, :backup_after, 0, schedule.accepted, schedule)
 }
 
